@@ -52,4 +52,4 @@ pub fn accounts_for_staff(staff: Staff<Text>) -> sql.Writable<Accounts, sql.Ever
 }
 
 // A statement may name these tables.
-pub const plain_tables = tables.plain(["area"])
+pub const plain_tables = tables.plain(["area", "product", "offer"])

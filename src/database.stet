@@ -1,5 +1,6 @@
 // The tables. `stet test` checks every statement in the program against them.
 import server/db
+import server/db_rules
 import server/idempotency_sql
 import ./access
 
@@ -29,6 +30,20 @@ pub Migrations is db.Schema {
       "create_area",
       "create table area (id bigserial primary key, name text not null unique)",
     ),
+    db.step(
+      "create_product_and_offer",
+      """
+        create table product (id bigserial primary key, name text not null unique);
+        create table offer (
+          id bigserial primary key,
+          product_id bigint not null references product,
+          minimum bigint not null check (minimum > 0),
+          base_price bigint not null check (base_price > 0),
+          discounts jsonb not null,
+          unique (product_id, id))
+        """,
+    ),
+    db_rules.on_update("offer_is_final", "offer", "false"),
   ]
 
   plain = access.plain_tables

@@ -33,6 +33,18 @@ pub fn add_area(name: Str) -> Int {
   coordinator().post("/areas", json.object().put("name", name).finish()).int_at("id")
 }
 
+pub fn add_product(name: Str) -> Int {
+  coordinator().post("/products", json.object().put("name", name).finish()).int_at("id")
+}
+
+// 10 units go ahead at Rp 70,000 each, and 15 at Rp 65,000.
+pub const usual_offer: Str =
+  `{"minimum":10,"base_price":70000,"discounts":[{"from_units":15,"unit_price":65000}]}`
+
+pub fn add_offer(product_id: Int, offer: Str = usual_offer) -> Int {
+  coordinator().post("/products/{product_id}/offers", offer).int_at("id")
+}
+
 // Returns the code of a 409.
 pub fn refusal(reply: Reply) -> Text {
   expect reply.status() == 409
