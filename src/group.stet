@@ -1,0 +1,83 @@
+// A buying group, and the rules for joining and leaving one. Nothing here reads the database.
+import maps
+import time { Date }
+import ./pickup { Host, Limits }
+import ./pricing { Offer, Rupiah, Units }
+import ./refusals { Refusal }
+
+pub type Status = open | placed | delivered | canceled | merged
+
+pub data Order { units: Units, limits: Limits }
+
+pub data Group {
+  id: Int,
+  product_id: Int,
+  status: Status,
+  offer: Offer,
+  pickup_on: Date,
+  host: Host?,
+  orders: Map<Int, Order>,  // by member
+}
+
+pub fn Group.units(self) -> Size { Size(maps.sum(@orders, order => order.units)) }
+
+pub fn Group.unit_price(self) -> Rupiah { @offer.unit_price(@units()) }
+
+// A group closes as its pickup day begins.
+pub fn Group.is_open(self, today: Date) -> Bool { @status == :open and today < @pickup_on }
+
+// Every member can come to the group's host, on the group's day.
+pub spec fn Group.suits_everyone(self) -> Bool {
+  @host is some(host) and every _, order in @orders { order.limits.allow(host.area_id, @pickup_on) }
+}
+
+pub fn Group.join(edit self, member_id: Int, take order: Order, today: Date) {
+  claim succeeds
+    == ((old self).is_open(today)
+      and not (old @orders).has(member_id)
+      and old @host is some(host)
+      and (old order).limits.allow(host.area_id, old @pickup_on)
+      and (old order).units <= host.room)
+  claim if succeeds { @orders.get(member_id) == old order }
+  claim every other: Int {
+    other == member_id or @orders.get(other) == (old @orders).get(other)
+  }
+
+  claim if (old self).suits_everyone() { @suits_everyone() }
+  claim @unit_price() <= (old self).unit_price()
+
+  if not @is_open(today) { fail Refusal.not_open }
+  if @orders.has(member_id) { fail Refusal.already_joined }
+  edit host = @host else fail Refusal.no_host
+  if not order.limits.areas.has(host.area_id) { fail Refusal.area_unsuitable }
+  if order.limits.latest_on < @pickup_on { fail Refusal.date_too_late }
+  if order.units > host.room { fail Refusal.no_room }
+
+  host.room -= order.units
+  @orders[member_id] = order
+}
+
+// The last member to withdraw cancels the group.
+pub fn Group.withdraw(edit self, member_id: Int, today: Date) {
+  claim succeeds
+    == ((old self).is_open(today)
+      and (old @orders).get(member_id) is some(order)
+      and ((old @orders).size == 1
+        or @offer.unit_price((old self).units() - order.units) == (old self).unit_price()))
+  claim if succeeds { not @orders.has(member_id) }
+  claim every other: Int {
+    other == member_id or @orders.get(other) == (old @orders).get(other)
+  }
+
+  claim @orders.is_empty() or @unit_price() <= (old self).unit_price()
+
+  if not @is_open(today) { fail Refusal.not_open }
+  units = @orders.get(member_id)?.units else fail Refusal.not_a_member
+  if @orders.size > 1 and @offer.unit_price(@units() - units) > @unit_price() {
+    fail Refusal.price_would_rise
+  }
+
+  _ = @orders.swap_remove(member_id)
+  if edit @host is some(host) { host.room += units }
+  if @orders.is_empty() { @status = :canceled }
+}

@@ -1,0 +1,17 @@
+// Why a rule says no. A client gets 409, with the case's name as the code.
+import error
+
+pub table Refusal  | sentence: Literal {
+  not_open         | "The group is no longer open."
+  no_host          | "The group has no host."
+  already_joined   | "You already have an order in this group."
+  not_a_member     | "You have no order in this group."
+  area_unsuitable  | "The pickup area isn't one that everyone accepts."
+  date_too_late    | "The pickup date is after someone's latest date."
+  no_room          | "There's no host with room for so many units."
+  price_would_rise | "That would raise someone's unit price."
+}
+
+pub fn Refusal.error(self) -> error.Error {
+  error.with_code(error.conflict(error.any_text("{@sentence}")), error.code_of(@name))
+}
