@@ -37,8 +37,12 @@ pub fn sign_in(request: http.SignInRequest, admin_token: keys.Key) -> auth.SignI
   })
 }
 
+pub fn account_id(caller: SignedIn<Text>) -> Int {
+  caller.id.to_int() else panic("sign_in only gives an account's id")
+}
+
 // ## Tables
-// The catalog is the same for everyone, so its tables are plain.
+// The catalog and the groups look the same to everyone, so their tables are plain.
 
 pub type Accounts {}
 
@@ -51,5 +55,29 @@ pub fn accounts_for_staff(staff: Staff<Text>) -> sql.Writable<Accounts, sql.Ever
   Accounts.whole().for_staff(staff)
 }
 
+pub type Hosts {}
+
+Hosts is tables.Shared {
+  name = "host"
+  fixed = ["member_id", "area_id"]
+}
+
+// The hosts who haven't left, as seen by a coordinator or by the host.
+pub fn hosts_managed_by(user: MaybeStaff<Text>) -> sql.Writable<Hosts, sql.Everyone> {
+  current = Hosts.rows().where("left_at is null")
+  if user.staff is none { current.where("member_id = {account_id(user.caller)}") } else { current }
+}
+
+pub fn all_hosts() -> sql.Writable<Hosts, sql.Everyone> { Hosts.rows() }
+
+pub type Orders {}
+
+Orders is tables.Shared {
+  name = "member_order"
+  fixed = ["group_id", "member_id"]
+}
+
+pub fn all_orders() -> sql.Writable<Orders, sql.Everyone> { Orders.rows() }
+
 // A statement may name these tables.
-pub const plain_tables = tables.plain(["area", "product", "offer"])
+pub const plain_tables = tables.plain(["area", "product", "offer", "buying_group"])

@@ -33,6 +33,12 @@ fn list_areas(_: SignedIn<Text>, paging: Paging) -> Page<Entry> {
   db.page<Entry>(rows, "id", paging.page())
 }
 
+// Fails with 400 if any of these isn't an area.
+pub fn check_areas(edit tx: Tx, ids: [Int]) {
+  known = tx.all<Int>("select id from area where id = any({ids})")
+  if not ids.all(id => known.has(id)) { fail error.bad_request("There's no such area.") }
+}
+
 fn add_product(_: Staff<Text>, edit tx: Tx, new: NewEntry) -> Created<Added> {
   added = tx.execute_one<Added>(
     "insert into product (name) values ({new.name}) on conflict (name) do nothing returning id"
@@ -73,6 +79,11 @@ data OfferRow is Row {
 
 fn OfferRow.offer(self) -> Offer {
   Offer { id: @id, minimum: @minimum, base_price: @base_price, discounts: @discounts.value }
+}
+
+pub fn offers_by_id(edit tx: Tx, ids: [Int]) -> Map<Int, Offer> {
+  rows = tx.all<OfferRow>("select * from offer where id = any({ids})")
+  Map.of(rows, found => (found.id, found.offer()))
 }
 
 fn list_offers(_: SignedIn<Text>, edit tx: Tx, id: Int, paging: Paging) -> Page<Offer> {

@@ -44,6 +44,49 @@ pub Migrations is db.Schema {
         """,
     ),
     db_rules.on_update("offer_is_final", "offer", "false"),
+    db.step(
+      "create_host",
+      """
+        create table host (
+          id bigserial primary key,
+          member_id bigint not null references account,
+          area_id bigint not null references area,
+          address text not null,
+          capacity bigint not null check (capacity > 0),
+          left_at timestamptz,
+          unique (id, area_id));
+        create unique index host_by_member on host (member_id) where left_at is null;
+        create index host_by_area on host (area_id) where left_at is null
+        """,
+    ),
+    db.step(
+      "create_group_and_order",
+      """
+        create table buying_group (
+          id bigserial primary key,
+          product_id bigint not null,
+          offer_id bigint not null,
+          status text not null default 'open',
+          pickup_on date not null,
+          host_id bigint,
+          area_id bigint,
+          units bigint not null default 0,
+          unit_price bigint not null,
+          foreign key (product_id, offer_id) references offer (product_id, id),
+          foreign key (host_id, area_id) references host (id, area_id) match full);
+        create index group_by_host on buying_group (host_id, status);
+        create index group_by_status on buying_group (status, id);
+        create index group_by_product on buying_group (product_id, status, id);
+        create table member_order (
+          group_id bigint not null references buying_group,
+          member_id bigint not null references account,
+          units bigint not null check (units > 0),
+          areas bigint[] not null,
+          latest_on date not null,
+          primary key (group_id, member_id));
+        create index order_by_member on member_order (member_id, group_id)
+        """,
+    ),
   ]
 
   plain = access.plain_tables

@@ -1,11 +1,14 @@
 // A buying group, and the rules for joining and leaving one. Nothing here reads the database.
+import json { Json }
 import maps
+import sql { Row }
 import time { Date }
 import ./pickup { Host, Limits }
 import ./pricing { Offer, Rupiah, Units }
 import ./refusals { Refusal }
 
 pub type Status = open | placed | delivered | canceled | merged
+pub Status is Json, Row
 
 pub data Order { units: Units, limits: Limits }
 

@@ -12,10 +12,14 @@ import ./access { Role }
 import ./accounts
 import ./catalog
 import ./database
+import ./groups
+import ./hosts
 
 fn add_routes(edit router: http.Router<Text>) {
   accounts.add_routes(edit router)
   catalog.add_routes(edit router)
+  hosts.add_routes(edit router)
+  groups.add_routes(edit router)
   router.health("/healthz", () => true)
 }
 

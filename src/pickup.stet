@@ -1,4 +1,5 @@
 // Where and when a member can pick up, and which host suits.
+import sql { Row }
 import time { Date }
 
 // Returns the date in Western Indonesia Time, which is UTC+7 all year.
@@ -27,6 +28,7 @@ pub fn Limits.shared_with(self, other: Limits) -> Limits {
 
 // `room` is the host's capacity, less the units of all of the groups that they're waiting for.
 pub data Host { id: Int, area_id: Int, room: Size }
+pub Host is Row
 
 // Chooses a host in one of `areas` who can take this many more units. One in `usual_area` comes
 // first, then the one with the most room, so that the group can grow, and then the earliest.

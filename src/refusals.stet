@@ -12,6 +12,4 @@ pub table Refusal  | sentence: Literal {
   price_would_rise | "That would raise someone's unit price."
 }
 
-pub fn Refusal.error(self) -> error.Error {
-  error.with_code(error.conflict(error.any_text("{@sentence}")), error.code_of(@name))
-}
+pub fn Refusal.error(self) -> error.Error { error.conflict("{@sentence}", code: "{self}") }

@@ -45,8 +45,64 @@ pub fn add_offer(product_id: Int, offer: Str = usual_offer) -> Int {
   coordinator().post("/products/{product_id}/offers", offer).int_at("id")
 }
 
+pub fn volunteer(member: TestClient, area_id: Int, capacity: Int) -> Reply {
+  body = json.object().put("area_id", area_id).put("address", "Jalan {member.name} 1")
+  member.post("/hosts", body.put("capacity", capacity).finish())
+}
+
 // Returns the code of a 409.
 pub fn refusal(reply: Reply) -> Text {
   expect reply.status() == 409
   reply.text_at("code")
+}
+
+// Two areas, each with a host who has room for 20 units, and rice on the usual offer.
+pub data Town {
+  tebet: Int,
+  menteng: Int,
+  hadi: TestClient,   // host 1, in Tebet
+  indah: TestClient,  // host 2, in Menteng
+  rice: Int,
+  offer_id: Int,
+}
+
+pub fn with_town(scene: fn(Town)) {
+  with_server(() => {
+    (tebet, menteng, rice) = (add_area("Tebet"), add_area("Menteng"), add_product("Beras"))
+    (hadi, indah) = (add_member("hadi"), add_member("indah"))
+    expect volunteer(hadi, tebet, 20).int_at("id") == 1
+    expect volunteer(indah, menteng, 20).int_at("id") == 2
+    scene(Town { tebet, menteng, hadi, indah, rice, offer_id: add_offer(rice) })
+  })
+}
+
+fn march(day: Int) -> Text { "2027-03-{day.zero_pad(2)}" }
+
+pub data OrderBody { units: Int, areas: List<Int>, latest_on: Text }
+pub OrderBody is json.Json
+
+// By default an order accepts both of the town's areas, until March 20.
+pub fn order(units: Int, areas: [Int] = [1, 2], latest: Int = 20) -> OrderBody {
+  OrderBody { units, areas, latest_on: march(latest) }
+}
+
+pub fn Town.try_open(
+  self,
+  member: TestClient,
+  first: OrderBody,
+  day: Int = 10,
+  offer_id: Int? = none,
+) -> Reply {
+  body = json.object().put("offer_id", offer_id else @offer_id).put("pickup_on", march(day))
+  member.post("/groups", body.put("order", first).finish())
+}
+
+pub fn Town.open(
+  self,
+  member: TestClient,
+  first: OrderBody,
+  day: Int = 10,
+  offer_id: Int? = none,
+) -> Int {
+  @try_open(member, first, day, offer_id).int_at("id")
 }

@@ -1,0 +1,130 @@
+// Loads groups and hosts for the rules to work on, and saves what the rules made of them.
+import error
+import sql { Row }
+import time { Date }
+import server/db { Tx }
+import ./access
+import ./catalog
+import ./group { Group, Order, Status }
+import ./pickup { Host, Limits }
+import ./pricing { Offer, Units }
+import ./refusals { Refusal }
+
+fn host_rooms() -> sql.Rows<Host> {
+  """
+    select id, area_id, capacity - (
+      select coalesce(sum(units), 0) from buying_group
+      where host_id = host.id and status in ('open', 'placed')
+    )::bigint as room
+    from {access.all_hosts()} where left_at is null
+    """
+}
+
+pub fn hosts_in(edit tx: Tx, areas: [Int]) -> List<Host> {
+  tx.all<Host>("select * from {host_rooms()} hosts where area_id = any({areas})")
+}
+
+data GroupRow is Row {
+  id: Int,
+  product_id: Int,
+  status: Status,
+  offer_id: Int,
+  pickup_on: Date,
+  host_id: Int?,
+}
+
+data OrderRow is Row {
+  group_id: Int,
+  member_id: Int,
+  units: Units,
+  areas: List<Int>,
+  latest_on: Date,
+}
+
+// Returns the groups that meet a condition on buying_group, by pickup date and then by age.
+pub fn load_all(edit tx: Tx, condition: sql.Fragment<Group>) -> List<Group> {
+  rows = tx.all<GroupRow>("select * from buying_group where {condition} order by pickup_on, id")
+  offers = catalog.offers_by_id(edit tx, rows.map(found => found.offer_id))
+  host_ids = rows.filter_map(found => found.host_id)
+  hosts = Map.of(
+    tx.all<Host>("select * from {host_rooms()} hosts where id = any({host_ids})"),
+    host => (host.id, host),
+  )
+
+  var groups = Map.of(
+    rows,
+    found => (
+      found.id,
+      Group {
+        id: found.id,
+        product_id: found.product_id,
+        status: found.status,
+        offer: offers[found.offer_id],
+        pickup_on: found.pickup_on,
+        host: if found.host_id is some(id) { hosts.get(id) } else { none },
+        orders: Map(),
+      },
+    ),
+  )
+
+  orders = tx.all<OrderRow>("""
+    select * from {access.all_orders()} where group_id = any({groups.keys()})
+    order by group_id, member_id
+    """)
+  for found in orders {
+    limits = Limits { areas: found.areas, latest_on: found.latest_on }
+    groups[found.group_id].orders[found.member_id] = Order { units: found.units, limits }
+  }
+
+  groups.values()
+}
+
+// Fails with 404 if there's no such group.
+pub fn load(edit tx: Tx, id: Int) -> Group {
+  var found = load_all(edit tx, "id = {id}")
+  error.found(found.pop())
+}
+
+// Adds a group that has no orders yet, and returns its id.
+pub fn add(edit tx: Tx, offer_id: Int, pickup_on: Date, host: Host) -> Int {
+  tx.execute_one<Int>("""
+    insert into buying_group (product_id, offer_id, unit_price, pickup_on, host_id, area_id)
+    select product_id, id, base_price, {pickup_on}, {host.id}, {host.area_id}
+    from offer where id = {offer_id} returning id
+    """)
+    else fail error.bad_request("There's no such offer.")
+}
+
+// Applies a rule to a group, and saves the result. Fails with 409 if the rule refuses.
+pub fn change(edit tx: Tx, id: Int, rule: pure fn(edit Group) fails Refusal) {
+  before = load(edit tx, id)
+  var after = copy before
+  rule(edit after) catch refusal { fail refusal.error() }
+  save(edit tx, before, after)
+}
+
+pub fn save(edit tx: Tx, before: Group, after: Group) {
+  tx.must_change("""
+    update buying_group set
+      status = {after.status}, offer_id = {after.offer.id}, pickup_on = {after.pickup_on},
+      host_id = {after.host?.id}, area_id = {after.host?.area_id},
+      units = {after.units()}, unit_price = {after.unit_price()}
+    where id = {after.id}
+    """)
+
+  gone = before.orders.keys().filter(member_id => not after.orders.has(member_id))
+  if not gone.is_empty() {
+    tx.execute(
+      "delete from {access.all_orders()} where group_id = {after.id} and member_id = any({gone})"
+    )
+  }
+
+  var added = List<OrderRow>()
+  for member_id, order in after.orders {
+    if before.orders.has(member_id) { continue }
+    Limits { areas, latest_on } = order.limits
+    added.push(OrderRow { group_id: after.id, member_id, units: order.units, areas, latest_on })
+  }
+
+  _ = tx.insert_all(access.all_orders(), added)
+}
