@@ -1,10 +1,12 @@
 // Who is calling, and which rows they may reach. A statement takes each table from one of these
 // functions, and the library adds the owner's condition, so a handler can't forget it.
 
+import error
 import json { Json }
 import keys
 import sql { Row }
 import server/auth
+import server/db { Tx }
 import server/http { MaybeStaff, SignedIn, Staff }
 import server/tables
 
@@ -41,6 +43,15 @@ pub fn account_id(caller: SignedIn<Text>) -> Int {
   caller.id.to_int() else panic("sign_in only gives an account's id")
 }
 
+// Fails unless the group exists, and the user is its host or a coordinator.
+pub fn check_runs_group(user: MaybeStaff<Text>, edit tx: Tx, group_id: Int) {
+  is_host = error.found(tx.one<Bool>("""
+    select exists (select 1 from {hosts_managed_by(user)} where host.id = buying_group.host_id)
+    from buying_group where id = {group_id}
+    """))
+  if not is_host and user.staff is none { fail error.forbidden() }
+}
+
 // ## Tables
 // The catalog and the groups look the same to everyone, so their tables are plain.
 
@@ -53,6 +64,13 @@ Accounts is tables.OfMember {
 
 pub fn accounts_for_staff(staff: Staff<Text>) -> sql.Writable<Accounts, sql.Everyone> {
   Accounts.whole().for_staff(staff)
+}
+
+pub data AccountName { id: Int, name: Text }
+pub AccountName is Row
+
+pub fn account_names() -> sql.Rows<AccountName> {
+  "select id, name from {Accounts.whole().shared()}"
 }
 
 pub type Hosts {}
@@ -75,6 +93,10 @@ pub type Orders {}
 Orders is tables.Shared {
   name = "member_order"
   fixed = ["group_id", "member_id"]
+}
+
+pub fn own_orders(member: SignedIn<Text>) -> sql.Rows<Orders> {
+  Orders.rows().where("member_id = {account_id(member)}").read_only()
 }
 
 pub fn all_orders() -> sql.Writable<Orders, sql.Everyone> { Orders.rows() }

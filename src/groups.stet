@@ -11,8 +11,8 @@ import ./api { Paging }
 import ./catalog
 import ./group { Order, Status }
 import ./group_store
-import ./pickup { Limits }
-import ./pricing { Units }
+import ./orders { NewOrder }
+import ./pickup
 import ./refusals { Refusal }
 
 pub fn add_routes(edit router: http.Router<Text>) {
@@ -58,14 +58,6 @@ fn list_groups(_: SignedIn<Text>, filter: Filter, paging: Paging) -> Page<GroupV
   db.page<GroupView>(rows, "id", paging.page())
 }
 
-type Areas = List<Int> where 1 <= it.size <= 50
-data NewOrder is Json { units: Units, areas: Areas, latest_on: Date }
-
-fn NewOrder.checked(self, edit tx: Tx) -> Order {
-  catalog.check_areas(edit tx, @areas)
-  Order { units: @units, limits: Limits { areas: Set.of(@areas).keys(), latest_on: @latest_on } }
-}
-
 data NewGroup is Json { offer_id: Int, pickup_on: Date, order: NewOrder }
 
 // A group begins with its first member's order, and a host who suits them.
@@ -75,7 +67,7 @@ fn open(member: SignedIn<Text>, edit tx: Tx, new: NewGroup) -> Created<GroupView
     fail error.bad_request("The pickup date has to be after today.")
   }
 
-  order = new.order.checked(edit tx)
+  order = new.order.checked(edit tx, member)
   hosts = group_store.hosts_in(edit tx, order.limits.areas)
   host =
     pickup.choose_host(hosts, order.limits.areas, order.units) else fail Refusal.no_room.error()

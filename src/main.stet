@@ -14,12 +14,14 @@ import ./catalog
 import ./database
 import ./groups
 import ./hosts
+import ./orders
 
 fn add_routes(edit router: http.Router<Text>) {
   accounts.add_routes(edit router)
   catalog.add_routes(edit router)
   hosts.add_routes(edit router)
   groups.add_routes(edit router)
+  orders.add_routes(edit router)
   router.health("/healthz", () => true)
 }
 

@@ -106,3 +106,7 @@ pub fn Town.open(
 ) -> Int {
   @try_open(member, first, day, offer_id).int_at("id")
 }
+
+pub fn try_join(member: TestClient, group_id: Int, new: OrderBody) -> Reply {
+  member.post("/groups/{group_id}/order", json.encode(new))
+}

@@ -1,0 +1,94 @@
+// Members join groups, withdraw from them, and see their terms.
+import error
+import json { Json }
+import sql { Row }
+import time { Date }
+import server/db { Page, Tx }
+import server/http { Created, MaybeStaff, SignedIn }
+import server/row
+import server/verbs { Verbs }
+import ./access
+import ./api { Paging }
+import ./catalog
+import ./group { Order, Status }
+import ./group_store
+import ./groups { GroupView }
+import ./pickup { Limits }
+import ./pricing { Units }
+
+pub fn add_routes(edit router: http.Router<Text>) {
+  router.change("POST /groups/:id/order", join)
+  router.change("DELETE /groups/:id/order", withdraw)
+  router.query("GET /groups/:id/orders", list_pickups)
+  router.read("GET /orders", list_own_orders)
+}
+
+const max_open_orders = 100
+
+pub type Areas = List<Int> where 1 <= it.size <= 50
+pub data NewOrder { units: Units, areas: Areas, latest_on: Date }
+pub NewOrder is Json
+
+// Fails if an area doesn't exist, or if the member has used up their quota.
+pub fn NewOrder.checked(self, edit tx: Tx, member: SignedIn<Text>) -> Order {
+  catalog.check_areas(edit tx, @areas)
+  open_orders = row.required(tx.one<Int>("""
+    select count(*) from {access.own_orders(member)}
+    join buying_group on id = group_id where status = 'open'
+    """))
+  if open_orders >= max_open_orders {
+    fail error.conflict("You have too many orders in open groups.", code: "too_many_orders")
+  }
+
+  Order { units: @units, limits: Limits { areas: Set.of(@areas).keys(), latest_on: @latest_on } }
+}
+
+fn join(member: SignedIn<Text>, edit tx: Tx, id: Int, new: NewOrder) -> Created<GroupView> {
+  (order, today) = (new.checked(edit tx, member), api.today())
+  group_store.change(edit tx, id, group => group.join(access.account_id(member), order, today))
+  Created(groups.view(edit tx, id))
+}
+
+fn withdraw(member: SignedIn<Text>, edit tx: Tx, id: Int) {
+  today = api.today()
+  group_store.change(edit tx, id, group => group.withdraw(access.account_id(member), today))
+}
+
+data OwnOrder is Row {
+  group_id: Int,
+  product_id: Int,
+  status: Status,
+  units: Int,
+  areas: List<Int>,
+  latest_on: Date,
+  unit_price: Int,
+  total_price: Int,
+  pickup_on: Date,
+  area_id: Int?,
+  address: Text?,  // only while there's something to pick up
+}
+
+OwnOrder is Json { writes_null = true }
+
+fn list_own_orders(member: SignedIn<Text>, paging: Paging) -> Page<OwnOrder> {
+  rows: sql.Rows<OwnOrder> = """
+    select group_id, product_id, status, member_order.units, areas, latest_on, unit_price,
+      member_order.units * unit_price as total_price, pickup_on, buying_group.area_id, address
+    from {access.own_orders(member)}
+    join buying_group on buying_group.id = group_id
+    left join {access.all_hosts()} on host.id = host_id and status in ('open', 'placed')
+    """
+  db.page<OwnOrder>(rows, "group_id desc", paging.page())
+}
+
+data Pickup is Json, Row { member_id: Int, name: Text, units: Int }
+
+// Tells the host who will come for how many units.
+fn list_pickups(user: MaybeStaff<Text>, edit tx: Tx, id: Int, paging: Paging) -> Page<Pickup> {
+  access.check_runs_group(user, edit tx, id)
+  rows: sql.Rows<Pickup> = """
+    select member_id, name, units from {access.all_orders()}
+    join {access.account_names()} account on account.id = member_id where group_id = {id}
+    """
+  tx.page<Pickup>(rows, "member_id", paging.page())
+}
