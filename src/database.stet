@@ -87,6 +87,34 @@ pub Migrations is db.Schema {
         create index order_by_member on member_order (member_id, group_id)
         """,
     ),
+    db_rules.on_update(
+      "price_never_rises",
+      "buying_group",
+      "new.unit_price <= old.unit_price or new.units = 0",
+    ),
+    db_rules.always(
+      "units_add_up",
+      "buying_group",
+      "units = (select coalesce(sum(units), 0) from member_order where group_id = buying_group.id)",
+    ),
+    db_rules.always(
+      "limits_are_kept",
+      "buying_group",
+      """
+        not exists (
+          select 1 from member_order where group_id = buying_group.id
+          and (latest_on < buying_group.pickup_on or buying_group.area_id <> all(areas)))
+        """,
+    ),
+    db_rules.always(
+      "host_has_room",
+      "host",
+      """
+        case when left_at is null then capacity else 0 end >= (
+          select coalesce(sum(units), 0) from buying_group
+          where host_id = host.id and status in ('open', 'placed'))
+        """,
+    ),
   ]
 
   plain = access.plain_tables

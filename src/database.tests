@@ -1,0 +1,36 @@
+// No route should be able to break the database's rules, so these tests write to it directly.
+import keys { KeyChecks }
+import sql
+import server/scenarios
+import server/test_db
+import ./scenes { add_member, order, with_town }
+
+with scenarios
+with Keys, KeyChecks = scenes.fake_keys()
+
+fn expect_refused(rule: Str, statement: sql.Statement) {
+  with db.Pool = db.new_pool(), db.Db = test_db.of_scene() {
+    reason = {
+      db.transaction(tx => tx.execute(statement))
+      "it was saved"
+    } catch e {
+      "{e}"
+    }
+
+    expect reason.contains(rule)
+  }
+}
+
+test "the database refuses a write that breaks a rule" {
+  with_town(town => {
+    _ = town.open(add_member("ani"), order(4, [town.tebet]))
+    expect_refused("offer_is_final", "update offer set base_price = 1")
+    expect_refused("price_never_rises", "update buying_group set unit_price = 70001")
+    expect_refused("units_add_up", "update buying_group set units = 5")
+    expect_refused("units_add_up", "delete from {access.all_orders()}")
+    expect_refused("limits_are_kept", "update buying_group set host_id = 2, area_id = 2")
+    expect_refused("limits_are_kept", "update buying_group set pickup_on = '2027-03-21'")
+    expect_refused("host_has_room", "update {access.all_hosts()} set capacity = 3")
+    expect_refused("host_has_room", "update {access.all_hosts()} set left_at = now()")
+  })
+}
