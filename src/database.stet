@@ -2,6 +2,7 @@
 import server/db
 import server/db_rules
 import server/idempotency_sql
+import server/jobs_sql
 import ./access
 
 pub type Migrations {}
@@ -115,6 +116,15 @@ pub Migrations is db.Schema {
           where host_id = host.id and status in ('open', 'placed'))
         """,
     ),
+    db_rules.always(
+      "goes_ahead_with_enough",
+      "buying_group",
+      """
+        status not in ('placed', 'delivered')
+        or units >= (select minimum from offer where id = buying_group.offer_id)
+        """,
+    ),
+    jobs_sql.create_calls_table,
   ]
 
   plain = access.plain_tables

@@ -30,6 +30,7 @@ test "the database refuses a write that breaks a rule" {
     expect_refused("units_add_up", "delete from {access.all_orders()}")
     expect_refused("limits_are_kept", "update buying_group set host_id = 2, area_id = 2")
     expect_refused("limits_are_kept", "update buying_group set pickup_on = '2027-03-21'")
+    expect_refused("goes_ahead_with_enough", "update buying_group set status = 'placed'")
     expect_refused("host_has_room", "update {access.all_hosts()} set capacity = 3")
     expect_refused("host_has_room", "update {access.all_hosts()} set left_at = now()")
   })

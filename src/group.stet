@@ -84,3 +84,27 @@ pub fn Group.withdraw(edit self, member_id: Int, today: Date) {
   if edit @host is some(host) { host.room += units }
   if @orders.is_empty() { @status = :canceled }
 }
+
+// Records that the purchase goes ahead. From now on its orders and its price are fixed.
+pub fn Group.place(edit self, today: Date) {
+  claim succeeds == ((old self).is_open(today) and @host is not none and @units() >= @offer.minimum)
+  claim identical(self, Group { ..old self, status: if succeeds { :placed } else { old @status } })
+
+  if not @is_open(today) { fail Refusal.not_open }
+  if @host is none { fail Refusal.no_host }
+  if @offer.shortfall(@units()) > 0 { fail Refusal.short }
+  @status = :placed
+}
+
+// This frees the host's room, so it has to wait for the pickup day.
+pub fn Group.mark_delivered(edit self, today: Date) {
+  if @status != :placed { fail Refusal.not_placed }
+  if @host is none { fail Refusal.no_host }
+  if today < @pickup_on { fail Refusal.too_early }
+  @status = :delivered
+}
+
+pub fn Group.cancel(edit self) {
+  if @status is not (:open | :placed) { fail Refusal.finished }
+  @status = :canceled
+}

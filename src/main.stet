@@ -15,6 +15,7 @@ import ./database
 import ./groups
 import ./hosts
 import ./orders
+import ./purchases
 
 fn add_routes(edit router: http.Router<Text>) {
   accounts.add_routes(edit router)
@@ -22,6 +23,7 @@ fn add_routes(edit router: http.Router<Text>) {
   hosts.add_routes(edit router)
   groups.add_routes(edit router)
   orders.add_routes(edit router)
+  purchases.add_routes(edit router)
   router.health("/healthz", () => true)
 }
 

@@ -10,6 +10,10 @@ pub table Refusal  | sentence: Literal {
   date_too_late    | "The pickup date is after someone's latest date."
   no_room          | "There's no host with room for so many units."
   price_would_rise | "That would raise someone's unit price."
+  short            | "The group hasn't reached its minimum."
+  not_placed       | "The group isn't waiting for a delivery."
+  too_early        | "The pickup day hasn't come yet."
+  finished         | "The group has been delivered, canceled or merged."
 }
 
 pub fn Refusal.error(self) -> error.Error { error.conflict("{@sentence}", code: "{self}") }

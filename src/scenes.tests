@@ -110,3 +110,10 @@ pub fn Town.open(
 pub fn try_join(member: TestClient, group_id: Int, new: OrderBody) -> Reply {
   member.post("/groups/{group_id}/order", json.encode(new))
 }
+
+// Time passes quickest while the server is off.
+pub fn skip_days(days: Int) {
+  scenarios.kill()
+  scenarios.wait(24h * days)
+  scenarios.start([])
+}

@@ -1,0 +1,50 @@
+// How a group ends: it's placed with the supplier and delivered, or it's canceled.
+import server/db { Tx }
+import server/http { MaybeStaff, Staff }
+import server/jobs_sql
+import server/verbs { Verbs }
+import ./access
+import ./api
+import ./group_store
+import ./groups { GroupView }
+
+pub fn add_routes(edit router: http.Router<Text>) {
+  router.change("POST /groups/:id/place", place)
+  router.change("POST /groups/:id/deliver", mark_delivered)
+  router.change("POST /groups/:id/cancel", cancel)
+  router.background(keep_canceling_lapsed)
+}
+
+fn place(_: Staff<Text>, edit tx: Tx, id: Int) -> GroupView {
+  today = api.today()
+  group_store.change(edit tx, id, group => group.place(today))
+  groups.view(edit tx, id)
+}
+
+fn mark_delivered(user: MaybeStaff<Text>, edit tx: Tx, id: Int) -> GroupView {
+  access.check_runs_group(user, edit tx, id)
+  today = api.today()
+  group_store.change(edit tx, id, group => group.mark_delivered(today))
+  groups.view(edit tx, id)
+}
+
+fn cancel(_: Staff<Text>, edit tx: Tx, id: Int) -> GroupView {
+  cancel_group(edit tx, id)
+  groups.view(edit tx, id)
+}
+
+pub fn cancel_group(edit tx: Tx, id: Int) {
+  group_store.change(edit tx, id, group => group.cancel())
+}
+
+// A group that wasn't placed before its pickup day is canceled, which frees its host's room. Each
+// turn takes a batch, to keep its transaction short.
+fn keep_canceling_lapsed() {
+  jobs_sql.every("cancel lapsed groups", 1m, tx => {
+    lapsed = tx.all<Int>("""
+      select id from buying_group where status = 'open' and pickup_on <= {api.today()}
+      order by id limit 100
+      """)
+    for id in lapsed { cancel_group(edit tx, id) }
+  })
+}
