@@ -101,5 +101,18 @@ pub fn own_orders(member: SignedIn<Text>) -> sql.Rows<Orders> {
 
 pub fn all_orders() -> sql.Writable<Orders, sql.Everyone> { Orders.rows() }
 
+pub type Notices {}
+
+Notices is tables.Shared {
+  name = "notice"
+  fixed = ["member_id"]
+}
+
+pub fn own_notices(member: SignedIn<Text>) -> sql.Rows<Notices> {
+  Notices.rows().where("member_id = {account_id(member)}").read_only()
+}
+
+pub fn all_notices() -> sql.Writable<Notices, sql.Everyone> { Notices.rows() }
+
 // A statement may name these tables.
 pub const plain_tables = tables.plain(["area", "product", "offer", "buying_group"])

@@ -125,6 +125,19 @@ pub Migrations is db.Schema {
         """,
     ),
     jobs_sql.create_calls_table,
+    db.step(
+      "create_notice",
+      """
+        create table notice (
+          id bigserial primary key,
+          member_id bigint not null references account,
+          sent_at timestamptz not null default now(),
+          kind text not null,
+          old_terms jsonb not null,
+          new_terms jsonb not null);
+        create index notice_by_member on notice (member_id, id)
+        """,
+    ),
   ]
 
   plain = access.plain_tables

@@ -6,6 +6,7 @@ import server/db { Tx }
 import ./access
 import ./catalog
 import ./group { Group, Order, Status }
+import ./notices
 import ./pickup { Host, Limits }
 import ./pricing { Offer, Units }
 import ./refusals { Refusal }
@@ -95,12 +96,19 @@ pub fn add(edit tx: Tx, offer_id: Int, pickup_on: Date, host: Host) -> Int {
     else fail error.bad_request("There's no such offer.")
 }
 
-// Applies a rule to a group, and saves the result. Fails with 409 if the rule refuses.
-pub fn change(edit tx: Tx, id: Int, rule: pure fn(edit Group) fails Refusal) {
+// Applies a rule to a group, and saves the result. Fails with 409 if the rule refuses. The
+// members are sent `notice`, if there is one.
+pub fn change(
+  edit tx: Tx,
+  id: Int,
+  rule: pure fn(edit Group) fails Refusal,
+  notice: notices.Kind? = none,
+) {
   before = load(edit tx, id)
   var after = copy before
   rule(edit after) catch refusal { fail refusal.error() }
   save(edit tx, before, after)
+  if notice is some(kind) { notices.send(edit tx, kind, before, after) }
 }
 
 pub fn save(edit tx: Tx, before: Group, after: Group) {

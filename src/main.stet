@@ -14,6 +14,7 @@ import ./catalog
 import ./database
 import ./groups
 import ./hosts
+import ./notices
 import ./orders
 import ./purchases
 
@@ -24,6 +25,7 @@ fn add_routes(edit router: http.Router<Text>) {
   groups.add_routes(edit router)
   orders.add_routes(edit router)
   purchases.add_routes(edit router)
+  notices.add_routes(edit router)
   router.health("/healthz", () => true)
 }
 

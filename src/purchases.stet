@@ -17,7 +17,7 @@ pub fn add_routes(edit router: http.Router<Text>) {
 
 fn place(_: Staff<Text>, edit tx: Tx, id: Int) -> GroupView {
   today = api.today()
-  group_store.change(edit tx, id, group => group.place(today))
+  group_store.change(edit tx, id, group => group.place(today), notice: :placed)
   groups.view(edit tx, id)
 }
 
@@ -34,7 +34,7 @@ fn cancel(_: Staff<Text>, edit tx: Tx, id: Int) -> GroupView {
 }
 
 pub fn cancel_group(edit tx: Tx, id: Int) {
-  group_store.change(edit tx, id, group => group.cancel())
+  group_store.change(edit tx, id, group => group.cancel(), notice: :canceled)
 }
 
 // A group that wasn't placed before its pickup day is canceled, which frees its host's room. Each

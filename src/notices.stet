@@ -1,0 +1,85 @@
+// Tells members what has happened to their orders, with their terms before and after.
+import json { Json }
+import sql { Row }
+import time { Date }
+import server/db { Page, Tx }
+import server/http { SignedIn }
+import server/verbs { Verbs }
+import ./access
+import ./api { Paging }
+import ./group { Group }
+
+pub fn add_routes(edit router: http.Router<Text>) { router.read("GET /notices", list_notices) }
+
+pub type Kind = placed | canceled
+pub Kind is Json, Row
+
+data Terms {
+  group_id: Int,
+  units: Int,
+  unit_price: Int,
+  pickup_on: Date,
+  host_id: Int?,
+  area_id: Int?,
+}
+
+Terms is Json {
+  is_saved = true
+  writes_null = true
+}
+
+// Returns the terms of each of the group's members.
+fn terms_by_member(group: Group) -> Map<Int, Terms> {
+  unit_price = group.unit_price()
+  Map.of_pairs(
+    group.orders.map(
+      (member_id, order) => (
+        member_id,
+        Terms {
+          group_id: group.id,
+          units: order.units,
+          unit_price,
+          pickup_on: group.pickup_on,
+          host_id: group.host?.id,
+          area_id: group.host?.area_id,
+        },
+      )
+    )
+  )
+}
+
+data NewNotice is Row {
+  member_id: Int,
+  kind: Kind,
+  old_terms: json.AsText<Terms>,
+  new_terms: json.AsText<Terms>,
+}
+
+// Leaves a notice for each member of `before`, all of whom are now in `after`.
+pub fn send(edit tx: Tx, kind: Kind, before: Group, after: Group) {
+  current = terms_by_member(after)
+  notices = terms_by_member(before).map((member_id, former) => NewNotice {
+    member_id,
+    kind,
+    old_terms: json.AsText(former),
+    new_terms: json.AsText(current[member_id]),
+  })
+
+  _ = tx.insert_all(access.all_notices(), notices)
+}
+
+data NoticeRow is Row { id: Int, sent_at: Moment, sent: NewNotice }
+data Notice is Json { id: Int, sent_at: Moment, kind: Kind, old_terms: Terms, new_terms: Terms }
+
+fn list_notices(member: SignedIn<Text>, paging: Paging) -> Page<Notice> {
+  page = db.page<NoticeRow>(access.own_notices(member), "id desc", paging.page())
+  items = page.items.map(found => Notice {
+    id: found.id,
+    sent_at: found.sent_at,
+    kind: found.sent.kind,
+    old_terms: found.sent.old_terms.value,
+    new_terms: found.sent.new_terms.value,
+  })
+
+  Page { items, next: page.next }
+}
