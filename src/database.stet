@@ -138,6 +138,7 @@ pub Migrations is db.Schema {
         create index notice_by_member on notice (member_id, id)
         """,
     ),
+    db.step("add_host_left_at", "alter table buying_group add column host_left_at timestamptz"),
   ]
 
   plain = access.plain_tables

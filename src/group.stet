@@ -29,6 +29,34 @@ pub fn Group.unit_price(self) -> Rupiah { @offer.unit_price(@units()) }
 // A group closes as its pickup day begins.
 pub fn Group.is_open(self, today: Date) -> Bool { @status == :open and today < @pickup_on }
 
+// A group that's under way needs a host, and can still be given a different one.
+pub fn Group.is_under_way(self, today: Date) -> Bool {
+  @is_open(today) or (@status == :placed and today <= @pickup_on)
+}
+
+// Returns the limits that every member's allow, or none if there are no members.
+pub fn Group.common_limits(self) -> Limits? {
+  claim (result is none) == @orders.is_empty()
+  claim if result is some(common) {
+    every area_id: Int {
+      common.areas.has(area_id) == every _, order in @orders { order.limits.areas.has(area_id) }
+    }
+  }
+
+  claim if result is some(common) {
+    every _, order in @orders { common.latest_on <= order.limits.latest_on }
+  }
+
+  var common: Limits? = none
+  for _, order in @orders {
+    common = if common is some(so_far) { so_far.shared_with(order.limits) } else { order.limits }
+  }
+
+  common
+}
+
+pub fn Group.common_areas(self) -> List<Int> { @common_limits()?.areas else [] }
+
 // Every member can come to the group's host, on the group's day.
 pub spec fn Group.suits_everyone(self) -> Bool {
   @host is some(host) and every _, order in @orders { order.limits.allow(host.area_id, @pickup_on) }
@@ -83,6 +111,39 @@ pub fn Group.withdraw(edit self, member_id: Int, today: Date) {
   _ = @orders.swap_remove(member_id)
   if edit @host is some(host) { host.room += units }
   if @orders.is_empty() { @status = :canceled }
+}
+
+// Moves the group to one of `hosts`, whose room it then uses, or leaves it with none if nobody
+// suits. `hosts` doesn't include the one who is leaving.
+pub fn Group.replace_host(edit self, edit hosts: List<Host>) {
+  // The orders, the price list and the date stay as they were.
+  claim identical(self, Group { ..old self, host: @host })
+  claim if @host is some(host) {
+    every _, order in @orders { order.limits.areas.has(host.area_id) }
+  }
+
+  claim if @host is some(host) { (old hosts).has(Host { ..host, room: host.room + @units() }) }
+
+  // The next group can't be given the same room.
+  claim hosts.size == (old hosts).size
+  claim every at, other in old hosts {
+    hosts[at] == if @host is some(host) and host.id == other.id { host } else { other }
+  }
+
+  // A group is only left without a host if nobody could take it.
+  claim if @host is none and not @orders.is_empty() {
+    every host in old hosts {
+      host.room < @units() or any _, order in @orders { not order.limits.areas.has(host.area_id) }
+    }
+  }
+
+  units = @units()
+  @host = pickup.choose_host(hosts, @common_areas(), units, usual_area: @host?.area_id)
+  edit host = @host else return
+  host.room -= units
+  for edit other in hosts {
+    if other.id == host.id { other = host }
+  }
 }
 
 // Records that the purchase goes ahead. From now on its orders and its price are fixed.

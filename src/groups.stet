@@ -33,12 +33,13 @@ pub data GroupView {
   pickup_on: Date,
   host_id: Int?,
   area_id: Int?,
+  host_left_at: Moment?,  // when a host last left this group
 }
 
 pub GroupView is Json { writes_null = true }
 pub GroupView is Row
 
-fn views() -> sql.Rows<GroupView> {
+pub fn views() -> sql.Rows<GroupView> {
   """
     select buying_group.*, greatest(offer.minimum - units, 0) as units_short
     from buying_group join offer on offer.id = offer_id
@@ -49,12 +50,18 @@ pub fn view(edit tx: Tx, id: Int) -> GroupView { error.found(tx.find<GroupView>(
 
 fn show_group(_: SignedIn<Text>, edit tx: Tx, id: Int) -> GroupView { view(edit tx, id) }
 
-data Filter is http.Query { product_id: Int? = none, area_id: Int? = none, status: Status = :open }
+data Filter is http.Query {
+  product_id: Int? = none,
+  area_id: Int? = none,
+  host_id: Int? = none,
+  status: Status = :open,
+}
 
 fn list_groups(_: SignedIn<Text>, filter: Filter, paging: Paging) -> Page<GroupView> {
   var rows = views().where("status = {filter.status}")
   if filter.product_id is some(id) { rows = rows.where("product_id = {id}") }
   if filter.area_id is some(id) { rows = rows.where("area_id = {id}") }
+  if filter.host_id is some(id) { rows = rows.where("host_id = {id}") }
   db.page<GroupView>(rows, "id", paging.page())
 }
 

@@ -12,6 +12,7 @@ import ./access { Role }
 import ./accounts
 import ./catalog
 import ./database
+import ./departures
 import ./groups
 import ./hosts
 import ./notices
@@ -26,6 +27,7 @@ fn add_routes(edit router: http.Router<Text>) {
   orders.add_routes(edit router)
   purchases.add_routes(edit router)
   notices.add_routes(edit router)
+  departures.add_routes(edit router)
   router.health("/healthz", () => true)
 }
 

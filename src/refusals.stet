@@ -14,6 +14,8 @@ pub table Refusal  | sentence: Literal {
   not_placed       | "The group isn't waiting for a delivery."
   too_early        | "The pickup day hasn't come yet."
   finished         | "The group has been delivered, canceled or merged."
+  has_host         | "The group has a host."
+  delivery_due     | "A past delivery has to be marked as delivered, or canceled, first."
 }
 
 pub fn Refusal.error(self) -> error.Error { error.conflict("{@sentence}", code: "{self}") }

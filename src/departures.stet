@@ -1,0 +1,88 @@
+// Hosts leave, their groups get new ones, and coordinators see which groups still need help.
+import error
+import json { Json }
+import server/db { Page, Tx }
+import server/http { MaybeStaff, Staff }
+import server/verbs { Verbs }
+import ./access
+import ./api { Paging }
+import ./group { Group }
+import ./group_store
+import ./groups { GroupView }
+import ./notices
+import ./purchases
+import ./refusals { Refusal }
+
+pub fn add_routes(edit router: http.Router<Text>) {
+  router.change("POST /hosts/:id/leave", leave)
+  router.change("POST /groups/:id/find-host", find_host)
+  router.read("GET /shortfalls", list_shortfalls)
+}
+
+data Departure is Json { groups: List<GroupView> }
+
+// A host can leave even if nobody can take over. A group then waits, with its orders as they were.
+fn leave(user: MaybeStaff<Text>, edit tx: Tx, id: Int) -> Departure {
+  managed = access.hosts_managed_by(user)
+  _ = error.found(tx.one<Int>("select id from {managed} where id = {id}"))
+  today = api.today()
+  hosted = group_store.load_all(edit tx, "host_id = {id} and status in ('open', 'placed')")
+
+  // Those goods may be in the host's house, so no other host can take them over.
+  if hosted.any(each => each.status == :placed and each.pickup_on < today) {
+    fail Refusal.delivery_due.error()
+  }
+
+  tx.must_change("update {managed} set left_at = now() where id = {id}")
+  var hosts =
+    group_store.hosts_in(edit tx, Set.of(hosted.flat_map(each => each.common_areas())).keys())
+
+  // Purchases that are going ahead have the first pick, and then those that are due soonest.
+  for before in hosted.sorted_by(each => each.status != :placed) {
+    if not before.is_under_way(today) {
+      purchases.cancel_group(edit tx, before.id)
+      continue
+    }
+
+    var after = copy before
+    after.replace_host(edit hosts)
+    save_new_host(edit tx, before, after)
+  }
+
+  ids = hosted.map(each => each.id)
+  tx.execute("update buying_group set host_left_at = now() where id = any({ids})")
+  Departure {
+    groups: tx.all<GroupView>(
+      "select * from {groups.views()} views where id = any({ids}) order by id"
+    ),
+  }
+}
+
+fn save_new_host(edit tx: Tx, before: Group, after: Group) {
+  group_store.save(edit tx, before, after)
+  notices.send(edit tx, if after.host is none { :host_lost } else { :new_host }, before, after)
+}
+
+// Looks again for a group that has no host, as when someone new has volunteered.
+fn find_host(_: Staff<Text>, edit tx: Tx, id: Int) -> GroupView {
+  before = group_store.load(edit tx, id)
+  if not before.is_under_way(api.today()) { fail Refusal.not_open.error() }
+  if before.host is not none { fail Refusal.has_host.error() }
+
+  var after = copy before, hosts = group_store.hosts_in(edit tx, before.common_areas())
+  after.replace_host(edit hosts)
+  if after.host is none { fail Refusal.no_room.error() }
+  save_new_host(edit tx, before, after)
+  groups.view(edit tx, id)
+}
+
+data Filter is http.Query { product_id: Int? = none, host_left: Bool = false }
+
+// Lists the groups that are short of units or of a host, with the most urgent first.
+fn list_shortfalls(_: Staff<Text>, filter: Filter, paging: Paging) -> Page<GroupView> {
+  var rows =
+    groups.views().where("status in ('open', 'placed') and (units_short > 0 or host_id is null)")
+  if filter.product_id is some(id) { rows = rows.where("product_id = {id}") }
+  if filter.host_left { rows = rows.where("host_left_at is not null") }
+  db.page<GroupView>(rows, "pickup_on, id", paging.page())
+}

@@ -1,0 +1,90 @@
+import keys { KeyChecks }
+import tasks
+import server/scenarios
+import ./scenes { add_member, coordinator, order, refusal, try_join, volunteer, with_town }
+
+with scenarios
+with Keys, KeyChecks = scenes.fake_keys()
+
+test "a new host takes over at the same price and date, and members are told" {
+  with_town(town => {
+    ani = add_member("ani")
+    id = town.open(ani, order(15))
+    expect town.indah.post("/hosts/1/leave", "").status() == 404
+    expect town.hadi.post("/hosts/1/leave", "").int_at("groups.0.host_id") == 2
+    expect town.hadi.post("/hosts/1/leave", "").status() == 404
+    expect town.hadi.get("/groups/{id}/orders").status() == 403
+    expect town.indah.get("/groups?host_id=2").int_at("items.0.id") == id
+
+    terms = ani.get("/orders")
+    expect terms.text_at("items.0.address") == "Jalan indah 1"
+    expect terms.int_at("items.0.unit_price") == 65_000
+    expect terms.text_at("items.0.pickup_on") == "2027-03-10"
+
+    told = ani.get("/notices")
+    expect told.text_at("items.0.kind") == "new_host"
+    expect told.int_at("items.0.old_terms.area_id") == town.tebet
+    expect told.int_at("items.0.new_terms.area_id") == town.menteng
+  })
+}
+
+test "a group that nobody suits waits for a volunteer" {
+  with_town(town => {
+    (ani, budi) = (add_member("ani"), add_member("budi"))
+    id = town.open(ani, order(9))
+    _ = try_join(budi, id, order(1, [town.tebet]))
+    expect refusal(coordinator().post("/groups/{id}/find-host", "")) == "has_host"
+    expect coordinator().post("/hosts/1/leave", "").json_at("groups.0.host_id") == "null"
+    expect ani.get("/notices").text_at("items.0.kind") == "host_lost"
+    expect refusal(coordinator().post("/groups/{id}/place", "")) == "no_host"
+    expect refusal(coordinator().post("/groups/{id}/find-host", "")) == "no_room"
+
+    _ = volunteer(budi, town.tebet, 10)
+    expect ani.post("/groups/{id}/find-host", "").status() == 403
+    expect coordinator().post("/groups/{id}/find-host", "").int_at("host_id") == 3
+    expect coordinator().post("/groups/{id}/place", "").status() == 200
+  })
+}
+
+test "a placed purchase has the first pick, and coordinators see what remains short" {
+  with_town(town => {
+    ani = add_member("ani")
+    _ = town.indah.post("/hosts/2/leave", "")
+    (short, full) = (town.open(ani, order(8), day: 5), town.open(ani, order(10)))
+    _ = volunteer(town.indah, town.menteng, 20)
+    untouched = town.open(ani, order(5, [town.menteng]), day: 9)
+    _ = coordinator().post("/groups/{full}/place", "")
+
+    left = town.hadi.post("/hosts/1/leave", "")
+    expect left.json_at("groups.0.host_id") == "null" and left.int_at("groups.1.host_id") == 3
+
+    expect coordinator().get("/shortfalls").int_at("items.1.id") == untouched
+    listed = coordinator().get("/shortfalls?host_left=true")
+    expect listed.int_at("items.size") == 1 and listed.int_at("items.0.id") == short
+    expect listed.int_at("items.0.units_short") == 2
+    expect ani.get("/shortfalls").status() == 403
+  })
+}
+
+test "a host can't leave with an overdue delivery" {
+  with_town(town => {
+    id = town.open(add_member("ani"), order(10), day: 2)
+    _ = coordinator().post("/groups/{id}/place", "")
+    scenes.skip_days(2)
+    expect refusal(town.hadi.post("/hosts/1/leave", "")) == "delivery_due"
+    _ = town.hadi.post("/groups/{id}/deliver", "")
+    expect town.hadi.post("/hosts/1/leave", "").int_at("groups.size") == 0
+  })
+}
+
+test "when two hosts leave at once, neither is left with the other's group" {
+  with_town(town => {
+    ani = add_member("ani")
+    for _ in 0..2 { _ = town.open(ani, order(5)) }
+    statuses = tasks.map_index(2, i => coordinator().post("/hosts/{i + 1}/leave", "").status())
+    expect statuses == [200, 200]
+    listed = ani.get("/groups")
+    expect listed.json_at("items.0.host_id") == "null"
+      and listed.json_at("items.1.host_id") == "null"
+  })
+}
