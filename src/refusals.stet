@@ -1,21 +1,26 @@
 // Why a rule says no. A client gets 409, with the case's name as the code.
 import error
 
-pub table Refusal  | sentence: Literal {
-  not_open         | "The group is no longer open."
-  no_host          | "The group has no host."
-  already_joined   | "You already have an order in this group."
-  not_a_member     | "You have no order in this group."
-  area_unsuitable  | "The pickup area isn't one that everyone accepts."
-  date_too_late    | "The pickup date is after someone's latest date."
-  no_room          | "There's no host with room for so many units."
-  price_would_rise | "That would raise someone's unit price."
-  short            | "The group hasn't reached its minimum."
-  not_placed       | "The group isn't waiting for a delivery."
-  too_early        | "The pickup day hasn't come yet."
-  finished         | "The group has been delivered, canceled or merged."
-  has_host         | "The group has a host."
-  delivery_due     | "A past delivery has to be marked as delivered, or canceled, first."
+pub table Refusal      | sentence: Literal {
+  not_open             | "The group is no longer open."
+  no_host              | "The group has no host."
+  already_joined       | "You already have an order in this group."
+  not_a_member         | "You have no order in this group."
+  area_unsuitable      | "The pickup area isn't one that everyone accepts."
+  date_too_late        | "The pickup date is after someone's latest date."
+  no_room              | "There's no host with room for so many units."
+  price_would_rise     | "That would raise someone's unit price."
+  short                | "The group hasn't reached its minimum."
+  not_placed           | "The group isn't waiting for a delivery."
+  too_early            | "The pickup day hasn't come yet."
+  finished             | "The group has been delivered, canceled or merged."
+  has_host             | "The group has a host."
+  delivery_due         | "A past delivery has to be marked as delivered, or canceled, first."
+  not_a_pair           | "A merger needs two different groups for the same product."
+  not_short            | "A group that has reached its minimum isn't merged."
+  further_from_minimum | "That would leave a group further from its minimum."
+  less_time_to_fill    | "That would leave a short group with less time to fill."
+  consent_needed       | "Someone in both groups hasn't agreed."
 }
 
 pub fn Refusal.error(self) -> error.Error { error.conflict("{@sentence}", code: "{self}") }

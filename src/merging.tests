@@ -1,0 +1,54 @@
+import ./samples { group_of, march, order, rice }
+
+fn terms(unit_price: Rupiah = 70_000, day: Int = 10, area_id: Int = 1, room: Size = 12) -> Terms {
+  Terms { offer: rice(), unit_price, pickup_on: march(day), host: Host { id: 1, area_id, room } }
+}
+
+fn merged(first: Group, second: Group, on: Terms = terms(), consents: Consents = Map()) -> Group {
+  merge(first, second, on, consents, march(1))
+}
+
+test "two short groups earn the discount together" {
+  group = merged(group_of(1, [(1, order(8))]), group_of(2, [(2, order(7))]))
+  expect group.id == 1 and group.units() == 15 and group.unit_price() == 65_000
+  expect group.host?.room == 5
+}
+
+test "only two open, short groups for one product can merge" {
+  (first, second) = (group_of(1, [(1, order(8))]), group_of(2, [(2, order(7))]))
+  expect merged(first, first) fails :not_a_pair
+  expect merged(first, Group { ..second, product_id: 2 }) fails :not_a_pair
+  expect merged(first, Group { ..second, status: :canceled }) fails :not_open
+  expect merge(first, second, terms(), Map(), march(10)) fails :not_open
+  expect merged(first, group_of(2, [(2, order(10))])) fails :not_short
+}
+
+test "terms are refused if they're worse for anyone, or don't fit the host" {
+  first = group_of(1, [(1, order(5))])
+  second = group_of(2, [(2, order(4)), (3, order(1, areas: [1], latest: 12))])
+  cheaper = Group { ..second, offer: Offer { ..rice(), base_price: 69_999 } }
+  wholesale = Offer { ..rice(), minimum: 16, discounts: [] }
+
+  expect merged(first, second, terms(day: 12, room: 5)).units() == 10
+  expect merged(first, cheaper) fails :price_would_rise
+  expect merged(first, second, terms(unit_price: 65_000)) fails :price_would_rise
+  expect merged(first, second, terms(area_id: 2)) fails :area_unsuitable
+  expect merged(first, second, terms(day: 13)) fails :date_too_late
+  expect merged(first, second, terms(room: 4)) fails :no_room
+  expect merged(first, second, Terms { ..terms(), offer: wholesale }) fails :further_from_minimum
+}
+
+test "groups that are still short together keep their time to fill" {
+  (first, second) = (group_of(1, [(1, order(2))]), group_of(2, [(2, order(2))]))
+  expect merged(first, second, terms(day: 9)) fails :less_time_to_fill
+}
+
+test "a member's two orders are added only with their consent, and keep both sets of limits" {
+  first = group_of(1, [(1, order(3, areas: [1, 2], latest: 12))])
+  second = group_of(2, [(1, order(4, areas: [3, 1], latest: 15))])
+  expect merged(first, second) fails :consent_needed
+  expect merged(first, second, consents: Map.of_pairs([(1, 6), (2, 7)])) fails :consent_needed
+
+  group = merged(first, second, consents: Map.of_pairs([(1, 7)]))
+  expect group.orders.values() == [order(7, areas: [1], latest: 12)]
+}
