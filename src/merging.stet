@@ -55,8 +55,13 @@ pub fn Candidate.objection(self, offer: Offer, units: Size, pickup_on: Date) -> 
 }
 
 // Returns how much of this host's room the group already has.
-pub fn Candidate.units_with(self, host: Host) -> Size {
+fn Candidate.units_with(self, host: Host) -> Size {
   if @host?.id == host.id { @units } else { 0 }
+}
+
+// Returns the room that a host would have left with both groups, or none if they wouldn't fit.
+pub fn room_left(host: Host, first: Candidate, second: Candidate) -> Size? {
+  Size.of(host.room + first.units_with(host) + second.units_with(host) - first.units - second.units)
 }
 
 // Fails unless the terms are fair to everyone, and the host has room. Returns the room that's left.
@@ -73,8 +78,7 @@ pub fn check(first: Candidate, second: Candidate, terms: Terms) -> Size {
     fail Refusal.area_unsuitable
   }
 
-  Size.of(host.room + first.units_with(host) + second.units_with(host) - units)
-    else fail Refusal.no_room
+  room_left(host, first, second) else fail Refusal.no_room
 }
 
 // Returns the members of both groups who haven't agreed to the sum of the orders they have now.
