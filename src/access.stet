@@ -53,7 +53,7 @@ pub fn check_runs_group(user: MaybeStaff<Text>, edit tx: Tx, group_id: Int) {
 }
 
 // ## Tables
-// The catalog and the groups look the same to everyone, so their tables are plain.
+// The catalog, the groups and the mergers hold nothing personal, so their tables are plain.
 
 pub type Accounts {}
 
@@ -115,4 +115,4 @@ pub fn own_notices(member: SignedIn<Text>) -> sql.Rows<Notices> {
 pub fn all_notices() -> sql.Writable<Notices, sql.Everyone> { Notices.rows() }
 
 // A statement may name these tables.
-pub const plain_tables = tables.plain(["area", "product", "offer", "buying_group"])
+pub const plain_tables = tables.plain(["area", "product", "offer", "buying_group", "merger"])

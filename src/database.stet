@@ -139,6 +139,34 @@ pub Migrations is db.Schema {
         """,
     ),
     db.step("add_host_left_at", "alter table buying_group add column host_left_at timestamptz"),
+    db.step(
+      "create_merger",
+      """
+        alter table buying_group
+          add column merged_into bigint references buying_group,
+          add constraint merged_is_empty check (status <> 'merged' or units = 0);
+        create table merger (
+          id bigserial primary key,
+          first_id bigint not null references buying_group,
+          second_id bigint not null references buying_group,
+          offer_id bigint not null references offer,
+          unit_price bigint not null,
+          pickup_on date not null,
+          host_id bigint not null,
+          area_id bigint not null,
+          foreign key (host_id, area_id) references host (id, area_id),
+          check (first_id < second_id))
+        """,
+    ),
+    db_rules.on_update(
+      "merger_keeps_price",
+      "buying_group",
+      """
+        not exists (
+          select 1 from buying_group target
+          where target.id = new.merged_into and target.unit_price > old.unit_price)
+        """,
+    ),
   ]
 
   plain = access.plain_tables

@@ -14,7 +14,7 @@ fn expect_refused(rule: Str, statement: sql.Statement) {
       db.transaction(tx => tx.execute(statement))
       "it was saved"
     } catch e {
-      "{e}"
+      if e.cause is :constraint(name) { name } else { "{e}" }
     }
 
     expect reason.contains(rule)
@@ -33,5 +33,15 @@ test "the database refuses a write that breaks a rule" {
     expect_refused("goes_ahead_with_enough", "update buying_group set status = 'placed'")
     expect_refused("host_has_room", "update {access.all_hosts()} set capacity = 3")
     expect_refused("host_has_room", "update {access.all_hosts()} set left_at = now()")
+  })
+}
+
+test "the database refuses a merger that raises a price or leaves units behind" {
+  with_town(town => {
+    ani = add_member("ani")
+    _ = town.open(ani, order(4))
+    _ = town.open(ani, order(15))
+    expect_refused("merger_keeps_price", "update buying_group set merged_into = 1 where id = 2")
+    expect_refused("merged_is_empty", "update buying_group set status = 'merged' where id = 2")
   })
 }

@@ -34,6 +34,7 @@ pub data GroupView {
   host_id: Int?,
   area_id: Int?,
   host_left_at: Moment?,  // when a host last left this group
+  merged_into: Int?,
 }
 
 pub GroupView is Json { writes_null = true }

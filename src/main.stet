@@ -15,6 +15,7 @@ import ./database
 import ./departures
 import ./groups
 import ./hosts
+import ./mergers
 import ./notices
 import ./orders
 import ./purchases
@@ -28,6 +29,7 @@ fn add_routes(edit router: http.Router<Text>) {
   purchases.add_routes(edit router)
   notices.add_routes(edit router)
   departures.add_routes(edit router)
+  mergers.add_routes(edit router)
   router.health("/healthz", () => true)
 }
 

@@ -111,6 +111,10 @@ pub fn try_join(member: TestClient, group_id: Int, new: OrderBody) -> Reply {
   member.post("/groups/{group_id}/order", json.encode(new))
 }
 
+pub fn try_merge(one: Int, other: Int) -> Reply {
+  coordinator().post("/mergers", "\{\"group_ids\":[{one},{other}]}")
+}
+
 // Time passes quickest while the server is off.
 pub fn skip_days(days: Int) {
   scenarios.kill()

@@ -1,0 +1,79 @@
+import keys { KeyChecks }
+import tasks
+import server/scenarios
+import ./scenes { add_member, coordinator, order, refusal, try_merge, with_town }
+
+with scenarios
+with Keys, KeyChecks = scenes.fake_keys()
+
+test "two short groups merge, and their members see the new terms" {
+  with_town(town => {
+    (ani, budi) = (add_member("ani"), add_member("budi"))
+    first = town.open(ani, order(7, [town.tebet]), day: 8)
+    second = town.open(budi, order(8))
+    expect ani.post("/mergers", `{"group_ids":[1,2]}`).status() == 403
+    merger = try_merge(second, first)
+    expect coordinator().get("/mergers/{merger.int_at("id")}").int_at("unit_price") == 65_000
+
+    terms = budi.get("/orders")
+    expect terms.int_at("items.size") == 1 and terms.int_at("items.0.group_id") == first
+    expect terms.int_at("items.0.total_price") == 8 * 65_000
+    expect terms.text_at("items.0.address") == "Jalan hadi 1"
+
+    told = budi.get("/notices")
+    expect told.text_at("items.0.kind") == "merged"
+    expect told.json_at("items.0.old_terms")
+      == `{"group_id":2,"units":8,"unit_price":70000,"pickup_on":"2027-03-10","host_id":2,"area_id":2}`
+    expect told.json_at("items.0.new_terms")
+      == `{"group_id":1,"units":8,"unit_price":65000,"pickup_on":"2027-03-08","host_id":1,"area_id":1}`
+    expect ani.get("/notices").int_at("items.0.new_terms.unit_price") == 65_000
+
+    emptied = ani.get("/groups/{second}")
+    expect emptied.int_at("merged_into") == first and emptied.int_at("units") == 0
+    expect emptied.text_at("status") == "merged"
+    expect town.try_open(budi, order(20, [town.menteng])).status() == 201
+    expect coordinator().post("/groups/{first}/place", "").int_at("units") == 15
+  })
+}
+
+test "a refused merger says why, and changes nothing" {
+  with_town(town => {
+    (ani, budi) = (add_member("ani"), add_member("budi"))
+    oil = scenes.add_offer(scenes.add_product("Minyak"))
+    first = town.open(ani, order(7, [town.tebet]))
+    expect refusal(try_merge(first, first)) == "not_a_pair"
+    expect try_merge(first, 99).status() == 404
+    expect refusal(try_merge(first, town.open(budi, order(1, [town.menteng]), offer_id: oil)))
+      == "not_a_pair"
+    expect refusal(try_merge(first, town.open(budi, order(9, [town.menteng])))) == "area_unsuitable"
+    expect refusal(try_merge(first, town.open(budi, order(10, [town.tebet])))) == "not_short"
+    expect refusal(try_merge(first, town.open(budi, order(4)))) == "no_room"
+    expect coordinator().get("/mergers").int_at("items.size") == 0
+    expect ani.get("/notices").int_at("items.size") == 0
+  })
+}
+
+test "a merger gives a host to a group that had lost theirs" {
+  with_town(town => {
+    first = town.open(add_member("ani"), order(3, [town.menteng]))
+    _ = town.open(town.indah, order(14, [town.menteng]))
+    second = town.open(add_member("budi"), order(4))
+    expect town.hadi.post("/hosts/1/leave", "").json_at("groups.0.host_id") == "null"
+    _ = town.indah.delete("/groups/2/order")
+
+    expect try_merge(first, second).int_at("host_id") == 2
+    listed = coordinator().get("/shortfalls?host_left=true")
+    expect listed.int_at("items.0.id") == first and listed.int_at("items.0.units_short") == 3
+  })
+}
+
+test "a group that two coordinators merge at once goes into only one of them" {
+  with_town(town => {
+    ids = ["ani", "budi", "citra"].map(name => town.open(add_member(name), order(5)))
+    statuses = tasks.map_index(2, i => try_merge(ids[i], ids[2]).status())
+    expect statuses.sorted() == [201, 409]
+    listed = coordinator().get("/groups")
+    expect listed.int_at("items.size") == 2
+    expect listed.int_at("items.0.units") + listed.int_at("items.1.units") == 15
+  })
+}
