@@ -114,5 +114,14 @@ pub fn own_notices(member: SignedIn<Text>) -> sql.Rows<Notices> {
 
 pub fn all_notices() -> sql.Writable<Notices, sql.Everyone> { Notices.rows() }
 
+pub type Answers {}
+
+Answers is tables.Shared {
+  name = "answer"
+  fixed = ["merger_id", "member_id"]
+}
+
+pub fn all_answers() -> sql.Writable<Answers, sql.Everyone> { Answers.rows() }
+
 // A statement may name these tables.
 pub const plain_tables = tables.plain(["area", "product", "offer", "buying_group", "merger"])

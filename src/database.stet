@@ -167,6 +167,32 @@ pub Migrations is db.Schema {
           where target.id = new.merged_into and target.unit_price > old.unit_price)
         """,
     ),
+    db.step(
+      "create_answer",
+      """
+        alter table merger add column status text not null default 'done', add column reason text;
+        alter table merger alter column status set default 'asking';
+        create index merger_by_first on merger (first_id);
+        create index merger_by_second on merger (second_id);
+        create index merger_by_status on merger (status, host_id);
+        create table answer (
+          merger_id bigint not null references merger,
+          member_id bigint not null references account,
+          units bigint not null,
+          agrees boolean not null,
+          primary key (merger_id, member_id))
+        """,
+    ),
+    db_rules.on_update(
+      "combined_with_consent",
+      "member_order",
+      """
+        exists (
+          select 1 from answer join merger on merger.id = answer.merger_id
+          where merger.first_id = new.group_id and merger.status = 'done'
+          and answer.member_id = new.member_id and answer.agrees and answer.units = new.units)
+        """,
+    ),
   ]
 
   plain = access.plain_tables

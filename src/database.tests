@@ -31,6 +31,7 @@ test "the database refuses a write that breaks a rule" {
     expect_refused("limits_are_kept", "update buying_group set host_id = 2, area_id = 2")
     expect_refused("limits_are_kept", "update buying_group set pickup_on = '2027-03-21'")
     expect_refused("goes_ahead_with_enough", "update buying_group set status = 'placed'")
+    expect_refused("combined_with_consent", "update {access.all_orders()} set areas = array[1, 2]")
     expect_refused("host_has_room", "update {access.all_hosts()} set capacity = 3")
     expect_refused("host_has_room", "update {access.all_hosts()} set left_at = now()")
   })

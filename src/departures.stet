@@ -9,6 +9,7 @@ import ./api { Paging }
 import ./group { Group }
 import ./group_store
 import ./groups { GroupView }
+import ./mergers
 import ./notices
 import ./purchases
 import ./refusals { Refusal }
@@ -34,6 +35,7 @@ fn leave(user: MaybeStaff<Text>, edit tx: Tx, id: Int) -> Departure {
   }
 
   tx.must_change("update {managed} set left_at = now() where id = {id}")
+  mergers.host_left(edit tx, id)
   var hosts =
     group_store.hosts_in(edit tx, Set.of(hosted.flat_map(each => each.common_areas())).keys())
 

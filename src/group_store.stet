@@ -25,6 +25,8 @@ pub fn hosts_in(edit tx: Tx, areas: [Int]) -> List<Host> {
   tx.all<Host>("select * from {host_rooms()} hosts where area_id = any({areas})")
 }
 
+pub fn find_host(edit tx: Tx, id: Int) -> Host? { tx.find<Host>(host_rooms(), id) }
+
 data GroupRow is Row {
   id: Int,
   product_id: Int,
@@ -127,12 +129,15 @@ pub fn save(edit tx: Tx, before: Group, after: Group) {
     )
   }
 
-  var added = List<OrderRow>()
+  var changed = List<OrderRow>()
   for member_id, order in after.orders {
-    if before.orders.has(member_id) { continue }
+    if before.orders.get(member_id) == order { continue }
     Limits { areas, latest_on } = order.limits
-    added.push(OrderRow { group_id: after.id, member_id, units: order.units, areas, latest_on })
+    changed.push(OrderRow { group_id: after.id, member_id, units: order.units, areas, latest_on })
   }
 
-  _ = tx.insert_all(access.all_orders(), added)
+  _ = tx.insert_all(access.all_orders(), changed, on_conflict: """
+    (group_id, member_id) do update
+    set units = excluded.units, areas = excluded.areas, latest_on = excluded.latest_on
+    """)
 }

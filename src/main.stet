@@ -19,6 +19,7 @@ import ./mergers
 import ./notices
 import ./orders
 import ./purchases
+import ./questions
 
 fn add_routes(edit router: http.Router<Text>) {
   accounts.add_routes(edit router)
@@ -30,6 +31,7 @@ fn add_routes(edit router: http.Router<Text>) {
   notices.add_routes(edit router)
   departures.add_routes(edit router)
   mergers.add_routes(edit router)
+  questions.add_routes(edit router)
   router.health("/healthz", () => true)
 }
 

@@ -1,4 +1,4 @@
-// The routes that start and show mergers.
+// A merger, from when a coordinator starts it until it's done or dropped.
 import error
 import json { Json }
 import sql { Row }
@@ -7,46 +7,71 @@ import server/db { Page, Tx }
 import server/http { Created, Staff }
 import server/row
 import server/verbs { Verbs }
+import ./access
 import ./api { Paging }
+import ./catalog
 import ./group { Group }
 import ./group_store
-import ./merging { Candidate }
+import ./merging { Candidate, Terms }
 import ./notices
 import ./planner
+import ./pricing { Rupiah }
+import ./questions
 import ./refusals { Refusal }
 
 pub fn add_routes(edit router: http.Router<Text>) {
   router.change("POST /mergers", start)
   router.read("GET /mergers", list_mergers)
   router.query("GET /mergers/:id", show_merger)
+  router.change("POST /mergers/:id/cancel", cancel)
 }
 
+pub type Status = asking | done | declined | outdated | canceled
+pub Status is Json, Row
+
 // The second group's orders move into the first, which is the older.
-data Merger is Row {
+pub data Merger {
   id: Int,
+  status: Status,
+  reason: Refusal?,        // why it's outdated
+  waiting_for: List<Int>,  // the members who have yet to agree
   first_id: Int,
   second_id: Int,
   offer_id: Int,
-  unit_price: Int,
+  unit_price: Rupiah,
   pickup_on: Date,
   host_id: Int,
   area_id: Int,
 }
 
 Merger is Json { writes_null = true }
+Merger is Row
 
-fn views() -> sql.Rows<Merger> { "select * from merger" }
+fn views() -> sql.Rows<Merger> {
+  """
+    select shown.*, array(
+      select member_id from {questions.all()} question
+      where merger_id = shown.id and not has_agreed order by member_id
+    ) as waiting_for
+    from merger shown
+    """
+}
 
-fn view(edit tx: Tx, id: Int) -> Merger { error.found(tx.find<Merger>(views(), id)) }
+pub fn view(edit tx: Tx, id: Int) -> Merger { error.found(tx.find<Merger>(views(), id)) }
 
 fn show_merger(_: Staff<Text>, edit tx: Tx, id: Int) -> Merger { view(edit tx, id) }
 
-fn list_mergers(_: Staff<Text>, paging: Paging) -> Page<Merger> {
-  db.page<Merger>(views(), "id desc", paging.page())
+data Filter is http.Query { status: Status? = none }
+
+fn list_mergers(_: Staff<Text>, filter: Filter, paging: Paging) -> Page<Merger> {
+  var rows = views()
+  if filter.status is some(status) { rows = rows.where("status = {status}") }
+  db.page<Merger>(rows, "id desc", paging.page())
 }
 
 data NewMerger is Json { group_ids: [Int; 2] }
 
+// If nobody is in both groups, they merge at once.
 fn start(_: Staff<Text>, edit tx: Tx, new: NewMerger) -> Created<Merger> {
   [one, other] = new.group_ids
   first = group_store.load(edit tx, min(one, other))
@@ -54,6 +79,8 @@ fn start(_: Staff<Text>, edit tx: Tx, new: NewMerger) -> Created<Merger> {
   if first.id == second.id or first.product_id != second.product_id {
     fail Refusal.not_a_pair.error()
   }
+
+  if not pending(edit tx, [first.id, second.id]).is_empty() { fail Refusal.merger_pending.error() }
 
   (hosts, today) = (group_store.hosts_in(edit tx, first.common_areas()), api.today())
   terms = planner.propose(
@@ -71,9 +98,64 @@ fn start(_: Staff<Text>, edit tx: Tx, new: NewMerger) -> Created<Merger> {
       {terms.host.id}, {terms.host.area_id})
     returning id
     """))
-  merged = merging.merge(first, second, terms, Map(), today) catch refusal { fail refusal.error() }
-  save_merged(edit tx, first, second, merged)
+  advance(edit tx, id)
   Created(view(edit tx, id))
+}
+
+fn cancel(_: Staff<Text>, edit tx: Tx, id: Int) -> Merger {
+  if view(edit tx, id).status != :asking { fail Refusal.not_pending.error() }
+  end(edit tx, id, :canceled)
+  view(edit tx, id)
+}
+
+// Returns the mergers that are waiting for answers, and involve any of these groups.
+fn pending(edit tx: Tx, group_ids: [Int]) -> List<Int> {
+  tx.all<Int>("""
+    select id from merger
+    where status = 'asking' and (first_id = any({group_ids}) or second_id = any({group_ids}))
+    """)
+}
+
+// Call this after a group has changed, since that may complete its merger or rule it out.
+pub fn group_changed(edit tx: Tx, group_id: Int) {
+  for id in pending(edit tx, [group_id]) { advance(edit tx, id) }
+}
+
+pub fn host_left(edit tx: Tx, host_id: Int) {
+  for id in tx.all<Int>("select id from merger where status = 'asking' and host_id = {host_id}") {
+    end(edit tx, id, :outdated, :no_host)
+  }
+}
+
+// Tries a waiting merger's terms on its groups as they are now. It's done if they still hold and
+// everyone has agreed, and it's outdated if they don't hold.
+pub fn advance(edit tx: Tx, id: Int) {
+  merger = view(edit tx, id)
+  host = group_store.find_host(edit tx, merger.host_id) else panic("host_left ends their mergers")
+  offer = catalog.offers_by_id(edit tx, [merger.offer_id])[merger.offer_id]
+  terms = Terms { offer, unit_price: merger.unit_price, pickup_on: merger.pickup_on, host }
+  first = group_store.load(edit tx, merger.first_id)
+  second = group_store.load(edit tx, merger.second_id)
+  given = consents(edit tx, id)
+
+  merged = merging.merge(first, second, terms, given, api.today()) catch refusal {
+    if refusal != :consent_needed { end(edit tx, id, :outdated, refusal) }
+    return
+  }
+
+  save_merged(edit tx, first, second, merged)
+  end(edit tx, id, :done)
+}
+
+pub fn end(edit tx: Tx, id: Int, status: Status, reason: Refusal? = none) {
+  tx.must_change("update merger set status = {status}, reason = {reason} where id = {id}")
+}
+
+data Consent is Row { member_id: Int, units: Int }
+
+fn consents(edit tx: Tx, id: Int) -> merging.Consents {
+  given = tx.all<Consent>("select * from {access.all_answers()} where merger_id = {id} and agrees")
+  Map.of(given, consent => (consent.member_id, consent.units))
 }
 
 fn save_merged(edit tx: Tx, first: Group, second: Group, merged: Group) {

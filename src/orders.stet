@@ -13,6 +13,7 @@ import ./catalog
 import ./group { Order, Status }
 import ./group_store
 import ./groups { GroupView }
+import ./mergers
 import ./pickup { Limits }
 import ./pricing { Units }
 
@@ -46,12 +47,14 @@ pub fn NewOrder.checked(self, edit tx: Tx, member: SignedIn<Text>) -> Order {
 fn join(member: SignedIn<Text>, edit tx: Tx, id: Int, new: NewOrder) -> Created<GroupView> {
   (order, today) = (new.checked(edit tx, member), api.today())
   group_store.change(edit tx, id, group => group.join(access.account_id(member), order, today))
+  mergers.group_changed(edit tx, id)
   Created(groups.view(edit tx, id))
 }
 
 fn withdraw(member: SignedIn<Text>, edit tx: Tx, id: Int) {
   today = api.today()
   group_store.change(edit tx, id, group => group.withdraw(access.account_id(member), today))
+  mergers.group_changed(edit tx, id)
 }
 
 data OwnOrder is Row {

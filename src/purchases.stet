@@ -7,6 +7,7 @@ import ./access
 import ./api
 import ./group_store
 import ./groups { GroupView }
+import ./mergers
 
 pub fn add_routes(edit router: http.Router<Text>) {
   router.change("POST /groups/:id/place", place)
@@ -35,6 +36,7 @@ fn cancel(_: Staff<Text>, edit tx: Tx, id: Int) -> GroupView {
 
 pub fn cancel_group(edit tx: Tx, id: Int) {
   group_store.change(edit tx, id, group => group.cancel(), notice: :canceled)
+  mergers.group_changed(edit tx, id)
 }
 
 // A group that wasn't placed before its pickup day is canceled, which frees its host's room. Each

@@ -1,5 +1,7 @@
 // Why a rule says no. A client gets 409, with the case's name as the code.
 import error
+import json { Json }
+import sql { Row }
 
 pub table Refusal      | sentence: Literal {
   not_open             | "The group is no longer open."
@@ -21,6 +23,10 @@ pub table Refusal      | sentence: Literal {
   further_from_minimum | "That would leave a group further from its minimum."
   less_time_to_fill    | "That would leave a short group with less time to fill."
   consent_needed       | "Someone in both groups hasn't agreed."
+  merger_pending       | "One of the groups is already waiting to merge."
+  not_pending          | "The merger is no longer waiting."
 }
+
+pub Refusal is Json, Row
 
 pub fn Refusal.error(self) -> error.Error { error.conflict("{@sentence}", code: "{self}") }

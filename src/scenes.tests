@@ -115,6 +115,10 @@ pub fn try_merge(one: Int, other: Int) -> Reply {
   coordinator().post("/mergers", "\{\"group_ids\":[{one},{other}]}")
 }
 
+pub fn reply_to(member: TestClient, merger_id: Int, combine: Bool) -> Reply {
+  member.post("/mergers/{merger_id}/answer", json.object().put("combine", combine).finish())
+}
+
 // Time passes quickest while the server is off.
 pub fn skip_days(days: Int) {
   scenarios.kill()

@@ -1,0 +1,78 @@
+// Someone who is in both groups of a merger is asked whether to add their two orders together.
+import error
+import json { Json }
+import sql { Row }
+import time { Date }
+import server/db { Page, Tx }
+import server/http { SignedIn }
+import server/verbs { Verbs }
+import ./access
+import ./api { Paging }
+import ./mergers
+
+pub fn add_routes(edit router: http.Router<Text>) {
+  router.read("GET /questions", list_questions)
+  router.change("POST /mergers/:id/answer", answer)
+}
+
+// `units` is the sum of the two orders, and the rest are the terms that it would be on.
+pub data Question {
+  merger_id: Int,
+  member_id: Int,
+  first_group_id: Int,
+  first_units: Int,
+  second_group_id: Int,
+  second_units: Int,
+  units: Int,
+  unit_price: Int,
+  pickup_on: Date,
+  area_id: Int,
+  has_agreed: Bool,
+}
+
+pub Question is Json, Row
+
+// Questions aren't stored. They follow from the orders as they are now, so a member whose orders
+// have changed since they agreed is asked again.
+pub fn all() -> sql.Rows<Question> {
+  """
+    select merger.id as merger_id, one.member_id,
+      one.group_id as first_group_id, one.units as first_units,
+      other.group_id as second_group_id, other.units as second_units,
+      one.units + other.units as units, merger.unit_price, merger.pickup_on, merger.area_id,
+      exists (
+        select 1 from {access.all_answers()}
+        where answer.merger_id = merger.id and answer.member_id = one.member_id
+          and answer.agrees and answer.units = one.units + other.units
+      ) as has_agreed
+    from merger
+    join {access.all_orders()} one on one.group_id = merger.first_id
+    join {access.all_orders()} other
+      on other.group_id = merger.second_id and other.member_id = one.member_id
+    where merger.status = 'asking'
+    """
+}
+
+fn own(member: SignedIn<Text>) -> sql.Rows<Question> {
+  all().where("member_id = {access.account_id(member)}")
+}
+
+fn list_questions(member: SignedIn<Text>, paging: Paging) -> Page<Question> {
+  db.page<Question>(own(member), "merger_id", paging.page())
+}
+
+data Answer is Json { combine: Bool }
+data Outcome is Json { status: mergers.Status }
+
+// A member can change a yes to a no for as long as the merger is waiting for others.
+fn answer(member: SignedIn<Text>, edit tx: Tx, id: Int, given: Answer) -> Outcome {
+  question = error.found(tx.one<Question>("select * from {own(member)} own where merger_id = {id}"))
+  tx.execute("""
+    insert into {access.all_answers()} (merger_id, member_id, units, agrees)
+    values ({id}, {question.member_id}, {question.units}, {given.combine})
+    on conflict (merger_id, member_id) do update set units = excluded.units, agrees = excluded.agrees
+    """)
+
+  if given.combine { mergers.advance(edit tx, id) } else { mergers.end(edit tx, id, :declined) }
+  Outcome { status: mergers.view(edit tx, id).status }
+}

@@ -1,0 +1,132 @@
+import keys { KeyChecks }
+import tasks
+import server/scenarios { TestClient }
+import ./scenes { Town, add_member, coordinator, order, refusal, reply_to, try_join, try_merge }
+
+with scenarios
+with Keys, KeyChecks = scenes.fake_keys()
+
+// Ani has 3 units in group 1 and 2 in group 2, and Budi has 4 and 6. Merger 1 is waiting for both.
+fn with_question(scene: fn(Town, TestClient, TestClient)) {
+  scenes.with_town(town => {
+    (ani, budi) = (add_member("ani"), add_member("budi"))
+    _ = try_join(budi, town.open(ani, order(3)), order(4))
+    _ = try_join(budi, town.open(ani, order(2, latest: 12)), order(6))
+    expect try_merge(1, 2).text_at("status") == "asking"
+    scene(town, ani, budi)
+  })
+}
+
+fn shown(field: Str) -> Text { coordinator().get("/mergers/1").json_at(field) }
+
+test "orders are added together once everyone in both groups has said yes" {
+  with_question((town, ani, budi) => {
+    asked = ani.get("/questions")
+    expect asked.int_at("items.size") == 1 and asked.int_at("items.0.units") == 5
+    expect asked.int_at("items.0.unit_price") == 65_000 and shown("waiting_for") == "[4,5]"
+    expect reply_to(town.hadi, 1, true).status() == 404
+    expect reply_to(coordinator(), 1, true).status() == 404
+    expect ani.post("/mergers/1/answer", "\{}").status() == 400
+
+    expect reply_to(ani, 1, true).text_at("status") == "asking" and shown("waiting_for") == "[5]"
+    expect ani.get("/orders").int_at("items.size") == 2
+    expect reply_to(budi, 1, true).text_at("status") == "done"
+
+    terms = ani.get("/orders")
+    expect terms.int_at("items.size") == 1 and terms.int_at("items.0.total_price") == 5 * 65_000
+    expect terms.text_at("items.0.latest_on") == "2027-03-12"
+    expect ani.get("/questions").int_at("items.size") == 0
+  })
+}
+
+test "one no ends the merger, even after a yes, and every order stands" {
+  with_question((_, ani, budi) => {
+    _ = reply_to(ani, 1, true)
+    expect reply_to(ani, 1, false).text_at("status") == "declined"
+    expect reply_to(budi, 1, true).status() == 404
+    expect ani.get("/groups/1").int_at("units") == 7 and ani.get("/groups/2").int_at("units") == 8
+  })
+}
+
+test "a yes only covers the units that were asked about" {
+  with_question((town, ani, budi) => {
+    _ = try_join(town.indah, 2, order(1))
+    _ = try_join(town.indah, 1, order(1))
+    expect shown("waiting_for") == "[3,4,5]"
+    _ = reply_to(town.indah, 1, true)
+    _ = reply_to(ani, 1, true)
+
+    _ = town.indah.delete("/groups/1/order")
+    _ = try_join(town.indah, 1, order(2))
+    expect reply_to(budi, 1, true).text_at("status") == "asking" and shown("waiting_for") == "[3]"
+    expect reply_to(town.indah, 1, true).text_at("status") == "done"
+    expect ani.get("/groups/1").int_at("units") == 18
+  })
+}
+
+test "a member who wants only one of their orders withdraws the other" {
+  with_question((town, ani, budi) => {
+    _ = try_join(town.indah, 1, order(2))
+    _ = reply_to(budi, 1, true)
+    _ = ani.delete("/groups/2/order")
+    expect shown("status") == `"done"` and ani.get("/orders").int_at("items.0.units") == 3
+  })
+}
+
+test "a merger is dropped once its terms can't be kept" {
+  with_question((town, ani, _) => {
+    reason = match each(0..5) {
+      0 => {
+        _ = ani.delete("/groups/1/order")
+        "price_would_rise"
+      }
+      1 => {
+        _ = try_join(town.indah, 1, order(1, [town.tebet]))
+        "area_unsuitable"
+      }
+      2 => {
+        _ = try_join(town.indah, 1, order(3))
+        "not_short"
+      }
+      3 => {
+        _ = coordinator().post("/groups/2/cancel", "")
+        "not_open"
+      }
+      else => {
+        _ = town.indah.post("/hosts/2/leave", "")
+        "no_host"
+      }
+    }
+
+    expect shown("status") == `"outdated"` and shown("reason") == "\"{reason}\""
+    expect ani.get("/questions").int_at("items.size") == 0
+  })
+}
+
+test "a host who has filled up while members were asked isn't overfilled" {
+  with_question((town, ani, budi) => {
+    _ = reply_to(ani, 1, true)
+    _ = town.open(town.indah, order(6, [town.menteng]))
+    expect reply_to(budi, 1, true).text_at("status") == "outdated"
+      and shown("reason") == `"no_room"`
+  })
+}
+
+test "a group is in one merger at a time, until a coordinator cancels that" {
+  with_question((town, ani, _) => {
+    third = town.open(town.indah, order(3))
+    expect refusal(try_merge(2, third)) == "merger_pending"
+    expect ani.post("/mergers/1/cancel", "").status() == 403
+    expect coordinator().post("/mergers/1/cancel", "").text_at("status") == "canceled"
+    expect refusal(coordinator().post("/mergers/1/cancel", "")) == "not_pending"
+    expect try_merge(2, third).text_at("status") == "done"
+  })
+}
+
+test "when the last two members answer at once, the groups merge once" {
+  with_question((_, ani, budi) => {
+    members = [ani, budi]
+    statuses = tasks.map_index(2, i => reply_to(members[i], 1, true).text_at("status"))
+    expect statuses.sorted() == ["asking", "done"] and ani.get("/groups/1").int_at("units") == 15
+  })
+}
