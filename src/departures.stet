@@ -36,8 +36,7 @@ fn leave(user: MaybeStaff<Text>, edit tx: Tx, id: Int) -> Departure {
 
   tx.must_change("update {managed} set left_at = now() where id = {id}")
   mergers.host_left(edit tx, id)
-  var hosts =
-    group_store.hosts_in(edit tx, Set.of(hosted.flat_map(each => each.common_areas())).keys())
+  var hosts = group_store.hosts_for(edit tx, hosted)
 
   // Purchases that are going ahead have the first pick, and then those that are due soonest.
   for before in hosted.sorted_by(each => each.status != :placed) {

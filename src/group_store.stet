@@ -25,6 +25,11 @@ pub fn hosts_in(edit tx: Tx, areas: [Int]) -> List<Host> {
   tx.all<Host>("select * from {host_rooms()} hosts where area_id = any({areas})")
 }
 
+// Returns the hosts whose area suits every member of at least one of these groups.
+pub fn hosts_for(edit tx: Tx, groups: [Group]) -> List<Host> {
+  hosts_in(edit tx, Set.of(groups.flat_map(each => each.common_areas())).keys())
+}
+
 pub fn find_host(edit tx: Tx, id: Int) -> Host? { tx.find<Host>(host_rooms(), id) }
 
 data GroupRow is Row {

@@ -20,6 +20,7 @@ import ./notices
 import ./orders
 import ./purchases
 import ./questions
+import ./suggestions
 
 fn add_routes(edit router: http.Router<Text>) {
   accounts.add_routes(edit router)
@@ -32,6 +33,7 @@ fn add_routes(edit router: http.Router<Text>) {
   departures.add_routes(edit router)
   mergers.add_routes(edit router)
   questions.add_routes(edit router)
+  suggestions.add_routes(edit router)
   router.health("/healthz", () => true)
 }
 
