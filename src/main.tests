@@ -1,0 +1,99 @@
+// Tests of the whole server: who may do what, and what holds whatever is sent or goes wrong.
+import keys { KeyChecks }
+import tasks
+import server/access_test { Customer }
+import server/request_search
+import server/scenarios { TestClient }
+import server/test_db
+import ./scenes { Town, add_member, coordinator, order, reply_to, try_join, try_merge, with_server }
+
+with scenarios
+with Keys, KeyChecks = scenes.fake_keys()
+
+// A member who hosts in an area of their own, with a placed purchase, a group that has no host and
+// a question to answer.
+fn set_up_member(name: Str) -> Customer {
+  (member, neighbor) = (add_member(name), add_member("neighbor of {name}"))
+  area_id = scenes.add_area("area {member.get("/areas").int_at("items.size")}")
+  rice = scenes.add_product("rice {area_id}")
+  offer_id = scenes.add_offer(rice)
+  town = Town { tebet: area_id, menteng: area_id, hadi: member, indah: neighbor, rice, offer_id }
+
+  leaver = scenes.volunteer(neighbor, area_id, 40).int_at("id")
+  ids = [10, 3, 4, 2, 1].map(units => town.open(member, order(units, [area_id])))
+  _ = try_join(neighbor, ids[1], order(1, [area_id]))
+  _ = neighbor.post("/hosts/{leaver}/leave", "")
+
+  // A host's address is shown to whoever picks up there, so it doesn't have the member's name.
+  _ = scenes.volunteer(TestClient { ..member, name: "Melati" }, area_id, 40)
+  for id in ids[..3] { _ = coordinator().post("/groups/{id}/find-host", "") }
+  _ = coordinator().post("/groups/{ids[0]}/place", "")
+  _ = reply_to(member, try_merge(ids[1], ids[2]).int_at("id"), true)
+  _ = try_merge(ids[1], ids[3])
+  _ = try_join(member, town.open(neighbor, order(9, [area_id])), order(1, [area_id]))
+
+  Customer {
+    people: [member, neighbor],
+    staff: [coordinator()],
+    staff_only: [
+      "POST /areas",
+      "POST /products/*",
+      "/products/:id/suggestions",
+      "/groups/:id/place",
+      "/groups/:id/cancel",
+      "/groups/:id/find-host",
+      "/shortfalls",
+      "/mergers/* except /mergers/:id/answer",
+    ],
+  }
+}
+
+test "each route keeps members apart" {
+  set_time_limit(5m)
+  access_test.run(with_server, set_up_member, [
+    // The catalog and the groups' totals are for everyone, and anyone may join any group.
+    :shared("GET /areas"),
+    :shared("GET /products/*"),
+    :shared("GET /groups"),
+    :shared("GET /groups/:id"),
+    :shared_input("POST /groups/:id/order", "id"),
+    :shared_input("POST /groups/:id/order", "areas"),
+    :shared("POST /groups"),  // Its ids are all from the catalog, and it replies with the totals.
+    :shared_input("POST /hosts", "area_id"),
+    :shared_table("buying_group"),
+    // A new token would sign the test's own members out. accounts.tests covers these.
+    :untested("/accounts/*"),
+    // This needs a later day than the set-up's. purchases.tests covers it.
+    :untested("POST /groups/:id/deliver"),
+  ])
+}
+
+test "no sequence of requests breaks a rule or gets a 500" (seed: request_search.Seed) {
+  set_time_limit(5m)
+
+  // A delivery needs a later day than the set-up's.
+  request_search.run(
+    with_server,
+    seed,
+    set_up_member,
+    except: ["POST /groups/:id/deliver"],
+    requests: 200,
+  )
+}
+
+test "whatever fails during a merger, it's made once and no unit is lost" {
+  set_time_limit(5m)
+  scenes.with_town(town => {
+    (ani, budi) = (add_member("ani"), add_member("budi"))
+    _ = town.open(ani, order(6))
+    _ = try_join(budi, town.open(ani, order(2)), order(7))
+    _ = try_merge(1, 2)
+
+    retrying = ani.with_header("idempotency-key", "k")
+    _ = simulate(() => reply_to(retrying, 1, true))
+    expect reply_to(retrying, 1, true).text_at("status") == "done"
+    expect test_db.rows("select group_id, units from member_order order by member_id")
+      == [["1", "8"], ["1", "7"]]
+    expect budi.get("/notices").int_at("items.size") == 1
+  })
+}
