@@ -1,0 +1,73 @@
+#!/usr/bin/env python3
+"""Sends the largest groups, and a crowded market, through the built program."""
+import os
+import subprocess
+import time
+
+from server import DAY, add_member, ok, running
+
+
+def seed(statements):
+    """Adds rows directly, since so many requests would take minutes."""
+    command = ["psql", os.environ["DATABASE_URL"], "-q1", "-v", "ON_ERROR_STOP=1", "-c"]
+    subprocess.run([*command, f"{statements}; analyze host, buying_group, member_order"], check=True)
+
+
+def timed(method, path, body=None, **who):
+    began = time.monotonic()
+    reply = ok(method, path, body, **who)
+    print(f"{time.monotonic() - began:6.2f} s  {method} {path}", flush=True)
+    return reply
+
+
+def add_groups(first, last, product, units, host, area):
+    """`host` and `area` are expressions, in which n is the group's id."""
+    return f"""
+        insert into buying_group (id, product_id, offer_id, pickup_on, host_id, area_id, units, unit_price)
+        select n, {product}, {product}, '{DAY}', {host}, {area}, {units}, 1000000000
+        from generate_series({first}, {last}) n"""
+
+
+with running():
+    for product, minimum in [(1, 10_000), (2, 10), (3, 10)]:
+        ok("POST", "/products", {"name": f"product {product}"})
+        ok("POST", f"/products/{product}/offers", {"minimum": minimum, "base_price": 1_000_000_000})
+    member = add_member("ani")
+    seed("""
+        insert into account (name, role) select 'member', 'member' from generate_series(1, 10000);
+        insert into area (name) select n::text from generate_series(1, 60) n;
+        insert into host (member_id, area_id, address, capacity)
+        values (3, 1, 'a', 10000), (4, 2, 'b', 10000), (5, 51, 'c', 10000)""")
+
+    # Two groups with 10,000 members between them, each of whom accepts 50 areas.
+    seed(f"""
+        {add_groups(1, 2, 1, "4998 + n", "n", "n")};
+        insert into member_order
+        select case when n < 5002 then 1 else 2 end, n, 1, array(select generate_series(1, 50)), '{DAY}'
+        from generate_series(3, 10001) n""")
+    order = {"units": 1, "areas": list(range(1, 51)), "latest_on": DAY}
+    assert timed("POST", "/groups/1/order", order, token=member)["units"] == 5000
+    assert timed("GET", "/products/1/suggestions")["items"][0]["units"] == 10_000
+    assert timed("POST", "/mergers", {"group_ids": [1, 2]})["status"] == "done"
+    assert timed("POST", "/hosts/1/leave")["groups"][0]["host_id"] == 2
+    assert timed("POST", "/groups/1/place")["units"] == 10_000
+
+    # 5,000 short groups, of which no two can merge until a host with room volunteers.
+    seed(f"""
+        insert into host (id, member_id, area_id, address, capacity)
+        select n, n, 52, 'd', 5 from generate_series(101, 5100) n;
+        {add_groups(101, 5100, 2, 5, "n", 52)};
+        insert into member_order select n, n, 5, array[52, 53], '{DAY}' from generate_series(101, 5100) n""")
+    assert timed("GET", "/products/2/suggestions")["items"] == []
+    ok("POST", "/hosts", {"area_id": 53, "address": "e", "capacity": 10_000}, member)
+    assert len(timed("GET", "/products/2/suggestions?limit=100")["items"]) == 100
+
+    # A host leaves 10,000 groups, and there's room elsewhere for all but the 5 that can't move.
+    seed(f"""
+        {add_groups(10_001, 20_000, 3, 1, 3, 51)};
+        insert into member_order
+        select n, n - 9998, 1, case when n <= 10005 then array[51] else array[51, 53] end, '{DAY}'
+        from generate_series(10001, 20000) n""")
+    moved = timed("POST", "/hosts/3/leave")["groups"]
+    assert len(moved) == 10_000 and sum(group["host_id"] is None for group in moved) == 5
+    assert len(timed("GET", "/shortfalls?host_left=true&limit=100")["items"]) == 100
