@@ -100,6 +100,7 @@ pub fn Group.withdraw(edit self, member_id: Int, today: Date) {
     other == member_id or @orders.get(other) == (old @orders).get(other)
   }
 
+  claim if (old self).suits_everyone() { @suits_everyone() }
   claim @orders.is_empty() or @unit_price() <= (old self).unit_price()
 
   if not @is_open(today) { fail Refusal.not_open }

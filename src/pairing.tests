@@ -41,3 +41,35 @@ test "a host's room isn't promised twice" {
   expect paired([5, 5, 5, 5], [host(19)]) == [(0, 1)]
   expect paired([5, 5, 5, 5], [host(19), host(10, id: 2)]) == [(0, 1), (2, 3)]
 }
+
+type Few = Int where 0 <= it <= 2
+type Short = Int where 1 <= it <= 9
+
+test "pairs made in order never overfill a host, or share a group" (
+  spare: [Few; 3],
+  sizes: [(Few, Short); 8],
+) {
+  var loads = [0; 3]
+  for (host_id, units) in sizes { loads[host_id] += units }
+  capacities = [0, 1, 2].map(id => loads[id] + 3 * spare[id])
+  hosts = [0, 1, 2].map(id => host(3 * spare[id], id))
+
+  var candidates = List<Candidate>()
+  for id, (host_id, units) in sizes {
+    group = Group { ..group_of(id, [(id, order(units))]), host: hosts[host_id] }
+    candidates.push(Candidate.of(group, march(1)))
+  }
+
+  var merged = Set<Int>()
+  for pair in pair_up(candidates, hosts, Set(), 9) {
+    for at in [pair.first, pair.second] {
+      expect not merged.has(at)
+      merged.add(at)
+      (host_id, units) = sizes[at]
+      loads[host_id] -= units
+      loads[pair.terms.host.id] += units
+    }
+
+    expect loads[pair.terms.host.id] <= capacities[pair.terms.host.id]
+  }
+}
