@@ -20,3 +20,41 @@ SPEC.md is a brief, so these were decided here. Each is the owner's to overrule.
 5. If I joined both groups, my two orders are only added together after I've said yes.
 6. A purchase only goes ahead with enough units, and a host to receive them.
 7. Only I, my host and the coordinators see my order, and only I can withdraw it or answer for it.
+
+## Other rules
+Groups
+- Each group is on one of its product's offers, and all of its members pay the same unit price. An
+  offer never changes. Its discounts start above its minimum, each needing more units and costing less.
+- A member has one order in a group. To change it, they withdraw and join again.
+- A group closes as its pickup day begins, and is canceled soon after unless it has been placed. It's
+  also canceled when its last member withdraws.
+- Placing a purchase fixes its orders. It can be marked as delivered from its pickup day on.
+
+Mergers
+- Only two open groups that are both short can merge. The older keeps its id. They may still be
+  short together, and can then merge again, but neither may end up further from its minimum.
+- The merged group takes whichever of the two offers is allowed and nearest to going ahead, and then
+  cheaper. It takes the earlier date if it reaches its minimum, and otherwise the later.
+- The host of the group with more units stays if they can, then the other's, and then a new one.
+- A combined order accepts only the areas that both did, and has the earlier latest date.
+- A group waits for one merger at a time, and can be joined or left meanwhile. A yes covers one
+  total, so a member whose total changes is asked again. To keep just one order, withdraw the other.
+- A waiting merger keeps its offer, host and date, and never goes above the price that it showed. If
+  it can't, it's `outdated`. A host who has filled up is noticed at the next answer or group change.
+- Suggestions are greedy: pairs that reach their minimum come first, and the earliest date chooses
+  first. They assume that they're made in order. A pair that someone declined isn't suggested while
+  that member is in both, though a coordinator may still ask again.
+
+Hosts
+- Volunteering means accepting any group in that area, on any date, up to the capacity. A group
+  takes up room until it's delivered or canceled. To change area or capacity, leave and volunteer again.
+- A new host is in the same area if possible, and then has the most room. Placed purchases get the
+  first pick, and then the earliest dates.
+- A host may leave with no replacement, but not while a placed purchase's day has passed and it
+  isn't marked as delivered. A group with no host keeps its orders, but can't be joined or placed
+  until a coordinator finds it one or merges it.
+- A host's address is shown to the members of their groups, until the delivery.
+
+Sizes
+- An order, a minimum and a capacity are at most 10,000 units, and a price Rp 1,000,000,000. An order
+  has up to 50 areas, an offer 20 discounts, and a member 100 orders in open groups.

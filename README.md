@@ -1,4 +1,99 @@
 # Neighborhood group buys
 
-An HTTP service on Postgres that merges undersubscribed buying groups and replaces departing hosts,
-without worsening any member's price or pickup terms. It's being built from SPEC.md.
+An HTTP service on Postgres. Neighbors join group purchases that go ahead only with enough units.
+The service merges groups that are short and replaces hosts who leave, without raising anyone's
+price or breaking their pickup limits. NOTES.md has the rules, and the decisions behind them.
+
+## Running it
+It needs Postgres 14 or later. `stet build` writes the program to tmp/main.
+
+    export ADMIN_TOKEN=$(openssl rand -hex 16)   # signs in as the first coordinator
+    kit/bin/with-database tmp/main &             # on a development database
+
+In production, set DATABASE_URL and run the program itself, which creates its tables. It listens on
+HOST and PORT (127.0.0.1:8080), and answers to the names in HOSTS. Copies can share a database.
+
+Once it's listening, this makes two short groups and merges them, which earns a discount:
+
+    api() { curl -s "127.0.0.1:8080$2" -H "Authorization: Bearer $1" ${3:+--json "$3"}; echo; }
+    member() {
+      id=$(api $ADMIN_TOKEN /accounts '{"name":"'$1'","role":"member"}' | tr -dc 0-9)
+      api $ADMIN_TOKEN /accounts/$id/token '{}' | cut -d'"' -f4
+    }
+    ANI=$(member Ani); BUDI=$(member Budi); DAY=$(date -d '+7 days' +%F)
+
+    api $ADMIN_TOKEN /areas '{"name":"Tebet"}'
+    api $ADMIN_TOKEN /products '{"name":"Beras 5 kg"}'
+    api $ADMIN_TOKEN /products/1/offers \
+      '{"minimum":10,"base_price":70000,"discounts":[{"from_units":15,"unit_price":65000}]}'
+    api $ANI /hosts '{"area_id":1,"address":"Jalan Melati 3","capacity":20}'
+    for token in $ANI $BUDI; do
+      api $token /groups \
+        '{"offer_id":1,"pickup_on":"'$DAY'","order":{"units":8,"areas":[1],"latest_on":"'$DAY'"}}'
+    done
+
+    api $ADMIN_TOKEN /products/1/suggestions
+    api $ADMIN_TOKEN /mergers '{"group_ids":[1,2]}'
+    api $BUDI /notices    # Rp 70,000 a unit before, and Rp 65,000 now
+
+## Routes
+Every route but `GET /healthz` needs a bearer token. Prices are whole rupiah. A list has `items` and
+`next`, and takes `limit` and `after`. A write that's repeated with the same `Idempotency-Key` is
+done once, apart from a new token. A refusal is a 409 with a `code`, such as `no_room`.
+
+| Any member | |
+|-|-|
+| `GET /areas`, `/products`, `/products/:id/offers` | The catalog |
+| `GET /groups`, `/groups/:id` | Groups' totals and terms. Filter by `product_id`, `area_id`, `host_id` or `status` (`open` by default) |
+| `POST /groups` | Open a group: `{offer_id, pickup_on, order}`. The service chooses its host |
+| `POST /groups/:id/order` | Join with an order: `{units, areas, latest_on}` |
+| `DELETE /groups/:id/order` | Withdraw |
+| `GET /orders` | My orders, with their current price, date and pickup address |
+| `GET /notices` | What has happened to my orders, with the old and new terms |
+| `GET /questions` | Mergers that would add two of my orders together |
+| `POST /mergers/:id/answer` | `{combine: true}` or `{combine: false}` |
+| `POST /hosts` | Volunteer: `{area_id, address, capacity}` |
+
+| That host, or a coordinator | |
+|-|-|
+| `GET /hosts` | My own entry, or for a coordinator everyone's |
+| `POST /hosts/:id/leave` | Stop hosting. Replies with each group's new host, if any, and its shortfall |
+| `GET /groups/:id/orders` | Who picks up how many units |
+| `POST /groups/:id/deliver` | Mark a purchase as delivered |
+
+| Coordinators | |
+|-|-|
+| `POST /accounts`, `/accounts/:id/token` | Add `{name, role}`, as `member` or `coordinator`, and replace their token |
+| `POST /areas`, `/products` | `{name}` |
+| `POST /products/:id/offers` | A supplier's price list: `{minimum, base_price, discounts}` |
+| `GET /shortfalls` | Groups that lack units or a host. Filter by `product_id` or `host_left=true` |
+| `GET /products/:id/suggestions` | Proposed mergers, with their terms and who would be asked. It has `limit`, but no pages |
+| `POST /mergers` | Start one: `{group_ids: [a, b]}`. It's `done` at once, or `asking` |
+| `GET /mergers`, `/mergers/:id` | Their status, and who has yet to answer. Filter by `status` |
+| `POST /mergers/:id/cancel` | Stop asking |
+| `POST /groups/:id/find-host` | Look again for a group that has no host |
+| `POST /groups/:id/place`, `/groups/:id/cancel` | Go ahead with a purchase, or call it off |
+
+## How sure we are
+**Proved,** of the functions that make the decisions (src/merging.stet, group.stet, pickup.stet and
+pricing.stet), for any groups and hosts that they're given:
+- A merger raises nobody's unit price, meets everyone's areas and latest date, leaves each member
+  with exactly the units they ordered, and fits its host's room. It adds two orders together only if
+  their member agreed to that many units. That an acceptable merger does go through is only tested.
+- Replacing a host changes no order, price or date. The new host is in an area that every member
+  accepts, and has room, which is then used up. A group is left without one only if nobody fits.
+- Joining or withdrawing raises nobody's price and changes nobody else's order. A member can only
+  join within their limits and the host's room.
+- A purchase is placed only with its minimum and a host. The price is the lowest that it has earned.
+
+**Checked by the database at every commit** (src/database.stet): a group's price doesn't rise, and
+nor does it by a merger. Its units are the sum of its orders, its area and date are within each
+order's limits, and it has its minimum once placed. No host is over capacity, and an order only
+changes with its member's yes.
+
+**Only tested:** loading and saving groups, working out a host's room, what members are shown, who
+may call what, the choice of terms and of pairs, lapsing, and races, retries and crashes. The
+scripts in test/ race two copies of the server, and run a merger of 10,000 members, suggestions
+among 5,000 groups, and a host who leaves 10,000 groups. Each of those takes under 5 seconds.
+
+Payments and messages are left to the app in front: notices and questions are fetched, not sent.
