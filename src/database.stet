@@ -193,6 +193,24 @@ pub Migrations is db.Schema {
           and answer.member_id = new.member_id and answer.agrees and answer.units = new.units)
         """,
     ),
+    db_rules.always(
+      "price_is_the_offers",
+      "buying_group",
+      """
+        unit_price = (
+          select least(base_price, (
+            select min((discount ->> 'unit_price')::bigint)
+            from jsonb_array_elements(offer.discounts) discount
+            where (discount ->> 'from_units')::bigint <= buying_group.units))
+          from offer where id = buying_group.offer_id)
+        """,
+    ),
+    // price_never_rises lets off any empty group, even one that's then filled again.
+    db_rules.on_update(
+      "open_price_never_rises",
+      "buying_group",
+      "new.unit_price <= old.unit_price or new.status in ('canceled', 'merged')",
+    ),
   ]
 
   plain = access.plain_tables

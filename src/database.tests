@@ -8,18 +8,24 @@ import ./scenes { add_member, order, with_town }
 with scenarios
 with Keys, KeyChecks = scenes.fake_keys()
 
-fn expect_refused(rule: Str, statement: sql.Statement) {
+// Sends these in one transaction. Returns the rule that refused them, or "saved".
+fn outcome(statements: [sql.Statement]) -> Text {
   with db.Pool = db.new_pool(), db.Db = test_db.of_scene() {
-    reason = {
-      db.transaction(tx => tx.execute(statement))
-      "it was saved"
-    } catch e {
-      if e.cause is :constraint(name) { name } else { "{e}" }
+    db.transaction(tx => {
+      for statement in statements { tx.execute(statement) }
+    }) catch e {
+      return if e.cause is :constraint(name) {
+        name
+      } else {
+        "{e}".trim_prefix("it broke the rule ")
+      }
     }
-
-    expect reason.contains(rule)
   }
+
+  "saved"
 }
+
+fn expect_refused(rule: Str, statement: sql.Statement) { expect outcome([statement]) == rule }
 
 test "the database refuses a write that breaks a rule" {
   with_town(town => {
@@ -44,5 +50,22 @@ test "the database refuses a merger that raises a price or leaves units behind" 
     _ = town.open(ani, order(15))
     expect_refused("merger_keeps_price", "update buying_group set merged_into = 1 where id = 2")
     expect_refused("merged_is_empty", "update buying_group set status = 'merged' where id = 2")
+  })
+}
+
+test "the database takes only the price that a group's offer gives for its units" {
+  with_town(town => {
+    ani = add_member("ani")
+    _ = town.open(ani, order(14))
+    _ = town.open(ani, order(15))
+    expect_refused("price_is_the_offers", "update buying_group set unit_price = 65000 where id = 1")
+    expect_refused("price_is_the_offers", "update buying_group set unit_price = 64999 where id = 2")
+
+    _ = scenes.add_offer(town.rice, `{"minimum":10,"base_price":80000}`)
+    expect_refused("price_is_the_offers", "update buying_group set offer_id = 2 where id = 1")
+    expect outcome([
+      "update buying_group set units = 0, offer_id = 2, unit_price = 80000 where id = 1",
+      "update buying_group set units = 14 where id = 1",
+    ]) == "open_price_never_rises"
   })
 }
