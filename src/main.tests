@@ -10,32 +10,49 @@ import ./scenes { Town, add_member, coordinator, order, reply_to, try_join, try_
 with scenarios
 with Keys, KeyChecks = scenes.fake_keys()
 
-// A member who hosts in an area of their own, with a placed purchase, a group that has no host and
-// a question to answer.
+// A member who hosts in an area of their own, with a purchase that's due today, a group that has
+// no host and a question to answer. It sends each kind of write, as an example for the searches.
 fn set_up_member(name: Str) -> Customer {
+  // A new token signs its account out, so the first and last examples of that are on spare ones.
+  _ = add_member("spare")
   (member, neighbor) = (add_member(name), add_member("neighbor of {name}"))
+  _ = add_member("spare")
   area_id = scenes.add_area("area {member.get("/areas").int_at("items.size")}")
   rice = scenes.add_product("rice {area_id}")
   offer_id = scenes.add_offer(rice)
   town = Town { tebet: area_id, menteng: area_id, hadi: member, indah: neighbor, rice, offer_id }
 
-  leaver = scenes.volunteer(neighbor, area_id, 40).int_at("id")
-  ids = [10, 3, 4, 2, 1].map(units => town.open(member, order(units, [area_id])))
-  _ = try_join(neighbor, ids[1], order(1, [area_id]))
+  // Each member's set-up takes a day.
+  tomorrow = 1 + area_id
+  leaver = scenes.volunteer(neighbor, area_id, 60).int_at("id")
+  purchases = [10, 10].map(units => town.open(member, order(units, [area_id]), day: tomorrow))
+  short = [3, 4, 2, 1].map(units => town.open(member, order(units, [area_id])))
+  _ = try_join(neighbor, short[0], order(1, [area_id]))
   _ = neighbor.post("/hosts/{leaver}/leave", "")
 
   // A host's address is shown to whoever picks up there, so it doesn't have the member's name.
-  _ = scenes.volunteer(TestClient { ..member, name: "Melati" }, area_id, 40)
-  for id in ids[..3] { _ = coordinator().post("/groups/{id}/find-host", "") }
-  _ = coordinator().post("/groups/{ids[0]}/place", "")
-  _ = reply_to(member, try_merge(ids[1], ids[2]).int_at("id"), true)
-  _ = try_merge(ids[1], ids[3])
-  _ = try_join(member, town.open(neighbor, order(9, [area_id])), order(1, [area_id]))
+  _ = scenes.volunteer(TestClient { ..member, name: "Melati" }, area_id, 60)
+  for id in purchases + short[..2] { _ = coordinator().post("/groups/{id}/find-host", "") }
+  for id in purchases { _ = coordinator().post("/groups/{id}/place", "") }
+  scenarios.move_clock(24h)
+  expect member.post("/groups/{purchases[0]}/deliver", "").status() == 200
+
+  _ = reply_to(member, try_merge(short[0], short[1]).int_at("id"), true)
+  _ = coordinator().post("/mergers/{try_merge(short[2], short[3]).int_at("id")}/cancel", "")
+  _ = try_merge(short[0], short[2])
+
+  shared = town.open(neighbor, order(9, [area_id]))
+  _ = try_join(member, shared, order(1, [area_id]))
+  _ = coordinator().post("/groups/{town.open(member, order(1, [area_id]))}/cancel", "")
+  joinable = town.open(neighbor, order(1, [area_id]))
+  _ = try_join(member, joinable, order(1, [area_id]))
+  _ = member.delete("/groups/{joinable}/order")
 
   Customer {
     people: [member, neighbor],
     staff: [coordinator()],
     staff_only: [
+      "/accounts/*",
       "POST /areas",
       "POST /products/*",
       "/products/:id/suggestions",
@@ -61,27 +78,13 @@ test "each route keeps members apart" {
     :shared("POST /groups"),  // Its ids are all from the catalog, and it replies with the totals.
     :shared_input("POST /hosts", "area_id"),
     :shared_table("buying_group"),
-    // A new token would sign the test's own members out. accounts.tests covers these.
-    :untested("/accounts/*"),
-    // This needs a later day than the set-up's. purchases.tests covers it.
-    :untested("POST /groups/:id/deliver"),
   ])
 }
 
-// Each seed takes up to a minute, so this leaves out most of the 128 that a search may have.
-type Seed = u8 where it < 8
-
-test "no sequence of requests breaks a rule or gets a 500" (seed: Seed) {
+// If this gets several times slower, the search is struggling to make some route save a change.
+test "no sequence of requests breaks a rule or gets a 500" (seed: request_search.Seed) {
   set_time_limit(5m)
-
-  // A delivery needs a later day than the set-up's.
-  request_search.run(
-    with_server,
-    seed,
-    set_up_member,
-    except: ["POST /groups/:id/deliver"],
-    requests: 200,
-  )
+  request_search.run(with_server, seed, set_up_member)
 }
 
 test "whatever fails during a merger, it's made once and no unit is lost" {
