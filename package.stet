@@ -8,6 +8,7 @@ limits src/main.stet
   // One file says which rows a statement can reach. Plain SQL can reach any (stet doc POSTGRES).
   only src/access may use server/tables
   only src/notices may use src/access.all_notices
+  only src/pledges may use src/access.all_pledges
   only src/orders may use src/access.account_names
   only src/group_store, src/orders, src/questions, src/suggestions may use src/access.all_orders
   nobody may use db.unchecked

@@ -101,6 +101,19 @@ pub fn own_orders(member: SignedIn<Text>) -> sql.Rows<Orders> {
 
 pub fn all_orders() -> sql.Writable<Orders, sql.Everyone> { Orders.rows() }
 
+pub type Pledges {}
+
+Pledges is tables.Shared {
+  name = "pledge"
+  fixed = ["member_id", "units", "areas", "latest_on"]
+}
+
+pub fn own_pledges(member: SignedIn<Text>) -> sql.Writable<Pledges, sql.Everyone> {
+  Pledges.rows().restrict_to("member_id = {account_id(member)}")
+}
+
+pub fn all_pledges() -> sql.Writable<Pledges, sql.Everyone> { Pledges.rows() }
+
 pub type Notices {}
 
 Notices is tables.Shared {

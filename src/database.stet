@@ -211,6 +211,53 @@ pub Migrations is db.Schema {
       "buying_group",
       "new.unit_price <= old.unit_price or new.status in ('canceled', 'merged')",
     ),
+    // `merger_id` is the merger that last moved the pledge. An older build keeps no pledges, so its
+    // changes to orders would be refused.
+    db.step(
+      "create_pledge",
+      """
+        create table pledge (
+          id bigserial primary key,
+          group_id bigint not null,
+          member_id bigint not null,
+          units bigint not null check (units > 0),
+          areas bigint[] not null,
+          latest_on date not null,
+          merger_id bigint references merger,
+          constraint pledge_has_order foreign key (group_id, member_id) references member_order
+            deferrable initially deferred);
+        create index pledge_by_order on pledge (group_id, member_id);
+        insert into pledge (group_id, member_id, units, areas, latest_on)
+        select group_id, member_id, units, areas, latest_on from member_order
+        """,
+    ).block_rollback(),
+    db_rules.always(
+      "order_is_as_pledged",
+      "member_order",
+      """
+        (select sum(pledge.units) = member_order.units
+           and bool_and(pledge.areas @> member_order.areas)
+           and min(pledge.latest_on) = member_order.latest_on
+         from pledge
+         where pledge.group_id = member_order.group_id and pledge.member_id = member_order.member_id)
+        """,
+    ),
+    db_rules.on_update(
+      "pledge_follows_merger",
+      "pledge",
+      """
+        new.member_id = old.member_id and new.units = old.units
+        and new.areas = old.areas and new.latest_on = old.latest_on
+        and exists (
+          select 1 from merger
+          join buying_group source on source.id = merger.second_id
+          join buying_group target on target.id = merger.first_id
+          where merger.id = new.merger_id and merger.status = 'done'
+          and source.id = old.group_id and target.id = new.group_id
+          and source.status = 'merged' and source.merged_into = target.id
+          and source.product_id = target.product_id)
+        """,
+    ),
   ]
 
   plain = access.plain_tables

@@ -1,9 +1,12 @@
 // No route should be able to break the database's rules, so these tests write to it directly.
 import keys { KeyChecks }
 import sql
-import server/scenarios
+import server/db { Schema }
+import server/scenarios { TestClient }
 import server/test_db
-import ./scenes { add_member, order, with_town }
+import ./main
+import ./samples { march }
+import ./scenes { Town, add_member, order, try_join, try_merge, with_town }
 
 with scenarios
 with Keys, KeyChecks = scenes.fake_keys()
@@ -25,6 +28,9 @@ fn outcome(statements: [sql.Statement]) -> Text {
   "saved"
 }
 
+// This rule is a foreign key, whose refusal doesn't give its name.
+const pledge_has_order: Str = "a link to another record doesn't allow this change"
+
 fn expect_refused(rule: Str, statement: sql.Statement) { expect outcome([statement]) == rule }
 
 test "the database refuses a write that breaks a rule" {
@@ -33,7 +39,8 @@ test "the database refuses a write that breaks a rule" {
     expect_refused("offer_is_final", "update offer set base_price = 1")
     expect_refused("price_never_rises", "update buying_group set unit_price = 70001")
     expect_refused("units_add_up", "update buying_group set units = 5")
-    expect_refused("units_add_up", "delete from {access.all_orders()}")
+    expect outcome(["delete from {access.all_pledges()}", "delete from {access.all_orders()}"])
+      == "units_add_up"
     expect_refused("limits_are_kept", "update buying_group set host_id = 2, area_id = 2")
     expect_refused("limits_are_kept", "update buying_group set pickup_on = '2027-03-21'")
     expect_refused("goes_ahead_with_enough", "update buying_group set status = 'placed'")
@@ -67,5 +74,99 @@ test "the database takes only the price that a group's offer gives for its units
       "update buying_group set units = 0, offer_id = 2, unit_price = 80000 where id = 1",
       "update buying_group set units = 14 where id = 1",
     ]) == "open_price_never_rises"
+  })
+}
+
+// Ani, who is member 4, has 3 units in group 1. Budi and Citra, who are 5 and 6, have 3 and 2 in
+// group 2. All of them accept only Tebet.
+fn with_two_groups(scene: fn(Town, TestClient)) {
+  with_town(town => {
+    (ani, budi, citra) = (add_member("ani"), add_member("budi"), add_member("citra"))
+    _ = town.open(ani, order(3, [1]))
+    _ = try_join(citra, town.open(budi, order(3, [1])), order(2, [1]))
+    scene(town, budi)
+  })
+}
+
+// Merges group 2 into group 1, as merger 9. It's up to `orders` to write group 1's orders, and the
+// group's total is made to match them.
+fn merge_by_hand(orders: [sql.Statement], moves_pledges: Bool = true) -> Text {
+  var statements: List<sql.Statement> = [
+    """
+      insert into merger (id, first_id, second_id, offer_id, unit_price, pickup_on, host_id, area_id, status)
+      values (9, 1, 2, 1, 70000, '2027-03-10', 1, 1, 'done')
+      """,
+    "update buying_group set status = 'merged', merged_into = 1, units = 0 where id = 2",
+    "delete from {access.all_orders()} where group_id = 2",
+  ]
+  if moves_pledges {
+    statements.push(
+      "update {access.all_pledges()} set group_id = 1, merger_id = 9 where group_id = 2"
+    )
+  }
+
+  statements.extend(orders)
+  statements.push(recount())
+  outcome(statements)
+}
+
+fn recount() -> sql.Statement {
+  """
+    update buying_group set units = (
+      select coalesce(sum(units), 0) from {access.all_orders()} where group_id = buying_group.id)
+    """
+}
+
+fn add_order(member_id: Int, units: Int, areas: [Int] = [1], latest: Int = 20) -> sql.Statement {
+  """
+    insert into {access.all_orders()} (group_id, member_id, units, areas, latest_on)
+    values (1, {member_id}, {units}, {areas}::bigint[], {march(latest)})
+    """
+}
+
+test "the database takes a merger only if it moves every order, as it was made" {
+  with_two_groups((_, _) => {
+    budi = add_order(5, 3)
+    expect merge_by_hand([]) == pledge_has_order
+    expect merge_by_hand([], moves_pledges: false) == pledge_has_order
+    expect merge_by_hand([budi]) == pledge_has_order
+    expect merge_by_hand([budi, add_order(6, 1)]) == "order_is_as_pledged"
+    expect merge_by_hand([budi, add_order(6, 4)]) == "order_is_as_pledged"
+    expect merge_by_hand([add_order(5, 2), add_order(6, 3)]) == "order_is_as_pledged"
+    expect merge_by_hand([budi, add_order(6, 2, areas: [1, 2])]) == "order_is_as_pledged"
+    expect merge_by_hand([budi, add_order(6, 2, latest: 21)]) == "order_is_as_pledged"
+    expect merge_by_hand([budi, add_order(6, 2), add_order(2, 1)]) == "order_is_as_pledged"
+    expect merge_by_hand([budi, add_order(6, 2)]) == "saved"
+  })
+}
+
+test "the database lets an order change groups only by a merger" {
+  with_two_groups((_, _) => {
+    expect outcome([
+      "delete from {access.all_orders()} where member_id = 6",
+      "update {access.all_pledges()} set group_id = 1 where member_id = 6",
+      add_order(6, 2),
+      recount(),
+    ]) == "pledge_follows_merger"
+  })
+}
+
+test "orders from before there were pledges get theirs, and can still merge" {
+  steps = Migrations.steps[..22]  // those before create_pledge
+  old_rows: Sql = """
+    insert into account (name, role) values ('ani', 'member');
+    insert into area (name) values ('Tebet');
+    insert into product (name) values ('Beras');
+    insert into offer values (1, 1, 10, 70000, '[]');
+    insert into host values (1, 1, 1, 'Jalan Melati', 20);
+    with groups as (
+      insert into buying_group
+      select n, 1, 1, 'open', '2027-03-10', 1, 1, n, 70000 from generate_series(1, 2) n)
+    insert into member_order select n, n, n, array[1], '2027-03-20' from generate_series(1, 2) n
+    """
+  test_db.run(main.main, steps, inserts: [old_rows], () => {
+    expect try_merge(1, 2).text_at("status") == "done"
+    expect test_db.rows("select group_id, units from pledge order by member_id")
+      == [["1", "1"], ["1", "2"]]
   })
 }

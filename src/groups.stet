@@ -6,7 +6,6 @@ import time { Date }
 import server/db { Page, Tx }
 import server/http { Created, SignedIn }
 import server/verbs { Verbs }
-import ./access
 import ./api { Paging }
 import ./catalog
 import ./group { Order, Status }
@@ -81,6 +80,6 @@ fn open(member: SignedIn<Text>, edit tx: Tx, new: NewGroup) -> Created<GroupView
     pickup.choose_host(hosts, order.limits.areas, order.units) else fail Refusal.no_room.error()
 
   id = group_store.add(edit tx, new.offer_id, new.pickup_on, host)
-  group_store.change(edit tx, id, opened => opened.join(access.account_id(member), order, today))
+  orders.add(member, edit tx, id, order, today)
   Created(view(edit tx, id))
 }

@@ -15,6 +15,7 @@ import ./group_store
 import ./merging { Candidate, Terms }
 import ./notices
 import ./planner
+import ./pledges
 import ./pricing { Rupiah }
 import ./questions
 import ./refusals { Refusal }
@@ -144,6 +145,7 @@ pub fn advance(edit tx: Tx, id: Int) {
   }
 
   save_merged(edit tx, first, second, merged)
+  pledges.follow_merger(edit tx, id, from_id: second.id, to_id: first.id)
   end(edit tx, id, :done)
 }
 

@@ -15,6 +15,7 @@ import ./group_store
 import ./groups { GroupView }
 import ./mergers
 import ./pickup { Limits }
+import ./pledges
 import ./pricing { Units }
 
 pub fn add_routes(edit router: http.Router<Text>) {
@@ -44,9 +45,14 @@ pub fn NewOrder.checked(self, edit tx: Tx, member: SignedIn<Text>) -> Order {
   Order { units: @units, limits: Limits { areas: Set.of(@areas).keys(), latest_on: @latest_on } }
 }
 
-fn join(member: SignedIn<Text>, edit tx: Tx, id: Int, new: NewOrder) -> Created<GroupView> {
-  (order, today) = (new.checked(edit tx, member), api.today())
+pub fn add(member: SignedIn<Text>, edit tx: Tx, id: Int, order: Order, today: Date) {
   group_store.change(edit tx, id, group => group.join(access.account_id(member), order, today))
+  pledges.add(member, edit tx, id, order)
+}
+
+fn join(member: SignedIn<Text>, edit tx: Tx, id: Int, new: NewOrder) -> Created<GroupView> {
+  order = new.checked(edit tx, member)
+  add(member, edit tx, id, order, api.today())
   mergers.group_changed(edit tx, id)
   Created(groups.view(edit tx, id))
 }
@@ -54,6 +60,7 @@ fn join(member: SignedIn<Text>, edit tx: Tx, id: Int, new: NewOrder) -> Created<
 fn withdraw(member: SignedIn<Text>, edit tx: Tx, id: Int) {
   today = api.today()
   group_store.change(edit tx, id, group => group.withdraw(access.account_id(member), today))
+  pledges.withdraw(member, edit tx, id)
   mergers.group_changed(edit tx, id)
 }
 

@@ -10,7 +10,11 @@ from server import DAY, add_member, ok, running
 def seed(statements):
     """Adds rows directly, since so many requests would take minutes."""
     command = ["psql", os.environ["DATABASE_URL"], "-q1", "-v", "ON_ERROR_STOP=1", "-c"]
-    subprocess.run([*command, f"{statements}; analyze host, buying_group, member_order"], check=True)
+    add_pledges = """
+        insert into pledge (group_id, member_id, units, areas, latest_on)
+        select * from member_order where group_id not in (select distinct group_id from pledge)"""
+    analyze = "analyze host, buying_group, member_order, pledge"
+    subprocess.run([*command, f"{statements}; {add_pledges}; {analyze}"], check=True)
 
 
 def timed(method, path, body=None, **who):
