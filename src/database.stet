@@ -258,6 +258,33 @@ pub Migrations is db.Schema {
           and source.product_id = target.product_id)
         """,
     ),
+    // Pledges that one merger moved were one order already. Any others that share an order were
+    // brought together by the latest merger, which needs a yes to this total.
+    db_rules.always(
+      "pledges_joined_with_consent",
+      "member_order",
+      """
+        (select count(distinct coalesce(merger_id, -id)) from pledge
+         where pledge.group_id = member_order.group_id and pledge.member_id = member_order.member_id
+        ) <= 1
+        or exists (
+          select 1 from answer
+          where answer.member_id = member_order.member_id
+          and answer.agrees and answer.units = member_order.units
+          and answer.merger_id = (
+            select max(merger_id) from pledge
+            where pledge.group_id = member_order.group_id and pledge.member_id = member_order.member_id))
+        """,
+    ),
+    // Otherwise a delete and an insert would get around combined_with_consent.
+    db_rules.on_delete(
+      "order_is_not_replaced",
+      "member_order",
+      """
+        not exists (
+          select 1 from member_order where group_id = old.group_id and member_id = old.member_id)
+        """,
+    ),
   ]
 
   plain = access.plain_tables

@@ -124,6 +124,13 @@ fn add_order(member_id: Int, units: Int, areas: [Int] = [1], latest: Int = 20) -
     """
 }
 
+fn add_pledge(member_id: Int, units: Int) -> sql.Statement {
+  """
+    insert into {access.all_pledges()} (group_id, member_id, units, areas, latest_on)
+    values (1, {member_id}, {units}, array[1], '2027-03-20')
+    """
+}
+
 test "the database takes a merger only if it moves every order, as it was made" {
   with_two_groups((_, _) => {
     budi = add_order(5, 3)
@@ -168,5 +175,52 @@ test "orders from before there were pledges get theirs, and can still merge" {
     expect try_merge(1, 2).text_at("status") == "done"
     expect test_db.rows("select group_id, units from pledge order by member_id")
       == [["1", "1"], ["1", "2"]]
+  })
+}
+
+fn budi_answers(merger_id: Int, units: Int, agrees: Bool) -> sql.Statement {
+  """
+    insert into {access.all_answers()} (merger_id, member_id, units, agrees)
+    values ({merger_id}, 5, {units}, {agrees})
+    """
+}
+
+test "the database adds two orders together only with a yes to that merger and that total" {
+  with_two_groups((_, budi) => {
+    _ = try_join(budi, 1, order(3, [1]))
+    citra = add_order(6, 2)
+    combine: sql.Statement =
+      "update {access.all_orders()} set units = 6 where group_id = 1 and member_id = 5"
+    remove: sql.Statement = "delete from {access.all_orders()} where member_id = 5"
+
+    expect merge_by_hand([citra]) == "order_is_as_pledged"
+    expect merge_by_hand([citra, combine]) == "combined_with_consent"
+    expect merge_by_hand([citra, remove, add_order(5, 6)]) == "pledges_joined_with_consent"
+
+    // A yes to an earlier merger satisfies combined_with_consent.
+    earlier: sql.Statement = """
+      insert into merger (id, first_id, second_id, offer_id, unit_price, pickup_on, host_id, area_id, status)
+      values (8, 1, 2, 1, 70000, '2027-03-10', 1, 1, 'done')
+      """
+    expect outcome([earlier, budi_answers(8, 6, true)]) == "saved"
+    rule = "pledges_joined_with_consent"
+    expect merge_by_hand([citra, combine]) == rule
+    expect merge_by_hand([citra, combine, budi_answers(9, 6, false)]) == rule
+    expect merge_by_hand([citra, combine, budi_answers(9, 5, true)]) == rule
+    expect outcome([combine, add_pledge(5, 3), recount()]) == rule
+    expect merge_by_hand([citra, combine, budi_answers(9, 6, true)]) == "saved"
+  })
+}
+
+test "the database refuses an order that's replaced along with its pledges" {
+  with_two_groups((_, budi) => {
+    _ = try_join(budi, 1, order(3, [1]))
+    expect outcome([
+      "delete from {access.all_pledges()} where member_id = 5",
+      "delete from {access.all_orders()} where member_id = 5",
+      add_order(5, 6),
+      add_pledge(5, 6),
+      recount(),
+    ]) == "order_is_not_replaced"
   })
 }
