@@ -285,6 +285,24 @@ pub Migrations is db.Schema {
           select 1 from member_order where group_id = old.group_id and member_id = old.member_id)
         """,
     ),
+    // A placed purchase may lose its host afterward, and then waits for another.
+    db_rules.on_update(
+      "goes_ahead_with_host",
+      "buying_group",
+      "new.status = old.status or new.status not in ('placed', 'delivered') or new.host_id is not null",
+    ),
+    db_rules.on_insert("group_begins_open", "buying_group", "new.status = 'open'"),
+    db_rules.on_update(
+      "closed_group_is_fixed",
+      "buying_group",
+      """
+        case when old.status = 'open' then new.status <> 'delivered' else
+          new.units = old.units and new.offer_id = old.offer_id and new.pickup_on = old.pickup_on
+          and (new.status = old.status
+            or old.status = 'placed' and new.status in ('delivered', 'canceled'))
+        end
+        """,
+    ),
   ]
 
   plain = access.plain_tables

@@ -224,3 +224,34 @@ test "the database refuses an order that's replaced along with its pledges" {
     ]) == "order_is_not_replaced"
   })
 }
+
+fn set_status(status: Str) -> sql.Statement { "update buying_group set status = {status}" }
+
+test "the database lets a purchase go ahead only with a host, and then keeps it as it was" {
+  with_town(town => {
+    _ = try_join(add_member("budi"), town.open(town.indah, order(10)), order(1))
+    no_host: sql.Statement = "update buying_group set host_id = null, area_id = null"
+    (place, deliver) = (set_status("placed"), set_status("delivered"))
+    expect outcome([no_host, place]) == "goes_ahead_with_host"
+    expect_refused("closed_group_is_fixed", deliver)
+    expect outcome([place]) == "saved"
+
+    expect_refused("closed_group_is_fixed", set_status("open"))
+    expect_refused("closed_group_is_fixed", "update buying_group set pickup_on = '2027-03-11'")
+    expect outcome([
+      "delete from {access.all_pledges()} where member_id = 4",
+      "delete from {access.all_orders()} where member_id = 4",
+      recount(),
+    ]) == "closed_group_is_fixed"
+    expect outcome([no_host, deliver]) == "goes_ahead_with_host"
+    expect outcome([deliver]) == "saved"
+    expect_refused("closed_group_is_fixed", set_status("canceled"))
+    expect_refused(
+      "group_begins_open",
+      """
+        insert into buying_group (product_id, offer_id, status, pickup_on, unit_price)
+        values (1, 1, 'canceled', '2027-03-10', 70000)
+        """,
+    )
+  })
+}
