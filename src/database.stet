@@ -276,15 +276,18 @@ pub Migrations is db.Schema {
             where pledge.group_id = member_order.group_id and pledge.member_id = member_order.member_id))
         """,
     ),
-    // Otherwise a delete and an insert would get around combined_with_consent.
+    // Otherwise a delete and an insert would get around combined_with_consent. A withdrawal can
+    // complete a merger, though, which moves the member's other order into the same place.
     db_rules.on_delete(
       "order_is_not_replaced",
       "member_order",
       """
         not exists (
-          select 1 from member_order where group_id = old.group_id and member_id = old.member_id)
+          select 1 from pledge
+          where group_id = old.group_id and member_id = old.member_id and merger_id is null)
         """,
     ),
+    db_rules.on_insert("pledge_begins_unmoved", "pledge", "new.merger_id is null"),
     // A placed purchase may lose its host afterward, and then waits for another.
     db_rules.on_update(
       "goes_ahead_with_host",

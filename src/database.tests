@@ -135,7 +135,7 @@ test "the database takes a merger only if it moves every order, as it was made" 
   with_two_groups((_, _) => {
     budi = add_order(5, 3)
     expect merge_by_hand([]) == pledge_has_order
-    expect merge_by_hand([], moves_pledges: false) == pledge_has_order
+    expect merge_by_hand([], moves_pledges: false) == "order_is_not_replaced"
     expect merge_by_hand([budi]) == pledge_has_order
     expect merge_by_hand([budi, add_order(6, 1)]) == "order_is_as_pledged"
     expect merge_by_hand([budi, add_order(6, 4)]) == "order_is_as_pledged"
@@ -208,6 +208,13 @@ test "the database adds two orders together only with a yes to that merger and t
     expect merge_by_hand([citra, combine, budi_answers(9, 6, false)]) == rule
     expect merge_by_hand([citra, combine, budi_answers(9, 5, true)]) == rule
     expect outcome([combine, add_pledge(5, 3), recount()]) == rule
+
+    as_if_moved: sql.Statement = """
+      insert into {access.all_pledges()} (group_id, member_id, units, areas, latest_on, merger_id)
+      values (1, 2, 3, array[1], '2027-03-20', 8)
+      """
+    expect outcome([add_order(2, 6), as_if_moved, as_if_moved, recount()])
+      == "pledge_begins_unmoved"
     expect merge_by_hand([citra, combine, budi_answers(9, 6, true)]) == "saved"
   })
 }

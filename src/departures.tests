@@ -88,3 +88,15 @@ test "when two hosts leave at once, neither is left with the other's group" {
       and listed.json_at("items.1.host_id") == "null"
   })
 }
+
+test "a group that has just lapsed is canceled when its host leaves, and not moved" {
+  with_town(town => {
+    ani = add_member("ani")
+    _ = town.open(ani, order(1), day: 2)
+    scenarios.move_clock(24h)
+    left = town.hadi.post("/hosts/1/leave", "")
+    expect left.text_at("groups.0.status") == "canceled"
+    expect left.json_at("groups.0.host_left_at") != "null"
+    expect ani.get("/notices").text_at("items.0.kind") == "canceled"
+  })
+}

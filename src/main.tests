@@ -44,9 +44,7 @@ fn set_up_member(name: Str) -> Customer {
   shared = town.open(neighbor, order(9, [area_id]))
   _ = try_join(member, shared, order(1, [area_id]))
   _ = coordinator().post("/groups/{town.open(member, order(1, [area_id]))}/cancel", "")
-  joinable = town.open(neighbor, order(1, [area_id]))
-  _ = try_join(member, joinable, order(1, [area_id]))
-  _ = member.delete("/groups/{joinable}/order")
+  _ = member.delete("/groups/{town.open(member, order(1, [area_id]))}/order")
 
   Customer {
     people: [member, neighbor],
