@@ -45,6 +45,7 @@ pub fn Group.common_limits(self) -> Limits? {
 
   claim if result is some(common) {
     every _, order in @orders { common.latest_on <= order.limits.latest_on }
+      and any _, order in @orders { common.latest_on == order.limits.latest_on }
   }
 
   var common: Limits? = none

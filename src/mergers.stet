@@ -84,13 +84,7 @@ fn start(_: Staff<Text>, edit tx: Tx, new: NewMerger) -> Created<Merger> {
   if not pending(edit tx, [first.id, second.id]).is_empty() { fail Refusal.merger_pending.error() }
 
   (hosts, today) = (group_store.hosts_in(edit tx, first.common_areas()), api.today())
-  terms = planner.propose(
-    Candidate.of(first, today),
-    Candidate.of(second, today),
-    hosts,
-  ) catch refusal {
-    fail refusal.error()
-  }
+  terms = planner.terms_for(first, second, hosts, today) catch refusal { fail refusal.error() }
 
   id = row.required(tx.execute_one<Int>("""
     insert into merger (first_id, second_id, offer_id, unit_price, pickup_on, host_id, area_id)

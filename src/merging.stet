@@ -154,8 +154,49 @@ spec fn room_used(group: Group, host: Host) -> Int {
   if group.host is some(own) and own.id == host.id { group.units() } else { 0 }
 }
 
+// These terms, for `units` in all, give the members of an open, short group nothing to object to.
+spec fn suits(group: Group, terms: Terms, units: Size, today: Date) -> Bool {
+  group.status == :open
+    and today < group.pickup_on
+    and group.units() < group.offer.minimum
+    and terms.offer.unit_price(units) <= group.unit_price()
+    and terms.offer.minimum - units <= group.offer.minimum - group.units()
+    and (units >= terms.offer.minimum or group.pickup_on <= terms.pickup_on)
+    and every _, order in group.orders { order.limits.allow(terms.host.area_id, terms.pickup_on) }
+}
+
+pub spec fn is_acceptable(first: Group, second: Group, terms: Terms, today: Date) -> Bool {
+  Size.of(first.units() + second.units()) is some(units)
+    and first.id != second.id
+    and first.product_id == second.product_id
+    and suits(first, terms, units, today)
+    and suits(second, terms, units, today)
+    and terms.offer.unit_price(units) <= terms.unit_price
+    and units <= terms.host.room + room_used(first, terms.host) + room_used(second, terms.host)
+}
+
+pub spec fn all_agree(first: Group, second: Group, consents: Consents) -> Bool {
+  every member_id, one in first.orders {
+    if second.orders.get(member_id) is some(other) {
+      consents.get(member_id) == one.units + other.units
+    }
+  }
+}
+
 // Returns `first` as it is once it has taken in `second`'s orders.
 pub fn merge(first: Group, second: Group, terms: Terms, consents: Consents, today: Date) -> Group {
+  // An acceptable merger goes through, on its own terms. Until everyone agrees, it's kept waiting.
+  claim succeeds
+    == (is_acceptable(first, second, terms, today) and all_agree(first, second, consents))
+  claim if fails and is_acceptable(first, second, terms, today) { fails :consent_needed }
+  claim if succeeds {
+    result.id == first.id
+      and result.status == :open
+      and result.offer == terms.offer
+      and result.pickup_on == terms.pickup_on
+      and result.host?.area_id == terms.host.area_id
+  }
+
   // Nobody pays more than they did, or than they were promised.
   claim if succeeds {
     result.unit_price() <= min(min(first.unit_price(), second.unit_price()), terms.unit_price)
