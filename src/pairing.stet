@@ -14,6 +14,27 @@ type Search {
   avoided: read Set<(Int, Int)>,
 }
 
+spec fn is_match(
+  one: Candidate,
+  other: Candidate,
+  hosts: [Host],
+  avoided: Set<(Int, Int)>,
+) -> Bool {
+  not avoided.has((min(one.id, other.id), max(one.id, other.id)))
+    and planner.could_merge(one, other, hosts)
+}
+
+spec fn has_no_match(
+  candidates: [Candidate],
+  first: Int,
+  hosts: [Host],
+  avoided: Set<(Int, Int)>,
+) -> Bool {
+  first >= 0 and every second in first + 1..candidates.size {
+    not is_match(candidates[first], candidates[second], hosts, avoided)
+  }
+}
+
 // Returns up to `limit` pairs with no group in two of them, which can all merge if that's done in
 // this order. Those that reach their minimum come first, and earlier candidates choose first.
 // `avoided` has pairs of ids, with the lower first.
@@ -23,6 +44,11 @@ pub fn pair_up(
   avoided: Set<(Int, Int)>,
   limit: Int,
 ) -> List<Pair> {
+  // If any two groups could merge, something is suggested.
+  claim if result.is_empty() and limit > 0 {
+    every first in 0..candidates.size { has_no_match(candidates, first, hosts, avoided) }
+  }
+
   var pairs = List<Pair>()
   var search = Search {
     candidates,
@@ -32,8 +58,19 @@ pub fn pair_up(
     avoided,
   }
 
-  for must_complete in [true, false] {
+  spec untouched = search
+  for pass, must_complete in [true, false] {
+    invariant if pairs.is_empty() { identical(search, untouched) }
+    invariant if pairs.is_empty() and pass == 2 {
+      every earlier in 0..candidates.size { has_no_match(candidates, earlier, hosts, avoided) }
+    }
+
     for first in 0..candidates.size {
+      invariant if pairs.is_empty() { identical(search, untouched) }
+      invariant if pairs.is_empty() and not must_complete {
+        every earlier in 0..first { has_no_match(candidates, earlier, hosts, avoided) }
+      }
+
       if pairs.size >= limit { return pairs }
       pair = search.best_pair(first, must_complete) else continue
       search.reserve(pair)
@@ -44,13 +81,39 @@ pub fn pair_up(
   pairs
 }
 
+spec fn are_roomiest(by_area: Map<Int, Host>, hosts: [Host]) -> Bool {
+  every host in hosts {
+    by_area.get(host.area_id) is some(best)
+      and best.area_id == host.area_id
+      and best.room >= host.room
+  }
+}
+
 fn roomiest_by_area(hosts: [Host]) -> Map<Int, Host> {
-  Map.of(hosts.sorted_by(host => (host.room, -host.id)), host => (host.area_id, host))
+  claim are_roomiest(result, hosts)
+
+  var roomiest = Map<Int, Host>()
+  for host in hosts {
+    if roomiest.get(host.area_id) is some(best) and (best.room, host.id) > (host.room, best.id) {
+      continue
+    }
+
+    roomiest[host.area_id] = host
+  }
+
+  roomiest
 }
 
 // Finds the later candidate that leaves the least shortfall, then the lowest price, and then uses
 // the fewest units, since a larger group may complete another.
 fn Search.best_pair(self, first: Size, must_complete: Bool) -> Pair? {
+  claim if result is none
+      and not must_complete
+      and not @is_taken.has(true)
+      and are_roomiest(@roomiest, @hosts) {
+    has_no_match(@candidates, first, @hosts, @avoided)
+  }
+
   if @is_taken[first] { return none }
   own = @candidates[first]
   hosts = own.limits.areas.filter_map(area_id => @roomiest.get(area_id))
