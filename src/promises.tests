@@ -2,15 +2,17 @@
 // what the members are shown. It keeps its own record of what they ordered, and calls no rule.
 import json { Json }
 import keys { KeyChecks }
-import server/scenarios { TestClient }
-import ./scenes { Town, add_member, coordinator, order, reply_to, try_join, try_merge }
+import server/scenarios { Reply, TestClient }
+import ./model { Host, Model, Promise, ShownGroup, ShownMerger }
+import ./scenes { Town, add_member, coordinator, march, reply_to, try_join, try_merge }
 
 with scenarios
 with Keys, KeyChecks = scenes.fake_keys()
 
 type Pick = Int where 0 <= it <= 2
 type Amount = Int where 1 <= it <= 6
-data Wish { units: Amount, areas: Pick, latest: Pick }
+type Days = Int where 1 <= it <= 6
+data Wish { units: Amount, areas: [Pick; 3], latest: Days }
 
 type Step =
   | open(member: Pick, wish: Wish, offer: Pick, day: Pick)
@@ -18,19 +20,167 @@ type Step =
   | withdraw(member: Pick, group: Pick)
   | merge(Pick, Pick)
   | answer(member: Pick, combine: Bool)
-  | leave(host: Pick)
+  | cancel_merger
+  | volunteer(member: Pick, area: Pick, size: Amount)
+  | leave(member: Pick)
+  | find_host(Pick)
   | place(Pick)
+  | deliver(member: Pick, group: Pick)
+  | cancel(Pick)
+  | next_day
 
-type Steps = List<Step> where it.size <= 12
+type World { town: Town, members: List<TestClient>, model: Model, notices_read: [Int; 3] = [0; 3] }
 
-// An order as its member made it, with the lowest price that they've been shown for it.
-data Promise {
-  member: Int,
-  group_id: Int,
-  units: Int,
-  areas: List<Int>,
-  latest_on: Text,
-  price: Int,
+fn items<T: Json + Owned>(client: TestClient, path: Str) -> List<T> {
+  json.decode<List<T>>(client.get(path).json_at("items"))
+}
+
+// ## Taking a step
+
+fn World.body(self, wish: Wish) -> scenes.OrderBody {
+  scenes.order(wish.units, wish.areas.map(pick => pick + 1), latest: @model.today + wish.latest)
+}
+
+// Returns one of the newest groups that fit, or else the first group, whatever has become of it.
+fn World.choose(self, pick: Pick, fits: fn(ShownGroup) -> Bool) -> ShownGroup {
+  found = @model.groups.values().filter(fits).sorted_by(group => -group.id)
+  if found.is_empty() { @model.groups[1] } else { found[pick % found.size] }
+}
+
+fn World.open_group(self, pick: Pick) -> ShownGroup {
+  @choose(pick, group => group.status == "open")
+}
+
+fn worked(reply: Reply) -> Bool {
+  expect reply.status() is 200 | 201 | 204 | 409
+  reply.status() != 409
+}
+
+fn World.remember(edit self, member: Int, body: scenes.OrderBody, reply: Reply) {
+  scenes.OrderBody { units, areas, latest_on } = body
+  (group_id, price) = (reply.int_at("id"), reply.int_at("unit_price"))
+  @model.promises.push(Promise { member, group_id, units, areas, latest_on, price })
+}
+
+fn World.run(edit self, step: Step) {
+  match step {
+    :open(member, wish, offer, days) => {
+      (body, day) = (@body(wish), @model.today + 1 + days)
+      reply = @town.try_open(@members[member], body, day, offer + 1)
+      if worked(reply) { @remember(member, body, reply) }
+    }
+    :join(member, pick, wish) => {
+      (body, group) = (@body(wish), @open_group(pick))
+      reply = try_join(@members[member], group.id, body)
+      if worked(reply) { @remember(member, body, reply) }
+    }
+    :withdraw(member, pick) => {
+      group = @open_group(pick)
+      reply = @members[member].delete("/groups/{group.id}/order")
+      if worked(reply) {
+        @model.promises.retain(each => each.member != member or each.group_id != group.id)
+      }
+    }
+    :merge(one, other) => {
+      (first, second) = (@open_group(one), @open_group(other))
+      _ = worked(try_merge(first.id, second.id))
+    }
+    :answer(member, combine) => for merger in copy @model.mergers {
+      @answer(member, merger, combine)
+    }
+    :cancel_merger => if @model.mergers.last() is some(merger) {
+      _ = worked(coordinator().post("/mergers/{merger.id}/cancel", ""))
+    }
+    :volunteer(member, area, size) => {
+      (area_id, capacity) = (area + 1, 4 * size)
+      reply = scenes.volunteer(@members[member], area_id, capacity)
+      if worked(reply) {
+        @model.hosts.push(Host { id: reply.int_at("id"), member, area_id, capacity })
+      }
+    }
+    :leave(member) => if @model.host_of(member)?.id is some(id) {
+      reply = @members[member].post("/hosts/{id}/leave", "")
+      if worked(reply) { @model.hosts.retain(host => host.id != id) }
+    }
+    :find_host(pick) => {
+      group = @choose(pick, each => each.is_active() and each.host_id is none)
+      _ = worked(coordinator().post("/groups/{group.id}/find-host", ""))
+    }
+    :place(pick) => {
+      group = @open_group(pick)
+      _ = worked(coordinator().post("/groups/{group.id}/place", ""))
+    }
+    :deliver(member, pick) => {
+      group = @choose(pick, each => each.status == "placed")
+      path = "/groups/{group.id}/deliver"
+      is_host = @model.hosts_group(member, group)
+      if not is_host { expect @members[member].post(path, "").status() == 403 }
+      reply = if is_host { @members[member].post(path, "") } else { coordinator().post(path, "") }
+      _ = worked(reply)
+    }
+    :cancel(pick) => {
+      group = @choose(pick, each => each.is_active())
+      _ = worked(coordinator().post("/groups/{group.id}/cancel", ""))
+    }
+    :next_day => {
+      scenarios.move_clock(24h)
+      scenarios.wait(90s)  // for the groups that have lapsed to be canceled
+      @model.today += 1
+    }
+  }
+}
+
+// A yes is recorded with the total that the member has ordered as they give it.
+fn World.answer(edit self, member: Int, merger: ShownMerger, combine: Bool) {
+  total = if merger.status == "asking" { @model.total_in_both(member, merger) } else { none }
+  expect reply_to(@members[member], merger.id, combine).status()
+    == if total is none { 404 } else { 200 }
+  if total is some(units) {
+    @model.agreed[(member, merger.id)] = if combine { units } else { 0 }
+  }
+}
+
+// ## Checking what came of it
+
+fn World.follow_mergers(edit self) {
+  mergers = items<ShownMerger>(coordinator(), "/mergers").reversed()
+  for at, merger in mergers {
+    if @model.mergers.get(at) is some(was) and was.status != "asking" {
+      expect merger == was
+      continue
+    }
+
+    if merger.status != "done" { continue }
+    expect @model.all_agree(merger)
+    for edit promise in @model.promises {
+      if promise.group_id == merger.second_id { promise.group_id = merger.first_id }
+    }
+  }
+
+  @model.mergers = mergers
+}
+
+fn World.read_groups(edit self) {
+  statuses = ["open", "placed", "delivered", "canceled", "merged"]
+  groups = statuses.flat_map(status => items<ShownGroup>(coordinator(), "/groups?status={status}"))
+  @model.groups = Map.of(groups, group => (group.id, group))
+}
+
+fn World.check_groups(self, before: Model) {
+  for id, group in @model.groups {
+    expect group.units == @model.promises_in(id).sum(each => each.units)
+    expect group.unit_price == model.price(group.offer_id, group.units)
+    if group.status == "open" { expect group.pickup_on > march(@model.today) }
+    if group.status == "placed" and before.groups[id].status == "open" {
+      expect group.units >= model.minimum(group.offer_id) and group.host_id is not none
+    }
+
+    if group.is_active() and group.host_id is some(host_id) {
+      expect @model.hosts.any(host => host.id == host_id and group.area_id == host.area_id)
+    }
+  }
+
+  for host in @model.hosts { expect @model.room(host) >= 0 }
 }
 
 data ShownOrder is Json {
@@ -39,151 +189,166 @@ data ShownOrder is Json {
   unit_price: Int,
   pickup_on: Text,
   area_id: Int?,
+  address: Text?,
 }
 
-data ShownGroup is Json { id: Int, units: Int, host_id: Int? }
-data ShownMerger is Json { id: Int, status: Text, first_id: Int, second_id: Int }
+fn World.check_orders(edit self, member: Int) {
+  orders = items<ShownOrder>(@members[member], "/orders")
+  for shown in orders {
+    expect shown.units == @model.units_of(member, shown.group_id)
+    group = @model.groups[shown.group_id]
+    host = @model.hosts.first_where(each => group.is_active() and group.host_id == each.id)
+    expect shown.address == host.map(each => "Jalan {@members[each.member].name} 1")
+  }
 
-type World {
-  town: Town,
-  members: List<TestClient>,
-  offers: List<Int>,
-  promises: List<Promise> = [],
-  agreed: Set<(Int, Int)> = Set(),  // members, with the mergers that they said yes to
-  merged: Set<Int> = Set(),
+  for edit promise in @model.promises {
+    if promise.member != member { continue }
+    shown = orders.first_where(each => each.group_id == promise.group_id) else panic("it's lost")
+    expect shown.unit_price <= promise.price and shown.pickup_on <= promise.latest_on
+    if shown.area_id is some(area_id) { expect promise.areas.has(area_id) }
+    promise.price = shown.unit_price
+  }
 }
 
-fn items<T: Json + Owned>(client: TestClient, path: Str) -> List<T> {
-  json.decode<List<T>>(client.get(path).json_at("items"))
+data Terms {
+  group_id: Int,
+  units: Int,
+  unit_price: Int,
+  pickup_on: Text,
+  host_id: Int?,
+  area_id: Int?,
 }
 
-fn Wish.body(self) -> scenes.OrderBody {
-  order(
-    @units,
-    match @areas {
-      0 => [1, 2]
-      1 => [2, 1]
-      else => [1]
-    },
-    latest: 12 - @latest,
+data Notice is Json { kind: Text, old_terms: Terms, new_terms: Terms }
+
+fn terms(state: Model, member: Int, group_id: Int) -> Terms {
+  ShownGroup { unit_price, pickup_on, host_id, area_id, .. } = state.groups[group_id]
+  Terms {
+    group_id,
+    units: state.units_of(member, group_id),
+    unit_price,
+    pickup_on,
+    host_id,
+    area_id,
+  }
+}
+
+// Returns the notice that a member is owed for their order in this group, if any.
+fn World.notice_owed(self, before: Model, member: Int, id: Int) -> Notice? {
+  (was, now) = (before.groups[id], @model.groups[id])
+  took_in = @model.groups.any(
+    (other_id, other) => other.merged_into == id and before.groups[other_id].merged_into is none
   )
-}
+  kind: Text = if took_in {
+    "merged"
+  } else if now.status != was.status and now.status != "delivered" {
+    now.status
+  } else if now.host_id != was.host_id {
+    if now.host_id is none { "host_lost" } else { "new_host" }
+  } else {
+    return none
+  }
 
-// Returns one of the newest open groups, or an id that no group has.
-fn open_group(pick: Pick) -> Int {
-  items<ShownGroup>(coordinator(), "/groups").reversed().get(pick)?.id else 99
-}
-
-fn World.remember(edit self, member: Int, wish: Wish, reply: scenarios.Reply) {
-  expect reply.status() is 201 | 404 | 409
-  if reply.status() != 201 { return }
-  scenes.OrderBody { units, areas, latest_on } = wish.body()
-  (group_id, price) = (reply.int_at("id"), reply.int_at("unit_price"))
-  @promises.push(Promise { member, group_id, units, areas, latest_on, price })
-}
-
-fn World.run(edit self, step: Step) {
-  match step {
-    :open(member, wish, offer, day) => {
-      reply = @town.try_open(@members[member], wish.body(), 9 + day, @offers[offer])
-      @remember(member, wish, reply)
-    }
-    :join(member, group, wish) => {
-      @remember(member, wish, try_join(@members[member], open_group(group), wish.body()))
-    }
-    :withdraw(member, group) => {
-      id = open_group(group)
-      if @members[member].delete("/groups/{id}/order").status() == 204 {
-        @promises.retain(each => each.member != member or each.group_id != id)
-      }
-    }
-    :merge(one, other) => expect try_merge(open_group(one), open_group(other)).status() < 500
-    :answer(member, combine) => for merger in items<ShownMerger>(coordinator(), "/mergers") {
-      if reply_to(@members[member], merger.id, combine).status() == 200 and combine {
-        @agreed.add((member, merger.id))
-      }
-    }
-    :leave(host) => expect coordinator().post("/hosts/{host + 1}/leave", "").status() < 500
-    :place(group) => {
-      reply = coordinator().post("/groups/{open_group(group)}/place", "")
-      if reply.status() == 200 {
-        expect reply.int_at("units") >= 8 and reply.int_at("host_id") > 0
-      }
-    }
+  Notice {
+    kind,
+    old_terms: terms(before, member, id),
+    new_terms: terms(@model, member, now.merged_into else id),
   }
 }
 
-fn World.follow_mergers(edit self) {
-  for merger in items<ShownMerger>(coordinator(), "/mergers").reversed() {
-    if merger.status != "done" or @merged.has(merger.id) { continue }
-    @merged.add(merger.id)
-    for member in 0..3 {
-      groups = @promises.filter(each => each.member == member).map(each => each.group_id)
-      if groups.has(merger.first_id) and groups.has(merger.second_id) {
-        expect @agreed.has((member, merger.id))
-      }
-    }
-
-    for edit promise in @promises {
-      if promise.group_id == merger.second_id { promise.group_id = merger.first_id }
-    }
-  }
+fn World.check_notices(edit self, before: Model, member: Int) {
+  joined = before.groups.keys().sorted().filter(id => before.units_of(member, id) > 0)
+  notices = items<Notice>(@members[member], "/notices?limit=100").reversed()
+  expect notices[@notices_read[member]..].sorted_by(notice => notice.old_terms.group_id)
+    == joined.filter_map(id => @notice_owed(before, member, id))
+  @notices_read[member] = notices.size
 }
 
-fn World.check(edit self) {
+fn World.take_step(edit self, step: Step) {
+  @run(step)
+  before = copy @model
+  @read_groups()
+  @follow_mergers()
+  @check_groups(before)
   for member in 0..3 {
-    orders = items<ShownOrder>(@members[member], "/orders")
-    own = @promises.filter(each => each.member == member)
-    for shown in orders {
-      expect shown.units
-        == own.filter(each => each.group_id == shown.group_id).sum(each => each.units)
-    }
-
-    for edit promise in @promises {
-      if promise.member != member { continue }
-      shown = orders.first_where(each => each.group_id == promise.group_id) else panic("it's lost")
-      expect shown.unit_price <= promise.price and shown.pickup_on <= promise.latest_on
-      if shown.area_id is some(area_id) { expect promise.areas.has(area_id) }
-      promise.price = shown.unit_price
-    }
-  }
-
-  groups = items<ShownGroup>(coordinator(), "/groups")
-    + items<ShownGroup>(coordinator(), "/groups?status=placed")
-  expect groups.sum(each => each.units) == @promises.sum(each => each.units)
-  for host_id, capacity in Map.of_pairs([(1, 20), (2, 20), (3, 12)]) {
-    expect groups.filter(each => each.host_id == host_id).sum(each => each.units) <= capacity
+    @check_orders(member)
+    @check_notices(before, member)
   }
 }
+
+// Each of three members begins as the host of one of three areas.
+fn play(steps: [Step], at_the_end: fn(Model)) {
+  scenes.with_town(town => {
+    _ = scenes.add_area("Cikini")
+    for offer in model.other_offers { _ = scenes.add_offer(town.rice, offer) }
+    hosts = [0, 1].map(member => Host { id: member + 1, member, area_id: member + 1, capacity: 20 })
+    members: List<TestClient> = [town.hadi, town.indah, add_member("ani")]
+
+    var world = World { town, members, model: Model { hosts } }
+    world.take_step(:volunteer(2, 2, 3))
+    for step in steps { world.take_step(step) }
+    at_the_end(world.model)
+  })
+}
+
+fn anywhere(units: Amount) -> Wish { Wish { units, areas: [0, 1, 2], latest: 6 } }
 
 test "whatever people do, every member keeps what they were promised" (
   first: [Wish; 4],
-  steps: Steps,
+  common_area: Pick,
+  steps: [Step; 20],
 ) {
   set_time_limit(120s)
-  scenes.with_town(town => {
-    members: List<TestClient> = [town.hadi, town.indah, add_member("ani")]
-    _ = scenes.volunteer(members[2], town.tebet, 12)
-    flat = scenes.add_offer(town.rice, `{"minimum":8,"base_price":68000}`)
-    steep = scenes.add_offer(
-      town.rice,
-      `{"minimum":8,"base_price":75000,"discounts":[{"from_units":9,"unit_price":60000}]}`,
-    )
 
-    // Every run begins with a merger, which has to ask if the third member could join both groups.
-    opening: List<Step> = [
-      :open(0, first[0], 0, 1),
-      :open(1, first[1], 2, 0),
-      :join(2, 0, first[2]),
-      :join(2, 1, first[3]),
-      :merge(0, 1),
-    ]
+  // Every run begins with a merger, which has to ask if the third member could join both groups.
+  wishes = first.map(wish => Wish {
+    ..wish,
+    areas: [common_area, wish.areas[1], wish.areas[2]],
+    latest: max(wish.latest, 3),
+  })
 
-    var world = World { town, members, offers: [town.offer_id, flat, steep] }
-    for step in opening + steps {
-      world.run(step)
-      world.follow_mergers()
-      world.check()
-    }
+  opening: List<Step> = [
+    :open(0, wishes[0], 0, 2),
+    :open(1, wishes[1], 2, 1),
+    :join(2, 0, wishes[2]),
+    :join(2, 1, wishes[3]),
+    :merge(0, 1),
+  ]
+
+  play(opening + steps, _ => {})
+}
+
+// Generated steps seldom get this far.
+test "promises are kept from a merger that asks twice, through a lost host, to the delivery" {
+  set_time_limit(120s)
+  steps: List<Step> = [
+    :open(0, anywhere(4), 0, 1),
+    :open(0, anywhere(4), 0, 0),
+    :join(1, 0, anywhere(3)),
+    :join(1, 1, anywhere(3)),
+    :merge(0, 1),
+    :cancel_merger,
+    :merge(0, 1),
+    :answer(1, true),
+    :withdraw(1, 0),
+    :join(1, 0, anywhere(4)),
+    :answer(0, true),
+    :answer(1, true),
+    :place(0),
+    :open(2, anywhere(1), 1, 0),
+    :leave(0),
+    :leave(1),
+    :volunteer(1, 0, 4),
+    :find_host(0),
+    :deliver(1, 0),
+    :next_day,
+    :next_day,
+    :leave(1),
+    :deliver(1, 0),
+  ]
+
+  play(steps, end => {
+    expect [1, 2, 3].map(id => copy end.groups[id].status) == ["delivered", "merged", "canceled"]
+    expect end.groups[1].unit_price == 65_000 and end.groups[1].host_id == 4
   })
 }

@@ -76,7 +76,7 @@ pub fn with_town(scene: fn(Town)) {
   })
 }
 
-fn march(day: Int) -> Text { "2027-03-{day.zero_pad(2)}" }
+pub fn march(day: Int) -> Text { "2027-03-{day.zero_pad(2)}" }
 
 pub data OrderBody { units: Int, areas: List<Int>, latest_on: Text }
 pub OrderBody is json.Json
