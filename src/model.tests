@@ -1,6 +1,7 @@
-// A plain record of three members' orders and hosting, for promises.tests. It's written from
-// NOTES.md, and imports none of the service's code.
+// A plain record of three members' orders and hosting, and of what they may do, for
+// promises.tests. It's written from NOTES.md, and calls none of the service's code.
 import json { Json }
+import ./scenes { OrderBody, march }
 
 // Offer 1 is the usual one, and these are 2 and 3.
 pub const other_offers: [Str] = [
@@ -48,14 +49,25 @@ pub ShownGroup is Json
 
 pub fn ShownGroup.is_active(self) -> Bool { @status == "open" or @status == "placed" }
 
-pub data ShownMerger { id: Int, status: Text, first_id: Int, second_id: Int }
+pub data ShownMerger {
+  id: Int,
+  status: Text,
+  first_id: Int,
+  second_id: Int,
+  offer_id: Int,
+  unit_price: Int,
+  pickup_on: Text,
+  host_id: Int,
+  area_id: Int,
+}
+
 pub ShownMerger is Json
 
 pub data Model {
   today: Int = 1,     // in March
   hosts: List<Host>,  // those who haven't left
   promises: List<Promise> = [],
-  agreed: Map<(Int, Int), Int> = Map(),  // the total of each yes, by member and merger
+  agreed: Map<(Int, Int), Int> = Map(),  // by member and merger, with 0 units for a no
   groups: Map<Int, ShownGroup> = Map(),  // as they were last shown
   mergers: List<ShownMerger> = [],       // the same, oldest first
 }
@@ -91,4 +103,113 @@ pub fn Model.hosts_group(self, member: Int, group: ShownGroup) -> Bool {
 pub fn Model.room(self, host: Host) -> Int {
   hosted = @groups.values().filter(group => group.is_active() and group.host_id == host.id)
   host.capacity - hosted.sum(group => group.units)
+}
+
+// ## What has to be accepted
+
+pub fn Model.can_open(self, order: OrderBody, day: Int) -> Bool {
+  march(day) <= order.latest_on and @hosts.any(host => @can_take(host, order))
+}
+
+fn Model.can_take(self, host: Host, order: OrderBody) -> Bool {
+  order.areas.has(host.area_id) and order.units <= @room(host)
+}
+
+pub fn Model.can_join(self, member: Int, group: ShownGroup, order: OrderBody) -> Bool {
+  group.status == "open"
+    and @units_of(member, group.id) == 0
+    and group.pickup_on <= order.latest_on
+    and @hosts.any(host => group.host_id == host.id and @can_take(host, order))
+}
+
+pub fn Model.can_withdraw(self, member: Int, group: ShownGroup) -> Bool {
+  left = group.units - @units_of(member, group.id)
+  group.status == "open"
+    and left < group.units
+    and (left == 0 or price(group.offer_id, left) == group.unit_price)
+}
+
+pub fn Model.can_leave(self, host_id: Int) -> Bool {
+  not @groups.any(
+    (_, group) => group.host_id == host_id
+      and group.status == "placed"
+      and group.pickup_on < march(@today)
+  )
+}
+
+// Everyone in these groups accepts the host's area, and the host has room for all of them.
+fn Model.can_host(self, host: Host, groups: [ShownGroup]) -> Bool {
+  groups.all(group => @promises_in(group.id).all(each => each.areas.has(host.area_id)))
+    and groups.filter(group => group.host_id != host.id).sum(group => group.units) <= @room(host)
+}
+
+pub fn Model.can_find_host(self, group: ShownGroup) -> Bool {
+  group.is_active()
+    and group.host_id is none
+    and march(@today) <= group.pickup_on
+    and @hosts.any(host => @can_host(host, [group]))
+}
+
+pub fn ShownGroup.can_be_placed(self) -> Bool {
+  @status == "open" and @host_id is not none and @units >= minimum(@offer_id)
+}
+
+pub fn Model.can_deliver(self, group: ShownGroup) -> Bool {
+  group.status == "placed" and group.host_id is not none and group.pickup_on <= march(@today)
+}
+
+fn Model.is_fair(self, pair: [ShownGroup], offer_id: Int, day: Str) -> Bool {
+  units = pair.sum(group => group.units)
+  lacking = minimum(offer_id) - units
+  pair.all(group => {
+    lacked = minimum(group.offer_id) - group.units
+    group.status == "open"
+      and lacked > 0
+      and lacking <= lacked
+      and (lacking <= 0 or group.pickup_on <= day)
+      and @promises_in(group.id)
+        .all(each => day <= each.latest_on and price(offer_id, units) <= each.price)
+  })
+}
+
+fn Model.is_waiting(self, id: Int) -> Bool {
+  @mergers.any(each => each.status == "asking" and (each.first_id == id or each.second_id == id))
+}
+
+pub fn Model.can_merge(self, one: ShownGroup, other: ShownGroup) -> Bool {
+  pair = [one, other]
+  one.id != other.id
+    and not pair.any(group => @is_waiting(group.id))
+    and pair.any(priced => pair.any(dated => @is_fair(pair, priced.offer_id, dated.pickup_on)))
+    and @hosts.any(host => @can_host(host, pair))
+}
+
+pub fn Model.can_keep_terms(self, merger: ShownMerger) -> Bool {
+  pair = [@groups[merger.first_id], @groups[merger.second_id]]
+  @is_fair(pair, merger.offer_id, merger.pickup_on)
+    and price(merger.offer_id, pair.sum(group => group.units)) <= merger.unit_price
+    and @hosts.any(host => host.id == merger.host_id and @can_host(host, pair))
+}
+
+// Someone who is still in both groups said no.
+pub fn Model.is_declined(self, merger: ShownMerger) -> Bool {
+  [0, 1, 2].any(
+    member => @agreed.get((member, merger.id)) == 0 and @total_in_both(member, merger) is not none
+  )
+}
+
+pub fn Model.pairs_to_suggest(self) -> List<[Int; 2]> {
+  var pairs = List<[Int; 2]>()
+  for _, one in @groups {
+    for _, other in @groups {
+      is_declined = @mergers.any(
+        each => each.first_id == one.id and each.second_id == other.id and @is_declined(each)
+      )
+      if one.id < other.id and not is_declined and @can_merge(one, other) {
+        pairs.push([one.id, other.id])
+      }
+    }
+  }
+
+  pairs
 }

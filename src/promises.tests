@@ -51,9 +51,10 @@ fn World.open_group(self, pick: Pick) -> ShownGroup {
   @choose(pick, group => group.status == "open")
 }
 
-fn worked(reply: Reply) -> Bool {
-  expect reply.status() is 200 | 201 | 204 | 409
-  reply.status() != 409
+// A request has to work if the model allows it, and be refused if it doesn't.
+fn worked(reply: Reply, is_allowed: Bool) -> Bool {
+  if is_allowed { expect reply.status() is 200 | 201 | 204 } else { expect reply.status() == 409 }
+  is_allowed
 }
 
 fn World.remember(edit self, member: Int, body: scenes.OrderBody, reply: Reply) {
@@ -67,48 +68,51 @@ fn World.run(edit self, step: Step) {
     :open(member, wish, offer, days) => {
       (body, day) = (@body(wish), @model.today + 1 + days)
       reply = @town.try_open(@members[member], body, day, offer + 1)
-      if worked(reply) { @remember(member, body, reply) }
+      if worked(reply, @model.can_open(body, day)) { @remember(member, body, reply) }
     }
     :join(member, pick, wish) => {
       (body, group) = (@body(wish), @open_group(pick))
       reply = try_join(@members[member], group.id, body)
-      if worked(reply) { @remember(member, body, reply) }
+      if worked(reply, @model.can_join(member, group, body)) { @remember(member, body, reply) }
     }
     :withdraw(member, pick) => {
       group = @open_group(pick)
       reply = @members[member].delete("/groups/{group.id}/order")
-      if worked(reply) {
+      if worked(reply, @model.can_withdraw(member, group)) {
         @model.promises.retain(each => each.member != member or each.group_id != group.id)
       }
     }
     :merge(one, other) => {
       (first, second) = (@open_group(one), @open_group(other))
-      _ = worked(try_merge(first.id, second.id))
+      _ = worked(try_merge(first.id, second.id), @model.can_merge(first, second))
     }
     :answer(member, combine) => for merger in copy @model.mergers {
       @answer(member, merger, combine)
     }
     :cancel_merger => if @model.mergers.last() is some(merger) {
-      _ = worked(coordinator().post("/mergers/{merger.id}/cancel", ""))
+      _ = worked(coordinator().post("/mergers/{merger.id}/cancel", ""), merger.status == "asking")
     }
     :volunteer(member, area, size) => {
       (area_id, capacity) = (area + 1, 4 * size)
       reply = scenes.volunteer(@members[member], area_id, capacity)
-      if worked(reply) {
+      if worked(reply, @model.host_of(member) is none) {
         @model.hosts.push(Host { id: reply.int_at("id"), member, area_id, capacity })
       }
     }
     :leave(member) => if @model.host_of(member)?.id is some(id) {
       reply = @members[member].post("/hosts/{id}/leave", "")
-      if worked(reply) { @model.hosts.retain(host => host.id != id) }
+      if worked(reply, @model.can_leave(id)) { @model.hosts.retain(host => host.id != id) }
     }
     :find_host(pick) => {
       group = @choose(pick, each => each.is_active() and each.host_id is none)
-      _ = worked(coordinator().post("/groups/{group.id}/find-host", ""))
+      _ = worked(
+        coordinator().post("/groups/{group.id}/find-host", ""),
+        @model.can_find_host(group),
+      )
     }
     :place(pick) => {
       group = @open_group(pick)
-      _ = worked(coordinator().post("/groups/{group.id}/place", ""))
+      _ = worked(coordinator().post("/groups/{group.id}/place", ""), group.can_be_placed())
     }
     :deliver(member, pick) => {
       group = @choose(pick, each => each.status == "placed")
@@ -116,11 +120,11 @@ fn World.run(edit self, step: Step) {
       is_host = @model.hosts_group(member, group)
       if not is_host { expect @members[member].post(path, "").status() == 403 }
       reply = if is_host { @members[member].post(path, "") } else { coordinator().post(path, "") }
-      _ = worked(reply)
+      _ = worked(reply, @model.can_deliver(group))
     }
     :cancel(pick) => {
       group = @choose(pick, each => each.is_active())
-      _ = worked(coordinator().post("/groups/{group.id}/cancel", ""))
+      _ = worked(coordinator().post("/groups/{group.id}/cancel", ""), group.is_active())
     }
     :next_day => {
       scenarios.move_clock(24h)
@@ -150,8 +154,14 @@ fn World.follow_mergers(edit self) {
       continue
     }
 
+    expect (merger.status == "declined") == @model.is_declined(merger)
+    if merger.status == "asking" { expect not @model.all_agree(merger) }
+    if merger.status == "outdated" { expect not @model.can_keep_terms(merger) }
     if merger.status != "done" { continue }
-    expect @model.all_agree(merger)
+
+    merged = @model.groups[merger.first_id]
+    expect @model.all_agree(merger) and merged.unit_price <= merger.unit_price
+    expect merged.pickup_on == merger.pickup_on and merged.host_id == merger.host_id
     for edit promise in @model.promises {
       if promise.group_id == merger.second_id { promise.group_id = merger.first_id }
     }
@@ -175,6 +185,7 @@ fn World.check_groups(self, before: Model) {
       expect group.units >= model.minimum(group.offer_id) and group.host_id is not none
     }
 
+    if before.groups.get(id)?.host_id is not none { expect not @model.can_find_host(group) }
     if group.is_active() and group.host_id is some(host_id) {
       expect @model.hosts.any(host => host.id == host_id and group.area_id == host.area_id)
     }
@@ -264,15 +275,47 @@ fn World.check_notices(edit self, before: Model, member: Int) {
   @notices_read[member] = notices.size
 }
 
+data Question is Json {
+  merger_id: Int,
+  units: Int,
+  unit_price: Int,
+  pickup_on: Text,
+  area_id: Int,
+  has_agreed: Bool,
+}
+
+fn World.check_questions(self, member: Int) {
+  expected = @model.mergers.filter(merger => merger.status == "asking").filter_map(merger => {
+    ShownMerger { id, unit_price, pickup_on, area_id, .. } = merger
+    units = try @model.total_in_both(member, merger)
+    has_agreed = @model.agreed.get((member, id)) == units
+    some(Question { merger_id: id, units, unit_price, pickup_on, area_id, has_agreed })
+  })
+
+  expect items<Question>(@members[member], "/questions") == expected
+}
+
+data Suggestion is Json { group_ids: [Int; 2] }
+
+fn World.check_suggestions(self) {
+  possible = @model.pairs_to_suggest()
+  match items<Suggestion>(coordinator(), "/products/{@town.rice}/suggestions").first() {
+    some(first) => expect possible.has(first.group_ids)
+    none => expect possible == []
+  }
+}
+
 fn World.take_step(edit self, step: Step) {
   @run(step)
   before = copy @model
   @read_groups()
   @follow_mergers()
   @check_groups(before)
+  @check_suggestions()
   for member in 0..3 {
     @check_orders(member)
     @check_notices(before, member)
+    @check_questions(member)
   }
 }
 
