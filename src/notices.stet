@@ -71,8 +71,14 @@ pub fn send(edit tx: Tx, kind: Kind, before: Group, after: Group) {
 data NoticeRow is Row { id: Int, sent_at: Moment, sent: NewNotice }
 data Notice is Json { id: Int, sent_at: Moment, kind: Kind, old_terms: Terms, new_terms: Terms }
 
+// Each member's notices are numbered from 1. A stored id would tell them how many of their group
+// were sent one first, and so something of who is in it.
 fn list_notices(member: SignedIn<Text>, paging: Paging) -> Page<Notice> {
-  page = db.page<NoticeRow>(access.own_notices(member), "id desc", paging.page())
+  rows: sql.Rows<NoticeRow> = """
+    select row_number() over (order by id) as id, sent_at, member_id, kind, old_terms, new_terms
+    from {access.own_notices(member)}
+    """
+  page = db.page<NoticeRow>(rows, "id desc", paging.page())
   items = page.items.map(found => Notice {
     id: found.id,
     sent_at: found.sent_at,

@@ -18,6 +18,10 @@ test "each member is told of their own order, latest first" {
     expect told.text_at("items.0.kind") == "canceled" and told.text_at("items.1.kind") == "placed"
     expect told.int_at("items.1.new_terms.units") == 6
     expect told.int_at("items.1.new_terms.unit_price") == 65_000
+
+    first_page = budi.get("/notices?limit=1")
+    second_page = budi.get("/notices?limit=1&after={first_page.text_at("next").percent_encode()}")
+    expect first_page.int_at("items.0.id") == 2 and second_page.int_at("items.0.id") == 1
     expect town.indah.get("/notices").int_at("items.size") == 0
   })
 }

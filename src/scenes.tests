@@ -66,15 +66,15 @@ pub data Town {
   offer_id: Int,
 }
 
-pub fn with_town(scene: fn(Town)) {
-  with_server(() => {
-    (tebet, menteng, rice) = (add_area("Tebet"), add_area("Menteng"), add_product("Beras"))
-    (hadi, indah) = (add_member("hadi"), add_member("indah"))
-    expect volunteer(hadi, tebet, 20).int_at("id") == 1
-    expect volunteer(indah, menteng, 20).int_at("id") == 2
-    scene(Town { tebet, menteng, hadi, indah, rice, offer_id: add_offer(rice) })
-  })
+pub fn set_up_town() -> Town {
+  (tebet, menteng, rice) = (add_area("Tebet"), add_area("Menteng"), add_product("Beras"))
+  (hadi, indah) = (add_member("hadi"), add_member("indah"))
+  expect volunteer(hadi, tebet, 20).int_at("id") == 1
+  expect volunteer(indah, menteng, 20).int_at("id") == 2
+  Town { tebet, menteng, hadi, indah, rice, offer_id: add_offer(rice) }
 }
+
+pub fn with_town(scene: fn(Town)) { with_server(() => scene(set_up_town())) }
 
 pub fn march(day: Int) -> Text { "2027-03-{day.zero_pad(2)}" }
 
