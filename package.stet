@@ -9,6 +9,9 @@ limits src/main.stet
   only src/access may use server/tables
   only src/notices may use src/access.all_notices
   only src/pledges may use src/access.all_pledges
+  only src/mergers, src/questions, src/suggestions may use src/access.all_answers
+  only src/mergers, src/questions may use src/questions.all
+  only src/group_store, src/hosts, src/orders may use src/access.all_hosts
   only src/orders may use src/access.account_names
   only src/group_store, src/orders, src/questions, src/suggestions may use src/access.all_orders
   nobody may use db.unchecked

@@ -134,7 +134,11 @@ Answers is tables.Shared {
   fixed = ["merger_id", "member_id"]
 }
 
-pub fn all_answers() -> sql.Writable<Answers, sql.Everyone> { Answers.rows() }
+pub fn own_answers(member: SignedIn<Text>) -> sql.Writable<Answers, sql.Everyone> {
+  Answers.rows().restrict_to("member_id = {account_id(member)}")
+}
+
+pub fn all_answers() -> sql.Rows<Answers> { Answers.rows().read_only() }
 
 // A statement may name these tables.
 pub const plain_tables = tables.plain(["area", "product", "offer", "buying_group", "merger"])

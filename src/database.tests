@@ -3,6 +3,7 @@ import keys { KeyChecks }
 import sql
 import server/db { Schema }
 import server/scenarios { TestClient }
+import server/tables
 import server/test_db
 import ./main
 import ./samples { march }
@@ -178,9 +179,13 @@ test "orders from before there were pledges get theirs, and can still merge" {
   })
 }
 
+// The service itself can only write its caller's answers.
+type AnyAnswers {}
+AnyAnswers is tables.Shared { name = "answer" }
+
 fn budi_answers(merger_id: Int, units: Int, agrees: Bool) -> sql.Statement {
   """
-    insert into {access.all_answers()} (merger_id, member_id, units, agrees)
+    insert into {AnyAnswers.rows()} (merger_id, member_id, units, agrees)
     values ({merger_id}, 5, {units}, {agrees})
     """
 }

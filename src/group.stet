@@ -161,6 +161,12 @@ pub fn Group.place(edit self, today: Date) {
 
 // This frees the host's room, so it has to wait for the pickup day.
 pub fn Group.mark_delivered(edit self, today: Date) {
+  claim succeeds == (old @status == :placed and @host is not none and @pickup_on <= today)
+  claim identical(self, Group {
+    ..old self,
+    status: if succeeds { :delivered } else { old @status },
+  })
+
   if @status != :placed { fail Refusal.not_placed }
   if @host is none { fail Refusal.no_host }
   if today < @pickup_on { fail Refusal.too_early }

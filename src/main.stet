@@ -13,14 +13,33 @@ import ./accounts
 import ./catalog
 import ./database
 import ./departures
+import ./group
+import ./group_store
 import ./groups
 import ./hosts
 import ./mergers
 import ./notices
 import ./orders
+import ./privacy
 import ./purchases
 import ./questions
 import ./suggestions
+
+// Every route orders and withdraws only in the name of its own caller.
+claim before group.Group.join(_, member_id, _, _) inside db.change {
+  any access.account_id(_) returned caller_id { caller_id == member_id }
+}
+
+claim before group.Group.withdraw(_, member_id, _) inside db.change {
+  any access.account_id(_) returned caller_id { caller_id == member_id }
+}
+
+// Only these call the function that saves a group's orders.
+claim never uses group_store.save except [
+  group_store.change,
+  mergers.advance,
+  departures.save_new_host,
+]
 
 fn add_routes(edit router: http.Router<Text>) {
   accounts.add_routes(edit router)

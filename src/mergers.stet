@@ -125,6 +125,14 @@ pub fn host_left(edit tx: Tx, host_id: Int) {
 // Tries a waiting merger's terms on its groups as they are now. It's done if they still hold and
 // everyone has agreed, and it's outdated if they don't hold.
 pub fn advance(edit tx: Tx, id: Int) {
+  // What's saved is what `merge` made of those two groups.
+  claim before save_merged(_, one, other, saved) {
+    last merging.merge(given_one, given_other, _, _, _) returned made
+      and identical(given_one, one)
+      and identical(given_other, other)
+      and identical(made, saved)
+  }
+
   merger = view(edit tx, id)
   host = group_store.find_host(edit tx, merger.host_id) else panic("host_left ends their mergers")
   offer = catalog.offers_by_id(edit tx, [merger.offer_id])[merger.offer_id]

@@ -95,6 +95,8 @@ data Pickup is Json, Row { member_id: Int, name: Text, units: Int }
 
 // Tells the host who will come for how many units.
 fn list_pickups(user: MaybeStaff<Text>, edit tx: Tx, id: Int, paging: Paging) -> Page<Pickup> {
+  claim if succeeds { access.check_runs_group(group_id: id) returned _ }
+
   access.check_runs_group(user, edit tx, id)
   rows: sql.Rows<Pickup> = """
     select member_id, name, units from {access.all_orders()}

@@ -23,6 +23,10 @@ fn place(_: Staff<Text>, edit tx: Tx, id: Int) -> GroupView {
 }
 
 fn mark_delivered(user: MaybeStaff<Text>, edit tx: Tx, id: Int) -> GroupView {
+  claim before group_store.change(_, changed_id, _, _) {
+    access.check_runs_group(group_id: changed_id) returned _
+  }
+
   access.check_runs_group(user, edit tx, id)
   today = api.today()
   group_store.change(edit tx, id, group => group.mark_delivered(today))

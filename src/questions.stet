@@ -68,7 +68,7 @@ data Outcome is Json { status: mergers.Status }
 fn answer(member: SignedIn<Text>, edit tx: Tx, id: Int, given: Answer) -> Outcome {
   question = error.found(tx.one<Question>("select * from {own(member)} own where merger_id = {id}"))
   tx.execute("""
-    insert into {access.all_answers()} (merger_id, member_id, units, agrees)
+    insert into {access.own_answers(member)} (merger_id, member_id, units, agrees)
     values ({id}, {question.member_id}, {question.units}, {given.combine})
     on conflict (merger_id, member_id) do update set units = excluded.units, agrees = excluded.agrees
     """)
