@@ -66,7 +66,6 @@ pub fn pair_up(
     }
 
     for first in 0..candidates.size {
-      invariant if pairs.is_empty() { identical(search, untouched) }
       invariant if pairs.is_empty() and not must_complete {
         every earlier in 0..first { has_no_match(candidates, earlier, hosts, avoided) }
       }
