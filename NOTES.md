@@ -10,6 +10,11 @@ SPEC.md is a brief, so these were decided here. Each is the owner's to overrule.
 - **What if someone in both groups says no, or never answers?** A no ends the merger, and both of
   their orders stand. Silence never counts as a yes.
 - **Is a new pickup area or date "worse"?** Not if it's within the limits that the member gave.
+- **How far does an order's privacy go?** A group's total is public, so someone who watches it can
+  see an order's size, but not whose it is. Someone who is asked about a merger can tell that another
+  member has yet to agree, or said no, but not who.
+- **May a coordinator act as a member?** Not in their own name. But they hand out the tokens, so they
+  could take a member's new one, which signs that member out. They're trusted not to.
 - **Whose day is it?** Dates are in Western Indonesia Time (UTC+7), for the whole country.
 
 ## Rules that must always hold
@@ -29,6 +34,7 @@ Groups
 - A group closes as its pickup day begins, and is canceled soon after unless it has been placed. It's
   also canceled when its last member withdraws.
 - Placing a purchase fixes its orders. It can be marked as delivered from its pickup day on.
+- Each member's notices are numbered from 1.
 
 Mergers
 - Only two open groups that are both short can merge. The older keeps its id. They may still be

@@ -12,6 +12,7 @@ It needs Postgres 14 or later. `stet build` writes the program to tmp/main.
 
 In production, set DATABASE_URL and run the program itself, which creates its tables. It listens on
 HOST and PORT (127.0.0.1:8080), and answers to the names in HOSTS. Copies can share a database.
+Before upgrading from a build with no `pledge` table, stop it, as its changes to orders would fail.
 
 Once it's listening, this makes two short groups and merges them, which earns a discount:
 
@@ -75,25 +76,58 @@ done once, apart from a new token. A refusal is a 409 with a `code`, such as `no
 | `POST /groups/:id/place`, `/groups/:id/cancel` | Go ahead with a purchase, or call it off |
 
 ## How sure we are
-**Proved,** of the functions that make the decisions (src/merging.stet, group.stet, pickup.stet and
-pricing.stet), for any groups and hosts that they're given:
+The numbers are those of the rules in NOTES.md.
+
+### Proved
+These hold of the functions that make the decisions, for any groups and hosts that they're given,
+in every call that doesn't panic. No proof sees what a SQL statement reads or writes.
 - A merger raises nobody's unit price, meets everyone's areas and latest date, leaves each member
   with exactly the units they ordered, and fits its host's room. It adds two orders together only if
-  their member agreed to that many units. That an acceptable merger does go through is only tested.
+  their member agreed to that many units. That merged group is the one handed on to be saved (1-5).
+- A merger on acceptable terms goes through once everyone in both groups has agreed. Such terms are
+  found whenever one of the two offers and one of the two dates will do, with a host who has room.
+- If any two groups could merge, and haven't been declined, there's at least one suggestion. Which
+  pairs are suggested, and that they can all be made in order, is only tested.
 - Replacing a host changes no order, price or date. The new host is in an area that every member
-  accepts, and has room, which is then used up. A group is left without one only if nobody fits.
+  accepts, and has room, which is then used up. A group is left without one only if nobody fits (1-4).
 - Joining or withdrawing raises nobody's price and changes nobody else's order. A member can only
-  join within their limits and the host's room.
-- A purchase is placed only with its minimum and a host. The price is the lowest that it has earned.
+  join within their limits and the host's room (1-4).
+- A purchase is placed only with its minimum and a host, and delivered only with a host, from its
+  day on. The price is the lowest that it has earned (6).
+- Whether a join or a withdrawal is refused by its group, and why, doesn't depend on the others'
+  orders beyond their total (7).
 
-**Checked by the database at every commit** (src/database.stet): a group's price doesn't rise, and
-nor does it by a merger. Its units are the sum of its orders, its area and date are within each
-order's limits, and it has its minimum once placed. No host is over capacity, and an order only
-changes with its member's yes.
+Of the routes, it's proved that any join or withdrawal is in a signed-in caller's own name, and that
+listing a group's pickups or marking its delivery needs the check of that group's host to pass (7).
+Signing in, and that check's query, are only tested.
 
-**Only tested:** loading and saving groups, working out a host's room, what members are shown, who
-may call what, the choice of terms and of pairs, lapsing, and races, retries and crashes. The
-scripts in test/ race two copies of the server, and run a merger of 10,000 members, suggestions
-among 5,000 groups, and a host who leaves 10,000 groups. Each of those takes under 5 seconds.
+### Checked as it runs
+The database refuses any commit, by the service or another program, that breaks one of these
+(src/database.stet). Each order is also recorded as its member made it, which is its *pledge*.
+- A group's price is what its offer gives for its units. It doesn't rise while the group has orders,
+  and nor does it by a merger (1).
+- A group's area and date are within each order's limits, and those are within its pledges' (2).
+- A group's units are the sum of its orders, and an order's the sum of its pledges. Every pledge has
+  an order, and only changes groups by a merger (3).
+- No host is over capacity (4).
+- Two orders only become one if their member said yes to that merger, for that total (5).
+- A group is placed only with its minimum and a host, and its units, offer and date are then fixed (6).
+
+The database doesn't know who is calling. So to it, an order that's deleted along with its pledges
+was withdrawn, one that's added with a pledge was ordered, and a stored yes was given. In the service,
+the statements that add or delete pledges and write answers reach only the caller's rows (7).
+
+### Only tested
+- **Who sees what (7).** The access test tries every route as other members. src/access.tests
+  compares what neighbors are sent in two worlds, which differ in who ordered, in an order's units
+  and limits, or in a yes.
+- **Loading, saving and replies,** including a host's room, lapsing, questions and notices.
+  src/promises.tests takes generated steps through the API. It checks rules 1 to 6 after each, and
+  that a request works just when a plain model allows it. A search on 128 seeds looks for requests
+  that break a database rule or get a 500.
+- **The choice of terms and of pairs,** against a search of every offer, date and host.
+- **Races, retries and crashes.** The simulation of a merger tries about 140 of its 500 faults.
+- **Size.** The scripts in test/ race two copies of the server, and run a merger of 10,000 members
+  (about 2 seconds), suggestions among 5,000 groups and a host who leaves 10,000 (about 5 each).
 
 Payments and messages are left to the app in front: notices and questions are fetched, not sent.
