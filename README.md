@@ -127,7 +127,7 @@ the statements that add or delete pledges and write answers reach only the calle
   that break a database rule or get a 500.
 - **The choice of terms and of pairs,** against a search of every offer, date and host.
 - **Races, retries and crashes.** The simulation of a merger tries about 140 of its 500 faults.
-- **Size.** The scripts in test/ race two copies of the server, and run a merger of 10,000 members
-  (about 2 seconds), suggestions among 5,000 groups and a host who leaves 10,000 (about 5 each).
+- **Size.** The scripts in test/ race two copies of the server, and run a merger of 10,000 members,
+  suggestions among 5,000 groups and a host who leaves 10,000. Each takes 1 to 4 seconds when optimized.
 
 Payments and messages are left to the app in front: notices and questions are fetched, not sent.

@@ -36,7 +36,7 @@ fn leave(user: MaybeStaff<Text>, edit tx: Tx, id: Int) -> Departure {
 
   tx.must_change("update {managed} set left_at = now() where id = {id}")
   mergers.host_left(edit tx, id)
-  var hosts = group_store.hosts_for(edit tx, hosted)
+  var hosts = group_store.hosts_for(edit tx, hosted), changes = List<(Group, Group)>()
 
   // Purchases that are going ahead have the first pick, and then those that are due soonest.
   for before in hosted.sorted_by(each => each.status != :placed) {
@@ -47,9 +47,10 @@ fn leave(user: MaybeStaff<Text>, edit tx: Tx, id: Int) -> Departure {
 
     var after = copy before
     after.replace_host(edit hosts)
-    save_new_host(edit tx, before, after)
+    changes.push((before, after))
   }
 
+  save_new_hosts(edit tx, changes)
   ids = hosted.map(each => each.id)
   tx.execute("update buying_group set host_left_at = now() where id = any({ids})")
   Departure {
@@ -59,9 +60,10 @@ fn leave(user: MaybeStaff<Text>, edit tx: Tx, id: Int) -> Departure {
   }
 }
 
-fn save_new_host(edit tx: Tx, before: Group, after: Group) {
-  group_store.save(edit tx, before, after)
-  notices.send(edit tx, if after.host is none { :host_lost } else { :new_host }, before, after)
+// Takes each group as it was and as it is.
+fn save_new_hosts(edit tx: Tx, changes: [(Group, Group)]) {
+  group_store.save_hosts(edit tx, changes.map(((_, after)) => after))
+  notices.send_host_changes(edit tx, changes)
 }
 
 // Looks again for a group that has no host, as when someone new has volunteered.
@@ -73,7 +75,7 @@ fn find_host(_: Staff<Text>, edit tx: Tx, id: Int) -> GroupView {
   var after = copy before, hosts = group_store.hosts_in(edit tx, before.common_areas())
   after.replace_host(edit hosts)
   if after.host is none { fail Refusal.no_room.error() }
-  save_new_host(edit tx, before, after)
+  save_new_hosts(edit tx, [(before, after)])
   groups.view(edit tx, id)
 }
 

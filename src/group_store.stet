@@ -146,3 +146,15 @@ pub fn save(edit tx: Tx, before: Group, after: Group) {
     set units = excluded.units, areas = excluded.areas, latest_on = excluded.latest_on
     """)
 }
+
+// Saves just these groups' hosts, in one statement however many there are.
+pub fn save_hosts(edit tx: Tx, groups: [Group]) {
+  ids = groups.map(each => each.id)
+  host_ids = groups.map(each => each.host?.id)
+  area_ids = groups.map(each => each.host?.area_id)
+  tx.execute("""
+    update buying_group set host_id = moved.host_id, area_id = moved.area_id
+    from unnest({ids}::bigint[], {host_ids}::bigint[], {area_ids}::bigint[]) moved (id, host_id, area_id)
+    where buying_group.id = moved.id
+    """)
+}

@@ -35,11 +35,7 @@ claim before group.Group.withdraw(_, member_id, _) inside db.change {
 }
 
 // Only these call the function that saves a group's orders.
-claim never uses group_store.save except [
-  group_store.change,
-  mergers.advance,
-  departures.save_new_host,
-]
+claim never uses group_store.save except [group_store.change, mergers.advance]
 
 fn add_routes(edit router: http.Router<Text>) {
   accounts.add_routes(edit router)

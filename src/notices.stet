@@ -57,15 +57,27 @@ data NewNotice is Row {
 
 // Leaves a notice for each member of `before`, all of whom are now in `after`.
 pub fn send(edit tx: Tx, kind: Kind, before: Group, after: Group) {
+  _ = tx.insert_all(access.all_notices(), for_members(kind, before, after))
+}
+
+// Tells the members of several groups, each as it was and as it is, of their new host or lack of
+// one.
+pub fn send_host_changes(edit tx: Tx, changes: [(Group, Group)]) {
+  notices = changes.flat_map(((before, after)) => {
+    for_members(if after.host is none { :host_lost } else { :new_host }, before, after)
+  })
+
+  _ = tx.insert_all(access.all_notices(), notices)
+}
+
+fn for_members(kind: Kind, before: Group, after: Group) -> List<NewNotice> {
   current = terms_by_member(after)
-  notices = terms_by_member(before).map((member_id, former) => NewNotice {
+  terms_by_member(before).map((member_id, former) => NewNotice {
     member_id,
     kind,
     old_terms: json.AsText(former),
     new_terms: json.AsText(current[member_id]),
   })
-
-  _ = tx.insert_all(access.all_notices(), notices)
 }
 
 data NoticeRow is Row { id: Int, sent_at: Moment, sent: NewNotice }
