@@ -15,3 +15,10 @@ test "only coordinators hand out tokens, and a new token ends the last one" {
     expect ani.get("/areas").status() == 401
   })
 }
+
+test "the first coordinator isn't given a second token, which would outlast a new ADMIN_TOKEN" {
+  with_server(() => {
+    expect scenes.refusal(coordinator().post("/accounts/1/token", "")) == "token_is_a_setting"
+    expect coordinator().get("/shortfalls").status() == 200
+  })
+}
