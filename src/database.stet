@@ -306,6 +306,15 @@ pub Migrations is db.Schema {
         end
         """,
     ),
+    // The first coordinator signs in only by ADMIN_TOKEN, so that changing it ends all such access.
+    db.step(
+      "admin_has_no_stored_token",
+      """
+        update account set token_hash = null where id = 1;
+        alter table account
+          add constraint admin_has_no_stored_token check (id <> 1 or token_hash is null)
+        """,
+    ),
   ]
 
   plain = access.plain_tables

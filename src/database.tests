@@ -267,3 +267,14 @@ test "the database lets a purchase go ahead only with a host, and then keeps it 
     )
   })
 }
+
+test "a token that was stored for the first coordinator is dropped, and the others are kept" {
+  steps = Migrations.steps[..31]  // those before admin_has_no_stored_token
+  old_rows: Sql = """
+    update account set token_hash = 'one';
+    insert into account (name, role, token_hash) values ('ani', 'member', 'two')
+    """
+  test_db.run(main.main, steps, inserts: [old_rows], () => {
+    expect test_db.rows("select id from account where token_hash is not null") == [["2"]]
+  })
+}
