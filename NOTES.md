@@ -27,6 +27,9 @@ SPEC.md is a brief, so these were decided here. Each is the owner's to overrule.
 7. Only I, my host and the coordinators see my order, and only I can withdraw it or answer for it.
 
 ## Other rules
+Accounts
+- An account has one token at a time. The first coordinator's is ADMIN_TOKEN, which no route replaces.
+
 Groups
 - Each group is on one of its product's offers, and all of its members pay the same unit price. An
   offer never changes. Its discounts start above its minimum, each needing more units and costing less.
