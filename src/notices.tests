@@ -1,5 +1,8 @@
 import keys { KeyChecks }
-import server/scenarios
+import tasks
+import server/scenarios { TestClient }
+import server/test_db
+import ./samples
 import ./scenes { add_member, coordinator, order, try_join, with_town }
 
 with scenarios
@@ -23,5 +26,39 @@ test "each member is told of their own order, latest first" {
     second_page = budi.get("/notices?limit=1&after={first_page.text_at("next").percent_encode()}")
     expect first_page.int_at("items.0.id") == 2 and second_page.int_at("items.0.id") == 1
     expect town.indah.get("/notices").int_at("items.size") == 0
+  })
+}
+
+// Sends member 4 a notice about a group, in a transaction that then takes more round trips, as one
+// does that has other members to tell.
+fn send_slowly(group_id: Int, round_trips: Int) {
+  group = samples.group_of(group_id, [(4, samples.order(1))])
+  with db.Pool = db.new_pool(), db.Db = test_db.of_scene() {
+    db.transaction(tx => {
+      send(edit tx, :placed, group, group)
+      for _ in 0..round_trips { _ = tx.one<Int>("select 1") }
+    })
+  }
+}
+
+// Returns the number and the group of each of the member's notices, oldest first.
+fn listed(member: TestClient) -> List<(Int, Int)> {
+  notices = json.decode<List<Notice>>(member.get("/notices").json_at("items"))
+  notices.reversed().map(notice => (notice.id, notice.new_terms.group_id))
+}
+
+test "a notice keeps its number when a slower one is saved after it" {
+  with_town(_ => {
+    ani = add_member("ani")
+    (_, seen) = tasks.all(
+      () => send_slowly(1, 100),
+      () => {
+        _ = listed(ani)
+        send_slowly(2, 0)
+        listed(ani)
+      },
+    )
+
+    expect listed(ani).size == 2 and listed(ani)[..seen.size] == seen
   })
 }
