@@ -62,3 +62,22 @@ test "a notice keeps its number when a slower one is saved after it" {
     expect listed(ani).size == 2 and listed(ani)[..seen.size] == seen
   })
 }
+
+type RoundTrips = Int where 0 <= it <= 60
+
+test "however their saves overlap, a member's notices are only ever added to" (
+  senders: [RoundTrips; 4],
+) {
+  with_town(_ => {
+    ani = add_member("ani")
+    views = tasks.map_index(senders.size, at => {
+      send_slowly(at, senders[at])
+      listed(ani)
+    })
+
+    all = listed(ani)
+    expect all.map(notice => notice.0) == [1, 2, 3, 4]
+    expect all.map(notice => notice.1).sorted() == [0, 1, 2, 3]
+    for seen in views { expect seen == all[..seen.size] }
+  })
+}
