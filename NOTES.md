@@ -37,7 +37,7 @@ Groups
 - A group closes as its pickup day begins, and is canceled soon after unless it has been placed. It's
   also canceled when its last member withdraws.
 - Placing a purchase fixes its orders. It can be marked as delivered from its pickup day on.
-- Each member's notices are numbered from 1.
+- Each member's notices are numbered from 1. A number never changes, and a new notice has the highest.
 
 Mergers
 - Only two open groups that are both short can merge. The older keeps its id. They may still be

@@ -315,6 +315,30 @@ pub Migrations is db.Schema {
           add constraint admin_has_no_stored_token check (id <> 1 or token_hash is null)
         """,
     ),
+    // A member's count stays locked until the commit, so their notices appear in order of number.
+    // It's a trigger so that it also numbers those of an older build that's still serving.
+    db.step(
+      "number_notices",
+      """
+        alter table notice add column number bigint;
+        update notice set number = numbered.number
+        from (select id, row_number() over (partition by member_id order by id) as number from notice) numbered
+        where numbered.id = notice.id;
+        alter table notice alter column number set not null, add unique (member_id, number);
+        drop index notice_by_member;
+        create table notice_count (member_id bigint primary key, sent bigint not null);
+        insert into notice_count select member_id, count(*) from notice group by member_id;
+        create function number_notice() returns trigger language plpgsql as $$
+        begin
+          insert into notice_count values (new.member_id, 1)
+          on conflict (member_id) do update set sent = notice_count.sent + 1
+          returning sent into new.number;
+          return new;
+        end $$;
+        create trigger number_notice before insert on notice
+        for each row execute function number_notice()
+        """,
+    ),
   ]
 
   plain = access.plain_tables

@@ -83,11 +83,11 @@ fn for_members(kind: Kind, before: Group, after: Group) -> List<NewNotice> {
 data NoticeRow is Row { id: Int, sent_at: Moment, sent: NewNotice }
 data Notice is Json { id: Int, sent_at: Moment, kind: Kind, old_terms: Terms, new_terms: Terms }
 
-// Each member's notices are numbered from 1. A stored id would tell them how many of their group
-// were sent one first, and so something of who is in it.
+// The database numbers each member's notices from 1. The table's own id would tell them how many of
+// their group were sent one first, and so something of who is in it.
 fn list_notices(member: SignedIn<Text>, paging: Paging) -> Page<Notice> {
   rows: sql.Rows<NoticeRow> = """
-    select row_number() over (order by id) as id, sent_at, member_id, kind, old_terms, new_terms
+    select number as id, sent_at, member_id, kind, old_terms, new_terms
     from {access.own_notices(member)}
     """
   page = db.page<NoticeRow>(rows, "id desc", paging.page())
