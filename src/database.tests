@@ -278,3 +278,66 @@ test "a token that was stored for the first coordinator is dropped, and the othe
     expect test_db.rows("select id from account where token_hash is not null") == [["2"]]
   })
 }
+
+// ## Several steps in one commit
+
+// Opens groups 1 to 3, each with one unit for Ani or Budi, at Rp 70,000 or else Rp 80,000.
+fn with_three_groups(is_anis: [Bool; 3], is_dear: [Bool; 3], scene: fn()) {
+  with_town(town => {
+    (ani, budi) = (add_member("ani"), add_member("budi"))
+    dear = scenes.add_offer(town.rice, `{"minimum":10,"base_price":80000}`)
+    for at in 0..3 {
+      offer_id = if is_dear[at] { dear } else { town.offer_id }
+      _ = town.open(if is_anis[at] { ani } else { budi }, order(1, [1]), offer_id: offer_id)
+    }
+
+    scene()
+  })
+}
+
+// Moves group `second` into `first`, and leaves it on the dear offer, as an empty group may be.
+fn move_group(first: Int, second: Int, names_target_last: Bool) -> List<sql.Statement> {
+  target: Int? = if names_target_last { none } else { first }
+  [
+    """
+      insert into merger (id, first_id, second_id, offer_id, unit_price, pickup_on, host_id, area_id, status)
+      values ({second}, {first}, {second}, 1, 70000, '2027-03-10', 1, 1, 'done')
+      """,
+    """
+      update buying_group
+      set status = 'merged', merged_into = {target}, units = 0, offer_id = 2, unit_price = 80000
+      where id = {second}
+      """,
+    "update buying_group set merged_into = {first} where id = {second} and merged_into is null",
+    "update {access.all_pledges()} set group_id = {first}, merger_id = {second} where group_id = {second}",
+  ]
+}
+
+// Makes these mergers in one commit, and gives each member the orders that their pledges add up to.
+fn merge_all(pairs: [(Int, Int)], names_target_last: Bool = false) -> Text {
+  var statements = pairs.flat_map(((first, second)) => move_group(first, second, names_target_last))
+  statements.push("""
+    delete from {access.all_orders()}
+    where group_id in (select id from buying_group where status = 'merged')
+    """)
+  statements.push("""
+    insert into {access.all_orders()} (group_id, member_id, units, areas, latest_on)
+    select group_id, member_id, sum(units), array[1], min(latest_on) from {access.all_pledges()}
+    group by group_id, member_id on conflict do nothing
+    """)
+  statements.push(recount())
+  outcome(statements)
+}
+
+test "the database doesn't let a second merger hide that two orders were added together" {
+  with_three_groups([false, true, true], [true; 3], () => {
+    expect merge_all([(2, 3), (1, 2)]) == "pledge_moves_once"
+  })
+}
+
+test "the database doesn't let a merged group's price be raised before it names its target" {
+  with_three_groups([true, false, false], [true, false, false], () => {
+    expect merge_all([(1, 2)]) == "merger_keeps_price"
+    expect merge_all([(1, 2)], names_target_last: true) == "merged_into_is_fixed"
+  })
+}
