@@ -281,14 +281,15 @@ test "a token that was stored for the first coordinator is dropped, and the othe
 
 // ## Several steps in one commit
 
-// Opens groups 1 to 3, each with one unit for Ani or Budi, at Rp 70,000 or else Rp 80,000.
-fn with_three_groups(is_anis: [Bool; 3], is_dear: [Bool; 3], scene: fn()) {
+// Opens groups 1 to 3, each with one unit for one of three members. The `cheap` one is at
+// Rp 70,000, and the others at Rp 80,000.
+fn with_three_groups(owners: [Int; 3], cheap: Int, scene: fn()) {
   with_town(town => {
-    (ani, budi) = (add_member("ani"), add_member("budi"))
+    members = [add_member("ani"), town.hadi, town.indah]
     dear = scenes.add_offer(town.rice, `{"minimum":10,"base_price":80000}`)
-    for at in 0..3 {
-      offer_id = if is_dear[at] { dear } else { town.offer_id }
-      _ = town.open(if is_anis[at] { ani } else { budi }, order(1, [1]), offer_id: offer_id)
+    for at, owner in owners {
+      offer_id = if at + 1 == cheap { town.offer_id } else { dear }
+      _ = town.open(members[owner], order(1, [1]), offer_id: offer_id)
     }
 
     scene()
@@ -330,14 +331,41 @@ fn merge_all(pairs: [(Int, Int)], names_target_last: Bool = false) -> Text {
 }
 
 test "the database doesn't let a second merger hide that two orders were added together" {
-  with_three_groups([false, true, true], [true; 3], () => {
+  with_three_groups([1, 0, 0], 1, () => {
     expect merge_all([(2, 3), (1, 2)]) == "pledge_moves_once"
   })
 }
 
 test "the database doesn't let a merged group's price be raised before it names its target" {
-  with_three_groups([true, false, false], [true, false, false], () => {
+  with_three_groups([0, 1, 2], 2, () => {
     expect merge_all([(1, 2)]) == "merger_keeps_price"
     expect merge_all([(1, 2)], names_target_last: true) == "merged_into_is_fixed"
+  })
+}
+
+data MemberPrice is sql.Row { member_id: Int, unit_price: Int }
+
+// Returns the price of every order, by member and then from the cheapest.
+fn member_prices() -> List<MemberPrice> {
+  with db.Pool = db.new_pool(), db.Db = test_db.of_scene() {
+    db.all<MemberPrice>("""
+      select member_id, unit_price from {access.all_orders()} join buying_group on id = group_id
+      order by member_id, unit_price
+      """)
+  }
+}
+
+test "however a commit makes its mergers, it's saved only if nobody pays more or loses an order" {
+  set_time_limit(120s)
+  plans: List<List<(Int, Int)>> = [[(1, 3)], [(1, 2), (1, 3)], [(2, 3), (1, 2)]]
+  (pairs, names_target_last) = (plans[each(0..3)], each(false, true))
+  with_three_groups(each([0, 1, 2], [1, 0, 0], [0, 1, 0]), each(1..4), () => {
+    before = member_prices()
+    _ = merge_all(pairs, names_target_last)
+    after = member_prices()
+    expect after.size == before.size
+    for at, order in after {
+      expect order.member_id == before[at].member_id and order.unit_price <= before[at].unit_price
+    }
   })
 }
