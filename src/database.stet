@@ -339,6 +339,18 @@ pub Migrations is db.Schema {
         for each row execute function number_notice()
         """,
     ),
+    // The rules for a merger look at its groups as the commit leaves them. So a group has to name
+    // its target while it still has its members' price, and the target can't merge onward.
+    db_rules.on_update(
+      "merged_into_is_fixed",
+      "buying_group",
+      "old.status = 'open' or new.merged_into is not distinct from old.merged_into",
+    ),
+    db_rules.on_update(
+      "pledge_moves_once",
+      "pledge",
+      "exists (select 1 from buying_group where id = new.group_id and status <> 'merged')",
+    ),
   ]
 
   plain = access.plain_tables
