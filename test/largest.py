@@ -75,3 +75,15 @@ with running():
     moved = timed("POST", "/hosts/3/leave")["groups"]
     assert len(moved) == 10_000 and sum(group["host_id"] is None for group in moved) == 5
     assert len(timed("GET", "/shortfalls?host_left=true&limit=100")["items"]) == 100
+
+    # Another leaves 10,000 groups whose members accept 50 areas, where 4,900 hosts have room for 2.
+    seed(f"""
+        insert into host (id, member_id, area_id, address, capacity) values (6000, 6, 1, 'f', 10000);
+        insert into host (id, member_id, area_id, address, capacity)
+        select n + 1000, n, 3 + n % 48, 'g', 2 from generate_series(5101, 10000) n;
+        {add_groups(20_001, 30_000, 3, 1, 6000, 1)};
+        insert into member_order
+        select n, n - 19998, 1, array(select generate_series(1, 50)), '{DAY}'
+        from generate_series(20001, 30000) n""")
+    moved = timed("POST", "/hosts/6000/leave")["groups"]
+    assert len(moved) == 10_000 and sum(group["host_id"] is None for group in moved) == 200
