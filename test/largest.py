@@ -76,14 +76,19 @@ with running():
     assert len(moved) == 10_000 and sum(group["host_id"] is None for group in moved) == 5
     assert len(timed("GET", "/shortfalls?host_left=true&limit=100")["items"]) == 100
 
-    # Another leaves 10,000 groups whose members accept 50 areas, where 4,900 hosts have room for 2.
+    # Others leave 10,000 groups whose members accept 50 areas, with 4,900 hosts to choose from.
     seed(f"""
-        insert into host (id, member_id, area_id, address, capacity) values (6000, 6, 1, 'f', 10000);
-        insert into host (id, member_id, area_id, address, capacity)
-        select n + 1000, n, 3 + n % 48, 'g', 2 from generate_series(5101, 10000) n;
-        {add_groups(20_001, 30_000, 3, 1, 6000, 1)};
+        {add_groups(20_001, 30_000, 3, 1, "null", "null")};
         insert into member_order
         select n, n - 19998, 1, array(select generate_series(1, 50)), '{DAY}'
         from generate_series(20001, 30000) n""")
-    moved = timed("POST", "/hosts/6000/leave")["groups"]
-    assert len(moved) == 10_000 and sum(group["host_id"] is None for group in moved) == 200
+    for leaver, area, capacity in [(10_000, "3 + n % 48", 2), (20_000, "50", 3), (30_000, "1", 1)]:
+        seed(f"""
+            update host set left_at = now() where id >= 10000 and left_at is null;
+            insert into host (id, member_id, area_id, address, capacity) values ({leaver}, 6, 1, 'f', 10000);
+            insert into host (id, member_id, area_id, address, capacity)
+            select {leaver} + n, 5100 + n, {area}, 'g', {capacity} from generate_series(1, 4900) n;
+            update buying_group set host_id = {leaver}, area_id = 1 where id > 20000""")
+        moved = timed("POST", f"/hosts/{leaver}/leave")["groups"]
+        assert len(moved) == 10_000
+        assert sum(group["host_id"] is not None for group in moved) == min(4900 * capacity, 10_000)
