@@ -13,6 +13,7 @@ import ./mergers
 import ./notices
 import ./purchases
 import ./refusals { Refusal }
+import ./vacancies { Vacancies }
 
 pub fn add_routes(edit router: http.Router<Text>) {
   router.change("POST /hosts/:id/leave", leave)
@@ -36,7 +37,8 @@ fn leave(user: MaybeStaff<Text>, edit tx: Tx, id: Int) -> Departure {
 
   tx.must_change("update {managed} set left_at = now() where id = {id}")
   mergers.host_left(edit tx, id)
-  var hosts = group_store.hosts_for(edit tx, hosted), changes = List<(Group, Group)>()
+  var hosts = Vacancies.of(group_store.hosts_for(edit tx, hosted))
+  var changes = List<(Group, Group)>()
 
   // Purchases that are going ahead have the first pick, and then those that are due soonest.
   for before in hosted.sorted_by(each => each.status != :placed) {
@@ -72,7 +74,8 @@ fn find_host(_: Staff<Text>, edit tx: Tx, id: Int) -> GroupView {
   if not before.is_under_way(api.today()) { fail Refusal.not_open.error() }
   if before.host is not none { fail Refusal.has_host.error() }
 
-  var after = copy before, hosts = group_store.hosts_in(edit tx, before.common_areas())
+  var hosts = Vacancies.of(group_store.hosts_in(edit tx, before.common_areas()))
+  var after = copy before
   after.replace_host(edit hosts)
   if after.host is none { fail Refusal.no_room.error() }
   save_new_hosts(edit tx, [(before, after)])

@@ -6,6 +6,7 @@ import time { Date }
 import ./pickup { Host, Limits }
 import ./pricing { Offer, Rupiah, Units }
 import ./refusals { Refusal }
+import ./vacancies { Vacancies }
 
 pub type Status = open | placed | delivered | canceled | merged
 pub Status is Json, Row
@@ -117,7 +118,7 @@ pub fn Group.withdraw(edit self, member_id: Int, today: Date) {
 
 // Moves the group to one of `hosts`, whose room it then uses, or leaves it with none if nobody
 // suits. `hosts` doesn't include the one who is leaving.
-pub fn Group.replace_host(edit self, edit hosts: List<Host>) {
+pub fn Group.replace_host(edit self, edit hosts: Vacancies) {
   // The orders, the price list and the date stay as they were.
   claim identical(self, Group { ..old self, host: @host })
   claim if @host is some(host) {
@@ -127,25 +128,22 @@ pub fn Group.replace_host(edit self, edit hosts: List<Host>) {
   claim if @host is some(host) { (old hosts).has(Host { ..host, room: host.room + @units() }) }
 
   // The next group can't be given the same room.
-  claim hosts.size == (old hosts).size
-  claim every at, other in old hosts {
-    hosts[at] == if @host is some(host) and host.id == other.id { host } else { other }
+  claim if @host is some(host) {
+    hosts.follow(old hosts, host, @units())
+  } else {
+    identical(hosts, old hosts)
   }
 
   // A group is only left without a host if nobody could take it.
   claim if @host is none and not @orders.is_empty() {
-    every host in old hosts {
-      host.room < @units() or any _, order in @orders { not order.limits.areas.has(host.area_id) }
+    every host: Host {
+      not (old hosts).has(host)
+        or host.room < @units()
+        or any _, order in @orders { not order.limits.areas.has(host.area_id) }
     }
   }
 
-  units = @units()
-  @host = pickup.choose_host(hosts, @common_areas(), units, usual_area: @host?.area_id)
-  edit host = @host else return
-  host.room -= units
-  for edit other in hosts {
-    if other.id == host.id { other = host }
-  }
+  @host = hosts.fill(@common_areas(), @units(), usual_area: @host?.area_id)
 }
 
 // Records that the purchase goes ahead. From now on its orders and its price are fixed.

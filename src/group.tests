@@ -31,10 +31,8 @@ test "the last member may always withdraw, which cancels the group" {
 }
 
 test "a new host's room isn't given to two groups" {
-  var hosts: List<Host> = [
-    Host { id: 7, area_id: 2, room: 9 },
-    Host { id: 8, area_id: 3, room: 99 },
-  ]
+  var hosts =
+    Vacancies.of([Host { id: 7, area_id: 2, room: 9 }, Host { id: 8, area_id: 3, room: 99 }])
   var first = group_of(1, [(1, order(5))]), second = group_of(2, [(2, order(5))])
   first.replace_host(edit hosts)
   second.replace_host(edit hosts)
