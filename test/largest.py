@@ -92,3 +92,14 @@ with running():
         moved = timed("POST", f"/hosts/{leaver}/leave")["groups"]
         assert len(moved) == 10_000
         assert sum(group["host_id"] is not None for group in moved) == min(4900 * capacity, 10_000)
+
+    # 5,000 members are in both of two groups, and the last of them says yes.
+    seed(f"""
+        insert into host (id, member_id, area_id, address, capacity) values (40000, 6, 60, 'h', 10000);
+        {add_groups(40_001, 40_002, 1, 5000, 40_000, 60)};
+        insert into member_order
+        select id, n, 1, array[60], '{DAY}' from generate_series(40001, 40002) id, generate_series(2, 5001) n""")
+    merger = timed("POST", "/mergers", {"group_ids": [40_001, 40_002]})["id"]
+    seed(f"insert into answer select {merger}, n, 2, true from generate_series(3, 5001) n; analyze answer, merger")
+    assert timed("GET", f"/mergers/{merger}")["waiting_for"] == [2]
+    assert timed("POST", f"/mergers/{merger}/answer", {"combine": True}, token=member)["status"] == "done"
