@@ -1,5 +1,10 @@
 import keys { KeyChecks }
+import sql
+import server/db { Schema }
 import server/scenarios { becomes_true }
+import server/test_db
+import ./database
+import ./main
 import ./scenes { add_member, coordinator, order, refusal, skip_days, try_join, with_town }
 
 with scenarios
@@ -54,5 +59,33 @@ test "a group that isn't placed before its pickup day lapses" {
     expect refusal(coordinator().post("/groups/{due}/place", "")) == "not_open"
     expect becomes_true(2m, () => ani.get("/groups/{due}").text_at("status") == "canceled")
     expect ani.get("/groups/{later}").text_at("status") == "open"
+  })
+}
+
+// 300 members have a group of one unit each, for March 2. Together they fill the only host.
+const full_host: Sql = """
+  insert into account (name, role) select 'member', 'member' from generate_series(1, 300);
+  insert into area (name) values ('Tebet');
+  insert into product (name) values ('Beras');
+  insert into offer values (1, 1, 10, 70000, '[]');
+  insert into host values (1, 1, 1, 'Jalan Melati', 300);
+  with groups as (
+    insert into buying_group (product_id, offer_id, pickup_on, host_id, area_id, units, unit_price)
+    select 1, 1, '2027-03-02', 1, 1, 1, 70000 from generate_series(1, 300) returning id),
+  orders as (
+    insert into member_order select id, id + 1, 1, array[1], '2027-03-20' from groups returning *)
+  insert into pledge (group_id, member_id, units, areas, latest_on) select * from orders
+  """
+
+fn with_full_host(scene: fn()) {
+  test_db.run(main.main, database.Migrations.steps, inserts: [full_host], scene)
+}
+
+test "hundreds of groups that lapse on the same night soon free their host's room" {
+  with_full_host(() => {
+    scenarios.move_clock(24h)
+    scenarios.wait(90s)
+    body = `{"offer_id":1,"pickup_on":"2027-03-10","order":{"units":300,"areas":[1],"latest_on":"2027-03-10"}}`
+    expect coordinator().post("/groups", body).status() == 201
   })
 }
