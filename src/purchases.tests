@@ -89,3 +89,21 @@ test "hundreds of groups that lapse on the same night soon free their host's roo
     expect coordinator().post("/groups", body).status() == 201
   })
 }
+
+test "however many groups lapse at once, just those are canceled, and each member is told once" {
+  set_time_limit(120s)
+  due = each(0, 100, 101, 299)
+  with_full_host(() => {
+    with db.Pool = db.new_pool(), db.Db = test_db.of_scene() {
+      db.transaction(
+        tx => tx.execute("update buying_group set pickup_on = '2027-03-03' where id > {due}")
+      )
+    }
+
+    scenarios.move_clock(24h)
+    scenarios.wait(90s)
+    canceled = test_db.rows("select id + 1 from buying_group where status = 'canceled' order by id")
+    expect canceled.map(row => row[0]) == List.filled_by(due, at => some("{at + 2}"))
+    expect test_db.rows("select member_id from notice order by member_id") == canceled
+  })
+}
