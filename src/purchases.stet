@@ -1,7 +1,7 @@
 // How a group ends: it's placed with the supplier and delivered, or it's canceled.
+import tasks
 import server/db { Tx }
 import server/http { MaybeStaff, Staff }
-import server/jobs_sql
 import server/verbs { Verbs }
 import ./access
 import ./api
@@ -43,14 +43,22 @@ pub fn cancel_group(edit tx: Tx, id: Int) {
   mergers.group_changed(edit tx, id)
 }
 
-// A group that wasn't placed before its pickup day is canceled, which frees its host's room. Each
-// turn takes a batch, to keep its transaction short.
+// A group that wasn't placed before its pickup day is canceled, which frees its host's room. A
+// day's groups all lapse at once, so this only rests when there are none left.
 fn keep_canceling_lapsed() {
-  jobs_sql.every("cancel lapsed groups", 1m, tx => {
-    lapsed = tx.all<Int>("""
-      select id from buying_group where status = 'open' and pickup_on <= {api.today()}
-      order by id limit 100
-      """)
-    for id in lapsed { cancel_group(edit tx, id) }
-  })
+  loop {
+    canceled = db.transaction(tx => cancel_some_lapsed(edit tx))
+    if canceled == 0 and tasks.sleep(1m) != :woke { return }
+  }
+}
+
+// Takes a batch, to keep its transaction short, and returns its size. If another copy of the server
+// takes the same one, one of the two is run again.
+fn cancel_some_lapsed(edit tx: Tx) -> Size {
+  lapsed = tx.all<Int>("""
+    select id from buying_group where status = 'open' and pickup_on <= {api.today()}
+    order by id limit 100
+    """)
+  for id in lapsed { cancel_group(edit tx, id) }
+  lapsed.size
 }
