@@ -64,6 +64,16 @@ pub spec fn Group.suits_everyone(self) -> Bool {
   @host is some(host) and every _, order in @orders { order.limits.allow(host.area_id, @pickup_on) }
 }
 
+// It's still the same purchase, on the same day and at the same host.
+spec fn Group.keeps_terms_of(self, former: Group) -> Bool {
+  @id == former.id
+    and @product_id == former.product_id
+    and @offer == former.offer
+    and @pickup_on == former.pickup_on
+    and @host?.id == former.host?.id
+    and @host?.area_id == former.host?.area_id
+}
+
 pub fn Group.join(edit self, member_id: Int, take order: Order, today: Date) {
   claim succeeds
     == ((old self).is_open(today)
@@ -78,6 +88,7 @@ pub fn Group.join(edit self, member_id: Int, take order: Order, today: Date) {
 
   claim if (old self).suits_everyone() { @suits_everyone() }
   claim @unit_price() <= (old self).unit_price()
+  claim @keeps_terms_of(old self) and @status == old @status
 
   if not @is_open(today) { fail Refusal.not_open }
   if @orders.has(member_id) { fail Refusal.already_joined }
@@ -104,6 +115,8 @@ pub fn Group.withdraw(edit self, member_id: Int, today: Date) {
 
   claim if (old self).suits_everyone() { @suits_everyone() }
   claim @orders.is_empty() or @unit_price() <= (old self).unit_price()
+  claim @keeps_terms_of(old self)
+  claim @status == if succeeds and @orders.is_empty() { :canceled } else { old @status }
 
   if not @is_open(today) { fail Refusal.not_open }
   units = @orders.get(member_id)?.units else fail Refusal.not_a_member
