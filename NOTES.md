@@ -14,8 +14,22 @@ SPEC.md is a brief, so these were decided here. Each is the owner's to overrule.
   see an order's size, but not whose it is. Someone who is asked about a merger can tell that another
   member has yet to agree, or said no, but not who.
 - **May a coordinator act as a member?** Not in their own name. But they hand out the tokens, so they
-  could take a member's new one, which signs that member out. They're trusted not to.
+  could take a member's new one, which signs that member out. They're trusted not to. They can also
+  add coordinators, and no route lists accounts, so check the `account` table when one is dismissed.
 - **Whose day is it?** Dates are in Western Indonesia Time (UTC+7), for the whole country.
+- **Does "delivered" mean that the host has the goods, or that members do?** It's treated as the
+  end: it frees the host's room and hides their address. So it has to wait for the last pickup. A host
+  may also leave on the pickup day itself, when the goods may already be in their house.
+- **Should a waiting merger hold its host's room?** It doesn't, as someone may never answer. So the
+  next suggestion, or any order, can take that room, and the merger is then outdated after its yes.
+- **Should three or more groups merge at once?** Only pairs do. Three groups that would reach the
+  minimum together stay apart if no two of them can wait for the same date.
+- **Should withdrawing ever complete a merger?** It does, when that member was the last to be asked.
+  Their other order may then take the same group's id, so the same `DELETE`, repeated without an
+  `Idempotency-Key`, withdraws that one too. The alternative is to wait for their yes.
+- **How far are members trusted?** Coordinators admit them, so there's no limit on their requests or
+  on how far off a pickup is. One member can hold every host's room until a coordinator cancels
+  their groups, and can learn a host's address by joining and withdrawing.
 
 ## Rules that must always hold
 1. My unit price never goes up, whether groups merge, a host leaves or a neighbor withdraws.
@@ -34,8 +48,8 @@ Groups
 - Each group is on one of its product's offers, and all of its members pay the same unit price. An
   offer never changes. Its discounts start above its minimum, each needing more units and costing less.
 - A member has one order in a group. To change it, they withdraw and join again.
-- A group closes as its pickup day begins, and is canceled soon after unless it has been placed. It's
-  also canceled when its last member withdraws.
+- A group closes as its pickup day begins, and is canceled within minutes unless it has been placed.
+  It's also canceled when its last member withdraws.
 - Placing a purchase fixes its orders. It can be marked as delivered from its pickup day on.
 - Each member's notices are numbered from 1. A number never changes, and a new notice has the highest.
 
@@ -51,8 +65,8 @@ Mergers
 - A waiting merger keeps its offer, host and date, and never goes above the price that it showed. If
   it can't, it's `outdated`. A host who has filled up is noticed at the next answer or group change.
 - Suggestions are greedy: pairs that reach their minimum come first, and the earliest date chooses
-  first. They assume that they're made in order. A pair that someone declined isn't suggested while
-  that member is in both, though a coordinator may still ask again.
+  first. They assume that each is done before the next is started. A pair that someone declined
+  isn't suggested while that member is in both, though a coordinator may still ask again.
 
 Hosts
 - Volunteering means accepting any group in that area, on any date, up to the capacity. A group

@@ -48,7 +48,7 @@ done once, apart from a new token. A refusal is a 409 with a `code`, such as `no
 | `GET /groups`, `/groups/:id` | Groups' totals and terms. Filter by `product_id`, `area_id`, `host_id` or `status` (`open` by default) |
 | `POST /groups` | Open a group: `{offer_id, pickup_on, order}`. The service chooses its host |
 | `POST /groups/:id/order` | Join with an order: `{units, areas, latest_on}` |
-| `DELETE /groups/:id/order` | Withdraw |
+| `DELETE /groups/:id/order` | Withdraw. Send an `Idempotency-Key` if it may be retried (NOTES.md says why) |
 | `GET /orders` | My orders, with their current price, date and pickup address |
 | `GET /notices` | What has happened to my orders, with the old and new terms |
 | `GET /questions` | Mergers that would add two of my orders together |
@@ -64,7 +64,7 @@ done once, apart from a new token. A refusal is a 409 with a `code`, such as `no
 
 | Coordinators | |
 |-|-|
-| `POST /accounts`, `/accounts/:id/token` | Add `{name, role}`, as `member` or `coordinator`, and replace their token |
+| `POST /accounts`, `/accounts/:id/token` | Add `{name, role}`, as `member` or `coordinator`, and replace their token, unless it's ADMIN_TOKEN |
 | `POST /areas`, `/products` | `{name}` |
 | `POST /products/:id/offers` | A supplier's price list: `{minimum, base_price, discounts}` |
 | `GET /shortfalls` | Groups that lack units or a host. Filter by `product_id` or `host_left=true` |
@@ -80,18 +80,19 @@ The numbers are those of the rules in NOTES.md.
 
 ### Proved
 These hold of the functions that make the decisions, for any groups and hosts that they're given,
-in every call that doesn't panic. No proof sees what a SQL statement reads or writes.
+in every call that doesn't panic. No proof sees what a SQL statement reads or writes. They take a
+group's total, its price and whether it's open from the code's own one-line definitions.
 - A merger raises nobody's unit price, meets everyone's areas and latest date, leaves each member
   with exactly the units they ordered, and fits its host's room. It adds two orders together only if
   their member agreed to that many units. That merged group is the one handed on to be saved (1-5).
 - A merger on acceptable terms goes through once everyone in both groups has agreed. Such terms are
   found whenever one of the two offers and one of the two dates will do, with a host who has room.
 - If any two groups could merge, and haven't been declined, there's at least one suggestion. Which
-  pairs are suggested, and that they can all be made in order, is only tested.
+  pairs are suggested, and that each can be made once those before it are done, is only tested.
 - Replacing a host changes no order, price or date. The new host is in an area that every member
   accepts, and has room, which is then used up. A group is left without one only if nobody fits (1-4).
-- Joining or withdrawing raises nobody's price and changes nobody else's order. A member can only
-  join within their limits and the host's room (1-4).
+- Joining or withdrawing raises nobody's price and changes nobody else's order, nor the group's
+  offer, date or host. A member can only join within their limits and the host's room (1-4).
 - A purchase is placed only with its minimum and a host, and delivered only with a host, from its
   day on. The price is the lowest that it has earned (6).
 - Whether a join or a withdrawal is refused by its group, and why, doesn't depend on the others'
@@ -108,7 +109,7 @@ The database refuses any commit, by the service or another program, that breaks 
   and nor does it by a merger (1).
 - A group's area and date are within each order's limits, and those are within its pledges' (2).
 - A group's units are the sum of its orders, and an order's the sum of its pledges. Every pledge has
-  an order, and only changes groups by a merger (3).
+  an order, and only changes groups by a merger, once in a commit (3).
 - No host is over capacity (4).
 - Two orders only become one if their member said yes to that merger, for that total (5).
 - A group is placed only with its minimum and a host, and its units, offer and date are then fixed (6).
@@ -126,8 +127,11 @@ the statements that add or delete pledges and write answers reach only the calle
   that a request works just when a plain model allows it. A search on 128 seeds looks for requests
   that break a database rule or get a 500.
 - **The choice of terms and of pairs,** against a search of every offer, date and host.
-- **Races, retries and crashes.** The simulation of a merger tries about 140 of its 500 faults.
+- **Races, retries and crashes.** The simulation of a merger tries only some of its faults, unless
+  it's given longer with `--for`. Notices are read while several changes are being saved.
 - **Size.** The scripts in test/ race two copies of the server, and run a merger of 10,000 members,
-  suggestions among 5,000 groups and a host who leaves 10,000. Each takes 1 to 4 seconds when optimized.
+  suggestions among 5,000 groups and a host who leaves 10,000, with 4,900 others to choose from. Each
+  takes 1 to 4 seconds when optimized. Suggestions try every pair of a product's short groups, so
+  5,000 that can't merge take 10 seconds if each accepts 50 areas, and a request stops at 30.
 
 Payments and messages are left to the app in front: notices and questions are fetched, not sent.
