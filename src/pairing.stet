@@ -61,6 +61,8 @@ pub fn pair_up(
   spec untouched = search
   for pass, must_complete in [true, false] {
     invariant if pairs.is_empty() { identical(search, untouched) }
+
+    // The second pass tries every pair, so if it ends with none, there were none.
     invariant if pairs.is_empty() and pass == 2 {
       every earlier in 0..candidates.size { has_no_match(candidates, earlier, hosts, avoided) }
     }

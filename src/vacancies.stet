@@ -59,6 +59,8 @@ fn Vacancies.roomiest_in(self, area_id: Int) -> Host? {
   }
 
   hosts = try @by_area.get(area_id)
+
+  // Nobody in a heap comes before its first.
   proof heap_root_is_minimum(hosts.items(), has_more_room)
   hosts.peek()
 }
