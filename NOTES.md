@@ -1,35 +1,10 @@
 # Notes
 
 ## Open questions
-SPEC.md is a brief, so these were decided here. Each is the owner's to overrule.
-
-- **May a member withdraw, if that costs the others their discount?** No. Otherwise a merger into
-  another price list, followed by a withdrawal, could leave someone paying more than before.
-- **Does a departing host's own order leave with them?** No, for the same reason. They may withdraw
-  it as any member may.
-- **What if someone in both groups says no, or never answers?** A no ends the merger, and both of
-  their orders stand. Silence never counts as a yes.
-- **Is a new pickup area or date "worse"?** Not if it's within the limits that the member gave.
-- **How far does an order's privacy go?** A group's total is public, so someone who watches it can
-  see an order's size, but not whose it is. Someone who is asked about a merger can tell that another
-  member has yet to agree, or said no, but not who.
-- **May a coordinator act as a member?** Not in their own name. But they hand out the tokens, so they
-  could take a member's new one, which signs that member out. They're trusted not to. They can also
-  add coordinators, and no route lists accounts, so check the `account` table when one is dismissed.
-- **Whose day is it?** Dates are in Western Indonesia Time (UTC+7), for the whole country.
-- **Does "delivered" mean that the host has the goods, or that members do?** It's treated as the
-  end: it frees the host's room and hides their address. So it has to wait for the last pickup. A host
-  may also leave on the pickup day itself, when the goods may already be in their house.
-- **Should a waiting merger hold its host's room?** It doesn't, as someone may never answer. So the
-  next suggestion, or any order, can take that room, and the merger is then outdated after its yes.
-- **Should three or more groups merge at once?** Only pairs do. Three groups that would reach the
-  minimum together stay apart if no two of them can wait for the same date.
+- **May a host leave on the pickup day itself?** They may, when the goods may already be in their house.
 - **Should withdrawing ever complete a merger?** It does, when that member was the last to be asked.
   Their other order may then take the same group's id, so the same `DELETE`, repeated without an
   `Idempotency-Key`, withdraws that one too. The alternative is to wait for their yes.
-- **How far are members trusted?** Coordinators admit them, so there's no limit on their requests or
-  on how far off a pickup is. One member can hold every host's room until a coordinator cancels
-  their groups, and can learn a host's address by joining and withdrawing.
 
 ## Rules that must always hold
 1. My unit price never goes up, whether groups merge, a host leaves or a neighbor withdraws.
@@ -43,25 +18,44 @@ SPEC.md is a brief, so these were decided here. Each is the owner's to overrule.
 ## Other rules
 Accounts
 - An account has one token at a time. The first coordinator's is ADMIN_TOKEN, which no route replaces.
+- A coordinator can't act as a member in their own name. But they hand out the tokens, so they could
+  take a member's new one, which signs that member out. They're trusted not to. They can also add
+  coordinators, and no route lists accounts, so check the `account` table when one is dismissed.
+- Coordinators admit members, so there's no limit on their requests or on how far off a pickup is.
+  One member can hold every host's room until a coordinator cancels their groups, and can learn a
+  host's address by joining and withdrawing.
+- A group's total is public, so someone who watches it can see an order's size, but not whose it is.
+  Someone who is asked about a merger can tell that another member has yet to agree, or said no, but
+  not who.
 
 Groups
 - Each group is on one of its product's offers, and all of its members pay the same unit price. An
   offer never changes. Its discounts start above its minimum, each needing more units and costing less.
 - A member has one order in a group. To change it, they withdraw and join again.
+- A member can't withdraw if that would cost the others their discount.
+- Dates are in Western Indonesia Time (UTC+7), for the whole country.
 - A group closes as its pickup day begins, and is canceled within minutes unless it has been placed.
   It's also canceled when its last member withdraws.
 - Placing a purchase fixes its orders. It can be marked as delivered from its pickup day on.
+- "Delivered" is the end: it frees the host's room and hides their address. So it has to wait for the
+  last pickup.
 - Each member's notices are numbered from 1. A number never changes, and a new notice has the highest.
 
 Mergers
 - Only two open groups that are both short can merge. The older keeps its id. They may still be
   short together, and can then merge again, but neither may end up further from its minimum.
+- Only pairs merge. Three groups that would reach the minimum together stay apart if no two of them
+  can wait for the same date.
+- A new pickup area or date isn't "worse" if it's within the limits that the member gave.
 - The merged group takes whichever of the two offers is allowed and nearest to going ahead, and then
   cheaper. It takes the earlier date if it reaches its minimum, and otherwise the later.
 - The host of the group with more units stays if they can, then the other's, and then a new one.
 - A combined order accepts only the areas that both did, and has the earlier latest date.
 - A group waits for one merger at a time, and can be joined or left meanwhile. A yes covers one
   total, so a member whose total changes is asked again. To keep just one order, withdraw the other.
+- A no ends the merger, and every order stands. Silence never counts as a yes.
+- A waiting merger holds no room, as someone may never answer. So the next suggestion, or any order,
+  can take that room, and the merger is then outdated after its yes.
 - A waiting merger keeps its offer, host and date, and never goes above the price that it showed. If
   it can't, it's `outdated`. A host who has filled up is noticed at the next answer or group change.
 - Suggestions are greedy: pairs that reach their minimum come first, and the earliest date chooses
@@ -76,6 +70,7 @@ Hosts
 - A host may leave with no replacement, but not while a placed purchase's day has passed and it
   isn't marked as delivered. A group with no host keeps its orders, but can't be joined or placed
   until a coordinator finds it one or merges it.
+- A departing host's own order stays. They may withdraw it as any member may.
 - A host's address is shown to the members of their groups, until the delivery.
 
 Sizes

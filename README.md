@@ -2,7 +2,7 @@
 
 An HTTP service on Postgres. Neighbors join group purchases that go ahead only with enough units.
 The service merges groups that are short and replaces hosts who leave, without raising anyone's
-price or breaking their pickup limits. NOTES.md has the rules, and the decisions behind them.
+price or breaking their pickup limits. NOTES.md has the rules.
 
 ## Running it
 It needs Postgres 14 or later. `stet build` writes the program to tmp/main.
