@@ -1,3 +1,4 @@
+import json { Json }
 import keys { KeyChecks }
 import tasks
 import server/scenarios { TestClient }
@@ -139,5 +140,122 @@ test "when the last two members answer at once, the groups merge once" {
     members = [ani, budi]
     statuses = tasks.map_index(2, i => reply_to(members[i], 1, true).text_at("status"))
     expect statuses.sorted() == ["asking", "done"] and ani.get("/groups/1").int_at("units") == 15
+  })
+}
+
+// ## Withdrawing while a merger waits
+
+fn in_tebet(units: Int) -> scenes.OrderBody { order(units, [1], latest: 10) }
+
+// Budi and Citra have 6 units each, in groups 1 and 2. Ani, who is member 4, has 2 in the first and
+// 3 in the second, and merger 1 is waiting for her.
+fn with_ani_asked(scene: fn(TestClient)) {
+  scenes.with_one_host(town => {
+    ani = add_member("ani")
+    _ = try_join(ani, town.open(add_member("budi"), in_tebet(6), day: 6), in_tebet(2))
+    _ = try_join(ani, town.open(add_member("citra"), in_tebet(6), day: 6), in_tebet(3))
+    expect try_merge(1, 2).text_at("status") == "asking"
+    scene(ani)
+  })
+}
+
+// Dewi is member 7.
+fn add_dewi_to_both() -> TestClient {
+  dewi = add_member("dewi")
+  for id in [1, 2] { expect try_join(dewi, id, in_tebet(1)).status() == 201 }
+  dewi
+}
+
+data OwnOrder is Json { group_id: Int, units: Int }
+
+// Returns the group and the units of each of a member's orders.
+fn orders_of(member: TestClient) -> List<(Int, Int)> {
+  orders = json.decode<List<OwnOrder>>(member.get("/orders").json_at("items"))
+  orders.map(each => (each.group_id, each.units))
+}
+
+fn units_in(group_id: Int) -> Int { coordinator().get("/groups/{group_id}").int_at("units") }
+
+test "a member who withdraws from the older group is still asked, so a repeat costs them nothing" {
+  with_ani_asked(ani => {
+    expect ani.delete("/groups/1/order").status() == 204
+    expect shown("status") == `"asking"` and shown("waiting_for") == "[4]"
+    asked = ani.get("/questions")
+    expect asked.int_at("items.0.first_group_id") == 1 and asked.int_at("items.0.first_units") == 0
+    expect asked.int_at("items.0.second_units") == 3 and asked.int_at("items.0.units") == 3
+    expect asked.json_at("items.0.has_agreed") == "false"
+
+    expect refusal(ani.delete("/groups/1/order")) == "not_a_member" and orders_of(ani) == [(2, 3)]
+    expect reply_to(ani, 1, true).text_at("status") == "done"
+    expect units_in(1) == 15 and orders_of(ani) == [(1, 3)]
+  })
+}
+
+test "a member who has withdrawn from the older group can say no" {
+  with_ani_asked(ani => {
+    _ = ani.delete("/groups/1/order")
+    expect reply_to(ani, 1, false).text_at("status") == "declined"
+    expect units_in(1) == 6 and units_in(2) == 9
+  })
+}
+
+test "someone else's yes doesn't complete a merger between a withdrawal and its repeat" {
+  with_ani_asked(ani => {
+    dewi = add_dewi_to_both()
+    _ = reply_to(ani, 1, true)
+    _ = ani.delete("/groups/1/order")
+    expect reply_to(dewi, 1, true).text_at("status") == "asking" and shown("waiting_for") == "[4]"
+    expect refusal(ani.delete("/groups/1/order")) == "not_a_member"
+
+    expect ani.delete("/groups/2/order").status() == 204 and shown("status") == `"done"`
+    expect units_in(1) == 14 and orders_of(ani) == []
+  })
+}
+
+test "withdrawing from the newer group completes a merger, and a repeat finds that group closed" {
+  with_ani_asked(ani => {
+    expect ani.delete("/groups/2/order").status() == 204 and shown("status") == `"done"`
+    expect refusal(ani.delete("/groups/2/order")) == "not_open"
+    expect units_in(1) == 14 and orders_of(ani) == [(1, 2)]
+  })
+}
+
+test "a yes from before a withdrawal doesn't count, even for the same total" {
+  with_ani_asked(ani => {
+    _ = add_dewi_to_both()
+    _ = reply_to(ani, 1, true)
+    _ = ani.delete("/groups/1/order")
+    _ = try_join(ani, 1, in_tebet(2))
+    expect shown("waiting_for") == "[4,7]"
+    expect ani.get("/questions").int_at("items.0.first_units") == 2
+
+    // Nor does one from between two withdrawals.
+    _ = ani.delete("/groups/1/order")
+    expect reply_to(ani, 1, true).status() == 200 and shown("waiting_for") == "[7]"
+    _ = try_join(ani, 1, in_tebet(2))
+    expect ani.delete("/groups/1/order").status() == 204 and shown("waiting_for") == "[4,7]"
+  })
+}
+
+test "a member who withdraws from the older group and then joins the newer is asked" {
+  with_ani_asked(ani => {
+    dewi = add_member("dewi")
+    _ = try_join(dewi, 1, in_tebet(1))
+    expect dewi.delete("/groups/1/order").status() == 204 and shown("waiting_for") == "[4]"
+    _ = try_join(dewi, 2, in_tebet(1))
+    expect reply_to(ani, 1, true).text_at("status") == "asking" and shown("waiting_for") == "[7]"
+    expect refusal(dewi.delete("/groups/1/order")) == "not_a_member"
+  })
+}
+
+test "a withdrawal, its repeat and the last other yes can all arrive at once" {
+  with_ani_asked(ani => {
+    dewi = add_dewi_to_both()
+    statuses = tasks.map_index(3, i => {
+      if i == 0 { reply_to(dewi, 1, true).status() } else { ani.delete("/groups/1/order").status() }
+    })
+
+    expect statuses.sorted() == [200, 204, 409]
+    expect shown("waiting_for") == "[4]" and orders_of(ani) == [(2, 3)]
   })
 }

@@ -119,6 +119,17 @@ pub fn reply_to(member: TestClient, merger_id: Int, combine: Bool) -> Reply {
   member.post("/mergers/{merger_id}/answer", json.object().put("combine", combine).finish())
 }
 
+// A town where only Hadi hosts, with room for 100. Rice goes ahead at 20 units, with no discounts.
+pub fn with_one_host(scene: fn(Town)) {
+  with_server(() => {
+    (tebet, menteng, rice) = (add_area("Tebet"), add_area("Menteng"), add_product("Beras"))
+    (hadi, indah) = (add_member("hadi"), add_member("indah"))
+    expect volunteer(hadi, tebet, 100).int_at("id") == 1
+    offer_id = add_offer(rice, `{"minimum":20,"base_price":70000}`)
+    scene(Town { tebet, menteng, hadi, indah, rice, offer_id })
+  })
+}
+
 // Time passes quickest while the server is off.
 pub fn skip_days(days: Int) {
   scenarios.kill()
