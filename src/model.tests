@@ -172,7 +172,7 @@ fn Model.is_fair(self, pair: [ShownGroup], offer_id: Int, day: Str) -> Bool {
   })
 }
 
-fn Model.is_waiting(self, id: Int) -> Bool {
+pub fn Model.is_waiting(self, id: Int) -> Bool {
   @mergers.any(each => each.status == "asking" and (each.first_id == id or each.second_id == id))
 }
 

@@ -29,7 +29,13 @@ type Step =
   | cancel(Pick)
   | next_day
 
-type World { town: Town, members: List<TestClient>, model: Model, notices_read: [Int; 3] = [0; 3] }
+type World {
+  town: Town,
+  members: List<TestClient>,
+  model: Model,
+  notices_read: [Int; 3] = [0; 3],
+  safe_to_repeat: List<(Int, Int)> = [],  // withdrawals, by member and group
+}
 
 fn items<T: Json + Owned>(client: TestClient, path: Str) -> List<T> {
   json.decode<List<T>>(client.get(path).json_at("items"))
@@ -61,6 +67,7 @@ fn World.remember(edit self, member: Int, body: scenes.OrderBody, reply: Reply) 
   scenes.OrderBody { units, areas, latest_on } = body
   (group_id, price) = (reply.int_at("id"), reply.int_at("unit_price"))
   @model.promises.push(Promise { member, group_id, units, areas, latest_on, price })
+  @safe_to_repeat.retain(each => each != (member, group_id))
 }
 
 fn World.run(edit self, step: Step) {
@@ -80,11 +87,13 @@ fn World.run(edit self, step: Step) {
       reply = @members[member].delete("/groups/{group.id}/order")
       if worked(reply, @model.can_withdraw(member, group)) {
         @model.promises.retain(each => each.member != member or each.group_id != group.id)
+        if @model.is_waiting(group.id) { @safe_to_repeat.push((member, group.id)) }
       }
     }
     :merge(one, other) => {
       (first, second) = (@open_group(one), @open_group(other))
-      _ = worked(try_merge(first.id, second.id), @model.can_merge(first, second))
+      reply = try_merge(first.id, second.id)
+      if worked(reply, @model.can_merge(first, second)) { @safe_to_repeat.clear() }
     }
     :answer(member, combine) => for merger in copy @model.mergers {
       @answer(member, merger, combine)
@@ -141,10 +150,19 @@ fn World.answer(edit self, member: Int, merger: ShownMerger, combine: Bool) {
     == if total is none { 404 } else { 200 }
   if total is some(units) {
     @model.agreed[(member, merger.id)] = if combine { units } else { 0 }
+    if combine { @safe_to_repeat.retain(((who, _)) => who != member) }
   }
 }
 
 // ## Checking what came of it
+
+// A withdrawal from a waiting merger's group finds nothing to take when it's sent again, until its
+// member says yes or joins that group again, or a new merger is started.
+fn World.repeat_withdrawals(self) {
+  for (member, group_id) in @safe_to_repeat {
+    expect @members[member].delete("/groups/{group_id}/order").status() == 409
+  }
+}
 
 fn World.follow_mergers(edit self) {
   mergers = items<ShownMerger>(coordinator(), "/mergers").reversed()
@@ -307,6 +325,7 @@ fn World.check_suggestions(self) {
 
 fn World.take_step(edit self, step: Step) {
   @run(step)
+  @repeat_withdrawals()
   before = copy @model
   @read_groups()
   @follow_mergers()
@@ -359,6 +378,36 @@ test "whatever people do, every member keeps what they were promised" (
   ]
 
   play(opening + steps, _ => {})
+}
+
+type Side = Int where 0 <= it <= 1  // the newer group, or the older
+
+// A member switches by joining that group, or withdrawing if they're in it.
+type Move = switch(member: Pick, group: Side) | agree(member: Pick)
+
+test "however members come and go while a merger waits, a repeated withdrawal costs nothing" (
+  moves: [Move; 8],
+) {
+  set_time_limit(120s)
+
+  // The first two members are in both groups, and the third is only in the older.
+  var steps: List<Step> = [:open(0, anywhere(1), 0, 0), :open(0, anywhere(1), 0, 0)]
+  var joined: Set<(Int, Int)> = Set.of([(0, 0), (0, 1)])
+  opening: List<Move> = [:switch(1, 0), :switch(1, 1), :switch(2, 1)]
+  for at, move in opening + moves {
+    if at == opening.size { steps.push(:merge(0, 1)) }
+    steps.push(match move {
+      :agree(member) => :answer(member, true)
+      :switch(member, group) => if joined.swap_remove((member, group)) {
+        :withdraw(member, group)
+      } else {
+        joined.add((member, group))
+        :join(member, group, anywhere(1))
+      }
+    })
+  }
+
+  play(steps, _ => {})
 }
 
 // Generated steps seldom get this far.
