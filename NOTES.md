@@ -2,9 +2,6 @@
 
 ## Open questions
 - **May a host leave on the pickup day itself?** They may, when the goods may already be in their house.
-- **Should withdrawing ever complete a merger?** It does, when that member was the last to be asked.
-  Their other order may then take the same group's id, so the same `DELETE`, repeated without an
-  `Idempotency-Key`, withdraws that one too. The alternative is to wait for their yes.
 
 ## Rules that must always hold
 1. My unit price never goes up, whether groups merge, a host leaves or a neighbor withdraws.
@@ -14,6 +11,8 @@
 5. If I joined both groups, my two orders are only added together after I've said yes.
 6. A purchase only goes ahead with enough units, and a host to receive them.
 7. Only I, my host and the coordinators see my order, and only I can withdraw it or answer for it.
+8. If I withdraw while a merger is waiting, repeating that request doesn't cost me my other order,
+   unless I've since said yes or a new merger has been started.
 
 ## Other rules
 Accounts
@@ -53,6 +52,9 @@ Mergers
 - A combined order accepts only the areas that both did, and has the earlier latest date.
 - A group waits for one merger at a time, and can be joined or left meanwhile. A yes covers one
   total, so a member whose total changes is asked again. To keep just one order, withdraw the other.
+- Anyone who withdraws from the older group of a waiting merger is asked about it for as long as they
+  have an order in the newer, even one that they make later. A yes from before the withdrawal doesn't
+  count. Withdrawing from the newer group can complete the merger.
 - A no ends the merger, and every order stands. Silence never counts as a yes.
 - A waiting merger holds no room, as someone may never answer. So the next suggestion, or any order,
   can take that room, and the merger is then outdated after its yes.
@@ -60,7 +62,8 @@ Mergers
   it can't, it's `outdated`. A host who has filled up is noticed at the next answer or group change.
 - Suggestions are greedy: pairs that reach their minimum come first, and the earliest date chooses
   first. They assume that each is done before the next is started. A pair that someone declined
-  isn't suggested while that member is in both, though a coordinator may still ask again.
+  isn't suggested while that member is in both, though a coordinator may still ask again. So a no
+  from someone who has left the older group doesn't stop the pair from being suggested.
 
 Hosts
 - Volunteering means accepting any group in that area, on any date, up to the capacity. A group

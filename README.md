@@ -48,10 +48,10 @@ done once, apart from a new token. A refusal is a 409 with a `code`, such as `no
 | `GET /groups`, `/groups/:id` | Groups' totals and terms. Filter by `product_id`, `area_id`, `host_id` or `status` (`open` by default) |
 | `POST /groups` | Open a group: `{offer_id, pickup_on, order}`. The service chooses its host |
 | `POST /groups/:id/order` | Join with an order: `{units, areas, latest_on}` |
-| `DELETE /groups/:id/order` | Withdraw. Send an `Idempotency-Key` if it may be retried (NOTES.md says why) |
+| `DELETE /groups/:id/order` | Withdraw. See below about retries |
 | `GET /orders` | My orders, with their current price, date and pickup address |
 | `GET /notices` | What has happened to my orders, with the old and new terms |
-| `GET /questions` | Mergers that would add two of my orders together |
+| `GET /questions` | Mergers that would add two of my orders together, or move one into a group that I left while they waited |
 | `POST /mergers/:id/answer` | `{combine: true}` or `{combine: false}` |
 | `POST /hosts` | Volunteer: `{area_id, address, capacity}` |
 
@@ -74,6 +74,11 @@ done once, apart from a new token. A refusal is a 409 with a `code`, such as `no
 | `POST /mergers/:id/cancel` | Stop asking |
 | `POST /groups/:id/find-host` | Look again for a group that has no host |
 | `POST /groups/:id/place`, `/groups/:id/cancel` | Go ahead with a purchase, or call it off |
+
+A withdrawal that's made while a merger is waiting is safe to repeat, until that member says yes or a
+new merger is started. One that was made before a merger was started can't be told from a new one when
+it's repeated afterward, so it withdraws any order that the merger has moved into that group. To rule
+that out, send an `Idempotency-Key`.
 
 ## How sure we are
 The numbers are those of the rules in NOTES.md.

@@ -10,6 +10,7 @@ limits src/main.stet
   only src/notices may use src/access.all_notices
   only src/pledges may use src/access.all_pledges
   only src/mergers, src/questions, src/suggestions may use src/access.all_answers
+  only src/mergers, src/questions may use src/access.all_withdrawals
   only src/mergers, src/questions may use src/questions.all
   only src/group_store, src/hosts, src/orders may use src/access.all_hosts
   only src/orders may use src/access.account_names

@@ -140,5 +140,18 @@ pub fn own_answers(member: SignedIn<Text>) -> sql.Writable<Answers, sql.Everyone
 
 pub fn all_answers() -> sql.Rows<Answers> { Answers.rows().read_only() }
 
+pub type Withdrawals {}
+
+Withdrawals is tables.Shared {
+  name = "withdrawal"
+  fixed = ["merger_id", "member_id"]
+}
+
+pub fn own_withdrawals(member: SignedIn<Text>) -> sql.Writable<Withdrawals, sql.Everyone> {
+  Withdrawals.rows().restrict_to("member_id = {account_id(member)}")
+}
+
+pub fn all_withdrawals() -> sql.Rows<Withdrawals> { Withdrawals.rows().read_only() }
+
 // A statement may name these tables.
 pub const plain_tables = tables.plain(["area", "product", "offer", "buying_group", "merger"])

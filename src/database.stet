@@ -276,8 +276,8 @@ pub Migrations is db.Schema {
             where pledge.group_id = member_order.group_id and pledge.member_id = member_order.member_id))
         """,
     ),
-    // Otherwise a delete and an insert would get around combined_with_consent. A withdrawal can
-    // complete a merger, though, which moves the member's other order into the same place.
+    // Otherwise a delete and an insert would get around combined_with_consent. An order that a
+    // merger has moved into the same place is let off.
     db_rules.on_delete(
       "order_is_not_replaced",
       "member_order",
@@ -350,6 +350,16 @@ pub Migrations is db.Schema {
       "pledge_moves_once",
       "pledge",
       "exists (select 1 from buying_group where id = new.group_id and status <> 'merged')",
+    ),
+    // Who has withdrawn from a merger's older group while it was waiting.
+    db.step(
+      "create_withdrawal",
+      """
+        create table withdrawal (
+          merger_id bigint not null references merger,
+          member_id bigint not null references account,
+          primary key (merger_id, member_id))
+        """,
     ),
   ]
 

@@ -159,7 +159,11 @@ data Consent is Row { member_id: Int, units: Int }
 
 fn consents(edit tx: Tx, id: Int) -> merging.Consents {
   given = tx.all<Consent>("select * from {access.all_answers()} where merger_id = {id} and agrees")
-  Map.of(given, consent => (consent.member_id, consent.units))
+  withdrawn = tx.all<Int>("select member_id from {access.all_withdrawals()} where merger_id = {id}")
+  merging.Consents {
+    agreed: Map.of(given, consent => (consent.member_id, consent.units)),
+    withdrawn: Set.of(withdrawn),
+  }
 }
 
 fn save_merged(edit tx: Tx, first: Group, second: Group, merged: Group) {

@@ -9,8 +9,10 @@ import ./refusals { Refusal }
 // `unit_price` is what members are promised. They pay less if more units have been ordered since.
 pub data Terms { offer: Offer, unit_price: Rupiah, pickup_on: Date, host: Host }
 
-// For each member who has said yes, how many units they agreed to have in all.
-pub type Consents = Map<Int, Int>
+pub data Consents {
+  agreed: Map<Int, Int> = Map(),  // for each member who has said yes, to how many units in all
+  withdrawn: Set<Int> = Set(),    // those who have left the first group while the merger waited
+}
 
 // A group that may merge, summed up so that trying it with many others is cheap.
 pub data Candidate {
@@ -81,19 +83,20 @@ pub fn check(first: Candidate, second: Candidate, terms: Terms) -> Size {
   room_left(host, first, second) else fail Refusal.no_room
 }
 
-// Returns the members of both groups who haven't agreed to the sum of the orders they have now.
+// Returns the members who are asked, and haven't agreed to the sum of the orders they have now.
 pub fn still_to_ask(first: Group, second: Group, consents: Consents) -> List<Int> {
   claim every member_id: Int {
     result.has(member_id)
-      == (first.orders.get(member_id) is some(one)
-        and second.orders.get(member_id) is some(other)
-        and consents.get(member_id) != one.units + other.units)
+      == (second.orders.get(member_id) is some(other)
+        and (first.orders.has(member_id) or consents.withdrawn.has(member_id))
+        and consents.agreed.get(member_id) != units_of(first.orders, member_id) + other.units)
   }
 
   var members = List<Int>()
-  for member_id, one in first.orders {
-    other = second.orders.get(member_id) else continue
-    if consents.get(member_id) != one.units + other.units { members.push(member_id) }
+  for member_id, other in second.orders {
+    if not first.orders.has(member_id) and not consents.withdrawn.has(member_id) { continue }
+    units = (first.orders.get(member_id)?.units else 0) + other.units
+    if consents.agreed.get(member_id) != units { members.push(member_id) }
   }
 
   members
@@ -176,9 +179,9 @@ pub spec fn is_acceptable(first: Group, second: Group, terms: Terms, today: Date
 }
 
 pub spec fn all_agree(first: Group, second: Group, consents: Consents) -> Bool {
-  every member_id, one in first.orders {
-    if second.orders.get(member_id) is some(other) {
-      consents.get(member_id) == one.units + other.units
+  every member_id, other in second.orders {
+    if first.orders.has(member_id) or consents.withdrawn.has(member_id) {
+      consents.agreed.get(member_id) == units_of(first.orders, member_id) + other.units
     }
   }
 }
@@ -227,7 +230,16 @@ pub fn merge(first: Group, second: Group, terms: Terms, consents: Consents, toda
   claim if succeeds {
     every member_id, order in result.orders {
       if first.orders.has(member_id) and second.orders.has(member_id) {
-        consents.get(member_id) == order.units
+        consents.agreed.get(member_id) == order.units
+      }
+    }
+  }
+
+  // Nobody who has left the first group finds an order moved into it, unless they agreed.
+  claim if succeeds {
+    every member_id, order in result.orders {
+      if consents.withdrawn.has(member_id) and not first.orders.has(member_id) {
+        consents.agreed.get(member_id) == order.units
       }
     }
   }

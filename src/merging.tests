@@ -4,9 +4,16 @@ fn terms(unit_price: Rupiah = 70_000, day: Int = 10, area_id: Int = 1, room: Siz
   Terms { offer: rice(), unit_price, pickup_on: march(day), host: Host { id: 1, area_id, room } }
 }
 
-fn merged(first: Group, second: Group, on: Terms = terms(), consents: Consents = Map()) -> Group {
+fn merged(
+  first: Group,
+  second: Group,
+  on: Terms = terms(),
+  consents: Consents = Consents {},
+) -> Group {
   merge(first, second, on, consents, march(1))
 }
+
+fn agreed(totals: [(Int, Int)]) -> Consents { Consents { agreed: Map.of_pairs(totals) } }
 
 test "two short groups earn the discount together" {
   group = merged(group_of(1, [(1, order(8))]), group_of(2, [(2, order(7))]))
@@ -19,7 +26,7 @@ test "only two open, short groups for one product can merge" {
   expect merged(first, first) fails :not_a_pair
   expect merged(first, Group { ..second, product_id: 2 }) fails :not_a_pair
   expect merged(first, Group { ..second, status: :canceled }) fails :not_open
-  expect merge(first, second, terms(), Map(), march(10)) fails :not_open
+  expect merge(first, second, terms(), Consents {}, march(10)) fails :not_open
   expect merged(first, group_of(2, [(2, order(10))])) fails :not_short
 }
 
@@ -47,8 +54,8 @@ test "a member's two orders are added only with their consent, and keep both set
   first = group_of(1, [(1, order(3, areas: [1, 2], latest: 12))])
   second = group_of(2, [(1, order(4, areas: [3, 1], latest: 15))])
   expect merged(first, second) fails :consent_needed
-  expect merged(first, second, consents: Map.of_pairs([(1, 6), (2, 7)])) fails :consent_needed
+  expect merged(first, second, consents: agreed([(1, 6), (2, 7)])) fails :consent_needed
 
-  group = merged(first, second, consents: Map.of_pairs([(1, 7)]))
+  group = merged(first, second, consents: agreed([(1, 7)]))
   expect group.orders.values() == [order(7, areas: [1], latest: 12)]
 }

@@ -68,6 +68,7 @@ pub data Model {
   hosts: List<Host>,  // those who haven't left
   promises: List<Promise> = [],
   agreed: Map<(Int, Int), Int> = Map(),  // by member and merger, with 0 units for a no
+  withdrawn: Set<(Int, Int)> = Set(),    // the same, from its older group while it waited
   groups: Map<Int, ShownGroup> = Map(),  // as they were last shown
   mergers: List<ShownMerger> = [],       // the same, oldest first
 }
@@ -80,14 +81,24 @@ pub fn Model.units_of(self, member: Int, group_id: Int) -> Int {
   @promises_in(group_id).filter(each => each.member == member).sum(each => each.units)
 }
 
-pub fn Model.total_in_both(self, member: Int, merger: ShownMerger) -> Int? {
+// Returns the units that a member is asked about, or none if they aren't asked.
+pub fn Model.total_asked(self, member: Int, merger: ShownMerger) -> Int? {
   (one, other) = (@units_of(member, merger.first_id), @units_of(member, merger.second_id))
-  if one > 0 and other > 0 { one + other } else { none }
+  if other > 0 and (one > 0 or @withdrawn.has((member, merger.id))) { one + other } else { none }
+}
+
+pub fn Model.withdraw(edit self, member: Int, group_id: Int) {
+  @promises.retain(each => each.member != member or each.group_id != group_id)
+  for merger in @mergers {
+    if merger.status != "asking" or merger.first_id != group_id { continue }
+    @withdrawn.add((member, merger.id))
+    _ = @agreed.swap_remove((member, merger.id))
+  }
 }
 
 pub fn Model.all_agree(self, merger: ShownMerger) -> Bool {
   [0, 1, 2].all(member => {
-    total = @total_in_both(member, merger)
+    total = @total_asked(member, merger)
     total is none or total == @agreed.get((member, merger.id))
   })
 }
@@ -191,11 +202,14 @@ pub fn Model.can_keep_terms(self, merger: ShownMerger) -> Bool {
     and @hosts.any(host => host.id == merger.host_id and @can_host(host, pair))
 }
 
-// Someone who is still in both groups said no.
-pub fn Model.is_declined(self, merger: ShownMerger) -> Bool {
-  [0, 1, 2].any(
-    member => @agreed.get((member, merger.id)) == 0 and @total_in_both(member, merger) is not none
-  )
+pub fn Model.who_said_no(self, merger: ShownMerger) -> Int? {
+  [0, 1, 2].first_where(member => @agreed.get((member, merger.id)) == 0)
+}
+
+// Someone who is in both groups now said no.
+fn Model.is_declined(self, merger: ShownMerger) -> Bool {
+  member = @who_said_no(merger) else return false
+  [merger.first_id, merger.second_id].all(id => @units_of(member, id) > 0)
 }
 
 pub fn Model.pairs_to_suggest(self) -> List<[Int; 2]> {

@@ -17,6 +17,7 @@ import ./mergers
 import ./pickup { Limits }
 import ./pledges
 import ./pricing { Units }
+import ./questions
 
 pub fn add_routes(edit router: http.Router<Text>) {
   router.change("POST /groups/:id/order", join)
@@ -61,6 +62,7 @@ fn withdraw(member: SignedIn<Text>, edit tx: Tx, id: Int) {
   today = api.today()
   group_store.change(edit tx, id, group => group.withdraw(access.account_id(member), today))
   pledges.withdraw(member, edit tx, id)
+  questions.ask_after_withdrawal(member, edit tx, id)
   mergers.group_changed(edit tx, id)
 }
 

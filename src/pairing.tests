@@ -119,7 +119,10 @@ fn Market.best_outcome(self, first: Int, second: Int) -> (Int, Int)? {
     for pickup_on in [one.pickup_on, other.pickup_on] {
       for each in @hosts {
         terms = Terms { offer, unit_price: offer.base_price, pickup_on, host: each }
-        merged = merging.merge(one, other, terms, Map(), march(1)) catch _ { continue }
+        merged = merging.merge(one, other, terms, merging.Consents {}, march(1)) catch _ {
+          continue
+        }
+
         outcomes.push(outcome_of(merged))
       }
     }
@@ -148,7 +151,13 @@ fn Market.possible_pairs(self, avoided: Set<(Int, Int)>) -> List<(Int, Int)> {
 // Makes a suggested merger, and takes both groups off the market.
 fn Market.make(edit self, pair: Pair) -> Group {
   expect pair.terms.host == @hosts[pair.terms.host.id]
-  merged = merging.merge(@groups[pair.first], @groups[pair.second], pair.terms, Map(), march(1))
+  merged = merging.merge(
+    @groups[pair.first],
+    @groups[pair.second],
+    pair.terms,
+    merging.Consents {},
+    march(1),
+  )
   for at in [pair.first, pair.second] {
     if @groups[at].host?.id is some(id) { @hosts[id].room += @groups[at].units() }
     @groups[at].status = :merged

@@ -86,7 +86,7 @@ fn World.run(edit self, step: Step) {
       group = @open_group(pick)
       reply = @members[member].delete("/groups/{group.id}/order")
       if worked(reply, @model.can_withdraw(member, group)) {
-        @model.promises.retain(each => each.member != member or each.group_id != group.id)
+        @model.withdraw(member, group.id)
         if @model.is_waiting(group.id) { @safe_to_repeat.push((member, group.id)) }
       }
     }
@@ -145,7 +145,7 @@ fn World.run(edit self, step: Step) {
 
 // A yes is recorded with the total that the member has ordered as they give it.
 fn World.answer(edit self, member: Int, merger: ShownMerger, combine: Bool) {
-  total = if merger.status == "asking" { @model.total_in_both(member, merger) } else { none }
+  total = if merger.status == "asking" { @model.total_asked(member, merger) } else { none }
   expect reply_to(@members[member], merger.id, combine).status()
     == if total is none { 404 } else { 200 }
   if total is some(units) {
@@ -172,7 +172,7 @@ fn World.follow_mergers(edit self) {
       continue
     }
 
-    expect (merger.status == "declined") == @model.is_declined(merger)
+    expect (merger.status == "declined") == (@model.who_said_no(merger) is not none)
     if merger.status == "asking" { expect not @model.all_agree(merger) }
     if merger.status == "outdated" { expect not @model.can_keep_terms(merger) }
     if merger.status != "done" { continue }
@@ -295,6 +295,7 @@ fn World.check_notices(edit self, before: Model, member: Int) {
 
 data Question is Json {
   merger_id: Int,
+  first_units: Int,
   units: Int,
   unit_price: Int,
   pickup_on: Text,
@@ -305,9 +306,10 @@ data Question is Json {
 fn World.check_questions(self, member: Int) {
   expected = @model.mergers.filter(merger => merger.status == "asking").filter_map(merger => {
     ShownMerger { id, unit_price, pickup_on, area_id, .. } = merger
-    units = try @model.total_in_both(member, merger)
+    units = try @model.total_asked(member, merger)
     has_agreed = @model.agreed.get((member, id)) == units
-    some(Question { merger_id: id, units, unit_price, pickup_on, area_id, has_agreed })
+    first_units = @model.units_of(member, merger.first_id)
+    some(Question { merger_id: id, first_units, units, unit_price, pickup_on, area_id, has_agreed })
   })
 
   expect items<Question>(@members[member], "/questions") == expected

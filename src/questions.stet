@@ -1,4 +1,5 @@
 // Someone who is in both groups of a merger is asked whether to add their two orders together.
+// Someone who has withdrawn from the older group is asked before their other order moves into it.
 import error
 import json { Json }
 import sql { Row }
@@ -16,6 +17,7 @@ pub fn add_routes(edit router: http.Router<Text>) {
 }
 
 // `units` is the sum of the two orders, and the rest are the terms that it would be on.
+// `first_units` is 0 for a member who has withdrawn from that group.
 pub data Question {
   merger_id: Int,
   member_id: Int,
@@ -32,25 +34,39 @@ pub data Question {
 
 pub Question is Json, Row
 
-// Questions aren't stored. They follow from the orders as they are now, so a member whose orders
-// have changed since they agreed is asked again.
+// Questions aren't stored. They follow from the withdrawals and from the orders as they are now, so
+// a member whose orders have changed since they agreed is asked again.
 pub fn all() -> sql.Rows<Question> {
   """
-    select merger.id as merger_id, one.member_id,
-      one.group_id as first_group_id, one.units as first_units,
+    select merger.id as merger_id, other.member_id,
+      merger.first_id as first_group_id, coalesce(one.units, 0) as first_units,
       other.group_id as second_group_id, other.units as second_units,
-      one.units + other.units as units, merger.unit_price, merger.pickup_on, merger.area_id,
+      coalesce(one.units, 0) + other.units as units, merger.unit_price, merger.pickup_on, merger.area_id,
       exists (
         select 1 from {access.all_answers()}
-        where answer.merger_id = merger.id and answer.member_id = one.member_id
-          and answer.agrees and answer.units = one.units + other.units
+        where answer.merger_id = merger.id and answer.member_id = other.member_id
+          and answer.agrees and answer.units = coalesce(one.units, 0) + other.units
       ) as has_agreed
     from merger
-    join {access.all_orders()} one on one.group_id = merger.first_id
-    join {access.all_orders()} other
-      on other.group_id = merger.second_id and other.member_id = one.member_id
-    where merger.status = 'asking'
+    join {access.all_orders()} other on other.group_id = merger.second_id
+    left join {access.all_orders()} one
+      on one.group_id = merger.first_id and one.member_id = other.member_id
+    where merger.status = 'asking' and (one.member_id is not null or exists (
+      select 1 from {access.all_withdrawals()}
+      where withdrawal.merger_id = merger.id and withdrawal.member_id = other.member_id))
     """
+}
+
+// A merger would give the member's other order the id of the group that they've just left, where a
+// repeat of their request would withdraw it too. So it has to wait for a new yes from them.
+pub fn ask_after_withdrawal(member: SignedIn<Text>, edit tx: Tx, group_id: Int) {
+  id = tx.one<Int>("select id from merger where status = 'asking' and first_id = {group_id}")
+    else return
+  tx.execute("delete from {access.own_answers(member)} where merger_id = {id}")
+  tx.execute("""
+    insert into {access.own_withdrawals(member)} (merger_id, member_id)
+    values ({id}, {access.account_id(member)}) on conflict do nothing
+    """)
 }
 
 fn own(member: SignedIn<Text>) -> sql.Rows<Question> {

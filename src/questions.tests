@@ -74,12 +74,13 @@ test "a member who wants only one of their orders withdraws the other" {
   })
 }
 
-test "a member who withdraws from the older group has their other order moved into it" {
+test "a member who withdraws from the older group has their other order moved into it by a yes" {
   with_question((town, ani, budi) => {
     _ = try_join(town.indah, 1, order(2))
     _ = try_join(town.hadi, 2, order(1))
     _ = reply_to(budi, 1, true)
-    expect ani.delete("/groups/1/order").status() == 204 and shown("status") == `"done"`
+    expect ani.delete("/groups/1/order").status() == 204 and shown("status") == `"asking"`
+    expect reply_to(ani, 1, true).text_at("status") == "done"
     terms = ani.get("/orders")
     expect terms.int_at("items.0.group_id") == 1 and terms.int_at("items.0.units") == 2
   })

@@ -10,7 +10,7 @@ import ./api
 import ./catalog
 import ./group { Group }
 import ./group_store
-import ./merging { Candidate }
+import ./merging { Candidate, Consents }
 import ./pairing
 import ./pickup { Host }
 
@@ -87,7 +87,7 @@ fn Market.suggestions(self, today: Date, limit: Int) -> List<Suggestion> {
       pickup_on: terms.pickup_on,
       host_id: terms.host.id,
       area_id: terms.host.area_id,
-      members_to_ask: merging.still_to_ask(first, second, Map()),
+      members_to_ask: merging.still_to_ask(first, second, Consents {}),
     }
   })
 }
