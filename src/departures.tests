@@ -1,7 +1,7 @@
 import keys { KeyChecks }
 import tasks
-import server/scenarios
-import ./scenes { add_member, coordinator, order, refusal, try_join, volunteer, with_town }
+import server/scenarios { TestClient }
+import ./scenes { Town, add_member, coordinator, order, refusal, try_join, volunteer, with_town }
 
 with scenarios
 with Keys, KeyChecks = scenes.fake_keys()
@@ -98,5 +98,51 @@ test "a group that has just lapsed is canceled when its host leaves, and not mov
     expect left.text_at("groups.0.status") == "canceled"
     expect left.json_at("groups.0.host_left_at") != "null"
     expect ani.get("/notices").text_at("items.0.kind") == "canceled"
+  })
+}
+
+// ## Leaving around the pickup day
+
+// Budi's purchase is placed at Hadi's for five days from now, and Indah could take it over.
+fn with_purchase(scene: fn(Town, TestClient)) {
+  scenes.with_one_host(town => {
+    budi = add_member("budi")
+    _ = town.open(budi, order(20, [town.tebet], latest: 10), day: 6)
+    expect coordinator().post("/groups/1/place", "").status() == 200
+    expect volunteer(town.indah, town.tebet, 50).status() == 201
+    scene(town, budi)
+  })
+}
+
+fn address_for(member: TestClient) -> Text { member.get("/orders").text_at("items.0.address") }
+
+test "a host can't leave on the pickup day until the purchase is delivered" {
+  with_purchase((town, budi) => {
+    scenes.skip_days(5)
+    told = budi.get("/notices").body
+    expect refusal(town.hadi.post("/hosts/1/leave", "")) == "delivery_due"
+    expect address_for(budi) == "Jalan hadi 1" and budi.get("/notices").body == told
+
+    expect town.hadi.post("/groups/1/deliver", "").status() == 200
+    expect town.hadi.post("/hosts/1/leave", "").status() == 200
+  })
+}
+
+test "a host may leave the day before the pickup, and a coordinator may move them on the day" {
+  with_purchase((town, budi) => {
+    is_own_request = each(true, false)
+    scenes.skip_days(if is_own_request { 4 } else { 5 })
+    caller = if is_own_request { town.hadi } else { coordinator() }
+    expect caller.post("/hosts/1/leave", "").status() == 200
+    expect address_for(budi) == "Jalan indah 1"
+    expect budi.get("/notices").text_at("items.0.kind") == "new_host"
+  })
+}
+
+test "a coordinator can't make a host leave after the pickup day" {
+  with_purchase((_, budi) => {
+    scenes.skip_days(6)
+    expect refusal(coordinator().post("/hosts/1/leave", "")) == "delivery_due"
+    expect address_for(budi) == "Jalan hadi 1"
   })
 }
