@@ -25,6 +25,13 @@ data Departure is Json { groups: List<GroupView> }
 
 // A host can leave even if nobody can take over. A group then waits, with its orders as they were.
 fn leave(user: MaybeStaff<Text>, edit tx: Tx, id: Int) -> Departure {
+  // Once a placed purchase's day has come, only a coordinator can change where it's collected.
+  claim before Group.replace_host(moved, _) {
+    user.staff is not none
+      or moved.status != :placed
+      or any api.today() returned day { day < moved.pickup_on }
+  }
+
   managed = access.hosts_managed_by(user)
   _ = error.found(tx.one<Int>("select id from {managed} where id = {id}"))
   today = api.today()

@@ -146,3 +146,39 @@ test "a coordinator can't make a host leave after the pickup day" {
     expect address_for(budi) == "Jalan hadi 1"
   })
 }
+
+type Asker = the_host | a_coordinator | the_host_as_coordinator
+
+test "once a placed purchase's day has come, only a coordinator can change where it's collected" {
+  set_time_limit(120s)
+  (asker, days_late, has_successor) = (each(Asker.all), each(-1, 0, 1), each(true, false))
+  with_town(town => {
+    ani = add_member("ani")
+    host =
+      add_member("joko", if asker == :the_host_as_coordinator { "coordinator" } else { "member" })
+    _ = volunteer(host, town.tebet, 30)
+    _ = town.hadi.post("/hosts/1/leave", "")
+
+    // The purchase that comes due is neither the host's first group nor their last.
+    for (units, day) in [(1, 9), (10, 3), (10, 9)] {
+      _ = town.open(ani, order(units, [1]), day: day)
+    }
+
+    for id in [2, 3] {
+      expect coordinator().post("/groups/{id}/place", "").int_at("host_id") == 3
+    }
+
+    if has_successor { _ = volunteer(town.hadi, town.tebet, 30) }
+
+    scenes.skip_days(2 + days_late)
+    before = ["/orders", "/notices"].map(path => copy ani.get(path).body)
+    caller = if asker == :a_coordinator { coordinator() } else { host }
+    reply = caller.post("/hosts/3/leave", "")
+    if days_late < 0 or (days_late == 0 and asker != :the_host) {
+      expect reply.json_at("groups.1.host_id") == if has_successor { "4" } else { "null" }
+    } else {
+      expect ["/orders", "/notices"].map(path => copy ani.get(path).body) == before
+      expect refusal(reply) == "delivery_due"
+    }
+  })
+}

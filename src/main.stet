@@ -37,6 +37,9 @@ claim before group.Group.withdraw(_, member_id, _) inside db.change {
 // Only these call the function that saves a group's orders.
 claim never uses group_store.save except [group_store.change, mergers.advance]
 
+// Only a departure, or a coordinator's search, replaces a group's host.
+claim never uses group.Group.replace_host except [departures.leave, departures.find_host]
+
 fn add_routes(edit router: http.Router<Text>) {
   accounts.add_routes(edit router)
   catalog.add_routes(edit router)

@@ -140,11 +140,12 @@ pub fn Model.can_withdraw(self, member: Int, group: ShownGroup) -> Bool {
     and (left == 0 or price(group.offer_id, left) == group.unit_price)
 }
 
-pub fn Model.can_leave(self, host_id: Int) -> Bool {
+pub fn Model.can_leave(self, host_id: Int, by_coordinator: Bool) -> Bool {
   not @groups.any(
     (_, group) => group.host_id == host_id
       and group.status == "placed"
-      and group.pickup_on < march(@today)
+      and (group.pickup_on < march(@today)
+        or (group.pickup_on == march(@today) and not by_coordinator))
   )
 }
 

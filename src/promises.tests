@@ -22,7 +22,7 @@ type Step =
   | answer(member: Pick, combine: Bool)
   | cancel_merger
   | volunteer(member: Pick, area: Pick, size: Amount)
-  | leave(member: Pick)
+  | leave(member: Pick, by_coordinator: Bool)
   | find_host(Pick)
   | place(Pick)
   | deliver(member: Pick, group: Pick)
@@ -108,9 +108,12 @@ fn World.run(edit self, step: Step) {
         @model.hosts.push(Host { id: reply.int_at("id"), member, area_id, capacity })
       }
     }
-    :leave(member) => if @model.host_of(member)?.id is some(id) {
-      reply = @members[member].post("/hosts/{id}/leave", "")
-      if worked(reply, @model.can_leave(id)) { @model.hosts.retain(host => host.id != id) }
+    :leave(member, by_coordinator) => if @model.host_of(member)?.id is some(id) {
+      caller = if by_coordinator { coordinator() } else { @members[member] }
+      reply = caller.post("/hosts/{id}/leave", "")
+      if worked(reply, @model.can_leave(id, by_coordinator)) {
+        @model.hosts.retain(host => host.id != id)
+      }
     }
     :find_host(pick) => {
       group = @choose(pick, each => each.is_active() and each.host_id is none)
@@ -430,14 +433,16 @@ test "promises are kept from a merger that asks twice, through a lost host, to t
     :answer(1, true),
     :place(0),
     :open(2, anywhere(1), 1, 0),
-    :leave(0),
-    :leave(1),
+    :leave(0, false),
+    :leave(1, true),
     :volunteer(1, 0, 4),
     :find_host(0),
     :deliver(1, 0),
     :next_day,
+    :leave(1, false),
     :next_day,
-    :leave(1),
+    :leave(1, false),
+    :leave(1, true),
     :deliver(1, 0),
   ]
 

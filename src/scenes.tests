@@ -23,8 +23,8 @@ fn with_token(name: Str, token: Str) -> TestClient {
 
 pub fn coordinator() -> TestClient { with_token("admin", admin_token) }
 
-pub fn add_member(name: Str) -> TestClient {
-  body = json.object().put("name", name).put("role", "member").finish()
+pub fn add_member(name: Str, role: Str = "member") -> TestClient {
+  body = json.object().put("name", name).put("role", role).finish()
   id = coordinator().post("/accounts", body).int_at("id")
   with_token(name, coordinator().post("/accounts/{id}/token", "").text_at("token"))
 }
