@@ -1,7 +1,7 @@
 # Notes
 
 ## Open questions
-- **May a host leave on the pickup day itself?** They may, when the goods may already be in their house.
+None.
 
 ## Rules that must always hold
 1. My unit price never goes up, whether groups merge, a host leaves or a neighbor withdraws.
@@ -13,6 +13,7 @@
 7. Only I, my host and the coordinators see my order, and only I can withdraw it or answer for it.
 8. If I withdraw while a merger is waiting, repeating that request doesn't cost me my other order,
    unless I've since said yes or a new merger has been started.
+9. Once my pickup day has come, only a coordinator can change where I collect a placed purchase.
 
 ## Other rules
 Accounts
@@ -70,9 +71,10 @@ Hosts
   takes up room until it's delivered or canceled. To change area or capacity, leave and volunteer again.
 - A new host is in the same area if possible, and then has the most room. Placed purchases get the
   first pick, and then the earliest dates.
-- A host may leave with no replacement, but not while a placed purchase's day has passed and it
-  isn't marked as delivered. A group with no host keeps its orders, but can't be joined or placed
-  until a coordinator finds it one or merges it.
+- A host can't leave from the pickup day of a placed purchase on, until it's delivered or canceled.
+  On the day itself a coordinator may still make them leave, even if they're that host.
+- A host may leave with no replacement. A group with no host keeps its orders, but can't be joined or
+  placed until a coordinator finds it one or merges it.
 - A departing host's own order stays. They may withdraw it as any member may.
 - A host's address is shown to the members of their groups, until the delivery.
 

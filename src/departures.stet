@@ -37,10 +37,11 @@ fn leave(user: MaybeStaff<Text>, edit tx: Tx, id: Int) -> Departure {
   today = api.today()
   hosted = group_store.load_all(edit tx, "host_id = {id} and status in ('open', 'placed')")
 
-  // Those goods may be in the host's house, so no other host can take them over.
-  if hosted.any(each => each.status == :placed and each.pickup_on < today) {
-    fail Refusal.delivery_due.error()
-  }
+  // From the pickup day on, the goods may be in the host's house. A coordinator can find out where
+  // they are, so on the day itself they may still go ahead.
+  is_due = hosted.any(each => each.status == :placed and each.pickup_on <= today)
+  is_overdue = hosted.any(each => each.status == :placed and each.pickup_on < today)
+  if is_overdue or (is_due and user.staff is none) { fail Refusal.delivery_due.error() }
 
   tx.must_change("update {managed} set left_at = now() where id = {id}")
   mergers.host_left(edit tx, id)

@@ -17,7 +17,7 @@ pub table Refusal      | sentence: Literal {
   too_early            | "The pickup day hasn't come yet."
   finished             | "The group has been delivered, canceled or merged."
   has_host             | "The group has a host."
-  delivery_due         | "A past delivery has to be marked as delivered, or canceled, first."
+  delivery_due         | "A delivery that's due has to be marked as delivered, or canceled, first."
   not_a_pair           | "A merger needs two different groups for the same product."
   not_short            | "A group that has reached its minimum isn't merged."
   further_from_minimum | "That would leave a group further from its minimum."
