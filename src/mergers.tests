@@ -1,7 +1,9 @@
 import keys { KeyChecks }
 import tasks
-import server/scenarios
-import ./scenes { add_member, coordinator, order, refusal, try_merge, with_town }
+import server/scenarios { TestClient }
+import ./scenes {
+  add_member, coordinator, march, order, refusal, reply_to, try_join, try_merge, with_town,
+}
 
 with scenarios
 with Keys, KeyChecks = scenes.fake_keys()
@@ -75,5 +77,30 @@ test "a group that two coordinators merge at once goes into only one of them" {
     listed = coordinator().get("/groups")
     expect listed.int_at("items.size") == 2
     expect listed.int_at("items.0.units") + listed.int_at("items.1.units") == 15
+  })
+}
+
+fn limits_of(member: TestClient) -> (Text, Text) {
+  orders = member.get("/orders")
+  (orders.json_at("items.0.areas"), orders.text_at("items.0.latest_on"))
+}
+
+test "a merger keeps every area that was shared, so a host there can take over later" {
+  scenes.with_one_host(town => {
+    areas = [town.tebet, town.menteng, scenes.add_area("Cikini")]
+    (ani, budi, citra) = (add_member("ani"), add_member("budi"), add_member("citra"))
+    for member in [budi, citra] { _ = town.open(member, order(6, areas, latest: 10), day: 6) }
+    _ = try_join(ani, 1, order(2, areas, latest: 10))
+    _ = try_join(ani, 2, order(3, areas, latest: 8))
+    expect try_merge(1, 2).text_at("status") == "asking"
+
+    expect reply_to(ani, 1, true).text_at("status") == "done"
+    expect ani.get("/orders").int_at("items.0.units") == 5
+    expect limits_of(ani) == ("[1,2,3]", march(8))
+    for member in [budi, citra] { expect limits_of(member) == ("[1,2,3]", march(10)) }
+
+    successor = scenes.volunteer(town.indah, areas[2], 50).int_at("id")
+    left = town.hadi.post("/hosts/1/leave", "")
+    expect left.int_at("groups.0.units") == 17 and left.int_at("groups.0.host_id") == successor
   })
 }
