@@ -14,6 +14,7 @@ None.
 8. If I withdraw while a merger is waiting, repeating that request doesn't cost me my other order,
    unless I've since said yes or a new merger has been started.
 9. Once my pickup day has come, only a coordinator can change where I collect a placed purchase.
+10. A merger takes no area or day away from me, except where my own two orders differ.
 
 ## Other rules
 Accounts
@@ -50,7 +51,8 @@ Mergers
 - The merged group takes whichever of the two offers is allowed and nearest to going ahead, and then
   cheaper. It takes the earlier date if it reaches its minimum, and otherwise the later.
 - The host of the group with more units stays if they can, then the other's, and then a new one.
-- A combined order accepts only the areas that both did, and has the earlier latest date.
+- A combined order accepts exactly the areas that both did, and has the earlier latest date. Every
+  other order comes through a merger with its limits unchanged.
 - A group waits for one merger at a time, and can be joined or left meanwhile. A yes covers one
   total, so a member whose total changes is asked again. To keep just one order, withdraw the other.
 - Anyone who withdraws from the older group of a waiting merger is asked about it for as long as they

@@ -122,6 +122,29 @@ spec fn keeps_limits(former: Map<Int, Order>, merged: Map<Int, Order>) -> Bool {
   }
 }
 
+// Each member of `former` has the same order in `merged`. If they had one in `other` as well, they
+// keep each area that both accepted, and one of the two latest dates.
+spec fn takes_nothing_away(
+  former: Map<Int, Order>,
+  other: Map<Int, Order>,
+  merged: Map<Int, Order>,
+) -> Bool {
+  every member_id, order in former {
+    merged.get(member_id) is some(moved)
+      and if other.get(member_id) is some(twin) {
+        (moved.limits.latest_on == order.limits.latest_on
+            or moved.limits.latest_on == twin.limits.latest_on)
+          and every area_id: Int {
+            if order.limits.areas.has(area_id) and twin.limits.areas.has(area_id) {
+              moved.limits.areas.has(area_id)
+            }
+          }
+      } else {
+        moved == order
+      }
+  }
+}
+
 fn pooled(first: Map<Int, Order>, second: Map<Int, Order>) -> Map<Int, Order> {
   claim maps.sum(result, order => order.units)
     == maps.sum(first, order => order.units) + maps.sum(second, order => order.units)
@@ -130,6 +153,7 @@ fn pooled(first: Map<Int, Order>, second: Map<Int, Order>) -> Map<Int, Order> {
   }
 
   claim keeps_limits(first, result) and keeps_limits(second, result)
+  claim takes_nothing_away(first, second, result) and takes_nothing_away(second, first, result)
 
   var orders = copy first
   for member_id, order in second {
@@ -209,6 +233,12 @@ pub fn merge(first: Group, second: Group, terms: Terms, consents: Consents, toda
   claim if succeeds { can_all_come(first, result) and can_all_come(second, result) }
   claim if succeeds {
     keeps_limits(first.orders, result.orders) and keeps_limits(second.orders, result.orders)
+  }
+
+  // Nobody loses an area or a day, except where their own two orders differ.
+  claim if succeeds {
+    takes_nothing_away(first.orders, second.orders, result.orders)
+      and takes_nothing_away(second.orders, first.orders, result.orders)
   }
 
   // Each member has exactly the units that they ordered.

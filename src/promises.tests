@@ -218,6 +218,8 @@ fn World.check_groups(self, before: Model) {
 data ShownOrder is Json {
   group_id: Int,
   units: Int,
+  areas: List<Int>,
+  latest_on: Text,
   unit_price: Int,
   pickup_on: Text,
   area_id: Int?,
@@ -228,6 +230,10 @@ fn World.check_orders(edit self, member: Int) {
   orders = items<ShownOrder>(@members[member], "/orders")
   for shown in orders {
     expect shown.units == @model.units_of(member, shown.group_id)
+    made = @model.promises_in(shown.group_id).filter(each => each.member == member)
+    expect shown.areas.sorted() == [1, 2, 3].filter(id => made.all(each => each.areas.has(id)))
+    expect shown.latest_on == made.map(each => copy each.latest_on).min()
+
     group = @model.groups[shown.group_id]
     host = @model.hosts.first_where(each => group.is_active() and group.host_id == each.id)
     expect shown.address == host.map(each => "Jalan {@members[each.member].name} 1")
