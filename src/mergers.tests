@@ -1,8 +1,10 @@
+import json
 import keys { KeyChecks }
 import tasks
 import server/scenarios { TestClient }
 import ./scenes {
-  add_member, coordinator, march, order, refusal, reply_to, try_join, try_merge, with_town,
+  OrderBody, add_member, coordinator, march, order, refusal, reply_to, try_join, try_merge,
+  with_town,
 }
 
 with scenarios
@@ -102,5 +104,30 @@ test "a merger keeps every area that was shared, so a host there can take over l
     successor = scenes.volunteer(town.indah, areas[2], 50).int_at("id")
     left = town.hadi.post("/hosts/1/leave", "")
     expect left.int_at("groups.0.units") == 17 and left.int_at("groups.0.host_id") == successor
+  })
+}
+
+fn far_off(areas: [Int]) -> OrderBody { OrderBody { units: 1, areas, latest_on: "9999-12-31" } }
+
+test "orders with the most areas and the furthest date come through a merger whole" {
+  with_town(town => {
+    _ = town.hadi.post("/hosts/1/leave", "")
+    for id in 3..=51 { _ = scenes.add_area("area {id}") }
+    (lower, upper) = (List.filled_by(50, i => i + 1), List.filled_by(50, i => 51 - i))
+
+    // Ani stays, Budi moves, Citra's two orders agree and Dewi's differ.
+    (ani, budi) = (add_member("ani"), add_member("budi"))
+    (citra, dewi) = (add_member("citra"), add_member("dewi"))
+    (first, second) = (town.open(ani, far_off(lower)), town.open(budi, far_off(upper)))
+    for member in [citra, dewi] { _ = try_join(member, first, far_off(lower)) }
+    _ = try_join(citra, second, far_off(lower))
+    _ = try_join(dewi, second, far_off(upper))
+    _ = try_merge(first, second)
+    _ = reply_to(citra, 1, true)
+    expect reply_to(dewi, 1, true).text_at("status") == "done"
+
+    for (member, areas) in [(ani, lower), (budi, upper), (citra, lower), (dewi, copy lower[1..])] {
+      expect limits_of(member) == (json.encode(areas), "9999-12-31")
+    }
   })
 }
