@@ -39,7 +39,7 @@ with running():
     member = add_member("ani")
     seed("""
         insert into account (name, role) select 'member', 'member' from generate_series(1, 10000);
-        insert into area (name) select n::text from generate_series(1, 60) n;
+        insert into area (name) select n::text from generate_series(1, 109) n;
         insert into host (member_id, area_id, address, capacity)
         values (3, 1, 'a', 10000), (4, 2, 'b', 10000), (5, 51, 'c', 10000)""")
 
@@ -93,13 +93,34 @@ with running():
         assert len(moved) == 10_000
         assert sum(group["host_id"] is not None for group in moved) == min(4900 * capacity, 10_000)
 
-    # 5,000 members are in both of two groups, and the last of them says yes.
+    # 5,000 members are in both of two groups, with 50 areas in each but only one shared, and the
+    # last of them says yes.
     seed(f"""
         insert into host (id, member_id, area_id, address, capacity) values (40000, 6, 60, 'h', 10000);
         {add_groups(40_001, 40_002, 1, 5000, 40_000, 60)};
         insert into member_order
-        select id, n, 1, array[60], '{DAY}' from generate_series(40001, 40002) id, generate_series(2, 5001) n""")
+        select id, n, 1, array(select generate_series(lowest, lowest + 49)), '{DAY}'
+        from (values (40001, 11), (40002, 60)) groups (id, lowest), generate_series(2, 5001) n""")
     merger = timed("POST", "/mergers", {"group_ids": [40_001, 40_002]})["id"]
     seed(f"insert into answer select {merger}, n, 2, true from generate_series(3, 5001) n; analyze answer, merger")
     assert timed("GET", f"/mergers/{merger}")["waiting_for"] == [2]
     assert timed("POST", f"/mergers/{merger}/answer", {"combine": True}, token=member)["status"] == "done"
+    combined = ok("GET", "/orders", token=member)["items"][0]
+    assert (combined["units"], combined["areas"]) == (2, [60])
+
+    # 9,998 members have withdrawn from the older group, and the last of them says yes.
+    seed(f"""
+        insert into host (id, member_id, area_id, address, capacity) values (50000, 7, 109, 'i', 10000);
+        {add_groups(50_001, 50_002, 1, "case when n = 50001 then 2 else 9998 end", 50_000, 109)};
+        insert into member_order
+        select id, n, 1, array(select generate_series(60, 109)), '{DAY}'
+        from (values (50001, 1, 2), (50002, 2, 9999)) groups (id, first, last), generate_series(first, last) n""")
+    merger = timed("POST", "/mergers", {"group_ids": [50_001, 50_002]})["id"]
+    seed(f"insert into withdrawal select {merger}, n from generate_series(3, 9999) n")
+    timed("DELETE", "/groups/50001/order", token=member)
+    assert len(timed("GET", f"/mergers/{merger}")["waiting_for"]) == 9998
+    seed(f"insert into answer select {merger}, n, 1, true from generate_series(3, 9999) n")
+    assert timed("GET", f"/mergers/{merger}")["waiting_for"] == [2]
+    assert timed("GET", "/questions", token=member)["items"][0]["first_units"] == 0
+    assert timed("POST", f"/mergers/{merger}/answer", {"combine": True}, token=member)["status"] == "done"
+    assert ok("GET", "/groups/50001")["units"] == 9999
