@@ -1,7 +1,9 @@
 # Notes
 
 ## Open questions
-None.
+- **Should a no from someone who has left the older group stop that pair from being suggested?** It
+  doesn't, since anyone's no only does that while they're in both groups. So the pair is suggested
+  again at once, and a new merger moves their order without asking.
 
 ## Rules that must always hold
 1. My unit price never goes up, whether groups merge, a host leaves or a neighbor withdraws.
@@ -65,8 +67,7 @@ Mergers
   it can't, it's `outdated`. A host who has filled up is noticed at the next answer or group change.
 - Suggestions are greedy: pairs that reach their minimum come first, and the earliest date chooses
   first. They assume that each is done before the next is started. A pair that someone declined
-  isn't suggested while that member is in both, though a coordinator may still ask again. So a no
-  from someone who has left the older group doesn't stop the pair from being suggested.
+  isn't suggested while that member is in both, though a coordinator may still ask again.
 
 Hosts
 - Volunteering means accepting any group in that area, on any date, up to the capacity. A group

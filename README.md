@@ -13,6 +13,7 @@ It needs Postgres 14 or later. `stet build` writes the program to tmp/main.
 In production, set DATABASE_URL and run the program itself, which creates its tables. It listens on
 HOST and PORT (127.0.0.1:8080), and answers to the names in HOSTS. Copies can share a database.
 Before upgrading from a build with no `pledge` table, stop it, as its changes to orders would fail.
+Stop one with no `withdrawal` table too, as it doesn't record withdrawals or wait for those members.
 
 Once it's listening, this makes two short groups and merges them, which earns a discount:
 
@@ -90,7 +91,11 @@ group's total, its price and whether it's open from the code's own one-line defi
 - A merger raises nobody's unit price, meets everyone's areas and latest date, leaves each member
   with exactly the units they ordered, and fits its host's room. It adds two orders together only if
   their member agreed to that many units. That merged group is the one handed on to be saved (1-5).
-- A merger on acceptable terms goes through once everyone in both groups has agreed. Such terms are
+- A combined order accepts exactly the areas that both did, and has the earlier latest date. Every
+  other order comes through a merger unchanged (10).
+- A merger moves no order into a group that its member has withdrawn from, unless they agreed (8).
+  Recording that withdrawal, and dropping the yes from before it, is only tested.
+- A merger on acceptable terms goes through once everyone who is asked has agreed. Such terms are
   found whenever one of the two offers and one of the two dates will do, with a host who has room.
 - If any two groups could merge, and haven't been declined, there's at least one suggestion. Which
   pairs are suggested, and that each can be made once those before it are done, is only tested.
@@ -107,6 +112,9 @@ Of the routes, it's proved that any join or withdrawal is in a signed-in caller'
 listing a group's pickups or marking its delivery needs the check of that group's host to pass (7).
 Signing in, and that check's query, are only tested.
 
+It's also proved that a departure looks for a new host for a placed purchase whose day has come only
+if a coordinator asked for it (9). That it's otherwise refused, with nothing changed, is only tested.
+
 ### Checked as it runs
 The database refuses any commit, by the service or another program, that breaks one of these
 (src/database.stet). Each order is also recorded as its member made it, which is its *pledge*.
@@ -122,21 +130,22 @@ The database refuses any commit, by the service or another program, that breaks 
 The database doesn't know who is calling. So to it, an order that's deleted along with its pledges
 was withdrawn, one that's added with a pledge was ordered, and a stored yes was given. In the service,
 the statements that add or delete pledges and write answers reach only the caller's rows (7).
+It doesn't check rules 8 and 9, or that a merger has kept all of an order's areas (10).
 
 ### Only tested
 - **Who sees what (7).** The access test tries every route as other members. src/access.tests
   compares what neighbors are sent in two worlds, which differ in who ordered, in an order's units
   and limits, or in a yes.
 - **Loading, saving and replies,** including a host's room, lapsing, questions and notices.
-  src/promises.tests takes generated steps through the API. It checks rules 1 to 6 after each, and
-  that a request works just when a plain model allows it. A search on 128 seeds looks for requests
-  that break a database rule or get a 500.
+  src/promises.tests takes generated steps through the API. It checks rules 1 to 6, 8 and 10 after
+  each, and that a request works just when a plain model allows it. A search on 128 seeds looks for
+  requests that break a database rule or get a 500.
 - **The choice of terms and of pairs,** against a search of every offer, date and host.
 - **Races, retries and crashes.** The simulation of a merger tries only some of its faults, unless
   it's given longer with `--for`. Notices are read while several changes are being saved.
 - **Size.** The scripts in test/ race two copies of the server, and run a merger of 10,000 members,
   suggestions among 5,000 groups and a host who leaves 10,000, with 4,900 others to choose from. Each
-  takes 1 to 4 seconds when optimized. Suggestions try every pair of a product's short groups, so
+  takes 1 to 5 seconds when optimized. Suggestions try every pair of a product's short groups, so
   5,000 that can't merge take 10 seconds if each accepts 50 areas, and a request stops at 30.
 
 Payments and messages are left to the app in front: notices and questions are fetched, not sent.
