@@ -1,0 +1,64 @@
+#!/usr/bin/env python3
+"""Sends two requests that change the same rows at once, and fails if they deadlock.
+
+Postgres takes a second to notice a deadlock, and the writes that pile up behind it can get a 503.
+"""
+import itertools
+import os
+import subprocess
+from concurrent.futures import ThreadPoolExecutor
+
+from server import DAY, PORT, add_member, call, ok, running
+
+names = (f"name {n}" for n in itertools.count())
+
+
+def slow_down_writes():
+    """Each row that's written then stays locked for a while, so that any two requests overlap."""
+    statements = """
+        create function linger() returns trigger language plpgsql
+        as 'begin perform pg_sleep(tg_argv[0]::float); return null; end'"""
+    for table, seconds in [("answer", 0.01), ("buying_group", 0.01), ("merger", 0.01), ("notice_count", 0.04)]:
+        statements += f"""; create trigger linger after insert or update or delete on {table}
+            for each row execute function linger({seconds})"""
+    subprocess.run(["psql", os.environ["DATABASE_URL"], "-q1", "-c", statements], check=True)
+
+
+def set_up(ani, budi, citra):
+    """Makes four groups at a new host's, and returns some requests on them, by name."""
+    area = ok("POST", "/areas", {"name": next(names)})["id"]
+    volunteer = {"area_id": area, "address": "Jalan Melati", "capacity": 100}
+    host = ok("POST", "/hosts", volunteer, add_member("hadi"))["id"]
+    order = {"units": 1, "areas": [area], "latest_on": DAY}
+    new = {"offer_id": 1, "pickup_on": DAY, "order": order}
+
+    # The first pair waits for Citra. The second has the same two other members, the other way round.
+    older, newer, third, fourth = [ok("POST", "/groups", new, who)["id"] for who in [ani, budi, budi, ani]]
+    for group in [older, newer]:
+        ok("POST", f"/groups/{group}/order", order, citra)
+    merger = ok("POST", "/mergers", {"group_ids": [older, newer]})["id"]
+    return {
+        "say yes": ("POST", f"/mergers/{merger}/answer", {"combine": True}, citra),
+        "merge the others": ("POST", "/mergers", {"group_ids": [third, fourth]}),
+        "leave": ("POST", f"/hosts/{host}/leave"),
+    }
+
+
+def count_deadlocks():
+    with open(f"server-{PORT}.log") as log:
+        return log.read().count("40P01")
+
+
+with running(), ThreadPoolExecutor(2) as pool:
+    ok("POST", "/products", {"name": "Beras"})
+    ok("POST", "/products/1/offers", {"minimum": 10, "base_price": 70000})
+    slow_down_writes()
+
+    deadlocked = []
+    for pair in [("say yes", "merge the others"), ("say yes", "leave")]:
+        requests, before = set_up(*map(add_member, ["ani", "budi", "citra"])), count_deadlocks()
+        statuses = list(pool.map(lambda name: call(*requests[name])[0], pair))
+        assert set(statuses) <= {200, 201, 204, 404, 409} and min(statuses) < 300, (pair, statuses)
+        if count_deadlocks() > before:
+            deadlocked.append(pair)
+    assert not deadlocked, deadlocked
