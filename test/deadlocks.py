@@ -1,5 +1,5 @@
 #!/usr/bin/env python3
-"""Sends two requests that change the same rows at once, and fails if they deadlock.
+"""Sends each pair of some requests on the same rows at once, and fails if any two deadlock.
 
 Postgres takes a second to notice a deadlock, and the writes that pile up behind it can get a 503.
 """
@@ -13,6 +13,10 @@ from server import DAY, PORT, add_member, call, ok, running
 names = (f"name {n}" for n in itertools.count())
 
 
+def psql(statements):
+    subprocess.run(["psql", os.environ["DATABASE_URL"], "-q1", "-c", statements], check=True)
+
+
 def slow_down_writes():
     """Each row that's written then stays locked for a while, so that any two requests overlap."""
     statements = """
@@ -21,11 +25,12 @@ def slow_down_writes():
     for table, seconds in [("answer", 0.01), ("buying_group", 0.01), ("merger", 0.01), ("notice_count", 0.04)]:
         statements += f"""; create trigger linger after insert or update or delete on {table}
             for each row execute function linger({seconds})"""
-    subprocess.run(["psql", os.environ["DATABASE_URL"], "-q1", "-c", statements], check=True)
+    psql(statements)
 
 
-def set_up(ani, budi, citra):
+def set_up():
     """Makes four groups at a new host's, and returns some requests on them, by name."""
+    ani, budi, citra = map(add_member, ["ani", "budi", "citra"])
     area = ok("POST", "/areas", {"name": next(names)})["id"]
     volunteer = {"area_id": area, "address": "Jalan Melati", "capacity": 100}
     host = ok("POST", "/hosts", volunteer, add_member("hadi"))["id"]
@@ -37,8 +42,14 @@ def set_up(ani, budi, citra):
     for group in [older, newer]:
         ok("POST", f"/groups/{group}/order", order, citra)
     merger = ok("POST", "/mergers", {"group_ids": [older, newer]})["id"]
+
+    # She has said yes before, to another total.
+    psql(f"insert into answer select {merger}, max(id), 3, true from account where name = 'citra'")
     return {
         "say yes": ("POST", f"/mergers/{merger}/answer", {"combine": True}, citra),
+        "withdraw from the older": ("DELETE", f"/groups/{older}/order", None, citra),
+        "withdraw from the newer": ("DELETE", f"/groups/{newer}/order", None, citra),
+        "cancel the older": ("POST", f"/groups/{older}/cancel"),
         "merge the others": ("POST", "/mergers", {"group_ids": [third, fourth]}),
         "leave": ("POST", f"/hosts/{host}/leave"),
     }
@@ -55,8 +66,8 @@ with running(), ThreadPoolExecutor(2) as pool:
     slow_down_writes()
 
     deadlocked = []
-    for pair in [("say yes", "merge the others"), ("say yes", "leave")]:
-        requests, before = set_up(*map(add_member, ["ani", "budi", "citra"])), count_deadlocks()
+    for pair in itertools.combinations(set_up(), 2):
+        requests, before = set_up(), count_deadlocks()
         statuses = list(pool.map(lambda name: call(*requests[name])[0], pair))
         assert set(statuses) <= {200, 201, 204, 404, 409} and min(statuses) < 300, (pair, statuses)
         if count_deadlocks() > before:
