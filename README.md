@@ -142,7 +142,8 @@ It doesn't check rules 8 and 9, or that a merger has kept all of an order's area
   requests that break a database rule or get a 500.
 - **The choice of terms and of pairs,** against a search of every offer, date and host.
 - **Races, retries and crashes.** The simulation of a merger tries only some of its faults, unless
-  it's given longer with `--for`. Notices are read while several changes are being saved.
+  it's given longer with `--for`. Notices are read while several changes are being saved, and
+  test/deadlocks.py sends pairs of requests that change the same groups at once.
 - **Size.** The scripts in test/ race two copies of the server, and run a merger of 10,000 members,
   suggestions among 5,000 groups and a host who leaves 10,000, with 4,900 others to choose from. Each
   takes 1 to 5 seconds when optimized. Suggestions try every pair of a product's short groups, so

@@ -10,7 +10,7 @@ import ./group { Group }
 import ./group_store
 import ./groups { GroupView }
 import ./mergers
-import ./notices
+import ./notices { News }
 import ./purchases
 import ./refusals { Refusal }
 import ./vacancies { Vacancies }
@@ -26,10 +26,10 @@ data Departure is Json { groups: List<GroupView> }
 // A host can leave even if nobody can take over. A group then waits, with its orders as they were.
 fn leave(user: MaybeStaff<Text>, edit tx: Tx, id: Int) -> Departure {
   // Once a placed purchase's day has come, only a coordinator can change where it's collected.
-  claim before Group.replace_host(moved, _) {
+  claim before Group.replace_host(group, _) {
     user.staff is not none
-      or moved.status != :placed
-      or any api.today() returned day { day < moved.pickup_on }
+      or group.status != :placed
+      or any api.today() returned day { day < group.pickup_on }
   }
 
   managed = access.hosts_managed_by(user)
@@ -44,36 +44,36 @@ fn leave(user: MaybeStaff<Text>, edit tx: Tx, id: Int) -> Departure {
   if is_overdue or (is_due and user.staff is none) { fail Refusal.delivery_due.error() }
 
   tx.must_change("update {managed} set left_at = now() where id = {id}")
+  ids = hosted.map(each => each.id)
+  group_store.lock(edit tx, ids)
   mergers.host_left(edit tx, id)
   var hosts = Vacancies.of(group_store.hosts_for(edit tx, hosted))
-  var changes = List<(Group, Group)>()
+  var canceled = List<News>(), moved = List<News>()
 
   // Purchases that are going ahead have the first pick, and then those that are due soonest.
   for before in hosted.sorted_by(each => each.status != :placed) {
     if not before.is_under_way(today) {
-      purchases.cancel_group(edit tx, before.id)
+      canceled.push(purchases.cancel_group(edit tx, before.id))
       continue
     }
 
     var after = copy before
     after.replace_host(edit hosts)
-    changes.push((before, after))
+    moved.push(News {
+      kind: if after.host is none { :host_lost } else { :new_host },
+      before,
+      after,
+    })
   }
 
-  save_new_hosts(edit tx, changes)
-  ids = hosted.map(each => each.id)
+  group_store.save_hosts(edit tx, moved.map(each => each.after))
   tx.execute("update buying_group set host_left_at = now() where id = any({ids})")
+  notices.send(edit tx, canceled + moved)
   Departure {
     groups: tx.all<GroupView>(
       "select * from {groups.views()} views where id = any({ids}) order by id"
     ),
   }
-}
-
-// Takes each group as it was and as it is.
-fn save_new_hosts(edit tx: Tx, changes: [(Group, Group)]) {
-  group_store.save_hosts(edit tx, changes.map(((_, after)) => after))
-  notices.send_host_changes(edit tx, changes)
 }
 
 // Looks again for a group that has no host, as when someone new has volunteered.
@@ -86,7 +86,8 @@ fn find_host(_: Staff<Text>, edit tx: Tx, id: Int) -> GroupView {
   var after = copy before
   after.replace_host(edit hosts)
   if after.host is none { fail Refusal.no_room.error() }
-  save_new_hosts(edit tx, [(before, after)])
+  group_store.save_hosts(edit tx, [after])
+  notices.send(edit tx, [News { kind: :new_host, before, after }])
   groups.view(edit tx, id)
 }
 

@@ -1,4 +1,7 @@
 // Loads groups and hosts for the rules to work on, and saves what the rules made of them.
+//
+// To avoid deadlocks, a transaction locks rows in this order: its caller's answer, groups from the
+// newest to the oldest, mergers, and then members' notice counts.
 import error
 import sql { Row }
 import time { Date }
@@ -6,7 +9,6 @@ import server/db { Tx }
 import ./access
 import ./catalog
 import ./group { Group, Order, Status }
-import ./notices
 import ./pickup { Host, Limits }
 import ./pricing { Offer, Units }
 import ./refusals { Refusal }
@@ -103,19 +105,21 @@ pub fn add(edit tx: Tx, offer_id: Int, pickup_on: Date, host: Host) -> Int {
     else fail error.bad_request("There's no such offer.")
 }
 
-// Applies a rule to a group, and saves the result. Fails with 409 if the rule refuses. The
-// members are sent `notice`, if there is one.
-pub fn change(
-  edit tx: Tx,
-  id: Int,
-  rule: pure fn(edit Group) fails Refusal,
-  notice: notices.Kind? = none,
-) {
+// Applies a rule to a group, and saves the result. Fails with 409 if the rule refuses. Returns
+// the group as it was and as it is.
+pub fn change(edit tx: Tx, id: Int, rule: pure fn(edit Group) fails Refusal) -> (Group, Group) {
   before = load(edit tx, id)
   var after = copy before
   rule(edit after) catch refusal { fail refusal.error() }
   save(edit tx, before, after)
-  if notice is some(kind) { notices.send(edit tx, kind, before, after) }
+  (before, after)
+}
+
+// Call this before changing several groups in any other order.
+pub fn lock(edit tx: Tx, ids: [Int]) {
+  _ = tx.all<Int>(
+    "select id from buying_group where id = any({ids}) order by id desc for no key update"
+  )
 }
 
 pub fn save(edit tx: Tx, before: Group, after: Group) {

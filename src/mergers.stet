@@ -13,7 +13,7 @@ import ./catalog
 import ./group { Group }
 import ./group_store
 import ./merging { Candidate, Terms }
-import ./notices
+import ./notices { News }
 import ./planner
 import ./pledges
 import ./pricing { Rupiah }
@@ -149,6 +149,11 @@ pub fn advance(edit tx: Tx, id: Int) {
   save_merged(edit tx, first, second, merged)
   pledges.follow_merger(edit tx, id, from_id: second.id, to_id: first.id)
   end(edit tx, id, :done)
+  notices.send(edit tx, [first, second].map(before => News {
+    kind: :merged,
+    before,
+    after: merged,
+  }))
 }
 
 pub fn end(edit tx: Tx, id: Int, status: Status, reason: Refusal? = none) {
@@ -177,6 +182,4 @@ fn save_merged(edit tx: Tx, first: Group, second: Group, merged: Group) {
     set host_left_at = greatest(host_left_at, (select host_left_at from buying_group where id = {second.id}))
     where id = {first.id}
     """)
-  notices.send(edit tx, :merged, first, merged)
-  notices.send(edit tx, :merged, second, merged)
 }

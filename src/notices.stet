@@ -55,18 +55,14 @@ data NewNotice is Row {
   new_terms: json.AsText<Terms>,
 }
 
-// Leaves a notice for each member of `before`, all of whom are now in `after`.
-pub fn send(edit tx: Tx, kind: Kind, before: Group, after: Group) {
-  _ = tx.insert_all(access.all_notices(), for_members(kind, before, after))
-}
+// What has happened to a group. Every member of `before` is now in `after`.
+pub data News { kind: Kind, before: Group, after: Group }
 
-// Tells the members of several groups, each as it was and as it is, of their new host or lack of
-// one.
-pub fn send_host_changes(edit tx: Tx, changes: [(Group, Group)]) {
-  notices = changes.flat_map(((before, after)) => {
-    for_members(if after.host is none { :host_lost } else { :new_host }, before, after)
-  })
-
+// Leaves a notice for each member of these groups. That locks the member's count, so a transaction
+// sends all of its news in one call, once it has changed its groups and mergers.
+pub fn send(edit tx: Tx, news: [News]) {
+  var notices = news.flat_map(each => for_members(each.kind, each.before, each.after))
+  notices.sort_by_int(notice => notice.member_id)
   _ = tx.insert_all(access.all_notices(), notices)
 }
 

@@ -38,7 +38,7 @@ fn send_slowly(group_id: Int, round_trips: Int) {
   group = samples.group_of(group_id, [(1, samples.order(1))])
   with db.Pool = db.new_pool(), db.Db = test_db.of_scene() {
     db.transaction(tx => {
-      send(edit tx, :placed, group, group)
+      send(edit tx, [News { kind: :placed, before: group, after: group }])
       for _ in 0..round_trips { _ = tx.one<Int>("select 1") }
     })
   }

@@ -47,7 +47,7 @@ pub fn NewOrder.checked(self, edit tx: Tx, member: SignedIn<Text>) -> Order {
 }
 
 pub fn add(member: SignedIn<Text>, edit tx: Tx, id: Int, order: Order, today: Date) {
-  group_store.change(edit tx, id, group => group.join(access.account_id(member), order, today))
+  _ = group_store.change(edit tx, id, group => group.join(access.account_id(member), order, today))
   pledges.add(member, edit tx, id, order)
 }
 
@@ -60,9 +60,9 @@ fn join(member: SignedIn<Text>, edit tx: Tx, id: Int, new: NewOrder) -> Created<
 
 fn withdraw(member: SignedIn<Text>, edit tx: Tx, id: Int) {
   today = api.today()
-  group_store.change(edit tx, id, group => group.withdraw(access.account_id(member), today))
-  pledges.withdraw(member, edit tx, id)
   questions.ask_after_withdrawal(member, edit tx, id)
+  _ = group_store.change(edit tx, id, group => group.withdraw(access.account_id(member), today))
+  pledges.withdraw(member, edit tx, id)
   mergers.group_changed(edit tx, id)
 }
 

@@ -8,6 +8,7 @@ import ./api
 import ./group_store
 import ./groups { GroupView }
 import ./mergers
+import ./notices { News }
 
 pub fn add_routes(edit router: http.Router<Text>) {
   router.change("POST /groups/:id/place", place)
@@ -18,29 +19,33 @@ pub fn add_routes(edit router: http.Router<Text>) {
 
 fn place(_: Staff<Text>, edit tx: Tx, id: Int) -> GroupView {
   today = api.today()
-  group_store.change(edit tx, id, group => group.place(today), notice: :placed)
+  (before, after) = group_store.change(edit tx, id, group => group.place(today))
+  notices.send(edit tx, [News { kind: :placed, before, after }])
   groups.view(edit tx, id)
 }
 
 fn mark_delivered(user: MaybeStaff<Text>, edit tx: Tx, id: Int) -> GroupView {
-  claim before group_store.change(_, changed_id, _, _) {
+  claim before group_store.change(_, changed_id, _) {
     access.check_runs_group(group_id: changed_id) returned _
   }
 
   access.check_runs_group(user, edit tx, id)
   today = api.today()
-  group_store.change(edit tx, id, group => group.mark_delivered(today))
+  _ = group_store.change(edit tx, id, group => group.mark_delivered(today))
   groups.view(edit tx, id)
 }
 
 fn cancel(_: Staff<Text>, edit tx: Tx, id: Int) -> GroupView {
-  cancel_group(edit tx, id)
+  news = cancel_group(edit tx, id)
+  notices.send(edit tx, [news])
   groups.view(edit tx, id)
 }
 
-pub fn cancel_group(edit tx: Tx, id: Int) {
-  group_store.change(edit tx, id, group => group.cancel(), notice: :canceled)
+// Returns what the caller has to tell the members.
+pub fn cancel_group(edit tx: Tx, id: Int) -> News {
+  (before, after) = group_store.change(edit tx, id, group => group.cancel())
   mergers.group_changed(edit tx, id)
+  News { kind: :canceled, before, after }
 }
 
 // A group that wasn't placed before its pickup day is canceled, which frees its host's room. A
@@ -52,13 +57,18 @@ fn keep_canceling_lapsed() {
   }
 }
 
-// Takes a batch, to keep its transaction short, and returns its size. If another copy of the server
-// takes the same one, one of the two is run again.
+// Takes a batch, to keep its transaction short and its notices few, and returns its size. If
+// another copy of the server takes the same one, one of the two is run again.
 fn cancel_some_lapsed(edit tx: Tx) -> Size {
   lapsed = tx.all<Int>("""
-    select id from buying_group where status = 'open' and pickup_on <= {api.today()}
-    order by id limit 100
+    select id from (
+      select id, sum(units) over (order by id) - units as units_ahead
+      from buying_group where status = 'open' and pickup_on <= {api.today()}
+      order by id limit 100
+    ) batch where units_ahead < 10000 order by id
     """)
-  for id in lapsed { cancel_group(edit tx, id) }
+  group_store.lock(edit tx, lapsed)
+  news = lapsed.map(id => cancel_group(edit tx, id))
+  notices.send(edit tx, news)
   lapsed.size
 }

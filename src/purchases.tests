@@ -107,3 +107,18 @@ test "however many groups lapse at once, just those are canceled, and each membe
     expect test_db.rows("select member_id from notice order by member_id") == canceled
   })
 }
+
+test "lapsed groups that are too large for one batch are all canceled, and their members told" {
+  with_town(town => {
+    ani = add_member("ani")
+    for name in ["budi", "citra", "dewi"] {
+      _ = scenes.volunteer(add_member(name), town.tebet, 10_000)
+      _ = town.open(ani, order(10_000), day: 2)
+    }
+
+    scenes.skip_days(1)
+    scenarios.wait(10s)
+    expect ani.get("/groups?status=canceled").int_at("items.size") == 3
+    expect ani.get("/notices").int_at("items.size") == 3
+  })
+}

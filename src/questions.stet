@@ -57,7 +57,7 @@ pub fn all() -> sql.Rows<Question> {
     """
 }
 
-// A merger would give the member's other order the id of the group that they've just left, where a
+// A merger would give the member's other order the id of the group that they're leaving, where a
 // repeat of their request would withdraw it too. So it has to wait for a new yes from them.
 pub fn ask_after_withdrawal(member: SignedIn<Text>, edit tx: Tx, group_id: Int) {
   id = tx.one<Int>("select id from merger where status = 'asking' and first_id = {group_id}")
