@@ -1,22 +1,23 @@
 # Notes
 
 ## Open questions
-- **Should a no from someone who has left the older group stop that pair from being suggested?** It
-  doesn't, since anyone's no only does that while they're in both groups. So the pair is suggested
-  again at once, and a new merger moves their order without asking.
+None.
 
 ## Rules that must always hold
 1. My unit price never goes up, whether groups merge, a host leaves or a neighbor withdraws.
 2. I'm never sent to an area that I didn't accept, or given a date after my latest.
 3. Every unit that I ordered is in exactly one group. None is lost, and none is doubled.
 4. A host never has more units to receive than they have room for, over all of their groups.
-5. If I joined both groups, my two orders are only added together after I've said yes.
+5. If I joined several of a merger's groups, my orders are only added together after I've said yes.
 6. A purchase only goes ahead with enough units, and a host to receive them.
 7. Only I, my host and the coordinators see my order, and only I can withdraw it or answer for it.
 8. If I withdraw while a merger is waiting, repeating that request doesn't cost me my other order,
    unless I've since said yes or a new merger has been started.
 9. Once my pickup day has come, only a coordinator can change where I collect a placed purchase.
-10. A merger takes no area or day away from me, except where my own two orders differ.
+10. A merger takes no area or day away from me, except where my own orders differ.
+11. If my group has its minimum, no merger changes its id, offer, date or host, or keeps it from
+    being placed.
+12. However many groups merge, all of them do or none does.
 
 ## Other rules
 Accounts
@@ -45,29 +46,49 @@ Groups
 - Each member's notices are numbered from 1. A number never changes, and a new notice has the highest.
 
 Mergers
-- Only two open groups that are both short can merge. The older keeps its id. They may still be
-  short together, and can then merge again, but neither may end up further from its minimum.
-- Only pairs merge. Three groups that would reach the minimum together stay apart if no two of them
-  can wait for the same date.
+- Two to five open groups for one product can merge. A group is *ready* if it's open and has its
+  minimum, and only one of them may be. The *target* takes everyone's orders and keeps its id. It's
+  the ready group, or else the oldest.
 - A new pickup area or date isn't "worse" if it's within the limits that the member gave.
-- The merged group takes whichever of the two offers is allowed and nearest to going ahead, and then
-  cheaper. It takes the earlier date if it reaches its minimum, and otherwise the later.
-- The host of the group with more units stays if they can, then the other's, and then a new one.
-- A combined order accepts exactly the areas that both did, and has the earlier latest date. Every
-  other order comes through a merger with its limits unchanged.
-- A group waits for one merger at a time, and can be joined or left meanwhile. A yes covers one
-  total, so a member whose total changes is asked again. To keep just one order, withdraw the other.
-- Anyone who withdraws from the older group of a waiting merger is asked about it for as long as they
-  have an order in the newer, even one that they make later. A yes from before the withdrawal doesn't
-  count. Withdrawing from the newer group can complete the merger.
-- A no ends the merger, and every order stands. Silence never counts as a yes.
+- A ready group needs a host, and keeps its offer, date and host. If those don't suit the others, the
+  merger is refused, even if other terms would do. Everyone pays that offer's price for the new total.
+- Short groups may still be short together, and can then merge again, but none may end up further
+  from its minimum. They take whichever of their offers is allowed and nearest to going ahead, and
+  then cheaper. They take the earliest date if they reach its minimum, and otherwise the latest.
+- One of the short groups' hosts stays if they can, and otherwise a new one steps in. Among their
+  hosts, and among equal offers, larger groups come first, and then older ones.
+- A combined order accepts exactly the areas that all of its parts did, and has the earliest latest
+  date. Every other order comes through a merger with its limits unchanged.
+- A member gets a `merged` notice for each order that they had. For one in a ready group, that's only
+  if its price or units change.
+
+Waiting mergers
+- A group, ready or not, waits for one merger at a time, and can be joined or left meanwhile.
+- Anyone with orders in several of the groups gets one question. A yes covers one total, so a member
+  whose total changes is asked again. To keep just one order, withdraw the others.
+- Anyone who withdraws from the target is asked for as long as they have an order in any of the
+  others, even one that they make later. A yes from before the withdrawal doesn't count. Withdrawing
+  from another of the groups can complete the merger.
+- One no ends the whole merger, and every order stands. Silence never counts as a yes.
 - A waiting merger holds no room, as someone may never answer. So the next suggestion, or any order,
   can take that room, and the merger is then outdated after its yes.
 - A waiting merger keeps its offer, host and date, and never goes above the price that it showed. If
   it can't, it's `outdated`. A host who has filled up is noticed at the next answer or group change.
-- Suggestions are greedy: pairs that reach their minimum come first, and the earliest date chooses
-  first. They assume that each is done before the next is started. A pair that someone declined
-  isn't suggested while that member is in both, though a coordinator may still ask again.
+- It's also outdated as soon as its ready group is placed (`not_open`) or falls short (`short`), or
+  any of its short groups fills up (`not_short`), even the target.
+
+Suggestions
+- They're greedy, have no group twice, and assume that each is done before the next is started.
+- First come pairs of short groups that reach their minimum, then three to five short groups that do,
+  then one short group joining a ready one, and last pairs that stay short. A merger that could only
+  get its room from one of a later kind is left for the next time that suggestions are fetched.
+- In pairs, and in joining a ready group, the short group with the earliest date chooses first, and
+  then the oldest. Of the ready groups it takes the lowest price, and then the oldest.
+- The search for three to five may miss some. But if three to five of the groups left share an offer
+  and reach its minimum, it finds a set, provided that none was in a declined merger, and a host in an
+  area that all accept has room for twice that minimum.
+- After a no, no suggestion has two of that merger's groups while that member is in both, though a
+  coordinator may still ask again. Someone who is in only one group has no lasting say.
 
 Hosts
 - Volunteering means accepting any group in that area, on any date, up to the capacity. A group
