@@ -84,7 +84,7 @@ fn start(_: Staff<Text>, edit tx: Tx, new: NewMerger) -> Created<Merger> {
   if not pending(edit tx, [first.id, second.id]).is_empty() { fail Refusal.merger_pending.error() }
 
   (hosts, today) = (group_store.hosts_in(edit tx, first.common_areas()), api.today())
-  terms = planner.terms_for(first, second, hosts, today) catch refusal { fail refusal.error() }
+  terms = planner.terms_for([first, second], hosts, today) catch refusal { fail refusal.error() }
 
   id = row.required(tx.execute_one<Int>("""
     insert into merger (first_id, second_id, offer_id, unit_price, pickup_on, host_id, area_id)
@@ -125,11 +125,10 @@ pub fn host_left(edit tx: Tx, host_id: Int) {
 // Tries a waiting merger's terms on its groups as they are now. It's done if they still hold and
 // everyone has agreed, and it's outdated if they don't hold.
 pub fn advance(edit tx: Tx, id: Int) {
-  // What's saved is what `merge` made of those two groups.
-  claim before save_merged(_, one, other, saved) {
-    last merging.merge(given_one, given_other, _, _, _) returned made
-      and identical(given_one, one)
-      and identical(given_other, other)
+  // What's saved is what `merge` made of those groups.
+  claim before save_merged(_, loaded, saved) {
+    last merging.merge(given, _, _, _) returned made
+      and identical(given, loaded)
       and identical(made, saved)
   }
 
@@ -137,23 +136,18 @@ pub fn advance(edit tx: Tx, id: Int) {
   host = group_store.find_host(edit tx, merger.host_id) else panic("host_left ends their mergers")
   offer = catalog.offers_by_id(edit tx, [merger.offer_id])[merger.offer_id]
   terms = Terms { offer, unit_price: merger.unit_price, pickup_on: merger.pickup_on, host }
-  first = group_store.load(edit tx, merger.first_id)
-  second = group_store.load(edit tx, merger.second_id)
+  groups = [merger.first_id, merger.second_id].map(group_id => group_store.load(edit tx, group_id))
   given = consents(edit tx, id)
 
-  merged = merging.merge(first, second, terms, given, api.today()) catch refusal {
+  merged = merging.merge(groups, terms, given, api.today()) catch refusal {
     if refusal != :consent_needed { end(edit tx, id, :outdated, refusal) }
     return
   }
 
-  save_merged(edit tx, first, second, merged)
-  pledges.follow_merger(edit tx, id, from_id: second.id, to_id: first.id)
+  save_merged(edit tx, groups, merged)
+  pledges.follow_merger(edit tx, id, from_id: merger.second_id, to_id: merged.id)
   end(edit tx, id, :done)
-  notices.send(edit tx, [first, second].map(before => News {
-    kind: :merged,
-    before,
-    after: merged,
-  }))
+  notices.send(edit tx, groups.map(before => News { kind: :merged, before, after: merged }))
 }
 
 pub fn end(edit tx: Tx, id: Int, status: Status, reason: Refusal? = none) {
@@ -171,7 +165,8 @@ fn consents(edit tx: Tx, id: Int) -> merging.Consents {
   }
 }
 
-fn save_merged(edit tx: Tx, first: Group, second: Group, merged: Group) {
+fn save_merged(edit tx: Tx, groups: [Group], merged: Group) {
+  (first, second) = (groups[0], groups[1])
   tx.must_change("update buying_group set merged_into = {first.id} where id = {second.id}")
   group_store.save(edit tx, second, Group { ..second, status: :merged, host: none, orders: Map() })
   group_store.save(edit tx, first, merged)

@@ -1,4 +1,5 @@
-// The rules of a merger. Whoever proposes its terms, only `merge` can put two groups together.
+// The rules of a merger. Whoever proposes its terms, only `merge` can put groups together. The
+// first of its groups is the target, which takes in the others' orders.
 import maps
 import time { Date }
 import ./group { Group, Order }
@@ -11,7 +12,7 @@ pub data Terms { offer: Offer, unit_price: Rupiah, pickup_on: Date, host: Host }
 
 pub data Consents {
   agreed: Map<Int, Int> = Map(),  // for each member who has said yes, to how many units in all
-  withdrawn: Set<Int> = Set(),    // those who have left the first group while the merger waited
+  withdrawn: Set<Int> = Set(),    // those who have left the target while the merger waited
 }
 
 // A group that may merge, summed up so that trying it with many others is cheap.
@@ -61,42 +62,65 @@ fn Candidate.units_with(self, host: Host) -> Size {
   if @host?.id == host.id { @units } else { 0 }
 }
 
-// Returns the room that a host would have left with both groups, or none if they wouldn't fit.
-pub fn room_left(host: Host, first: Candidate, second: Candidate) -> Size? {
-  Size.of(host.room + first.units_with(host) + second.units_with(host) - first.units - second.units)
+pub fn total_units(groups: [read Candidate]) -> Size { groups.sum(each => each.units) }
+
+// Returns the room that a host would have left with all of these, or none if they wouldn't fit.
+pub fn room_left(host: Host, groups: [read Candidate]) -> Size? {
+  Size.of(host.room + groups.sum(each => each.units_with(host)) - total_units(groups))
+}
+
+// There are several different groups, for one product.
+pub spec fn belong_together(groups: [read Candidate]) -> Bool {
+  groups.size >= 2 and every at in 0..groups.size {
+    groups[at].product_id == groups[0].product_id
+      and every earlier in 0..at { groups[earlier].id != groups[at].id }
+  }
 }
 
 // Fails unless the terms are fair to everyone, and the host has room. Returns the room that's left.
-pub fn check(first: Candidate, second: Candidate, terms: Terms) -> Size {
-  if first.id == second.id or first.product_id != second.product_id { fail Refusal.not_a_pair }
+pub fn check(groups: [read Candidate], terms: Terms) -> Size {
+  if groups.size < 2 { fail Refusal.not_a_pair }
+  for at, group in groups {
+    if group.product_id != groups[0].product_id or groups[..at].any(each => each.id == group.id) {
+      fail Refusal.not_a_pair
+    }
+  }
 
-  units = first.units + second.units
-  if first.objection(terms.offer, units, terms.pickup_on) is some(reason) { fail reason }
-  if second.objection(terms.offer, units, terms.pickup_on) is some(reason) { fail reason }
+  units = total_units(groups)
+  if objection(groups, terms.offer, units, terms.pickup_on) is some(reason) { fail reason }
   if terms.offer.unit_price(units) > terms.unit_price { fail Refusal.price_would_rise }
-
-  host = terms.host
-  if not first.limits.areas.has(host.area_id) or not second.limits.areas.has(host.area_id) {
+  if groups.any(each => not each.limits.areas.has(terms.host.area_id)) {
     fail Refusal.area_unsuitable
   }
 
-  room_left(host, first, second) else fail Refusal.no_room
+  room_left(terms.host, groups) else fail Refusal.no_room
+}
+
+// Returns the objection of the first of these groups that has one.
+pub fn objection(groups: [read Candidate], offer: Offer, units: Size, pickup_on: Date) -> Refusal? {
+  for group in groups {
+    if group.objection(offer, units, pickup_on) is some(reason) { return reason }
+  }
+
+  none
 }
 
 // Returns the members who are asked, and haven't agreed to the sum of the orders they have now.
-pub fn still_to_ask(first: Group, second: Group, consents: Consents) -> List<Int> {
+pub fn still_to_ask(groups: [Group], consents: Consents) -> Set<Int> {
   claim every member_id: Int {
     result.has(member_id)
-      == (second.orders.get(member_id) is some(other)
-        and (first.orders.has(member_id) or consents.withdrawn.has(member_id))
-        and consents.agreed.get(member_id) != units_of(first.orders, member_id) + other.units)
+      == (is_asked(groups, consents, member_id)
+        and consents.agreed.get(member_id) != total_of(groups, member_id))
   }
 
-  var members = List<Int>()
-  for member_id, other in second.orders {
-    if not first.orders.has(member_id) and not consents.withdrawn.has(member_id) { continue }
-    units = (first.orders.get(member_id)?.units else 0) + other.units
-    if consents.agreed.get(member_id) != units { members.push(member_id) }
+  var members = Set<Int>()
+  for at in 1..groups.size {
+    for member_id, _ in groups[at].orders {
+      if consents.withdrawn.has(member_id) or groups[..at].any(each => each.orders.has(member_id)) {
+        units = groups.sum(each => each.orders.get(member_id)?.units else 0)
+        if consents.agreed.get(member_id) != units { members.add(member_id) }
+      }
+    }
   }
 
   members
@@ -171,14 +195,62 @@ fn pooled(first: Map<Int, Order>, second: Map<Int, Order>) -> Map<Int, Order> {
   orders
 }
 
+spec fn total_of(groups: [Group], member_id: Int) -> Int {
+  groups.sum(each => units_of(each.orders, member_id))
+}
+
+spec fn size_of(group: Group) -> Int { maps.sum(group.orders, order => order.units) }
+
+pub spec fn units_in(groups: [Group]) -> Int { groups.sum(each => size_of(each)) }
+
+// The member has an order in one of these groups, other than the one at `at`.
+spec fn is_also_elsewhere(groups: [Group], at: Int, member_id: Int) -> Bool {
+  any other in 0..groups.size { other != at and groups[other].orders.has(member_id) }
+}
+
+// Each order in `merged` has the latest date of one of its member's orders, and each area that all
+// of those accepted.
+spec fn keeps_shared_limits(groups: [Group], merged: Map<Int, Order>) -> Bool {
+  every member_id, moved in merged {
+    (any group in groups {
+      group.orders.get(member_id)?.limits.latest_on == moved.limits.latest_on
+    })
+      and every area_id: Int {
+        moved.limits.areas.has(area_id) or any group in groups {
+          group.orders.get(member_id) is some(order) and not order.limits.areas.has(area_id)
+        }
+      }
+  }
+}
+
+// Whoever had just one order has the same one in `merged`.
+spec fn keeps_sole_orders(groups: [Group], merged: Map<Int, Order>) -> Bool {
+  every at in 0..groups.size {
+    every member_id, order in groups[at].orders {
+      merged.get(member_id) == order or is_also_elsewhere(groups, at, member_id)
+    }
+  }
+}
+
+fn all_orders(groups: [Group]) -> Map<Int, Order> {
+  claim maps.sum(result, order => order.units) == units_in(groups)
+  claim every member_id: Int { units_of(result, member_id) == total_of(groups, member_id) }
+  claim every group in groups { keeps_limits(group.orders, result) }
+  claim keeps_shared_limits(groups, result) and keeps_sole_orders(groups, result)
+
+  var orders = Map<Int, Order>()
+  for group in groups { orders = pooled(orders, group.orders) }
+  orders
+}
+
 // Every member of `former` can come to `merged`'s host, on its day.
 spec fn can_all_come(former: Group, merged: Group) -> Bool {
   merged.host is some(host)
     and every _, order in former.orders { order.limits.allow(host.area_id, merged.pickup_on) }
 }
 
-spec fn room_used(group: Group, host: Host) -> Int {
-  if group.host is some(own) and own.id == host.id { group.units() } else { 0 }
+spec fn room_used(groups: [Group], host: Host) -> Int {
+  groups.sum(each => if each.host?.id == host.id { size_of(each) } else { 0 })
 }
 
 // These terms, for `units` in all, give the members of an open, short group nothing to object to.
@@ -192,32 +264,41 @@ spec fn suits(group: Group, terms: Terms, units: Size, today: Date) -> Bool {
     and every _, order in group.orders { order.limits.allow(terms.host.area_id, terms.pickup_on) }
 }
 
-pub spec fn is_acceptable(first: Group, second: Group, terms: Terms, today: Date) -> Bool {
-  Size.of(first.units() + second.units()) is some(units)
-    and first.id != second.id
-    and first.product_id == second.product_id
-    and suits(first, terms, units, today)
-    and suits(second, terms, units, today)
+pub spec fn is_acceptable(groups: [Group], terms: Terms, today: Date) -> Bool {
+  Size.of(units_in(groups)) is some(units)
+    and groups.size >= 2
+    and (every at in 0..groups.size {
+      groups[at].product_id == groups[0].product_id
+        and suits(groups[at], terms, units, today)
+        and every earlier in 0..at { groups[earlier].id != groups[at].id }
+    })
     and terms.offer.unit_price(units) <= terms.unit_price
-    and units <= terms.host.room + room_used(first, terms.host) + room_used(second, terms.host)
+    and units <= terms.host.room + room_used(groups, terms.host)
 }
 
-pub spec fn all_agree(first: Group, second: Group, consents: Consents) -> Bool {
-  every member_id, other in second.orders {
-    if first.orders.has(member_id) or consents.withdrawn.has(member_id) {
-      consents.agreed.get(member_id) == units_of(first.orders, member_id) + other.units
+// The member has an order that would move, and either has another or has left the target.
+spec fn is_asked(groups: [Group], consents: Consents, member_id: Int) -> Bool {
+  any at in 1..groups.size {
+    groups[at].orders.has(member_id)
+      and (is_also_elsewhere(groups, at, member_id) or consents.withdrawn.has(member_id))
+  }
+}
+
+pub spec fn all_agree(groups: [Group], consents: Consents) -> Bool {
+  every member_id: Int {
+    if is_asked(groups, consents, member_id) {
+      consents.agreed.get(member_id) == total_of(groups, member_id)
     }
   }
 }
 
-// Returns `first` as it is once it has taken in `second`'s orders.
-pub fn merge(first: Group, second: Group, terms: Terms, consents: Consents, today: Date) -> Group {
+// Returns the first group as it is once it has taken in the others' orders.
+pub fn merge(groups: [Group], terms: Terms, consents: Consents, today: Date) -> Group {
   // An acceptable merger goes through, on its own terms. Until everyone agrees, it's kept waiting.
-  claim succeeds
-    == (is_acceptable(first, second, terms, today) and all_agree(first, second, consents))
-  claim if fails and is_acceptable(first, second, terms, today) { fails :consent_needed }
+  claim succeeds == (is_acceptable(groups, terms, today) and all_agree(groups, consents))
+  claim if fails and is_acceptable(groups, terms, today) { fails :consent_needed }
   claim if succeeds {
-    result.id == first.id
+    result.id == groups[0].id
       and result.status == :open
       and result.offer == terms.offer
       and result.pickup_on == terms.pickup_on
@@ -226,26 +307,28 @@ pub fn merge(first: Group, second: Group, terms: Terms, consents: Consents, toda
 
   // Nobody pays more than they did, or than they were promised.
   claim if succeeds {
-    result.unit_price() <= min(min(first.unit_price(), second.unit_price()), terms.unit_price)
+    result.unit_price() <= terms.unit_price
+      and every group in groups { result.unit_price() <= group.unit_price() }
   }
 
   // Everyone's limits are met, and come with them, so that a later change meets them too.
-  claim if succeeds { can_all_come(first, result) and can_all_come(second, result) }
   claim if succeeds {
-    keeps_limits(first.orders, result.orders) and keeps_limits(second.orders, result.orders)
+    every group in groups { can_all_come(group, result) }
   }
 
-  // Nobody loses an area or a day, except where their own two orders differ.
   claim if succeeds {
-    takes_nothing_away(first.orders, second.orders, result.orders)
-      and takes_nothing_away(second.orders, first.orders, result.orders)
+    every group in groups { keeps_limits(group.orders, result.orders) }
   }
 
-  // Each member has exactly the units that they ordered.
+  // Nobody loses an area or a day, except where their own orders differ.
+  claim if succeeds {
+    keeps_shared_limits(groups, result.orders) and keeps_sole_orders(groups, result.orders)
+  }
+
+  // Each member has exactly the units that they ordered, in all of the groups.
   claim if succeeds {
     every member_id: Int {
-      units_of(result.orders, member_id)
-        == units_of(first.orders, member_id) + units_of(second.orders, member_id)
+      units_of(result.orders, member_id) == total_of(groups, member_id)
     }
   }
 
@@ -253,22 +336,24 @@ pub fn merge(first: Group, second: Group, terms: Terms, consents: Consents, toda
   claim if succeeds {
     result.host is some(host)
       and host.id == terms.host.id
-      and result.units() <= terms.host.room + room_used(first, host) + room_used(second, host)
+      and result.units() <= terms.host.room + room_used(groups, host)
   }
 
-  // Two orders are only added together if their member agreed to that many units.
+  // Orders are only added together if their member agreed to that many units.
   claim if succeeds {
-    every member_id, order in result.orders {
-      if first.orders.has(member_id) and second.orders.has(member_id) {
-        consents.agreed.get(member_id) == order.units
+    every at in 0..groups.size {
+      every member_id, _ in groups[at].orders {
+        if is_also_elsewhere(groups, at, member_id) {
+          consents.agreed.get(member_id) == units_of(result.orders, member_id)
+        }
       }
     }
   }
 
-  // Nobody who has left the first group finds an order moved into it, unless they agreed.
+  // Nobody who has left the target finds an order moved into it, unless they agreed.
   claim if succeeds {
     every member_id, order in result.orders {
-      if consents.withdrawn.has(member_id) and not first.orders.has(member_id) {
+      if consents.withdrawn.has(member_id) and not groups[0].orders.has(member_id) {
         consents.agreed.get(member_id) == order.units
       }
     }
@@ -276,16 +361,23 @@ pub fn merge(first: Group, second: Group, terms: Terms, consents: Consents, toda
 
   // Nobody gets another product, or ends up further from having their purchase go ahead.
   claim if succeeds {
-    result.product_id == first.product_id
-      and result.product_id == second.product_id
-      and result.offer.minimum - result.units() <= first.offer.minimum - first.units()
-      and result.offer.minimum - result.units() <= second.offer.minimum - second.units()
+    every group in groups {
+      result.product_id == group.product_id
+        and result.offer.minimum - result.units() <= group.offer.minimum - group.units()
+    }
   }
 
-  room = check(Candidate.of(first, today), Candidate.of(second, today), terms)
-  if not still_to_ask(first, second, consents).is_empty() { fail Refusal.consent_needed }
+  candidates = groups.map(each => Candidate.of(each, today))
+  room = check(borrowed(candidates), terms)
+  if not still_to_ask(groups, consents).is_empty() { fail Refusal.consent_needed }
 
-  orders = pooled(first.orders, second.orders)
-  host = Host { ..terms.host, room }
-  Group { ..first, offer: terms.offer, pickup_on: terms.pickup_on, host, orders }
+  (host, orders) = (Host { ..terms.host, room }, all_orders(groups))
+  Group { ..groups[0], offer: terms.offer, pickup_on: terms.pickup_on, host, orders }
+}
+
+// The rules take borrowed candidates, so that a search can try many sets without copying them.
+pub fn borrowed(candidates: [Candidate]) -> List<read Candidate> {
+  var groups = List<read Candidate>()
+  for each in candidates { groups.push(each) }
+  groups
 }

@@ -10,7 +10,7 @@ fn merged(
   on: Terms = terms(),
   consents: Consents = Consents {},
 ) -> Group {
-  merge(first, second, on, consents, march(1))
+  merge([first, second], on, consents, march(1))
 }
 
 fn agreed(totals: [(Int, Int)]) -> Consents { Consents { agreed: Map.of_pairs(totals) } }
@@ -26,7 +26,7 @@ test "only two open, short groups for one product can merge" {
   expect merged(first, first) fails :not_a_pair
   expect merged(first, Group { ..second, product_id: 2 }) fails :not_a_pair
   expect merged(first, Group { ..second, status: :canceled }) fails :not_open
-  expect merge(first, second, terms(), Consents {}, march(10)) fails :not_open
+  expect merge([first, second], terms(), Consents {}, march(10)) fails :not_open
   expect merged(first, group_of(2, [(2, order(10))])) fails :not_short
 }
 
@@ -58,4 +58,19 @@ test "a member's two orders are added only with their consent, and keep both set
 
   group = merged(first, second, consents: agreed([(1, 7)]))
   expect group.orders.values() == [order(7, areas: [1], latest: 12)]
+}
+
+test "a member's orders in three groups are added with one yes, whichever groups they're in" {
+  groups = [
+    group_of(1, [(1, order(5))]),
+    group_of(2, [(2, order(2, areas: [1, 2, 3], latest: 15))]),
+    group_of(3, [(2, order(1, areas: [3, 1])), (3, order(1))]),
+    group_of(4, [(2, order(3, areas: [1, 3, 4], latest: 12))]),
+  ]
+  expect merge(groups, terms(), agreed([(2, 3)]), march(1)) fails :consent_needed
+  expect merge(groups, terms(room: 6), agreed([(2, 6)]), march(1)) fails :no_room
+  expect merge([groups[0], groups[1], groups[1]], terms(), Consents {}, march(1)) fails :not_a_pair
+
+  group = merge(groups, terms(), agreed([(2, 6)]), march(1))
+  expect group.orders.values() == [order(5), order(6, areas: [1, 3], latest: 12), order(1)]
 }

@@ -21,7 +21,7 @@ spec fn is_match(
   avoided: Set<(Int, Int)>,
 ) -> Bool {
   not avoided.has((min(one.id, other.id), max(one.id, other.id)))
-    and planner.could_merge(one, other, hosts)
+    and planner.could_merge([one, other], hosts)
 }
 
 spec fn has_no_match(
@@ -129,7 +129,8 @@ fn Search.best_pair(self, first: Size, must_complete: Bool) -> Pair? {
 
     if @avoided.has((min(own.id, other.id), max(own.id, other.id))) { continue }
 
-    terms = planner.propose(own, other, hosts) catch _ { continue }
+    groups: [read Candidate; 2] = [own, other]
+    terms = planner.propose(groups, hosts) catch _ { continue }
     shortfall = terms.offer.shortfall(units)
     if must_complete and shortfall > 0 { continue }
 

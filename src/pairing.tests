@@ -119,7 +119,7 @@ fn Market.best_outcome(self, first: Int, second: Int) -> (Int, Int)? {
     for pickup_on in [one.pickup_on, other.pickup_on] {
       for each in @hosts {
         terms = Terms { offer, unit_price: offer.base_price, pickup_on, host: each }
-        merged = merging.merge(one, other, terms, merging.Consents {}, march(1)) catch _ {
+        merged = merging.merge([one, other], terms, merging.Consents {}, march(1)) catch _ {
           continue
         }
 
@@ -152,8 +152,7 @@ fn Market.possible_pairs(self, avoided: Set<(Int, Int)>) -> List<(Int, Int)> {
 fn Market.make(edit self, pair: Pair) -> Group {
   expect pair.terms.host == @hosts[pair.terms.host.id]
   merged = merging.merge(
-    @groups[pair.first],
-    @groups[pair.second],
+    [@groups[pair.first], @groups[pair.second]],
     pair.terms,
     merging.Consents {},
     march(1),

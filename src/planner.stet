@@ -6,132 +6,123 @@ import ./pickup { Host }
 import ./pricing { Offer }
 import ./refusals { Refusal }
 
-// A host who is one of `hosts`, or either group's own, suits both groups and has room for them.
-spec fn has_host(one: Candidate, other: Candidate, hosts: [Host]) -> Bool {
-  (one.host is some(own) and can_stay(own, one, other))
-    or (other.host is some(own) and can_stay(own, one, other))
-    or any host in hosts {
-      is_near(host, one, other) and one.units + other.units <= host.room
-    }
+// A host who is one of `hosts`, or a group's own, suits all of the groups and has room for them.
+spec fn has_host(groups: [read Candidate], hosts: [Host]) -> Bool {
+  (any group in groups { group.host is some(own) and can_stay(own, groups) }) or any host in hosts {
+    is_near(host, groups) and groups.sum(each => each.units) <= host.room
+  }
 }
 
-spec fn is_near(host: Host, one: Candidate, other: Candidate) -> Bool {
-  one.limits.areas.has(host.area_id) and other.limits.areas.has(host.area_id)
+spec fn is_near(host: Host, groups: [read Candidate]) -> Bool {
+  every group in groups { group.limits.areas.has(host.area_id) }
 }
 
-spec fn can_stay(host: Host, one: Candidate, other: Candidate) -> Bool {
-  is_near(host, one, other) and merging.room_left(host, one, other) is not none
+spec fn can_stay(host: Host, groups: [read Candidate]) -> Bool {
+  is_near(host, groups) and merging.room_left(host, groups) is not none
 }
 
-spec fn suits_both(one: Candidate, other: Candidate, offer: Offer, day: Date) -> Bool {
-  Size.of(one.units + other.units) is some(units)
-    and one.objection(offer, units, day) is none
-    and other.objection(offer, units, day) is none
+spec fn suits_all(groups: [read Candidate], offer: Offer, day: Date) -> Bool {
+  Size.of(groups.sum(each => each.units)) is some(units)
+    and every group in groups { group.objection(offer, units, day) is none }
 }
 
-spec fn has_day(one: Candidate, other: Candidate, offer: Offer) -> Bool {
-  suits_both(one, other, offer, one.pickup_on) or suits_both(one, other, offer, other.pickup_on)
+spec fn has_day(groups: [read Candidate], offer: Offer) -> Bool {
+  any group in groups { suits_all(groups, offer, group.pickup_on) }
 }
 
-// One of the two offers, on one of the two dates, suits both groups, and there's a host for them.
-pub spec fn could_merge(one: Candidate, other: Candidate, hosts: [Host]) -> Bool {
-  one.id != other.id
-    and one.product_id == other.product_id
-    and has_host(one, other, hosts)
-    and (has_day(one, other, one.offer) or has_day(one, other, other.offer))
+// One of the offers, on one of the dates, suits all of the groups, and there's a host for them.
+pub spec fn could_merge(groups: [read Candidate], hosts: [Host]) -> Bool {
+  merging.belong_together(groups)
+    and has_host(groups, hosts)
+    and any group in groups { has_day(groups, group.offer) }
 }
 
 // The terms have one of the groups' offers and dates, and one of their hosts or a free one.
-spec fn is_available(terms: Terms, first: Group, second: Group, hosts: [Host]) -> Bool {
-  (terms.offer == first.offer or terms.offer == second.offer)
-    and (terms.pickup_on == first.pickup_on or terms.pickup_on == second.pickup_on)
-    and (first.host == terms.host
-      or second.host == terms.host
-      or (hosts.has(terms.host) and first.units() + second.units() <= terms.host.room))
+spec fn is_available(terms: Terms, groups: [Group], hosts: [Host]) -> Bool {
+  (any group in groups { terms.offer == group.offer })
+    and (any group in groups { terms.pickup_on == group.pickup_on })
+    and ((any group in groups { group.host == terms.host })
+      or (hosts.has(terms.host) and merging.units_in(groups) <= terms.host.room))
 }
 
 // Like `propose`, for groups that haven't been summed up.
-pub fn terms_for(first: Group, second: Group, hosts: [Host], today: Date) -> Terms {
+pub fn terms_for(groups: [Group], hosts: [Host], today: Date) -> Terms {
   claim if succeeds {
-    is_available(result, first, second, hosts)
-      and merging.is_acceptable(first, second, result, today)
+    is_available(result, groups, hosts) and merging.is_acceptable(groups, result, today)
   }
 
   // A merger is only refused if there were no acceptable terms to be had.
   claim if fails {
     every terms: Terms {
-      not (is_available(terms, first, second, hosts)
-        and merging.is_acceptable(first, second, terms, today))
+      not (is_available(terms, groups, hosts) and merging.is_acceptable(groups, terms, today))
     }
   }
 
-  propose(Candidate.of(first, today), Candidate.of(second, today), hosts)
+  candidates = groups.map(each => Candidate.of(each, today))
+  propose(merging.borrowed(candidates), hosts)
 }
 
-// Finds the best terms on which two groups can merge, or fails with what stands in their way. The
-// order of the two doesn't matter. `hosts` are those who may step in if neither's own host will do.
-pub fn propose(one: Candidate, other: Candidate, hosts: [Host]) -> Terms {
-  claim succeeds == could_merge(one, other, hosts)
+// Finds the best terms on which some groups can merge, or fails with what stands in their way.
+// Their order doesn't matter. `hosts` are those who may step in if none of their own will do.
+pub fn propose(groups: [read Candidate], hosts: [Host]) -> Terms {
+  claim succeeds == could_merge(groups, hosts)
 
-  (larger, smaller) = if (one.units, other.id) > (other.units, one.id) {
-    (one, other)
-  } else {
-    (other, one)
-  }
-
-  areas = larger.limits.shared_with(smaller.limits).areas
+  by_size = groups.sorted_by(each => (-each.units, each.id))
+  largest = by_size.first() else fail Refusal.not_a_pair
+  var areas = copy largest.limits.areas
+  for other in by_size[1..] { areas.retain(area_id => other.limits.areas.has(area_id)) }
   if areas.is_empty() { fail Refusal.area_unsuitable }
 
-  (offer, pickup_on) = choose_offer(larger, smaller)
-  units = larger.units + smaller.units
-  host = keep_host(larger, smaller, areas)
-    else pickup.choose_host(hosts, areas, units, usual_area: larger.host?.area_id)
+  (offer, pickup_on) = choose_offer(by_size)
+  units = merging.total_units(groups)
+  host = keep_host(by_size, areas)
+    else pickup.choose_host(hosts, areas, units, usual_area: largest.host?.area_id)
     else fail Refusal.no_room
 
   terms = Terms { offer, unit_price: offer.unit_price(units), pickup_on, host }
-  _ = merging.check(larger, smaller, terms)
+  _ = merging.check(groups, terms)
   terms
 }
 
-// Of the two groups' offers, prefers the one that's nearest to going ahead, and then the cheaper.
-fn choose_offer(larger: Candidate, smaller: Candidate) -> (Offer, Date) {
+// Of the groups' offers, prefers the one that's nearest to going ahead, and then the cheapest.
+fn choose_offer(groups: [read Candidate]) -> (Offer, Date) {
   claim if fails {
-    not has_day(larger, smaller, larger.offer) and not has_day(larger, smaller, smaller.offer)
+    every group in groups { not has_day(groups, group.offer) }
   }
 
   claim if succeeds {
-    suits_both(larger, smaller, result.0, result.1)
-      and (result.0 == larger.offer or result.0 == smaller.offer)
-      and (result.1 == larger.pickup_on or result.1 == smaller.pickup_on)
+    suits_all(groups, result.0, result.1)
+      and (any group in groups { result.0 == group.offer })
+      and any group in groups { result.1 == group.pickup_on }
   }
 
-  units = larger.units + smaller.units
-  offers = [larger.offer, smaller.offer]
+  units = merging.total_units(groups)
+  ranked = groups.sorted_by(each => (each.offer.shortfall(units), each.offer.unit_price(units)))
   var first_objection: Refusal? = none
-  for offer in offers.sorted_by(each => (each.shortfall(units), each.unit_price(units))) {
-    day = choose_day(larger.pickup_on, smaller.pickup_on, is_short: offer.shortfall(units) > 0)
-    objection = larger.objection(offer, units, day)
-      else smaller.objection(offer, units, day)
-      else return (offer, day)
+  for group in ranked {
+    day = choose_day(groups, is_short: group.offer.shortfall(units) > 0)
+    objection = merging.objection(groups, group.offer, units, day) else return (group.offer, day)
     first_objection = first_objection else objection
   }
 
-  fail first_objection else panic("there were two offers")
+  fail first_objection else panic("a merger has groups")
 }
 
 // Nobody waits longer for a purchase that can go ahead. One that can't yet needs the time to fill.
-fn choose_day(one: Date, other: Date, is_short: Bool) -> Date {
-  (earlier, later) = if one <= other { (one, other) } else { (other, one) }
-  if is_short { later } else { earlier }
+fn choose_day(groups: [read Candidate], is_short: Bool) -> Date {
+  var day = groups[0].pickup_on
+  for group in groups {
+    if (group.pickup_on > day) == is_short { day = group.pickup_on }
+  }
+
+  day
 }
 
-// Returns one of the groups' own hosts, if either will do, so that only one group has to move.
-fn keep_host(larger: Candidate, smaller: Candidate, areas: [Int]) -> Host? {
-  for own in [larger.host, smaller.host] {
-    host = own else continue
-    if areas.has(host.area_id) and merging.room_left(host, larger, smaller) is not none {
-      return host
-    }
+// Returns the first of the groups' own hosts who will do, so that their group needn't move.
+fn keep_host(groups: [read Candidate], areas: [Int]) -> Host? {
+  for group in groups {
+    host = group.host else continue
+    if areas.has(host.area_id) and merging.room_left(host, groups) is not none { return host }
   }
 
   none

@@ -1,12 +1,14 @@
 import ./group { Group }
 import ./samples { group_of, march, order, rice }
 
-fn candidate(group: Group) -> Candidate { Candidate.of(group, march(1)) }
+fn proposed_for(groups: [Group], hosts: [Host] = []) -> Terms {
+  terms = terms_for(groups, hosts, march(1))
+  expect terms_for(groups.reversed(), hosts, march(1)) == terms
+  terms
+}
 
 fn proposed(one: Group, other: Group, hosts: [Host] = []) -> Terms {
-  terms = propose(candidate(one), candidate(other), hosts)
-  expect propose(candidate(other), candidate(one), hosts) == terms
-  terms
+  proposed_for([one, other], hosts)
 }
 
 test "the larger group's host stays if they can, then the other's, and then a new one steps in" {
@@ -47,4 +49,28 @@ test "the offer that's cheaper for the combined units wins, unless it's out of r
   wholesale = Group { ..other, offer: Offer { ..flat, minimum: 100 } }
   expect proposed(group_of(1, [(1, order(7))]), wholesale) fails :price_would_rise
   expect proposed(group_of(1, [(1, order(8))]), wholesale).offer == rice()
+}
+
+test "among several groups' hosts and equal offers, larger groups come first, and then older ones" {
+  var groups = List<Group>()
+  for at, units in [2, 3, 3, 1] {
+    group = group_of(at + 1, [(at, order(units))])
+    groups.push(Group { ..group, offer: Offer { ..rice(), id: at + 1 } })
+  }
+
+  expect proposed_for(groups).offer.id == 2
+  for id in [2, 3, 1, 4] {
+    expect proposed_for(groups).host.id == id
+    groups[id - 1].host = Host { id, area_id: 1, room: 5 }
+  }
+
+  expect proposed_for(groups) fails :no_room
+}
+
+test "several groups take the earliest date if they can go ahead, and otherwise the latest" {
+  var groups =
+    [7, 5, 9].map(day => Group { ..group_of(day, [(day, order(3))]), pickup_on: march(day) })
+  expect proposed_for(groups).pickup_on == march(9)
+  groups[0].orders[1] = order(1)
+  expect proposed_for(groups).pickup_on == march(5)
 }

@@ -87,7 +87,7 @@ fn Market.suggestions(self, today: Date, limit: Int) -> List<Suggestion> {
       pickup_on: terms.pickup_on,
       host_id: terms.host.id,
       area_id: terms.host.area_id,
-      members_to_ask: merging.still_to_ask(first, second, Consents {}),
+      members_to_ask: merging.still_to_ask([first, second], Consents {}).keys(),
     }
   })
 }
