@@ -154,4 +154,5 @@ pub fn own_withdrawals(member: SignedIn<Text>) -> sql.Writable<Withdrawals, sql.
 pub fn all_withdrawals() -> sql.Rows<Withdrawals> { Withdrawals.rows().read_only() }
 
 // A statement may name these tables.
-pub const plain_tables = tables.plain(["area", "product", "offer", "buying_group", "merger"])
+pub const plain_tables =
+  tables.plain(["area", "product", "offer", "buying_group", "merger", "merger_group"])

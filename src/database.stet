@@ -7,6 +7,14 @@ import ./access
 
 pub type Migrations {}
 
+// This is part of two migrations, so it mustn't be edited.
+const leaves_no_group_out: Literal = """
+  new.status <> 'done' or not exists (
+    select 1 from merger_group join buying_group source on source.id = merger_group.group_id
+    where merger_group.merger_id = new.id and source.id <> new.first_id
+    and (source.status <> 'merged' or source.merged_into is distinct from new.first_id))
+  """
+
 // At startup the server runs any of these that it hasn't run before. To change a table, add a step
 // at the end, and never edit one that has run. For a rule that spans rows, such as a total, add a
 // step from server/db_rules (`stet doc SQL-RULES.checked`).
@@ -361,6 +369,61 @@ pub Migrations is db.Schema {
           primary key (merger_id, member_id))
         """,
     ),
+    // All of a merger's groups. Its `first_id` is the target, and `second_id` the oldest of the
+    // rest. An older build would only see those two. `moved_from` is the group that a pledge last
+    // left, and is null if that was before this step.
+    db.step(
+      "create_merger_group",
+      """
+        create table merger_group (
+          merger_id bigint not null references merger,
+          group_id bigint not null references buying_group,
+          primary key (merger_id, group_id));
+        create index merger_by_group on merger_group (group_id);
+        insert into merger_group select id, unnest(array[first_id, second_id]) from merger;
+        alter table pledge add column moved_from bigint
+        """,
+    ).block_rollback(),
+    db_rules.on_update(
+      "pledge_follows_its_group",
+      "pledge",
+      """
+        new.member_id = old.member_id and new.units = old.units
+        and new.areas = old.areas and new.latest_on = old.latest_on
+        and new.moved_from = old.group_id
+        and exists (
+          select 1 from merger
+          join merger_group on merger_group.merger_id = merger.id
+          join buying_group source on source.id = merger_group.group_id
+          join buying_group target on target.id = merger.first_id
+          where merger.id = new.merger_id and merger.status = 'done'
+          and source.id = old.group_id and target.id = new.group_id
+          and source.status = 'merged' and source.merged_into = target.id
+          and source.product_id = target.product_id)
+        """,
+    ),
+    db_rules.drop("pledge_follows_merger"),
+    // A merger can now move pledges from several groups, and only those that it moved from the same
+    // one were one order already.
+    db_rules.always(
+      "orders_joined_with_consent",
+      "member_order",
+      """
+        (select count(distinct (coalesce(merger_id, -id), moved_from)) from pledge
+         where pledge.group_id = member_order.group_id and pledge.member_id = member_order.member_id
+        ) <= 1
+        or exists (
+          select 1 from answer
+          where answer.member_id = member_order.member_id
+          and answer.agrees and answer.units = member_order.units
+          and answer.merger_id = (
+            select max(merger_id) from pledge
+            where pledge.group_id = member_order.group_id and pledge.member_id = member_order.member_id))
+        """,
+    ),
+    db_rules.drop("pledges_joined_with_consent"),
+    db_rules.on_insert("merger_begins_whole", "merger", leaves_no_group_out),
+    db_rules.on_update("merger_ends_whole", "merger", leaves_no_group_out),
   ]
 
   plain = access.plain_tables

@@ -97,12 +97,13 @@ fn merge_by_hand(orders: [sql.Statement], moves_pledges: Bool = true) -> Text {
       insert into merger (id, first_id, second_id, offer_id, unit_price, pickup_on, host_id, area_id, status)
       values (9, 1, 2, 1, 70000, '2027-03-10', 1, 1, 'done')
       """,
+    "insert into merger_group values (9, 1), (9, 2)",
     "update buying_group set status = 'merged', merged_into = 1, units = 0 where id = 2",
     "delete from {access.all_orders()} where group_id = 2",
   ]
   if moves_pledges {
     statements.push(
-      "update {access.all_pledges()} set group_id = 1, merger_id = 9 where group_id = 2"
+      "update {access.all_pledges()} set group_id = 1, merger_id = 9, moved_from = 2 where group_id = 2"
     )
   }
 
@@ -155,7 +156,7 @@ test "the database lets an order change groups only by a merger" {
       "update {access.all_pledges()} set group_id = 1 where member_id = 6",
       add_order(6, 2),
       recount(),
-    ]) == "pledge_follows_merger"
+    ]) == "pledge_follows_its_group"
   })
 }
 
@@ -200,7 +201,7 @@ test "the database adds two orders together only with a yes to that merger and t
 
     expect merge_by_hand([citra]) == "order_is_as_pledged"
     expect merge_by_hand([citra, combine]) == "combined_with_consent"
-    expect merge_by_hand([citra, remove, add_order(5, 6)]) == "pledges_joined_with_consent"
+    expect merge_by_hand([citra, remove, add_order(5, 6)]) == "order_is_not_replaced"
 
     // A yes to an earlier merger satisfies combined_with_consent.
     earlier: sql.Statement = """
@@ -208,7 +209,7 @@ test "the database adds two orders together only with a yes to that merger and t
       values (8, 1, 2, 1, 70000, '2027-03-10', 1, 1, 'done')
       """
     expect outcome([earlier, budi_answers(8, 6, true)]) == "saved"
-    rule = "pledges_joined_with_consent"
+    rule = "orders_joined_with_consent"
     expect merge_by_hand([citra, combine]) == rule
     expect merge_by_hand([citra, combine, budi_answers(9, 6, false)]) == rule
     expect merge_by_hand([citra, combine, budi_answers(9, 5, true)]) == rule
@@ -304,19 +305,24 @@ fn move_group(first: Int, second: Int, names_target_last: Bool) -> List<sql.Stat
       insert into merger (id, first_id, second_id, offer_id, unit_price, pickup_on, host_id, area_id, status)
       values ({second}, {first}, {second}, 1, 70000, '2027-03-10', 1, 1, 'done')
       """,
+    "insert into merger_group values ({second}, {first}), ({second}, {second})",
     """
       update buying_group
       set status = 'merged', merged_into = {target}, units = 0, offer_id = 2, unit_price = 80000
       where id = {second}
       """,
     "update buying_group set merged_into = {first} where id = {second} and merged_into is null",
-    "update {access.all_pledges()} set group_id = {first}, merger_id = {second} where group_id = {second}",
+    "update {access.all_pledges()} set group_id = {first}, merger_id = {second}, moved_from = {second} where group_id = {second}",
   ]
 }
 
 // Makes these mergers in one commit, and gives each member the orders that their pledges add up to.
 fn merge_all(pairs: [(Int, Int)], names_target_last: Bool = false) -> Text {
-  var statements = pairs.flat_map(((first, second)) => move_group(first, second, names_target_last))
+  statements = pairs.flat_map(((first, second)) => move_group(first, second, names_target_last))
+  with_orders_as_pledged(statements)
+}
+
+fn with_orders_as_pledged(take statements: List<sql.Statement>) -> Text {
   statements.push("""
     delete from {access.all_orders()}
     where group_id in (select id from buying_group where status = 'merged')
@@ -340,6 +346,64 @@ test "the database doesn't let a merged group's price be raised before it names 
   with_three_groups([0, 1, 2], 2, () => {
     expect merge_all([(1, 2)]) == "merger_keeps_price"
     expect merge_all([(1, 2)], names_target_last: true) == "merged_into_is_fixed"
+  })
+}
+
+// Finishes merger 9, of groups 1 to 3, by moving these groups into the first.
+fn finish_by_hand(sources: [Int], starts_done: Bool) -> Text {
+  status: Str = if starts_done { "done" } else { "asking" }
+  var statements: List<sql.Statement> = [
+    """
+      insert into merger (id, first_id, second_id, offer_id, unit_price, pickup_on, host_id, area_id, status)
+      values (9, 1, 2, 1, 70000, '2027-03-10', 1, 1, {status})
+      """,
+    "insert into merger_group values (9, 1), (9, 2), (9, 3)",
+    "update buying_group set status = 'merged', merged_into = 1, units = 0 where id = any({sources})",
+    """
+      update {access.all_pledges()} set group_id = 1, merger_id = 9, moved_from = group_id
+      where group_id = any({sources})
+      """,
+  ]
+  if not starts_done { statements.push("update merger set status = 'done'") }
+  with_orders_as_pledged(statements)
+}
+
+test "the database takes a merger only with all of its groups" {
+  with_three_groups([0, 1, 2], 1, () => {
+    expect finish_by_hand([2], starts_done: true) == "merger_begins_whole"
+    expect finish_by_hand([3], starts_done: false) == "merger_ends_whole"
+    expect finish_by_hand([2, 3], starts_done: false) == "saved"
+  })
+}
+
+test "the database needs a yes to add together two orders that both move" {
+  with_three_groups([1, 0, 0], 1, () => {
+    expect finish_by_hand([2, 3], starts_done: false) == "orders_joined_with_consent"
+  })
+}
+
+test "a merger that an older build left waiting is shown with its groups, and can be finished" {
+  steps = Migrations.steps[..36]  // those before create_merger_group
+  old_rows: Sql = """
+    insert into account (name, role) values ('ani', 'member');
+    insert into area (name) values ('Tebet');
+    insert into product (name) values ('Beras');
+    insert into offer values (1, 1, 10, 70000, '[]');
+    insert into host values (1, 1, 1, 'Jalan Melati', 20);
+    with groups as (
+      insert into buying_group
+      select n, 1, 1, 'open', '2027-03-10', 1, 1, n, 70000 from generate_series(1, 2) n
+    ), pledges as (
+      insert into pledge (group_id, member_id, units, areas, latest_on)
+      select n, 2, n, array[1], '2027-03-20' from generate_series(1, 2) n)
+    insert into member_order select n, 2, n, array[1], '2027-03-20' from generate_series(1, 2) n;
+    insert into merger values (1, 1, 2, 1, 70000, '2027-03-10', 1, 1)
+    """
+  test_db.run(main.main, steps, inserts: [old_rows], () => {
+    waiting = scenes.coordinator().get("/mergers/1")
+    expect waiting.json_at("group_ids") == "[1,2]" and waiting.json_at("waiting_for") == "[2]"
+    expect scenes.reply_to(scenes.sign_in("ani", 2), 1, true).text_at("status") == "done"
+    expect test_db.rows("select group_id, units from member_order") == [["1", "3"]]
   })
 }
 

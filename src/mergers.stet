@@ -30,12 +30,13 @@ pub fn add_routes(edit router: http.Router<Text>) {
 pub type Status = asking | done | declined | outdated | canceled
 pub Status is Json, Row
 
-// The second group's orders move into the first, which is the older.
+// The first group is the target, which takes in the others' orders.
 pub data Merger {
   id: Int,
   status: Status,
   reason: Refusal?,        // why it's outdated
   waiting_for: List<Int>,  // the members who have yet to agree
+  group_ids: List<Int>,
   first_id: Int,
   second_id: Int,
   offer_id: Int,
@@ -53,7 +54,10 @@ fn views() -> sql.Rows<Merger> {
     select shown.*, array(
       select member_id from {questions.all()} question
       where merger_id = shown.id and not has_agreed order by member_id
-    ) as waiting_for
+    ) as waiting_for, array(
+      select group_id from merger_group
+      where merger_id = shown.id order by group_id <> shown.first_id, group_id
+    ) as group_ids
     from merger shown
     """
 }
@@ -70,21 +74,22 @@ fn list_mergers(_: Staff<Text>, filter: Filter, paging: Paging) -> Page<Merger> 
   db.page<Merger>(rows, "id desc", paging.page())
 }
 
-data NewMerger is Json { group_ids: [Int; 2] }
+type GroupIds = List<Int> where 2 <= it.size <= 5
+data NewMerger is Json { group_ids: GroupIds }
 
-// If nobody is in both groups, they merge at once.
+// If nobody is in several of the groups, they merge at once.
 fn start(_: Staff<Text>, edit tx: Tx, new: NewMerger) -> Created<Merger> {
-  [one, other] = new.group_ids
-  first = group_store.load(edit tx, min(one, other))
-  second = group_store.load(edit tx, max(one, other))
-  if first.id == second.id or first.product_id != second.product_id {
+  ids = new.group_ids.sorted()
+  groups = ids.map(id => group_store.load(edit tx, id))
+  (first, second) = (groups[0], groups[1])
+  if Set.of(ids).size < ids.size or groups.any(each => each.product_id != first.product_id) {
     fail Refusal.not_a_pair.error()
   }
 
-  if not pending(edit tx, [first.id, second.id]).is_empty() { fail Refusal.merger_pending.error() }
+  if not pending(edit tx, ids).is_empty() { fail Refusal.merger_pending.error() }
 
   (hosts, today) = (group_store.hosts_in(edit tx, first.common_areas()), api.today())
-  terms = planner.terms_for([first, second], hosts, today) catch refusal { fail refusal.error() }
+  terms = planner.terms_for(groups, hosts, today) catch refusal { fail refusal.error() }
 
   id = row.required(tx.execute_one<Int>("""
     insert into merger (first_id, second_id, offer_id, unit_price, pickup_on, host_id, area_id)
@@ -93,6 +98,7 @@ fn start(_: Staff<Text>, edit tx: Tx, new: NewMerger) -> Created<Merger> {
       {terms.host.id}, {terms.host.area_id})
     returning id
     """))
+  tx.execute("insert into merger_group (merger_id, group_id) select {id}, unnest({ids}::bigint[])")
   advance(edit tx, id)
   Created(view(edit tx, id))
 }
@@ -106,9 +112,20 @@ fn cancel(_: Staff<Text>, edit tx: Tx, id: Int) -> Merger {
 // Returns the mergers that are waiting for answers, and involve any of these groups.
 fn pending(edit tx: Tx, group_ids: [Int]) -> List<Int> {
   tx.all<Int>("""
-    select id from merger
-    where status = 'asking' and (first_id = any({group_ids}) or second_id = any({group_ids}))
+    select distinct id from merger join merger_group on merger_id = id
+    where status = 'asking' and group_id = any({group_ids})
     """)
+}
+
+// Call this before changing a group's orders. That may complete its merger, which changes the other
+// groups too, and they all have to be locked in order.
+pub fn lock_groups_waiting_with(edit tx: Tx, group_id: Int) {
+  for id in pending(edit tx, [group_id]) {
+    group_store.lock(
+      edit tx,
+      tx.all<Int>("select group_id from merger_group where merger_id = {id}"),
+    )
+  }
 }
 
 // Call this after a group has changed, since that may complete its merger or rule it out.
@@ -136,7 +153,7 @@ pub fn advance(edit tx: Tx, id: Int) {
   host = group_store.find_host(edit tx, merger.host_id) else panic("host_left ends their mergers")
   offer = catalog.offers_by_id(edit tx, [merger.offer_id])[merger.offer_id]
   terms = Terms { offer, unit_price: merger.unit_price, pickup_on: merger.pickup_on, host }
-  groups = [merger.first_id, merger.second_id].map(group_id => group_store.load(edit tx, group_id))
+  groups = merger.group_ids.map(group_id => group_store.load(edit tx, group_id))
   given = consents(edit tx, id)
 
   merged = merging.merge(groups, terms, given, api.today()) catch refusal {
@@ -145,7 +162,7 @@ pub fn advance(edit tx: Tx, id: Int) {
   }
 
   save_merged(edit tx, groups, merged)
-  pledges.follow_merger(edit tx, id, from_id: merger.second_id, to_id: merged.id)
+  pledges.follow_merger(edit tx, id, from_ids: merger.group_ids[1..], to_id: merged.id)
   end(edit tx, id, :done)
   notices.send(edit tx, groups.map(before => News { kind: :merged, before, after: merged }))
 }
@@ -166,15 +183,24 @@ fn consents(edit tx: Tx, id: Int) -> merging.Consents {
 }
 
 fn save_merged(edit tx: Tx, groups: [Group], merged: Group) {
-  (first, second) = (groups[0], groups[1])
-  tx.must_change("update buying_group set merged_into = {first.id} where id = {second.id}")
-  group_store.save(edit tx, second, Group { ..second, status: :merged, host: none, orders: Map() })
-  group_store.save(edit tx, first, merged)
+  ids = groups.map(each => each.id)
+  group_store.lock(edit tx, ids)
+  for source in groups[1..] {
+    tx.must_change("update buying_group set merged_into = {merged.id} where id = {source.id}")
+    group_store.save(edit tx, source, Group {
+      ..source,
+      status: :merged,
+      host: none,
+      orders: Map(),
+    })
+  }
 
-  // If the second group had lost a host, coordinators go on seeing that.
+  group_store.save(edit tx, groups[0], merged)
+
+  // If another of the groups had lost a host, coordinators go on seeing that.
   tx.execute("""
     update buying_group
-    set host_left_at = greatest(host_left_at, (select host_left_at from buying_group where id = {second.id}))
-    where id = {first.id}
+    set host_left_at = (select max(host_left_at) from buying_group where id = any({ids}))
+    where id = {merged.id}
     """)
 }

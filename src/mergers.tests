@@ -4,7 +4,7 @@ import tasks
 import server/scenarios { TestClient }
 import ./scenes {
   OrderBody, add_member, coordinator, march, order, refusal, reply_to, try_join, try_merge,
-  with_town,
+  with_town, group_field, in_area_1, try_merge_all,
 }
 
 with scenarios
@@ -129,5 +129,60 @@ test "orders with the most areas and the furthest date come through a merger who
     for (member, areas) in [(ani, lower), (budi, upper), (citra, lower), (dewi, copy lower[1..])] {
       expect limits_of(member) == (json.encode(areas), "9999-12-31")
     }
+  })
+}
+
+// ## More than two groups
+
+test "a merger takes two to five different groups" {
+  scenes.with_discount_at_30(town => {
+    for _ in 0..6 { _ = town.newcomer(in_area_1(4)) }
+    wrong: List<List<Int>> = [[], [1], [1, 2, 3, 4, 5, 6]]
+    for ids in wrong { expect try_merge_all(ids).status() == 400 }
+    expect refusal(try_merge_all([2, 1, 2])) == "not_a_pair"
+    expect try_merge_all([1, 2, 99]).status() == 404
+    _ = town.newcomer(in_area_1(4), offer_id: scenes.add_offer(scenes.add_product("Minyak")))
+    expect refusal(try_merge_all([1, 2, 7])) == "not_a_pair"
+
+    expect try_merge_all([6, 3, 2, 5, 4]).json_at("group_ids") == "[2,3,4,5,6]"
+    expect group_field(2, "units") == "20" and group_field(1, "units") == "4"
+    for id in 3..=6 { expect group_field(id, "merged_into") == "2" }
+  })
+}
+
+test "three groups merge when no two of them can wait for the same date" {
+  scenes.with_discount_at_30(town => {
+    cheaper = scenes.add_offer(town.rice, `{"minimum":22,"base_price":68000}`)
+    (offer_id, price) = each((town.offer_id, 70_000), (cheaper, 68_000))
+    members = [
+      town.newcomer(in_area_1(7, latest: 3), day: 3),
+      town.newcomer(in_area_1(7, latest: 4), day: 4),
+      town.newcomer(in_area_1(8, latest: 5), day: 5, offer_id: offer_id),
+    ]
+    if offer_id == town.offer_id {
+      for (one, other) in [(1, 2), (1, 3), (2, 3)] {
+        expect refusal(try_merge(one, other)) == "date_too_late"
+      }
+    }
+
+    expect try_merge_all([1, 2, 3]).text_at("status") == "done"
+    merged = coordinator().get("/groups/1")
+    expect merged.int_at("units") == 22 and merged.text_at("pickup_on") == scenes.on_day(3)
+    expect merged.int_at("offer_id") == offer_id and merged.int_at("unit_price") == price
+    for member in members {
+      told = member.get("/notices")
+      expect told.int_at("items.size") == 1 and told.text_at("items.0.kind") == "merged"
+    }
+  })
+}
+
+test "two larger mergers that share a group can be started at once, and only one is made" {
+  scenes.with_discount_at_30(town => {
+    for _ in 0..5 { _ = town.newcomer(in_area_1(4)) }
+    sets = [[1, 2, 5], [3, 4, 5]]
+    expect tasks.map_index(2, i => try_merge_all(sets[i]).status()).sorted() == [201, 409]
+    listed = coordinator().get("/groups")
+    expect listed.int_at("items.size") == 3
+    expect [0, 1, 2].map(i => listed.int_at("items.{i}.units")).sorted() == [4, 4, 12]
   })
 }

@@ -53,6 +53,7 @@ pub fn add(member: SignedIn<Text>, edit tx: Tx, id: Int, order: Order, today: Da
 
 fn join(member: SignedIn<Text>, edit tx: Tx, id: Int, new: NewOrder) -> Created<GroupView> {
   order = new.checked(edit tx, member)
+  mergers.lock_groups_waiting_with(edit tx, id)
   add(member, edit tx, id, order, api.today())
   mergers.group_changed(edit tx, id)
   Created(groups.view(edit tx, id))
@@ -61,6 +62,7 @@ fn join(member: SignedIn<Text>, edit tx: Tx, id: Int, new: NewOrder) -> Created<
 fn withdraw(member: SignedIn<Text>, edit tx: Tx, id: Int) {
   today = api.today()
   questions.ask_after_withdrawal(member, edit tx, id)
+  mergers.lock_groups_waiting_with(edit tx, id)
   _ = group_store.change(edit tx, id, group => group.withdraw(access.account_id(member), today))
   pledges.withdraw(member, edit tx, id)
   mergers.group_changed(edit tx, id)

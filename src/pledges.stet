@@ -20,9 +20,9 @@ pub fn withdraw(member: SignedIn<Text>, edit tx: Tx, group_id: Int) {
   tx.execute("delete from {access.own_pledges(member)} where group_id = {group_id}")
 }
 
-pub fn follow_merger(edit tx: Tx, merger_id: Int, from_id: Int, to_id: Int) {
+pub fn follow_merger(edit tx: Tx, merger_id: Int, from_ids: [Int], to_id: Int) {
   tx.execute("""
-    update {access.all_pledges()} set group_id = {to_id}, merger_id = {merger_id}
-    where group_id = {from_id}
+    update {access.all_pledges()} set group_id = {to_id}, merger_id = {merger_id}, moved_from = group_id
+    where group_id = any({from_ids})
     """)
 }

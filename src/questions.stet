@@ -1,5 +1,5 @@
-// Someone who is in both groups of a merger is asked whether to add their two orders together.
-// Someone who has withdrawn from the older group is asked before their other order moves into it.
+// Someone who is in several of a merger's groups is asked whether to add their orders together.
+// Someone who has withdrawn from its target is asked before another of their orders moves into it.
 import error
 import json { Json }
 import sql { Row }
@@ -16,8 +16,10 @@ pub fn add_routes(edit router: http.Router<Text>) {
   router.change("POST /mergers/:id/answer", answer)
 }
 
-// `units` is the sum of the two orders, and the rest are the terms that it would be on.
-// `first_units` is 0 for a member who has withdrawn from that group.
+pub data Part is Json { group_id: Int, units: Int }
+
+// `units` is the sum of the member's `orders`, and the rest are the terms that it would be on.
+// `first_units` and `second_units` are 0 where they have no order in that group.
 pub data Question {
   merger_id: Int,
   member_id: Int,
@@ -25,6 +27,7 @@ pub data Question {
   first_units: Int,
   second_group_id: Int,
   second_units: Int,
+  orders: json.AsText<List<Part>>,
   units: Int,
   unit_price: Int,
   pickup_on: Date,
@@ -38,22 +41,28 @@ pub Question is Json, Row
 // a member whose orders have changed since they agreed is asked again.
 pub fn all() -> sql.Rows<Question> {
   """
-    select merger.id as merger_id, other.member_id,
-      merger.first_id as first_group_id, coalesce(one.units, 0) as first_units,
-      other.group_id as second_group_id, other.units as second_units,
-      coalesce(one.units, 0) + other.units as units, merger.unit_price, merger.pickup_on, merger.area_id,
-      exists (
-        select 1 from {access.all_answers()}
-        where answer.merger_id = merger.id and answer.member_id = other.member_id
-          and answer.agrees and answer.units = coalesce(one.units, 0) + other.units
-      ) as has_agreed
+    select merger.id as merger_id, held.member_id,
+      merger.first_id as first_group_id,
+      coalesce(sum(held.units) filter (where held.group_id = merger.first_id), 0)::bigint as first_units,
+      merger.second_id as second_group_id,
+      coalesce(sum(held.units) filter (where held.group_id = merger.second_id), 0)::bigint as second_units,
+      jsonb_agg(
+        jsonb_build_object('group_id', held.group_id, 'units', held.units)
+        order by held.group_id <> merger.first_id, held.group_id
+      ) as orders,
+      sum(held.units)::bigint as units, merger.unit_price, merger.pickup_on, merger.area_id,
+      coalesce(sum(held.units) = (
+        select answer.units from {access.all_answers()}
+        where answer.merger_id = merger.id and answer.member_id = held.member_id and answer.agrees
+      ), false) as has_agreed
     from merger
-    join {access.all_orders()} other on other.group_id = merger.second_id
-    left join {access.all_orders()} one
-      on one.group_id = merger.first_id and one.member_id = other.member_id
-    where merger.status = 'asking' and (one.member_id is not null or exists (
+    join merger_group on merger_group.merger_id = merger.id
+    join {access.all_orders()} held on held.group_id = merger_group.group_id
+    where merger.status = 'asking'
+    group by merger.id, held.member_id
+    having count(*) > 1 or (bool_or(held.group_id <> merger.first_id) and exists (
       select 1 from {access.all_withdrawals()}
-      where withdrawal.merger_id = merger.id and withdrawal.member_id = other.member_id))
+      where withdrawal.merger_id = merger.id and withdrawal.member_id = held.member_id))
     """
 }
 

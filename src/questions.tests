@@ -2,7 +2,9 @@ import json { Json }
 import keys { KeyChecks }
 import tasks
 import server/scenarios { TestClient }
-import ./scenes { Town, add_member, coordinator, order, refusal, reply_to, try_join, try_merge }
+import ./scenes {
+  Town, add_member, coordinator, order, refusal, reply_to, try_join, try_merge, in_area_1,
+}
 
 with scenarios
 with Keys, KeyChecks = scenes.fake_keys()
@@ -258,5 +260,76 @@ test "a withdrawal, its repeat and the last other yes can all arrive at once" {
 
     expect statuses.sorted() == [200, 204, 409]
     expect shown("waiting_for") == "[4]" and orders_of(ani) == [(2, 3)]
+  })
+}
+
+// ## More than two groups
+
+// Groups 1 to 3 were opened with 5 units each. Ani, who is member 4, has 2 more in the second and 4
+// in the third, and merger 1 is waiting for her.
+fn with_three_waiting(scene: fn(Town, TestClient)) {
+  scenes.with_discount_at_30(town => {
+    ani = add_member("ani")
+    for _ in 0..3 { _ = town.newcomer(in_area_1(5)) }
+    _ = try_join(ani, 2, in_area_1(2))
+    _ = try_join(ani, 3, in_area_1(4))
+    expect scenes.try_merge_all([3, 1, 2]).text_at("status") == "asking"
+    expect shown("group_ids") == "[1,2,3]" and shown("waiting_for") == "[4]"
+    scene(town, ani)
+  })
+}
+
+test "a member who is in several groups gets one question, even with no order in the target" {
+  with_three_waiting((_, ani) => {
+    asked = ani.get("/questions")
+    expect asked.int_at("items.size") == 1 and asked.int_at("items.0.units") == 6
+    expect asked.int_at("items.0.first_units") == 0 and asked.int_at("items.0.second_units") == 2
+    expect asked.json_at("items.0.orders") == `[{"group_id":2,"units":2},{"group_id":3,"units":4}]`
+
+    expect reply_to(ani, 1, true).text_at("status") == "done"
+    expect units_in(1) == 21 and orders_of(ani) == [(1, 6)]
+  })
+}
+
+test "one no leaves all of the groups apart, and her two aren't suggested together" {
+  with_three_waiting((town, ani) => {
+    path = "/products/{town.rice}/suggestions"
+    expect coordinator().get(path).int_at("items.size") == 0
+    expect reply_to(ani, 1, false).text_at("status") == "declined"
+    expect [1, 2, 3].map(units_in) == [5, 7, 9]
+
+    suggested = coordinator().get(path)
+    expect suggested.int_at("items.size") == 1 and suggested.json_at("items.0.group_ids") == "[1,3]"
+    _ = coordinator().post("/groups/1/cancel", "")
+    expect coordinator().get(path).int_at("items.size") == 0
+  })
+}
+
+test "the third group waits too, and its changes reach the merger" {
+  with_three_waiting((town, ani) => {
+    _ = town.newcomer(in_area_1(1))
+    expect refusal(try_merge(3, 4)) == "merger_pending"
+    if each(true, false) {
+      _ = try_join(town.indah, 3, in_area_1(11))
+      expect shown("reason") == `"not_short"` and [1, 2, 3].map(units_in) == [5, 7, 20]
+    } else {
+      _ = ani.delete("/groups/3/order")
+      expect shown("status") == `"done"` and units_in(1) == 17 and orders_of(ani) == [(1, 2)]
+    }
+  })
+}
+
+test "a member who withdraws from the target is asked about an order in the third group" {
+  with_three_waiting((town, ani) => {
+    for id in [1, 3] { _ = try_join(town.indah, id, in_area_1(1)) }
+    _ = reply_to(town.indah, 1, true)
+    expect town.indah.delete("/groups/1/order").status() == 204
+    expect reply_to(ani, 1, true).text_at("status") == "asking" and shown("waiting_for") == "[3]"
+    expect refusal(town.indah.delete("/groups/1/order")) == "not_a_member"
+
+    asked = town.indah.get("/questions")
+    expect asked.int_at("items.0.first_units") == 0 and asked.int_at("items.0.second_units") == 0
+    expect asked.json_at("items.0.orders") == `[{"group_id":3,"units":1}]`
+    expect reply_to(town.indah, 1, true).text_at("status") == "done" and units_in(1) == 22
   })
 }

@@ -18,11 +18,11 @@ pub table Refusal      | sentence: Literal {
   finished             | "The group has been delivered, canceled or merged."
   has_host             | "The group has a host."
   delivery_due         | "A delivery that's due has to be marked as delivered, or canceled, first."
-  not_a_pair           | "A merger needs two different groups for the same product."
+  not_a_pair           | "A merger needs different groups for the same product."
   not_short            | "A group that has reached its minimum isn't merged."
   further_from_minimum | "That would leave a group further from its minimum."
   less_time_to_fill    | "That would leave a short group with less time to fill."
-  consent_needed       | "Someone in both groups hasn't agreed."
+  consent_needed       | "Someone who is asked hasn't agreed."
   merger_pending       | "One of the groups is already waiting to merge."
   not_pending          | "The merger is no longer waiting."
 }

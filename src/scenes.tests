@@ -25,7 +25,10 @@ pub fn coordinator() -> TestClient { with_token("admin", admin_token) }
 
 pub fn add_member(name: Str, role: Str = "member") -> TestClient {
   body = json.object().put("name", name).put("role", role).finish()
-  id = coordinator().post("/accounts", body).int_at("id")
+  sign_in(name, coordinator().post("/accounts", body).int_at("id"))
+}
+
+pub fn sign_in(name: Str, id: Int) -> TestClient {
   with_token(name, coordinator().post("/accounts/{id}/token", "").text_at("token"))
 }
 
@@ -111,24 +114,50 @@ pub fn try_join(member: TestClient, group_id: Int, new: OrderBody) -> Reply {
   member.post("/groups/{group_id}/order", json.encode(new))
 }
 
-pub fn try_merge(one: Int, other: Int) -> Reply {
-  coordinator().post("/mergers", "\{\"group_ids\":[{one},{other}]}")
+pub fn try_merge_all(group_ids: [Int]) -> Reply {
+  coordinator().post("/mergers", json.object().put("group_ids", group_ids).finish())
 }
+
+pub fn try_merge(one: Int, other: Int) -> Reply { try_merge_all([one, other]) }
 
 pub fn reply_to(member: TestClient, merger_id: Int, combine: Bool) -> Reply {
   member.post("/mergers/{merger_id}/answer", json.object().put("combine", combine).finish())
 }
 
 // A town where only Hadi hosts, with room for 100. Rice goes ahead at 20 units, with no discounts.
-pub fn with_one_host(scene: fn(Town)) {
+pub fn with_one_host(scene: fn(Town), capacity: Int = 100) {
   with_server(() => {
     (tebet, menteng, rice) = (add_area("Tebet"), add_area("Menteng"), add_product("Beras"))
     (hadi, indah) = (add_member("hadi"), add_member("indah"))
-    expect volunteer(hadi, tebet, 100).int_at("id") == 1
+    expect volunteer(hadi, tebet, capacity).int_at("id") == 1
     offer_id = add_offer(rice, `{"minimum":20,"base_price":70000}`)
     scene(Town { tebet, menteng, hadi, indah, rice, offer_id })
   })
 }
+
+// The same, with a second offer that also goes ahead at 20 units, and costs Rp 65,000 from 30.
+pub fn with_discount_at_30(scene: fn(Town), capacity: Int = 100) {
+  discounted =
+    `{"minimum":20,"base_price":70000,"discounts":[{"from_units":30,"unit_price":65000}]}`
+  with_one_host(
+    town => scene(Town { ..town, offer_id: add_offer(town.rice, discounted) }),
+    capacity,
+  )
+}
+
+// Day 0 is March 1.
+pub fn on_day(day: Int) -> Text { march(day + 1) }
+
+pub fn in_area_1(units: Int, latest: Int = 9) -> OrderBody { order(units, [1], latest + 1) }
+
+// Opens a group for a new member, who is returned. Days are counted as `on_day` does.
+pub fn Town.newcomer(self, first: OrderBody, day: Int = 5, offer_id: Int? = none) -> TestClient {
+  member = add_member("newcomer")
+  _ = @open(member, first, day + 1, offer_id)
+  member
+}
+
+pub fn group_field(id: Int, field: Str) -> Text { coordinator().get("/groups/{id}").json_at(field) }
 
 // Time passes quickest while the server is off.
 pub fn skip_days(days: Int) {

@@ -51,16 +51,20 @@ fn load(edit tx: Tx, product_id: Int, today: Date) -> Market {
   groups = group_store.load_all(edit tx, """
     product_id = {product_id} and status = 'open' and pickup_on > {today}
     and units < (select minimum from offer where offer.id = buying_group.offer_id)
-    and id not in (select unnest(array[first_id, second_id]) from merger where status = 'asking')
+    and id not in (select group_id from merger_group join merger on merger.id = merger_id where merger.status = 'asking')
     """)
 
-  // A pair isn't suggested again while the member who said no is still in both groups.
+  // Two of a declined merger's groups aren't put together while the member who said no is in both.
   declined = tx.all<Declined>("""
-    select first_id, second_id from merger
-    join {access.all_answers()} on answer.merger_id = merger.id and not answer.agrees
-    join {access.all_orders()} one on one.group_id = first_id and one.member_id = answer.member_id
-    join {access.all_orders()} other on other.group_id = second_id and other.member_id = answer.member_id
-    where first_id = any({groups.map(each => each.id)})
+    with held as (
+      select answer.merger_id, merger_group.group_id from {access.all_answers()}
+      join merger_group on merger_group.merger_id = answer.merger_id
+      join {access.all_orders()}
+        on member_order.group_id = merger_group.group_id and member_order.member_id = answer.member_id
+      join buying_group on buying_group.id = merger_group.group_id
+      where not answer.agrees and product_id = {product_id} and status = 'open')
+    select one.group_id as first_id, other.group_id as second_id
+    from held one join held other on other.merger_id = one.merger_id and one.group_id < other.group_id
     """)
 
   Market {
