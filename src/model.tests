@@ -52,6 +52,7 @@ pub fn ShownGroup.is_active(self) -> Bool { @status == "open" or @status == "pla
 pub data ShownMerger {
   id: Int,
   status: Text,
+  group_ids: List<Int>,
   first_id: Int,
   second_id: Int,
   offer_id: Int,
@@ -68,7 +69,7 @@ pub data Model {
   hosts: List<Host>,  // those who haven't left
   promises: List<Promise> = [],
   agreed: Map<(Int, Int), Int> = Map(),  // by member and merger, with 0 units for a no
-  withdrawn: Set<(Int, Int)> = Set(),    // the same, from its older group while it waited
+  withdrawn: Set<(Int, Int)> = Set(),    // the same, from its target while it waited
   groups: Map<Int, ShownGroup> = Map(),  // as they were last shown
   mergers: List<ShownMerger> = [],       // the same, oldest first
 }
@@ -83,8 +84,13 @@ pub fn Model.units_of(self, member: Int, group_id: Int) -> Int {
 
 // Returns the units that a member is asked about, or none if they aren't asked.
 pub fn Model.total_asked(self, member: Int, merger: ShownMerger) -> Int? {
-  (one, other) = (@units_of(member, merger.first_id), @units_of(member, merger.second_id))
-  if other > 0 and (one > 0 or @withdrawn.has((member, merger.id))) { one + other } else { none }
+  held = merger.group_ids.filter(id => @units_of(member, id) > 0)
+  would_move = held.any(id => id != merger.first_id)
+  if held.size > 1 or (would_move and @withdrawn.has((member, merger.id))) {
+    held.sum(id => @units_of(member, id))
+  } else {
+    none
+  }
 }
 
 pub fn Model.withdraw(edit self, member: Int, group_id: Int) {
@@ -170,10 +176,10 @@ pub fn Model.can_deliver(self, group: ShownGroup) -> Bool {
   group.status == "placed" and group.host_id is not none and group.pickup_on <= march(@today)
 }
 
-fn Model.is_fair(self, pair: [ShownGroup], offer_id: Int, day: Str) -> Bool {
-  units = pair.sum(group => group.units)
+fn Model.is_fair(self, groups: [ShownGroup], offer_id: Int, day: Str) -> Bool {
+  units = groups.sum(group => group.units)
   lacking = minimum(offer_id) - units
-  pair.all(group => {
+  groups.all(group => {
     lacked = minimum(group.offer_id) - group.units
     group.status == "open"
       and lacked > 0
@@ -185,42 +191,42 @@ fn Model.is_fair(self, pair: [ShownGroup], offer_id: Int, day: Str) -> Bool {
 }
 
 pub fn Model.is_waiting(self, id: Int) -> Bool {
-  @mergers.any(each => each.status == "asking" and (each.first_id == id or each.second_id == id))
+  @mergers.any(each => each.status == "asking" and each.group_ids.has(id))
 }
 
-pub fn Model.can_merge(self, one: ShownGroup, other: ShownGroup) -> Bool {
-  pair = [one, other]
-  one.id != other.id
-    and not pair.any(group => @is_waiting(group.id))
-    and pair.any(priced => pair.any(dated => @is_fair(pair, priced.offer_id, dated.pickup_on)))
-    and @hosts.any(host => @can_host(host, pair))
+pub fn Model.can_merge(self, groups: [ShownGroup]) -> Bool {
+  Set.of(groups.map(group => group.id)).size == groups.size
+    and not groups.any(group => @is_waiting(group.id))
+    and groups.any(
+      priced => groups.any(dated => @is_fair(groups, priced.offer_id, dated.pickup_on))
+    )
+    and @hosts.any(host => @can_host(host, groups))
 }
 
 pub fn Model.can_keep_terms(self, merger: ShownMerger) -> Bool {
-  pair = [@groups[merger.first_id], @groups[merger.second_id]]
-  @is_fair(pair, merger.offer_id, merger.pickup_on)
-    and price(merger.offer_id, pair.sum(group => group.units)) <= merger.unit_price
-    and @hosts.any(host => host.id == merger.host_id and @can_host(host, pair))
+  groups = merger.group_ids.map(id => @groups[id])
+  @is_fair(groups, merger.offer_id, merger.pickup_on)
+    and price(merger.offer_id, groups.sum(group => group.units)) <= merger.unit_price
+    and @hosts.any(host => host.id == merger.host_id and @can_host(host, groups))
 }
 
 pub fn Model.who_said_no(self, merger: ShownMerger) -> Int? {
   [0, 1, 2].first_where(member => @agreed.get((member, merger.id)) == 0)
 }
 
-// Someone who is in both groups now said no.
-fn Model.is_declined(self, merger: ShownMerger) -> Bool {
-  member = @who_said_no(merger) else return false
-  [merger.first_id, merger.second_id].all(id => @units_of(member, id) > 0)
+// Someone who is now in two of these groups said no to a merger that had both.
+pub fn Model.is_declined(self, ids: [Int]) -> Bool {
+  @mergers.any(merger => {
+    member = @who_said_no(merger) else return false
+    ids.count(id => merger.group_ids.has(id) and @units_of(member, id) > 0) >= 2
+  })
 }
 
 pub fn Model.pairs_to_suggest(self) -> List<[Int; 2]> {
   var pairs = List<[Int; 2]>()
   for _, one in @groups {
     for _, other in @groups {
-      is_declined = @mergers.any(
-        each => each.first_id == one.id and each.second_id == other.id and @is_declined(each)
-      )
-      if one.id < other.id and not is_declined and @can_merge(one, other) {
+      if one.id < other.id and not @is_declined([one.id, other.id]) and @can_merge([one, other]) {
         pairs.push([one.id, other.id])
       }
     }

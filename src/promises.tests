@@ -19,6 +19,7 @@ type Step =
   | join(member: Pick, group: Pick, wish: Wish)
   | withdraw(member: Pick, group: Pick)
   | merge(Pick, Pick)
+  | merge_newest(Pick)  // three to five groups
   | answer(member: Pick, combine: Bool)
   | cancel_merger
   | volunteer(member: Pick, area: Pick, size: Amount)
@@ -90,10 +91,12 @@ fn World.run(edit self, step: Step) {
         if @model.is_waiting(group.id) { @safe_to_repeat.push((member, group.id)) }
       }
     }
-    :merge(one, other) => {
-      (first, second) = (@open_group(one), @open_group(other))
-      reply = try_merge(first.id, second.id)
-      if worked(reply, @model.can_merge(first, second)) { @safe_to_repeat.clear() }
+    :merge(one, other) => @merge([@open_group(one), @open_group(other)])
+    :merge_newest(extra) => {
+      open = @model.groups.values().filter(group => group.status == "open")
+      if open.size >= 3 {
+        @merge(open.sorted_by(group => -group.id).first_items(3 + extra))
+      }
     }
     :answer(member, combine) => for merger in copy @model.mergers {
       @answer(member, merger, combine)
@@ -146,6 +149,14 @@ fn World.run(edit self, step: Step) {
   }
 }
 
+fn World.merge(edit self, groups: [ShownGroup]) {
+  ids = groups.map(group => group.id)
+  reply = scenes.try_merge_all(ids)
+  if not worked(reply, @model.can_merge(groups)) { return }
+  expect reply.json_at("group_ids") == json.encode(ids.sorted())
+  @safe_to_repeat.clear()
+}
+
 // A yes is recorded with the total that the member has ordered as they give it.
 fn World.answer(edit self, member: Int, merger: ShownMerger, combine: Bool) {
   total = if merger.status == "asking" { @model.total_asked(member, merger) } else { none }
@@ -178,13 +189,18 @@ fn World.follow_mergers(edit self) {
     expect (merger.status == "declined") == (@model.who_said_no(merger) is not none)
     if merger.status == "asking" { expect not @model.all_agree(merger) }
     if merger.status == "outdated" { expect not @model.can_keep_terms(merger) }
+    expect merger.group_ids[..2] == [merger.first_id, merger.second_id]
+    for id in merger.group_ids[1..] {
+      expect (@model.groups[id].merged_into == merger.first_id) == (merger.status == "done")
+    }
+
     if merger.status != "done" { continue }
 
     merged = @model.groups[merger.first_id]
     expect @model.all_agree(merger) and merged.unit_price <= merger.unit_price
     expect merged.pickup_on == merger.pickup_on and merged.host_id == merger.host_id
     for edit promise in @model.promises {
-      if promise.group_id == merger.second_id { promise.group_id = merger.first_id }
+      if merger.group_ids.has(promise.group_id) { promise.group_id = merger.first_id }
     }
   }
 
@@ -302,9 +318,13 @@ fn World.check_notices(edit self, before: Model, member: Int) {
   @notices_read[member] = notices.size
 }
 
+data Part { group_id: Int, units: Int }
+
 data Question is Json {
   merger_id: Int,
   first_units: Int,
+  second_units: Int,
+  orders: List<Part>,
   units: Int,
   unit_price: Int,
   pickup_on: Text,
@@ -317,8 +337,19 @@ fn World.check_questions(self, member: Int) {
     ShownMerger { id, unit_price, pickup_on, area_id, .. } = merger
     units = try @model.total_asked(member, merger)
     has_agreed = @model.agreed.get((member, id)) == units
-    first_units = @model.units_of(member, merger.first_id)
-    some(Question { merger_id: id, first_units, units, unit_price, pickup_on, area_id, has_agreed })
+    parts =
+      merger.group_ids.map(group_id => Part { group_id, units: @model.units_of(member, group_id) })
+    some(Question {
+      merger_id: id,
+      first_units: parts[0].units,
+      second_units: parts[1].units,
+      orders: parts.filter(part => part.units > 0),
+      units,
+      unit_price,
+      pickup_on,
+      area_id,
+      has_agreed,
+    })
   })
 
   expect items<Question>(@members[member], "/questions") == expected
@@ -391,28 +422,31 @@ test "whatever people do, every member keeps what they were promised" (
   play(opening + steps, _ => {})
 }
 
-type Side = Int where 0 <= it <= 1  // the newer group, or the older
-
-// A member switches by joining that group, or withdrawing if they're in it.
-type Move = switch(member: Pick, group: Side) | agree(member: Pick)
+// A member switches by joining that group, or withdrawing if they're in it. Group 0 is the newest.
+type Move = switch(member: Pick, group: Pick) | agree(member: Pick)
 
 test "however members come and go while a merger waits, a repeated withdrawal costs nothing" (
+  has_three_groups: Bool,
   moves: [Move; 8],
 ) {
   set_time_limit(120s)
 
-  // The first two members are in both groups, and the third is only in the older.
-  var steps: List<Step> = [:open(0, anywhere(1), 0, 0), :open(0, anywhere(1), 0, 0)]
-  var joined: Set<(Int, Int)> = Set.of([(0, 0), (0, 1)])
-  opening: List<Move> = [:switch(1, 0), :switch(1, 1), :switch(2, 1)]
+  // The first member is in every group, the second is in two, and the third is only in the oldest.
+  count = if has_three_groups { 3 } else { 2 }
+  var steps: List<Step> = List.filled(count, :open(0, anywhere(1), 0, 0))
+  var joined: Set<(Int, Int)> = Set.of(List.filled_by(count, group => (0, Int(group))))
+  opening: List<Move> = [:switch(1, 0), :switch(1, 1), :switch(2, count - 1)]
   for at, move in opening + moves {
-    if at == opening.size { steps.push(:merge(0, 1)) }
+    if at == opening.size {
+      steps.push(if has_three_groups { :merge_newest(0) } else { :merge(0, 1) })
+    }
+
     steps.push(match move {
       :agree(member) => :answer(member, true)
-      :switch(member, group) => if joined.swap_remove((member, group)) {
+      :switch(member, group) => if joined.swap_remove((member, group % count)) {
         :withdraw(member, group)
       } else {
-        joined.add((member, group))
+        joined.add((member, group % count))
         :join(member, group, anywhere(1))
       }
     })
