@@ -424,6 +424,26 @@ pub Migrations is db.Schema {
     db_rules.drop("pledges_joined_with_consent"),
     db_rules.on_insert("merger_begins_whole", "merger", leaves_no_group_out),
     db_rules.on_update("merger_ends_whole", "merger", leaves_no_group_out),
+    // A target that had its minimum when the merger was started needn't be the oldest group.
+    db.step(
+      "add_target_is_ready",
+      """
+        alter table merger
+          add column target_is_ready boolean not null default false,
+          drop constraint merger_check,
+          add constraint merger_check check (first_id < second_id or target_is_ready and first_id <> second_id)
+        """,
+    ),
+    db_rules.on_update(
+      "ready_group_keeps_terms",
+      "buying_group",
+      """
+        old.status <> 'open' or old.units < (select minimum from offer where id = old.offer_id)
+        or new.status <> 'merged' and new.offer_id = old.offer_id and new.pickup_on = old.pickup_on
+        and (new.host_id is not distinct from old.host_id
+          or not exists (select 1 from host where id = old.host_id and left_at is null))
+        """,
+    ),
   ]
 
   plain = access.plain_tables

@@ -244,8 +244,9 @@ test "the database lets a purchase go ahead only with a host, and then keeps it 
   with_town(town => {
     _ = try_join(add_member("budi"), town.open(town.indah, order(10)), order(1))
     no_host: sql.Statement = "update buying_group set host_id = null, area_id = null"
+    leave: sql.Statement = "update {access.all_hosts()} set left_at = now()"
     (place, deliver) = (set_status("placed"), set_status("delivered"))
-    expect outcome([no_host, place]) == "goes_ahead_with_host"
+    expect outcome([no_host, leave, place]) == "goes_ahead_with_host"
     expect_refused("closed_group_is_fixed", deliver)
     expect outcome([place]) == "saved"
 
@@ -266,6 +267,25 @@ test "the database lets a purchase go ahead only with a host, and then keeps it 
         values (1, 1, 'canceled', '2027-03-10', 70000)
         """,
     )
+  })
+}
+
+test "the database keeps a ready group's id, offer and date, and its host unless they leave" {
+  with_town(town => {
+    _ = town.open(add_member("ani"), order(10))
+    _ = scenes.add_offer(town.rice)
+    rule = "ready_group_keeps_terms"
+    move: sql.Statement = "update buying_group set host_id = 2, area_id = 2"
+    expect_refused(rule, move)
+    expect_refused(rule, "update buying_group set offer_id = 2")
+    expect_refused(rule, "update buying_group set pickup_on = '2027-03-09'")
+    expect outcome([
+      "delete from {access.all_pledges()}",
+      "delete from {access.all_orders()}",
+      "update buying_group set status = 'merged', units = 0",
+    ]) == rule
+    expect outcome([move, "update {access.all_hosts()} set left_at = now() where id = 1"])
+      == "saved"
   })
 }
 

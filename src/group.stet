@@ -65,7 +65,7 @@ pub spec fn Group.suits_everyone(self) -> Bool {
 }
 
 // It's still the same purchase, on the same day and at the same host.
-spec fn Group.keeps_terms_of(self, former: Group) -> Bool {
+pub spec fn Group.keeps_terms_of(self, former: Group) -> Bool {
   @id == former.id
     and @product_id == former.product_id
     and @offer == former.offer

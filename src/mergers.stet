@@ -80,7 +80,10 @@ data NewMerger is Json { group_ids: GroupIds }
 // If nobody is in several of the groups, they merge at once.
 fn start(_: Staff<Text>, edit tx: Tx, new: NewMerger) -> Created<Merger> {
   ids = new.group_ids.sorted()
-  groups = ids.map(id => group_store.load(edit tx, id))
+  var groups = ids.map(id => group_store.load(edit tx, id))
+
+  // The target is the group that has its minimum, or else the oldest.
+  groups.sort_by(each => each.units() < each.offer.minimum)
   (first, second) = (groups[0], groups[1])
   if Set.of(ids).size < ids.size or groups.any(each => each.product_id != first.product_id) {
     fail Refusal.not_a_pair.error()
@@ -92,10 +95,10 @@ fn start(_: Staff<Text>, edit tx: Tx, new: NewMerger) -> Created<Merger> {
   terms = planner.terms_for(groups, hosts, today) catch refusal { fail refusal.error() }
 
   id = row.required(tx.execute_one<Int>("""
-    insert into merger (first_id, second_id, offer_id, unit_price, pickup_on, host_id, area_id)
+    insert into merger (first_id, second_id, offer_id, unit_price, pickup_on, host_id, area_id, target_is_ready)
     values (
       {first.id}, {second.id}, {terms.offer.id}, {terms.unit_price}, {terms.pickup_on},
-      {terms.host.id}, {terms.host.area_id})
+      {terms.host.id}, {terms.host.area_id}, {terms.target_is_ready})
     returning id
     """))
   tx.execute("insert into merger_group (merger_id, group_id) select {id}, unnest({ids}::bigint[])")
@@ -152,7 +155,9 @@ pub fn advance(edit tx: Tx, id: Int) {
   merger = view(edit tx, id)
   host = group_store.find_host(edit tx, merger.host_id) else panic("host_left ends their mergers")
   offer = catalog.offers_by_id(edit tx, [merger.offer_id])[merger.offer_id]
-  terms = Terms { offer, unit_price: merger.unit_price, pickup_on: merger.pickup_on, host }
+  target_is_ready = row.required(tx.one<Bool>("select target_is_ready from merger where id = {id}"))
+  Merger { unit_price, pickup_on, .. } = merger
+  terms = Terms { offer, unit_price, pickup_on, host, target_is_ready }
   groups = merger.group_ids.map(group_id => group_store.load(edit tx, group_id))
   given = consents(edit tx, id)
 
@@ -164,7 +169,12 @@ pub fn advance(edit tx: Tx, id: Int) {
   save_merged(edit tx, groups, merged)
   pledges.follow_merger(edit tx, id, from_ids: merger.group_ids[1..], to_id: merged.id)
   end(edit tx, id, :done)
-  notices.send(edit tx, groups.map(before => News { kind: :merged, before, after: merged }))
+  notices.send(edit tx, groups.map(before => News {
+    kind: :merged,
+    before,
+    after: merged,
+    only_if_changed: target_is_ready,
+  }))
 }
 
 pub fn end(edit tx: Tx, id: Int, status: Status, reason: Refusal? = none) {

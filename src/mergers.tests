@@ -50,8 +50,10 @@ test "a refused merger says why, and changes nothing" {
     expect refusal(try_merge(first, town.open(budi, order(1, [town.menteng]), offer_id: oil)))
       == "not_a_pair"
     expect refusal(try_merge(first, town.open(budi, order(9, [town.menteng])))) == "area_unsuitable"
-    expect refusal(try_merge(first, town.open(budi, order(10, [town.tebet])))) == "not_short"
+    ready = town.open(budi, order(10, [town.tebet]))
     expect refusal(try_merge(first, town.open(budi, order(4)))) == "no_room"
+    _ = try_join(budi, first, order(3))
+    expect refusal(try_merge(first, ready)) == "not_short"
     expect coordinator().get("/mergers").int_at("items.size") == 0
     expect ani.get("/notices").int_at("items.size") == 0
   })
@@ -184,5 +186,81 @@ test "two larger mergers that share a group can be started at once, and only one
     listed = coordinator().get("/groups")
     expect listed.int_at("items.size") == 3
     expect [0, 1, 2].map(i => listed.int_at("items.{i}.units")).sorted() == [4, 4, 12]
+  })
+}
+
+// ## Joining a ready group
+
+fn notice_count(member: TestClient) -> Int { member.get("/notices").int_at("items.size") }
+
+test "a ready group takes in an older one, and its members are told only if their price changes" {
+  scenes.with_discount_at_30(town => {
+    (units, price) = each((6, 70_000), (8, 65_000))
+    (budi, citra) = (town.newcomer(in_area_1(units), day: 3), town.newcomer(in_area_1(22)))
+    merger = try_merge(1, 2)
+    expect merger.text_at("status") == "done" and merger.json_at("group_ids") == "[2,1]"
+    expect merger.int_at("first_id") == 2 and merger.int_at("second_id") == 1
+
+    merged = coordinator().get("/groups/2")
+    expect merged.int_at("units") == 22 + units and merged.text_at("pickup_on") == scenes.on_day(5)
+    expect group_field(1, "merged_into") == "2"
+    for member in [budi, citra] {
+      expect member.get("/orders").int_at("items.0.unit_price") == price
+    }
+
+    expect notice_count(budi) == 1 and budi.get("/notices").text_at("items.0.kind") == "merged"
+    expect notice_count(citra) == if units == 8 { 1 } else { 0 }
+    expect coordinator().post("/groups/2/place", "").status() == 200
+  })
+}
+
+test "a ready group's terms have to suit the others, even if other terms would" {
+  scenes.with_discount_at_30(town => {
+    citra = town.newcomer(order(22, [1, 2], latest: 10))
+    _ = scenes.volunteer(town.indah, 2, 100)
+    _ = town.newcomer(in_area_1(6, latest: 4), day: 3)
+    _ = town.newcomer(
+      in_area_1(6),
+      offer_id: scenes.add_offer(town.rice, `{"minimum":40,"base_price":68000}`),
+    )
+    _ = town.newcomer(order(6, [2], latest: 10))
+    _ = town.newcomer(in_area_1(20))
+    before = coordinator().get("/groups").body
+
+    expect [2, 3, 4, 5].map(id => refusal(try_merge(1, id)))
+      == ["date_too_late", "price_would_rise", "area_unsuitable", "not_short"]
+    expect refusal(try_merge_all([1, 2, 2])) == "not_a_pair"
+    expect refusal(try_merge_all([4, 5, 1])) == "not_short"
+    expect coordinator().get("/groups").body == before and notice_count(citra) == 0
+    expect coordinator().get("/mergers").int_at("items.size") == 0
+    expect coordinator().get("/products/1/suggestions").int_at("items.size") == 0
+  })
+}
+
+test "a ready group isn't moved to a host with more room" {
+  scenes.with_discount_at_30(town => {
+    _ = town.newcomer(in_area_1(22))
+    _ = scenes.volunteer(town.indah, 1, 100)
+    _ = town.newcomer(in_area_1(6))
+    expect group_field(2, "host_id") == "2" and refusal(try_merge(1, 2)) == "no_room"
+    expect coordinator().get("/products/1/suggestions").int_at("items.size") == 0
+
+    _ = town.hadi.post("/hosts/1/leave", "")
+    expect try_merge(1, 2).text_at("status") == "done" and group_field(1, "units") == "28"
+  }, capacity: 25)
+}
+
+test "a ready group takes in nobody while it has no host, or once it's placed" {
+  scenes.with_discount_at_30(town => {
+    _ = town.newcomer(in_area_1(22))
+    _ = town.hadi.post("/hosts/1/leave", "")
+    _ = scenes.volunteer(town.indah, 1, 100)
+    _ = town.newcomer(in_area_1(6))
+    expect refusal(try_merge(1, 2)) == "no_host"
+    expect coordinator().get("/products/1/suggestions").int_at("items.size") == 0
+
+    _ = coordinator().post("/groups/1/find-host", "")
+    _ = coordinator().post("/groups/1/place", "")
+    expect refusal(try_merge(1, 2)) == "not_open"
   })
 }

@@ -8,7 +8,13 @@ import ./pricing { Offer, Rupiah }
 import ./refusals { Refusal }
 
 // `unit_price` is what members are promised. They pay less if more units have been ordered since.
-pub data Terms { offer: Offer, unit_price: Rupiah, pickup_on: Date, host: Host }
+pub data Terms {
+  offer: Offer,
+  unit_price: Rupiah,
+  pickup_on: Date,
+  host: Host,
+  target_is_ready: Bool = false,  // it had its minimum when these were proposed, so they're its own
+}
 
 pub data Consents {
   agreed: Map<Int, Int> = Map(),  // for each member who has said yes, to how many units in all
@@ -31,16 +37,13 @@ pub data Candidate {
 pub fn Candidate.of(group: Group, today: Date) -> Candidate {
   if not group.is_open(today) { fail Refusal.not_open }
   units = group.units()
-  shortfall = group.offer.shortfall(units)
-  if shortfall == 0 { fail Refusal.not_short }
-
   Candidate {
     id: group.id,
     product_id: group.product_id,
     offer: group.offer,
     units,
     unit_price: group.unit_price(),
-    shortfall,
+    shortfall: group.offer.shortfall(units),
     pickup_on: group.pickup_on,
     host: group.host,
     limits: group.common_limits() else panic("an open group has members"),
@@ -86,6 +89,13 @@ pub fn check(groups: [read Candidate], terms: Terms) -> Size {
     }
   }
 
+  check_readiness(groups, terms.target_is_ready)
+  target = groups[0]
+  is_unchanged = target.offer == terms.offer
+    and target.pickup_on == terms.pickup_on
+    and target.host == terms.host
+  if terms.target_is_ready and not is_unchanged { fail Refusal.not_short }
+
   units = total_units(groups)
   if objection(groups, terms.offer, units, terms.pickup_on) is some(reason) { fail reason }
   if terms.offer.unit_price(units) > terms.unit_price { fail Refusal.price_would_rise }
@@ -94,6 +104,17 @@ pub fn check(groups: [read Candidate], terms: Terms) -> Size {
   }
 
   room_left(terms.host, groups) else fail Refusal.no_room
+}
+
+// Fails unless the target has its minimum just if `target_is_ready`, and the others are all short.
+pub fn check_readiness(groups: [read Candidate], target_is_ready: Bool) {
+  for at, group in groups {
+    if at == 0 and target_is_ready {
+      if group.shortfall > 0 { fail Refusal.short }
+    } else if group.shortfall == 0 {
+      fail Refusal.not_short
+    }
+  }
 }
 
 // Returns the objection of the first of these groups that has one.
@@ -253,15 +274,20 @@ spec fn room_used(groups: [Group], host: Host) -> Int {
   groups.sum(each => if each.host?.id == host.id { size_of(each) } else { 0 })
 }
 
-// These terms, for `units` in all, give the members of an open, short group nothing to object to.
+// These terms, for `units` in all, give the members of an open group nothing to object to.
 spec fn suits(group: Group, terms: Terms, units: Size, today: Date) -> Bool {
   group.status == :open
     and today < group.pickup_on
-    and group.units() < group.offer.minimum
     and terms.offer.unit_price(units) <= group.unit_price()
     and terms.offer.minimum - units <= group.offer.minimum - group.units()
     and (units >= terms.offer.minimum or group.pickup_on <= terms.pickup_on)
     and every _, order in group.orders { order.limits.allow(terms.host.area_id, terms.pickup_on) }
+}
+
+spec fn is_short(group: Group) -> Bool { size_of(group) < group.offer.minimum }
+
+spec fn are_own(terms: Terms, group: Group) -> Bool {
+  group.offer == terms.offer and group.pickup_on == terms.pickup_on and group.host == terms.host
 }
 
 pub spec fn is_acceptable(groups: [Group], terms: Terms, today: Date) -> Bool {
@@ -269,9 +295,11 @@ pub spec fn is_acceptable(groups: [Group], terms: Terms, today: Date) -> Bool {
     and groups.size >= 2
     and (every at in 0..groups.size {
       groups[at].product_id == groups[0].product_id
+        and is_short(groups[at]) == (at > 0 or not terms.target_is_ready)
         and suits(groups[at], terms, units, today)
         and every earlier in 0..at { groups[earlier].id != groups[at].id }
     })
+    and (not terms.target_is_ready or are_own(terms, groups[0]))
     and terms.offer.unit_price(units) <= terms.unit_price
     and units <= terms.host.room + room_used(groups, terms.host)
 }
@@ -303,6 +331,18 @@ pub fn merge(groups: [Group], terms: Terms, consents: Consents, today: Date) -> 
       and result.offer == terms.offer
       and result.pickup_on == terms.pickup_on
       and result.host?.area_id == terms.host.area_id
+  }
+
+  // A group that has its minimum keeps its id, offer, date and host, and can still be placed.
+  claim if succeeds {
+    every group in groups {
+      if group.units() >= group.offer.minimum {
+        result.keeps_terms_of(group)
+          and result.is_open(today)
+          and result.host is not none
+          and result.units() >= result.offer.minimum
+      }
+    }
   }
 
   // Nobody pays more than they did, or than they were promised.

@@ -21,7 +21,7 @@ test "two short groups earn the discount together" {
   expect group.host?.room == 5
 }
 
-test "only two open, short groups for one product can merge" {
+test "only open groups for one product can merge, and a ready one only as the target" {
   (first, second) = (group_of(1, [(1, order(8))]), group_of(2, [(2, order(7))]))
   expect merged(first, first) fails :not_a_pair
   expect merged(first, Group { ..second, product_id: 2 }) fails :not_a_pair
@@ -73,4 +73,20 @@ test "a member's orders in three groups are added with one yes, whichever groups
 
   group = merge(groups, terms(), agreed([(2, 6)]), march(1))
   expect group.orders.values() == [order(5), order(6, areas: [1, 3], latest: 12), order(1)]
+}
+
+test "a ready target only merges on its own terms, and only while it's ready" {
+  (ready, short) = (group_of(1, [(1, order(10))]), group_of(2, [(2, order(5))]))
+  own = Terms { ..terms(), target_is_ready: true }
+  expect merged(ready, short, own).unit_price() == 65_000
+  expect merged(ready, short) fails :not_short
+  expect merged(ready, Group { ..ready, id: 2 }, own) fails :not_short
+  expect merged(group_of(1, [(1, order(9))]), short, own) fails :short
+
+  expect merged(ready, short, Terms { ..own, pickup_on: march(9) }) fails :not_short
+  expect merged(ready, short, Terms { ..own, offer: Offer { ..rice(), id: 2 } }) fails :not_short
+  expect merged(ready, short, Terms {
+    ..own,
+    host: Host { id: 2, area_id: 1, room: 12 },
+  }) fails :not_short
 }

@@ -70,6 +70,7 @@ pub data Model {
   promises: List<Promise> = [],
   agreed: Map<(Int, Int), Int> = Map(),  // by member and merger, with 0 units for a no
   withdrawn: Set<(Int, Int)> = Set(),    // the same, from its target while it waited
+  began_ready: Set<(Int, Int)> = Set(),  // by merger and group
   groups: Map<Int, ShownGroup> = Map(),  // as they were last shown
   mergers: List<ShownMerger> = [],       // the same, oldest first
 }
@@ -168,6 +169,8 @@ pub fn Model.can_find_host(self, group: ShownGroup) -> Bool {
     and @hosts.any(host => @can_host(host, [group]))
 }
 
+pub fn ShownGroup.is_ready(self) -> Bool { @status == "open" and @units >= minimum(@offer_id) }
+
 pub fn ShownGroup.can_be_placed(self) -> Bool {
   @status == "open" and @host_id is not none and @units >= minimum(@offer_id)
 }
@@ -182,7 +185,6 @@ fn Model.is_fair(self, groups: [ShownGroup], offer_id: Int, day: Str) -> Bool {
   groups.all(group => {
     lacked = minimum(group.offer_id) - group.units
     group.status == "open"
-      and lacked > 0
       and lacking <= lacked
       and (lacking <= 0 or group.pickup_on <= day)
       and @promises_in(group.id)
@@ -194,18 +196,33 @@ pub fn Model.is_waiting(self, id: Int) -> Bool {
   @mergers.any(each => each.status == "asking" and each.group_ids.has(id))
 }
 
+// Returns the groups' ids as a merger shows them.
+pub fn target_first(groups: [ShownGroup]) -> List<Int> {
+  groups.sorted_by(group => (not group.is_ready(), group.id)).map(group => group.id)
+}
+
 pub fn Model.can_merge(self, groups: [ShownGroup]) -> Bool {
-  Set.of(groups.map(group => group.id)).size == groups.size
-    and not groups.any(group => @is_waiting(group.id))
-    and groups.any(
+  if Set.of(groups.map(group => group.id)).size < groups.size { return false }
+  if groups.any(group => @is_waiting(group.id)) { return false }
+  match groups.filter(group => group.is_ready()) {
+    [] => groups.any(
       priced => groups.any(dated => @is_fair(groups, priced.offer_id, dated.pickup_on))
-    )
-    and @hosts.any(host => @can_host(host, groups))
+    ) and @hosts.any(host => @can_host(host, groups))
+    [ready] => @is_fair(groups, ready.offer_id, ready.pickup_on)
+      and @hosts.any(host => ready.host_id == host.id and @can_host(host, groups))
+    else => false
+  }
+}
+
+// Its groups are ready just if they were when it was started.
+pub fn Model.keeps_readiness(self, merger: ShownMerger) -> Bool {
+  merger.group_ids.all(id => @groups[id].is_ready() == @began_ready.has((merger.id, id)))
 }
 
 pub fn Model.can_keep_terms(self, merger: ShownMerger) -> Bool {
   groups = merger.group_ids.map(id => @groups[id])
-  @is_fair(groups, merger.offer_id, merger.pickup_on)
+  @keeps_readiness(merger)
+    and @is_fair(groups, merger.offer_id, merger.pickup_on)
     and price(merger.offer_id, groups.sum(group => group.units)) <= merger.unit_price
     and @hosts.any(host => host.id == merger.host_id and @can_host(host, groups))
 }
@@ -226,6 +243,7 @@ pub fn Model.pairs_to_suggest(self) -> List<[Int; 2]> {
   var pairs = List<[Int; 2]>()
   for _, one in @groups {
     for _, other in @groups {
+      if one.is_ready() or other.is_ready() { continue }
       if one.id < other.id and not @is_declined([one.id, other.id]) and @can_merge([one, other]) {
         pairs.push([one.id, other.id])
       }

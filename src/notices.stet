@@ -56,24 +56,31 @@ data NewNotice is Row {
 }
 
 // What has happened to a group. Every member of `before` is now in `after`.
-pub data News { kind: Kind, before: Group, after: Group }
+pub data News {
+  kind: Kind,
+  before: Group,
+  after: Group,
+  only_if_changed: Bool = false,  // leaves out the members whose terms are the same
+}
 
 // Leaves a notice for each member of these groups. That locks the member's count, so a transaction
 // sends all of its news in one call, once it has changed its groups and mergers.
 pub fn send(edit tx: Tx, news: [News]) {
-  var notices = news.flat_map(each => for_members(each.kind, each.before, each.after))
+  var notices = news.flat_map(each => for_members(each))
   notices.sort_by_int(notice => notice.member_id)
   _ = tx.insert_all(access.all_notices(), notices)
 }
 
-fn for_members(kind: Kind, before: Group, after: Group) -> List<NewNotice> {
-  current = terms_by_member(after)
-  terms_by_member(before).map((member_id, former) => NewNotice {
-    member_id,
-    kind,
-    old_terms: json.AsText(former),
-    new_terms: json.AsText(current[member_id]),
-  })
+fn for_members(news: News) -> List<NewNotice> {
+  current = terms_by_member(news.after)
+  terms_by_member(news.before)
+    .filter((member_id, former) => not news.only_if_changed or former != current[member_id])
+    .map((member_id, former) => NewNotice {
+      member_id,
+      kind: news.kind,
+      old_terms: json.AsText(former),
+      new_terms: json.AsText(current[member_id]),
+    })
 }
 
 data NoticeRow is Row { id: Int, sent_at: Moment, sent: NewNotice }

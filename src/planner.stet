@@ -30,9 +30,10 @@ spec fn has_day(groups: [read Candidate], offer: Offer) -> Bool {
   any group in groups { suits_all(groups, offer, group.pickup_on) }
 }
 
-// One of the offers, on one of the dates, suits all of the groups, and there's a host for them.
+// The groups are short. One of their offers, on one of their dates, suits all, and there's a host.
 pub spec fn could_merge(groups: [read Candidate], hosts: [Host]) -> Bool {
   merging.belong_together(groups)
+    and (every group in groups { group.shortfall > 0 })
     and has_host(groups, hosts)
     and any group in groups { has_day(groups, group.offer) }
 }
@@ -45,7 +46,7 @@ spec fn is_available(terms: Terms, groups: [Group], hosts: [Host]) -> Bool {
       or (hosts.has(terms.host) and merging.units_in(groups) <= terms.host.room))
 }
 
-// Like `propose`, for groups that haven't been summed up.
+// Returns the first group's own terms if it's ready, and otherwise those that `propose` finds.
 pub fn terms_for(groups: [Group], hosts: [Host], today: Date) -> Terms {
   claim if succeeds {
     is_available(result, groups, hosts) and merging.is_acceptable(groups, result, today)
@@ -59,10 +60,24 @@ pub fn terms_for(groups: [Group], hosts: [Host], today: Date) -> Terms {
   }
 
   candidates = groups.map(each => Candidate.of(each, today))
-  propose(merging.borrowed(candidates), hosts)
+  summed = merging.borrowed(candidates)
+  target_is_ready = summed.first()?.shortfall == 0
+  merging.check_readiness(summed, target_is_ready)
+  if target_is_ready { keep_terms(summed) } else { propose(summed, hosts) }
 }
 
-// Finds the best terms on which some groups can merge, or fails with what stands in their way.
+// Returns the terms on which the others can join the first group, which is ready. Its members have
+// made plans, so no other offer, date or host is tried.
+pub fn keep_terms(groups: [read Candidate]) -> Terms {
+  Candidate { offer, pickup_on, .. } = groups[0]
+  host = groups[0].host else fail Refusal.no_host
+  unit_price = offer.unit_price(merging.total_units(groups))
+  terms = Terms { offer, unit_price, pickup_on, host, target_is_ready: true }
+  _ = merging.check(groups, terms)
+  terms
+}
+
+// Finds the best terms on which short groups can merge, or fails with what stands in their way.
 // Their order doesn't matter. `hosts` are those who may step in if none of their own will do.
 pub fn propose(groups: [read Candidate], hosts: [Host]) -> Terms {
   claim succeeds == could_merge(groups, hosts)

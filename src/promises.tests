@@ -153,7 +153,11 @@ fn World.merge(edit self, groups: [ShownGroup]) {
   ids = groups.map(group => group.id)
   reply = scenes.try_merge_all(ids)
   if not worked(reply, @model.can_merge(groups)) { return }
-  expect reply.json_at("group_ids") == json.encode(ids.sorted())
+  expect reply.json_at("group_ids") == json.encode(model.target_first(groups))
+  for group in groups {
+    if group.is_ready() { @model.began_ready.add((reply.int_at("id"), group.id)) }
+  }
+
   @safe_to_repeat.clear()
 }
 
@@ -187,7 +191,11 @@ fn World.follow_mergers(edit self) {
     }
 
     expect (merger.status == "declined") == (@model.who_said_no(merger) is not none)
-    if merger.status == "asking" { expect not @model.all_agree(merger) }
+    if merger.status == "asking" {
+      expect not @model.all_agree(merger) and @model.keeps_readiness(merger)
+      expect merger.group_ids.all(id => @model.groups[id].status == "open")
+    }
+
     if merger.status == "outdated" { expect not @model.can_keep_terms(merger) }
     expect merger.group_ids[..2] == [merger.first_id, merger.second_id]
     for id in merger.group_ids[1..] {
@@ -220,6 +228,12 @@ fn World.check_groups(self, before: Model) {
     if group.status == "open" { expect group.pickup_on > march(@model.today) }
     if group.status == "placed" and before.groups[id].status == "open" {
       expect group.units >= model.minimum(group.offer_id) and group.host_id is not none
+    }
+
+    if before.groups.get(id) is some(was) and was.is_ready() {
+      expect group.merged_into is none
+      expect group.offer_id == was.offer_id and group.pickup_on == was.pickup_on
+      if @model.hosts.any(host => was.host_id == host.id) { expect group.host_id == was.host_id }
     }
 
     if before.groups.get(id)?.host_id is not none { expect not @model.can_find_host(group) }
@@ -303,11 +317,10 @@ fn World.notice_owed(self, before: Model, member: Int, id: Int) -> Notice? {
     return none
   }
 
-  Notice {
-    kind,
-    old_terms: terms(before, member, id),
-    new_terms: terms(@model, member, now.merged_into else id),
-  }
+  (old_terms, new_terms) =
+    (terms(before, member, id), terms(@model, member, now.merged_into else id))
+  if took_in and was.is_ready() and old_terms == new_terms { return none }
+  Notice { kind, old_terms, new_terms }
 }
 
 fn World.check_notices(edit self, before: Model, member: Int) {
@@ -417,6 +430,27 @@ test "whatever people do, every member keeps what they were promised" (
     :join(2, 0, wishes[2]),
     :join(2, 1, wishes[3]),
     :merge(0, 1),
+  ]
+
+  play(opening + steps, _ => {})
+}
+
+test "whatever people do, a ready group keeps its terms" (
+  spare: Pick,
+  short: [Wish; 2],
+  steps: [Step; 12],
+) {
+  set_time_limit(120s)
+
+  // The second group is ready, with up to two units to spare, and its merger has to ask.
+  opening: List<Step> = [
+    :open(0, Wish { ..short[0], areas: [0, 1, 2] }, 0, 0),
+    :open(1, anywhere(6), 1, 0),
+    :join(2, 0, anywhere(2)),
+    :open(2, anywhere(1), 0, 0),
+    :join(0, 1, anywhere(1 + spare)),
+    :join(1, 0, short[1]),
+    :merge_newest(0),
   ]
 
   play(opening + steps, _ => {})

@@ -20,6 +20,7 @@ pub fn add_routes(edit router: http.Router<Text>) {
 fn place(_: Staff<Text>, edit tx: Tx, id: Int) -> GroupView {
   today = api.today()
   (before, after) = group_store.change(edit tx, id, group => group.place(today))
+  mergers.group_changed(edit tx, id)
   notices.send(edit tx, [News { kind: :placed, before, after }])
   groups.view(edit tx, id)
 }

@@ -333,3 +333,91 @@ test "a member who withdraws from the target is asked about an order in the thir
     expect reply_to(town.indah, 1, true).text_at("status") == "done" and units_in(1) == 22
   })
 }
+
+// ## A ready target
+
+// Budi opened group 1 with 4 units, and Citra group 2. Ani, who is member 4, has 3 more in the
+// first and 2 in the second, and merger 1 is waiting for her.
+fn with_ready_waiting(citras_units: Int, scene: fn(Town, TestClient, TestClient)) {
+  scenes.with_discount_at_30(town => {
+    ani = add_member("ani")
+    _ = town.newcomer(in_area_1(4))
+    citra = town.newcomer(in_area_1(citras_units))
+    _ = try_join(ani, 1, in_area_1(3))
+    _ = try_join(ani, 2, in_area_1(2))
+    expect try_merge(1, 2).text_at("status") == "asking"
+    scene(town, ani, citra)
+  })
+}
+
+test "a ready group can be placed while it waits, which ends the merger at once" {
+  with_ready_waiting(20, (_, ani, _) => {
+    expect coordinator().post("/groups/2/place", "").int_at("units") == 22
+    expect shown("status") == `"outdated"` and shown("reason") == `"not_open"`
+    expect ani.get("/questions").int_at("items.size") == 0 and units_in(1) == 7
+  })
+}
+
+test "a member who withdraws from a ready target is still asked" {
+  with_ready_waiting(20, (_, ani, _) => {
+    expect ani.delete("/groups/2/order").status() == 204 and shown("status") == `"asking"`
+    asked = ani.get("/questions")
+    expect asked.int_at("items.0.first_group_id") == 2 and asked.int_at("items.0.first_units") == 0
+    expect asked.int_at("items.0.units") == 3
+    expect refusal(ani.delete("/groups/2/order")) == "not_a_member"
+
+    expect reply_to(ani, 1, true).text_at("status") == "done"
+    expect units_in(2) == 27 and orders_of(ani) == [(2, 3)]
+  })
+}
+
+test "a merger is dropped if its ready group falls short, or its short one fills up" {
+  with_ready_waiting(18, (town, ani, _) => {
+    reason = if each(true, false) {
+      _ = ani.delete("/groups/2/order")
+      "short"
+    } else {
+      _ = try_join(town.indah, 1, in_area_1(13))
+      "not_short"
+    }
+
+    expect shown("status") == `"outdated"` and shown("reason") == "\"{reason}\""
+  })
+}
+
+test "a short target that fills up doesn't go on as a ready one" {
+  with_three_waiting((town, _) => {
+    _ = try_join(town.indah, 1, in_area_1(15))
+    expect shown("status") == `"outdated"` and shown("reason") == `"not_short"`
+  })
+}
+
+test "a ready group waits for one merger at a time, and tells a member whose units change" {
+  with_ready_waiting(20, (town, ani, citra) => {
+    _ = town.newcomer(in_area_1(1))
+    expect refusal(try_merge(3, 2)) == "merger_pending"
+    expect ani.get("/questions").json_at("items.0.orders")
+      == `[{"group_id":2,"units":2},{"group_id":1,"units":3}]`
+
+    expect reply_to(ani, 1, true).text_at("status") == "done" and orders_of(ani) == [(2, 5)]
+    expect ani.get("/notices").int_at("items.size") == 2
+    expect citra.get("/notices").int_at("items.size") == 0
+  })
+}
+
+test "a ready group is placed even if the last yes arrives at the same moment" {
+  with_ready_waiting(20, (_, ani, _) => {
+    place_at = each(0, 1)
+    statuses = tasks.map_index(2, i => {
+      if i == place_at {
+        coordinator().post("/groups/2/place", "").status()
+      } else {
+        reply_to(ani, 1, true).status()
+      }
+    })
+
+    expect statuses[place_at] == 200 and scenes.group_field(2, "status") == `"placed"`
+    outcome = (statuses[1 - place_at], shown("status"), units_in(2), units_in(1))
+    expect outcome == (200, `"done"`, 29, 0) or outcome == (404, `"outdated"`, 22, 7)
+  })
+}

@@ -19,7 +19,7 @@ pub table Refusal      | sentence: Literal {
   has_host             | "The group has a host."
   delivery_due         | "A delivery that's due has to be marked as delivered, or canceled, first."
   not_a_pair           | "A merger needs different groups for the same product."
-  not_short            | "A group that has reached its minimum isn't merged."
+  not_short            | "A group that has reached its minimum can only take in short ones."
   further_from_minimum | "That would leave a group further from its minimum."
   less_time_to_fill    | "That would leave a short group with less time to fill."
   consent_needed       | "Someone who is asked hasn't agreed."
