@@ -197,6 +197,12 @@ test "a ready group takes in an older one, and its members are told only if thei
   scenes.with_discount_at_30(town => {
     (units, price) = each((6, 70_000), (8, 65_000))
     (budi, citra) = (town.newcomer(in_area_1(units), day: 3), town.newcomer(in_area_1(22)))
+    expect scenes.suggested() == "[2,1]"
+    suggestion = coordinator().get("/products/1/suggestions")
+    expect suggestion.int_at("items.0.units") == 22 + units
+    expect suggestion.int_at("items.0.unit_price") == price
+    expect suggestion.text_at("items.0.pickup_on") == scenes.on_day(5)
+
     merger = try_merge(1, 2)
     expect merger.text_at("status") == "done" and merger.json_at("group_ids") == "[2,1]"
     expect merger.int_at("first_id") == 2 and merger.int_at("second_id") == 1
@@ -233,7 +239,7 @@ test "a ready group's terms have to suit the others, even if other terms would" 
     expect refusal(try_merge_all([4, 5, 1])) == "not_short"
     expect coordinator().get("/groups").body == before and notice_count(citra) == 0
     expect coordinator().get("/mergers").int_at("items.size") == 0
-    expect coordinator().get("/products/1/suggestions").int_at("items.size") == 0
+    expect scenes.suggested() == ""
   })
 }
 
@@ -243,7 +249,7 @@ test "a ready group isn't moved to a host with more room" {
     _ = scenes.volunteer(town.indah, 1, 100)
     _ = town.newcomer(in_area_1(6))
     expect group_field(2, "host_id") == "2" and refusal(try_merge(1, 2)) == "no_room"
-    expect coordinator().get("/products/1/suggestions").int_at("items.size") == 0
+    expect scenes.suggested() == ""
 
     _ = town.hadi.post("/hosts/1/leave", "")
     expect try_merge(1, 2).text_at("status") == "done" and group_field(1, "units") == "28"
@@ -257,7 +263,7 @@ test "a ready group takes in nobody while it has no host, or once it's placed" {
     _ = scenes.volunteer(town.indah, 1, 100)
     _ = town.newcomer(in_area_1(6))
     expect refusal(try_merge(1, 2)) == "no_host"
-    expect coordinator().get("/products/1/suggestions").int_at("items.size") == 0
+    expect scenes.suggested() == ""
 
     _ = coordinator().post("/groups/1/find-host", "")
     _ = coordinator().post("/groups/1/place", "")

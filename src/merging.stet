@@ -127,7 +127,7 @@ pub fn objection(groups: [read Candidate], offer: Offer, units: Size, pickup_on:
 }
 
 // Returns the members who are asked, and haven't agreed to the sum of the orders they have now.
-pub fn still_to_ask(groups: [Group], consents: Consents) -> Set<Int> {
+fn still_to_ask(groups: [Group], consents: Consents) -> Set<Int> {
   claim every member_id: Int {
     result.has(member_id)
       == (is_asked(groups, consents, member_id)

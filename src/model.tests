@@ -239,16 +239,7 @@ pub fn Model.is_declined(self, ids: [Int]) -> Bool {
   })
 }
 
-pub fn Model.pairs_to_suggest(self) -> List<[Int; 2]> {
-  var pairs = List<[Int; 2]>()
-  for _, one in @groups {
-    for _, other in @groups {
-      if one.is_ready() or other.is_ready() { continue }
-      if one.id < other.id and not @is_declined([one.id, other.id]) and @can_merge([one, other]) {
-        pairs.push([one.id, other.id])
-      }
-    }
-  }
-
-  pairs
+pub fn Model.can_suggest(self, ids: [Int]) -> Bool {
+  groups = ids.map(id => @groups[id])
+  ids == target_first(groups) and not @is_declined(ids) and @can_merge(groups)
 }

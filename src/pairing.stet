@@ -3,15 +3,32 @@ import ./merging { Candidate, Terms }
 import ./pickup { Host }
 import ./planner
 
-// `first` and `second` are positions among the candidates.
-pub data Pair { first: Size, second: Size, terms: Terms }
+// `group_ids` has the target first, and the rest ascending.
+pub data Plan { group_ids: List<Int>, units: Size, terms: Terms }
+
+fn Plan.of(groups: [read Candidate], take terms: Terms) -> Plan {
+  group_ids = groups.sorted_by(each => (each.shortfall > 0, each.id)).map(each => each.id)
+  Plan { group_ids, units: merging.total_units(groups), terms }
+}
+
+fn Plan.is_complete_pair(self) -> Bool {
+  @group_ids.size == 2 and not @terms.target_is_ready and @units >= @terms.offer.minimum
+}
 
 type Search {
-  candidates: List<Candidate>,
+  candidates: List<Candidate>,  // the short groups
   is_taken: List<Bool>,
+  ready: List<Candidate>,  // those that aren't taken
   hosts: List<Host>,
-  roomiest: Map<Int, Host>,  // by area. If that host can't take a pair, none there can
+  roomiest: Map<Int, Host>,  // by area. If that host can't take a merger, none there can
   avoided: read Set<(Int, Int)>,
+}
+
+// What a pair has to do about its minimum.
+type Aim = complete | stay_short | either
+
+fn are_kept_apart(one: Candidate, other: Candidate, avoided: Set<(Int, Int)>) -> Bool {
+  avoided.has((min(one.id, other.id), max(one.id, other.id)))
 }
 
 spec fn is_match(
@@ -22,6 +39,13 @@ spec fn is_match(
 ) -> Bool {
   not avoided.has((min(one.id, other.id), max(one.id, other.id)))
     and planner.could_merge([one, other], hosts)
+}
+
+spec fn can_join_none(own: Candidate, ready: [Candidate], avoided: Set<(Int, Int)>) -> Bool {
+  every target in ready {
+    avoided.has((min(own.id, target.id), max(own.id, target.id)))
+      or not planner.could_join(own, target)
+  }
 }
 
 spec fn has_no_match(
@@ -35,51 +59,53 @@ spec fn has_no_match(
   }
 }
 
-// Returns up to `limit` pairs with no group in two of them, which can all merge if that's done in
-// this order. Those that reach their minimum come first, and earlier candidates choose first.
-// `avoided` has pairs of ids, with the lower first.
-pub fn pair_up(
+// Returns up to `limit` mergers with no group in two of them, which can all be made if that's done
+// in this order. `candidates` are short, and the earlier ones choose first. `avoided` has pairs of
+// ids, with the lower first.
+pub fn choose_mergers(
   candidates: [Candidate],
+  ready: [Candidate],
   hosts: [Host],
   avoided: Set<(Int, Int)>,
   limit: Int,
-) -> List<Pair> {
+) -> List<Plan> {
   // If any two groups could merge, something is suggested.
   claim if result.is_empty() and limit > 0 {
-    every first in 0..candidates.size { has_no_match(candidates, first, hosts, avoided) }
+    every first in 0..candidates.size {
+      has_no_match(candidates, first, hosts, avoided)
+        and can_join_none(candidates[first], ready, avoided)
+    }
   }
 
-  var pairs = List<Pair>()
+  var plans = List<Plan>()
   var search = Search {
     candidates,
     is_taken: List.filled(candidates.size, false),
+    ready,
     hosts,
     roomiest: roomiest_by_area(hosts),
     avoided,
   }
 
-  spec untouched = search
-  for pass, must_complete in [true, false] {
-    invariant if pairs.is_empty() { identical(search, untouched) }
-
-    // The second pass tries every pair, so if it ends with none, there were none.
-    invariant if pairs.is_empty() and pass == 2 {
-      every earlier in 0..candidates.size { has_no_match(candidates, earlier, hosts, avoided) }
-    }
-
-    for first in 0..candidates.size {
-      invariant if pairs.is_empty() and not must_complete {
-        every earlier in 0..first { has_no_match(candidates, earlier, hosts, avoided) }
-      }
-
-      if pairs.size >= limit { return pairs }
-      pair = search.best_pair(first, must_complete) else continue
-      search.reserve(pair)
-      pairs.push(pair)
-    }
+  for first in 0..candidates.size {
+    if plans.size >= limit { return plans }
+    plans.push(search.reserve(search.best_pair(first, :complete) else continue))
   }
 
-  pairs
+  for first in 0..candidates.size {
+    if plans.size >= limit { return plans }
+    plans.push(search.reserve(search.best_ready_group(first) else continue))
+  }
+
+  for first in 0..candidates.size {
+    if plans.size >= limit { return plans }
+
+    // Room that has been freed may let another pair complete, but it mustn't follow a later kind.
+    aim: Aim = if plans.all(each => each.is_complete_pair()) { :either } else { :stay_short }
+    plans.push(search.reserve(search.best_pair(first, aim) else continue))
+  }
+
+  plans
 }
 
 spec fn are_roomiest(by_area: Map<Int, Host>, hosts: [Host]) -> Bool {
@@ -107,9 +133,9 @@ fn roomiest_by_area(hosts: [Host]) -> Map<Int, Host> {
 
 // Finds the later candidate that leaves the least shortfall, then the lowest price, and then uses
 // the fewest units, since a larger group may complete another.
-fn Search.best_pair(self, first: Size, must_complete: Bool) -> Pair? {
+fn Search.best_pair(self, first: Size, aim: Aim) -> Plan? {
   claim if result is none
-      and not must_complete
+      and aim == :either
       and not @is_taken.has(true)
       and are_roomiest(@roomiest, @hosts) {
     has_no_match(@candidates, first, @hosts, @avoided)
@@ -118,25 +144,25 @@ fn Search.best_pair(self, first: Size, must_complete: Bool) -> Pair? {
   if @is_taken[first] { return none }
   own = @candidates[first]
   hosts = own.limits.areas.filter_map(area_id => @roomiest.get(area_id))
-  var best: Pair? = none, best_rank = (0, 0, 0)
+  var best: Plan? = none, best_rank = (0, 0, 0)
   for second in first + 1..@candidates.size {
     other = @candidates[second]
     units = own.units + other.units
     if @is_taken[second]
-        or (must_complete and units < min(own.offer.minimum, other.offer.minimum)) {
+        or (aim == :complete and units < min(own.offer.minimum, other.offer.minimum)) {
       continue
     }
 
-    if @avoided.has((min(own.id, other.id), max(own.id, other.id))) { continue }
+    if are_kept_apart(own, other, @avoided) { continue }
 
     groups: [read Candidate; 2] = [own, other]
     terms = planner.propose(groups, hosts) catch _ { continue }
     shortfall = terms.offer.shortfall(units)
-    if must_complete and shortfall > 0 { continue }
+    if aim == (if shortfall > 0 { Aim.complete } else { Aim.stay_short }) { continue }
 
     rank: (Int, Int, Int) = (shortfall, terms.unit_price, units)
     if best is none or rank < best_rank {
-      best = Pair { first, second, terms }
+      best = Plan.of(groups, terms)
       best_rank = rank
     }
   }
@@ -144,16 +170,55 @@ fn Search.best_pair(self, first: Size, must_complete: Bool) -> Pair? {
   best
 }
 
-// Takes a pair out of the search, and leaves each host with the room that its merger would.
-fn Search.reserve(edit self, pair: Pair) {
-  for at in [pair.first, pair.second] {
+// Finds the ready group that would give this candidate the lowest price, and then the oldest.
+fn Search.best_ready_group(self, first: Size) -> Plan? {
+  claim if result is none and not @is_taken.has(true) {
+    can_join_none(@candidates[first], @ready, @avoided)
+  }
+
+  if @is_taken[first] { return none }
+  own = @candidates[first]
+  var best: Plan? = none
+  for target in @ready {
+    groups: [read Candidate; 2] = [target, own]
+    host = target.host else continue
+    units = target.units + own.units
+    if best is some(plan)
+        and (plan.terms.unit_price, plan.group_ids[0])
+          < (target.offer.unit_price(units), target.id) {
+      continue
+    }
+
+    // These are much cheaper than drawing up terms, and rule out most groups.
+    if merging.room_left(host, groups) is none
+        or own.objection(target.offer, units, target.pickup_on) is not none
+        or not own.limits.areas.has(host.area_id)
+        or are_kept_apart(own, target, @avoided) {
+      continue
+    }
+
+    best = Plan.of(groups, planner.keep_terms(groups) catch _ { continue })
+  }
+
+  best
+}
+
+// Takes a plan's groups out of the search, and leaves each host with the room that its merger
+// would. A ready group stays where it is, so only the short ones move any units.
+fn Search.reserve(edit self, take plan: Plan) -> Plan {
+  var moved = 0
+  for at in 0..@candidates.size {
+    if not plan.group_ids.has(@candidates[at].id) { continue }
     @is_taken[at] = true
     units = @candidates[at].units
     if @candidates[at].host?.id is some(id) { @add_room(id, units) }
+    moved += units
   }
 
-  @add_room(pair.terms.host.id, -@candidates[pair.first].units - @candidates[pair.second].units)
+  @ready.retain(each => not plan.group_ids.has(each.id))
+  @add_room(plan.terms.host.id, -moved)
   @roomiest = roomiest_by_area(@hosts)
+  plan
 }
 
 fn Search.add_room(edit self, host_id: Int, units: Int) {
@@ -161,7 +226,10 @@ fn Search.add_room(edit self, host_id: Int, units: Int) {
     if host.id == host_id { host.room += units }
   }
 
-  for edit candidate in @candidates {
-    if edit candidate.host is some(host) and host.id == host_id { host.room += units }
-  }
+  for edit candidate in @candidates { add_room_at(edit candidate, host_id, units) }
+  for edit candidate in @ready { add_room_at(edit candidate, host_id, units) }
+}
+
+fn add_room_at(edit candidate: Candidate, host_id: Int, units: Int) {
+  if edit candidate.host is some(host) and host.id == host_id { host.room += units }
 }

@@ -8,38 +8,85 @@ fn paired(
   hosts: [Host],
   avoided: [(Int, Int)] = [],
   limit: Int = 9,
-) -> List<(Int, Int)> {
-  var candidates = List<Candidate>()
+) -> List<List<Int>> {
+  var groups = List<Group>()
   for id, units in sizes {
-    candidates.push(
-      Candidate.of(Group { ..group_of(id, [(id, order(units))]), host: none }, march(1))
-    )
+    groups.push(Group { ..group_of(id, [(id, order(units))]), host: none })
   }
 
-  pair_up(candidates, hosts, Set.of(avoided), limit)
-    .map(pair => (Int(pair.first), Int(pair.second)))
+  plans_for(groups, hosts, avoided, limit).map(plan => plan.group_ids)
+}
+
+fn plans_for(
+  groups: [Group],
+  hosts: [Host],
+  avoided: [(Int, Int)] = [],
+  limit: Int = 9,
+) -> List<Plan> {
+  candidates = groups.map(group => Candidate.of(group, march(1)))
+  short = candidates.filter(each => each.shortfall > 0)
+  ready = candidates.filter(each => each.shortfall == 0)
+  choose_mergers(short, ready, hosts, Set.of(avoided), limit)
 }
 
 fn host(room: Size, id: Int = 1) -> Host { Host { id, area_id: 1, room } }
 
 test "pairs that go ahead come before those that stay short" {
-  expect paired([1, 2, 5, 5], [host(99)]) == [(2, 3), (0, 1)]
-  expect paired([1, 2, 5, 5], [host(99)], limit: 1) == [(2, 3)]
+  expect paired([1, 2, 5, 5], [host(99)]) == [[2, 3], [0, 1]]
+  expect paired([1, 2, 5, 5], [host(99)], limit: 1) == [[2, 3]]
   expect paired([], [host(99)]) == [] and paired([5], [host(99)]) == []
 }
 
 test "a group takes the partner that earns a discount, or else the smallest that's enough" {
-  expect paired([6, 4, 9], [host(99)]) == [(0, 2)]
-  expect paired([6, 8, 4, 2], [host(99)]) == [(0, 2), (1, 3)]
+  expect paired([6, 4, 9], [host(99)]) == [[0, 2]]
+  expect paired([6, 8, 4, 2], [host(99)]) == [[0, 2], [1, 3]]
 }
 
 test "an avoided pair is passed over" {
-  expect paired([5, 5, 6], [host(99)], avoided: [(0, 1)]) == [(0, 2)]
+  expect paired([5, 5, 6], [host(99)], avoided: [(0, 1)]) == [[0, 2]]
 }
 
 test "a host's room isn't promised twice" {
-  expect paired([5, 5, 5, 5], [host(19)]) == [(0, 1)]
-  expect paired([5, 5, 5, 5], [host(19), host(10, id: 2)]) == [(0, 1), (2, 3)]
+  expect paired([5, 5, 5, 5], [host(19)]) == [[0, 1]]
+  expect paired([5, 5, 5, 5], [host(19), host(10, id: 2)]) == [[0, 1], [2, 3]]
+}
+
+// Group n has this many units, and is at this host's.
+fn hosted(sizes: [(Units, Host)]) -> List<Group> {
+  var groups = List<Group>()
+  for id, (units, host) in sizes {
+    groups.push(Group { ..group_of(id, [(id, order(units))]), host })
+  }
+
+  groups
+}
+
+fn ids_of(plans: [Plan]) -> List<List<Int>> { plans.map(plan => plan.group_ids) }
+
+test "a short group joins the ready one with the lowest price, and then the oldest" {
+  hadi = host(99)
+  groups = hosted([(10, hadi), (11, hadi), (14, hadi), (1, hadi), (1, hadi)])
+  expect ids_of(plans_for(groups, [hadi])) == [[2, 3], [0, 4]]
+  expect ids_of(plans_for(groups, [hadi], avoided: [(2, 3)])) == [[0, 3], [2, 4]]
+}
+
+test "a ready group's host has the room that earlier suggestions leave" {
+  (hadi, indah) = (host(1), host(0, id: 2))
+  groups = hosted([(10, hadi), (10, hadi), (1, indah), (1, indah)])
+  expect ids_of(plans_for(groups, [hadi, indah])) == [[0, 2]]
+}
+
+test "a pair that completes with freed room is never listed after a later kind" {
+  // Groups 0 and 1 have no room until 2 and 3 have left Hadi for Indah.
+  (hadi, indah, joko) = (host(0), Host { id: 2, area_id: 2, room: 5 }, host(0, id: 3))
+  var groups = hosted([(5, hadi), (5, joko), (5, hadi), (5, indah)])
+  for id in [0, 1] { groups[id].orders[id] = order(5, [1]) }
+  groups[3].orders[3] = order(5, [2])
+  avoided = [(0, 2), (1, 2)]
+  expect ids_of(plans_for(groups, [hadi, indah, joko], avoided)) == [[2, 3], [0, 1]]
+
+  groups[3].orders[3] = order(10, [2])
+  expect ids_of(plans_for(groups, [hadi, indah, joko], avoided)) == [[3, 2]]
 }
 
 type Few = Int where 0 <= it <= 2
@@ -54,23 +101,18 @@ test "pairs made in order never overfill a host, or share a group" (
   capacities = [0, 1, 2].map(id => loads[id] + 3 * spare[id])
   hosts = [0, 1, 2].map(id => host(3 * spare[id], id))
 
-  var candidates = List<Candidate>()
-  for id, (host_id, units) in sizes {
-    group = Group { ..group_of(id, [(id, order(units))]), host: hosts[host_id] }
-    candidates.push(Candidate.of(group, march(1)))
-  }
-
+  groups = hosted(sizes.map(((host_id, units)) => (Units(units), hosts[host_id])))
   var merged = Set<Int>()
-  for pair in pair_up(candidates, hosts, Set(), 9) {
-    for at in [pair.first, pair.second] {
+  for plan in plans_for(groups, hosts) {
+    for at in plan.group_ids {
       expect not merged.has(at)
       merged.add(at)
       (host_id, units) = sizes[at]
       loads[host_id] -= units
-      loads[pair.terms.host.id] += units
+      loads[plan.terms.host.id] += units
     }
 
-    expect loads[pair.terms.host.id] <= capacities[pair.terms.host.id]
+    expect loads[plan.terms.host.id] <= capacities[plan.terms.host.id]
   }
 }
 
@@ -78,7 +120,16 @@ test "pairs made in order never overfill a host, or share a group" (
 // Host n lives in area n % 3. A group's member accepts their host's area, and any that are listed.
 
 type HostId = Int where 0 <= it <= 3
-data Sketch { units: Short, offer: Few, day: Few, patience: Few, host_id: HostId?, areas: [Few; 2] }
+type Varied = Int where 1 <= it <= 13
+
+data Sketch {
+  units: Varied,
+  offer: Few,
+  day: Few,
+  patience: Few,
+  host_id: HostId?,
+  areas: [Few; 2],
+}
 
 fn offer_of(pick: Few) -> Offer {
   steep = Discount { from_units: 13, unit_price: 60_000 }
@@ -110,19 +161,26 @@ fn Market.new(sketches: [Sketch], spare: [Few]) -> Market {
   Market { groups, hosts }
 }
 
-// Tries every offer, date and host on two groups. Returns the least shortfall that they can have
+fn Market.is_ready(self, id: Int) -> Bool { @groups[id].units() >= @groups[id].offer.minimum }
+
+// Tries every offer, date and host on some groups. Returns the least shortfall that they can have
 // together, and then the lowest price, or none if they can't merge.
-fn Market.best_outcome(self, first: Int, second: Int) -> (Int, Int)? {
-  (one, other) = (@groups[first], @groups[second])
+fn Market.best_outcome(self, ids: [Int]) -> (Int, Int)? {
+  target_is_ready = ids.any(id => @is_ready(id))
+  groups = ids.sorted_by(id => not @is_ready(id)).map(id => @groups[id])
   var outcomes = List<(Int, Int)>()
-  for offer in [one.offer, other.offer] {
-    for pickup_on in [one.pickup_on, other.pickup_on] {
+  for offer in groups.map(group => group.offer) {
+    for pickup_on in groups.map(group => group.pickup_on) {
       for each in @hosts {
-        terms = Terms { offer, unit_price: offer.base_price, pickup_on, host: each }
-        merged = merging.merge([one, other], terms, merging.Consents {}, march(1)) catch _ {
-          continue
+        terms = Terms {
+          offer,
+          unit_price: offer.base_price,
+          pickup_on,
+          host: each,
+          target_is_ready,
         }
 
+        merged = merging.merge(groups, terms, merging.Consents {}, march(1)) catch _ { continue }
         outcomes.push(outcome_of(merged))
       }
     }
@@ -139,7 +197,7 @@ fn Market.possible_pairs(self, avoided: Set<(Int, Int)>) -> List<(Int, Int)> {
   var pairs = List<(Int, Int)>()
   for first in 0..@groups.size {
     for second in first + 1..@groups.size {
-      if not avoided.has((first, second)) and @best_outcome(first, second) is not none {
+      if not avoided.has((first, second)) and @best_outcome([first, second]) is not none {
         pairs.push((first, second))
       }
     }
@@ -148,43 +206,53 @@ fn Market.possible_pairs(self, avoided: Set<(Int, Int)>) -> List<(Int, Int)> {
   pairs
 }
 
-// Makes a suggested merger, and takes both groups off the market.
-fn Market.make(edit self, pair: Pair) -> Group {
-  expect pair.terms.host == @hosts[pair.terms.host.id]
-  merged = merging.merge(
-    [@groups[pair.first], @groups[pair.second]],
-    pair.terms,
-    merging.Consents {},
-    march(1),
-  )
-  for at in [pair.first, pair.second] {
-    if @groups[at].host?.id is some(id) { @hosts[id].room += @groups[at].units() }
-    @groups[at].status = :merged
+// Makes a suggested merger on the terms that starting it would give, and takes its groups off the
+// market.
+fn Market.make(edit self, plan: Plan) -> Group {
+  groups = plan.group_ids.map(id => @groups[id])
+  expect planner.terms_for(groups, @hosts, march(1)) == plan.terms
+  merged = merging.merge(groups, plan.terms, merging.Consents {}, march(1))
+  for group in groups {
+    if group.host?.id is some(id) { @hosts[id].room += group.units() }
+    @groups[group.id].status = :merged
   }
 
-  @hosts[pair.terms.host.id].room -= merged.units()
+  expect plan.units == merged.units()
+  @hosts[plan.terms.host.id].room -= merged.units()
+  for edit group in @groups { group.host = group.host.map(host => @hosts[host.id]) }
   merged
 }
 
+// Numbers the kinds of suggestion as they're listed.
+fn kind_of(plan: Plan) -> Int {
+  if plan.terms.target_is_ready { return 3 }
+  if plan.group_ids.size > 2 { return 2 }
+  if plan.units >= plan.terms.offer.minimum { 1 } else { 4 }
+}
+
 test "each suggestion can be made, on its best terms, and no two groups that could merge are left" (
-  sketches: [Sketch; 7],
+  sketches: [Sketch; 9],
   spare: [Few; 4],
   declined: [Few; 2],
 ) {
   var market = Market(sketches, spare)
   avoided = Set.of(declined.map(id => (Int(id), id + 1)))
-  candidates = market.groups.map(group => Candidate.of(group, march(1)))
 
   // A merger can free a host's room or use it up, so these are the pairs that stay possible.
   var possible = market.possible_pairs(avoided)
-  can_complete =
-    possible.any(((first, second)) => market.best_outcome(first, second) is some((0, _)))
-  for at, pair in pair_up(candidates, market.hosts, avoided, 9) {
-    expect not avoided.has((Int(pair.first), Int(pair.second)))
-    best = market.best_outcome(pair.first, pair.second)
-    outcome = outcome_of(market.make(pair))
-    expect best == outcome
-    if at == 0 { expect (outcome.0 == 0) == can_complete }
+  can_complete = possible.any(
+    ((first, second)) => not market.is_ready(first)
+      and not market.is_ready(second)
+      and market.best_outcome([first, second]) is some((0, _))
+  )
+
+  plans = plans_for(market.groups, market.hosts, avoided.keys())
+  expect plans.map(kind_of).is_sorted()
+  for at, plan in plans {
+    expect not avoided.any(((one, other)) => plan.group_ids.has(one) and plan.group_ids.has(other))
+    best = market.best_outcome(plan.group_ids)
+    expect best == outcome_of(market.make(plan))
+    if at == 0 { expect (kind_of(plan) == 1) == can_complete }
 
     still_possible = market.possible_pairs(avoided)
     possible.retain(each => still_possible.has(each))

@@ -38,6 +38,16 @@ pub spec fn could_merge(groups: [read Candidate], hosts: [Host]) -> Bool {
     and any group in groups { has_day(groups, group.offer) }
 }
 
+// The offer, date and host of a ready target suit a short group, and that host has room for it.
+pub spec fn could_join(short: Candidate, target: Candidate) -> Bool {
+  merging.belong_together([target, short])
+    and target.shortfall == 0
+    and short.shortfall > 0
+    and suits_all([target, short], target.offer, target.pickup_on)
+    and target.host is some(host)
+    and can_stay(host, [target, short])
+}
+
 // The terms have one of the groups' offers and dates, and one of their hosts or a free one.
 spec fn is_available(terms: Terms, groups: [Group], hosts: [Host]) -> Bool {
   (any group in groups { terms.offer == group.offer })

@@ -368,13 +368,13 @@ fn World.check_questions(self, member: Int) {
   expect items<Question>(@members[member], "/questions") == expected
 }
 
-data Suggestion is Json { group_ids: [Int; 2] }
+data Suggestion is Json { group_ids: List<Int> }
 
 fn World.check_suggestions(self) {
-  possible = @model.pairs_to_suggest()
+  ids = @model.groups.keys()
   match items<Suggestion>(coordinator(), "/products/{@town.rice}/suggestions").first() {
-    some(first) => expect possible.has(first.group_ids)
-    none => expect possible == []
+    some(first) => expect @model.can_suggest(first.group_ids)
+    none => expect not ids.any(one => ids.any(other => @model.can_suggest([one, other])))
   }
 }
 

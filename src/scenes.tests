@@ -159,6 +159,14 @@ pub fn Town.newcomer(self, first: OrderBody, day: Int = 5, offer_id: Int? = none
 
 pub fn group_field(id: Int, field: Str) -> Text { coordinator().get("/groups/{id}").json_at(field) }
 
+// Returns the ids of the groups in each suggestion for the first product, as in "[1,2] [4,3]".
+pub fn suggested() -> Text {
+  reply = coordinator().get("/products/1/suggestions")
+  List
+    .filled_by(Size(reply.int_at("items.size")), i => reply.json_at("items.{i}.group_ids"))
+    .join(" ")
+}
+
 // Time passes quickest while the server is off.
 pub fn skip_days(days: Int) {
   scenarios.kill()

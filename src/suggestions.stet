@@ -1,4 +1,4 @@
-// Proposes mergers among a product's short groups, for a coordinator to start.
+// Proposes mergers among a product's open groups, for a coordinator to start.
 import json { Json }
 import sql { Row }
 import time { Date }
@@ -10,9 +10,10 @@ import ./api
 import ./catalog
 import ./group { Group }
 import ./group_store
-import ./merging { Candidate, Consents }
-import ./pairing
-import ./pickup { Host }
+import ./merging { Candidate }
+import ./pairing { Plan }
+import ./pickup { Host, Limits }
+import ./pricing { Rupiah }
 
 pub fn add_routes(edit router: http.Router<Text>) {
   router.read("GET /products/:id/suggestions", suggest)
@@ -22,7 +23,7 @@ type Limit = Int where 1 <= it <= 100
 data Wanted is http.Query { limit: Limit = 20 }
 
 data Suggestion {
-  group_ids: [Int; 2],
+  group_ids: List<Int>,
   units: Int,
   units_short: Int,
   offer_id: Int,
@@ -36,22 +37,35 @@ data Suggestion {
 data Suggestions is Json { items: List<Suggestion> }
 
 // What there is to choose from, at one moment.
-data Market { groups: List<Group>, hosts: List<Host>, declined: Set<(Int, Int)> }
+data Market {
+  short: List<Group>,
+  ready: List<Candidate>,
+  hosts: List<Host>,
+  declined: Set<(Int, Int)>,
+}
 
 fn suggest(_: Staff<Text>, request: http.Request, id: Int, wanted: Wanted) -> Suggestions {
   today = api.today()
   market = db.snapshot(tx => load(edit tx, id, today))
-  request.compute(() => Suggestions { items: market.suggestions(today, wanted.limit) })
+  plans = request.compute(() => market.plans(today, wanted.limit))
+  db.snapshot(tx => Suggestions { items: plans.map(plan => describe(edit tx, plan)) })
 }
 
 data Declined is Row { first_id: Int, second_id: Int }
 
+fn is_free_to_merge(product_id: Int, today: Date) -> sql.Fragment<Group> {
+  """
+    product_id = {product_id} and status = 'open' and pickup_on > {today}
+    and id not in (
+      select group_id from merger_group join merger on merger.id = merger_id where merger.status = 'asking')
+    """
+}
+
 fn load(edit tx: Tx, product_id: Int, today: Date) -> Market {
   catalog.check_product(edit tx, product_id)
-  groups = group_store.load_all(edit tx, """
-    product_id = {product_id} and status = 'open' and pickup_on > {today}
+  short = group_store.load_all(edit tx, """
+    {is_free_to_merge(product_id, today)}
     and units < (select minimum from offer where offer.id = buying_group.offer_id)
-    and id not in (select group_id from merger_group join merger on merger.id = merger_id where merger.status = 'asking')
     """)
 
   // Two of a declined merger's groups aren't put together while the member who said no is in both.
@@ -67,31 +81,74 @@ fn load(edit tx: Tx, product_id: Int, today: Date) -> Market {
     from held one join held other on other.merger_id = one.merger_id and one.group_id < other.group_id
     """)
 
+  hosts = group_store.hosts_for(edit tx, short)
   Market {
-    hosts: group_store.hosts_for(edit tx, groups),
+    short,
+    ready: load_ready(edit tx, product_id, today, hosts),
+    hosts,
     declined: Set.of(declined.map(pair => (pair.first_id, pair.second_id))),
-    groups,
   }
 }
 
-fn Market.suggestions(self, today: Date, limit: Int) -> List<Suggestion> {
-  candidates = @groups.map(each => Candidate.of(each, today)) catch _ {
-    panic("only open, short groups are loaded")
+data ReadyRow is Row {
+  id: Int,
+  offer_id: Int,
+  units: Size,
+  unit_price: Rupiah,
+  pickup_on: Date,
+  host_id: Int?,
+}
+
+// Returns the ready groups that are at one of these hosts'. They may have very many orders, which
+// aren't loaded: a ready group keeps its area and date, and those suit all of its members.
+fn load_ready(edit tx: Tx, product_id: Int, today: Date, hosts: [Host]) -> List<Candidate> {
+  rows = tx.all<ReadyRow>("""
+    select * from buying_group where {is_free_to_merge(product_id, today)}
+    and units >= (select minimum from offer where offer.id = buying_group.offer_id) order by id
+    """)
+  offers = catalog.offers_by_id(edit tx, Set.of(rows.map(found => found.offer_id)).keys())
+  by_id = Map.of(hosts, host => (host.id, host))
+  rows.filter_map(found => {
+    ReadyRow { id, units, unit_price, pickup_on, .. } = found
+    host = try by_id.get(try found.host_id)
+    limits = Limits { areas: [host.area_id], latest_on: pickup_on }
+    offer = offers[found.offer_id]
+    some(Candidate {
+      id,
+      product_id,
+      offer,
+      units,
+      unit_price,
+      shortfall: 0,
+      pickup_on,
+      host,
+      limits,
+    })
+  })
+}
+
+fn Market.plans(self, today: Date, limit: Int) -> List<Plan> {
+  candidates = @short.map(each => Candidate.of(each, today)) catch _ {
+    panic("only open groups are loaded")
   }
 
-  pairing.pair_up(candidates, @hosts, @declined, limit).map(pair => {
-    (first, second, terms) = (@groups[pair.first], @groups[pair.second], pair.terms)
-    units = first.units() + second.units()
-    Suggestion {
-      group_ids: [min(first.id, second.id), max(first.id, second.id)],
-      units,
-      units_short: terms.offer.shortfall(units),
-      offer_id: terms.offer.id,
-      unit_price: terms.unit_price,
-      pickup_on: terms.pickup_on,
-      host_id: terms.host.id,
-      area_id: terms.host.area_id,
-      members_to_ask: merging.still_to_ask([first, second], Consents {}).keys(),
-    }
-  })
+  pairing.choose_mergers(candidates, @ready, @hosts, @declined, limit)
+}
+
+fn describe(edit tx: Tx, plan: Plan) -> Suggestion {
+  Plan { group_ids, units, terms } = plan
+  Suggestion {
+    group_ids,
+    units,
+    units_short: terms.offer.shortfall(units),
+    offer_id: terms.offer.id,
+    unit_price: terms.unit_price,
+    pickup_on: terms.pickup_on,
+    host_id: terms.host.id,
+    area_id: terms.host.area_id,
+    members_to_ask: tx.all<Int>("""
+      select member_id from {access.all_orders()} where group_id = any({group_ids})
+      group by member_id having count(*) > 1 order by member_id
+      """),
+  }
 }

@@ -1,6 +1,8 @@
 import keys { KeyChecks }
 import server/scenarios
-import ./scenes { add_member, coordinator, order, reply_to, try_join, try_merge, with_town }
+import ./scenes {
+  add_member, coordinator, order, reply_to, try_join, try_merge, with_town, in_area_1, suggested,
+}
 
 with scenarios
 with Keys, KeyChecks = scenes.fake_keys()
@@ -16,15 +18,13 @@ test "suggested mergers can all be made in order, on the terms that were shown" 
     expect town.hadi.get(path).status() == 403
     expect coordinator().get("/products/99/suggestions").status() == 404
 
-    suggested = coordinator().get(path)
-    expect suggested.int_at("items.size") == 2
+    listed = coordinator().get(path)
+    expect listed.int_at("items.size") == 2
     for i in 0..2 {
-      made = try_merge(
-        suggested.int_at("items.{i}.group_ids.0"),
-        suggested.int_at("items.{i}.group_ids.1"),
-      )
+      made =
+        try_merge(listed.int_at("items.{i}.group_ids.0"), listed.int_at("items.{i}.group_ids.1"))
       for field in ["offer_id", "unit_price", "pickup_on", "host_id", "area_id"] {
-        expect made.json_at(field) == suggested.json_at("items.{i}.{field}")
+        expect made.json_at(field) == listed.json_at("items.{i}.{field}")
       }
     }
 
@@ -47,5 +47,33 @@ test "a pair isn't suggested while it's waiting, or while someone who said no is
     expect coordinator().get(path).int_at("items.size") == 0
     _ = ani.delete("/groups/{second}/order")
     expect coordinator().get(path).json_at("items.0.members_to_ask") == "[]"
+  })
+}
+
+test "the short group with the earliest date is the first to choose a ready one, and then the oldest" {
+  scenes.with_discount_at_30(town => {
+    for (units, day) in [(1, 5), (1, 4), (1, 4), (1, 5), (20, 6), (20, 3), (29, 5)] {
+      _ = town.newcomer(in_area_1(units), day)
+    }
+
+    expect suggested() == "[7,2] [5,3] [6,1]"
+    expect coordinator().get("/products/1/suggestions?limit=2").int_at("items.size") == 2
+  })
+}
+
+test "a ready group isn't suggested while it waits, or with a group that its member said no to" {
+  scenes.with_discount_at_30(town => {
+    ani = town.newcomer(in_area_1(3))
+    _ = town.newcomer(in_area_1(20))
+    _ = try_join(ani, 2, in_area_1(1))
+    expect coordinator().get("/products/1/suggestions").json_at("items.0.members_to_ask") == "[4]"
+
+    _ = try_merge(1, 2)
+    _ = town.newcomer(in_area_1(2), day: 6)
+    expect suggested() == ""
+    _ = reply_to(ani, 1, false)
+    expect suggested() == "[2,3]"
+    _ = ani.delete("/groups/2/order")
+    expect suggested() == "[2,1]"
   })
 }
