@@ -165,6 +165,11 @@ test "three groups merge when no two of them can wait for the same date" {
       for (one, other) in [(1, 2), (1, 3), (2, 3)] {
         expect refusal(try_merge(one, other)) == "date_too_late"
       }
+
+      suggestion = coordinator().get("/products/1/suggestions")
+      expect scenes.suggested() == "[1,2,3]" and suggestion.int_at("items.0.units") == 22
+      expect suggestion.int_at("items.0.unit_price") == 70_000
+      expect suggestion.text_at("items.0.pickup_on") == scenes.on_day(3)
     }
 
     expect try_merge_all([1, 2, 3]).text_at("status") == "done"

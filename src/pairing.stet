@@ -92,6 +92,8 @@ pub fn choose_mergers(
     plans.push(search.reserve(search.best_pair(first, :complete) else continue))
   }
 
+  plans.append(search.take_larger_sets(limit - plans.size))
+
   for first in 0..candidates.size {
     if plans.size >= limit { return plans }
     plans.push(search.reserve(search.best_ready_group(first) else continue))
@@ -131,6 +133,11 @@ fn roomiest_by_area(hosts: [Host]) -> Map<Int, Host> {
   roomiest
 }
 
+// Returns the hosts who might step in for a merger that has this group.
+fn Search.hosts_for(self, own: Candidate) -> List<Host> {
+  own.limits.areas.filter_map(area_id => @roomiest.get(area_id))
+}
+
 // Finds the later candidate that leaves the least shortfall, then the lowest price, and then uses
 // the fewest units, since a larger group may complete another.
 fn Search.best_pair(self, first: Size, aim: Aim) -> Plan? {
@@ -143,7 +150,7 @@ fn Search.best_pair(self, first: Size, aim: Aim) -> Plan? {
 
   if @is_taken[first] { return none }
   own = @candidates[first]
-  hosts = own.limits.areas.filter_map(area_id => @roomiest.get(area_id))
+  hosts = @hosts_for(own)
   var best: Plan? = none, best_rank = (0, 0, 0)
   for second in first + 1..@candidates.size {
     other = @candidates[second]
@@ -168,6 +175,83 @@ fn Search.best_pair(self, first: Size, aim: Aim) -> Plan? {
   }
 
   best
+}
+
+// Short groups that are on one offer and accept one area, from the smallest to the largest. Any of
+// them that reach its minimum can take the earliest of their dates, so they only need a host's
+// room.
+data Lineup { area_id: Int, positions: List<Size> }
+
+// Takes up to `limit` sets of three to five groups that reach their minimum together.
+fn Search.take_larger_sets(edit self, limit: Int) -> List<Plan> {
+  claim if result.is_empty() { identical(self, old self) }
+
+  // A group that's kept apart from another could hide a set, so the first lineups leave those out.
+  declined = Set.of(@avoided.keys().flat_map(((one, other)) => [one, other]))
+  var lineups = @line_up(declined)
+  if not declined.is_empty() { lineups.append(@line_up(Set())) }
+
+  // One set may free the room that another needs, so this goes round until it finds no more.
+  var plans = List<Plan>()
+  loop {
+    found_before = plans.size
+    for lineup in lineups {
+      while plans.size < limit { plans.push(@reserve(@first_set(lineup) else break)) }
+    }
+
+    if plans.size == found_before { return plans }
+  }
+}
+
+fn Search.line_up(self, left_out: Set<Int>) -> List<Lineup> {
+  var by_size = List.filled_by(@candidates.size, at => at)
+  by_size.retain(at => not left_out.has(@candidates[at].id))
+  by_size.sort_by_int(at => @candidates[at].units)
+
+  var lineups = Map<(Int, Int), List<Size>>()
+  for at in by_size {
+    for area_id in @candidates[at].limits.areas {
+      edit positions = lineups.get_or_insert((@candidates[at].offer.id, area_id), [])
+      if positions.last() != at { positions.push(at) }
+    }
+  }
+
+  lineups.map(((_, area_id), positions) => Lineup { area_id, positions })
+}
+
+// Tries each run of three neighbors in a lineup, then of four and then of five. From one run to the
+// next, the total grows by less than the minimum. So if any set reaches the minimum then some run
+// does, with under twice as many units, unless even the three smallest have more.
+fn Search.first_set(self, lineup: Lineup) -> Plan? {
+  roomiest = try @roomiest.get(lineup.area_id)
+  var free = List<read Candidate>()
+  for at in lineup.positions {
+    if not @is_taken[at] { free.push(@candidates[at]) }
+  }
+
+  for count in 3..=5 {
+    for end in count..=free.size {
+      groups = free[end - count..end]
+      units = merging.total_units(groups)
+      if units < groups[0].offer.minimum { continue }
+
+      // This is much cheaper than drawing up terms.
+      has_room = units <= roomiest.room
+        or groups.any(
+          each => each.host is some(own)
+            and own.area_id == lineup.area_id
+            and merging.room_left(own, groups) is not none
+        )
+      if not has_room
+          or groups.any(one => groups.any(other => are_kept_apart(one, other, @avoided))) {
+        continue
+      }
+
+      return Plan.of(groups, planner.propose(groups, @hosts_for(groups[0])) catch _ { continue })
+    }
+  }
+
+  none
 }
 
 // Finds the ready group that would give this candidate the lowest price, and then the oldest.

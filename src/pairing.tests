@@ -89,6 +89,36 @@ test "a pair that completes with freed room is never listed after a later kind" 
   expect ids_of(plans_for(groups, [hadi, indah, joko], avoided)) == [[3, 2]]
 }
 
+test "three to five groups are suggested if they go ahead, and not six" {
+  expect paired([3, 4, 3], [host(99)]) == [[0, 1, 2]]
+  expect paired([1, 2, 2, 2, 2, 2], [host(99)]) == [[1, 2, 3, 4, 5]]
+  expect paired([1, 1, 2, 2, 2, 2], [host(99)]) == [[0, 2], [1, 3], [4, 5]]
+}
+
+test "a larger set has no two groups that are kept apart, and those don't hide another set" {
+  expect paired([4, 4, 4], [host(99)], avoided: [(0, 2)]) == [[0, 1]]
+  expect paired([4, 4, 4], [host(99)], avoided: [(0, 9)]) == [[0, 1, 2]]
+  expect paired([4, 4, 4, 4, 4, 4, 4], [host(20)], avoided: [(1, 2), (4, 5)])[0] == [0, 3, 6]
+}
+
+test "a group that lists an area twice is only counted once" {
+  groups = [0, 1, 2].map(id => group_of(id, [(id, order(4, [1, 1]))]))
+  expect ids_of(plans_for(groups, [host(99, id: 9)])) == [[0, 1, 2]]
+}
+
+test "a larger set is found in the room that a later one frees" {
+  // The first three only accept area 1, where Hadi is full until the others leave for Indah.
+  (hadi, indah) = (host(0), Host { id: 2, area_id: 2, room: 12 })
+  var groups = hosted(List.filled(6, (4, hadi)))
+  for id in 0..3 {
+    groups[id] = Group { ..group_of(id, [(id, order(4, [1]))]), host: none }
+  }
+
+  groups[5] = Group { ..group_of(5, [(5, order(4, [2]))]), host: none }
+  groups[0].host = hadi
+  expect ids_of(plans_for(groups, [hadi, indah])) == [[3, 4, 5], [0, 1, 2]]
+}
+
 type Few = Int where 0 <= it <= 2
 type Short = Int where 1 <= it <= 9
 
@@ -142,7 +172,7 @@ fn offer_of(pick: Few) -> Offer {
 
 type Market { groups: List<Group>, hosts: List<Host> }
 
-fn Market.new(sketches: [Sketch], spare: [Few]) -> Market {
+fn Market.new(sketches: [Sketch], spare: [Size]) -> Market {
   hosts = List.filled_by(spare.size, id => Host { id, area_id: id % 3, room: 6 * spare[id] })
   var groups = List<Group>()
   for id, sketch in sketches {
@@ -235,7 +265,7 @@ test "each suggestion can be made, on its best terms, and no two groups that cou
   spare: [Few; 4],
   declined: [Few; 2],
 ) {
-  var market = Market(sketches, spare)
+  var market = Market(sketches, spare.map(each => Size(each)))
   avoided = Set.of(declined.map(id => (Int(id), id + 1)))
 
   // A merger can free a host's room or use it up, so these are the pairs that stay possible.
@@ -259,4 +289,50 @@ test "each suggestion can be made, on its best terms, and no two groups that cou
   }
 
   expect possible == []
+}
+
+// Three to five of these groups share an offer and reach its minimum, with `chosen` among them, and
+// a host in an area that they all accept has room for twice that.
+fn Market.has_promised_set(self, ids: [Int], chosen: [Int] = []) -> Bool {
+  groups = chosen.map(id => @groups[id])
+  if groups.size >= 3 {
+    offer = groups[0].offer
+    is_promised = groups.all(group => group.offer == offer)
+      and groups.sum(group => group.units()) >= offer.minimum
+      and @hosts.any(
+        each => each.room >= 2 * offer.minimum
+          and groups.all(group => group.common_areas().has(each.area_id))
+      )
+    if is_promised { return true }
+  }
+
+  if chosen.size == 5 { return false }
+  for at, id in ids {
+    if @has_promised_set(ids[at + 1..], chosen + [id]) { return true }
+  }
+
+  false
+}
+
+type Small = Int where 1 <= it <= 6
+type Spare = Int where 2 <= it <= 7
+
+test "no set that the search has to find is left" (
+  sketches: [(Sketch, Small); 11],
+  spare: [Spare; 4],
+  declined: [Few; 2],
+) {
+  small = sketches.map(((sketch, units)) => Sketch { ..sketch, units, offer: sketch.offer % 2 })
+  var market = Market(small, spare.map(each => Size(each)))
+  avoided = declined.map(id => (Int(id), id + 1))
+  for plan in plans_for(market.groups, market.hosts, avoided) {
+    expect not avoided.any(((one, other)) => plan.group_ids.has(one) and plan.group_ids.has(other))
+    if kind_of(plan) > 2 { break }
+    expect outcome_of(market.make(plan)).0 == 0
+  }
+
+  left = market.groups.filter(group => group.status == :open).map(group => group.id)
+  expect not market.has_promised_set(
+    left.filter(id => not avoided.any(((one, other)) => id == one or id == other))
+  )
 }

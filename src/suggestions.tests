@@ -77,3 +77,20 @@ test "a ready group isn't suggested while it waits, or with a group that its mem
     expect suggested() == "[2,1]"
   })
 }
+
+test "the four kinds of suggestion come in order" {
+  scenes.with_discount_at_30(town => {
+    for name in ["Cikini", "Senen"] { _ = scenes.add_area(name) }
+    for area_id in 2..=4 { _ = scenes.volunteer(add_member("host"), area_id, 100) }
+    sizes: List<List<Int>> = [[4, 4], [20, 5], [7, 7, 7], [10, 10]]
+    for at, in_area in sizes {
+      for units in in_area { _ = town.newcomer(order(units, [at + 1], latest: 10)) }
+    }
+
+    expect suggested() == "[8,9] [5,6,7] [3,4] [1,2]"
+    for limit in 1..=3 {
+      expect coordinator().get("/products/1/suggestions?limit={limit}").int_at("items.size")
+        == limit
+    }
+  })
+}
