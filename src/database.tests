@@ -126,10 +126,10 @@ fn add_order(member_id: Int, units: Int, areas: [Int] = [1], latest: Int = 20) -
     """
 }
 
-fn add_pledge(member_id: Int, units: Int) -> sql.Statement {
+fn add_pledge(member_id: Int, units: Int, areas: [Int] = [1]) -> sql.Statement {
   """
     insert into {access.all_pledges()} (group_id, member_id, units, areas, latest_on)
-    values (1, {member_id}, {units}, array[1], '2027-03-20')
+    values (1, {member_id}, {units}, {areas}::bigint[], '2027-03-20')
     """
 }
 
@@ -244,9 +244,8 @@ test "the database lets a purchase go ahead only with a host, and then keeps it 
   with_town(town => {
     _ = try_join(add_member("budi"), town.open(town.indah, order(10)), order(1))
     no_host: sql.Statement = "update buying_group set host_id = null, area_id = null"
-    leave: sql.Statement = "update {access.all_hosts()} set left_at = now()"
     (place, deliver) = (set_status("placed"), set_status("delivered"))
-    expect outcome([no_host, leave, place]) == "goes_ahead_with_host"
+    expect outcome([no_host, place]) == "goes_ahead_with_host"
     expect_refused("closed_group_is_fixed", deliver)
     expect outcome([place]) == "saved"
 
@@ -270,13 +269,11 @@ test "the database lets a purchase go ahead only with a host, and then keeps it 
   })
 }
 
-test "the database keeps a ready group's id, offer and date, and its host unless they leave" {
+test "the database keeps a ready group's id, offer and date, and its host as it takes in units" {
   with_town(town => {
     _ = town.open(add_member("ani"), order(10))
     _ = scenes.add_offer(town.rice)
     rule = "ready_group_keeps_terms"
-    move: sql.Statement = "update buying_group set host_id = 2, area_id = 2"
-    expect_refused(rule, move)
     expect_refused(rule, "update buying_group set offer_id = 2")
     expect_refused(rule, "update buying_group set pickup_on = '2027-03-09'")
     expect outcome([
@@ -284,8 +281,11 @@ test "the database keeps a ready group's id, offer and date, and its host unless
       "delete from {access.all_orders()}",
       "update buying_group set status = 'merged', units = 0",
     ]) == rule
-    expect outcome([move, "update {access.all_hosts()} set left_at = now() where id = 1"])
-      == "saved"
+
+    new_order = [add_order(2, 1, [1, 2]), add_pledge(2, 1, [1, 2])]
+    move: List<sql.Statement> = ["update buying_group set host_id = 2, area_id = 2, units = 11"]
+    expect outcome(new_order + move) == rule
+    expect outcome(["update buying_group set host_id = 2, area_id = 2"]) == "saved"
   })
 }
 
