@@ -55,6 +55,29 @@ def set_up():
     }
 
 
+def set_up_ready():
+    """The same for a merger of three groups, whose target is ready and isn't the oldest."""
+    ani, citra = map(add_member, ["ani", "citra"])
+    area = ok("POST", "/areas", {"name": next(names)})["id"]
+    volunteer = {"area_id": area, "address": "Jalan Melati", "capacity": 100}
+    host = ok("POST", "/hosts", volunteer, add_member("hadi"))["id"]
+    order = {"units": 1, "areas": [area], "latest_on": DAY}
+    oldest, ready, newest = [
+        ok("POST", "/groups", {"offer_id": 1, "pickup_on": DAY, "order": {**order, "units": units}}, who)["id"]
+        for who, units in [(ani, 1), (add_member("budi"), 10), (add_member("dewi"), 1)]]
+    for group in [oldest, newest]:
+        ok("POST", f"/groups/{group}/order", order, citra)
+    merger = ok("POST", "/mergers", {"group_ids": [oldest, ready, newest]})["id"]
+    return {
+        "say yes": ("POST", f"/mergers/{merger}/answer", {"combine": True}, citra),
+        "withdraw from the oldest": ("DELETE", f"/groups/{oldest}/order", None, citra),
+        "withdraw from the newest": ("DELETE", f"/groups/{newest}/order", None, citra),
+        "join the ready one": ("POST", f"/groups/{ready}/order", order, ani),
+        "place the ready one": ("POST", f"/groups/{ready}/place"),
+        "leave": ("POST", f"/hosts/{host}/leave"),
+    }
+
+
 def count_deadlocks():
     with open(f"server-{PORT}.log") as log:
         return log.read().count("40P01")
@@ -66,10 +89,11 @@ with running(), ThreadPoolExecutor(2) as pool:
     slow_down_writes()
 
     deadlocked = []
-    for pair in itertools.combinations(set_up(), 2):
-        requests, before = set_up(), count_deadlocks()
-        statuses = list(pool.map(lambda name: call(*requests[name])[0], pair))
-        assert set(statuses) <= {200, 201, 204, 404, 409} and min(statuses) < 300, (pair, statuses)
-        if count_deadlocks() > before:
-            deadlocked.append(pair)
+    for prepare in [set_up, set_up_ready]:
+        for pair in itertools.combinations(prepare(), 2):
+            requests, before = prepare(), count_deadlocks()
+            statuses = list(pool.map(lambda name: call(*requests[name])[0], pair))
+            assert set(statuses) <= {200, 201, 204, 404, 409} and min(statuses) < 300, (pair, statuses)
+            if count_deadlocks() > before:
+                deadlocked.append(pair)
     assert not deadlocked, deadlocked
