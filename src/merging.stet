@@ -34,7 +34,33 @@ pub data Candidate {
   limits: Limits,
 }
 
+pub spec fn Candidate.sums_up(self, group: Group) -> Bool {
+  @id == group.id
+    and @product_id == group.product_id
+    and @offer == group.offer
+    and @pickup_on == group.pickup_on
+    and @host == group.host
+    and @units == size_of(group)
+    and @unit_price == group.offer.unit_price(@units)
+    and @shortfall == max(group.offer.minimum - @units, 0)
+    and (every area_id: Int {
+      @limits.areas.has(area_id)
+        == every _, order in group.orders { order.limits.areas.has(area_id) }
+    })
+    and (every _, order in group.orders { @limits.latest_on <= order.limits.latest_on })
+    and any _, order in group.orders { @limits.latest_on == order.limits.latest_on }
+}
+
+pub spec fn sum_up(candidates: [read Candidate], groups: [Group], today: Date) -> Bool {
+  candidates.size == groups.size and every at in 0..groups.size {
+    candidates[at].sums_up(groups[at]) and groups[at].is_open(today)
+  }
+}
+
 pub fn Candidate.of(group: Group, today: Date) -> Candidate {
+  claim succeeds == group.is_open(today)
+  claim if succeeds { result.sums_up(group) }
+
   if not group.is_open(today) { fail Refusal.not_open }
   units = group.units()
   Candidate {
@@ -69,6 +95,9 @@ pub fn total_units(groups: [read Candidate]) -> Size { groups.sum(each => each.u
 
 // Returns the room that a host would have left with all of these, or none if they wouldn't fit.
 pub fn room_left(host: Host, groups: [read Candidate]) -> Size? {
+  claim (result is not none) == (spare_room(host, groups) >= 0)
+  claim if result is some(room) { room == spare_room(host, groups) }
+
   Size.of(host.room + groups.sum(each => each.units_with(host)) - total_units(groups))
 }
 
@@ -80,15 +109,80 @@ pub spec fn belong_together(groups: [read Candidate]) -> Bool {
   }
 }
 
-// Fails unless the terms are fair to everyone, and the host has room. Returns the room that's left.
-pub fn check(groups: [read Candidate], terms: Terms) -> Size {
-  if groups.size < 2 { fail Refusal.not_a_pair }
-  for at, group in groups {
-    if group.product_id != groups[0].product_id or groups[..at].any(each => each.id == group.id) {
-      fail Refusal.not_a_pair
+pub spec fn only_target_is_ready(groups: [read Candidate], target_is_ready: Bool) -> Bool {
+  every at in 0..groups.size { (groups[at].shortfall == 0) == (at == 0 and target_is_ready) }
+}
+
+// None of the groups objects to this offer on this day.
+pub spec fn suits_all(groups: [read Candidate], offer: Offer, day: Date) -> Bool {
+  Size.of(groups.sum(each => each.units)) is some(units)
+    and every group in groups { group.objection(offer, units, day) is none }
+}
+
+pub spec fn is_near(host: Host, groups: [read Candidate]) -> Bool {
+  every group in groups { group.limits.areas.has(host.area_id) }
+}
+
+pub spec fn spare_room(host: Host, groups: [read Candidate]) -> Int {
+  host.room + groups.sum(each => each.units_with(host)) - groups.sum(each => each.units)
+}
+
+// This is `is_acceptable`, for groups that have been summed up.
+pub spec fn is_fair(groups: [read Candidate], terms: Terms) -> Bool {
+  belong_together(groups)
+    and only_target_is_ready(groups, terms.target_is_ready)
+    and (not terms.target_is_ready
+      or (groups[0].offer == terms.offer
+        and groups[0].pickup_on == terms.pickup_on
+        and groups[0].host == terms.host))
+    and suits_all(groups, terms.offer, terms.pickup_on)
+    and Size.of(groups.sum(each => each.units)) is some(units)
+    and terms.offer.unit_price(units) <= terms.unit_price
+    and is_near(terms.host, groups)
+    and spare_room(terms.host, groups) >= 0
+}
+
+pub proof fn summing_up_keeps_totals(
+  candidates: [read Candidate],
+  groups: [Group],
+  host: Host,
+  today: Date,
+) {
+  require sum_up(candidates, groups, today)
+  claim candidates.sum(each => each.units) == units_in(groups)
+  claim candidates.sum(each => each.units_with(host)) == room_used(groups, host)
+
+  if groups.size > 0 {
+    summing_up_keeps_totals(candidates[..groups.size - 1], groups[..groups.size - 1], host, today)
+  }
+}
+
+pub proof fn fair_is_acceptable(
+  candidates: [read Candidate],
+  groups: [Group],
+  terms: Terms,
+  today: Date,
+) {
+  require sum_up(candidates, groups, today)
+  claim is_fair(candidates, terms) == is_acceptable(groups, terms, today)
+
+  summing_up_keeps_totals(candidates, groups, terms.host, today)
+  if Size.of(units_in(groups)) is some(units) {
+    prove every at in 0..groups.size {
+      suits(groups[at], terms, units, today)
+          == (candidates[at].objection(terms.offer, units, terms.pickup_on) is none
+            and candidates[at].limits.areas.has(terms.host.area_id))
+        or (candidates[at].shortfall == 0 and terms.offer != groups[at].offer)
     }
   }
+}
 
+// Fails unless the terms are fair to everyone, and the host has room. Returns the room that's left.
+pub fn check(groups: [read Candidate], terms: Terms) -> Size {
+  claim succeeds == is_fair(groups, terms)
+  claim if succeeds { result == spare_room(terms.host, groups) }
+
+  check_together(groups)
   check_readiness(groups, terms.target_is_ready)
   target = groups[0]
   is_unchanged = target.offer == terms.offer
@@ -106,8 +200,27 @@ pub fn check(groups: [read Candidate], terms: Terms) -> Size {
   room_left(terms.host, groups) else fail Refusal.no_room
 }
 
+// Fails unless there are several different groups, for one product.
+fn check_together(groups: [read Candidate]) {
+  claim succeeds == belong_together(groups)
+
+  if groups.size < 2 { fail Refusal.not_a_pair }
+  for at, group in groups {
+    invariant every done in 0..at {
+      groups[done].product_id == groups[0].product_id
+        and every earlier in 0..done { groups[earlier].id != groups[done].id }
+    }
+
+    if group.product_id != groups[0].product_id or groups[..at].any(each => each.id == group.id) {
+      fail Refusal.not_a_pair
+    }
+  }
+}
+
 // Fails unless the target has its minimum just if `target_is_ready`, and the others are all short.
 pub fn check_readiness(groups: [read Candidate], target_is_ready: Bool) {
+  claim succeeds == only_target_is_ready(groups, target_is_ready)
+
   for at, group in groups {
     if at == 0 and target_is_ready {
       if group.shortfall > 0 { fail Refusal.short }
@@ -119,6 +232,9 @@ pub fn check_readiness(groups: [read Candidate], target_is_ready: Bool) {
 
 // Returns the objection of the first of these groups that has one.
 pub fn objection(groups: [read Candidate], offer: Offer, units: Size, pickup_on: Date) -> Refusal? {
+  claim (result is none)
+    == every group in groups { group.objection(offer, units, pickup_on) is none }
+
   for group in groups {
     if group.objection(offer, units, pickup_on) is some(reason) { return reason }
   }
@@ -126,25 +242,24 @@ pub fn objection(groups: [read Candidate], offer: Offer, units: Size, pickup_on:
   none
 }
 
-// Returns the members who are asked, and haven't agreed to the sum of the orders they have now.
-fn still_to_ask(groups: [Group], consents: Consents) -> Set<Int> {
-  claim every member_id: Int {
-    result.has(member_id)
-      == (is_asked(groups, consents, member_id)
-        and consents.agreed.get(member_id) != total_of(groups, member_id))
-  }
+// Returns whether everyone who is asked has agreed to the sum of the orders they have now.
+fn has_consent(groups: [Group], consents: Consents) -> Bool {
+  claim result == all_agree(groups, consents)
 
-  var members = Set<Int>()
-  for at in 1..groups.size {
-    for member_id, _ in groups[at].orders {
-      if consents.withdrawn.has(member_id) or groups[..at].any(each => each.orders.has(member_id)) {
-        units = groups.sum(each => each.orders.get(member_id)?.units else 0)
-        if consents.agreed.get(member_id) != units { members.add(member_id) }
-      }
-    }
-  }
+  groups.all(
+    group => group.orders.all((member_id, _) => not must_answer(groups, consents, member_id))
+  )
+}
 
-  members
+fn must_answer(groups: [Group], consents: Consents, member_id: Int) -> Bool {
+  claim result
+    == (is_asked(groups, consents, member_id)
+      and consents.agreed.get(member_id) != total_of(groups, member_id))
+
+  last = groups.find_last_where(each => each.orders.has(member_id)) else return false
+  has_another = groups[..last].any(each => each.orders.has(member_id))
+  if last == 0 or not (has_another or consents.withdrawn.has(member_id)) { return false }
+  consents.agreed.get(member_id) != groups.sum(each => each.orders.get(member_id)?.units else 0)
 }
 
 // Returns one order for the units of both, within the limits of both.
@@ -407,16 +522,30 @@ pub fn merge(groups: [Group], terms: Terms, consents: Consents, today: Date) -> 
     }
   }
 
-  candidates = groups.map(each => Candidate.of(each, today))
-  room = check(borrowed(candidates), terms)
-  if not still_to_ask(groups, consents).is_empty() { fail Refusal.consent_needed }
+  candidates = candidates_for(groups, today)
+  summed = borrowed(candidates)
+  proof fair_is_acceptable(summed, groups, terms, today)
+  room = check(summed, terms)
+  if not has_consent(groups, consents) { fail Refusal.consent_needed }
 
   (host, orders) = (Host { ..terms.host, room }, all_orders(groups))
   Group { ..groups[0], offer: terms.offer, pickup_on: terms.pickup_on, host, orders }
 }
 
+pub fn candidates_for(groups: [Group], today: Date) -> List<Candidate> {
+  claim succeeds == every group in groups { group.is_open(today) }
+  claim if succeeds {
+    result.size == groups.size and every at in 0..groups.size { result[at].sums_up(groups[at]) }
+  }
+
+  groups.map(each => Candidate.of(each, today))
+}
+
 // The rules take borrowed candidates, so that a search can try many sets without copying them.
 pub fn borrowed(candidates: [Candidate]) -> List<read Candidate> {
+  claim result.size == candidates.size
+    and every at in 0..result.size { identical(result[at], candidates[at]) }
+
   var groups = List<read Candidate>()
   for each in candidates { groups.push(each) }
   groups

@@ -87,7 +87,10 @@ pub fn choose_mergers(
     avoided,
   }
 
+  spec untouched = search
   for first in 0..candidates.size {
+    invariant if plans.is_empty() { identical(search, untouched) }
+
     if plans.size >= limit { return plans }
     plans.push(search.reserve(search.best_pair(first, :complete) else continue))
   }
@@ -95,11 +98,22 @@ pub fn choose_mergers(
   plans.append(search.take_larger_sets(limit - plans.size))
 
   for first in 0..candidates.size {
+    invariant if plans.is_empty() {
+      identical(search, untouched)
+        and every earlier in 0..first { can_join_none(candidates[earlier], ready, avoided) }
+    }
+
     if plans.size >= limit { return plans }
     plans.push(search.reserve(search.best_ready_group(first) else continue))
   }
 
   for first in 0..candidates.size {
+    invariant if plans.is_empty() {
+      identical(search, untouched)
+        and (every at in 0..candidates.size { can_join_none(candidates[at], ready, avoided) })
+        and every earlier in 0..first { has_no_match(candidates, earlier, hosts, avoided) }
+    }
+
     if plans.size >= limit { return plans }
 
     // Room that has been freed may let another pair complete, but it mustn't follow a later kind.

@@ -1,7 +1,7 @@
 // Works out good terms for a merger. merging.stet decides whether they're allowed.
 import time { Date }
 import ./group { Group }
-import ./merging { Candidate, Terms }
+import ./merging { Candidate, Terms, is_near, suits_all }
 import ./pickup { Host }
 import ./pricing { Offer }
 import ./refusals { Refusal }
@@ -13,17 +13,8 @@ spec fn has_host(groups: [read Candidate], hosts: [Host]) -> Bool {
   }
 }
 
-spec fn is_near(host: Host, groups: [read Candidate]) -> Bool {
-  every group in groups { group.limits.areas.has(host.area_id) }
-}
-
 spec fn can_stay(host: Host, groups: [read Candidate]) -> Bool {
-  is_near(host, groups) and merging.room_left(host, groups) is not none
-}
-
-spec fn suits_all(groups: [read Candidate], offer: Offer, day: Date) -> Bool {
-  Size.of(groups.sum(each => each.units)) is some(units)
-    and every group in groups { group.objection(offer, units, day) is none }
+  is_near(host, groups) and merging.spare_room(host, groups) >= 0
 }
 
 spec fn has_day(groups: [read Candidate], offer: Offer) -> Bool {
@@ -56,6 +47,47 @@ spec fn is_available(terms: Terms, groups: [Group], hosts: [Host]) -> Bool {
       or (hosts.has(terms.host) and merging.units_in(groups) <= terms.host.room))
 }
 
+// This is `is_available`, for groups that have been summed up.
+spec fn is_offered(terms: Terms, groups: [read Candidate], hosts: [Host]) -> Bool {
+  (any group in groups { terms.offer == group.offer })
+    and (any group in groups { terms.pickup_on == group.pickup_on })
+    and ((any group in groups { group.host == terms.host })
+      or (hosts.has(terms.host) and groups.sum(each => each.units) <= terms.host.room))
+}
+
+proof fn offered_is_available(
+  terms: Terms,
+  summed: [read Candidate],
+  groups: [Group],
+  hosts: [Host],
+  today: Date,
+) {
+  require merging.sum_up(summed, groups, today)
+  claim is_offered(terms, summed, hosts) == is_available(terms, groups, hosts)
+
+  merging.summing_up_keeps_totals(summed, groups, terms.host, today)
+}
+
+proof fn fair_terms_can_be_found(terms: Terms, groups: [read Candidate], hosts: [Host]) {
+  claim if is_offered(terms, groups, hosts)
+      and merging.is_fair(groups, terms)
+      and not terms.target_is_ready {
+    could_merge(groups, hosts)
+  }
+}
+
+// Sorting the groups changes nothing about what they could do.
+proof fn order_is_ignored(one: [read Candidate], other: [read Candidate]) {
+  require is_permutation(one, other)
+  claim one.sum(each => each.units) == other.sum(each => each.units)
+  claim every host: Host { can_stay(host, one) == can_stay(host, other) }
+  claim every offer: Offer {
+    every day: Date { suits_all(one, offer, day) == suits_all(other, offer, day) }
+  }
+
+  claim every offer: Offer { has_day(one, offer) == has_day(other, offer) }
+}
+
 // Returns the first group's own terms if it's ready, and otherwise those that `propose` finds.
 pub fn terms_for(groups: [Group], hosts: [Host], today: Date) -> Terms {
   claim if succeeds {
@@ -69,8 +101,27 @@ pub fn terms_for(groups: [Group], hosts: [Host], today: Date) -> Terms {
     }
   }
 
-  candidates = groups.map(each => Candidate.of(each, today))
+  candidates = merging.candidates_for(groups, today)
   summed = merging.borrowed(candidates)
+  prove merging.sum_up(summed, groups, today)
+  prove every terms: Terms {
+    merging.is_fair(summed, terms) == merging.is_acceptable(groups, terms, today)
+      and is_offered(terms, summed, hosts) == is_available(terms, groups, hosts)
+  } by {
+    merging.fair_is_acceptable(summed, groups, terms, today)
+    offered_is_available(terms, summed, groups, hosts, today)
+  }
+
+  prove every terms: Terms {
+    if is_offered(terms, summed, hosts)
+        and merging.is_fair(summed, terms)
+        and not terms.target_is_ready {
+      could_merge(summed, hosts)
+    }
+  } by {
+    fair_terms_can_be_found(terms, summed, hosts)
+  }
+
   target_is_ready = summed.first()?.shortfall == 0
   merging.check_readiness(summed, target_is_ready)
   if target_is_ready { keep_terms(summed) } else { propose(summed, hosts) }
@@ -79,6 +130,18 @@ pub fn terms_for(groups: [Group], hosts: [Host], today: Date) -> Terms {
 // Returns the terms on which the others can join the first group, which is ready. Its members have
 // made plans, so no other offer, date or host is tried.
 pub fn keep_terms(groups: [read Candidate]) -> Terms {
+  claim if succeeds {
+    is_offered(result, groups, []) and merging.is_fair(groups, result)
+  }
+
+  claim if fails {
+    every terms: Terms {
+      not (terms.target_is_ready and merging.is_fair(groups, terms))
+    }
+  }
+
+  claim if fails and groups.size == 2 { not could_join(groups[1], groups[0]) }
+
   Candidate { offer, pickup_on, .. } = groups[0]
   host = groups[0].host else fail Refusal.no_host
   unit_price = offer.unit_price(merging.total_units(groups))
@@ -91,11 +154,14 @@ pub fn keep_terms(groups: [read Candidate]) -> Terms {
 // Their order doesn't matter. `hosts` are those who may step in if none of their own will do.
 pub fn propose(groups: [read Candidate], hosts: [Host]) -> Terms {
   claim succeeds == could_merge(groups, hosts)
+  claim if succeeds {
+    is_offered(result, groups, hosts) and merging.is_fair(groups, result)
+  }
 
   by_size = groups.sorted_by(each => (-each.units, each.id))
+  proof order_is_ignored(by_size, groups)
   largest = by_size.first() else fail Refusal.not_a_pair
-  var areas = copy largest.limits.areas
-  for other in by_size[1..] { areas.retain(area_id => other.limits.areas.has(area_id)) }
+  areas = shared_areas(by_size)
   if areas.is_empty() { fail Refusal.area_unsuitable }
 
   (offer, pickup_on) = choose_offer(by_size)
@@ -107,6 +173,17 @@ pub fn propose(groups: [read Candidate], hosts: [Host]) -> Terms {
   terms = Terms { offer, unit_price: offer.unit_price(units), pickup_on, host }
   _ = merging.check(groups, terms)
   terms
+}
+
+fn shared_areas(groups: [read Candidate]) -> List<Int> {
+  require not groups.is_empty()
+  claim every area_id: Int {
+    result.has(area_id) == every group in groups { group.limits.areas.has(area_id) }
+  }
+
+  var areas = copy groups[0].limits.areas
+  for other in groups[1..] { areas.retain(area_id => other.limits.areas.has(area_id)) }
+  areas
 }
 
 // Of the groups' offers, prefers the one that's nearest to going ahead, and then the cheapest.
@@ -124,7 +201,9 @@ fn choose_offer(groups: [read Candidate]) -> (Offer, Date) {
   units = merging.total_units(groups)
   ranked = groups.sorted_by(each => (each.offer.shortfall(units), each.offer.unit_price(units)))
   var first_objection: Refusal? = none
-  for group in ranked {
+  for at, group in ranked {
+    invariant every tried in ranked[..at] { not has_day(groups, tried.offer) }
+
     day = choose_day(groups, is_short: group.offer.shortfall(units) > 0)
     objection = merging.objection(groups, group.offer, units, day) else return (group.offer, day)
     first_objection = first_objection else objection
@@ -135,6 +214,11 @@ fn choose_offer(groups: [read Candidate]) -> (Offer, Date) {
 
 // Nobody waits longer for a purchase that can go ahead. One that can't yet needs the time to fill.
 fn choose_day(groups: [read Candidate], is_short: Bool) -> Date {
+  claim any group in groups { result == group.pickup_on }
+  claim every group in groups {
+    if is_short { group.pickup_on <= result } else { result <= group.pickup_on }
+  }
+
   var day = groups[0].pickup_on
   for group in groups {
     if (group.pickup_on > day) == is_short { day = group.pickup_on }
@@ -145,6 +229,20 @@ fn choose_day(groups: [read Candidate], is_short: Bool) -> Date {
 
 // Returns the first of the groups' own hosts who will do, so that their group needn't move.
 fn keep_host(groups: [read Candidate], areas: [Int]) -> Host? {
+  claim if result is some(host) {
+    areas.has(host.area_id)
+      and merging.spare_room(host, groups) >= 0
+      and any group in groups { group.host == host }
+  }
+
+  claim if result is none {
+    every group in groups {
+      if group.host is some(host) {
+        not areas.has(host.area_id) or merging.spare_room(host, groups) < 0
+      }
+    }
+  }
+
   for group in groups {
     host = group.host else continue
     if areas.has(host.area_id) and merging.room_left(host, groups) is not none { return host }

@@ -128,7 +128,7 @@ fn load_ready(edit tx: Tx, product_id: Int, today: Date, hosts: [Host]) -> List<
 }
 
 fn Market.plans(self, today: Date, limit: Int) -> List<Plan> {
-  candidates = @short.map(each => Candidate.of(each, today)) catch _ {
+  candidates = merging.candidates_for(@short, today) catch _ {
     panic("only open groups are loaded")
   }
 
