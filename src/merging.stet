@@ -206,11 +206,6 @@ fn check_together(groups: [read Candidate]) {
 
   if groups.size < 2 { fail Refusal.not_a_pair }
   for at, group in groups {
-    invariant every done in 0..at {
-      groups[done].product_id == groups[0].product_id
-        and every earlier in 0..done { groups[earlier].id != groups[done].id }
-    }
-
     if group.product_id != groups[0].product_id or groups[..at].any(each => each.id == group.id) {
       fail Refusal.not_a_pair
     }

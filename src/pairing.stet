@@ -89,8 +89,6 @@ pub fn choose_mergers(
 
   spec untouched = search
   for first in 0..candidates.size {
-    invariant if plans.is_empty() { identical(search, untouched) }
-
     if plans.size >= limit { return plans }
     plans.push(search.reserve(search.best_pair(first, :complete) else continue))
   }

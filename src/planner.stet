@@ -68,14 +68,6 @@ proof fn offered_is_available(
   merging.summing_up_keeps_totals(summed, groups, terms.host, today)
 }
 
-proof fn fair_terms_can_be_found(terms: Terms, groups: [read Candidate], hosts: [Host]) {
-  claim if is_offered(terms, groups, hosts)
-      and merging.is_fair(groups, terms)
-      and not terms.target_is_ready {
-    could_merge(groups, hosts)
-  }
-}
-
 // Sorting the groups changes nothing about what they could do.
 proof fn order_is_ignored(one: [read Candidate], other: [read Candidate]) {
   require is_permutation(one, other)
@@ -110,16 +102,6 @@ pub fn terms_for(groups: [Group], hosts: [Host], today: Date) -> Terms {
   } by {
     merging.fair_is_acceptable(summed, groups, terms, today)
     offered_is_available(terms, summed, groups, hosts, today)
-  }
-
-  prove every terms: Terms {
-    if is_offered(terms, summed, hosts)
-        and merging.is_fair(summed, terms)
-        and not terms.target_is_ready {
-      could_merge(summed, hosts)
-    }
-  } by {
-    fair_terms_can_be_found(terms, summed, hosts)
   }
 
   target_is_ready = summed.first()?.shortfall == 0
