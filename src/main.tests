@@ -85,19 +85,20 @@ test "no sequence of requests breaks a rule or gets a 500" (seed: request_search
   request_search.run(with_server, seed, set_up_member)
 }
 
-test "whatever fails during a merger, it's made once and no unit is lost" {
+test "whatever fails during a merger of three groups, it's made once and no unit is lost" {
   set_time_limit(5m)
   scenes.with_town(town => {
     (ani, budi) = (add_member("ani"), add_member("budi"))
     _ = town.open(ani, order(6))
     _ = try_join(budi, town.open(ani, order(2)), order(7))
-    _ = try_merge(1, 2)
+    _ = town.open(town.indah, order(1))
+    _ = scenes.try_merge_all([1, 2, 3])
 
     retrying = ani.with_header("idempotency-key", "k")
     _ = simulate(() => reply_to(retrying, 1, true))
     expect reply_to(retrying, 1, true).text_at("status") == "done"
     expect test_db.rows("select group_id, units from member_order order by member_id")
-      == [["1", "8"], ["1", "7"]]
+      == [["1", "1"], ["1", "8"], ["1", "7"]]
     expect budi.get("/notices").int_at("items.size") == 1
   })
 }
