@@ -80,8 +80,8 @@ Waiting mergers
 Suggestions
 - They're greedy, have no group twice, and assume that each is done before the next is started.
 - First come pairs of short groups that reach their minimum, then three to five short groups that do,
-  then one short group joining a ready one, and last pairs that stay short. A merger that could only
-  get its room from one of a later kind is left for the next time that suggestions are fetched.
+  then one short group joining a ready one, and last pairs that stay short. That order always holds,
+  so a merger that only gets its room after its turn may be left for the next time that they're fetched.
 - In pairs, and in joining a ready group, the short group with the earliest date chooses first, and
   then the oldest. Of the ready groups it takes the lowest price, and then the oldest.
 - The search for three to five may miss some. But if three to five of the groups left share an offer

@@ -1,8 +1,9 @@
 # Neighborhood group buys
 
 An HTTP service on Postgres. Neighbors join group purchases that go ahead only with enough units.
-The service merges groups that are short and replaces hosts who leave, without raising anyone's
-price or breaking their pickup limits. NOTES.md has the rules.
+The service merges groups that are short, with each other or into one that's *ready* with its
+minimum, and replaces hosts who leave, without raising anyone's price or breaking their pickup
+limits. NOTES.md has the rules.
 
 ## Running it
 It needs Postgres 14 or later. `stet build` writes the program to tmp/main.
@@ -12,8 +13,8 @@ It needs Postgres 14 or later. `stet build` writes the program to tmp/main.
 
 In production, set DATABASE_URL and run the program itself, which creates its tables. It listens on
 HOST and PORT (127.0.0.1:8080), and answers to the names in HOSTS. Copies can share a database.
-Before upgrading from a build with no `pledge` table, stop it, as its changes to orders would fail.
-Stop one with no `withdrawal` table too, as it doesn't record withdrawals or wait for those members.
+Before upgrading from a build with no `merger_group` table, stop it, as it only knows of pairs and its
+mergers would fail. It can't be started again afterward.
 
 Once it's listening, this makes two short groups and merges them, which earns a discount:
 
@@ -52,7 +53,7 @@ done once, apart from a new token. A refusal is a 409 with a `code`, such as `no
 | `DELETE /groups/:id/order` | Withdraw. See below about retries |
 | `GET /orders` | My orders, with their current price, date and pickup address |
 | `GET /notices` | What has happened to my orders, with the old and new terms |
-| `GET /questions` | Mergers that would add two of my orders together, or move one into a group that I left while they waited |
+| `GET /questions` | Mergers that would add several of my `orders` together, or move one into a group that I left while they waited |
 | `POST /mergers/:id/answer` | `{combine: true}` or `{combine: false}` |
 | `POST /hosts` | Volunteer: `{area_id, address, capacity}` |
 
@@ -70,11 +71,21 @@ done once, apart from a new token. A refusal is a 409 with a `code`, such as `no
 | `POST /products/:id/offers` | A supplier's price list: `{minimum, base_price, discounts}` |
 | `GET /shortfalls` | Groups that lack units or a host. Filter by `product_id` or `host_left=true` |
 | `GET /products/:id/suggestions` | Proposed mergers, with their terms and who would be asked. It has `limit`, but no pages |
-| `POST /mergers` | Start one: `{group_ids: [a, b]}`. It's `done` at once, or `asking` |
+| `POST /mergers` | Start one: `{group_ids}`, with two to five groups, of which one may be ready. It's `done` at once, or `asking` |
 | `GET /mergers`, `/mergers/:id` | Their status, and who has yet to answer. Filter by `status` |
 | `POST /mergers/:id/cancel` | Stop asking |
 | `POST /groups/:id/find-host` | Look again for a group that has no host |
 | `POST /groups/:id/place`, `/groups/:id/cancel` | Go ahead with a purchase, or call it off |
+
+Mergers and suggestions show `group_ids`, with the target first and the rest ascending, and a question's
+`orders` are in that order. The `first_` and `second_` fields describe the first two of those groups.
+
+The search for three to five groups may miss some that a coordinator could start. It only tries groups
+that are on one offer. Of those that accept an area, it only tries runs that are next to each other in
+order of size. So it misses sets that mix offers, and can miss one if room is tight or one of its groups
+was in a declined merger. If three to five of the groups left share an offer and reach its minimum, it
+does find a set, provided that none was in a declined merger, and a host in an area that all accept has
+room for twice that minimum.
 
 A withdrawal that's made while a merger is waiting is safe to repeat, until that member says yes or a
 new merger is started. One that was made before a merger was started can't be told from a new one when
@@ -88,17 +99,22 @@ The numbers are those of the rules in NOTES.md.
 These hold of the functions that make the decisions, for any groups and hosts that they're given,
 in every call that doesn't panic. No proof sees what a SQL statement reads or writes. They take a
 group's total, its price and whether it's open from the code's own one-line definitions.
-- A merger raises nobody's unit price, meets everyone's areas and latest date, leaves each member
-  with exactly the units they ordered, and fits its host's room. It adds two orders together only if
-  their member agreed to that many units. That merged group is the one handed on to be saved (1-5).
-- A combined order accepts exactly the areas that both did, and has the earlier latest date. Every
-  other order comes through a merger unchanged (10).
-- A merger moves no order into a group that its member has withdrawn from, unless they agreed (8).
+- A merger of any number of groups raises nobody's unit price, meets everyone's areas and latest date,
+  leaves each member with exactly the units they ordered in all of them, and fits its host's room. It
+  adds orders together only if their member agreed to that many units. That merged group is the one
+  handed on to be saved (1-5). Saving all of the groups or none is checked by the database (12).
+- A combined order accepts exactly the areas that all of its parts did, and has the earliest latest
+  date. Every other order comes through a merger unchanged (10).
+- A group that has its minimum comes out of a merger with its id, offer, date and host, still open and
+  with its minimum, so it can be placed (11). Placing it while a merger waits is only tested.
+- A merger moves no order into a target that its member has withdrawn from, unless they agreed (8).
   Recording that withdrawal, and dropping the yes from before it, is only tested.
-- A merger on acceptable terms goes through once everyone who is asked has agreed. Such terms are
-  found whenever one of the two offers and one of the two dates will do, with a host who has room.
+- A merger on acceptable terms goes through once everyone who is asked has agreed. For short groups,
+  such terms are found whenever one of their offers and one of their dates will do, with a host who has
+  room. With a ready group, they're found whenever its own will do. Putting the target first is only tested.
 - If any two groups could merge, and haven't been declined, there's at least one suggestion. Which
-  pairs are suggested, and that each can be made once those before it are done, is only tested.
+  groups are suggested and in what order, the search for three to five, and that each suggestion can be
+  made once those before it are done, are only tested.
 - Replacing a host changes no order, price or date. The new host is in an area that every member
   accepts, and has room, which is then used up. A group is left without one only if nobody fits (1-4).
 - Joining or withdrawing raises nobody's price and changes nobody else's order, nor the group's
@@ -124,29 +140,35 @@ The database refuses any commit, by the service or another program, that breaks 
 - A group's units are the sum of its orders, and an order's the sum of its pledges. Every pledge has
   an order, and only changes groups by a merger, once in a commit (3).
 - No host is over capacity (4).
-- Two orders only become one if their member said yes to that merger, for that total (5).
+- Several orders only become one if their member said yes to that merger, for that total (5).
 - A group is placed only with its minimum and a host, and its units, offer and date are then fixed (6).
+- No update of a ready group merges it into another, changes its offer or date, or changes its host
+  along with its units (11).
+- A merger is only recorded as done if all of its other groups have merged into its target (12).
 
 The database doesn't know who is calling. So to it, an order that's deleted along with its pledges
 was withdrawn, one that's added with a pledge was ordered, and a stored yes was given. In the service,
 the statements that add or delete pledges and write answers reach only the caller's rows (7).
-It doesn't check rules 8 and 9, or that a merger has kept all of an order's areas (10).
+It doesn't check rules 8 and 9, or that a merger has kept all of an order's areas (10). It checks
+rule 11 one update at a time, and takes a change of host alone for a departure.
 
 ### Only tested
 - **Who sees what (7).** The access test tries every route as other members. src/access.tests
   compares what neighbors are sent in two worlds, which differ in who ordered, in an order's units
   and limits, or in a yes.
 - **Loading, saving and replies,** including a host's room, lapsing, questions and notices.
-  src/promises.tests takes generated steps through the API. It checks rules 1 to 6, 8 and 10 after
-  each, and that a request works just when a plain model allows it. A search on 128 seeds looks for
-  requests that break a database rule or get a 500.
-- **The choice of terms and of pairs,** against a search of every offer, date and host.
+  src/promises.tests takes generated steps through the API. It checks rules 1 to 6, 8 and 10 to 12
+  after each, and that a request works just when a plain model allows it. A search on 128 seeds looks
+  for requests that break a database rule or get a 500.
+- **The choice of terms and of suggestions,** against a search of every offer, date and host. What the
+  search for three to five has to find is tested against a search of every such set.
 - **Races, retries and crashes.** The simulation of a merger tries only some of its faults, unless
   it's given longer with `--for`. Notices are read while several changes are being saved, and
   test/deadlocks.py sends pairs of requests that change the same groups at once.
-- **Size.** The scripts in test/ race two copies of the server, and run a merger of 10,000 members,
-  suggestions among 5,000 groups and a host who leaves 10,000, with 4,900 others to choose from. Each
-  takes 1 to 5 seconds when optimized. Suggestions try every pair of a product's short groups, so
-  5,000 that can't merge take 10 seconds if each accepts 50 areas, and a request stops at 30.
+- **Size.** The scripts in test/ race two copies of the server, and run mergers of 10,000 members in two
+  groups and in five, suggestions among 5,000 groups and a host who leaves 10,000, with 4,900 others to
+  choose from. Each takes up to 7 seconds when optimized. Suggestions try every pair of a product's
+  short groups, so 5,000 that can't merge take about 12 seconds if each accepts 50 areas, and a request
+  stops at 30.
 
 Payments and messages are left to the app in front: notices and questions are fetched, not sent.
