@@ -442,7 +442,7 @@ test "whatever people do, a ready group keeps its terms" (
 ) {
   set_time_limit(120s)
 
-  // The second group is ready, with up to two units to spare, and its merger has to ask.
+  // The second group is ready, with one to three units to spare. If it can merge, it has to ask.
   opening: List<Step> = [
     :open(0, Wish { ..short[0], areas: [0, 1, 2] }, 0, 0),
     :open(1, anywhere(6), 1, 0),
