@@ -1,7 +1,10 @@
 # Notes
 
 ## Open questions
-None.
+- Should a host be able to correct their own address once a placed purchase's pickup day has come?
+  The ticket lets them at any time, but rule 9 says that only a coordinator can then change where it's
+  collected, and a corrected house number can't be told from another house. Rule 9 is kept, so the host
+  gets `delivery_due` and has to ask a coordinator.
 
 ## Rules that must always hold
 1. My unit price never goes up, whether groups merge, a host leaves or a neighbor withdraws.
@@ -18,6 +21,8 @@ None.
 11. If my group has its minimum, no merger changes its id, offer, date or host, or keeps it from
     being placed.
 12. However many groups merge, all of them do or none does.
+13. A change to my host's entry never changes my group, units, price, area or date.
+14. If my host's address changes while I have something to collect there, I'm told once for each order.
 
 ## Other rules
 Accounts
@@ -73,7 +78,8 @@ Waiting mergers
 - A waiting merger holds no room, as someone may never answer. So the next suggestion, or any order,
   can take that room, and the merger is then outdated after its yes.
 - A waiting merger keeps its offer, host and date, and never goes above the price that it showed. If
-  it can't, it's `outdated`. A host who has filled up is noticed at the next answer or group change.
+  it can't, it's `outdated`. A host who has filled up, or lowered their capacity, is noticed at the
+  next answer or group change. A new address doesn't disturb it.
 - It's also outdated as soon as its ready group is placed (`not_open`) or falls short (`short`), or
   any of its short groups fills up (`not_short`), even the target.
 
@@ -92,7 +98,14 @@ Suggestions
 
 Hosts
 - Volunteering means accepting any group in that area, on any date, up to the capacity. A group
-  takes up room until it's delivered or canceled. To change area or capacity, leave and volunteer again.
+  takes up room until it's delivered or canceled. To change area, leave and volunteer again.
+- A host or a coordinator may change the host's address and capacity. The host keeps their id and their
+  groups, and more room doesn't give them a group that has no host.
+- A capacity can't go below the units of the host's open and placed groups (`no_room`, by rule 4).
+- From the pickup day of a placed purchase on, until it's delivered or canceled, only a coordinator can
+  change its host's address (`delivery_due`, by rule 9). The host can still change their capacity.
+- An address that differs in any way sends a `new_address` notice for each order in the host's open and
+  placed groups. Its old and new terms are equal, and have no address. A new capacity sends none.
 - A new host is in the same area if possible, and then has the most room. Placed purchases get the
   first pick, and then the earliest dates.
 - A host can't leave from the pickup day of a placed purchase on, until it's delivered or canceled.
