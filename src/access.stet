@@ -8,6 +8,7 @@ import sql { Row }
 import server/auth
 import server/db { Tx }
 import server/http { MaybeStaff, SignedIn, Staff }
+import server/row_ids
 import server/tables
 
 // ## Callers
@@ -78,6 +79,11 @@ pub type Hosts {}
 Hosts is tables.Shared {
   name = "host"
   fixed = ["member_id", "area_id"]
+}
+
+pub Hosts is row_ids.Table {
+  Key = Int
+  fn column() -> row_ids.Column { Hosts.whole().ids_in("id") }
 }
 
 // The hosts who haven't left, as seen by a coordinator or by the host.

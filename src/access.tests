@@ -63,5 +63,10 @@ test "a neighbor who isn't asked can't tell how a member answered" {
 
     expect try_merge(1, 2).text_at("status") == "asking"
     _ = worlds.secretly(ani, outsiders, () => reply_to(ani, 1, true))
+
+    // The search doesn't find arguments for this route by itself.
+    for outsider in outsiders {
+      expect outsider.post("/groups/1/deliver", "").status() == 403
+    }
   })
 }

@@ -35,7 +35,7 @@ fn leave(user: MaybeStaff<Text>, edit tx: Tx, id: Int) -> Departure {
   managed = access.hosts_managed_by(user)
   _ = error.found(tx.one<Int>("select id from {managed} where id = {id}"))
   today = api.today()
-  hosted = group_store.load_all(edit tx, "host_id = {id} and status in ('open', 'placed')")
+  hosted = group_store.hosted_by(edit tx, id)
 
   // From the pickup day on, the goods may be in the host's house. A coordinator can find out where
   // they are, so on the day itself they may still go ahead.

@@ -89,6 +89,11 @@ pub fn load_all(edit tx: Tx, condition: sql.Fragment<Group>) -> List<Group> {
   groups.values()
 }
 
+// Returns the groups that a host has yet to receive.
+pub fn hosted_by(edit tx: Tx, host_id: Int) -> List<Group> {
+  load_all(edit tx, "host_id = {host_id} and status in ('open', 'placed')")
+}
+
 // Fails with 404 if there's no such group.
 pub fn load(edit tx: Tx, id: Int) -> Group {
   var found = load_all(edit tx, "id = {id}")

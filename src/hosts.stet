@@ -1,18 +1,22 @@
-// Members volunteer to receive deliveries.
+// Members volunteer to receive deliveries, and keep their entries up to date.
 import error
 import json { Json }
 import sql { Row }
 import server/db { Page, Tx }
 import server/http { Created, MaybeStaff, SignedIn }
+import server/row_ids { Id }
 import server/verbs { Verbs }
 import ./access
 import ./api { Added, Paging }
 import ./catalog
+import ./group_store
 import ./pricing { Units }
+import ./refusals { Refusal }
 
 pub fn add_routes(edit router: http.Router<Text>) {
   router.change("POST /hosts", add_host)
   router.read("GET /hosts", list_hosts)
+  router.change("PATCH /hosts/:id", change_host)
 }
 
 type Address = Text where 1 <= it.char_count() <= 500
@@ -28,9 +32,36 @@ fn add_host(member: SignedIn<Text>, edit tx: Tx, new: NewHost) -> Created<Added>
   Created(added else fail error.conflict("You're a host already.", code: "already_a_host"))
 }
 
-data HostView is Row { id: Int, member_id: Int, area_id: Int, address: Text, capacity: Int }
+data HostView is Row {
+  id: Id<access.Hosts>,
+  member_id: Int,
+  area_id: Int,
+  address: Text,
+  capacity: Int,
+}
+
 HostView is Json
 
 fn list_hosts(user: MaybeStaff<Text>, paging: Paging) -> Page<HostView> {
   db.page<HostView>(access.hosts_managed_by(user), "id", paging.page())
+}
+
+// What can be changed in a host's entry.
+data Details is Json, Row { capacity: Units }
+data Entry is Row { id: Int, details: Details }
+
+fn change_host(
+  user: MaybeStaff<Text>,
+  edit tx: Tx,
+  id: Int,
+  patch: http.Patch<Details>,
+) -> HostView {
+  managed = access.hosts_managed_by(user)
+  former = error.found(tx.find<Entry>(managed, id)).details
+  new = patch.applied_to(former)
+  hosted = group_store.hosted_by(edit tx, id)
+  if new.capacity < hosted.sum(each => each.units()) { fail Refusal.no_room.error() }
+
+  tx.save(managed, Entry { id, details: former }, Entry { id, details: new })
+  error.found(tx.find<HostView>(managed, id))
 }

@@ -31,9 +31,10 @@ fn set_up_member(name: Str) -> Customer {
   _ = neighbor.post("/hosts/{leaver}/leave", "")
 
   // A host's address is shown to whoever picks up there, so it doesn't have the member's name.
-  _ = scenes.volunteer(TestClient { ..member, name: "Melati" }, area_id, 60)
+  host_id = scenes.volunteer(TestClient { ..member, name: "Melati" }, area_id, 60).int_at("id")
   for id in purchases + short[..2] { _ = coordinator().post("/groups/{id}/find-host", "") }
   for id in purchases { _ = coordinator().post("/groups/{id}/place", "") }
+  expect member.patch("/hosts/{host_id}", `{"capacity":70}`).status() == 200
   scenarios.move_clock(24h)
   expect member.post("/groups/{purchases[0]}/deliver", "").status() == 200
 
