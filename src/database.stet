@@ -455,6 +455,9 @@ pub Migrations is db.Schema {
         execute function refuse_if_was_ready()
         """,
     ),
+    // This changes no table. It marks the point from which a notice may be of a kind that an older
+    // build can't read.
+    db.step("new_address_notices", "select 1 as new_address_notices"),
   ]
 
   plain = access.plain_tables

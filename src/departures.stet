@@ -39,7 +39,7 @@ fn leave(user: MaybeStaff<Text>, edit tx: Tx, id: Int) -> Departure {
 
   // From the pickup day on, the goods may be in the host's house. A coordinator can find out where
   // they are, so on the day itself they may still go ahead.
-  is_due = hosted.any(each => each.status == :placed and each.pickup_on <= today)
+  is_due = hosted.any(each => each.is_due(today))
   is_overdue = hosted.any(each => each.status == :placed and each.pickup_on < today)
   if is_overdue or (is_due and user.staff is none) { fail Refusal.delivery_due.error() }
 

@@ -10,6 +10,7 @@ import ./access
 import ./api { Added, Paging }
 import ./catalog
 import ./group_store
+import ./notices { News }
 import ./pricing { Units }
 import ./refusals { Refusal }
 
@@ -47,7 +48,7 @@ fn list_hosts(user: MaybeStaff<Text>, paging: Paging) -> Page<HostView> {
 }
 
 // What can be changed in a host's entry.
-data Details is Json, Row { capacity: Units }
+data Details is Json, Row { address: Address, capacity: Units }
 data Entry is Row { id: Int, details: Details }
 
 fn change_host(
@@ -62,6 +63,20 @@ fn change_host(
   hosted = group_store.hosted_by(edit tx, id)
   if new.capacity < hosted.sum(each => each.units()) { fail Refusal.no_room.error() }
 
+  // Even a corrected number is another house to whoever is on their way.
+  (has_moved, today) = (new.address != former.address, api.today())
+  if has_moved and user.staff is none and hosted.any(each => each.is_due(today)) {
+    fail Refusal.delivery_due.error()
+  }
+
   tx.save(managed, Entry { id, details: former }, Entry { id, details: new })
+  if has_moved {
+    notices.send(edit tx, hosted.map(each => News {
+      kind: :new_address,
+      before: each,
+      after: each,
+    }))
+  }
+
   error.found(tx.find<HostView>(managed, id))
 }

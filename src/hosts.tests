@@ -38,6 +38,10 @@ fn set_capacity(caller: TestClient, capacity: Int) -> Reply {
   caller.patch("/hosts/1", json.object().put("capacity", capacity).finish())
 }
 
+fn set_address(caller: TestClient, address: Str = "Jalan Melati 8") -> Reply {
+  caller.patch("/hosts/1", json.object().put("address", address).finish())
+}
+
 fn entry() -> Text { coordinator().get("/hosts").json_at("items.0") }
 
 fn notice_count(member: TestClient) -> Int { member.get("/notices").int_at("items.size") }
@@ -98,5 +102,177 @@ test "a waiting merger goes by the capacity that its host has at the yes" {
     (capacity, outcome) = each((27, "outdated"), (28, "done"))
     expect set_capacity(town.hadi, capacity).status() == 200
     expect reply_to(ani, 1, true).text_at("status") == outcome
+  })
+}
+
+// ## A new address
+
+// Returns this field of each item in one of the member's lists, as JSON, with the newest first.
+fn listed(member: TestClient, path: Str, field: Str) -> Text {
+  reply = member.get(path)
+  List
+    .filled_by(Size(reply.int_at("items.size")), i => reply.json_at("items.{i}.{field}"))
+    .join(" ")
+}
+
+fn addresses(member: TestClient) -> Text { listed(member, "/orders", "address") }
+
+fn kinds(member: TestClient) -> Text { listed(member, "/notices", "kind") }
+
+test "a host corrects their address and keeps their groups, and each order gets one notice" {
+  with_one_host(town => {
+    (citra, budi) = (add_member("citra"), add_member("budi"))
+    _ = coordinator().post("/groups/{open(town, citra, 22)}/place", "")
+    _ = try_join(citra, open(town, budi, 6), in_area_1(2))
+
+    // The second time, nothing is different.
+    for _ in 0..2 {
+      changed = set_address(town.hadi)
+      expect changed.status() == 200 and changed.body == entry()
+      expect changed.body
+        == `{"id":1,"member_id":2,"area_id":1,"address":"Jalan Melati 8","capacity":100}`
+      for id in [1, 2] {
+        expect group_field(id, "host_id") == "1" and group_field(id, "host_left_at") == "null"
+      }
+
+      expect addresses(citra) == `"Jalan Melati 8" "Jalan Melati 8"`
+      expect addresses(budi) == `"Jalan Melati 8"`
+      expect kinds(citra) == `"new_address" "new_address" "placed"`
+      expect kinds(budi) == `"new_address"` and kinds(town.hadi) == ""
+    }
+
+    expect listed(citra, "/notices", "new_terms.group_id") == "2 1 1"
+    for field in ["old_terms", "new_terms"] {
+      expect listed(budi, "/notices", field)
+        == `{"group_id":2,"units":6,"unit_price":70000,"pickup_on":"2027-03-06","host_id":1,"area_id":1}`
+    }
+
+    expect set_address(town.hadi, "jalan Melati 8").status() == 200 and notice_count(budi) == 2
+  })
+}
+
+test "nobody is told of a new address if their group is canceled, or at another host's" {
+  with_one_host(town => {
+    (citra, budi) = (add_member("citra"), add_member("budi"))
+    _ = coordinator().post("/groups/{open(town, budi, 6)}/cancel", "")
+    _ = town.indah.post("/hosts", `{"area_id":1,"address":"Jalan Mawar 1","capacity":200}`)
+    expect group_field(open(town, citra, 6), "host_id") == "2"
+
+    expect set_address(coordinator()).text_at("address") == "Jalan Melati 8"
+    expect kinds(budi) == `"canceled"` and kinds(citra) == ""
+    expect addresses(budi) == "null" and addresses(citra) == `"Jalan Mawar 1"`
+  })
+}
+
+test "address and capacity change together, and whoever joins later isn't told" {
+  with_one_host(town => {
+    (citra, budi) = (add_member("citra"), add_member("budi"))
+    _ = open(town, citra, 22)
+    changed = town.hadi.patch("/hosts/1", `{"address":"Jalan Melati 8","capacity":30}`)
+    expect changed.text_at("address") == "Jalan Melati 8" and changed.int_at("capacity") == 30
+
+    expect refusal(try_join(budi, 1, in_area_1(9))) == "no_room"
+    expect try_join(budi, 1, in_area_1(8)).status() == 201
+    expect addresses(budi) == `"Jalan Melati 8"`
+    expect kinds(budi) == "" and kinds(citra) == `"new_address"`
+  })
+}
+
+test "a new address doesn't disturb a waiting merger" {
+  with_one_host(town => {
+    ani = add_member("ani")
+    for name in ["budi", "citra"] {
+      _ = try_join(ani, open(town, add_member(name), 6), in_area_1(2))
+    }
+
+    expect try_merge(1, 2).text_at("status") == "asking"
+    expect set_address(town.hadi).status() == 200
+    expect coordinator().get("/mergers/1").text_at("status") == "asking"
+    expect reply_to(ani, 1, true).text_at("status") == "done"
+    expect listed(ani, "/orders", "units") == "4" and addresses(ani) == `"Jalan Melati 8"`
+  })
+}
+
+// ## Changes that are refused
+
+test "only a valid change, by a current host or a coordinator, alters an entry" {
+  with_one_host(town => {
+    (budi, before) = (add_member("budi"), entry())
+    _ = open(town, budi, 6)
+    _ = volunteer(town.indah, town.menteng, 20)
+    invalid: List<Text> = [
+      `{"capacity":10001}`,
+      `{"address":""}`,
+      `{"address":null}`,
+      `{"capacity":null}`,
+      `{"area_id":1}`,
+      `{"area_id":null}`,
+      `{"id":1}`,
+      `{"address":"Jalan Melati 8","capacity":0}`,
+      `{"address":"Jalan\u0000Melati"}`,
+      `{"address":{}}`,
+      `{"capacity":"30"}`,
+      json.object().put("address", "é".repeat(501)).finish(),
+      "null",
+      "[]",
+      "",
+    ]
+
+    for body in invalid { expect town.hadi.patch("/hosts/1", body).status() == 400 }
+    for other in [budi, town.indah] { expect set_address(other).status() == 404 }
+    expect refusal(town.hadi.patch("/hosts/1", `{"address":"Jalan Melati 8","capacity":5}`))
+      == "no_room"
+    expect town.hadi.patch("/hosts/1", "\{}").body == before
+    expect entry() == before and kinds(budi) == ""
+
+    largest = json.object().put("address", "é".repeat(500)).put("capacity", 10_000).finish()
+    expect town.hadi.patch("/hosts/1", largest).status() == 200
+
+    // Volunteering again makes another entry.
+    _ = town.hadi.post("/hosts/1/leave", "")
+    _ = volunteer(town.hadi, town.tebet, 20)
+    for caller in [town.hadi, coordinator()] {
+      for body in [`{"address":"Jalan Melati 8"}`, `{}`, `{"capacity":0}`] {
+        expect caller.patch("/hosts/1", body).status() == 404
+      }
+    }
+  })
+}
+
+test "once a placed purchase's day has come, only a coordinator can change its address" {
+  set_time_limit(120s)
+  (days_late, by_coordinator) = (each(-1, 0, 1), each(true, false))
+  with_one_host(town => {
+    // The purchase that comes due is neither the host's first group nor their last.
+    ani = add_member("ani")
+    for (units, day) in [(1, 9), (20, 3), (20, 9)] { _ = town.open(ani, in_area_1(units), day) }
+    for id in [2, 3] { _ = coordinator().post("/groups/{id}/place", "") }
+    scenes.skip_days(2 + days_late)
+
+    before = (entry(), addresses(ani), kinds(ani))
+    caller = if by_coordinator { coordinator() } else { town.hadi }
+    reply = caller.patch("/hosts/1", `{"address":"Jalan Melati 8","capacity":50}`)
+    if days_late < 0 or by_coordinator {
+      expect reply.status() == 200 and notice_count(ani) == 5
+      expect addresses(ani) == `"Jalan Melati 8" "Jalan Melati 8" "Jalan Melati 8"`
+    } else {
+      expect refusal(reply) == "delivery_due" and (entry(), addresses(ani), kinds(ani)) == before
+    }
+  })
+}
+
+test "a host with a delivery due can change their capacity, and their address once it's over" {
+  with_one_host(town => {
+    ani = add_member("ani")
+    _ = coordinator().post("/groups/{open(town, ani, 20)}/place", "")
+    scenes.skip_days(5)
+    expect set_capacity(town.hadi, 50).int_at("capacity") == 50
+    expect town.hadi.patch("/hosts/1", `{"address":"Jalan hadi 1","capacity":60}`).status() == 200
+    expect refusal(set_address(town.hadi)) == "delivery_due"
+
+    expect coordinator().post("/groups/1/{each("deliver", "cancel")}", "").status() == 200
+    told = kinds(ani)
+    expect town.hadi.patch("/hosts/1", `{"address":"Jalan Melati 8","capacity":1}`).status() == 200
+    expect kinds(ani) == told and addresses(ani) == "null"
   })
 }

@@ -34,7 +34,8 @@ fn set_up_member(name: Str) -> Customer {
   host_id = scenes.volunteer(TestClient { ..member, name: "Melati" }, area_id, 60).int_at("id")
   for id in purchases + short[..2] { _ = coordinator().post("/groups/{id}/find-host", "") }
   for id in purchases { _ = coordinator().post("/groups/{id}/place", "") }
-  expect member.patch("/hosts/{host_id}", `{"capacity":70}`).status() == 200
+  expect member.patch("/hosts/{host_id}", `{"address":"Jalan Mawar 1","capacity":70}`).status()
+    == 200
   scenarios.move_clock(24h)
   expect member.post("/groups/{purchases[0]}/deliver", "").status() == 200
 
