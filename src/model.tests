@@ -31,7 +31,7 @@ pub data Promise {
   price: Int,
 }
 
-pub data Host { id: Int, member: Int, area_id: Int, capacity: Int }
+pub data Host { id: Int, member: Int, area_id: Int, address: Text, capacity: Int }
 
 pub data ShownGroup {
   id: Int,
@@ -154,6 +154,15 @@ pub fn Model.can_leave(self, host_id: Int, by_coordinator: Bool) -> Bool {
       and (group.pickup_on < march(@today)
         or (group.pickup_on == march(@today) and not by_coordinator))
   )
+}
+
+pub fn Model.can_change_host(self, was: Host, new: Host, by_coordinator: Bool) -> Bool {
+  has_day_come = @groups.any(
+    (_, group) => group.host_id == was.id
+      and group.status == "placed"
+      and group.pickup_on <= march(@today)
+  )
+  @room(new) >= 0 and (new.address == was.address or by_coordinator or not has_day_come)
 }
 
 // Everyone in these groups accepts the host's area, and the host has room for all of them.

@@ -11,6 +11,7 @@ with Keys, KeyChecks = scenes.fake_keys()
 
 type Pick = Int where 0 <= it <= 2
 type Amount = Int where 1 <= it <= 6
+type Capacity = Int where 1 <= it <= 24
 type Days = Int where 1 <= it <= 6
 data Wish { units: Amount, areas: [Pick; 3], latest: Days }
 
@@ -23,6 +24,7 @@ type Step =
   | answer(member: Pick, combine: Bool)
   | cancel_merger
   | volunteer(member: Pick, area: Pick, size: Amount)
+  | change_host(member: Pick, house: Pick?, capacity: Capacity?, by_coordinator: Bool)
   | leave(member: Pick, by_coordinator: Bool)
   | find_host(Pick)
   | place(Pick)
@@ -36,6 +38,7 @@ type World {
   model: Model,
   notices_read: [Int; 3] = [0; 3],
   safe_to_repeat: List<(Int, Int)> = [],  // withdrawals, by member and group
+  readdressed: Int? = none,               // the host whose address this step changed
 }
 
 fn items<T: Json + Owned>(client: TestClient, path: Str) -> List<T> {
@@ -47,6 +50,9 @@ fn items<T: Json + Owned>(client: TestClient, path: Str) -> List<T> {
 fn World.body(self, wish: Wish) -> scenes.OrderBody {
   scenes.order(wish.units, wish.areas.map(pick => pick + 1), latest: @model.today + wish.latest)
 }
+
+// Everyone volunteers at house 1.
+fn World.address(self, member: Int, house: Int) -> Text { "Jalan {@members[member].name} {house}" }
 
 // Returns one of the newest groups that fit, or else the first group, whatever has become of it.
 fn World.choose(self, pick: Pick, fits: fn(ShownGroup) -> Bool) -> ShownGroup {
@@ -108,9 +114,12 @@ fn World.run(edit self, step: Step) {
       (area_id, capacity) = (area + 1, 4 * size)
       reply = scenes.volunteer(@members[member], area_id, capacity)
       if worked(reply, @model.host_of(member) is none) {
-        @model.hosts.push(Host { id: reply.int_at("id"), member, area_id, capacity })
+        address = @address(member, 1)
+        @model.hosts.push(Host { id: reply.int_at("id"), member, area_id, address, capacity })
       }
     }
+    :change_host(member, house, capacity, by_coordinator) =>
+      @change_host(member, house, capacity, by_coordinator)
     :leave(member, by_coordinator) => if @model.host_of(member)?.id is some(id) {
       caller = if by_coordinator { coordinator() } else { @members[member] }
       reply = caller.post("/hosts/{id}/leave", "")
@@ -146,6 +155,29 @@ fn World.run(edit self, step: Step) {
       scenarios.wait(90s)  // for the groups that have lapsed to be canceled
       @model.today += 1
     }
+  }
+}
+
+data HostChanges is Json { address: Text?, capacity: Int? }
+
+fn World.change_host(
+  edit self,
+  member: Int,
+  house: Pick?,
+  capacity: Capacity?,
+  by_coordinator: Bool,
+) {
+  was = @model.host_of(member) else return
+  body = HostChanges { address: house.map(number => @address(member, number)), capacity }
+  new = Host { ..was, address: body.address else was.address, capacity: capacity else was.capacity }
+  caller = if by_coordinator { coordinator() } else { @members[member] }
+  reply = caller.patch("/hosts/{was.id}", json.encode(body))
+  if not worked(reply, @model.can_change_host(was, new, by_coordinator)) { return }
+
+  expect reply.text_at("address") == new.address and reply.int_at("capacity") == new.capacity
+  if new.address != was.address { @readdressed = was.id }
+  for edit host in @model.hosts {
+    if host.id == was.id { host = new }
   }
 }
 
@@ -266,7 +298,7 @@ fn World.check_orders(edit self, member: Int) {
 
     group = @model.groups[shown.group_id]
     host = @model.hosts.first_where(each => group.is_active() and group.host_id == each.id)
-    expect shown.address == host.map(each => "Jalan {@members[each.member].name} 1")
+    expect shown.address == host.map(each => copy each.address)
   }
 
   for edit promise in @model.promises {
@@ -313,6 +345,8 @@ fn World.notice_owed(self, before: Model, member: Int, id: Int) -> Notice? {
     now.status
   } else if now.host_id != was.host_id {
     if now.host_id is none { "host_lost" } else { "new_host" }
+  } else if now.is_active() and @readdressed is some(host_id) and now.host_id == host_id {
+    "new_address"
   } else {
     return none
   }
@@ -379,11 +413,16 @@ fn World.check_suggestions(self) {
 }
 
 fn World.take_step(edit self, step: Step) {
+  @readdressed = none
   @run(step)
   @repeat_withdrawals()
   before = copy @model
   @read_groups()
   @follow_mergers()
+  if step is :change_host(_, _, _, _) {
+    expect @model.groups == before.groups and @model.mergers == before.mergers
+  }
+
   @check_groups(before)
   @check_suggestions()
   for member in 0..3 {
@@ -398,8 +437,14 @@ fn play(steps: [Step], at_the_end: fn(Model)) {
   scenes.with_town(town => {
     _ = scenes.add_area("Cikini")
     for offer in model.other_offers { _ = scenes.add_offer(town.rice, offer) }
-    hosts = [0, 1].map(member => Host { id: member + 1, member, area_id: member + 1, capacity: 20 })
     members: List<TestClient> = [town.hadi, town.indah, add_member("ani")]
+    hosts = [0, 1].map(member => Host {
+      id: member + 1,
+      member,
+      area_id: member + 1,
+      address: "Jalan {members[member].name} 1",
+      capacity: 20,
+    })
 
     var world = World { town, members, model: Model { hosts } }
     world.take_step(:volunteer(2, 2, 3))
@@ -484,6 +529,33 @@ test "however members come and go while a merger waits, a repeated withdrawal co
         :join(member, group, anywhere(1))
       }
     })
+  }
+
+  play(steps, _ => {})
+}
+
+test "however a host's entry changes, their members keep their terms and hear of a new address" (
+  days: Pick,
+  changes: [(Pick?, Capacity?, Bool); 4],
+  between: [Step; 4],
+) {
+  set_time_limit(120s)
+
+  // The first host has a placed purchase for the 3rd, and two groups that are waiting to merge.
+  here = Wish { units: 4, areas: [0, 0, 0], latest: 6 }
+  var steps: List<Step> = [
+    :open(1, here, 1, 1),
+    :join(2, 0, here),
+    :place(0),
+    :open(1, here, 0, 2),
+    :open(1, here, 0, 2),
+    :merge(0, 1),
+  ]
+
+  steps.grow_by(days, :next_day)
+  for at, (house, capacity, by_coordinator) in changes {
+    steps.push(:change_host(0, house, capacity, by_coordinator))
+    steps.push(between[at])
   }
 
   play(steps, _ => {})
