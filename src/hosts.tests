@@ -1,4 +1,5 @@
 import keys { KeyChecks }
+import tasks
 import server/scenarios { Reply, TestClient }
 import ./scenes {
   Town, add_area, add_member, coordinator, group_field, in_area_1, refusal, reply_to, try_join,
@@ -274,5 +275,69 @@ test "a host with a delivery due can change their capacity, and their address on
     told = kinds(ani)
     expect town.hadi.patch("/hosts/1", `{"address":"Jalan Melati 8","capacity":1}`).status() == 200
     expect kinds(ani) == told and addresses(ani) == "null"
+  })
+}
+
+// ## Races and retries
+
+type Delay = Int where 0 <= it <= 20
+
+// Requests that start a little apart overlap in many ways. Returns the status.
+fn after(delay: Delay, send: fn() -> Reply) -> Int {
+  _ = tasks.sleep(1ms * delay)
+  send().status()
+}
+
+test "a join and a lower capacity never both get the last of the room" (delays: [Delay; 2]) {
+  with_one_host(town => {
+    _ = open(town, add_member("citra"), 22)
+    statuses = tasks.all(
+      () => after(delays[0], () => try_join(town.indah, 1, in_area_1(8))),
+      () => after(delays[1], () => set_capacity(town.hadi, 29)),
+    )
+    expect statuses is (201, 409) | (409, 200)
+  })
+}
+
+test "changes that are sent at once are all kept, and one new address is told once" (
+  delays: [Delay; 3],
+) {
+  with_one_host(town => {
+    citra = add_member("citra")
+    _ = open(town, citra, 22)
+    statuses = tasks.map_index(3, i => after(delays[i], () => match i {
+      0 => set_address(town.hadi)
+      1 => set_address(coordinator())
+      else => set_capacity(town.hadi, 30)
+    }))
+
+    expect statuses == [200, 200, 200] and kinds(citra) == `"new_address"`
+    expect listed(town.hadi, "/hosts", "capacity") == "30"
+      and addresses(citra) == `"Jalan Melati 8"`
+  })
+}
+
+test "whatever fails during a change of address, it's never saved without its notices" {
+  set_time_limit(5m)
+  with_one_host(town => {
+    citra = add_member("citra")
+    for units in [22, 6] { _ = open(town, citra, units) }
+
+    _ = simulate(() => set_address(town.hadi))
+    expect notice_count(citra) == if entry().contains("Jalan Melati 8") { 2 } else { 0 }
+    expect set_address(town.hadi).status() == 200 and notice_count(citra) == 2
+  })
+}
+
+test "a retry with its key doesn't undo a later change" {
+  with_one_host(town => {
+    citra = add_member("citra")
+    _ = open(town, citra, 22)
+    retrying = town.hadi.with_header("idempotency-key", "k")
+    first = set_address(retrying)
+    _ = set_address(coordinator(), "Jalan Melati 9")
+
+    expect set_address(retrying).body == first.body
+    expect addresses(citra) == `"Jalan Melati 9"` and notice_count(citra) == 2
   })
 }

@@ -22,7 +22,8 @@ def slow_down_writes():
     statements = """
         create function linger() returns trigger language plpgsql
         as 'begin perform pg_sleep(tg_argv[0]::float); return null; end'"""
-    for table, seconds in [("answer", 0.01), ("buying_group", 0.01), ("merger", 0.01), ("notice_count", 0.04)]:
+    for table, seconds in [("answer", 0.01), ("buying_group", 0.01), ("host", 0.01), ("merger", 0.01),
+                           ("notice_count", 0.04)]:
         statements += f"""; create trigger linger after insert or update or delete on {table}
             for each row execute function linger({seconds})"""
     psql(statements)
@@ -51,6 +52,7 @@ def set_up():
         "withdraw from the newer": ("DELETE", f"/groups/{newer}/order", None, citra),
         "cancel the older": ("POST", f"/groups/{older}/cancel"),
         "merge the others": ("POST", "/mergers", {"group_ids": [third, fourth]}),
+        "change the host's entry": ("PATCH", f"/hosts/{host}", {"address": "Jalan Mawar", "capacity": 90}),
         "leave": ("POST", f"/hosts/{host}/leave"),
     }
 
@@ -74,6 +76,7 @@ def set_up_ready():
         "withdraw from the newest": ("DELETE", f"/groups/{newest}/order", None, citra),
         "join the ready one": ("POST", f"/groups/{ready}/order", order, ani),
         "place the ready one": ("POST", f"/groups/{ready}/place"),
+        "change the host's entry": ("PATCH", f"/hosts/{host}", {"address": "Jalan Mawar", "capacity": 90}),
         "leave": ("POST", f"/hosts/{host}/leave"),
     }
 

@@ -1,7 +1,20 @@
 #!/usr/bin/env python3
 """Sends the largest groups, and a crowded market, through the built program."""
+import os
+import subprocess
+
 from seeding import add_groups, seed, timed
-from server import DAY, add_member, ok, running
+from server import DAY, add_member, call, ok, running
+
+
+def change_full_host(host):
+    """Gives the longest address to a host who has 10,000 orders, and checks that each gets one notice."""
+    count = ["psql", os.environ["DATABASE_URL"], "-Atc", "select count(*) from notice where kind = 'new_address'"]
+    before = int(subprocess.check_output(count))
+    assert call("PATCH", f"/hosts/{host}", {"capacity": 9999})[0] == 409
+    assert timed("PATCH", f"/hosts/{host}", {"address": "é" * 500})["capacity"] == 10_000
+    assert int(subprocess.check_output(count)) == before + 10_000
+
 
 with running():
     for product, minimum in [(1, 10_000), (2, 10), (3, 10)]:
@@ -26,6 +39,7 @@ with running():
     assert timed("POST", "/mergers", {"group_ids": [1, 2]})["status"] == "done"
     assert timed("POST", "/hosts/1/leave")["groups"][0]["host_id"] == 2
     assert timed("POST", "/groups/1/place")["units"] == 10_000
+    change_full_host(2)
 
     # 5,000 short groups, of which no two can merge until a host with room volunteers.
     seed(f"""
@@ -60,6 +74,8 @@ with running():
             insert into host (id, member_id, area_id, address, capacity)
             select {leaver} + n, 5100 + n, {area}, 'g', {capacity} from generate_series(1, 4900) n;
             update buying_group set host_id = {leaver}, area_id = 1 where id > 20000""")
+        if leaver == 10_000:
+            change_full_host(leaver)
         moved = timed("POST", f"/hosts/{leaver}/leave")["groups"]
         assert len(moved) == 10_000
         assert sum(group["host_id"] is not None for group in moved) == min(4900 * capacity, 10_000)

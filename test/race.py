@@ -31,6 +31,9 @@ def act(seed, token):
             send("POST", "/mergers", {"group_ids": pair["group_ids"]})
         for question in send("GET", "/questions", token=token)[1]["items"]:
             send("POST", f"/mergers/{question['merger_id']}/answer", {"combine": True}, token=token)
+        if 2 <= seed < 6:
+            changes = {"address": f"Jalan Melati {turn}", "capacity": rng.randint(CAPACITY // 2, CAPACITY)}
+            send("PATCH", f"/hosts/{seed + 1}", changes, token=token)
         if turn == 10 and seed < 2:
             send("POST", f"/hosts/{seed + 1}/leave", token=token)
     return statuses, ordered
@@ -60,4 +63,5 @@ with running(), running(PORT + 1):
         for order in orders:
             hosted[ok("GET", f"/groups/{order['group_id']}")["host_id"]] += order["units"]
     assert hosted[1] == hosted[2] == 0, hosted
-    assert all(units <= CAPACITY for host, units in hosted.items() if host), hosted
+    capacities = {host["id"]: host["capacity"] for host in ok("GET", "/hosts")["items"]}
+    assert all(units <= capacities[host] for host, units in hosted.items() if host), (hosted, capacities)
