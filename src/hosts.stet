@@ -57,6 +57,35 @@ fn change_host(
   id: Int,
   patch: http.Patch<Details>,
 ) -> HostView {
+  // A host keeps room for all that they have to receive. Once a placed purchase's day has come,
+  // only a coordinator can change where it's collected.
+  claim before save(_, _, saved_id, was, now) {
+    last group_store.hosted_by(_, host_id) returned hosted
+      and host_id == saved_id
+      and hosted.sum(each => each.units()) <= now.capacity
+      and (now.address == was.address or user.staff is not none or any api.today() returned day {
+        every each in hosted { each.status != :placed or day < each.pickup_on }
+      })
+  }
+
+  // News is sent once for a new address, and otherwise not at all.
+  claim if succeeds {
+    last save(_, _, _, was, now) returned _
+      and notices.send.calls.size == if now.address == was.address { 0 } else { 1 }
+  }
+
+  // It's about each of the host's groups, whose terms are as they were.
+  claim before notices.send(_, news) {
+    last group_store.hosted_by(_, _) returned hosted
+      and news.size == hosted.size
+      and every at in 0..news.size {
+        news[at].kind == :new_address
+          and not news[at].only_if_changed
+          and identical(news[at].before, hosted[at])
+          and identical(news[at].after, hosted[at])
+      }
+  }
+
   managed = access.hosts_managed_by(user)
   former = error.found(tx.find<Entry>(managed, id)).details
   new = patch.applied_to(former)
@@ -69,7 +98,7 @@ fn change_host(
     fail Refusal.delivery_due.error()
   }
 
-  tx.save(managed, Entry { id, details: former }, Entry { id, details: new })
+  save(user, edit tx, id, former, new)
   if has_moved {
     notices.send(edit tx, hosted.map(each => News {
       kind: :new_address,
@@ -79,4 +108,8 @@ fn change_host(
   }
 
   error.found(tx.find<HostView>(managed, id))
+}
+
+fn save(user: MaybeStaff<Text>, edit tx: Tx, id: Int, former: Details, new: Details) {
+  tx.save(access.hosts_managed_by(user), Entry { id, details: former }, Entry { id, details: new })
 }
