@@ -106,6 +106,7 @@ Hosts
   change its host's address (`delivery_due`, by rule 9). The host can still change their capacity.
 - An address that differs in any way sends a `new_address` notice for each order in the host's open and
   placed groups. Its old and new terms are equal, and have no address. A new capacity sends none.
+- A repeat of a change with its `Idempotency-Key` gets the first reply, even if the host has since left.
 - A new host is in the same area if possible, and then has the most room. Placed purchases get the
   first pick, and then the earliest dates.
 - A host can't leave from the pickup day of a placed purchase on, until it's delivered or canceled.

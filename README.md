@@ -14,7 +14,8 @@ It needs Postgres 14 or later. `stet build` writes the program to tmp/main.
 In production, set DATABASE_URL and run the program itself, which creates its tables. It listens on
 HOST and PORT (127.0.0.1:8080), and answers to the names in HOSTS. Copies can share a database.
 Before upgrading from a build with no `merger_group` table, stop it, as it only knows of pairs and its
-mergers would fail. It can't be started again afterward.
+mergers would fail. It can't be started again afterward. Also stop any build that has no
+`PATCH /hosts/:id`, and don't go back to it, as its `GET /notices` fails on a `new_address` notice.
 
 Once it's listening, this makes two short groups and merges them, which earns a discount:
 
@@ -60,6 +61,7 @@ done once, apart from a new token. A refusal is a 409 with a `code`, such as `no
 | That host, or a coordinator | |
 |-|-|
 | `GET /hosts` | My own entry, or for a coordinator everyone's |
+| `PATCH /hosts/:id` | Change `address`, `capacity` or both. Replies with the entry. See below for when it's refused |
 | `POST /hosts/:id/leave` | Stop hosting. Replies with each group's new host, if any, and its shortfall |
 | `GET /groups/:id/orders` | Who picks up how many units |
 | `POST /groups/:id/deliver` | Mark a purchase as delivered |
@@ -76,6 +78,11 @@ done once, apart from a new token. A refusal is a 409 with a `code`, such as `no
 | `POST /mergers/:id/cancel` | Stop asking |
 | `POST /groups/:id/find-host` | Look again for a group that has no host |
 | `POST /groups/:id/place`, `/groups/:id/cancel` | Go ahead with a purchase, or call it off |
+
+A host keeps their groups through a change to their entry, and each order in their open and placed
+groups gets a `new_address` notice if the address differs. A capacity below those groups' units gets
+`no_room`. From a placed purchase's pickup day until it's delivered or canceled, the host's own change
+of address gets `delivery_due`, and a coordinator has to make it.
 
 Mergers and suggestions show `group_ids`, with the target first and the rest ascending, and a question's
 `orders` are in that order. The `first_` and `second_` fields describe the first two of those groups.
@@ -131,6 +138,12 @@ Signing in, and that check's query, are only tested.
 It's also proved that a departure looks for a new host for a placed purchase whose day has come only
 if a coordinator asked for it (9). That it's otherwise refused, with nothing changed, is only tested.
 
+A change to a host's entry is saved only if the capacity covers the groups that were found for them (4).
+If one of those is a placed purchase whose day has come, a new address is saved only for a coordinator
+(9). A new address hands each of those groups over once to be told, with its terms as they were, and no
+other change does (14). Finding the groups, making a notice for each order, that an allowed change goes
+through, and that it leaves groups and orders alone (13), are only tested.
+
 ### Checked as it runs
 The database refuses any commit, by the service or another program, that breaks one of these
 (src/database.stet). Each order is also recorded as its member made it, which is its *pledge*.
@@ -149,7 +162,7 @@ The database refuses any commit, by the service or another program, that breaks 
 The database doesn't know who is calling. So to it, an order that's deleted along with its pledges
 was withdrawn, one that's added with a pledge was ordered, and a stored yes was given. In the service,
 the statements that add or delete pledges and write answers reach only the caller's rows (7).
-It doesn't check rules 8 and 9, or that a merger has kept all of an order's areas (10). It checks
+It doesn't check rules 8, 9, 13 and 14, or that a merger has kept all of an order's areas (10). It checks
 rule 11 one update at a time, and takes a change of host alone for a departure.
 
 ### Only tested
@@ -157,18 +170,19 @@ rule 11 one update at a time, and takes a change of host alone for a departure.
   compares what neighbors are sent in two worlds, which differ in who ordered, in an order's units
   and limits, or in a yes.
 - **Loading, saving and replies,** including a host's room, lapsing, questions and notices.
-  src/promises.tests takes generated steps through the API. It checks rules 1 to 6, 8 and 10 to 12
+  src/promises.tests takes generated steps through the API. It checks rules 1 to 6, 8 and 10 to 14
   after each, and that a request works just when a plain model allows it. A search on 128 seeds looks
   for requests that break a database rule or get a 500.
 - **The choice of terms and of suggestions,** against a search of every offer, date and host. What the
   search for three to five has to find is tested against a search of every such set.
 - **Races, retries and crashes.** The simulation of a merger tries only some of its faults, unless
-  it's given longer with `--for`. Notices are read while several changes are being saved, and
+  it's given longer with `--for`. A change to a host's entry is simulated too, and raced with a join
+  and with other changes. Notices are read while several changes are being saved, and
   test/deadlocks.py sends pairs of requests that change the same groups at once.
 - **Size.** The scripts in test/ race two copies of the server, and run mergers of 10,000 members in two
   groups and in five, suggestions among 5,000 groups and a host who leaves 10,000, with 4,900 others to
   choose from. Each takes up to 7 seconds when optimized. Suggestions try every pair of a product's
   short groups, so 5,000 that can't merge take about 12 seconds if each accepts 50 areas, and a request
-  stops at 30.
+  stops at 30. A new address for 10,000 orders takes under a second.
 
 Payments and messages are left to the app in front: notices and questions are fetched, not sent.
