@@ -175,9 +175,9 @@ rule 11 one update at a time, and takes a change of host alone for a departure.
   for requests that break a database rule or get a 500.
 - **The choice of terms and of suggestions,** against a search of every offer, date and host. What the
   search for three to five has to find is tested against a search of every such set.
-- **Races, retries and crashes.** The simulation of a merger tries only some of its faults, unless
-  it's given longer with `--for`. A change to a host's entry is simulated too, and raced with a join
-  and with other changes. Notices are read while several changes are being saved, and
+- **Races, retries and crashes.** The simulations of a merger and of a new address try only some of
+  their faults, unless they're given longer with `--for`. A change to a host's entry is raced with a
+  join and with other changes. Notices are read while several changes are being saved, and
   test/deadlocks.py sends pairs of requests that change the same groups at once.
 - **Size.** The scripts in test/ race two copies of the server, and run mergers of 10,000 members in two
   groups and in five, suggestions among 5,000 groups and a host who leaves 10,000, with 4,900 others to
