@@ -103,46 +103,53 @@ that out, send an `Idempotency-Key`.
 The numbers are those of the rules in NOTES.md.
 
 ### Proved
-These hold of the functions that make the decisions, for any groups and hosts that they're given,
-in every call that doesn't panic. No proof sees what a SQL statement reads or writes. They take a
-group's total, its price and whether it's open from the code's own one-line definitions.
-- A merger of any number of groups raises nobody's unit price, meets everyone's areas and latest date,
-  leaves each member with exactly the units they ordered in all of them, and fits its host's room. It
-  adds orders together only if their member agreed to that many units. That merged group is the one
-  handed on to be saved (1-5). Saving all of the groups or none is checked by the database (12).
+The proofs are about the code that makes the decisions, in every call that doesn't panic. They take as
+given the groups, hosts, answers and today's date that it's handed, and how it works out a group's total
+and whether it's open. Loading those and saving the result aren't proved, as no proof sees what a SQL
+statement reads or writes. The next two sections cover them.
+
+Mergers, of any number of groups
+- A merger raises nobody's unit price, meets everyone's areas and latest date, leaves each member with
+  exactly the units they ordered, and fits its host's room (1-4).
+- A member's orders are only added together if they agreed to that total (5).
 - A combined order accepts exactly the areas that all of its parts did, and has the earliest latest
-  date. Every other order comes through a merger unchanged (10).
-- A group that has its minimum comes out of a merger with its id, offer, date and host, still open and
-  with its minimum, so it can be placed (11). Placing it while a merger waits is only tested.
-- A merger moves no order into a target that its member has withdrawn from, unless they agreed (8).
-  Recording that withdrawal, and dropping the yes from before it, is only tested.
-- A merger on acceptable terms goes through once everyone who is asked has agreed. For short groups,
-  such terms are found whenever one of their offers and one of their dates will do, with a host who has
-  room. With a ready group, they're found whenever its own will do. Putting the target first is only tested.
+  date. Every other order comes through unchanged (10).
+- A group that has its minimum keeps its id, offer, date and host, and can still be placed afterward (11).
+  Placing it while a merger waits is only tested.
+- If a member withdraws from the target while a merger waits, none of their orders moves into it unless
+  they agree (8). Dropping a yes from before that withdrawal is only tested.
+- A merger goes through once everyone who is asked has agreed, if its terms still meet the rules.
+- Short groups are given terms whenever one of their offers, on one of their dates, suits them all and
+  a host has room. With a ready group, they are whenever its own terms suit. Choosing the target is only
+  tested.
 - If any two groups could merge, and haven't been declined, there's at least one suggestion. Which
-  groups are suggested and in what order, the search for three to five, and that each suggestion can be
-  made once those before it are done, are only tested.
-- Replacing a host changes no order, price or date. The new host is in an area that every member
-  accepts, and has room, which is then used up. A group is left without one only if nobody fits (1-4).
-- Joining or withdrawing raises nobody's price and changes nobody else's order, nor the group's
-  offer, date or host. A member can only join within their limits and the host's room (1-4).
+  groups are suggested, in what order, and that each suggestion can be made, are only tested. So is the
+  search for three to five.
+
+Groups
+- Joining or withdrawing raises nobody's price, and changes nobody else's order, nor the group's offer,
+  date or host. But it can complete a waiting merger, which may change those by the rules above (1-3).
+- A member can only join within their limits and the host's room (2, 4).
 - A purchase is placed only with its minimum and a host, and delivered only with a host, from its
-  day on. The price is the lowest that it has earned (6).
-- Whether a join or a withdrawal is refused by its group, and why, doesn't depend on the others'
-  orders beyond their total (7).
+  day on (6). Its price is the lowest that its units have earned.
 
-Of the routes, it's proved that any join or withdrawal is in a signed-in caller's own name, and that
-listing a group's pickups or marking its delivery needs the check of that group's host to pass (7).
-Signing in, and that check's query, are only tested.
+Hosts
+- Replacing a host changes no order, price or date. The new host is in an area that every member
+  accepts, and has room (1-4).
+- A departing host's groups pick in turn, and one is left with no host only if nobody fits at its turn.
+  An earlier group may have taken the only room that suited it, even if that group had another choice.
+- Once a placed purchase's day has come, its host is only replaced in a departure, or their address
+  changed, if a coordinator asks (9). That the host's own request then changes nothing is only tested.
+- A host's capacity can't be changed to less than their groups' units (4).
+- A new address is announced once to each of the host's groups, and no other change to their entry is
+  (14). That each order then gets its notice is only tested. So is that an allowed change goes through,
+  and leaves groups and orders alone (13).
 
-It's also proved that a departure looks for a new host for a placed purchase whose day has come only
-if a coordinator asked for it (9). That it's otherwise refused, with nothing changed, is only tested.
-
-A change to a host's entry is saved only if the capacity covers the groups that were found for them (4).
-If one of those is a placed purchase whose day has come, a new address is saved only for a coordinator
-(9). A new address hands each of those groups over once to be told, with its terms as they were, and no
-other change does (14). Finding the groups, making a notice for each order, that an allowed change goes
-through, and that it leaves groups and orders alone (13), are only tested.
+Privacy (7)
+- A member only joins or withdraws in their own name.
+- Whether a group refuses that, and why, doesn't depend on the others' orders beyond their total.
+- Listing a group's pickups, or marking its delivery, always checks first that the caller is its host or
+  a coordinator. That check itself, and signing in, are only tested.
 
 ### Checked as it runs
 The database refuses any commit, by the service or another program, that breaks one of these
