@@ -49,7 +49,9 @@ Each of these was seen, and is a gap that README.md or NOTES.md allows. Worst fi
 
 ### What was tried
 It was on the built program, over HTTP, where the review above hadn't looked. Large data was seeded in
-SQL, and days were passed by moving the stored dates.
+SQL. Apart from the first trial, days were passed by moving the stored dates.
+- A real midnight in Jakarta, with nine kinds of request sent from 5 seconds before it to 5 after. Each
+  got the right day's answer, and the unplaced groups were all canceled within 23 seconds.
 - Upgrades from five earlier builds, directly and through each in turn, with random requests before and
   after. Groups, orders, notices and waiting mergers read the same afterward. So they did after a dump and
   a restore, and the database still refused a broken rule.
@@ -79,7 +81,7 @@ Each of these was seen, and none is in the list above. Worst first.
    must cancel that purchase or call it delivered. Should such a host be passed over?
 4. **A placed purchase with no host can't be rescued once its day has passed.** Its host leaves, and Indah
    volunteers with room. The day after the pickup date, `find-host` gets `not_open` and `deliver` gets
-   `no_host`, though its member accepts eight more days. It can only be canceled, and until then shows as
+   `no_host`, though its member would wait a week more. It can only be canceled, and until then shows as
    `placed` with no address. Should a coordinator be able to move the date within everyone's limits?
 5. **A no is forgotten once one of its groups merges.** Ani is in groups 2 and 3, and says no to their merger.
    The next suggestion is [1, 2], and after that it's [1, 3], which asks her about the same two orders.
