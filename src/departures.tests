@@ -101,6 +101,52 @@ test "a group that has just lapsed is canceled when its host leaves, and not mov
   })
 }
 
+// ## A second order of picking
+
+// Ani and Budi have placed groups 1 and 2 at Hadi's, of 20 units each. Only hers accepts area 2.
+fn with_two_purchases(scene: fn(Town, TestClient, TestClient)) {
+  scenes.with_one_host(town => {
+    ani = town.newcomer(order(20, [1, 2], latest: 10))
+    budi = town.newcomer(scenes.in_area_1(20))
+    for id in [1, 2] {
+      expect coordinator().post("/groups/{id}/place", "").status() == 200
+    }
+
+    scene(town, ani, budi)
+  })
+}
+
+// Hadi leaves. Returns the new hosts of groups 1 and 2.
+fn successors(town: Town) -> [Text; 2] {
+  left = town.hadi.post("/hosts/1/leave", "")
+  [left.json_at("groups.0.host_id"), left.json_at("groups.1.host_id")]
+}
+
+test "a group with another choice doesn't take the only room that suits a later one" {
+  with_two_purchases((town, ani, budi) => {
+    _ = volunteer(town.indah, 1, 30)
+    _ = volunteer(add_member("joko"), 2, 30)
+    expect successors(town) == ["3", "2"]
+    for member in [ani, budi] { expect scenes.kinds(member) == `"new_host" "placed"` }
+    expect address_for(ani) == "Jalan joko 1" and address_for(budi) == "Jalan indah 1"
+  })
+}
+
+test "the first picks stand if the other order would only swap who has no host" {
+  with_two_purchases((town, _, budi) => {
+    _ = volunteer(town.indah, 1, 30)
+    expect successors(town) == ["2", "null"] and scenes.kinds(budi) == `"host_lost" "placed"`
+  })
+}
+
+test "the first picks stand if they give every group a host" {
+  with_two_purchases((town, _, _) => {
+    _ = volunteer(town.indah, 1, 40)
+    _ = volunteer(add_member("joko"), 2, 30)
+    expect successors(town) == ["2", "2"]
+  })
+}
+
 // ## Leaving around the pickup day
 
 // Budi's purchase is placed at Hadi's for five days from now, and Indah could take it over.

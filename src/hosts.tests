@@ -3,7 +3,7 @@ import tasks
 import server/scenarios { Reply, TestClient }
 import ./scenes {
   Town, add_area, add_member, coordinator, group_field, in_area_1, refusal, reply_to, try_join,
-  try_merge, volunteer, with_one_host, with_server,
+  try_merge, volunteer, with_one_host, with_server, kinds, listed,
 }
 
 with scenarios
@@ -108,17 +108,7 @@ test "a waiting merger goes by the capacity that its host has at the yes" {
 
 // ## A new address
 
-// Returns this field of each item in one of the member's lists, as JSON, with the newest first.
-fn listed(member: TestClient, path: Str, field: Str) -> Text {
-  reply = member.get(path)
-  List
-    .filled_by(Size(reply.int_at("items.size")), i => reply.json_at("items.{i}.{field}"))
-    .join(" ")
-}
-
 fn addresses(member: TestClient) -> Text { listed(member, "/orders", "address") }
-
-fn kinds(member: TestClient) -> Text { listed(member, "/notices", "kind") }
 
 test "a host corrects their address and keeps their groups, and each order gets one notice" {
   with_one_host(town => {

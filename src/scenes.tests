@@ -159,6 +159,16 @@ pub fn Town.newcomer(self, first: OrderBody, day: Int = 5, offer_id: Int? = none
 
 pub fn group_field(id: Int, field: Str) -> Text { coordinator().get("/groups/{id}").json_at(field) }
 
+// Returns this field of each item in one of the member's lists, as JSON, with the newest first.
+pub fn listed(member: TestClient, path: Str, field: Str) -> Text {
+  reply = member.get(path)
+  List
+    .filled_by(Size(reply.int_at("items.size")), i => reply.json_at("items.{i}.{field}"))
+    .join(" ")
+}
+
+pub fn kinds(member: TestClient) -> Text { listed(member, "/notices", "kind") }
+
 // Returns the ids of the groups in each suggestion for the first product, as in "[1,2] [4,3]".
 pub fn suggested() -> Text {
   reply = coordinator().get("/products/1/suggestions")
