@@ -178,6 +178,37 @@ pub fn Model.can_find_host(self, group: ShownGroup) -> Bool {
     and @hosts.any(host => @can_host(host, [group]))
 }
 
+fn Model.areas_for(self, group: ShownGroup) -> List<Int> {
+  [1, 2, 3].filter(id => @promises_in(group.id).all(each => each.areas.has(id)))
+}
+
+// Returns the host that each group gets, if any, when they pick in this order.
+fn Model.picks(self, groups: [ShownGroup]) -> Map<Int, Int> {
+  var rooms = Map.of(@hosts, host => (host.id, @room(host))), picks = Map<Int, Int>()
+  for group in groups {
+    host = @hosts
+      .filter(each => @areas_for(group).has(each.area_id) and group.units <= rooms[each.id])
+      .min_by(each => (group.area_id != each.area_id, -rooms[each.id], each.id))
+      else continue
+    rooms[host.id] -= group.units
+    picks[group.id] = host.id
+  }
+
+  picks
+}
+
+// Returns the groups whose host has just left, each with the host that it has to get.
+pub fn Model.successors(self) -> List<(Int, Int?)> {
+  groups = @groups.values().filter(
+    group => group.is_active() and group.host_id is some(id) and @hosts.all(host => host.id != id)
+  )
+  first = @picks(groups.sorted_by(each => (each.status != "placed", each.pickup_on[..], each.id)))
+  second = @picks(groups.sorted_by(each => (@areas_for(each).size, -each.units, each.id)))
+  is_better = groups.all(each => second.has(each.id) or not first.has(each.id))
+    and groups.any(each => second.has(each.id) and not first.has(each.id))
+  groups.map(each => (each.id, if is_better { second.get(each.id) } else { first.get(each.id) }))
+}
+
 pub fn ShownGroup.is_ready(self) -> Bool { @status == "open" and @units >= minimum(@offer_id) }
 
 pub fn ShownGroup.can_be_placed(self) -> Bool {

@@ -274,6 +274,7 @@ fn World.check_groups(self, before: Model) {
     }
   }
 
+  for (id, host_id) in before.successors() { expect @model.groups[id].host_id == host_id }
   for host in @model.hosts { expect @model.room(host) >= 0 }
 }
 
@@ -558,6 +559,23 @@ test "however a host's entry changes, their members keep their terms and hear of
     steps.push(between[at])
   }
 
+  play(steps, _ => {})
+}
+
+test "however little room is left, a departing host's groups get the hosts that they're due" (
+  groups: [(Amount, Pick, Pick); 3],
+  sizes: [Pick; 2],
+) {
+  set_time_limit(120s)
+
+  // The groups all accept the first area, and may accept another. The first two areas get a new
+  // host.
+  var steps: List<Step> = [:leave(1, false), :leave(2, false)]
+  for (units, area, day) in groups {
+    steps.push(:open(0, Wish { units, areas: [0, 0, area], latest: 6 }, 0, day))
+  }
+
+  steps.append([:volunteer(1, 0, 1 + sizes[0]), :volunteer(2, 1, 1 + sizes[1]), :leave(0, false)])
   play(steps, _ => {})
 }
 
