@@ -108,7 +108,8 @@ Hosts
   placed groups. Its old and new terms are equal, and have no address. A new capacity sends none.
 - A repeat of a change with its `Idempotency-Key` gets the first reply, even if the host has since left.
 - A new host is in the same area if possible, and then has the most room. Placed purchases get the
-  first pick, and then the earliest dates.
+  first pick, and then the earliest dates. If that leaves a group with no host, one other order is
+  tried, as README.md says.
 - A host can't leave from the pickup day of a placed purchase on, until it's delivered or canceled.
   On the day itself a coordinator may still make them leave, even if they're that host.
 - A host may leave with no replacement. A group with no host keeps its orders, but can't be joined or

@@ -84,6 +84,13 @@ groups gets a `new_address` notice if the address differs. A capacity below thos
 `no_room`. From a placed purchase's pickup day until it's delivered or canceled, the host's own change
 of address gets `delivery_due`, and a coordinator has to make it.
 
+When a host leaves, their groups pick new hosts in turn. If that leaves one with none, they pick again
+from the same room: first those with the fewest areas that all of their members accept, then the most
+units, then the oldest. That result is used only if every group that had got a host gets one, and at
+least one more does. No third order is tried, so a group can still be left out when there was room for
+all. Say that two equal groups accept areas 1 and 2, and areas 1 and 3, and areas 1 and 2 have room for
+one each. If the first is also the older, and was in area 1, it stays there, and the second gets nobody.
+
 Mergers and suggestions show `group_ids`, with the target first and the rest ascending, and a question's
 `orders` are in that order. The `first_` and `second_` fields describe the first two of those groups.
 
@@ -138,6 +145,9 @@ Hosts
   accepts, and has room (1-4).
 - A departing host's groups pick in turn, and one is left with no host only if nobody fits at its turn.
   An earlier group may have taken the only room that suited it, even if that group had another choice.
+- The first order's picks are only given up for ones that leave none of its groups without a host, and
+  give another group one. The two orders themselves, and that the second is used whenever it does that,
+  are only tested.
 - Once a placed purchase's day has come, its host is only replaced in a departure, or their address
   changed, if a coordinator asks (9). That the host's own request then changes nothing is only tested.
 - A host's capacity can't be changed to less than their groups' units (4).

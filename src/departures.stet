@@ -9,6 +9,7 @@ import ./api { Paging }
 import ./group { Group }
 import ./group_store
 import ./groups { GroupView }
+import ./handover
 import ./mergers
 import ./notices { News }
 import ./purchases
@@ -26,11 +27,13 @@ data Departure is Json { groups: List<GroupView> }
 // A host can leave even if nobody can take over. A group then waits, with its orders as they were.
 fn leave(user: MaybeStaff<Text>, edit tx: Tx, id: Int) -> Departure {
   // Once a placed purchase's day has come, only a coordinator can change where it's collected.
-  claim before Group.replace_host(group, _) {
-    user.staff is not none
-      or group.status != :placed
-      or any api.today() returned day { day < group.pickup_on }
+  claim before handover.new_hosts(moving, _) {
+    user.staff is not none or any api.today() returned day {
+      every group in moving { group.status != :placed or day < group.pickup_on }
+    }
   }
+
+  claim never uses Group.replace_host except [handover.new_hosts]
 
   managed = access.hosts_managed_by(user)
   _ = error.found(tx.one<Int>("select id from {managed} where id = {id}"))
@@ -47,18 +50,16 @@ fn leave(user: MaybeStaff<Text>, edit tx: Tx, id: Int) -> Departure {
   ids = hosted.map(each => each.id)
   group_store.lock(edit tx, ids)
   mergers.host_left(edit tx, id)
-  var hosts = Vacancies.of(group_store.hosts_for(edit tx, hosted))
-  var canceled = List<News>(), moved = List<News>()
+  lapsed = hosted.filter(each => not each.is_under_way(today))
+  canceled = lapsed.map(each => purchases.cancel_group(edit tx, each.id))
 
   // Purchases that are going ahead have the first pick, and then those that are due soonest.
-  for before in hosted.sorted_by(each => each.status != :placed) {
-    if not before.is_under_way(today) {
-      canceled.push(purchases.cancel_group(edit tx, before.id))
-      continue
-    }
-
-    var after = copy before
-    after.replace_host(edit hosts)
+  var under_way = hosted.filter(each => each.is_under_way(today))
+  under_way.sort_by(each => each.status != :placed)
+  picks = handover.new_hosts(under_way, Vacancies.of(group_store.hosts_for(edit tx, under_way)))
+  var moved = List<News>()
+  for at, before in under_way {
+    after = Group { ..before, host: picks[at] }
     moved.push(News {
       kind: if after.host is none { :host_lost } else { :new_host },
       before,

@@ -187,8 +187,8 @@ fn Model.picks(self, groups: [ShownGroup]) -> Map<Int, Int> {
   var rooms = Map.of(@hosts, host => (host.id, @room(host))), picks = Map<Int, Int>()
   for group in groups {
     host = @hosts
-      .filter(each => @areas_for(group).has(each.area_id) and group.units <= rooms[each.id])
-      .min_by(each => (group.area_id != each.area_id, -rooms[each.id], each.id))
+        .filter(each => @areas_for(group).has(each.area_id) and group.units <= rooms[each.id])
+        .min_by(each => (group.area_id != each.area_id, -rooms[each.id], each.id))
       else continue
     rooms[host.id] -= group.units
     picks[group.id] = host.id
