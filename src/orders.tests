@@ -1,7 +1,10 @@
 import keys { KeyChecks }
 import tasks
-import server/scenarios
-import ./scenes { add_member, coordinator, order, refusal, try_join, with_town }
+import server/scenarios { TestClient }
+import ./scenes {
+  add_member, coordinator, order, refusal, try_join, with_town, Town, group_field, in_area_1, kinds,
+  on_day, try_merge, with_one_host,
+}
 
 with scenarios
 with Keys, KeyChecks = scenes.fake_keys()
@@ -64,5 +67,69 @@ test "a member has a quota of open orders" {
     expect refusal(town.try_open(ani, order(1))) == "too_many_orders"
     expect ani.delete("/groups/1/order").status() == 204
     expect town.try_open(ani, order(1)).status() == 201
+  })
+}
+
+// ## Withdrawing from a merged group
+
+fn withdraw_from_first(member: TestClient) {
+  expect member.delete("/groups/1/order").status() == 204
+}
+
+fn first_group_is(units: Int, day: Int) -> Bool {
+  group_field(1, "units") == "{units}" and group_field(1, "pickup_on") == "\"{on_day(day)}\""
+}
+
+// Expects the member's newest notice to move their units, in group 1 at Hadi's, between these days.
+fn expect_new_date(member: TestClient, units: Int, from: Int, to: Int) {
+  told = member.get("/notices")
+  expect told.text_at("items.0.kind") == "new_date"
+  for (field, day) in [("old_terms", from), ("new_terms", to)] {
+    expect told.json_at("items.0.{field}")
+      == json.object()
+        .put("group_id", 1)
+        .put("units", units)
+        .put("unit_price", 70_000)
+        .put("pickup_on", on_day(day))
+        .put("host_id", 1)
+        .put("area_id", 1)
+        .finish()
+  }
+}
+
+test "each withdrawal that leaves a merged group short gives it the latest date that suits the rest" {
+  with_one_host(town => {
+    ani = town.newcomer(in_area_1(8, latest: 1), day: 1)
+    budi = town.newcomer(in_area_1(6, latest: 20), day: 20)
+    citra = town.newcomer(in_area_1(6))
+    expect scenes.try_merge_all([1, 2, 3]).text_at("status") == "done" and first_group_is(20, 1)
+
+    withdraw_from_first(ani)
+    expect first_group_is(12, 5) and kinds(ani) == `"merged"`
+    for member in [budi, citra] { expect_new_date(member, 6, from: 1, to: 5) }
+
+    withdraw_from_first(citra)
+    expect first_group_is(6, 20) and kinds(citra) == `"new_date" "merged"`
+    expect kinds(budi) == `"new_date" "new_date" "merged"`
+    expect_new_date(budi, 6, from: 5, to: 20)
+
+    scenes.skip_days(1)
+    scenarios.wait(90s)
+    expect budi.get("/orders").text_at("items.0.status") == "open"
+  })
+}
+
+test "a merged group keeps its date for as long as it has its minimum" {
+  with_one_host(town => {
+    (ani, dewi) = (town.newcomer(in_area_1(18), day: 3), add_member("dewi"))
+    _ = try_join(dewi, 1, in_area_1(2))
+    budi = town.newcomer(in_area_1(6), day: 8)
+    expect try_merge(1, 2).text_at("status") == "done" and first_group_is(26, 3)
+
+    withdraw_from_first(dewi)
+    expect first_group_is(24, 3) and [ani, dewi, budi].map(kinds) == ["", "", `"merged"`]
+    withdraw_from_first(ani)
+    expect first_group_is(6, 8) and [ani, dewi, budi].map(kinds) == ["", "", `"new_date" "merged"`]
+    expect_new_date(budi, 6, from: 3, to: 8)
   })
 }
