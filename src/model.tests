@@ -71,7 +71,8 @@ pub data Model {
   agreed: Map<(Int, Int), Int> = Map(),  // by member and merger, with 0 units for a no
   withdrawn: Set<(Int, Int)> = Set(),    // the same, from its target while it waited
   began_ready: Set<(Int, Int)> = Set(),  // by merger and group
-  groups: Map<Int, ShownGroup> = Map(),  // as they were last shown
+  former_dates: Map<Int, List<Text>> = Map(),  // by merged group
+  groups: Map<Int, ShownGroup> = Map(),  // as they were last shown, but for a withdrawal's new date
   mergers: List<ShownMerger> = [],       // the same, oldest first
 }
 
@@ -94,8 +95,18 @@ pub fn Model.total_asked(self, member: Int, merger: ShownMerger) -> Int? {
   }
 }
 
+// Returns the date that a group has to move to, now that someone has withdrawn from it.
+fn Model.date_regained(self, group: ShownGroup) -> Text? {
+  left = @promises_in(group.id)
+  if left.is_empty() or left.sum(each => each.units) >= minimum(group.offer_id) { return none }
+  (try @former_dates.get(group.id))
+    .filter(day => day > group.pickup_on and left.all(each => day <= each.latest_on))
+    .max()
+}
+
 pub fn Model.withdraw(edit self, member: Int, group_id: Int) {
   @promises.retain(each => each.member != member or each.group_id != group_id)
+  if @date_regained(@groups[group_id]) is some(day) { @groups[group_id].pickup_on = day }
   for merger in @mergers {
     if merger.status != "asking" or merger.first_id != group_id { continue }
     @withdrawn.add((member, merger.id))
@@ -262,6 +273,7 @@ pub fn Model.keeps_readiness(self, merger: ShownMerger) -> Bool {
 pub fn Model.can_keep_terms(self, merger: ShownMerger) -> Bool {
   groups = merger.group_ids.map(id => @groups[id])
   @keeps_readiness(merger)
+    and march(@today) < merger.pickup_on
     and @is_fair(groups, merger.offer_id, merger.pickup_on)
     and price(merger.offer_id, groups.sum(group => group.units)) <= merger.unit_price
     and @hosts.any(host => host.id == merger.host_id and @can_host(host, groups))

@@ -39,6 +39,7 @@ type World {
   notices_read: [Int; 3] = [0; 3],
   safe_to_repeat: List<(Int, Int)> = [],  // withdrawals, by member and group
   readdressed: Int? = none,               // the host whose address this step changed
+  redated: ShownGroup? = none,            // the group that this step's withdrawal moved, as it was
 }
 
 fn items<T: Json + Owned>(client: TestClient, path: Str) -> List<T> {
@@ -94,6 +95,7 @@ fn World.run(edit self, step: Step) {
       reply = @members[member].delete("/groups/{group.id}/order")
       if worked(reply, @model.can_withdraw(member, group)) {
         @model.withdraw(member, group.id)
+        if @model.groups[group.id].pickup_on != group.pickup_on { @redated = group }
         if @model.is_waiting(group.id) { @safe_to_repeat.push((member, group.id)) }
       }
     }
@@ -214,7 +216,7 @@ fn World.repeat_withdrawals(self) {
   }
 }
 
-fn World.follow_mergers(edit self) {
+fn World.follow_mergers(edit self, before: Model) {
   mergers = items<ShownMerger>(coordinator(), "/mergers").reversed()
   for at, merger in mergers {
     if @model.mergers.get(at) is some(was) and was.status != "asking" {
@@ -226,6 +228,7 @@ fn World.follow_mergers(edit self) {
     if merger.status == "asking" {
       expect not @model.all_agree(merger) and @model.keeps_readiness(merger)
       expect merger.group_ids.all(id => @model.groups[id].status == "open")
+      expect merger.pickup_on > march(@model.today)
     }
 
     if merger.status == "outdated" { expect not @model.can_keep_terms(merger) }
@@ -242,6 +245,10 @@ fn World.follow_mergers(edit self) {
     for edit promise in @model.promises {
       if merger.group_ids.has(promise.group_id) { promise.group_id = merger.first_id }
     }
+
+    @model.former_dates[merger.first_id] = merger.group_ids.flat_map(
+      id => (before.former_dates.get(id) else []) + [before.groups[id].pickup_on]
+    )
   }
 
   @model.mergers = mergers
@@ -253,6 +260,13 @@ fn World.read_groups(edit self) {
   @model.groups = Map.of(groups, group => (group.id, group))
 }
 
+// Returns whether this step merged another group into this one.
+fn World.took_in(self, before: Model, id: Int) -> Bool {
+  @model.groups.any(
+    (other_id, other) => other.merged_into == id and before.groups[other_id].merged_into is none
+  )
+}
+
 fn World.check_groups(self, before: Model) {
   for id, group in @model.groups {
     expect group.units == @model.promises_in(id).sum(each => each.units)
@@ -260,6 +274,10 @@ fn World.check_groups(self, before: Model) {
     if group.status == "open" { expect group.pickup_on > march(@model.today) }
     if group.status == "placed" and before.groups[id].status == "open" {
       expect group.units >= model.minimum(group.offer_id) and group.host_id is not none
+    }
+
+    if before.groups.get(id) is some(was) and not @took_in(before, id) {
+      expect group.pickup_on == was.pickup_on
     }
 
     if before.groups.get(id) is some(was) and was.is_ready() {
@@ -337,9 +355,7 @@ fn terms(state: Model, member: Int, group_id: Int) -> Terms {
 // Returns the notice that a member is owed for their order in this group, if any.
 fn World.notice_owed(self, before: Model, member: Int, id: Int) -> Notice? {
   (was, now) = (before.groups[id], @model.groups[id])
-  took_in = @model.groups.any(
-    (other_id, other) => other.merged_into == id and before.groups[other_id].merged_into is none
-  )
+  took_in = @took_in(before, id)
   kind: Text = if took_in {
     "merged"
   } else if now.status != was.status and now.status != "delivered" {
@@ -358,11 +374,24 @@ fn World.notice_owed(self, before: Model, member: Int, id: Int) -> Notice? {
   Notice { kind, old_terms, new_terms }
 }
 
+// A withdrawal's new date is told before any merger that the same withdrawal completes.
+fn World.notices_owed(self, before: Model, member: Int, id: Int) -> List<Notice> {
+  var owed = List<Notice>()
+  if @redated is some(was) and was.id == id {
+    new_terms = terms(before, member, id)
+    old_terms = Terms { ..new_terms, pickup_on: was.pickup_on }
+    owed.push(Notice { kind: "new_date", old_terms, new_terms })
+  }
+
+  if @notice_owed(before, member, id) is some(notice) { owed.push(notice) }
+  owed
+}
+
 fn World.check_notices(edit self, before: Model, member: Int) {
   joined = before.groups.keys().sorted().filter(id => before.units_of(member, id) > 0)
   notices = items<Notice>(@members[member], "/notices?limit=100").reversed()
   expect notices[@notices_read[member]..].sorted_by(notice => notice.old_terms.group_id)
-    == joined.filter_map(id => @notice_owed(before, member, id))
+    == joined.flat_map(id => @notices_owed(before, member, id))
   @notices_read[member] = notices.size
 }
 
@@ -415,11 +444,12 @@ fn World.check_suggestions(self) {
 
 fn World.take_step(edit self, step: Step) {
   @readdressed = none
+  @redated = none
   @run(step)
   @repeat_withdrawals()
   before = copy @model
   @read_groups()
-  @follow_mergers()
+  @follow_mergers(before)
   if step is :change_host(_, _, _, _) {
     expect @model.groups == before.groups and @model.mergers == before.mergers
   }
@@ -576,6 +606,30 @@ test "however little room is left, a departing host's groups get the hosts that 
   }
 
   steps.append([:volunteer(1, 0, 1 + sizes[0]), :volunteer(2, 1, 1 + sizes[1]), :leave(0, false)])
+  play(steps, _ => {})
+}
+
+test "whoever withdraws from a merged group, the rest get the date that they're due, and are told" (
+  groups: [(Amount, Pick, Pick); 3],
+  is_in_two_mergers: Bool,
+  leaving: [Pick; 3],
+  between: [Step; 3],
+) {
+  set_time_limit(120s)
+
+  // Each member opens a group, for a day of their own choosing, and can wait up to two more.
+  var steps = List<Step>()
+  for member, (units, day, patience) in groups {
+    steps.push(:open(member, Wish { ..anywhere(units), latest: 1 + day + patience }, 0, day))
+  }
+
+  if is_in_two_mergers {
+    steps.append([:merge(0, 1), :merge(0, 1)])
+  } else {
+    steps.push(:merge_newest(0))
+  }
+
+  for at, member in leaving { steps.append([:withdraw(member, 0), between[at]]) }
   play(steps, _ => {})
 }
 
