@@ -5,6 +5,10 @@
   The ticket lets them at any time, but rule 9 says that only a coordinator can then change where it's
   collected, and a corrected house number can't be told from another house. Rule 9 is kept, so the host
   gets `delivery_due` and has to ask a coordinator.
+- Should a waiting merger still take its own, earlier date after a withdrawal has given one of its groups
+  a later one? It's "checked as after any change", so it does if it still reaches its minimum, even when
+  that same withdrawal completes it. Rule 15 is read as being about the withdrawal alone, and members get
+  `new_date` and then `merged`.
 
 ## Rules that must always hold
 1. My unit price never goes up, whether groups merge, a host leaves or a neighbor withdraws.
@@ -23,6 +27,7 @@
 12. However many groups merge, all of them do or none does.
 13. A change to my host's entry never changes my group, units, price, area or date.
 14. If my host's address changes while I have something to collect there, I'm told once for each order.
+15. If a withdrawal changes my date, it's later, it's within my limits, and I'm told.
 
 ## Other rules
 Accounts
@@ -42,6 +47,11 @@ Groups
   offer never changes. Its discounts start above its minimum, each needing more units and costing less.
 - A member has one order in a group. To change it, they withdraw and join again.
 - A member can't withdraw if that would cost the others their discount.
+- A merged group's *former dates* are those that it, and every group merged into it directly or not, had
+  just before each merger. Mergers from before these were recorded don't count.
+- Whenever a withdrawal leaves a group short, even one that was short already, it takes the latest former
+  date that all of its remaining members accept, if that's later than its own. Each gets a `new_date`
+  notice. So someone who watches the date can tell whether they all accept a former one, but not who doesn't.
 - Dates are in Western Indonesia Time (UTC+7), for the whole country.
 - A group closes as its pickup day begins, and is canceled within minutes unless it has been placed.
   It's also canceled when its last member withdraws.
@@ -82,6 +92,8 @@ Waiting mergers
   next answer or group change. A new address doesn't disturb it.
 - It's also outdated as soon as its ready group is placed (`not_open`) or falls short (`short`), or
   any of its short groups fills up (`not_short`), even the target.
+- It's checked after a withdrawal's new date, as after any change. Once its own pickup day comes it's
+  outdated (`not_open`), even if all of its groups now have later ones.
 
 Suggestions
 - They're greedy, have no group twice, and assume that each is done before the next is started.

@@ -16,6 +16,8 @@ HOST and PORT (127.0.0.1:8080), and answers to the names in HOSTS. Copies can sh
 Before upgrading from a build with no `merger_group` table, stop it, as it only knows of pairs and its
 mergers would fail. It can't be started again afterward. Also stop any build that has no
 `PATCH /hosts/:id`, and don't go back to it, as its `GET /notices` fails on a `new_address` notice.
+Stop a build that has no `former_dates` column too. It fails likewise on a `new_date` notice, and can't be
+started again afterward.
 
 Once it's listening, this makes two short groups and merges them, which earns a discount:
 
@@ -51,7 +53,7 @@ done once, apart from a new token. A refusal is a 409 with a `code`, such as `no
 | `GET /groups`, `/groups/:id` | Groups' totals and terms. Filter by `product_id`, `area_id`, `host_id` or `status` (`open` by default) |
 | `POST /groups` | Open a group: `{offer_id, pickup_on, order}`. The service chooses its host |
 | `POST /groups/:id/order` | Join with an order: `{units, areas, latest_on}` |
-| `DELETE /groups/:id/order` | Withdraw. See below about retries |
+| `DELETE /groups/:id/order` | Withdraw, which may give a merged group a later date. See below about retries |
 | `GET /orders` | My orders, with their current price, date and pickup address |
 | `GET /notices` | What has happened to my orders, with the old and new terms |
 | `GET /questions` | Mergers that would add several of my `orders` together, or move one into a group that I left while they waited |
@@ -125,7 +127,8 @@ Mergers, of any number of groups
   Placing it while a merger waits is only tested.
 - If a member withdraws from the target while a merger waits, none of their orders moves into it unless
   they agree (8). Dropping a yes from before that withdrawal is only tested.
-- A merger goes through once everyone who is asked has agreed, if its terms still meet the rules.
+- A merger goes through once everyone who is asked has agreed, if its terms still meet the rules. It
+  never gives a date that has already come.
 - Short groups are given terms whenever one of their offers, on one of their dates, suits them all and
   a host has room. With a ready group, they are whenever its own terms suit. Choosing the target is only
   tested.
@@ -134,8 +137,13 @@ Mergers, of any number of groups
   search for three to five.
 
 Groups
-- Joining or withdrawing raises nobody's price, and changes nobody else's order, nor the group's offer,
-  date or host. But it can complete a waiting merger, which may change those by the rules above (1-3).
+- Joining or withdrawing raises nobody's price, and changes nobody else's order, nor the group's offer or
+  host. Joining doesn't change its date. But either can complete a waiting merger, which may change those
+  by the rules above (1-3).
+- A withdrawal only changes a date to a later one, within everyone's limits, and then announces it for
+  those who remain (15). That each then gets their notice is only tested.
+- It does so just when it leaves the group short, and takes the latest former date that suits them all.
+  A merger's former dates are exactly its groups' dates and their own former ones.
 - A member can only join within their limits and the host's room (2, 4).
 - A purchase is placed only with its minimum and a host, and delivered only with a host, from its
   day on (6). Its price is the lowest that its units have earned.
@@ -173,13 +181,13 @@ The database refuses any commit, by the service or another program, that breaks 
 - Several orders only become one if their member said yes to that merger, for that total (5).
 - A group is placed only with its minimum and a host, and its units, offer and date are then fixed (6).
 - No update of a ready group merges it into another, changes its offer or date, or changes its host
-  along with its units (11).
+  along with its units (11). The exception is a later date for one that falls short in that update.
 - A merger is only recorded as done if all of its other groups have merged into its target (12).
 
 The database doesn't know who is calling. So to it, an order that's deleted along with its pledges
 was withdrawn, one that's added with a pledge was ordered, and a stored yes was given. In the service,
 the statements that add or delete pledges and write answers reach only the caller's rows (7).
-It doesn't check rules 8, 9, 13 and 14, or that a merger has kept all of an order's areas (10). It checks
+It doesn't check rules 8, 9 and 13 to 15, or that a merger has kept all of an order's areas (10). It checks
 rule 11 one update at a time, and takes a change of host alone for a departure.
 
 ### Only tested
@@ -187,7 +195,7 @@ rule 11 one update at a time, and takes a change of host alone for a departure.
   compares what neighbors are sent in two worlds, which differ in who ordered, in an order's units
   and limits, or in a yes.
 - **Loading, saving and replies,** including a host's room, lapsing, questions and notices.
-  src/promises.tests takes generated steps through the API. It checks rules 1 to 6, 8 and 10 to 14
+  src/promises.tests takes generated steps through the API. It checks rules 1 to 6, 8 and 10 to 15
   after each, and that a request works just when a plain model allows it. A search on 128 seeds looks
   for requests that break a database rule or get a 500.
 - **The choice of terms and of suggestions,** against a search of every offer, date and host. What the

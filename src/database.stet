@@ -458,6 +458,29 @@ pub Migrations is db.Schema {
     // This changes no table. It marks the point from which a notice may be of a kind that an older
     // build can't read.
     db.step("new_address_notices", "select 1 as new_address_notices"),
+    // An older build wouldn't record these dates, and can't read a new_date notice.
+    db.step(
+      "add_former_dates",
+      "alter table buying_group add column former_dates date[] not null default array[]::date[]",
+    ).block_rollback(),
+    // A withdrawal that leaves a ready group short may give it a later date, and nothing else.
+    db.step(
+      "short_again_may_move_later",
+      """
+        create or replace function refuse_if_was_ready() returns trigger language plpgsql as $$
+        declare
+          needed bigint := (select minimum from offer where id = old.offer_id);
+        begin
+          if old.units >= needed and not (
+            new.status = 'open' and new.units < needed and new.pickup_on > old.pickup_on
+            and new.offer_id = old.offer_id and new.host_id is not distinct from old.host_id
+          ) then
+            raise check_violation using constraint = 'ready_group_keeps_terms';
+          end if;
+          return null;
+        end $$
+        """,
+    ),
   ]
 
   plain = access.plain_tables

@@ -289,6 +289,25 @@ test "the database keeps a ready group's id, offer and date, and its host as it 
   })
 }
 
+test "the database lets a ready group change its date only to a later one, as it falls short" {
+  (leaver, day) = (each(4, 5), each(9, 11))
+  with_town(town => {
+    _ = try_join(add_member("ani"), town.open(town.indah, order(8)), order(2))
+    _ = try_join(add_member("budi"), 1, order(1))
+    withdraw: List<sql.Statement> = [
+      "delete from {access.all_pledges()} where member_id = {leaver}",
+      "delete from {access.all_orders()} where member_id = {leaver}",
+    ]
+    move: sql.Statement = """
+      update buying_group set pickup_on = {march(day)}, units = (select sum(units) from {access.all_orders()})
+      """
+
+    // It's short without Ani, who is member 4, but not without Budi.
+    expect outcome(withdraw + [move])
+      == if (leaver, day) == (4, 11) { "saved" } else { "ready_group_keeps_terms" }
+  })
+}
+
 test "a token that was stored for the first coordinator is dropped, and the others are kept" {
   steps = Migrations.steps[..31]  // those before admin_has_no_stored_token
   old_rows: Sql = """

@@ -20,7 +20,8 @@ pub data Group {
   offer: Offer,
   pickup_on: Date,
   host: Host?,
-  orders: Map<Int, Order>,  // by member
+  orders: Map<Int, Order>,        // by member
+  former_dates: List<Date> = [],  // its own, and those of all that it took in, before each merger
 }
 
 pub fn Group.units(self) -> Size { Size(maps.sum(@orders, order => order.units)) }
@@ -104,7 +105,13 @@ pub fn Group.join(edit self, member_id: Int, take order: Order, today: Date) {
   @orders[member_id] = order
 }
 
-// The last member to withdraw cancels the group.
+// Every member can wait until this day.
+fn Group.can_wait_until(self, day: Date) -> Bool {
+  @orders.all((_, order) => day <= order.limits.latest_on)
+}
+
+// The last member to withdraw cancels the group. One who leaves it short gives the others back the
+// time to fill that a merger took from them.
 pub fn Group.withdraw(edit self, member_id: Int, today: Date) {
   claim succeeds
     == ((old self).is_open(today)
@@ -118,8 +125,23 @@ pub fn Group.withdraw(edit self, member_id: Int, today: Date) {
 
   claim if (old self).suits_everyone() { @suits_everyone() }
   claim @orders.is_empty() or @unit_price() <= (old self).unit_price()
-  claim @keeps_terms_of(old self)
+  claim @keeps_terms_of(Group { ..old self, pickup_on: @pickup_on })
   claim @status == if succeeds and @orders.is_empty() { :canceled } else { old @status }
+
+  // If a member's date changes, it's later, and within their limits.
+  claim @pickup_on == old @pickup_on
+    or (@pickup_on > old @pickup_on
+      and every _, order in @orders { @pickup_on <= order.limits.latest_on })
+
+  // Only a group that's left short moves, to the latest of its former dates that suits everyone.
+  claim @former_dates == old @former_dates
+  claim if succeeds and 0 < @units() < @offer.minimum {
+    (@pickup_on == old @pickup_on or @former_dates.has(@pickup_on)) and every day in @former_dates {
+      day <= @pickup_on or any _, order in @orders { order.limits.latest_on < day }
+    }
+  } else {
+    @pickup_on == old @pickup_on
+  }
 
   if not @is_open(today) { fail Refusal.not_open }
   units = @orders.get(member_id)?.units else fail Refusal.not_a_member
@@ -129,7 +151,12 @@ pub fn Group.withdraw(edit self, member_id: Int, today: Date) {
 
   _ = @orders.swap_remove(member_id)
   if edit @host is some(host) { host.room += units }
-  if @orders.is_empty() { @status = :canceled }
+  if @orders.is_empty() {
+    @status = :canceled
+  } else if @units() < @offer.minimum {
+    latest = @former_dates.filter(day => @can_wait_until(day)).max()
+    if latest is some(day) and day > @pickup_on { @pickup_on = day }
+  }
 }
 
 // Moves the group to one of `hosts`, whose room it then uses, or leaves it with none if nobody

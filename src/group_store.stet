@@ -41,6 +41,7 @@ data GroupRow is Row {
   offer_id: Int,
   pickup_on: Date,
   host_id: Int?,
+  former_dates: List<Date>,
 }
 
 data OrderRow is Row {
@@ -73,6 +74,7 @@ pub fn load_all(edit tx: Tx, condition: sql.Fragment<Group>) -> List<Group> {
         pickup_on: found.pickup_on,
         host: if found.host_id is some(id) { hosts.get(id) } else { none },
         orders: Map(),
+        former_dates: found.former_dates,
       },
     ),
   )
@@ -132,7 +134,8 @@ pub fn save(edit tx: Tx, before: Group, after: Group) {
     update buying_group set
       status = {after.status}, offer_id = {after.offer.id}, pickup_on = {after.pickup_on},
       host_id = {after.host?.id}, area_id = {after.host?.area_id},
-      units = {after.units()}, unit_price = {after.unit_price()}
+      units = {after.units()}, unit_price = {after.unit_price()},
+      former_dates = {after.former_dates}::date[]
     where id = {after.id}
     """)
 

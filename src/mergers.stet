@@ -102,7 +102,8 @@ fn start(_: Staff<Text>, edit tx: Tx, new: NewMerger) -> Created<Merger> {
     returning id
     """))
   tx.execute("insert into merger_group (merger_id, group_id) select {id}, unnest({ids}::bigint[])")
-  advance(edit tx, id)
+  news = advance(edit tx, id)
+  notices.send(edit tx, news)
   Created(view(edit tx, id))
 }
 
@@ -132,8 +133,21 @@ pub fn lock_groups_waiting_with(edit tx: Tx, group_id: Int) {
 }
 
 // Call this after a group has changed, since that may complete its merger or rule it out.
-pub fn group_changed(edit tx: Tx, group_id: Int) {
-  for id in pending(edit tx, [group_id]) { advance(edit tx, id) }
+// Returns what the caller has to tell the members.
+pub fn group_changed(edit tx: Tx, group_id: Int) -> List<News> {
+  pending(edit tx, [group_id]).flat_map(id => advance(edit tx, id))
+}
+
+// Call this after a group has been placed or canceled.
+pub fn group_closed(edit tx: Tx, group_id: Int) {
+  for id in pending(edit tx, [group_id]) { end(edit tx, id, :outdated, :not_open) }
+}
+
+// Ends the waiting mergers whose pickup day has come. Their groups may all have later ones by now.
+pub fn end_lapsed(edit tx: Tx, today: Date) {
+  for id in tx.all<Int>("select id from merger where status = 'asking' and pickup_on <= {today}") {
+    end(edit tx, id, :outdated, :not_open)
+  }
 }
 
 pub fn host_left(edit tx: Tx, host_id: Int) {
@@ -143,8 +157,9 @@ pub fn host_left(edit tx: Tx, host_id: Int) {
 }
 
 // Tries a waiting merger's terms on its groups as they are now. It's done if they still hold and
-// everyone has agreed, and it's outdated if they don't hold.
-pub fn advance(edit tx: Tx, id: Int) {
+// everyone has agreed, and it's outdated if they don't hold. Returns what the caller has to tell
+// the members.
+pub fn advance(edit tx: Tx, id: Int) -> List<News> {
   // What's saved is what `merge` made of those groups.
   claim before save_merged(_, loaded, saved) {
     last merging.merge(given, _, _, _) returned made
@@ -163,18 +178,18 @@ pub fn advance(edit tx: Tx, id: Int) {
 
   merged = merging.merge(groups, terms, given, api.today()) catch refusal {
     if refusal != :consent_needed { end(edit tx, id, :outdated, refusal) }
-    return
+    return []
   }
 
   save_merged(edit tx, groups, merged)
   pledges.follow_merger(edit tx, id, from_ids: merger.group_ids[1..], to_id: merged.id)
   end(edit tx, id, :done)
-  notices.send(edit tx, groups.map(before => News {
+  groups.map(before => News {
     kind: :merged,
     before,
     after: merged,
     only_if_changed: target_is_ready,
-  }))
+  })
 }
 
 pub fn end(edit tx: Tx, id: Int, status: Status, reason: Refusal? = none) {
@@ -202,6 +217,7 @@ fn save_merged(edit tx: Tx, groups: [Group], merged: Group) {
       status: :merged,
       host: none,
       orders: Map(),
+      former_dates: [],
     })
   }
 

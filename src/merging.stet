@@ -127,7 +127,7 @@ pub spec fn spare_room(host: Host, groups: [read Candidate]) -> Int {
   host.room + groups.sum(each => each.units_with(host)) - groups.sum(each => each.units)
 }
 
-// This is `is_acceptable`, for groups that have been summed up.
+// This is `is_acceptable`, for groups that have been summed up and a day that's still to come.
 pub spec fn is_fair(groups: [read Candidate], terms: Terms) -> Bool {
   belong_together(groups)
     and only_target_is_ready(groups, terms.target_is_ready)
@@ -164,7 +164,8 @@ pub proof fn fair_is_acceptable(
   today: Date,
 ) {
   require sum_up(candidates, groups, today)
-  claim is_fair(candidates, terms) == is_acceptable(groups, terms, today)
+  claim is_acceptable(groups, terms, today)
+    == (is_fair(candidates, terms) and today < terms.pickup_on)
 
   summing_up_keeps_totals(candidates, groups, terms.host, today)
   if Size.of(units_in(groups)) is some(units) {
@@ -374,6 +375,25 @@ fn all_orders(groups: [Group]) -> Map<Int, Order> {
   orders
 }
 
+// These are just the dates that the groups have, and their former ones.
+spec fn are_dates_of(dates: [Date], groups: [Group]) -> Bool {
+  every day: Date {
+    dates.has(day) == any group in groups { group.pickup_on == day or group.former_dates.has(day) }
+  }
+}
+
+fn all_dates(groups: [Group]) -> List<Date> {
+  claim are_dates_of(result, groups)
+
+  var dates = Set<Date>()
+  for group in groups {
+    dates.extend(group.former_dates)
+    dates.add(group.pickup_on)
+  }
+
+  dates.keys()
+}
+
 // Every member of `former` can come to `merged`'s host, on its day.
 spec fn can_all_come(former: Group, merged: Group) -> Bool {
   merged.host is some(host)
@@ -403,6 +423,7 @@ spec fn are_own(terms: Terms, group: Group) -> Bool {
 pub spec fn is_acceptable(groups: [Group], terms: Terms, today: Date) -> Bool {
   Size.of(units_in(groups)) is some(units)
     and groups.size >= 2
+    and today < terms.pickup_on
     and (every at in 0..groups.size {
       groups[at].product_id == groups[0].product_id
         and is_short(groups[at]) == (at > 0 or not terms.target_is_ready)
@@ -437,7 +458,7 @@ pub fn merge(groups: [Group], terms: Terms, consents: Consents, today: Date) -> 
   claim if fails and is_acceptable(groups, terms, today) { fails :consent_needed }
   claim if succeeds {
     result.id == groups[0].id
-      and result.status == :open
+      and result.is_open(today)
       and result.offer == terms.offer
       and result.pickup_on == terms.pickup_on
       and result.host?.area_id == terms.host.area_id
@@ -517,6 +538,12 @@ pub fn merge(groups: [Group], terms: Terms, consents: Consents, today: Date) -> 
     }
   }
 
+  // No date is forgotten, so that a withdrawal can give it back.
+  claim if succeeds { are_dates_of(result.former_dates, groups) }
+
+  // A withdrawal can move a group past the day that its waiting merger has kept.
+  if terms.pickup_on <= today { fail Refusal.not_open }
+
   candidates = candidates_for(groups, today)
   summed = borrowed(candidates)
   proof fair_is_acceptable(summed, groups, terms, today)
@@ -524,7 +551,8 @@ pub fn merge(groups: [Group], terms: Terms, consents: Consents, today: Date) -> 
   if not has_consent(groups, consents) { fail Refusal.consent_needed }
 
   (host, orders) = (Host { ..terms.host, room }, all_orders(groups))
-  Group { ..groups[0], offer: terms.offer, pickup_on: terms.pickup_on, host, orders }
+  former_dates = all_dates(groups)
+  Group { ..groups[0], offer: terms.offer, pickup_on: terms.pickup_on, host, orders, former_dates }
 }
 
 pub fn candidates_for(groups: [Group], today: Date) -> List<Candidate> {

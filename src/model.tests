@@ -69,11 +69,11 @@ pub data Model {
   hosts: List<Host>,  // those who haven't left
   promises: List<Promise> = [],
   agreed: Map<(Int, Int), Int> = Map(),  // by member and merger, with 0 units for a no
-  withdrawn: Set<(Int, Int)> = Set(),    // the same, from its target while it waited
+  withdrawn: Set<(Int, Int)> = Set(),  // the same, from its target while it waited
   began_ready: Set<(Int, Int)> = Set(),  // by merger and group
   former_dates: Map<Int, List<Text>> = Map(),  // by merged group
   groups: Map<Int, ShownGroup> = Map(),  // as they were last shown, but for a withdrawal's new date
-  mergers: List<ShownMerger> = [],       // the same, oldest first
+  mergers: List<ShownMerger> = [],  // the same, oldest first
 }
 
 pub fn Model.promises_in(self, group_id: Int) -> List<Promise> {

@@ -11,7 +11,7 @@ import ./group { Group }
 
 pub fn add_routes(edit router: http.Router<Text>) { router.read("GET /notices", list_notices) }
 
-pub type Kind = placed | canceled | new_host | host_lost | merged | new_address
+pub type Kind = placed | canceled | new_host | host_lost | merged | new_address | new_date
 pub Kind is Json, Row
 
 data Terms {

@@ -10,10 +10,11 @@ import server/verbs { Verbs }
 import ./access
 import ./api { Paging }
 import ./catalog
-import ./group { Order, Status }
+import ./group { Group, Order, Status }
 import ./group_store
 import ./groups { GroupView }
 import ./mergers
+import ./notices { News }
 import ./pickup { Limits }
 import ./pledges
 import ./pricing { Units }
@@ -55,17 +56,40 @@ fn join(member: SignedIn<Text>, edit tx: Tx, id: Int, new: NewOrder) -> Created<
   order = new.checked(edit tx, member)
   mergers.lock_groups_waiting_with(edit tx, id)
   add(member, edit tx, id, order, api.today())
-  mergers.group_changed(edit tx, id)
+  news = mergers.group_changed(edit tx, id)
+  notices.send(edit tx, news)
   Created(groups.view(edit tx, id))
 }
 
 fn withdraw(member: SignedIn<Text>, edit tx: Tx, id: Int) {
+  // If the date changes, that's the first news that those who remain are sent.
+  claim if succeeds { notices.send.calls.size == 1 }
+  claim before notices.send(_, news) {
+    last group_store.change(_, _, _) returned changed
+      and if changed.1.pickup_on != changed.0.pickup_on {
+        news.size > 0
+          and news[0].kind == :new_date
+          and not news[0].only_if_changed
+          and news[0].before.pickup_on == changed.0.pickup_on
+          and identical(news[0].before.orders, changed.1.orders)
+          and identical(news[0].after, changed.1)
+      }
+  }
+
   today = api.today()
   questions.ask_after_withdrawal(member, edit tx, id)
   mergers.lock_groups_waiting_with(edit tx, id)
-  _ = group_store.change(edit tx, id, group => group.withdraw(access.account_id(member), today))
+  (was, after) =
+    group_store.change(edit tx, id, group => group.withdraw(access.account_id(member), today))
   pledges.withdraw(member, edit tx, id)
-  mergers.group_changed(edit tx, id)
+
+  var news = List<News>()
+  if after.pickup_on != was.pickup_on {
+    news.push(News { kind: :new_date, before: Group { ..after, pickup_on: was.pickup_on }, after })
+  }
+
+  news.append(mergers.group_changed(edit tx, id))
+  notices.send(edit tx, news)
 }
 
 data OwnOrder is Row {

@@ -2,8 +2,8 @@ import keys { KeyChecks }
 import tasks
 import server/scenarios { TestClient }
 import ./scenes {
-  add_member, coordinator, order, refusal, try_join, with_town, Town, group_field, in_area_1, kinds,
-  on_day, try_merge, with_one_host,
+  add_member, coordinator, reply_to, order, refusal, try_join, with_town, Town, group_field,
+  in_area_1, kinds, on_day, try_merge, with_one_host,
 }
 
 with scenarios
@@ -131,5 +131,97 @@ test "a merged group keeps its date for as long as it has its minimum" {
     withdraw_from_first(ani)
     expect first_group_is(6, 8) and [ani, dewi, budi].map(kinds) == ["", "", `"new_date" "merged"`]
     expect_new_date(budi, 6, from: 3, to: 8)
+  })
+}
+
+test "a date comes back from a group that was merged in indirectly, and only if it's later" {
+  with_one_host(town => {
+    ani = town.newcomer(in_area_1(8), day: 1)
+    budi = town.newcomer(in_area_1(14), day: 2)
+    citra = town.newcomer(in_area_1(4), day: 8)
+    dewi = town.newcomer(in_area_1(2), day: 4)
+    _ = scenes.try_merge_all([2, 3, 4])
+    _ = try_join(town.indah, 2, in_area_1(1, latest: 3))
+
+    // Group 2 is short again, but Indah can't wait for any of its later dates.
+    for member in [citra, dewi] { _ = member.delete("/groups/2/order") }
+    expect try_merge(1, 2).text_at("status") == "done" and first_group_is(23, 1)
+
+    withdraw_from_first(ani)
+    expect first_group_is(15, 2)
+    withdraw_from_first(town.indah)
+    expect first_group_is(14, 8) and kinds(budi) == `"new_date" "new_date" "merged" "merged"`
+
+    // The last member's withdrawal tells nobody.
+    withdraw_from_first(budi)
+    expect first_group_is(0, 8) and budi.get("/notices").int_at("items.size") == 4
+  })
+}
+
+// Group 1 is short for day 1, with 6 units of Budi's, 2 of Citra's and 1 of Dewi's. Only Dewi keeps
+// it from a former date of day 8. Citra has group 3 for day 5, and their merger is waiting for her.
+fn with_second_merger(units_in_third: Int, scene: fn(TestClient, TestClient, TestClient)) {
+  with_one_host(town => {
+    (ani, budi) = (town.newcomer(in_area_1(14), day: 1), town.newcomer(in_area_1(6), day: 8))
+    (citra, dewi) = (add_member("citra"), add_member("dewi"))
+    _ = try_merge(1, 2)
+    _ = try_join(citra, 1, in_area_1(2))
+    _ = try_join(dewi, 1, in_area_1(1, latest: 5))
+    withdraw_from_first(ani)
+    _ = town.open(citra, in_area_1(units_in_third), 6)
+    expect try_merge(1, 3).text_at("status") == "asking" and first_group_is(9, 1)
+    scene(budi, citra, dewi)
+  })
+}
+
+fn second_merger() -> (Text, Text) {
+  shown = coordinator().get("/mergers/2")
+  (shown.text_at("status"), shown.json_at("reason"))
+}
+
+test "a waiting merger that would stay short can't take back the time that a withdrawal has given" {
+  with_second_merger(3, (budi, _, dewi) => {
+    withdraw_from_first(dewi)
+    expect first_group_is(8, 8) and kinds(budi) == `"new_date" "merged"`
+    expect second_merger() == ("outdated", `"less_time_to_fill"`)
+  })
+}
+
+test "a waiting merger that reaches its minimum keeps its date through a withdrawal's new one" {
+  with_second_merger(12, (budi, citra, dewi) => {
+    withdraw_from_first(dewi)
+    expect first_group_is(8, 8) and second_merger() == ("asking", "null")
+    expect reply_to(citra, 2, true).text_at("status") == "done" and first_group_is(20, 1)
+    expect kinds(budi) == `"merged" "new_date" "merged"`
+  })
+}
+
+test "a waiting merger ends as its date comes, even if all of its groups have moved to later ones" {
+  with_second_merger(12, (_, citra, dewi) => {
+    withdraw_from_first(dewi)
+    scenarios.move_clock(24h)
+    if each(true, false) {
+      expect reply_to(citra, 2, true).text_at("status") == "outdated"
+    } else {
+      scenarios.wait(90s)
+    }
+
+    expect second_merger() == ("outdated", `"not_open"`) and first_group_is(8, 8)
+    expect scenes.suggested() == "[1,3]"
+  })
+}
+
+test "a withdrawal that also completes a merger tells of its new date first" {
+  with_one_host(town => {
+    citra = town.newcomer(in_area_1(14))
+    (ani, budi) = (town.newcomer(in_area_1(14), day: 1), town.newcomer(in_area_1(6), day: 8))
+    _ = try_merge(2, 3)
+    _ = try_join(citra, 2, in_area_1(1, latest: 5))
+    _ = ani.delete("/groups/2/order")
+    expect try_merge(1, 2).text_at("status") == "asking"
+
+    expect citra.delete("/groups/2/order").status() == 204 and first_group_is(20, 1)
+    expect kinds(budi) == `"merged" "new_date" "merged"`
+    expect budi.get("/notices").text_at("items.1.new_terms.pickup_on") == on_day(8)
   })
 }

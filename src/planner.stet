@@ -97,7 +97,8 @@ pub fn terms_for(groups: [Group], hosts: [Host], today: Date) -> Terms {
   summed = merging.borrowed(candidates)
   prove merging.sum_up(summed, groups, today)
   prove every terms: Terms {
-    merging.is_fair(summed, terms) == merging.is_acceptable(groups, terms, today)
+    merging.is_acceptable(groups, terms, today)
+        == (merging.is_fair(summed, terms) and today < terms.pickup_on)
       and is_offered(terms, summed, hosts) == is_available(terms, groups, hosts)
   } by {
     merging.fair_is_acceptable(summed, groups, terms, today)

@@ -20,7 +20,7 @@ pub fn add_routes(edit router: http.Router<Text>) {
 fn place(_: Staff<Text>, edit tx: Tx, id: Int) -> GroupView {
   today = api.today()
   (before, after) = group_store.change(edit tx, id, group => group.place(today))
-  mergers.group_changed(edit tx, id)
+  mergers.group_closed(edit tx, id)
   notices.send(edit tx, [News { kind: :placed, before, after }])
   groups.view(edit tx, id)
 }
@@ -45,7 +45,7 @@ fn cancel(_: Staff<Text>, edit tx: Tx, id: Int) -> GroupView {
 // Returns what the caller has to tell the members.
 pub fn cancel_group(edit tx: Tx, id: Int) -> News {
   (before, after) = group_store.change(edit tx, id, group => group.cancel())
-  mergers.group_changed(edit tx, id)
+  mergers.group_closed(edit tx, id)
   News { kind: :canceled, before, after }
 }
 
@@ -61,15 +61,17 @@ fn keep_canceling_lapsed() {
 // Takes a batch, to keep its transaction short and its notices few, and returns its size. If
 // another copy of the server takes the same one, one of the two is run again.
 fn cancel_some_lapsed(edit tx: Tx) -> Size {
+  today = api.today()
   lapsed = tx.all<Int>("""
     select id from (
       select id, sum(units) over (order by id) - units as units_ahead
-      from buying_group where status = 'open' and pickup_on <= {api.today()}
+      from buying_group where status = 'open' and pickup_on <= {today}
       order by id limit 100
     ) batch where units_ahead < 10000 order by id
     """)
   group_store.lock(edit tx, lapsed)
   news = lapsed.map(id => cancel_group(edit tx, id))
+  mergers.end_lapsed(edit tx, today)
   notices.send(edit tx, news)
   lapsed.size
 }

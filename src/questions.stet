@@ -10,6 +10,7 @@ import server/verbs { Verbs }
 import ./access
 import ./api { Paging }
 import ./mergers
+import ./notices
 
 pub fn add_routes(edit router: http.Router<Text>) {
   router.read("GET /questions", list_questions)
@@ -98,6 +99,12 @@ fn answer(member: SignedIn<Text>, edit tx: Tx, id: Int, given: Answer) -> Outcom
     on conflict (merger_id, member_id) do update set units = excluded.units, agrees = excluded.agrees
     """)
 
-  if given.combine { mergers.advance(edit tx, id) } else { mergers.end(edit tx, id, :declined) }
+  if given.combine {
+    news = mergers.advance(edit tx, id)
+    notices.send(edit tx, news)
+  } else {
+    mergers.end(edit tx, id, :declined)
+  }
+
   Outcome { status: mergers.view(edit tx, id).status }
 }
