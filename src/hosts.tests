@@ -268,6 +268,56 @@ test "a host with a delivery due can change their capacity, and their address on
   })
 }
 
+// ## After the delivery is marked
+
+// Citra's purchase of 22 units is placed at Jalan Melati 3, and its pickup day has begun.
+fn on_pickup_day(scene: fn(Town, TestClient)) {
+  with_one_host(town => {
+    _ = set_address(town.hadi, "Jalan Melati 3")
+    citra = town.newcomer(in_area_1(22), day: 1)
+    expect coordinator().post("/groups/1/place", "").status() == 200
+    scenes.skip_days(1)
+    scene(town, citra)
+  })
+}
+
+fn is_sent_to_a_coordinator(reply: Reply) -> Bool {
+  refusal(reply) == "delivery_due" and reply.contains("Ask a coordinator")
+}
+
+test "a delivered purchase keeps its address for the day, and only a coordinator can change it" {
+  on_pickup_day((town, citra) => {
+    before_marking = set_address(town.hadi)
+    expect town.hadi.post("/groups/1/deliver", "").status() == 200
+    expect listed(citra, "/orders", "status") == `"delivered"`
+    expect addresses(citra) == `"Jalan Melati 3"`
+    for reply in [before_marking, set_address(town.hadi)] { expect is_sent_to_a_coordinator(reply) }
+    expect set_capacity(town.hadi, 1).status() == 200
+
+    expect set_address(coordinator()).status() == 200
+    expect addresses(citra) == `"Jalan Melati 8"` and kinds(citra) == `"new_address" "placed"`
+
+    scenes.skip_days(1)
+    expect addresses(citra) == "null"
+    expect set_address(town.hadi, "Jalan Melati 9").status() == 200
+    expect addresses(citra) == "null" and kinds(citra) == `"new_address" "placed"`
+  })
+}
+
+test "a delivered purchase shows its address until midnight in Jakarta, even if its host leaves" {
+  on_pickup_day((town, citra) => {
+    _ = town.hadi.post("/groups/1/deliver", "")
+    expect town.hadi.post("/hosts/1/leave", "").status() == 200
+    expect volunteer(town.hadi, town.tebet, 100).status() == 201
+    expect town.hadi.patch("/hosts/2", `{"address":"Jalan Mawar 1"}`).status() == 200
+
+    scenarios.move_clock(7h + 55m)
+    expect addresses(citra) == `"Jalan Melati 3"` and kinds(citra) == `"placed"`
+    scenarios.move_clock(5m)
+    expect addresses(citra) == "null"
+  })
+}
+
 // ## Races and retries
 
 type Delay = Int where 0 <= it <= 20
