@@ -67,6 +67,7 @@ pub ShownMerger is Json
 pub data Model {
   today: Int = 1,     // in March
   hosts: List<Host>,  // those who haven't left
+  departed: List<Host> = [],
   promises: List<Promise> = [],
   agreed: Map<(Int, Int), Int> = Map(),  // by member and merger, with 0 units for a no
   withdrawn: Set<(Int, Int)> = Set(),  // the same, from its target while it waited
@@ -134,6 +135,16 @@ pub fn Model.room(self, host: Host) -> Int {
   host.capacity - hosted.sum(group => group.units)
 }
 
+// Its members may still come to its host's house.
+pub fn Model.has_pickups(self, group: ShownGroup) -> Bool {
+  group.is_active() or (group.status == "delivered" and group.pickup_on == march(@today))
+}
+
+pub fn Model.address_of(self, group: ShownGroup) -> Text? {
+  if not @has_pickups(group) { return none }
+  (@hosts + @departed).first_where(host => group.host_id == host.id).map(host => copy host.address)
+}
+
 // ## What has to be accepted
 
 pub fn Model.can_open(self, order: OrderBody, day: Int) -> Bool {
@@ -170,7 +181,8 @@ pub fn Model.can_leave(self, host_id: Int, by_coordinator: Bool) -> Bool {
 pub fn Model.can_change_host(self, was: Host, new: Host, by_coordinator: Bool) -> Bool {
   has_day_come = @groups.any(
     (_, group) => group.host_id == was.id
-      and group.status == "placed"
+      and group.status != "open"
+      and @has_pickups(group)
       and group.pickup_on <= march(@today)
   )
   @room(new) >= 0 and (new.address == was.address or by_coordinator or not has_day_come)

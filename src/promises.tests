@@ -122,11 +122,13 @@ fn World.run(edit self, step: Step) {
     }
     :change_host(member, house, capacity, by_coordinator) =>
       @change_host(member, house, capacity, by_coordinator)
-    :leave(member, by_coordinator) => if @model.host_of(member)?.id is some(id) {
+    :leave(member, by_coordinator) => if @model.host_of(member) is some(leaver) {
+      id = leaver.id
       caller = if by_coordinator { coordinator() } else { @members[member] }
       reply = caller.post("/hosts/{id}/leave", "")
       if worked(reply, @model.can_leave(id, by_coordinator)) {
         @model.hosts.retain(host => host.id != id)
+        @model.departed.push(leaver)
       }
     }
     :find_host(pick) => {
@@ -314,10 +316,7 @@ fn World.check_orders(edit self, member: Int) {
     made = @model.promises_in(shown.group_id).filter(each => each.member == member)
     expect shown.areas.sorted() == [1, 2, 3].filter(id => made.all(each => each.areas.has(id)))
     expect shown.latest_on == made.map(each => copy each.latest_on).min()
-
-    group = @model.groups[shown.group_id]
-    host = @model.hosts.first_where(each => group.is_active() and group.host_id == each.id)
-    expect shown.address == host.map(each => copy each.address)
+    expect shown.address == @model.address_of(@model.groups[shown.group_id])
   }
 
   for edit promise in @model.promises {
@@ -362,7 +361,7 @@ fn World.notice_owed(self, before: Model, member: Int, id: Int) -> Notice? {
     now.status
   } else if now.host_id != was.host_id {
     if now.host_id is none { "host_lost" } else { "new_host" }
-  } else if now.is_active() and @readdressed is some(host_id) and now.host_id == host_id {
+  } else if @model.has_pickups(now) and @readdressed is some(host_id) and now.host_id == host_id {
     "new_address"
   } else {
     return none
@@ -587,6 +586,36 @@ test "however a host's entry changes, their members keep their terms and hear of
   for at, (house, capacity, by_coordinator) in changes {
     steps.push(:change_host(0, house, capacity, by_coordinator))
     steps.push(between[at])
+  }
+
+  play(steps, _ => {})
+}
+
+type HostAct = move(house: Pick, by_coordinator: Bool) | quit(by_coordinator: Bool) | sleep
+
+test "whatever a host does from the pickup day on, their members know where to collect" (
+  acts: [HostAct; 3],
+  marks_at: Pick,
+) {
+  set_time_limit(120s)
+
+  // The first host has a placed purchase for today, and an open group for later.
+  here = Wish { units: 4, areas: [0, 0, 0], latest: 6 }
+  var steps: List<Step> = [
+    :open(1, here, 1, 0),
+    :join(2, 0, here),
+    :place(0),
+    :open(2, here, 0, 2),
+    :next_day,
+  ]
+
+  for at, act in acts {
+    if at == marks_at { steps.push(:deliver(0, 0)) }
+    steps.push(match act {
+      :move(house, by_coordinator) => :change_host(0, house, none, by_coordinator)
+      :quit(by_coordinator) => :leave(0, by_coordinator)
+      :sleep => :next_day
+    })
   }
 
   play(steps, _ => {})
