@@ -1,10 +1,6 @@
 # Notes
 
 ## Open questions
-- Should a host be able to correct their own address once a placed purchase's pickup day has come?
-  The ticket lets them at any time, but rule 9 says that only a coordinator can then change where it's
-  collected, and a corrected house number can't be told from another house. Rule 9 is kept, so the host
-  gets `delivery_due` and has to ask a coordinator.
 - Should a waiting merger still take its own, earlier date after a withdrawal has given one of its groups
   a later one? It's "checked as after any change", so it does if it still reaches its minimum, even when
   that same withdrawal completes it. Rule 15 is read as being about the withdrawal alone, and members get
@@ -28,6 +24,7 @@
 13. A change to my host's entry never changes my group, units, price, area or date.
 14. If my host's address changes while I have something to collect there, I'm told once for each order.
 15. If a withdrawal changes my date, it's later, it's within my limits, and I'm told.
+16. Throughout my pickup day, marking the delivery neither hides the address nor lets my host change it.
 
 ## Other rules
 Accounts
@@ -56,8 +53,8 @@ Groups
 - A group closes as its pickup day begins, and is canceled within minutes unless it has been placed.
   It's also canceled when its last member withdraws.
 - Placing a purchase fixes its orders. It can be marked as delivered from its pickup day on.
-- "Delivered" is the end: it frees the host's room and hides their address. So it has to wait for the
-  last pickup.
+- "Delivered" frees the host's room at once. It hides their address once the pickup day has ended, so
+  after that day it has to wait for the last pickup.
 - Each member's notices are numbered from 1. A number never changes, and a new notice has the highest.
 
 Mergers
@@ -114,10 +111,11 @@ Hosts
 - A host or a coordinator may change the host's address and capacity. The host keeps their id and their
   groups, and more room doesn't give them a group that has no host.
 - A capacity can't go below the units of the host's open and placed groups (`no_room`, by rule 4).
-- From the pickup day of a placed purchase on, until it's delivered or canceled, only a coordinator can
-  change its host's address (`delivery_due`, by rule 9). The host can still change their capacity.
-- An address that differs in any way sends a `new_address` notice for each order in the host's open and
-  placed groups. Its old and new terms are equal, and have no address. A new capacity sends none.
+- From the pickup day of a placed purchase on, only a coordinator can change its host's address, even to
+  correct it (`delivery_due`, by rule 9). That lasts until it's canceled, or it's delivered and that day
+  has ended. The host can still change their capacity.
+- An address that differs in any way sends a `new_address` notice for each order that shows it. Its old
+  and new terms are equal, and have no address. A new capacity sends none.
 - A repeat of a change with its `Idempotency-Key` gets the first reply, even if the host has since left.
 - A new host is in the same area if possible, and then has the most room. Placed purchases get the
   first pick, and then the earliest dates. If that leaves a group with no host, one other order is
@@ -127,7 +125,8 @@ Hosts
 - A host may leave with no replacement. A group with no host keeps its orders, but can't be joined or
   placed until a coordinator finds it one or merges it.
 - A departing host's own order stays. They may withdraw it as any member may.
-- A host's address is shown to the members of their groups, until the delivery.
+- A host's address is shown to the members of their open and placed groups, and of a delivered one until
+  its pickup day ends. That holds even if the host then leaves, though nobody can change it after that.
 
 Sizes
 - An order, a minimum and a capacity are at most 10,000 units, and a price Rp 1,000,000,000. An order

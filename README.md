@@ -81,10 +81,12 @@ done once, apart from a new token. A refusal is a 409 with a `code`, such as `no
 | `POST /groups/:id/find-host` | Look again for a group that has no host |
 | `POST /groups/:id/place`, `/groups/:id/cancel` | Go ahead with a purchase, or call it off |
 
-A host keeps their groups through a change to their entry, and each order in their open and placed
-groups gets a `new_address` notice if the address differs. A capacity below those groups' units gets
-`no_room`. From a placed purchase's pickup day until it's delivered or canceled, the host's own change
-of address gets `delivery_due`, and a coordinator has to make it.
+An order shows its host's address while its group is open or placed, and after the delivery until its
+pickup day ends. A host keeps their groups through a change to their entry, and each of those orders gets
+a `new_address` notice if the address differs. From a purchase's pickup day, for as long as it shows the
+address, the host's own change of it gets `delivery_due`, and a coordinator has to make it.
+
+A capacity below the units of the host's open and placed groups gets `no_room`.
 
 When a host leaves, their groups pick new hosts in turn. If that leaves one with none, they pick again
 from the same room: first those with the fewest areas that all of their members accept, then the most
@@ -158,7 +160,9 @@ Hosts
   are only tested.
 - Once a placed purchase's day has come, its host is only replaced in a departure, or their address
   changed, if a coordinator asks (9). That the host's own request then changes nothing is only tested.
-- A host's capacity can't be changed to less than their groups' units (4).
+- Marking the delivery doesn't let the host change that address either (16). That it's still loaded and
+  shown until the day ends is only tested.
+- A host's capacity can't be changed to less than their undelivered groups' units (4).
 - A new address is announced once to each of the host's groups, and no other change to their entry is
   (14). That each order then gets its notice is only tested. So is that an allowed change goes through,
   and leaves groups and orders alone (13).
@@ -187,7 +191,7 @@ The database refuses any commit, by the service or another program, that breaks 
 The database doesn't know who is calling. So to it, an order that's deleted along with its pledges
 was withdrawn, one that's added with a pledge was ordered, and a stored yes was given. In the service,
 the statements that add or delete pledges and write answers reach only the caller's rows (7).
-It doesn't check rules 8, 9 and 13 to 15, or that a merger has kept all of an order's areas (10). It checks
+It doesn't check rules 8, 9 and 13 to 16, or that a merger has kept all of an order's areas (10). It checks
 rule 11 one update at a time, and takes a change of host alone for a departure.
 
 ### Only tested
@@ -195,7 +199,7 @@ rule 11 one update at a time, and takes a change of host alone for a departure.
   compares what neighbors are sent in two worlds, which differ in who ordered, in an order's units
   and limits, or in a yes.
 - **Loading, saving and replies,** including a host's room, lapsing, questions and notices.
-  src/promises.tests takes generated steps through the API. It checks rules 1 to 6, 8 and 10 to 15
+  src/promises.tests takes generated steps through the API. It checks rules 1 to 6, 8 and 10 to 16
   after each, and that a request works just when a plain model allows it. A search on 128 seeds looks
   for requests that break a database rule or get a 500.
 - **The choice of terms and of suggestions,** against a search of every offer, date and host. What the

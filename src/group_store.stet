@@ -96,6 +96,19 @@ pub fn hosted_by(edit tx: Tx, host_id: Int) -> List<Group> {
   load_all(edit tx, "host_id = {host_id} and status in ('open', 'placed')")
 }
 
+pub type Pickups {}
+
+// The members of such a group may yet come to its host's house. Marking a delivery doesn't say that
+// they all have, so that group counts until its day ends.
+pub fn has_pickups(today: Date) -> sql.Fragment<Pickups> {
+  "(status in ('open', 'placed') or (status = 'delivered' and pickup_on >= {today}))"
+}
+
+// Returns the groups whose members rely on this host's address.
+pub fn collected_from(edit tx: Tx, host_id: Int, today: Date) -> List<Group> {
+  load_all(edit tx, "host_id = {host_id} and {has_pickups(today)}")
+}
+
 // Fails with 404 if there's no such group.
 pub fn load(edit tx: Tx, id: Int) -> Group {
   var found = load_all(edit tx, "id = {id}")

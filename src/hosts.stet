@@ -58,13 +58,15 @@ fn change_host(
   patch: http.Patch<Details>,
 ) -> HostView {
   // A host keeps room for all that they have to receive. Once a placed purchase's day has come,
-  // only a coordinator can change where it's collected.
+  // only a coordinator can change where it's collected, even if it's been marked as delivered.
   claim before save(_, _, saved_id, was, now) {
-    last group_store.hosted_by(_, host_id) returned hosted
+    last group_store.collected_from(_, host_id, day) returned hosted
       and host_id == saved_id
-      and hosted.sum(each => each.units()) <= now.capacity
-      and (now.address == was.address or user.staff is not none or any api.today() returned day {
-        every each in hosted { each.status != :placed or day < each.pickup_on }
+      and (any api.today() returned date { date == day })
+      and hosted.sum(each => if each.status == :delivered { 0 } else { each.units() })
+        <= now.capacity
+      and (now.address == was.address or user.staff is not none or every each in hosted {
+        each.status is not (:placed | :delivered) or day < each.pickup_on
       })
   }
 
@@ -76,7 +78,7 @@ fn change_host(
 
   // It's about each of the host's groups, whose terms are as they were.
   claim before notices.send(_, news) {
-    last group_store.hosted_by(_, _) returned hosted
+    last group_store.collected_from(_, _, _) returned hosted
       and news.size == hosted.size
       and every at in 0..news.size {
         news[at].kind == :new_address
@@ -89,13 +91,18 @@ fn change_host(
   managed = access.hosts_managed_by(user)
   former = error.found(tx.find<Entry>(managed, id)).details
   new = patch.applied_to(former)
-  hosted = group_store.hosted_by(edit tx, id)
-  if new.capacity < hosted.sum(each => each.units()) { fail Refusal.no_room.error() }
+  today = api.today()
+  hosted = group_store.collected_from(edit tx, id, today)
+  units = hosted.sum(each => if each.status == :delivered { 0 } else { each.units() })
+  if new.capacity < units { fail Refusal.no_room.error() }
 
   // Even a corrected number is another house to whoever is on their way.
-  (has_moved, today) = (new.address != former.address, api.today())
-  if has_moved and user.staff is none and hosted.any(each => each.is_due(today)) {
-    fail Refusal.delivery_due.error()
+  has_moved = new.address != former.address
+  is_due = hosted.any(each => each.is_due(today) or each.status == :delivered)
+  if has_moved and user.staff is none and is_due {
+    fail Refusal.delivery_due.saying(
+      "Members are due to collect here. Ask a coordinator to change the address."
+    )
   }
 
   save(user, edit tx, id, former, new)

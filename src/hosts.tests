@@ -247,7 +247,7 @@ test "once a placed purchase's day has come, only a coordinator can change its a
       expect reply.status() == 200 and notice_count(ani) == 5
       expect addresses(ani) == `"Jalan Melati 8" "Jalan Melati 8" "Jalan Melati 8"`
     } else {
-      expect refusal(reply) == "delivery_due" and (entry(), addresses(ani), kinds(ani)) == before
+      expect is_sent_to_a_coordinator(reply) and (entry(), addresses(ani), kinds(ani)) == before
     }
   })
 }
@@ -261,7 +261,9 @@ test "a host with a delivery due can change their capacity, and their address on
     expect town.hadi.patch("/hosts/1", `{"address":"Jalan hadi 1","capacity":60}`).status() == 200
     expect refusal(set_address(town.hadi)) == "delivery_due"
 
-    expect coordinator().post("/groups/1/{each("deliver", "cancel")}", "").status() == 200
+    ending = each("deliver", "cancel")
+    expect coordinator().post("/groups/1/{ending}", "").status() == 200
+    if ending == "deliver" { scenes.skip_days(1) }
     told = kinds(ani)
     expect town.hadi.patch("/hosts/1", `{"address":"Jalan Melati 8","capacity":1}`).status() == 200
     expect kinds(ani) == told and addresses(ani) == "null"
@@ -315,6 +317,16 @@ test "a delivered purchase shows its address until midnight in Jakarta, even if 
     expect addresses(citra) == `"Jalan Melati 3"` and kinds(citra) == `"placed"`
     scenarios.move_clock(5m)
     expect addresses(citra) == "null"
+  })
+}
+
+test "a delivery that's marked after its day hides the address at once, and frees the host" {
+  on_pickup_day((town, citra) => {
+    scenes.skip_days(1)
+    expect addresses(citra) == `"Jalan Melati 3"`
+    _ = town.hadi.post("/groups/1/deliver", "")
+    expect set_address(town.hadi).status() == 200
+    expect addresses(citra) == "null" and kinds(citra) == `"placed"`
   })
 }
 

@@ -103,7 +103,7 @@ data OwnOrder is Row {
   total_price: Int,
   pickup_on: Date,
   area_id: Int?,
-  address: Text?,  // only while there's something to pick up
+  address: Text?,  // only while there may be something to pick up
 }
 
 OwnOrder is Json { writes_null = true }
@@ -114,7 +114,7 @@ fn list_own_orders(member: SignedIn<Text>, paging: Paging) -> Page<OwnOrder> {
       member_order.units * unit_price as total_price, pickup_on, buying_group.area_id, address
     from {access.own_orders(member)}
     join buying_group on buying_group.id = group_id
-    left join {access.all_hosts()} on host.id = host_id and status in ('open', 'placed')
+    left join {access.all_hosts()} on host.id = host_id and {group_store.has_pickups(api.today())}
     """
   db.page<OwnOrder>(rows, "group_id desc", paging.page())
 }

@@ -35,7 +35,7 @@ test "a placed purchase takes up its host's room until it's delivered" {
     expect refusal(town.try_open(ani, order(1, [town.tebet]))) == "no_room"
     expect town.indah.post("/groups/{id}/deliver", "").status() == 403
     expect town.hadi.post("/groups/{id}/deliver", "").text_at("status") == "delivered"
-    expect ani.get("/orders").json_at("items.0.address") == "null"
+    expect ani.get("/orders").text_at("items.0.address") == "Jalan hadi 1"
     expect refusal(coordinator().post("/groups/{id}/cancel", "")) == "finished"
     expect town.try_open(ani, order(20, [town.tebet])).status() == 201
   })
