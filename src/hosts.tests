@@ -106,6 +106,46 @@ test "a waiting merger goes by the capacity that its host has at the yes" {
   })
 }
 
+// Groups 1 and 2 have 10 units each, at Hadi's and at Indah's. Their merger would be at Hadi's, and
+// is waiting for Ani.
+fn with_merger_at_hadis(scene: fn(Town, TestClient)) {
+  with_one_host(town => {
+    ani = add_member("ani")
+    _ = town.newcomer(in_area_1(8))
+    _ = volunteer(town.indah, town.tebet, 200)
+    _ = town.newcomer(in_area_1(8))
+    for id in [1, 2] {
+      expect try_join(ani, id, in_area_1(2)).int_at("host_id") == id
+    }
+
+    merger = try_merge(1, 2)
+    expect merger.text_at("status") == "asking" and merger.int_at("host_id") == 1
+    scene(town, ani)
+  })
+}
+
+fn merger_field(field: Str) -> Text { coordinator().get("/mergers/1").text_at(field) }
+
+test "a capacity that leaves no room for a waiting merger ends it at once, so another is suggested" {
+  with_merger_at_hadis((town, ani) => {
+    expect set_capacity(town.hadi, 20).status() == 200 and merger_field("status") == "asking"
+    expect set_capacity(town.hadi, 19).status() == 200 and merger_field("status") == "outdated"
+    expect merger_field("reason") == "no_room"
+    expect ani.get("/questions").int_at("items.size") == 0
+    expect listed(ani, "/orders", "units") == "2 2" and kinds(ani) == ""
+    expect scenes.suggested() == "[1,2]"
+    expect coordinator().get("/products/1/suggestions").int_at("items.0.host_id") == 2
+  })
+}
+
+test "a capacity that's too low is refused for the units that the host already has" {
+  with_merger_at_hadis((town, _) => {
+    refused = set_capacity(town.hadi, 9)
+    expect refusal(refused) == "no_room" and merger_field("status") == "asking"
+    expect refused.contains("below the units that this host already has")
+  })
+}
+
 // ## A new address
 
 fn addresses(member: TestClient) -> Text { listed(member, "/orders", "address") }
