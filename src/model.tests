@@ -52,6 +52,7 @@ pub fn ShownGroup.is_active(self) -> Bool { @status == "open" or @status == "pla
 pub data ShownMerger {
   id: Int,
   status: Text,
+  reason: Text?,
   group_ids: List<Int>,
   first_id: Int,
   second_id: Int,
@@ -188,10 +189,25 @@ pub fn Model.can_change_host(self, was: Host, new: Host, by_coordinator: Bool) -
   @room(new) >= 0 and (new.address == was.address or by_coordinator or not has_day_come)
 }
 
+fn Model.has_room(self, host: Host, groups: [ShownGroup]) -> Bool {
+  groups.filter(group => group.host_id != host.id).sum(group => group.units) <= @room(host)
+}
+
+// Returns the mergers as they have to be, now that this host's entry has changed.
+pub fn Model.mergers_after_change(self, was: Host, new: Host) -> List<ShownMerger> {
+  @mergers.map(merger => {
+    is_ruled_out = merger.status == "asking"
+      and merger.host_id == new.id
+      and new.capacity < was.capacity
+      and not @has_room(new, merger.group_ids.map(id => @groups[id]))
+    if is_ruled_out { ShownMerger { ..merger, status: "outdated", reason: "no_room" } } else { merger }
+  })
+}
+
 // Everyone in these groups accepts the host's area, and the host has room for all of them.
 fn Model.can_host(self, host: Host, groups: [ShownGroup]) -> Bool {
   groups.all(group => @promises_in(group.id).all(each => each.areas.has(host.area_id)))
-    and groups.filter(group => group.host_id != host.id).sum(group => group.units) <= @room(host)
+    and @has_room(host, groups)
 }
 
 pub fn Model.can_find_host(self, group: ShownGroup) -> Bool {

@@ -180,6 +180,7 @@ fn World.change_host(
 
   expect reply.text_at("address") == new.address and reply.int_at("capacity") == new.capacity
   if new.address != was.address { @readdressed = was.id }
+  @model.mergers = @model.mergers_after_change(was, new)
   for edit host in @model.hosts {
     if host.id == was.id { host = new }
   }
@@ -586,6 +587,32 @@ test "however a host's entry changes, their members keep their terms and hear of
   for at, (house, capacity, by_coordinator) in changes {
     steps.push(:change_host(0, house, capacity, by_coordinator))
     steps.push(between[at])
+  }
+
+  play(steps, _ => {})
+}
+
+test "however a host's capacity changes, no merger is left waiting for room that they've taken away" (
+  units: [Amount; 2],
+  filler: Amount?,
+  changes: [(Pick, Capacity, Bool); 3],
+) {
+  set_time_limit(120s)
+
+  // Two groups are at the first two hosts', and wait to merge at the larger one's. Another order
+  // may then take some of the first host's room.
+  var steps: List<Step> = [
+    :open(2, anywhere(units[0]), 0, 0),
+    :open(2, anywhere(units[1]), 0, 0),
+    :merge(0, 1),
+  ]
+
+  if filler is some(amount) {
+    steps.push(:open(1, Wish { units: amount, areas: [0, 0, 0], latest: 6 }, 0, 0))
+  }
+
+  for (member, capacity, by_coordinator) in changes {
+    steps.push(:change_host(member, none, capacity, by_coordinator))
   }
 
   play(steps, _ => {})
