@@ -85,8 +85,9 @@ Waiting mergers
 - A waiting merger holds no room, as someone may never answer. So the next suggestion, or any order,
   can take that room, and the merger is then outdated after its yes.
 - A waiting merger keeps its offer, host and date, and never goes above the price that it showed. If
-  it can't, it's `outdated`. A host who has filled up, or lowered their capacity, is noticed at the
-  next answer or group change. A new address doesn't disturb it.
+  it can't, it's `outdated`. A lowered capacity that leaves it too little room does that at once
+  (`no_room`). A host who has filled up is noticed at the next answer or group change. A new address
+  doesn't disturb it.
 - It's also outdated as soon as its ready group is placed (`not_open`) or falls short (`short`), or
   any of its short groups fills up (`not_short`), even the target.
 - It's checked after a withdrawal's new date, as after any change. Once its own pickup day comes it's

@@ -86,7 +86,8 @@ pickup day ends. A host keeps their groups through a change to their entry, and 
 a `new_address` notice if the address differs. From a purchase's pickup day, for as long as it shows the
 address, the host's own change of it gets `delivery_due`, and a coordinator has to make it.
 
-A capacity below the units of the host's open and placed groups gets `no_room`.
+A capacity below the units of the host's open and placed groups gets `no_room`. A lowered one that leaves
+too little room for a merger that's waiting at that host's makes it `outdated` at once, with `no_room`.
 
 When a host leaves, their groups pick new hosts in turn. If that leaves one with none, they pick again
 from the same room: first those with the fewest areas that all of their members accept, then the most
@@ -162,7 +163,8 @@ Hosts
   changed, if a coordinator asks (9). That the host's own request then changes nothing is only tested.
 - Marking the delivery doesn't let the host change that address either (16). That it's still loaded and
   shown until the day ends is only tested.
-- A host's capacity can't be changed to less than their undelivered groups' units (4).
+- A host's capacity can't be changed to less than their undelivered groups' units (4). Ending the mergers
+  that it leaves no room for is only tested.
 - A new address is announced once to each of the host's groups, and no other change to their entry is
   (14). That each order then gets its notice is only tested. So is that an allowed change goes through,
   and leaves groups and orders alone (13).

@@ -10,6 +10,7 @@ import ./access
 import ./api { Added, Paging }
 import ./catalog
 import ./group_store
+import ./mergers
 import ./notices { News }
 import ./pricing { Units }
 import ./refusals { Refusal }
@@ -94,7 +95,9 @@ fn change_host(
   today = api.today()
   hosted = group_store.collected_from(edit tx, id, today)
   units = hosted.sum(each => if each.status == :delivered { 0 } else { each.units() })
-  if new.capacity < units { fail Refusal.no_room.error() }
+  if new.capacity < units {
+    fail Refusal.no_room.saying("That capacity is below the units that this host already has.")
+  }
 
   // Even a corrected number is another house to whoever is on their way.
   has_moved = new.address != former.address
@@ -106,6 +109,10 @@ fn change_host(
   }
 
   save(user, edit tx, id, former, new)
+  if new.capacity < former.capacity {
+    mergers.capacity_lowered(edit tx, id, room: new.capacity - units)
+  }
+
   if has_moved {
     notices.send(edit tx, hosted.map(each => News {
       kind: :new_address,

@@ -90,7 +90,7 @@ test "more room doesn't give a host a group that has none, until a coordinator l
   })
 }
 
-test "a waiting merger goes by the capacity that its host has at the yes" {
+test "a waiting merger goes through if its host kept room for it, and more room doesn't revive it" {
   with_one_host(town => {
     ani = add_member("ani")
     _ = open(town, ani, 22)
@@ -99,10 +99,11 @@ test "a waiting merger goes by the capacity that its host has at the yes" {
     expect try_merge(1, 2).text_at("status") == "asking"
 
     // The merger holds no room, so it doesn't keep the capacity up.
-    expect set_capacity(town.hadi, 22).status() == 200
-    (capacity, outcome) = each((27, "outdated"), (28, "done"))
+    (capacity, status, outcome) =
+      each((22, 404, "outdated"), (27, 404, "outdated"), (28, 200, "done"))
     expect set_capacity(town.hadi, capacity).status() == 200
-    expect reply_to(ani, 1, true).text_at("status") == outcome
+    expect set_capacity(town.hadi, 29).status() == 200
+    expect reply_to(ani, 1, true).status() == status and merger_field("status") == outcome
   })
 }
 
@@ -143,6 +144,22 @@ test "a capacity that's too low is refused for the units that the host already h
     refused = set_capacity(town.hadi, 9)
     expect refusal(refused) == "no_room" and merger_field("status") == "asking"
     expect refused.contains("below the units that this host already has")
+  })
+}
+
+test "a lowered capacity ends just the mergers that don't fit at that host's, each judged alone" {
+  with_one_host(town => {
+    ani = add_member("ani")
+    for _ in 0..2 { _ = open(town, ani, 10) }
+    _ = volunteer(town.indah, town.tebet, 200)
+    for units in [3, 4, 5, 5] { _ = open(town, ani, units) }
+    for (one, other) in [(1, 3), (2, 4), (5, 6)] { _ = try_merge(one, other) }
+    expect listed(coordinator(), "/mergers", "host_id") == "2 1 1"
+
+    expect set_capacity(coordinator(), 24).status() == 200
+    expect listed(coordinator(), "/mergers", "status") == `"asking" "asking" "asking"`
+    expect set_capacity(coordinator(), 23).status() == 200
+    expect listed(coordinator(), "/mergers", "status") == `"asking" "outdated" "asking"`
   })
 }
 
@@ -388,6 +405,22 @@ test "a join and a lower capacity never both get the last of the room" (delays: 
       () => after(delays[1], () => set_capacity(town.hadi, 29)),
     )
     expect statuses is (201, 409) | (409, 200)
+  })
+}
+
+test "a merger that's started as its host lowers their capacity isn't left waiting for that room" (
+  delays: [Delay; 2],
+) {
+  with_merger_at_hadis((town, _) => {
+    _ = coordinator().post("/mergers/1/cancel", "")
+    statuses = tasks.all(
+      () => after(delays[0], () => try_merge(1, 2)),
+      () => after(delays[1], () => set_capacity(town.hadi, 19)),
+    )
+    expect statuses == (201, 200)
+    newest = coordinator().get("/mergers")
+    expect (newest.int_at("items.0.host_id"), newest.text_at("items.0.status")) is (1, "outdated")
+      | (2, "asking")
   })
 }
 

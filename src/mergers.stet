@@ -156,6 +156,17 @@ pub fn host_left(edit tx: Tx, host_id: Int) {
   }
 }
 
+// Ends the mergers that wait to bring this host more units than the `room` that they have left.
+pub fn capacity_lowered(edit tx: Tx, host_id: Int, room: Int) {
+  too_large = tx.all<Int>("""
+    select id from merger where status = 'asking' and host_id = {host_id} and {room} < (
+      select sum(units)::bigint from merger_group join buying_group on buying_group.id = group_id
+      where merger_id = merger.id and buying_group.host_id is distinct from merger.host_id)
+    order by id
+    """)
+  for id in too_large { end(edit tx, id, :outdated, :no_room) }
+}
+
 // Tries a waiting merger's terms on its groups as they are now. It's done if they still hold and
 // everyone has agreed, and it's outdated if they don't hold. Returns what the caller has to tell
 // the members.
