@@ -1,5 +1,5 @@
 import keys { KeyChecks }
-import server/scenarios
+import server/scenarios { TestClient }
 import ./scenes {
   add_member, coordinator, order, reply_to, try_join, try_merge, with_town, in_area_1, suggested,
 }
@@ -47,6 +47,40 @@ test "a pair isn't suggested while it's waiting, or while someone who said no is
     expect coordinator().get(path).int_at("items.size") == 0
     _ = ani.delete("/groups/{second}/order")
     expect coordinator().get(path).json_at("items.0.members_to_ask") == "[]"
+  })
+}
+
+// Groups 1 to `count` have 4 units each. Ani has one more in each of the last two, and has said no
+// to their merger.
+fn with_last_two_declined(count: Int, scene: fn(TestClient)) {
+  scenes.with_one_host(town => {
+    ani = add_member("ani")
+    for _ in 0..count { _ = town.newcomer(in_area_1(4)) }
+    for id in [count - 1, count] { _ = try_join(ani, id, in_area_1(1)) }
+    _ = try_merge(count - 1, count)
+    expect reply_to(ani, 1, false).text_at("status") == "declined"
+    scene(ani)
+  })
+}
+
+test "a no still counts once one of its groups has merged into another" {
+  with_last_two_declined(3, ani => {
+    expect suggested() == "[1,2]" and try_merge(1, 2).text_at("status") == "done"
+    expect suggested() == ""
+
+    expect try_merge(1, 3).text_at("status") == "asking"
+    expect coordinator().post("/mergers/3/cancel", "").status() == 200 and suggested() == ""
+    expect ani.delete("/groups/3/order").status() == 204 and suggested() == "[1,3]"
+  })
+}
+
+test "a no follows both of its groups, through several mergers" {
+  with_last_two_declined(5, _ => {
+    for (one, other) in [(2, 4), (1, 2), (3, 5)] {
+      expect try_merge(one, other).text_at("status") == "done"
+    }
+
+    expect suggested() == "" and try_merge(1, 3).text_at("status") == "asking"
   })
 }
 
