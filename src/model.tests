@@ -311,11 +311,18 @@ pub fn Model.who_said_no(self, merger: ShownMerger) -> Int? {
   [0, 1, 2].first_where(member => @agreed.get((member, merger.id)) == 0)
 }
 
-// Someone who is now in two of these groups said no to a merger that had both.
+// Returns the group that now has this one's orders.
+fn Model.home_of(self, id: Int) -> Int {
+  if @groups[id].merged_into is some(target) { @home_of(target) } else { id }
+}
+
+// Someone who is now in two of these groups said no to a merger that had both, or groups that they
+// have since taken in.
 pub fn Model.is_declined(self, ids: [Int]) -> Bool {
   @mergers.any(merger => {
     member = @who_said_no(merger) else return false
-    ids.count(id => merger.group_ids.has(id) and @units_of(member, id) > 0) >= 2
+    homes = merger.group_ids.map(id => @home_of(id))
+    ids.count(id => homes.has(id) and @units_of(member, id) > 0) >= 2
   })
 }
 

@@ -436,7 +436,9 @@ data Suggestion is Json { group_ids: List<Int> }
 
 fn World.check_suggestions(self) {
   ids = @model.groups.keys()
-  match items<Suggestion>(coordinator(), "/products/{@town.rice}/suggestions").first() {
+  suggestions = items<Suggestion>(coordinator(), "/products/{@town.rice}/suggestions")
+  expect not suggestions.any(each => @model.is_declined(each.group_ids))
+  match suggestions.first() {
     some(first) => expect @model.can_suggest(first.group_ids)
     none => expect not ids.any(one => ids.any(other => @model.can_suggest([one, other])))
   }
@@ -613,6 +615,30 @@ test "however a host's capacity changes, no merger is left waiting for room that
 
   for (member, capacity, by_coordinator) in changes {
     steps.push(:change_host(member, none, capacity, by_coordinator))
+  }
+
+  play(steps, _ => {})
+}
+
+type Sequel = merge(Pick, Pick) | withdraw(Pick) | answer(Bool)
+
+test "whatever merges after a no, that member's two groups aren't suggested together" (
+  units: [Pick; 4],
+  first: Pick,
+  sequels: [Sequel; 4],
+) {
+  set_time_limit(120s)
+
+  // The third member has the two newest of four groups, and says no to their merger.
+  var steps = List<Step>()
+  for at, member in [0, 1, 2, 2] { steps.push(:open(member, anywhere(1 + units[at]), 0, 0)) }
+  steps.append([:merge(0, 1), :answer(2, false), :merge(first, 2)])
+  for sequel in sequels {
+    steps.push(match sequel {
+      :merge(one, other) => :merge(one, other)
+      :withdraw(group) => :withdraw(2, group)
+      :answer(combine) => :answer(2, combine)
+    })
   }
 
   play(steps, _ => {})
