@@ -104,7 +104,8 @@ Suggestions
   and reach its minimum, it finds a set, provided that none was in a declined merger, and a host in an
   area that all accept has room for twice that minimum.
 - After a no, no suggestion has two of that merger's groups while that member is in both, though a
-  coordinator may still ask again. Someone who is in only one group has no lasting say.
+  coordinator may still ask again. A group that has taken in one of them, directly or not, counts as that
+  group. Someone who is in only one group has no lasting say.
 
 Hosts
 - Volunteering means accepting any group in that area, on any date, up to the capacity. A group

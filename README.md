@@ -104,7 +104,8 @@ that are on one offer. Of those that accept an area, it only tries runs that are
 order of size. So it misses sets that mix offers, and can miss one if room is tight or one of its groups
 was in a declined merger. If three to five of the groups left share an offer and reach its minimum, it
 does find a set, provided that none was in a declined merger, and a host in an area that all accept has
-room for twice that minimum.
+room for twice that minimum. For any suggestion, a group that has taken in one of a declined merger's
+groups, directly or not, counts as that group.
 
 A withdrawal that's made while a merger is waiting is safe to repeat, until that member says yes or a
 new merger is started. One that was made before a merger was started can't be told from a new one when

@@ -481,6 +481,10 @@ pub Migrations is db.Schema {
         end $$
         """,
     ),
+    db.step(
+      "index_group_by_target",
+      "create index group_by_target on buying_group (merged_into) where merged_into is not null",
+    ),
   ]
 
   plain = access.plain_tables

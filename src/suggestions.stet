@@ -69,14 +69,19 @@ fn load(edit tx: Tx, product_id: Int, today: Date) -> Market {
     """)
 
   // Two of a declined merger's groups aren't put together while the member who said no is in both.
+  // An open group counts as each of its parts: itself, and all that it has taken in.
   declined = tx.all<Declined>("""
-    with held as (
-      select answer.merger_id, merger_group.group_id from {access.all_answers()}
+    with recursive part as (
+      select id, id as whole_id from buying_group where product_id = {product_id} and status = 'open'
+      union all
+      select source.id, part.whole_id from part join buying_group source on source.merged_into = part.id
+    ), held as (
+      select answer.merger_id, part.whole_id as group_id from {access.all_answers()}
       join merger_group on merger_group.merger_id = answer.merger_id
+      join part on part.id = merger_group.group_id
       join {access.all_orders()}
-        on member_order.group_id = merger_group.group_id and member_order.member_id = answer.member_id
-      join buying_group on buying_group.id = merger_group.group_id
-      where not answer.agrees and product_id = {product_id} and status = 'open')
+        on member_order.group_id = part.whole_id and member_order.member_id = answer.member_id
+      where not answer.agrees)
     select one.group_id as first_id, other.group_id as second_id
     from held one join held other on other.merger_id = one.merger_id and one.group_id < other.group_id
     """)
