@@ -209,12 +209,14 @@ rule 11 one update at a time, and takes a change of host alone for a departure.
   search for three to five has to find is tested against a search of every such set.
 - **Races, retries and crashes.** The simulations of a merger and of a new address try only some of
   their faults, unless they're given longer with `--for`. A change to a host's entry is raced with a
-  join and with other changes. Notices are read while several changes are being saved, and
-  test/deadlocks.py sends pairs of requests that change the same groups at once.
+  join, a merger and other changes, and two withdrawals from a merged group with each other. Notices
+  are read while several changes are being saved, and test/deadlocks.py sends pairs of requests that
+  change the same groups at once.
 - **Size.** The scripts in test/ race two copies of the server, and run mergers of 10,000 members in two
   groups and in five, suggestions among 5,000 groups and a host who leaves 10,000, with 4,900 others to
   choose from. Each takes up to 7 seconds when optimized. Suggestions try every pair of a product's
   short groups, so 5,000 that can't merge take about 12 seconds if each accepts 50 areas, and a request
-  stops at 30. A new address for 10,000 orders takes under a second.
+  stops at 30. A new address or a new date for 10,000 orders takes under a second, and so does a capacity
+  that ends 5,000 mergers.
 
 Payments and messages are left to the app in front: notices and questions are fetched, not sent.

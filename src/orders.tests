@@ -158,6 +158,20 @@ test "a date comes back from a group that was merged in indirectly, and only if 
   })
 }
 
+test "when two members withdraw at once, the one who remains is told of each date in turn" {
+  with_one_host(town => {
+    leavers = [1, 5].map(day => town.newcomer(in_area_1(7, latest: day), day))
+    budi = town.newcomer(in_area_1(6, latest: 20), day: 20)
+    _ = scenes.try_merge_all([1, 2, 3])
+    expect tasks.map_index(2, i => leavers[i].delete("/groups/1/order").status()) == [204, 204]
+
+    expect first_group_is(6, 20)
+    told_of_day_5 = kinds(leavers[1]) == `"new_date" "merged"`
+    expect_new_date(budi, 6, from: if told_of_day_5 { 5 } else { 1 }, to: 20)
+    expect budi.get("/notices").int_at("items.size") == if told_of_day_5 { 3 } else { 2 }
+  })
+}
+
 // Group 1 is short for day 1, with 6 units of Budi's, 2 of Citra's and 1 of Dewi's. Only Dewi keeps
 // it from a former date of day 8. Citra has group 3 for day 5, and their merger is waiting for her.
 fn with_second_merger(units_in_third: Int, scene: fn(TestClient, TestClient, TestClient)) {

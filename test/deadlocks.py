@@ -3,6 +3,7 @@
 
 Postgres takes a second to notice a deadlock, and the writes that pile up behind it can get a 503.
 """
+import datetime
 import itertools
 import os
 import subprocess
@@ -81,6 +82,40 @@ def set_up_ready():
     }
 
 
+def set_up_merged():
+    """The same for a waiting merger with a merged group, which Citra's withdrawal gives a later date."""
+    ani, budi, citra, dewi = map(add_member, ["ani", "budi", "citra", "dewi"])
+    area = ok("POST", "/areas", {"name": next(names)})["id"]
+    volunteer = {"area_id": area, "address": "Jalan Melati", "capacity": 100}
+    host = ok("POST", "/hosts", volunteer, add_member("hadi"))["id"]
+    later = str(datetime.date.fromisoformat(DAY) + datetime.timedelta(days=1))
+
+    def order(units, day):
+        return {"units": units, "areas": [area], "latest_on": day}
+
+    def open_group(who, units, day):
+        return ok("POST", "/groups", {"offer_id": 1, "pickup_on": day, "order": order(units, day)}, who)["id"]
+
+    # That withdrawal also completes the merger. Ani hears only of that, and Budi first of the date.
+    target = open_group(ani, 7, DAY)
+    other = ok("POST", "/hosts", {**volunteer, "capacity": 200}, add_member("indah"))["id"]
+    merged, source = open_group(dewi, 7, DAY), open_group(budi, 3, later)
+    ok("POST", "/mergers", {"group_ids": [merged, source]})
+    for group in [target, merged]:
+        ok("POST", f"/groups/{group}/order", order(1, DAY), citra)
+    ok("DELETE", f"/groups/{merged}/order", None, dewi)
+    apart = open_group(ani, 1, DAY)
+    ok("POST", f"/groups/{apart}/order", order(1, DAY), budi)
+    merger = ok("POST", "/mergers", {"group_ids": [target, merged]})["id"]
+    return {
+        "say yes": ("POST", f"/mergers/{merger}/answer", {"combine": True}, citra),
+        "withdraw from the merged one": ("DELETE", f"/groups/{merged}/order", None, citra),
+        "cancel a group that Ani and Budi share": ("POST", f"/groups/{apart}/cancel"),
+        "take away the merger's room": ("PATCH", f"/hosts/{host}", {"address": "Jalan Mawar", "capacity": 8}),
+        "the other host leaves": ("POST", f"/hosts/{other}/leave"),
+    }
+
+
 def count_deadlocks():
     with open(f"server-{PORT}.log") as log:
         return log.read().count("40P01")
@@ -92,7 +127,7 @@ with running(), ThreadPoolExecutor(2) as pool:
     slow_down_writes()
 
     deadlocked = []
-    for prepare in [set_up, set_up_ready]:
+    for prepare in [set_up, set_up_ready, set_up_merged]:
         for pair in itertools.combinations(prepare(), 2):
             requests, before = prepare(), count_deadlocks()
             statuses = list(pool.map(lambda name: call(*requests[name])[0], pair))
