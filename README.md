@@ -138,7 +138,7 @@ Mergers, of any number of groups
   tested.
 - If any two groups could merge, and haven't been declined, there's at least one suggestion. Which
   groups are suggested, in what order, and that each suggestion can be made, are only tested. So is the
-  search for three to five.
+  search for three to five, and following a no through later mergers.
 
 Groups
 - Joining or withdrawing raises nobody's price, and changes nobody else's order, nor the group's offer or
@@ -146,7 +146,7 @@ Groups
   by the rules above (1-3).
 - A withdrawal only changes a date to a later one, within everyone's limits, and then announces it for
   those who remain (15). That each then gets their notice is only tested.
-- It does so just when it leaves the group short, and takes the latest former date that suits them all.
+- It only does so if it leaves the group short, and then takes the latest former date that suits them all.
   A merger's former dates are exactly its groups' dates and their own former ones.
 - A member can only join within their limits and the host's room (2, 4).
 - A purchase is placed only with its minimum and a host, and delivered only with a host, from its
@@ -158,8 +158,8 @@ Hosts
 - A departing host's groups pick in turn, and one is left with no host only if nobody fits at its turn.
   An earlier group may have taken the only room that suited it, even if that group had another choice.
 - The first order's picks are only given up for ones that leave none of its groups without a host, and
-  give another group one. The two orders themselves, and that the second is used whenever it does that,
-  are only tested.
+  give another group one. The two orders themselves, that each group gets its turn at the room that's
+  left, and that the second order is used whenever it helps, are only tested.
 - Once a placed purchase's day has come, its host is only replaced in a departure, or their address
   changed, if a coordinator asks (9). That the host's own request then changes nothing is only tested.
 - Marking the delivery doesn't let the host change that address either (16). That it's still loaded and
