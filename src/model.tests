@@ -200,7 +200,11 @@ pub fn Model.mergers_after_change(self, was: Host, new: Host) -> List<ShownMerge
       and merger.host_id == new.id
       and new.capacity < was.capacity
       and not @has_room(new, merger.group_ids.map(id => @groups[id]))
-    if is_ruled_out { ShownMerger { ..merger, status: "outdated", reason: "no_room" } } else { merger }
+    if is_ruled_out {
+      ShownMerger { ..merger, status: "outdated", reason: "no_room" }
+    } else {
+      merger
+    }
   })
 }
 

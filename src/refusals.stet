@@ -32,4 +32,6 @@ pub Refusal is Json, Row
 pub fn Refusal.error(self) -> error.Error { @saying(@sentence) }
 
 // Use this where the usual sentence would mislead.
-pub fn Refusal.saying(self, sentence: Literal) -> error.Error { error.conflict("{sentence}", code: "{self}") }
+pub fn Refusal.saying(self, sentence: Literal) -> error.Error {
+  error.conflict("{sentence}", code: "{self}")
+}
