@@ -1,11 +1,5 @@
 # Notes
 
-## Open questions
-- Should a waiting merger still take its own, earlier date after a withdrawal has given one of its groups
-  a later one? It's "checked as after any change", so it does if it still reaches its minimum, even when
-  that same withdrawal completes it. Rule 15 is read as being about the withdrawal alone, and members get
-  `new_date` and then `merged`.
-
 ## Rules that must always hold
 1. My unit price never goes up, whether groups merge, a host leaves or a neighbor withdraws.
 2. I'm never sent to an area that I didn't accept, or given a date after my latest.
@@ -17,18 +11,20 @@
 8. If I withdraw while a merger is waiting, repeating that request doesn't cost me my other order,
    unless I've since said yes or a new merger has been started.
 9. Once my pickup day has come, only a coordinator can change where I collect a placed purchase.
+   Throughout that day, marking the delivery neither hides the address nor lets my host change it.
 10. A merger takes no area or day away from me, except where my own orders differ.
 11. If my group has its minimum, no merger changes its id, offer, date or host, or keeps it from
     being placed.
 12. However many groups merge, all of them do or none does.
 13. A change to my host's entry never changes my group, units, price, area or date.
 14. If my host's address changes while I have something to collect there, I'm told once for each order.
-15. If a withdrawal changes my date, it's later, it's within my limits, and I'm told.
-16. Throughout my pickup day, marking the delivery neither hides the address nor lets my host change it.
+15. If a withdrawal changes my date, the new one is later, and I'm told.
 
 ## Other rules
+These are the ones that neither SPEC.md nor README.md gives.
+
 Accounts
-- An account has one token at a time. The first coordinator's is ADMIN_TOKEN, which no route replaces.
+- An account has one token at a time.
 - A coordinator can't act as a member in their own name. But they hand out the tokens, so they could
   take a member's new one, which signs that member out. They're trusted not to. They can also add
   coordinators, and no route lists accounts, so check the `account` table when one is dismissed.
@@ -53,14 +49,12 @@ Groups
 - A group closes as its pickup day begins, and is canceled within minutes unless it has been placed.
   It's also canceled when its last member withdraws.
 - Placing a purchase fixes its orders. It can be marked as delivered from its pickup day on.
-- "Delivered" frees the host's room at once. It hides their address once the pickup day has ended, so
-  after that day it has to wait for the last pickup.
+  After that day the mark hides the host's address at once, so it has to wait for the last pickup.
 - Each member's notices are numbered from 1. A number never changes, and a new notice has the highest.
 
 Mergers
-- Two to five open groups for one product can merge. A group is *ready* if it's open and has its
-  minimum, and only one of them may be. The *target* takes everyone's orders and keeps its id. It's
-  the ready group, or else the oldest.
+- Only open groups can merge. The *target* takes everyone's orders and keeps its id. It's the ready
+  group, or else the oldest.
 - A new pickup area or date isn't "worse" if it's within the limits that the member gave.
 - A ready group needs a host, and keeps its offer, date and host. If those don't suit the others, the
   merger is refused, even if other terms would do. Everyone pays that offer's price for the new total.
@@ -69,8 +63,6 @@ Mergers
   then cheaper. They take the earliest date if they reach its minimum, and otherwise the latest.
 - One of the short groups' hosts stays if they can, and otherwise a new one steps in. Among their
   hosts, and among equal offers, larger groups come first, and then older ones.
-- A combined order accepts exactly the areas that all of its parts did, and has the earliest latest
-  date. Every other order comes through a merger with its limits unchanged.
 - A member gets a `merged` notice for each order that they had. For one in a ready group, that's only
   if its price or units change.
 
@@ -85,13 +77,13 @@ Waiting mergers
 - A waiting merger holds no room, as someone may never answer. So the next suggestion, or any order,
   can take that room, and the merger is then outdated after its yes.
 - A waiting merger keeps its offer, host and date, and never goes above the price that it showed. If
-  it can't, it's `outdated`. A lowered capacity that leaves it too little room does that at once
-  (`no_room`). A host who has filled up is noticed at the next answer or group change. A new address
-  doesn't disturb it.
+  it can't, it's `outdated`. A host who has filled up with other orders is only noticed at the next
+  answer, group change or lowered capacity.
 - It's also outdated as soon as its ready group is placed (`not_open`) or falls short (`short`), or
   any of its short groups fills up (`not_short`), even the target.
-- It's checked after a withdrawal's new date, as after any change. Once its own pickup day comes it's
-  outdated (`not_open`), even if all of its groups now have later ones.
+- One that reaches its minimum keeps its own date, even if a withdrawal gives one of its groups a later
+  one, and even if that withdrawal completes it. Members then get `new_date` and then `merged`.
+- Once its own pickup day comes it's outdated (`not_open`), even if all of its groups now have later ones.
 
 Suggestions
 - They're greedy, have no group twice, and assume that each is done before the next is started.
@@ -100,35 +92,24 @@ Suggestions
   so a merger that only gets its room after its turn may be left for the next time that they're fetched.
 - In pairs, and in joining a ready group, the short group with the earliest date chooses first, and
   then the oldest. Of the ready groups it takes the lowest price, and then the oldest.
-- The search for three to five may miss some. But if three to five of the groups left share an offer
-  and reach its minimum, it finds a set, provided that none was in a declined merger, and a host in an
-  area that all accept has room for twice that minimum.
 - After a no, no suggestion has two of that merger's groups while that member is in both, though a
-  coordinator may still ask again. A group that has taken in one of them, directly or not, counts as that
-  group. Someone who is in only one group has no lasting say.
+  coordinator may still ask again. Someone who is in only one group has no lasting say.
 
 Hosts
 - Volunteering means accepting any group in that area, on any date, up to the capacity. A group
   takes up room until it's delivered or canceled. To change area, leave and volunteer again.
-- A host or a coordinator may change the host's address and capacity. The host keeps their id and their
-  groups, and more room doesn't give them a group that has no host.
-- A capacity can't go below the units of the host's open and placed groups (`no_room`, by rule 4).
-- From the pickup day of a placed purchase on, only a coordinator can change its host's address, even to
-  correct it (`delivery_due`, by rule 9). That lasts until it's canceled, or it's delivered and that day
-  has ended. The host can still change their capacity.
-- An address that differs in any way sends a `new_address` notice for each order that shows it. Its old
-  and new terms are equal, and have no address. A new capacity sends none.
+- An address that differs in any way is a new one, even if it's a correction. Its notice's old and new
+  terms are equal, and have no address.
 - A repeat of a change with its `Idempotency-Key` gets the first reply, even if the host has since left.
 - A new host is in the same area if possible, and then has the most room. Placed purchases get the
-  first pick, and then the earliest dates. If that leaves a group with no host, one other order is
-  tried, as README.md says.
+  first pick, then the earliest dates, and then the oldest groups.
 - A host can't leave from the pickup day of a placed purchase on, until it's delivered or canceled.
   On the day itself a coordinator may still make them leave, even if they're that host.
 - A host may leave with no replacement. A group with no host keeps its orders, but can't be joined or
   placed until a coordinator finds it one or merges it.
-- A departing host's own order stays. They may withdraw it as any member may.
-- A host's address is shown to the members of their open and placed groups, and of a delivered one until
-  its pickup day ends. That holds even if the host then leaves, though nobody can change it after that.
+- A departing host's own order stays.
+- If a host marks a delivery and then leaves, its members see the address for the rest of the pickup day,
+  but not even a coordinator can change it.
 
 Sizes
 - An order, a minimum and a capacity are at most 10,000 units, and a price Rp 1,000,000,000. An order

@@ -145,7 +145,7 @@ Groups
   host. Joining doesn't change its date. But either can complete a waiting merger, which may change those
   by the rules above (1-3).
 - A withdrawal only changes a date to a later one, within everyone's limits, and then announces it for
-  those who remain (15). That each then gets their notice is only tested.
+  those who remain (2, 15). That each then gets their notice is only tested.
 - It only does so if it leaves the group short, and then takes the latest former date that suits them all.
   A merger's former dates are exactly its groups' dates and their own former ones.
 - A member can only join within their limits and the host's room (2, 4).
@@ -162,7 +162,7 @@ Hosts
   left, and that the second order is used whenever it helps, are only tested.
 - Once a placed purchase's day has come, its host is only replaced in a departure, or their address
   changed, if a coordinator asks (9). That the host's own request then changes nothing is only tested.
-- Marking the delivery doesn't let the host change that address either (16). That it's still loaded and
+- Marking the delivery doesn't let the host change that address either (9). That it's still loaded and
   shown until the day ends is only tested.
 - A host's capacity can't be changed to less than their undelivered groups' units (4). Ending the mergers
   that it leaves no room for is only tested.
@@ -194,7 +194,7 @@ The database refuses any commit, by the service or another program, that breaks 
 The database doesn't know who is calling. So to it, an order that's deleted along with its pledges
 was withdrawn, one that's added with a pledge was ordered, and a stored yes was given. In the service,
 the statements that add or delete pledges and write answers reach only the caller's rows (7).
-It doesn't check rules 8, 9 and 13 to 16, or that a merger has kept all of an order's areas (10). It checks
+It doesn't check rules 8, 9 and 13 to 15, or that a merger has kept all of an order's areas (10). It checks
 rule 11 one update at a time, and takes a change of host alone for a departure.
 
 ### Only tested
@@ -202,7 +202,7 @@ rule 11 one update at a time, and takes a change of host alone for a departure.
   compares what neighbors are sent in two worlds, which differ in who ordered, in an order's units
   and limits, or in a yes.
 - **Loading, saving and replies,** including a host's room, lapsing, questions and notices.
-  src/promises.tests takes generated steps through the API. It checks rules 1 to 6, 8 and 10 to 16
+  src/promises.tests takes generated steps through the API. It checks rules 1 to 6 and 8 to 15
   after each, and that a request works just when a plain model allows it. A search on 128 seeds looks
   for requests that break a database rule or get a 500.
 - **The choice of terms and of suggestions,** against a search of every offer, date and host. What the

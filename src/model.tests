@@ -1,5 +1,5 @@
 // A plain record of three members' orders and hosting, and of what they may do, for
-// promises.tests. It's written from NOTES.md, and calls none of the service's code.
+// promises.tests. It's written from NOTES.md and README.md, and calls none of the service's code.
 import json { Json }
 import ./scenes { OrderBody, march }
 
