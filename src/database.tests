@@ -6,7 +6,7 @@ import server/scenarios { TestClient }
 import server/tables
 import server/test_db
 import ./main
-import ./samples { march }
+import ./samples { on_day }
 import ./scenes { Town, add_member, order, try_join, try_merge, with_town }
 
 with scenarios
@@ -119,10 +119,10 @@ fn recount() -> sql.Statement {
     """
 }
 
-fn add_order(member_id: Int, units: Int, areas: [Int] = [1], latest: Int = 20) -> sql.Statement {
+fn add_order(member_id: Int, units: Int, areas: [Int] = [1], latest: Int = 19) -> sql.Statement {
   """
     insert into {access.all_orders()} (group_id, member_id, units, areas, latest_on)
-    values (1, {member_id}, {units}, {areas}::bigint[], {march(latest)})
+    values (1, {member_id}, {units}, {areas}::bigint[], {on_day(latest)})
     """
 }
 
@@ -143,7 +143,7 @@ test "the database takes a merger only if it moves every order, as it was made" 
     expect merge_by_hand([budi, add_order(6, 4)]) == "order_is_as_pledged"
     expect merge_by_hand([add_order(5, 2), add_order(6, 3)]) == "order_is_as_pledged"
     expect merge_by_hand([budi, add_order(6, 2, areas: [1, 2])]) == "order_is_as_pledged"
-    expect merge_by_hand([budi, add_order(6, 2, latest: 21)]) == "order_is_as_pledged"
+    expect merge_by_hand([budi, add_order(6, 2, latest: 20)]) == "order_is_as_pledged"
     expect merge_by_hand([budi, add_order(6, 2), add_order(2, 1)]) == "order_is_as_pledged"
     expect merge_by_hand([budi, add_order(6, 2)]) == "saved"
   })
@@ -290,7 +290,7 @@ test "the database keeps a ready group's id, offer and date, and its host as it 
 }
 
 test "the database lets a ready group change its date only to a later one, as it falls short" {
-  (leaver, day) = (each(4, 5), each(9, 11))
+  (leaver, day) = (each(4, 5), each(8, 10))
   with_town(town => {
     _ = try_join(add_member("ani"), town.open(town.indah, order(8)), order(2))
     _ = try_join(add_member("budi"), 1, order(1))
@@ -299,12 +299,12 @@ test "the database lets a ready group change its date only to a later one, as it
       "delete from {access.all_orders()} where member_id = {leaver}",
     ]
     move: sql.Statement = """
-      update buying_group set pickup_on = {march(day)}, units = (select sum(units) from {access.all_orders()})
+      update buying_group set pickup_on = {on_day(day)}, units = (select sum(units) from {access.all_orders()})
       """
 
     // It's short without Ani, who is member 4, but not without Budi.
     expect outcome(withdraw + [move])
-      == if (leaver, day) == (4, 11) { "saved" } else { "ready_group_keeps_terms" }
+      == if (leaver, day) == (4, 10) { "saved" } else { "ready_group_keeps_terms" }
   })
 }
 

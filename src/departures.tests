@@ -50,9 +50,9 @@ test "a placed purchase has the first pick, and coordinators see what remains sh
   with_town(town => {
     ani = add_member("ani")
     _ = town.indah.post("/hosts/2/leave", "")
-    (short, full) = (town.open(ani, order(8), day: 5), town.open(ani, order(10)))
+    (short, full) = (town.open(ani, order(8), day: 4), town.open(ani, order(10)))
     _ = volunteer(town.indah, town.menteng, 20)
-    untouched = town.open(ani, order(5, [town.menteng]), day: 9)
+    untouched = town.open(ani, order(5, [town.menteng]), day: 8)
     _ = coordinator().post("/groups/{full}/place", "")
 
     left = town.hadi.post("/hosts/1/leave", "")
@@ -68,7 +68,7 @@ test "a placed purchase has the first pick, and coordinators see what remains sh
 
 test "a host can't leave with an overdue delivery" {
   with_town(town => {
-    id = town.open(add_member("ani"), order(10), day: 2)
+    id = town.open(add_member("ani"), order(10), day: 1)
     _ = coordinator().post("/groups/{id}/place", "")
     scenes.skip_days(2)
     expect refusal(town.hadi.post("/hosts/1/leave", "")) == "delivery_due"
@@ -92,7 +92,7 @@ test "when two hosts leave at once, neither is left with the other's group" {
 test "a group that has just lapsed is canceled when its host leaves, and not moved" {
   with_town(town => {
     ani = add_member("ani")
-    _ = town.open(ani, order(1), day: 2)
+    _ = town.open(ani, order(1), day: 1)
     scenarios.move_clock(24h)
     left = town.hadi.post("/hosts/1/leave", "")
     expect left.text_at("groups.0.status") == "canceled"
@@ -106,7 +106,7 @@ test "a group that has just lapsed is canceled when its host leaves, and not mov
 // Ani and Budi have placed groups 1 and 2 at Hadi's, of 20 units each. Only hers accepts area 2.
 fn with_two_purchases(scene: fn(Town, TestClient, TestClient)) {
   scenes.with_one_host(town => {
-    ani = town.newcomer(order(20, [1, 2], latest: 10))
+    ani = town.newcomer(order(20, [1, 2], latest: 9))
     budi = town.newcomer(scenes.in_area_1(20))
     for id in [1, 2] {
       expect coordinator().post("/groups/{id}/place", "").status() == 200
@@ -153,7 +153,7 @@ test "the first picks stand if they give every group a host" {
 fn with_purchase(scene: fn(Town, TestClient)) {
   scenes.with_one_host(town => {
     budi = add_member("budi")
-    _ = town.open(budi, order(20, [town.tebet], latest: 10), day: 6)
+    _ = town.open(budi, order(20, [town.tebet], latest: 9), day: 5)
     expect coordinator().post("/groups/1/place", "").status() == 200
     expect volunteer(town.indah, town.tebet, 50).status() == 201
     scene(town, budi)
@@ -206,7 +206,7 @@ test "once a placed purchase's day has come, only a coordinator can change where
     _ = town.hadi.post("/hosts/1/leave", "")
 
     // The purchase that comes due is neither the host's first group nor their last.
-    for (units, day) in [(1, 9), (10, 3), (10, 9)] {
+    for (units, day) in [(1, 8), (10, 2), (10, 8)] {
       _ = town.open(ani, order(units, [1]), day: day)
     }
 

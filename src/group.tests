@@ -1,32 +1,32 @@
-import ./samples { group_of, march, order }
+import ./samples { group_of, on_day, order }
 
 test "joining earns everyone the discount, and uses the host's room" {
   var group = group_of(1, [(1, order(3))])
-  group.join(2, order(12, latest: 10), march(9))
+  group.join(2, order(12, latest: 9), on_day(8))
   expect group.units() == 15 and group.unit_price() == 65_000 and group.host?.room == 0
 }
 
 test "a member can only join an open group that suits them and has room" {
   var group = group_of(1, [(1, order(3))])
-  expect group.join(2, order(1), march(10)) fails :not_open
-  expect group.join(1, order(1), march(1)) fails :already_joined
-  expect group.join(2, order(1, areas: [2]), march(1)) fails :area_unsuitable
-  expect group.join(2, order(1, latest: 9), march(1)) fails :date_too_late
-  expect group.join(2, order(13), march(1)) fails :no_room
+  expect group.join(2, order(1), on_day(9)) fails :not_open
+  expect group.join(1, order(1), on_day(0)) fails :already_joined
+  expect group.join(2, order(1, areas: [2]), on_day(0)) fails :area_unsuitable
+  expect group.join(2, order(1, latest: 8), on_day(0)) fails :date_too_late
+  expect group.join(2, order(13), on_day(0)) fails :no_room
   group.host = none
-  expect group.join(2, order(1), march(1)) fails :no_host
+  expect group.join(2, order(1), on_day(0)) fails :no_host
 }
 
 test "a member can't withdraw units that the others' discount needs" {
   var group = group_of(1, [(1, order(14)), (2, order(1)), (3, order(1))])
-  group.withdraw(3, march(1))
-  expect group.withdraw(2, march(1)) fails :price_would_rise
-  expect group.withdraw(3, march(1)) fails :not_a_member
+  group.withdraw(3, on_day(0))
+  expect group.withdraw(2, on_day(0)) fails :price_would_rise
+  expect group.withdraw(3, on_day(0)) fails :not_a_member
 }
 
 test "the last member may always withdraw, which cancels the group" {
   var group = group_of(1, [(1, order(15))])
-  group.withdraw(1, march(1))
+  group.withdraw(1, on_day(0))
   expect group.status == :canceled
 }
 

@@ -33,8 +33,8 @@ test "a group needs a real offer, real areas and a date that's still to come" {
     expect town.try_open(ani, order(1), offer_id: 99).status() == 400
     expect town.try_open(ani, order(1, [town.tebet, 99])).status() == 400
     expect town.try_open(ani, order(1, [])).status() == 400
-    expect town.try_open(ani, order(1), day: 1).status() == 400
-    expect refusal(town.try_open(ani, order(1, latest: 9), day: 10)) == "date_too_late"
+    expect town.try_open(ani, order(1), day: 0).status() == 400
+    expect refusal(town.try_open(ani, order(1, latest: 8), day: 9)) == "date_too_late"
     expect ani.get("/groups").int_at("items.size") == 0
   })
 }

@@ -32,7 +32,7 @@ test "a host is listed for themselves and for coordinators" {
 
 // Opens a group that picks up on day 5.
 fn open(town: Town, member: TestClient, units: Int) -> Int {
-  town.open(member, in_area_1(units), 6)
+  town.open(member, in_area_1(units), day: 5)
 }
 
 fn set_capacity(caller: TestClient, capacity: Int) -> Reply {
@@ -293,7 +293,7 @@ test "once a placed purchase's day has come, only a coordinator can change its a
   with_one_host(town => {
     // The purchase that comes due is neither the host's first group nor their last.
     ani = add_member("ani")
-    for (units, day) in [(1, 9), (20, 3), (20, 9)] { _ = town.open(ani, in_area_1(units), day) }
+    for (units, day) in [(1, 8), (20, 2), (20, 8)] { _ = town.open(ani, in_area_1(units), day) }
     for id in [2, 3] { _ = coordinator().post("/groups/{id}/place", "") }
     scenes.skip_days(2 + days_late)
 

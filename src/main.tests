@@ -23,7 +23,7 @@ fn set_up_member(name: Str) -> Customer {
   town = Town { tebet: area_id, menteng: area_id, hadi: member, indah: neighbor, rice, offer_id }
 
   // Each member's set-up takes a day.
-  tomorrow = 1 + area_id
+  tomorrow = area_id
   leaver = scenes.volunteer(neighbor, area_id, 60).int_at("id")
   purchases = [10, 10].map(units => town.open(member, order(units, [area_id]), day: tomorrow))
   short = [3, 4, 2, 1].map(units => town.open(member, order(units, [area_id])))

@@ -3,7 +3,7 @@ import keys { KeyChecks }
 import tasks
 import server/scenarios { TestClient }
 import ./scenes {
-  OrderBody, add_member, coordinator, march, order, refusal, reply_to, try_join, try_merge,
+  OrderBody, add_member, coordinator, on_day, order, refusal, reply_to, try_join, try_merge,
   with_town, group_field, in_area_1, try_merge_all,
 }
 
@@ -13,7 +13,7 @@ with Keys, KeyChecks = scenes.fake_keys()
 test "two short groups merge, and their members see the new terms" {
   with_town(town => {
     (ani, budi) = (add_member("ani"), add_member("budi"))
-    first = town.open(ani, order(7, [town.tebet]), day: 8)
+    first = town.open(ani, order(7, [town.tebet]), day: 7)
     second = town.open(budi, order(8))
     expect ani.post("/mergers", `{"group_ids":[1,2]}`).status() == 403
     merger = try_merge(second, first)
@@ -93,15 +93,15 @@ test "a merger keeps every area that was shared, so a host there can take over l
   scenes.with_one_host(town => {
     areas = [town.tebet, town.menteng, scenes.add_area("Cikini")]
     (ani, budi, citra) = (add_member("ani"), add_member("budi"), add_member("citra"))
-    for member in [budi, citra] { _ = town.open(member, order(6, areas, latest: 10), day: 6) }
-    _ = try_join(ani, 1, order(2, areas, latest: 10))
-    _ = try_join(ani, 2, order(3, areas, latest: 8))
+    for member in [budi, citra] { _ = town.open(member, order(6, areas, latest: 9), day: 5) }
+    _ = try_join(ani, 1, order(2, areas, latest: 9))
+    _ = try_join(ani, 2, order(3, areas, latest: 7))
     expect try_merge(1, 2).text_at("status") == "asking"
 
     expect reply_to(ani, 1, true).text_at("status") == "done"
     expect ani.get("/orders").int_at("items.0.units") == 5
-    expect limits_of(ani) == ("[1,2,3]", march(8))
-    for member in [budi, citra] { expect limits_of(member) == ("[1,2,3]", march(10)) }
+    expect limits_of(ani) == ("[1,2,3]", on_day(7))
+    for member in [budi, citra] { expect limits_of(member) == ("[1,2,3]", on_day(9)) }
 
     successor = scenes.volunteer(town.indah, areas[2], 50).int_at("id")
     left = town.hadi.post("/hosts/1/leave", "")
@@ -169,12 +169,12 @@ test "three groups merge when no two of them can wait for the same date" {
       suggestion = coordinator().get("/products/1/suggestions")
       expect scenes.suggested() == "[1,2,3]" and suggestion.int_at("items.0.units") == 22
       expect suggestion.int_at("items.0.unit_price") == 70_000
-      expect suggestion.text_at("items.0.pickup_on") == scenes.on_day(3)
+      expect suggestion.text_at("items.0.pickup_on") == on_day(3)
     }
 
     expect try_merge_all([1, 2, 3]).text_at("status") == "done"
     merged = coordinator().get("/groups/1")
-    expect merged.int_at("units") == 22 and merged.text_at("pickup_on") == scenes.on_day(3)
+    expect merged.int_at("units") == 22 and merged.text_at("pickup_on") == on_day(3)
     expect merged.int_at("offer_id") == offer_id and merged.int_at("unit_price") == price
     for member in members {
       told = member.get("/notices")
@@ -206,14 +206,14 @@ test "a ready group takes in an older one, and its members are told only if thei
     suggestion = coordinator().get("/products/1/suggestions")
     expect suggestion.int_at("items.0.units") == 22 + units
     expect suggestion.int_at("items.0.unit_price") == price
-    expect suggestion.text_at("items.0.pickup_on") == scenes.on_day(5)
+    expect suggestion.text_at("items.0.pickup_on") == on_day(5)
 
     merger = try_merge(1, 2)
     expect merger.text_at("status") == "done" and merger.json_at("group_ids") == "[2,1]"
     expect merger.int_at("first_id") == 2 and merger.int_at("second_id") == 1
 
     merged = coordinator().get("/groups/2")
-    expect merged.int_at("units") == 22 + units and merged.text_at("pickup_on") == scenes.on_day(5)
+    expect merged.int_at("units") == 22 + units and merged.text_at("pickup_on") == on_day(5)
     expect group_field(1, "merged_into") == "2"
     for member in [budi, citra] {
       expect member.get("/orders").int_at("items.0.unit_price") == price
@@ -227,14 +227,14 @@ test "a ready group takes in an older one, and its members are told only if thei
 
 test "a ready group's terms have to suit the others, even if other terms would" {
   scenes.with_discount_at_30(town => {
-    citra = town.newcomer(order(22, [1, 2], latest: 10))
+    citra = town.newcomer(order(22, [1, 2], latest: 9))
     _ = scenes.volunteer(town.indah, 2, 100)
     _ = town.newcomer(in_area_1(6, latest: 4), day: 3)
     _ = town.newcomer(
       in_area_1(6),
       offer_id: scenes.add_offer(town.rice, `{"minimum":40,"base_price":68000}`),
     )
-    _ = town.newcomer(order(6, [2], latest: 10))
+    _ = town.newcomer(order(6, [2], latest: 9))
     _ = town.newcomer(in_area_1(20))
     before = coordinator().get("/groups").body
 

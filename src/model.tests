@@ -1,7 +1,7 @@
 // A plain record of three members' orders and hosting, and of what they may do, for
 // promises.tests. It's written from NOTES.md and README.md, and calls none of the service's code.
 import json { Json }
-import ./scenes { OrderBody, march }
+import ./scenes { OrderBody, on_day }
 
 // Offer 1 is the usual one, and these are 2 and 3.
 pub const other_offers: [Str] = [
@@ -66,7 +66,7 @@ pub data ShownMerger {
 pub ShownMerger is Json
 
 pub data Model {
-  today: Int = 1,     // in March
+  today: Int = 0,
   hosts: List<Host>,  // those who haven't left
   departed: List<Host> = [],
   promises: List<Promise> = [],
@@ -138,7 +138,7 @@ pub fn Model.room(self, host: Host) -> Int {
 
 // Its members may still come to its host's house.
 pub fn Model.has_pickups(self, group: ShownGroup) -> Bool {
-  group.is_active() or (group.status == "delivered" and group.pickup_on == march(@today))
+  group.is_active() or (group.status == "delivered" and group.pickup_on == on_day(@today))
 }
 
 pub fn Model.address_of(self, group: ShownGroup) -> Text? {
@@ -149,7 +149,7 @@ pub fn Model.address_of(self, group: ShownGroup) -> Text? {
 // ## What has to be accepted
 
 pub fn Model.can_open(self, order: OrderBody, day: Int) -> Bool {
-  march(day) <= order.latest_on and @hosts.any(host => @can_take(host, order))
+  on_day(day) <= order.latest_on and @hosts.any(host => @can_take(host, order))
 }
 
 fn Model.can_take(self, host: Host, order: OrderBody) -> Bool {
@@ -174,8 +174,8 @@ pub fn Model.can_leave(self, host_id: Int, by_coordinator: Bool) -> Bool {
   not @groups.any(
     (_, group) => group.host_id == host_id
       and group.status == "placed"
-      and (group.pickup_on < march(@today)
-        or (group.pickup_on == march(@today) and not by_coordinator))
+      and (group.pickup_on < on_day(@today)
+        or (group.pickup_on == on_day(@today) and not by_coordinator))
   )
 }
 
@@ -184,7 +184,7 @@ pub fn Model.can_change_host(self, was: Host, new: Host, by_coordinator: Bool) -
     (_, group) => group.host_id == was.id
       and group.status != "open"
       and @has_pickups(group)
-      and group.pickup_on <= march(@today)
+      and group.pickup_on <= on_day(@today)
   )
   @room(new) >= 0 and (new.address == was.address or by_coordinator or not has_day_come)
 }
@@ -217,7 +217,7 @@ fn Model.can_host(self, host: Host, groups: [ShownGroup]) -> Bool {
 pub fn Model.can_find_host(self, group: ShownGroup) -> Bool {
   group.is_active()
     and group.host_id is none
-    and march(@today) <= group.pickup_on
+    and on_day(@today) <= group.pickup_on
     and @hosts.any(host => @can_host(host, [group]))
 }
 
@@ -259,7 +259,7 @@ pub fn ShownGroup.can_be_placed(self) -> Bool {
 }
 
 pub fn Model.can_deliver(self, group: ShownGroup) -> Bool {
-  group.status == "placed" and group.host_id is not none and group.pickup_on <= march(@today)
+  group.status == "placed" and group.host_id is not none and group.pickup_on <= on_day(@today)
 }
 
 fn Model.is_fair(self, groups: [ShownGroup], offer_id: Int, day: Str) -> Bool {
@@ -305,7 +305,7 @@ pub fn Model.keeps_readiness(self, merger: ShownMerger) -> Bool {
 pub fn Model.can_keep_terms(self, merger: ShownMerger) -> Bool {
   groups = merger.group_ids.map(id => @groups[id])
   @keeps_readiness(merger)
-    and march(@today) < merger.pickup_on
+    and on_day(@today) < merger.pickup_on
     and @is_fair(groups, merger.offer_id, merger.pickup_on)
     and price(merger.offer_id, groups.sum(group => group.units)) <= merger.unit_price
     and @hosts.any(host => host.id == merger.host_id and @can_host(host, groups))

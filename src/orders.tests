@@ -182,7 +182,7 @@ fn with_second_merger(units_in_third: Int, scene: fn(TestClient, TestClient, Tes
     _ = try_join(citra, 1, in_area_1(2))
     _ = try_join(dewi, 1, in_area_1(1, latest: 5))
     withdraw_from_first(ani)
-    _ = town.open(citra, in_area_1(units_in_third), 6)
+    _ = town.open(citra, in_area_1(units_in_third), day: 5)
     expect try_merge(1, 3).text_at("status") == "asking" and first_group_is(9, 1)
     scene(budi, citra, dewi)
   })

@@ -1,6 +1,6 @@
 import ./group { Group }
 import ./pricing { Discount, Offer, Units }
-import ./samples { group_of, march, order, rice }
+import ./samples { group_of, on_day, order, rice }
 
 // Each group has one member with this many units, and no host.
 fn paired(
@@ -23,7 +23,7 @@ fn plans_for(
   avoided: [(Int, Int)] = [],
   limit: Int = 9,
 ) -> List<Plan> {
-  candidates = groups.map(group => Candidate.of(group, march(1)))
+  candidates = groups.map(group => Candidate.of(group, on_day(0)))
   short = candidates.filter(each => each.shortfall > 0)
   ready = candidates.filter(each => each.shortfall == 0)
   choose_mergers(short, ready, hosts, Set.of(avoided), limit)
@@ -179,11 +179,11 @@ fn Market.new(sketches: [Sketch], spare: [Size]) -> Market {
     own = if sketch.host_id is some(host_id) { some(hosts[host_id]) } else { none }
     areas: List<Int> = [own?.area_id else sketch.areas[0], sketch.areas[1]]
     group =
-      group_of(id, [(id, order(sketch.units, areas, latest: 9 + sketch.day + sketch.patience))])
+      group_of(id, [(id, order(sketch.units, areas, latest: 8 + sketch.day + sketch.patience))])
     groups.push(Group {
       ..group,
       offer: offer_of(sketch.offer),
-      pickup_on: march(9 + sketch.day),
+      pickup_on: on_day(8 + sketch.day),
       host: own,
     })
   }
@@ -210,7 +210,7 @@ fn Market.best_outcome(self, ids: [Int]) -> (Int, Int)? {
           target_is_ready,
         }
 
-        merged = merging.merge(groups, terms, merging.Consents {}, march(1)) catch _ { continue }
+        merged = merging.merge(groups, terms, merging.Consents {}, on_day(0)) catch _ { continue }
         outcomes.push(outcome_of(merged))
       }
     }
@@ -240,8 +240,8 @@ fn Market.possible_pairs(self, avoided: Set<(Int, Int)>) -> List<(Int, Int)> {
 // market.
 fn Market.make(edit self, plan: Plan) -> Group {
   groups = plan.group_ids.map(id => @groups[id])
-  expect planner.terms_for(groups, @hosts, march(1)) == plan.terms
-  merged = merging.merge(groups, plan.terms, merging.Consents {}, march(1))
+  expect planner.terms_for(groups, @hosts, on_day(0)) == plan.terms
+  merged = merging.merge(groups, plan.terms, merging.Consents {}, on_day(0))
   for group in groups {
     if group.host?.id is some(id) { @hosts[id].room += group.units() }
     @groups[group.id].status = :merged

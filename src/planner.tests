@@ -1,9 +1,9 @@
 import ./group { Group }
-import ./samples { group_of, march, order, rice }
+import ./samples { group_of, on_day, order, rice }
 
 fn proposed_for(groups: [Group], hosts: [Host] = []) -> Terms {
-  terms = terms_for(groups, hosts, march(1))
-  expect terms_for(groups.reversed(), hosts, march(1)) == terms
+  terms = terms_for(groups, hosts, on_day(0))
+  expect terms_for(groups.reversed(), hosts, on_day(0)) == terms
   terms
 }
 
@@ -31,11 +31,11 @@ test "groups meet in an area that all of their members accept" {
 }
 
 test "a purchase that can go ahead takes the earlier date, and one that's still short the later" {
-  soon = Group { ..group_of(1, [(1, order(4, latest: 10))]), pickup_on: march(5) }
-  expect proposed(soon, group_of(2, [(2, order(6))])).pickup_on == march(5)
-  expect proposed(soon, group_of(2, [(2, order(5))])).pickup_on == march(10)
+  soon = Group { ..group_of(1, [(1, order(4, latest: 9))]), pickup_on: on_day(4) }
+  expect proposed(soon, group_of(2, [(2, order(6))])).pickup_on == on_day(4)
+  expect proposed(soon, group_of(2, [(2, order(5))])).pickup_on == on_day(9)
 
-  late = Group { ..group_of(2, [(2, order(5))]), pickup_on: march(11) }
+  late = Group { ..group_of(2, [(2, order(5))]), pickup_on: on_day(10) }
   expect proposed(soon, late) fails :date_too_late
 }
 
@@ -69,8 +69,8 @@ test "among several groups' hosts and equal offers, larger groups come first, an
 
 test "several groups take the earliest date if they can go ahead, and otherwise the latest" {
   var groups =
-    [7, 5, 9].map(day => Group { ..group_of(day, [(day, order(3))]), pickup_on: march(day) })
-  expect proposed_for(groups).pickup_on == march(9)
+    [6, 4, 8].map(day => Group { ..group_of(day, [(day, order(3))]), pickup_on: on_day(day) })
+  expect proposed_for(groups).pickup_on == on_day(8)
   groups[0].orders[1] = order(1)
-  expect proposed_for(groups).pickup_on == march(5)
+  expect proposed_for(groups).pickup_on == on_day(4)
 }

@@ -4,7 +4,7 @@ import json { Json }
 import keys { KeyChecks }
 import server/scenarios { Reply, TestClient }
 import ./model { Host, Model, Promise, ShownGroup, ShownMerger }
-import ./scenes { Town, add_member, coordinator, march, reply_to, try_join, try_merge }
+import ./scenes { Town, add_member, coordinator, on_day, reply_to, try_join, try_merge }
 
 with scenarios
 with Keys, KeyChecks = scenes.fake_keys()
@@ -231,7 +231,7 @@ fn World.follow_mergers(edit self, before: Model) {
     if merger.status == "asking" {
       expect not @model.all_agree(merger) and @model.keeps_readiness(merger)
       expect merger.group_ids.all(id => @model.groups[id].status == "open")
-      expect merger.pickup_on > march(@model.today)
+      expect merger.pickup_on > on_day(@model.today)
     }
 
     if merger.status == "outdated" { expect not @model.can_keep_terms(merger) }
@@ -274,7 +274,7 @@ fn World.check_groups(self, before: Model) {
   for id, group in @model.groups {
     expect group.units == @model.promises_in(id).sum(each => each.units)
     expect group.unit_price == model.price(group.offer_id, group.units)
-    if group.status == "open" { expect group.pickup_on > march(@model.today) }
+    if group.status == "open" { expect group.pickup_on > on_day(@model.today) }
     if group.status == "placed" and before.groups[id].status == "open" {
       expect group.units >= model.minimum(group.offer_id) and group.host_id is not none
     }
@@ -574,7 +574,7 @@ test "however a host's entry changes, their members keep their terms and hear of
 ) {
   set_time_limit(120s)
 
-  // The first host has a placed purchase for the 3rd, and two groups that are waiting to merge.
+  // The first host has a placed purchase for day 2, and two groups that are waiting to merge.
   here = Wish { units: 4, areas: [0, 0, 0], latest: 6 }
   var steps: List<Step> = [
     :open(1, here, 1, 1),

@@ -26,7 +26,7 @@ test "a purchase goes ahead only with enough units, and its orders are then fixe
 test "a placed purchase takes up its host's room until it's delivered" {
   with_town(town => {
     ani = add_member("ani")
-    id = town.open(ani, order(20, [town.tebet]), day: 3)
+    id = town.open(ani, order(20, [town.tebet]), day: 2)
     expect refusal(town.hadi.post("/groups/{id}/deliver", "")) == "not_placed"
     _ = coordinator().post("/groups/{id}/place", "")
     expect refusal(town.hadi.post("/groups/{id}/deliver", "")) == "too_early"
@@ -54,7 +54,7 @@ test "a coordinator can cancel a group, which frees its host's room" {
 test "a group that isn't placed before its pickup day lapses" {
   with_town(town => {
     ani = add_member("ani")
-    (due, later) = (town.open(ani, order(10), day: 3), town.open(ani, order(1), day: 4))
+    (due, later) = (town.open(ani, order(10), day: 2), town.open(ani, order(1), day: 3))
     skip_days(2)
     expect refusal(coordinator().post("/groups/{due}/place", "")) == "not_open"
     expect becomes_true(2m, () => ani.get("/groups/{due}").text_at("status") == "canceled")
@@ -62,7 +62,7 @@ test "a group that isn't placed before its pickup day lapses" {
   })
 }
 
-// 300 members have a group of one unit each, for March 2. Together they fill the only host.
+// 300 members have a group of one unit each, for day 1. Together they fill the only host.
 const full_host: Sql = """
   insert into account (name, role) select 'member', 'member' from generate_series(1, 300);
   insert into area (name) values ('Tebet');
@@ -113,7 +113,7 @@ test "lapsed groups that are too large for one batch are all canceled, and their
     ani = add_member("ani")
     for name in ["budi", "citra", "dewi"] {
       _ = scenes.volunteer(add_member(name), town.tebet, 10_000)
-      _ = town.open(ani, order(10_000), day: 2)
+      _ = town.open(ani, order(10_000), day: 1)
     }
 
     scenes.skip_days(1)

@@ -14,7 +14,7 @@ fn with_question(scene: fn(Town, TestClient, TestClient)) {
   scenes.with_town(town => {
     (ani, budi) = (add_member("ani"), add_member("budi"))
     _ = try_join(budi, town.open(ani, order(3)), order(4))
-    _ = try_join(budi, town.open(ani, order(2, latest: 12)), order(6))
+    _ = try_join(budi, town.open(ani, order(2, latest: 11)), order(6))
     expect try_merge(1, 2).text_at("status") == "asking"
     scene(town, ani, budi)
   })
@@ -148,15 +148,15 @@ test "when the last two members answer at once, the groups merge once" {
 
 // ## Withdrawing while a merger waits
 
-fn in_tebet(units: Int) -> scenes.OrderBody { order(units, [1], latest: 10) }
+fn in_tebet(units: Int) -> scenes.OrderBody { order(units, [1], latest: 9) }
 
 // Budi and Citra have 6 units each, in groups 1 and 2. Ani, who is member 4, has 2 in the first and
 // 3 in the second, and merger 1 is waiting for her.
 fn with_ani_asked(scene: fn(TestClient)) {
   scenes.with_one_host(town => {
     ani = add_member("ani")
-    _ = try_join(ani, town.open(add_member("budi"), in_tebet(6), day: 6), in_tebet(2))
-    _ = try_join(ani, town.open(add_member("citra"), in_tebet(6), day: 6), in_tebet(3))
+    _ = try_join(ani, town.open(add_member("budi"), in_tebet(6), day: 5), in_tebet(2))
+    _ = try_join(ani, town.open(add_member("citra"), in_tebet(6), day: 5), in_tebet(3))
     expect try_merge(1, 2).text_at("status") == "asking"
     scene(ani)
   })

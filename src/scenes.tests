@@ -1,5 +1,6 @@
 // Helpers for scenes, which run the real server beside an empty database, on a simulated network
-// and clock. The clock starts on 2027-03-01, just after 16:00 in Jakarta.
+// and clock. The clock starts just after 16:00 in Jakarta on day 0, which is 2027-03-01, and every
+// `day` and `latest` is counted from that day.
 import json
 import keys { FakeKeys }
 import server/db { Schema }
@@ -7,6 +8,7 @@ import server/scenarios { Reply, TestClient, as_user }
 import server/test_db
 import ./database
 import ./main
+import ./samples
 
 const admin_token: Str = "the admin's token for tests"
 
@@ -79,24 +81,26 @@ pub fn set_up_town() -> Town {
 
 pub fn with_town(scene: fn(Town)) { with_server(() => scene(set_up_town())) }
 
-pub fn march(day: Int) -> Text { "2027-03-{day.zero_pad(2)}" }
+pub fn on_day(day: Int) -> Text { "{samples.on_day(day)}" }
 
 pub data OrderBody { units: Int, areas: List<Int>, latest_on: Text }
 pub OrderBody is json.Json
 
-// By default an order accepts both of the town's areas, until March 20.
-pub fn order(units: Int, areas: [Int] = [1, 2], latest: Int = 20) -> OrderBody {
-  OrderBody { units, areas, latest_on: march(latest) }
+// By default an order accepts both of the town's areas, until day 19.
+pub fn order(units: Int, areas: [Int] = [1, 2], latest: Int = 19) -> OrderBody {
+  OrderBody { units, areas, latest_on: on_day(latest) }
 }
+
+pub fn in_area_1(units: Int, latest: Int = 9) -> OrderBody { order(units, [1], latest) }
 
 pub fn Town.try_open(
   self,
   member: TestClient,
   first: OrderBody,
-  day: Int = 10,
+  day: Int = 9,
   offer_id: Int? = none,
 ) -> Reply {
-  body = json.object().put("offer_id", offer_id else @offer_id).put("pickup_on", march(day))
+  body = json.object().put("offer_id", offer_id else @offer_id).put("pickup_on", on_day(day))
   member.post("/groups", body.put("order", first).finish())
 }
 
@@ -104,7 +108,7 @@ pub fn Town.open(
   self,
   member: TestClient,
   first: OrderBody,
-  day: Int = 10,
+  day: Int = 9,
   offer_id: Int? = none,
 ) -> Int {
   @try_open(member, first, day, offer_id).int_at("id")
@@ -145,15 +149,10 @@ pub fn with_discount_at_30(scene: fn(Town), capacity: Int = 100) {
   )
 }
 
-// Day 0 is March 1.
-pub fn on_day(day: Int) -> Text { march(day + 1) }
-
-pub fn in_area_1(units: Int, latest: Int = 9) -> OrderBody { order(units, [1], latest + 1) }
-
-// Opens a group for a new member, who is returned. Days are counted as `on_day` does.
+// Opens a group for a new member, who is returned.
 pub fn Town.newcomer(self, first: OrderBody, day: Int = 5, offer_id: Int? = none) -> TestClient {
   member = add_member("newcomer")
-  _ = @open(member, first, day + 1, offer_id)
+  _ = @open(member, first, day, offer_id)
   member
 }
 

@@ -118,7 +118,7 @@ test "the four kinds of suggestion come in order" {
     for area_id in 2..=4 { _ = scenes.volunteer(add_member("host"), area_id, 100) }
     sizes: List<List<Int>> = [[4, 4], [20, 5], [7, 7, 7], [10, 10]]
     for at, in_area in sizes {
-      for units in in_area { _ = town.newcomer(order(units, [at + 1], latest: 10)) }
+      for units in in_area { _ = town.newcomer(order(units, [at + 1], latest: 9)) }
     }
 
     expect suggested() == "[8,9] [5,6,7] [3,4] [1,2]"
