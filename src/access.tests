@@ -42,7 +42,7 @@ test "a neighbor can't tell an order's units or limits, beyond the group's total
       outsiders,
       () => {
         _ = try_join(citra, 1, order(1))
-        try_join(ani, 1, order(4, [1], latest: 9))
+        try_join(ani, 1, scenes.in_area_1(4))
       },
       () => {
         _ = try_join(citra, 1, order(3))

@@ -1,7 +1,10 @@
 import keys { KeyChecks }
 import tasks
 import server/scenarios { TestClient }
-import ./scenes { Town, add_member, coordinator, order, refusal, try_join, volunteer, with_town }
+import ./scenes {
+  Town, add_member, coordinator, order, refusal, try_join, volunteer, with_town, addresses,
+  in_area_1, kinds,
+}
 
 with scenarios
 with Keys, KeyChecks = scenes.fake_keys()
@@ -107,7 +110,7 @@ test "a group that has just lapsed is canceled when its host leaves, and not mov
 fn with_two_purchases(scene: fn(Town, TestClient, TestClient)) {
   scenes.with_one_host(town => {
     ani = town.newcomer(order(20, [1, 2], latest: 9))
-    budi = town.newcomer(scenes.in_area_1(20))
+    budi = town.newcomer(in_area_1(20))
     for id in [1, 2] {
       expect coordinator().post("/groups/{id}/place", "").status() == 200
     }
@@ -127,15 +130,15 @@ test "a group with another choice doesn't take the only room that suits a later 
     _ = volunteer(town.indah, 1, 30)
     _ = volunteer(add_member("joko"), 2, 30)
     expect successors(town) == ["3", "2"]
-    for member in [ani, budi] { expect scenes.kinds(member) == `"new_host" "placed"` }
-    expect address_for(ani) == "Jalan joko 1" and address_for(budi) == "Jalan indah 1"
+    for member in [ani, budi] { expect kinds(member) == `"new_host" "placed"` }
+    expect addresses(ani) == `"Jalan joko 1"` and addresses(budi) == `"Jalan indah 1"`
   })
 }
 
 test "the first picks stand if the other order would only swap who has no host" {
   with_two_purchases((town, _, budi) => {
     _ = volunteer(town.indah, 1, 30)
-    expect successors(town) == ["2", "null"] and scenes.kinds(budi) == `"host_lost" "placed"`
+    expect successors(town) == ["2", "null"] and kinds(budi) == `"host_lost" "placed"`
   })
 }
 
@@ -149,25 +152,23 @@ test "the first picks stand if they give every group a host" {
 
 // ## Leaving around the pickup day
 
-// Budi's purchase is placed at Hadi's for five days from now, and Indah could take it over.
+// Budi's purchase is placed at Hadi's for day 5, and Indah could take it over.
 fn with_purchase(scene: fn(Town, TestClient)) {
   scenes.with_one_host(town => {
     budi = add_member("budi")
-    _ = town.open(budi, order(20, [town.tebet], latest: 9), day: 5)
+    _ = town.open(budi, in_area_1(20))
     expect coordinator().post("/groups/1/place", "").status() == 200
     expect volunteer(town.indah, town.tebet, 50).status() == 201
     scene(town, budi)
   })
 }
 
-fn address_for(member: TestClient) -> Text { member.get("/orders").text_at("items.0.address") }
-
 test "a host can't leave on the pickup day until the purchase is delivered" {
   with_purchase((town, budi) => {
     scenes.skip_days(5)
     told = budi.get("/notices").body
     expect refusal(town.hadi.post("/hosts/1/leave", "")) == "delivery_due"
-    expect address_for(budi) == "Jalan hadi 1" and budi.get("/notices").body == told
+    expect addresses(budi) == `"Jalan hadi 1"` and budi.get("/notices").body == told
 
     expect town.hadi.post("/groups/1/deliver", "").status() == 200
     expect town.hadi.post("/hosts/1/leave", "").status() == 200
@@ -180,7 +181,7 @@ test "a host may leave the day before the pickup, and a coordinator may move the
     scenes.skip_days(if is_own_request { 4 } else { 5 })
     caller = if is_own_request { town.hadi } else { coordinator() }
     expect caller.post("/hosts/1/leave", "").status() == 200
-    expect address_for(budi) == "Jalan indah 1"
+    expect addresses(budi) == `"Jalan indah 1"`
     expect budi.get("/notices").text_at("items.0.kind") == "new_host"
   })
 }
@@ -189,7 +190,7 @@ test "a coordinator can't make a host leave after the pickup day" {
   with_purchase((_, budi) => {
     scenes.skip_days(6)
     expect refusal(coordinator().post("/hosts/1/leave", "")) == "delivery_due"
-    expect address_for(budi) == "Jalan hadi 1"
+    expect addresses(budi) == `"Jalan hadi 1"`
   })
 }
 

@@ -3,7 +3,8 @@ import tasks
 import server/scenarios { Reply, TestClient }
 import ./scenes {
   Town, add_area, add_member, coordinator, group_field, in_area_1, refusal, reply_to, try_join,
-  try_merge, volunteer, with_one_host, with_server, kinds, listed,
+  try_merge, volunteer, with_one_host, with_server, kinds, listed, addresses, merger_field,
+  notice_count,
 }
 
 with scenarios
@@ -30,11 +31,6 @@ test "a host is listed for themselves and for coordinators" {
 
 // ## Changing an entry
 
-// Opens a group that picks up on day 5.
-fn open(town: Town, member: TestClient, units: Int) -> Int {
-  town.open(member, in_area_1(units), day: 5)
-}
-
 fn set_capacity(caller: TestClient, capacity: Int) -> Reply {
   caller.patch("/hosts/1", json.object().put("capacity", capacity).finish())
 }
@@ -45,14 +41,12 @@ fn set_address(caller: TestClient, address: Str = "Jalan Melati 8") -> Reply {
 
 fn entry() -> Text { coordinator().get("/hosts").json_at("items.0") }
 
-fn notice_count(member: TestClient) -> Int { member.get("/notices").int_at("items.size") }
-
 test "more room lets a merger go ahead, and nobody is told of it" {
   with_one_host(capacity: 25, scene: town => {
     citra = add_member("citra")
-    _ = open(town, citra, 22)
+    _ = town.open(citra, in_area_1(22))
     _ = volunteer(town.indah, town.tebet, 100)
-    expect group_field(open(town, add_member("budi"), 6), "host_id") == "2"
+    expect group_field(town.open(add_member("budi"), in_area_1(6)), "host_id") == "2"
     expect refusal(try_merge(1, 2)) == "no_room"
 
     changed = set_capacity(town.hadi, 28)
@@ -68,7 +62,7 @@ test "more room lets a merger go ahead, and nobody is told of it" {
 test "a capacity goes no lower than the host's open and placed groups, whoever asks" {
   with_one_host(town => {
     citra = add_member("citra")
-    for units in [22, 6, 9] { _ = open(town, citra, units) }
+    for units in [22, 6, 9] { _ = town.open(citra, in_area_1(units)) }
     _ = coordinator().post("/groups/1/place", "")
     _ = coordinator().post("/groups/3/cancel", "")
 
@@ -81,7 +75,7 @@ test "a capacity goes no lower than the host's open and placed groups, whoever a
 
 test "more room doesn't give a host a group that has none, until a coordinator looks" {
   with_one_host(town => {
-    _ = open(town, add_member("budi"), 6)
+    _ = town.open(add_member("budi"), in_area_1(6))
     _ = volunteer(town.indah, town.tebet, 5)
     _ = town.hadi.post("/hosts/1/leave", "")
     expect town.indah.patch("/hosts/2", `{"capacity":6}`).status() == 200
@@ -93,9 +87,9 @@ test "more room doesn't give a host a group that has none, until a coordinator l
 test "a waiting merger goes through if its host kept room for it, and more room doesn't revive it" {
   with_one_host(town => {
     ani = add_member("ani")
-    _ = open(town, ani, 22)
+    _ = town.open(ani, in_area_1(22))
     _ = volunteer(town.indah, town.tebet, 200)
-    _ = open(town, ani, 6)
+    _ = town.open(ani, in_area_1(6))
     expect try_merge(1, 2).text_at("status") == "asking"
 
     // The merger holds no room, so it doesn't keep the capacity up.
@@ -103,7 +97,8 @@ test "a waiting merger goes through if its host kept room for it, and more room 
       each((22, 404, "outdated"), (27, 404, "outdated"), (28, 200, "done"))
     expect set_capacity(town.hadi, capacity).status() == 200
     expect set_capacity(town.hadi, 29).status() == 200
-    expect reply_to(ani, 1, true).status() == status and merger_field("status") == outcome
+    expect reply_to(ani, 1, true).status() == status
+    expect merger_field(1, "status") == "\"{outcome}\""
   })
 }
 
@@ -125,13 +120,11 @@ fn with_merger_at_hadis(scene: fn(Town, TestClient)) {
   })
 }
 
-fn merger_field(field: Str) -> Text { coordinator().get("/mergers/1").text_at(field) }
-
 test "a capacity that leaves no room for a waiting merger ends it at once, so another is suggested" {
   with_merger_at_hadis((town, ani) => {
-    expect set_capacity(town.hadi, 20).status() == 200 and merger_field("status") == "asking"
-    expect set_capacity(town.hadi, 19).status() == 200 and merger_field("status") == "outdated"
-    expect merger_field("reason") == "no_room"
+    expect set_capacity(town.hadi, 20).status() == 200 and merger_field(1, "status") == `"asking"`
+    expect set_capacity(town.hadi, 19).status() == 200 and merger_field(1, "status") == `"outdated"`
+    expect merger_field(1, "reason") == `"no_room"`
     expect ani.get("/questions").int_at("items.size") == 0
     expect listed(ani, "/orders", "units") == "2 2" and kinds(ani) == ""
     expect scenes.suggested() == "[1,2]"
@@ -142,7 +135,7 @@ test "a capacity that leaves no room for a waiting merger ends it at once, so an
 test "a capacity that's too low is refused for the units that the host already has" {
   with_merger_at_hadis((town, _) => {
     refused = set_capacity(town.hadi, 9)
-    expect refusal(refused) == "no_room" and merger_field("status") == "asking"
+    expect refusal(refused) == "no_room" and merger_field(1, "status") == `"asking"`
     expect refused.contains("below the units that this host already has")
   })
 }
@@ -150,9 +143,9 @@ test "a capacity that's too low is refused for the units that the host already h
 test "a lowered capacity ends just the mergers that don't fit at that host's, each judged alone" {
   with_one_host(town => {
     ani = add_member("ani")
-    for _ in 0..2 { _ = open(town, ani, 10) }
+    for _ in 0..2 { _ = town.open(ani, in_area_1(10)) }
     _ = volunteer(town.indah, town.tebet, 200)
-    for units in [3, 4, 5, 5] { _ = open(town, ani, units) }
+    for units in [3, 4, 5, 5] { _ = town.open(ani, in_area_1(units)) }
     for (one, other) in [(1, 3), (2, 4), (5, 6)] { _ = try_merge(one, other) }
     expect listed(coordinator(), "/mergers", "host_id") == "2 1 1"
 
@@ -165,13 +158,11 @@ test "a lowered capacity ends just the mergers that don't fit at that host's, ea
 
 // ## A new address
 
-fn addresses(member: TestClient) -> Text { listed(member, "/orders", "address") }
-
 test "a host corrects their address and keeps their groups, and each order gets one notice" {
   with_one_host(town => {
     (citra, budi) = (add_member("citra"), add_member("budi"))
-    _ = coordinator().post("/groups/{open(town, citra, 22)}/place", "")
-    _ = try_join(citra, open(town, budi, 6), in_area_1(2))
+    _ = coordinator().post("/groups/{town.open(citra, in_area_1(22))}/place", "")
+    _ = try_join(citra, town.open(budi, in_area_1(6)), in_area_1(2))
 
     // The second time, nothing is different.
     for _ in 0..2 {
@@ -202,9 +193,9 @@ test "a host corrects their address and keeps their groups, and each order gets 
 test "nobody is told of a new address if their group is canceled, or at another host's" {
   with_one_host(town => {
     (citra, budi) = (add_member("citra"), add_member("budi"))
-    _ = coordinator().post("/groups/{open(town, budi, 6)}/cancel", "")
+    _ = coordinator().post("/groups/{town.open(budi, in_area_1(6))}/cancel", "")
     _ = town.indah.post("/hosts", `{"area_id":1,"address":"Jalan Mawar 1","capacity":200}`)
-    expect group_field(open(town, citra, 6), "host_id") == "2"
+    expect group_field(town.open(citra, in_area_1(6)), "host_id") == "2"
 
     expect set_address(coordinator()).text_at("address") == "Jalan Melati 8"
     expect kinds(budi) == `"canceled"` and kinds(citra) == ""
@@ -215,7 +206,7 @@ test "nobody is told of a new address if their group is canceled, or at another 
 test "address and capacity change together, and whoever joins later isn't told" {
   with_one_host(town => {
     (citra, budi) = (add_member("citra"), add_member("budi"))
-    _ = open(town, citra, 22)
+    _ = town.open(citra, in_area_1(22))
     changed = town.hadi.patch("/hosts/1", `{"address":"Jalan Melati 8","capacity":30}`)
     expect changed.text_at("address") == "Jalan Melati 8" and changed.int_at("capacity") == 30
 
@@ -230,12 +221,12 @@ test "a new address doesn't disturb a waiting merger" {
   with_one_host(town => {
     ani = add_member("ani")
     for name in ["budi", "citra"] {
-      _ = try_join(ani, open(town, add_member(name), 6), in_area_1(2))
+      _ = try_join(ani, town.open(add_member(name), in_area_1(6)), in_area_1(2))
     }
 
     expect try_merge(1, 2).text_at("status") == "asking"
     expect set_address(town.hadi).status() == 200
-    expect coordinator().get("/mergers/1").text_at("status") == "asking"
+    expect merger_field(1, "status") == `"asking"`
     expect reply_to(ani, 1, true).text_at("status") == "done"
     expect listed(ani, "/orders", "units") == "4" and addresses(ani) == `"Jalan Melati 8"`
   })
@@ -246,7 +237,7 @@ test "a new address doesn't disturb a waiting merger" {
 test "only a valid change, by a current host or a coordinator, alters an entry" {
   with_one_host(town => {
     (budi, before) = (add_member("budi"), entry())
-    _ = open(town, budi, 6)
+    _ = town.open(budi, in_area_1(6))
     _ = volunteer(town.indah, town.menteng, 20)
     invalid: List<Text> = [
       `{"capacity":10001}`,
@@ -312,7 +303,7 @@ test "once a placed purchase's day has come, only a coordinator can change its a
 test "a host with a delivery due can change their capacity, and their address once it's over" {
   with_one_host(town => {
     ani = add_member("ani")
-    _ = coordinator().post("/groups/{open(town, ani, 20)}/place", "")
+    _ = coordinator().post("/groups/{town.open(ani, in_area_1(20))}/place", "")
     scenes.skip_days(5)
     expect set_capacity(town.hadi, 50).int_at("capacity") == 50
     expect town.hadi.patch("/hosts/1", `{"address":"Jalan hadi 1","capacity":60}`).status() == 200
@@ -399,7 +390,7 @@ fn after(delay: Delay, send: fn() -> Reply) -> Int {
 
 test "a join and a lower capacity never both get the last of the room" (delays: [Delay; 2]) {
   with_one_host(town => {
-    _ = open(town, add_member("citra"), 22)
+    _ = town.open(add_member("citra"), in_area_1(22))
     statuses = tasks.all(
       () => after(delays[0], () => try_join(town.indah, 1, in_area_1(8))),
       () => after(delays[1], () => set_capacity(town.hadi, 29)),
@@ -429,7 +420,7 @@ test "changes that are sent at once are all kept, and one new address is told on
 ) {
   with_one_host(town => {
     citra = add_member("citra")
-    _ = open(town, citra, 22)
+    _ = town.open(citra, in_area_1(22))
     statuses = tasks.map_index(3, i => after(delays[i], () => match i {
       0 => set_address(town.hadi)
       1 => set_address(coordinator())
@@ -446,7 +437,7 @@ test "whatever fails during a change of address, it's never saved without its no
   set_time_limit(5m)
   with_one_host(town => {
     citra = add_member("citra")
-    for units in [22, 6] { _ = open(town, citra, units) }
+    for units in [22, 6] { _ = town.open(citra, in_area_1(units)) }
 
     _ = simulate(() => set_address(town.hadi))
     expect notice_count(citra) == if entry().contains("Jalan Melati 8") { 2 } else { 0 }
@@ -457,7 +448,7 @@ test "whatever fails during a change of address, it's never saved without its no
 test "a retry with its key doesn't undo a later change" {
   with_one_host(town => {
     citra = add_member("citra")
-    _ = open(town, citra, 22)
+    _ = town.open(citra, in_area_1(22))
     retrying = town.hadi.with_header("idempotency-key", "k")
     first = set_address(retrying)
     _ = set_address(coordinator(), "Jalan Melati 9")

@@ -5,10 +5,19 @@ import server/access_test { Customer }
 import server/request_search
 import server/scenarios { TestClient }
 import server/test_db
-import ./scenes { Town, add_member, coordinator, order, reply_to, try_join, try_merge, with_server }
+import ./scenes {
+  add_member, coordinator, order, reply_to, try_join, try_merge, with_server, notice_count,
+}
 
 with scenarios
 with Keys, KeyChecks = scenes.fake_keys()
+
+// Each member has an area and an offer of their own.
+data Shop { area_id: Int, offer_id: Int }
+
+fn Shop.open(self, member: TestClient, units: Int, day: Int = 9) -> Int {
+  scenes.try_open_group(member, order(units, [@area_id]), day, @offer_id).int_at("id")
+}
 
 // A member who hosts in an area of their own, with a purchase that's due today, a group that has
 // no host and a question to answer. It sends each kind of write, as an example for the searches.
@@ -20,13 +29,13 @@ fn set_up_member(name: Str) -> Customer {
   area_id = scenes.add_area("area {member.get("/areas").int_at("items.size")}")
   rice = scenes.add_product("rice {area_id}")
   offer_id = scenes.add_offer(rice)
-  town = Town { tebet: area_id, menteng: area_id, hadi: member, indah: neighbor, rice, offer_id }
+  shop = Shop { area_id, offer_id }
 
   // Each member's set-up takes a day.
   tomorrow = area_id
   leaver = scenes.volunteer(neighbor, area_id, 60).int_at("id")
-  purchases = [10, 10].map(units => town.open(member, order(units, [area_id]), day: tomorrow))
-  short = [3, 4, 2, 1].map(units => town.open(member, order(units, [area_id])))
+  purchases = [10, 10].map(units => shop.open(member, units, day: tomorrow))
+  short = [3, 4, 2, 1].map(units => shop.open(member, units))
   _ = try_join(neighbor, short[0], order(1, [area_id]))
   _ = neighbor.post("/hosts/{leaver}/leave", "")
 
@@ -43,10 +52,10 @@ fn set_up_member(name: Str) -> Customer {
   _ = coordinator().post("/mergers/{try_merge(short[2], short[3]).int_at("id")}/cancel", "")
   _ = try_merge(short[0], short[2])
 
-  shared = town.open(neighbor, order(9, [area_id]))
+  shared = shop.open(neighbor, 9)
   _ = try_join(member, shared, order(1, [area_id]))
-  _ = coordinator().post("/groups/{town.open(member, order(1, [area_id]))}/cancel", "")
-  _ = member.delete("/groups/{town.open(member, order(1, [area_id]))}/order")
+  _ = coordinator().post("/groups/{shop.open(member, 1)}/cancel", "")
+  _ = member.delete("/groups/{shop.open(member, 1)}/order")
 
   Customer {
     people: [member, neighbor],
@@ -101,6 +110,6 @@ test "whatever fails during a merger of three groups, it's made once and no unit
     expect reply_to(retrying, 1, true).text_at("status") == "done"
     expect test_db.rows("select group_id, units from member_order order by member_id")
       == [["1", "1"], ["1", "8"], ["1", "7"]]
-    expect budi.get("/notices").int_at("items.size") == 1
+    expect notice_count(budi) == 1
   })
 }

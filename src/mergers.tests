@@ -4,7 +4,7 @@ import tasks
 import server/scenarios { TestClient }
 import ./scenes {
   OrderBody, add_member, coordinator, on_day, order, refusal, reply_to, try_join, try_merge,
-  with_town, group_field, in_area_1, try_merge_all,
+  with_town, group_field, in_area_1, try_merge_all, notice_count,
 }
 
 with scenarios
@@ -55,7 +55,7 @@ test "a refused merger says why, and changes nothing" {
     _ = try_join(budi, first, order(3))
     expect refusal(try_merge(first, ready)) == "not_short"
     expect coordinator().get("/mergers").int_at("items.size") == 0
-    expect ani.get("/notices").int_at("items.size") == 0
+    expect notice_count(ani) == 0
   })
 }
 
@@ -93,7 +93,7 @@ test "a merger keeps every area that was shared, so a host there can take over l
   scenes.with_one_host(town => {
     areas = [town.tebet, town.menteng, scenes.add_area("Cikini")]
     (ani, budi, citra) = (add_member("ani"), add_member("budi"), add_member("citra"))
-    for member in [budi, citra] { _ = town.open(member, order(6, areas, latest: 9), day: 5) }
+    for member in [budi, citra] { _ = town.open(member, order(6, areas, latest: 9)) }
     _ = try_join(ani, 1, order(2, areas, latest: 9))
     _ = try_join(ani, 2, order(3, areas, latest: 7))
     expect try_merge(1, 2).text_at("status") == "asking"
@@ -195,8 +195,6 @@ test "two larger mergers that share a group can be started at once, and only one
 }
 
 // ## Joining a ready group
-
-fn notice_count(member: TestClient) -> Int { member.get("/notices").int_at("items.size") }
 
 test "a ready group takes in an older one, and its members are told only if their price changes" {
   scenes.with_discount_at_30(town => {

@@ -3,7 +3,7 @@ import tasks
 import server/scenarios { TestClient }
 import ./scenes {
   add_member, coordinator, reply_to, order, refusal, try_join, with_town, Town, group_field,
-  in_area_1, kinds, on_day, try_merge, with_one_host,
+  in_area_1, kinds, on_day, try_merge, with_one_host, merger_field, notice_count,
 }
 
 with scenarios
@@ -154,7 +154,7 @@ test "a date comes back from a group that was merged in indirectly, and only if 
 
     // The last member's withdrawal tells nobody.
     withdraw_from_first(budi)
-    expect first_group_is(0, 8) and budi.get("/notices").int_at("items.size") == 4
+    expect first_group_is(0, 8) and notice_count(budi) == 4
   })
 }
 
@@ -168,7 +168,7 @@ test "when two members withdraw at once, the one who remains is told of each dat
     expect first_group_is(6, 20)
     told_of_day_5 = kinds(leavers[1]) == `"new_date" "merged"`
     expect_new_date(budi, 6, from: if told_of_day_5 { 5 } else { 1 }, to: 20)
-    expect budi.get("/notices").int_at("items.size") == if told_of_day_5 { 3 } else { 2 }
+    expect notice_count(budi) == if told_of_day_5 { 3 } else { 2 }
   })
 }
 
@@ -182,29 +182,26 @@ fn with_second_merger(units_in_third: Int, scene: fn(TestClient, TestClient, Tes
     _ = try_join(citra, 1, in_area_1(2))
     _ = try_join(dewi, 1, in_area_1(1, latest: 5))
     withdraw_from_first(ani)
-    _ = town.open(citra, in_area_1(units_in_third), day: 5)
+    _ = town.open(citra, in_area_1(units_in_third))
     expect try_merge(1, 3).text_at("status") == "asking" and first_group_is(9, 1)
     scene(budi, citra, dewi)
   })
-}
-
-fn second_merger() -> (Text, Text) {
-  shown = coordinator().get("/mergers/2")
-  (shown.text_at("status"), shown.json_at("reason"))
 }
 
 test "a waiting merger that would stay short can't take back the time that a withdrawal has given" {
   with_second_merger(3, (budi, _, dewi) => {
     withdraw_from_first(dewi)
     expect first_group_is(8, 8) and kinds(budi) == `"new_date" "merged"`
-    expect second_merger() == ("outdated", `"less_time_to_fill"`)
+    expect merger_field(2, "status") == `"outdated"`
+    expect merger_field(2, "reason") == `"less_time_to_fill"`
   })
 }
 
 test "a waiting merger that reaches its minimum keeps its date through a withdrawal's new one" {
   with_second_merger(12, (budi, citra, dewi) => {
     withdraw_from_first(dewi)
-    expect first_group_is(8, 8) and second_merger() == ("asking", "null")
+    expect first_group_is(8, 8)
+    expect merger_field(2, "status") == `"asking"` and merger_field(2, "reason") == "null"
     expect reply_to(citra, 2, true).text_at("status") == "done" and first_group_is(20, 1)
     expect kinds(budi) == `"merged" "new_date" "merged"`
   })
@@ -220,7 +217,8 @@ test "a waiting merger ends as its date comes, even if all of its groups have mo
       scenarios.wait(90s)
     }
 
-    expect second_merger() == ("outdated", `"not_open"`) and first_group_is(8, 8)
+    expect merger_field(2, "status") == `"outdated"` and merger_field(2, "reason") == `"not_open"`
+    expect first_group_is(8, 8)
     expect scenes.suggested() == "[1,3]"
   })
 }

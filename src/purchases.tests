@@ -5,7 +5,9 @@ import server/scenarios { becomes_true }
 import server/test_db
 import ./database
 import ./main
-import ./scenes { add_member, coordinator, order, refusal, skip_days, try_join, with_town }
+import ./scenes {
+  add_member, coordinator, order, refusal, skip_days, try_join, with_town, notice_count,
+}
 
 with scenarios
 with Keys, KeyChecks = scenes.fake_keys()
@@ -119,6 +121,6 @@ test "lapsed groups that are too large for one batch are all canceled, and their
     scenes.skip_days(1)
     scenarios.wait(10s)
     expect ani.get("/groups?status=canceled").int_at("items.size") == 3
-    expect ani.get("/notices").int_at("items.size") == 3
+    expect notice_count(ani) == 3
   })
 }

@@ -4,6 +4,7 @@ import tasks
 import server/scenarios { TestClient }
 import ./scenes {
   Town, add_member, coordinator, order, refusal, reply_to, try_join, try_merge, in_area_1,
+  merger_field, notice_count,
 }
 
 with scenarios
@@ -20,18 +21,18 @@ fn with_question(scene: fn(Town, TestClient, TestClient)) {
   })
 }
 
-fn shown(field: Str) -> Text { coordinator().get("/mergers/1").json_at(field) }
-
 test "orders are added together once everyone in both groups has said yes" {
   with_question((town, ani, budi) => {
     asked = ani.get("/questions")
     expect asked.int_at("items.size") == 1 and asked.int_at("items.0.units") == 5
-    expect asked.int_at("items.0.unit_price") == 65_000 and shown("waiting_for") == "[4,5]"
+    expect asked.int_at("items.0.unit_price") == 65_000
+      and merger_field(1, "waiting_for") == "[4,5]"
     expect reply_to(town.hadi, 1, true).status() == 404
     expect reply_to(coordinator(), 1, true).status() == 404
     expect ani.post("/mergers/1/answer", "\{}").status() == 400
 
-    expect reply_to(ani, 1, true).text_at("status") == "asking" and shown("waiting_for") == "[5]"
+    expect reply_to(ani, 1, true).text_at("status") == "asking"
+      and merger_field(1, "waiting_for") == "[5]"
     expect ani.get("/orders").int_at("items.size") == 2
     expect reply_to(budi, 1, true).text_at("status") == "done"
 
@@ -55,13 +56,14 @@ test "a yes only covers the units that were asked about" {
   with_question((town, ani, budi) => {
     _ = try_join(town.indah, 2, order(1))
     _ = try_join(town.indah, 1, order(1))
-    expect shown("waiting_for") == "[3,4,5]"
+    expect merger_field(1, "waiting_for") == "[3,4,5]"
     _ = reply_to(town.indah, 1, true)
     _ = reply_to(ani, 1, true)
 
     _ = town.indah.delete("/groups/1/order")
     _ = try_join(town.indah, 1, order(2))
-    expect reply_to(budi, 1, true).text_at("status") == "asking" and shown("waiting_for") == "[3]"
+    expect reply_to(budi, 1, true).text_at("status") == "asking"
+      and merger_field(1, "waiting_for") == "[3]"
     expect reply_to(town.indah, 1, true).text_at("status") == "done"
     expect ani.get("/groups/1").int_at("units") == 18
   })
@@ -72,16 +74,16 @@ test "a member who wants only one of their orders withdraws the other" {
     _ = try_join(town.indah, 1, order(2))
     _ = reply_to(budi, 1, true)
     _ = ani.delete("/groups/2/order")
-    expect shown("status") == `"done"` and ani.get("/orders").int_at("items.0.units") == 3
+    expect merger_field(1, "status") == `"done"` and ani.get("/orders").int_at("items.0.units") == 3
   })
 }
 
-test "a member who withdraws from the older group has their other order moved into it by a yes" {
+test "a member who withdraws from the target has their other order moved into it by a yes" {
   with_question((town, ani, budi) => {
     _ = try_join(town.indah, 1, order(2))
     _ = try_join(town.hadi, 2, order(1))
     _ = reply_to(budi, 1, true)
-    expect ani.delete("/groups/1/order").status() == 204 and shown("status") == `"asking"`
+    expect ani.delete("/groups/1/order").status() == 204 and merger_field(1, "status") == `"asking"`
     expect reply_to(ani, 1, true).text_at("status") == "done"
     terms = ani.get("/orders")
     expect terms.int_at("items.0.group_id") == 1 and terms.int_at("items.0.units") == 2
@@ -113,7 +115,7 @@ test "a merger is dropped once its terms can't be kept" {
       }
     }
 
-    expect shown("status") == `"outdated"` and shown("reason") == "\"{reason}\""
+    expect merger_field(1, "status") == `"outdated"` and merger_field(1, "reason") == "\"{reason}\""
     expect ani.get("/questions").int_at("items.size") == 0
   })
 }
@@ -123,7 +125,7 @@ test "a host who has filled up while members were asked isn't overfilled" {
     _ = reply_to(ani, 1, true)
     _ = town.open(town.indah, order(6, [town.menteng]))
     expect reply_to(budi, 1, true).text_at("status") == "outdated"
-      and shown("reason") == `"no_room"`
+      and merger_field(1, "reason") == `"no_room"`
   })
 }
 
@@ -148,15 +150,13 @@ test "when the last two members answer at once, the groups merge once" {
 
 // ## Withdrawing while a merger waits
 
-fn in_tebet(units: Int) -> scenes.OrderBody { order(units, [1], latest: 9) }
-
 // Budi and Citra have 6 units each, in groups 1 and 2. Ani, who is member 4, has 2 in the first and
 // 3 in the second, and merger 1 is waiting for her.
 fn with_ani_asked(scene: fn(TestClient)) {
   scenes.with_one_host(town => {
     ani = add_member("ani")
-    _ = try_join(ani, town.open(add_member("budi"), in_tebet(6), day: 5), in_tebet(2))
-    _ = try_join(ani, town.open(add_member("citra"), in_tebet(6), day: 5), in_tebet(3))
+    _ = try_join(ani, town.open(add_member("budi"), in_area_1(6)), in_area_1(2))
+    _ = try_join(ani, town.open(add_member("citra"), in_area_1(6)), in_area_1(3))
     expect try_merge(1, 2).text_at("status") == "asking"
     scene(ani)
   })
@@ -165,7 +165,7 @@ fn with_ani_asked(scene: fn(TestClient)) {
 // Dewi is member 7.
 fn add_dewi_to_both() -> TestClient {
   dewi = add_member("dewi")
-  for id in [1, 2] { expect try_join(dewi, id, in_tebet(1)).status() == 201 }
+  for id in [1, 2] { expect try_join(dewi, id, in_area_1(1)).status() == 201 }
   dewi
 }
 
@@ -179,10 +179,10 @@ fn orders_of(member: TestClient) -> List<(Int, Int)> {
 
 fn units_in(group_id: Int) -> Int { coordinator().get("/groups/{group_id}").int_at("units") }
 
-test "a member who withdraws from the older group is still asked, so a repeat costs them nothing" {
+test "a member who withdraws from the target is still asked, so a repeat costs them nothing" {
   with_ani_asked(ani => {
     expect ani.delete("/groups/1/order").status() == 204
-    expect shown("status") == `"asking"` and shown("waiting_for") == "[4]"
+    expect merger_field(1, "status") == `"asking"` and merger_field(1, "waiting_for") == "[4]"
     asked = ani.get("/questions")
     expect asked.int_at("items.0.first_group_id") == 1 and asked.int_at("items.0.first_units") == 0
     expect asked.int_at("items.0.second_units") == 3 and asked.int_at("items.0.units") == 3
@@ -194,7 +194,7 @@ test "a member who withdraws from the older group is still asked, so a repeat co
   })
 }
 
-test "a member who has withdrawn from the older group can say no" {
+test "a member who has withdrawn from the target can say no" {
   with_ani_asked(ani => {
     _ = ani.delete("/groups/1/order")
     expect reply_to(ani, 1, false).text_at("status") == "declined"
@@ -207,17 +207,18 @@ test "someone else's yes doesn't complete a merger between a withdrawal and its 
     dewi = add_dewi_to_both()
     _ = reply_to(ani, 1, true)
     _ = ani.delete("/groups/1/order")
-    expect reply_to(dewi, 1, true).text_at("status") == "asking" and shown("waiting_for") == "[4]"
+    expect reply_to(dewi, 1, true).text_at("status") == "asking"
+      and merger_field(1, "waiting_for") == "[4]"
     expect refusal(ani.delete("/groups/1/order")) == "not_a_member"
 
-    expect ani.delete("/groups/2/order").status() == 204 and shown("status") == `"done"`
+    expect ani.delete("/groups/2/order").status() == 204 and merger_field(1, "status") == `"done"`
     expect units_in(1) == 14 and orders_of(ani) == []
   })
 }
 
-test "withdrawing from the newer group completes a merger, and a repeat finds that group closed" {
+test "withdrawing from the other group completes a merger, and a repeat finds that group closed" {
   with_ani_asked(ani => {
-    expect ani.delete("/groups/2/order").status() == 204 and shown("status") == `"done"`
+    expect ani.delete("/groups/2/order").status() == 204 and merger_field(1, "status") == `"done"`
     expect refusal(ani.delete("/groups/2/order")) == "not_open"
     expect units_in(1) == 14 and orders_of(ani) == [(1, 2)]
   })
@@ -228,25 +229,28 @@ test "a yes from before a withdrawal doesn't count, even for the same total" {
     _ = add_dewi_to_both()
     _ = reply_to(ani, 1, true)
     _ = ani.delete("/groups/1/order")
-    _ = try_join(ani, 1, in_tebet(2))
-    expect shown("waiting_for") == "[4,7]"
+    _ = try_join(ani, 1, in_area_1(2))
+    expect merger_field(1, "waiting_for") == "[4,7]"
     expect ani.get("/questions").int_at("items.0.first_units") == 2
 
     // Nor does one from between two withdrawals.
     _ = ani.delete("/groups/1/order")
-    expect reply_to(ani, 1, true).status() == 200 and shown("waiting_for") == "[7]"
-    _ = try_join(ani, 1, in_tebet(2))
-    expect ani.delete("/groups/1/order").status() == 204 and shown("waiting_for") == "[4,7]"
+    expect reply_to(ani, 1, true).status() == 200 and merger_field(1, "waiting_for") == "[7]"
+    _ = try_join(ani, 1, in_area_1(2))
+    expect ani.delete("/groups/1/order").status() == 204
+      and merger_field(1, "waiting_for") == "[4,7]"
   })
 }
 
-test "a member who withdraws from the older group and then joins the newer is asked" {
+test "a member who withdraws from the target and then joins the other group is asked" {
   with_ani_asked(ani => {
     dewi = add_member("dewi")
-    _ = try_join(dewi, 1, in_tebet(1))
-    expect dewi.delete("/groups/1/order").status() == 204 and shown("waiting_for") == "[4]"
-    _ = try_join(dewi, 2, in_tebet(1))
-    expect reply_to(ani, 1, true).text_at("status") == "asking" and shown("waiting_for") == "[7]"
+    _ = try_join(dewi, 1, in_area_1(1))
+    expect dewi.delete("/groups/1/order").status() == 204
+      and merger_field(1, "waiting_for") == "[4]"
+    _ = try_join(dewi, 2, in_area_1(1))
+    expect reply_to(ani, 1, true).text_at("status") == "asking"
+      and merger_field(1, "waiting_for") == "[7]"
     expect refusal(dewi.delete("/groups/1/order")) == "not_a_member"
   })
 }
@@ -259,7 +263,7 @@ test "a withdrawal, its repeat and the last other yes can all arrive at once" {
     })
 
     expect statuses.sorted() == [200, 204, 409]
-    expect shown("waiting_for") == "[4]" and orders_of(ani) == [(2, 3)]
+    expect merger_field(1, "waiting_for") == "[4]" and orders_of(ani) == [(2, 3)]
   })
 }
 
@@ -274,7 +278,7 @@ fn with_three_waiting(scene: fn(Town, TestClient)) {
     _ = try_join(ani, 2, in_area_1(2))
     _ = try_join(ani, 3, in_area_1(4))
     expect scenes.try_merge_all([3, 1, 2]).text_at("status") == "asking"
-    expect shown("group_ids") == "[1,2,3]" and shown("waiting_for") == "[4]"
+    expect merger_field(1, "group_ids") == "[1,2,3]" and merger_field(1, "waiting_for") == "[4]"
     scene(town, ani)
   })
 }
@@ -311,10 +315,12 @@ test "the third group waits too, and its changes reach the merger" {
     expect refusal(try_merge(3, 4)) == "merger_pending"
     if each(true, false) {
       _ = try_join(town.indah, 3, in_area_1(11))
-      expect shown("reason") == `"not_short"` and [1, 2, 3].map(units_in) == [5, 7, 20]
+      expect merger_field(1, "reason") == `"not_short"` and [1, 2, 3].map(units_in) == [5, 7, 20]
     } else {
       _ = ani.delete("/groups/3/order")
-      expect shown("status") == `"done"` and units_in(1) == 17 and orders_of(ani) == [(1, 2)]
+      expect merger_field(1, "status") == `"done"`
+        and units_in(1) == 17
+        and orders_of(ani) == [(1, 2)]
     }
   })
 }
@@ -324,7 +330,8 @@ test "a member who withdraws from the target is asked about an order in the thir
     for id in [1, 3] { _ = try_join(town.indah, id, in_area_1(1)) }
     _ = reply_to(town.indah, 1, true)
     expect town.indah.delete("/groups/1/order").status() == 204
-    expect reply_to(ani, 1, true).text_at("status") == "asking" and shown("waiting_for") == "[3]"
+    expect reply_to(ani, 1, true).text_at("status") == "asking"
+      and merger_field(1, "waiting_for") == "[3]"
     expect refusal(town.indah.delete("/groups/1/order")) == "not_a_member"
 
     asked = town.indah.get("/questions")
@@ -353,14 +360,14 @@ fn with_ready_waiting(citras_units: Int, scene: fn(Town, TestClient, TestClient)
 test "a ready group can be placed while it waits, which ends the merger at once" {
   with_ready_waiting(20, (_, ani, _) => {
     expect coordinator().post("/groups/2/place", "").int_at("units") == 22
-    expect shown("status") == `"outdated"` and shown("reason") == `"not_open"`
+    expect merger_field(1, "status") == `"outdated"` and merger_field(1, "reason") == `"not_open"`
     expect ani.get("/questions").int_at("items.size") == 0 and units_in(1) == 7
   })
 }
 
 test "a member who withdraws from a ready target is still asked" {
   with_ready_waiting(20, (_, ani, _) => {
-    expect ani.delete("/groups/2/order").status() == 204 and shown("status") == `"asking"`
+    expect ani.delete("/groups/2/order").status() == 204 and merger_field(1, "status") == `"asking"`
     asked = ani.get("/questions")
     expect asked.int_at("items.0.first_group_id") == 2 and asked.int_at("items.0.first_units") == 0
     expect asked.int_at("items.0.units") == 3
@@ -381,14 +388,14 @@ test "a merger is dropped if its ready group falls short, or its short one fills
       "not_short"
     }
 
-    expect shown("status") == `"outdated"` and shown("reason") == "\"{reason}\""
+    expect merger_field(1, "status") == `"outdated"` and merger_field(1, "reason") == "\"{reason}\""
   })
 }
 
 test "a short target that fills up doesn't go on as a ready one" {
   with_three_waiting((town, _) => {
     _ = try_join(town.indah, 1, in_area_1(15))
-    expect shown("status") == `"outdated"` and shown("reason") == `"not_short"`
+    expect merger_field(1, "status") == `"outdated"` and merger_field(1, "reason") == `"not_short"`
   })
 }
 
@@ -400,8 +407,8 @@ test "a ready group waits for one merger at a time, and tells a member whose uni
       == `[{"group_id":2,"units":2},{"group_id":1,"units":3}]`
 
     expect reply_to(ani, 1, true).text_at("status") == "done" and orders_of(ani) == [(2, 5)]
-    expect ani.get("/notices").int_at("items.size") == 2
-    expect citra.get("/notices").int_at("items.size") == 0
+    expect notice_count(ani) == 2
+    expect notice_count(citra) == 0
   })
 }
 
@@ -417,7 +424,7 @@ test "a ready group is placed even if the last yes arrives at the same moment" {
     })
 
     expect statuses[place_at] == 200 and scenes.group_field(2, "status") == `"placed"`
-    outcome = (statuses[1 - place_at], shown("status"), units_in(2), units_in(1))
+    outcome = (statuses[1 - place_at], merger_field(1, "status"), units_in(2), units_in(1))
     expect outcome == (200, `"done"`, 29, 0) or outcome == (404, `"outdated"`, 22, 7)
   })
 }
