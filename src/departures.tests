@@ -69,6 +69,50 @@ test "a placed purchase has the first pick, and coordinators see what remains sh
   })
 }
 
+test "shortfalls are listed by date, and can be filtered by product" {
+  scenes.with_one_host(town => {
+    oil = scenes.add_offer(scenes.add_product("Minyak"), `{"minimum":20,"base_price":70000}`)
+    _ = town.newcomer(in_area_1(6))
+    _ = town.newcomer(in_area_1(6), day: 3, offer_id: oil)
+    citra = town.newcomer(in_area_1(6), day: 4)
+    _ = town.open(citra, in_area_1(20))
+
+    for (query, ids) in [("", "2 3 1"), ("?product_id=1", "3 1"), ("?product_id=99", "")] {
+      expect scenes.listed(coordinator(), "/shortfalls{query}", "id") == ids
+    }
+  })
+}
+
+test "once its day has passed, a placed purchase with no host can only be canceled" {
+  scenes.with_one_host(town => {
+    ani = town.newcomer(in_area_1(20), day: 1)
+    expect coordinator().post("/groups/1/place", "").status() == 200
+    expect town.hadi.post("/hosts/1/leave", "").json_at("groups.0.host_id") == "null"
+    scenes.skip_days(2)
+    expect volunteer(town.indah, town.tebet, 100).status() == 201
+
+    expect refusal(coordinator().post("/groups/1/find-host", "")) == "not_open"
+    expect refusal(coordinator().post("/groups/1/deliver", "")) == "no_host"
+    expect scenes.listed(ani, "/orders", "status") == `"placed"` and addresses(ani) == "null"
+    expect scenes.listed(coordinator(), "/shortfalls", "id") == "1"
+
+    expect coordinator().post("/groups/1/cancel", "").status() == 200
+    expect kinds(ani) == `"canceled" "host_lost" "placed"`
+  })
+}
+
+test "a host with an overdue delivery is still given new groups" {
+  scenes.with_one_host(town => {
+    _ = town.newcomer(in_area_1(20), day: 1)
+    expect coordinator().post("/groups/1/place", "").status() == 200
+    expect volunteer(town.indah, town.tebet, 50).status() == 201
+    scenes.skip_days(2)
+
+    expect refusal(coordinator().post("/hosts/1/leave", "")) == "delivery_due"
+    expect town.try_open(add_member("budi"), in_area_1(6), day: 7).int_at("host_id") == 1
+  })
+}
+
 test "a host can't leave with an overdue delivery" {
   with_town(town => {
     id = town.open(add_member("ani"), order(10), day: 1)

@@ -140,6 +140,18 @@ test "a capacity that's too low is refused for the units that the host already h
   })
 }
 
+test "a merger whose host fills up with other orders waits until one of its groups changes" {
+  with_merger_at_hadis((town, _) => {
+    expect town.try_open(add_member("dewi"), in_area_1(190)).int_at("host_id") == 2
+    expect town.try_open(add_member("eko"), in_area_1(81)).int_at("host_id") == 1
+    expect merger_field(1, "status") == `"asking"`
+    expect set_address(town.hadi).status() == 200 and merger_field(1, "status") == `"asking"`
+
+    expect try_join(add_member("fitri"), 1, in_area_1(1)).status() == 201
+    expect merger_field(1, "status") == `"outdated"` and merger_field(1, "reason") == `"no_room"`
+  })
+}
+
 test "a lowered capacity ends just the mergers that don't fit at that host's, each judged alone" {
   with_one_host(town => {
     ani = add_member("ani")
@@ -365,6 +377,20 @@ test "a delivered purchase shows its address until midnight in Jakarta, even if 
     expect addresses(citra) == `"Jalan Melati 3"` and kinds(citra) == `"placed"`
     scenarios.move_clock(5m)
     expect addresses(citra) == "null"
+  })
+}
+
+test "nobody can change the address of a host who has marked a delivery and left" {
+  with_one_host(town => {
+    _ = set_address(town.hadi, "Jalan Melati 3")
+    ani = town.newcomer(in_area_1(20), day: 1)
+    expect coordinator().post("/groups/1/place", "").status() == 200
+    scenes.skip_days(1)
+    expect town.hadi.post("/groups/1/deliver", "").status() == 200
+    expect town.hadi.post("/hosts/1/leave", "").json_at("groups") == "[]"
+
+    expect set_address(coordinator()).status() == 404
+    expect addresses(ani) == `"Jalan Melati 3"` and kinds(ani) == `"placed"`
   })
 }
 

@@ -84,6 +84,22 @@ test "a group that two coordinators merge at once goes into only one of them" {
   })
 }
 
+test "mergers are listed with the newest first, and can be filtered by status" {
+  scenes.with_one_host(town => {
+    for _ in 0..2 { _ = town.newcomer(in_area_1(4)) }
+    _ = town.open(town.newcomer(in_area_1(4)), in_area_1(4))
+    expect try_merge(1, 2).text_at("status") == "done"
+    expect try_merge(3, 4).text_at("status") == "asking"
+
+    expect scenes.listed(coordinator(), "/mergers", "id") == "2 1"
+    for (status, ids) in [("done", "1"), ("asking", "2"), ("declined", "")] {
+      expect scenes.listed(coordinator(), "/mergers?status={status}", "id") == ids
+    }
+
+    expect coordinator().get("/mergers?status=waiting").status() == 400
+  })
+}
+
 fn limits_of(member: TestClient) -> (Text, Text) {
   orders = member.get("/orders")
   (orders.json_at("items.0.areas"), orders.text_at("items.0.latest_on"))

@@ -39,6 +39,21 @@ test "a withdrawal frees the host's room, but can't take away a discount" {
   })
 }
 
+test "a discount that a merger earns locks in its orders, until there are units to spare" {
+  scenes.with_discount_at_30(town => {
+    (ani, budi) = (town.newcomer(in_area_1(15)), town.newcomer(in_area_1(15)))
+    merger = try_merge(1, 2)
+    expect merger.text_at("status") == "done" and merger.int_at("unit_price") == 65_000
+    for member in [ani, budi] {
+      expect refusal(member.delete("/groups/1/order")) == "price_would_rise"
+    }
+
+    expect try_join(add_member("citra"), 1, in_area_1(15)).status() == 201
+    expect budi.delete("/groups/1/order").status() == 204
+    expect scenes.listed(ani, "/orders", "unit_price") == "65000" and kinds(ani) == `"merged"`
+  })
+}
+
 test "only the host and coordinators see who is in a group" {
   with_town(town => {
     ani = add_member("ani")
