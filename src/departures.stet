@@ -10,6 +10,7 @@ import ./group { Group }
 import ./group_store
 import ./groups { GroupView }
 import ./handover
+import ./hosting
 import ./mergers
 import ./notices { News }
 import ./purchases
@@ -39,12 +40,9 @@ fn leave(user: MaybeStaff<Text>, edit tx: Tx, id: Int) -> Departure {
   _ = error.found(tx.one<Int>("select id from {managed} where id = {id}"))
   today = api.today()
   hosted = group_store.hosted_by(edit tx, id)
-
-  // From the pickup day on, the goods may be in the host's house. A coordinator can find out where
-  // they are, so on the day itself they may still go ahead.
-  is_due = hosted.any(each => each.is_due(today))
-  is_overdue = hosted.any(each => each.status == :placed and each.pickup_on < today)
-  if is_overdue or (is_due and user.staff is none) { fail Refusal.delivery_due.error() }
+  if not hosting.may_leave(hosted, today, is_coordinator: user.staff is not none) {
+    fail Refusal.delivery_due.error()
+  }
 
   tx.must_change("update {managed} set left_at = now() where id = {id}")
   ids = hosted.map(each => each.id)

@@ -36,9 +36,6 @@ pub fn Group.is_under_way(self, today: Date) -> Bool {
   @is_open(today) or (@status == :placed and today <= @pickup_on)
 }
 
-// From its pickup day on, a placed purchase's goods may be in its host's house.
-pub fn Group.is_due(self, today: Date) -> Bool { @status == :placed and @pickup_on <= today }
-
 // Returns the limits that every member's allow, or none if there are no members.
 pub fn Group.common_limits(self) -> Limits? {
   claim (result is none) == @orders.is_empty()

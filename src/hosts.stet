@@ -9,7 +9,9 @@ import server/verbs { Verbs }
 import ./access
 import ./api { Added, Paging }
 import ./catalog
+import ./group { Group }
 import ./group_store
+import ./hosting
 import ./mergers
 import ./notices { News }
 import ./pricing { Units }
@@ -94,34 +96,28 @@ fn change_host(
   new = patch.applied_to(former)
   today = api.today()
   hosted = group_store.collected_from(edit tx, id, today)
-  units = hosted.sum(each => if each.status == :delivered { 0 } else { each.units() })
-  if new.capacity < units {
+  room = new.capacity - hosting.room_taken(hosted, today)
+  if room < 0 {
     fail Refusal.no_room.saying("That capacity is below the units that this host already has.")
   }
 
   // Even a corrected number is another house to whoever is on their way.
   has_moved = new.address != former.address
-  is_due = hosted.any(each => each.is_due(today) or each.status == :delivered)
-  if has_moved and user.staff is none and is_due {
+  is_coordinator = user.staff is not none
+  if has_moved and not hosting.may_change_address(hosted, today, is_coordinator) {
     fail Refusal.delivery_due.saying(
       "Members are due to collect here. Ask a coordinator to change the address."
     )
   }
 
   save(user, edit tx, id, former, new)
-  if new.capacity < former.capacity {
-    mergers.capacity_lowered(edit tx, id, room: new.capacity - units)
-  }
-
-  if has_moved {
-    notices.send(edit tx, hosted.map(each => News {
-      kind: :new_address,
-      before: each,
-      after: each,
-    }))
-  }
-
+  if new.capacity < former.capacity { mergers.capacity_lowered(edit tx, id, room) }
+  if has_moved { announce_address(edit tx, hosted) }
   error.found(tx.find<HostView>(managed, id))
+}
+
+fn announce_address(edit tx: Tx, hosted: [Group]) {
+  notices.send(edit tx, hosted.map(each => News { kind: :new_address, before: each, after: each }))
 }
 
 fn save(user: MaybeStaff<Text>, edit tx: Tx, id: Int, former: Details, new: Details) {
