@@ -1,6 +1,7 @@
 // Hosts leave, their groups get new ones, and coordinators see which groups still need help.
 import error
 import json { Json }
+import time { Date }
 import server/db { Page, Tx }
 import server/http { MaybeStaff, Staff }
 import server/verbs { Verbs }
@@ -13,6 +14,7 @@ import ./handover
 import ./hosting
 import ./mergers
 import ./notices { News }
+import ./pickup { Host }
 import ./purchases
 import ./refusals { Refusal }
 import ./vacancies { Vacancies }
@@ -48,30 +50,34 @@ fn leave(user: MaybeStaff<Text>, edit tx: Tx, id: Int) -> Departure {
   ids = hosted.map(each => each.id)
   group_store.lock(edit tx, ids)
   mergers.host_left(edit tx, id)
-  lapsed = hosted.filter(each => not each.is_under_way(today))
-  canceled = lapsed.map(each => purchases.cancel_group(edit tx, each.id))
-
-  // Purchases that are going ahead have the first pick, and then those that are due soonest.
-  var under_way = hosted.filter(each => each.is_under_way(today))
-  under_way.sort_by(each => each.status != :placed)
-  picks = handover.new_hosts(under_way, Vacancies.of(group_store.hosts_for(edit tx, under_way)))
-  var moved = List<News>()
-  for at, before in under_way {
-    after = Group { ..before, host: picks[at] }
-    moved.push(News {
-      kind: if after.host is none { :host_lost } else { :new_host },
-      before,
-      after,
-    })
-  }
-
-  group_store.save_hosts(edit tx, moved.map(each => each.after))
+  canceled = cancel_lapsed(edit tx, hosted, today)
+  moved = hand_over(edit tx, hosted.filter(each => each.is_under_way(today)))
   tx.execute("update buying_group set host_left_at = now() where id = any({ids})")
   notices.send(edit tx, canceled + moved)
-  Departure {
-    groups: tx.all<GroupView>(
-      "select * from {groups.views()} views where id = any({ids}) order by id"
-    ),
+  Departure { groups: groups.view_all(edit tx, ids) }
+}
+
+// A group whose day has just come may not have been canceled yet, and needs no new host. Returns
+// what the caller has to tell the members.
+fn cancel_lapsed(edit tx: Tx, hosted: [Group], today: Date) -> List<News> {
+  lapsed = hosted.filter(each => not each.is_under_way(today))
+  lapsed.map(each => purchases.cancel_group(edit tx, each.id))
+}
+
+// Gives each group its new host, or none. Returns what the caller has to tell the members, with the
+// most urgent first.
+fn hand_over(edit tx: Tx, moving: [Group]) -> List<News> {
+  picks = handover.new_hosts(moving, Vacancies.of(group_store.hosts_for(edit tx, moving)))
+  news = handover.most_urgent_first(moving).map(at => news_of_move(moving[at], picks[at]))
+  group_store.save_hosts(edit tx, news.map(each => each.after))
+  news
+}
+
+fn news_of_move(before: Group, host: Host?) -> News {
+  News {
+    kind: if host is none { :host_lost } else { :new_host },
+    before,
+    after: Group { ..before, host },
   }
 }
 

@@ -148,6 +148,20 @@ test "a group that has just lapsed is canceled when its host leaves, and not mov
   })
 }
 
+test "a member hears first of a lapsed group, and then of the others from the most urgent" {
+  scenes.with_one_host(town => {
+    ani = add_member("ani")
+    for (units, day) in [(1, 4), (1, 3), (20, 5), (1, 3), (1, 1)] {
+      _ = town.open(ani, in_area_1(units), day)
+    }
+
+    _ = coordinator().post("/groups/3/place", "")
+    scenarios.move_clock(24h)
+    expect town.hadi.post("/hosts/1/leave", "").status() == 200
+    expect scenes.listed(ani, "/notices", "old_terms.group_id") == "1 4 2 3 5 3"
+  })
+}
+
 // ## A second order of picking
 
 // Ani and Budi have placed groups 1 and 2 at Hadi's, of 20 units each. Only hers accepts area 2.

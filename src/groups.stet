@@ -48,6 +48,10 @@ pub fn views() -> sql.Rows<GroupView> {
 
 pub fn view(edit tx: Tx, id: Int) -> GroupView { error.found(tx.find<GroupView>(views(), id)) }
 
+pub fn view_all(edit tx: Tx, ids: [Int]) -> List<GroupView> {
+  tx.all<GroupView>("select * from {views()} views where id = any({ids}) order by id")
+}
+
 fn show_group(_: SignedIn<Text>, edit tx: Tx, id: Int) -> GroupView { view(edit tx, id) }
 
 data Filter is http.Query {

@@ -20,22 +20,33 @@ spec fn is_better(picks: [Host?], former: [Host?]) -> Bool {
     and any at in 0..picks.size { former[at] is none and picks[at] is not none }
 }
 
-// Returns the new host of each of `groups`, if it gets one. They pick in the order given, unless
-// another order finds a host for more of them.
+// Returns the new host of each of `groups`, if it gets one. The most urgent pick first, unless the
+// other order finds a host for more of them.
 pub fn new_hosts(groups: [Group], hosts: Vacancies) -> List<Host?> {
   claim are_near(result, groups)
 
   // The first order's picks stand, unless others leave none of its groups out, and take in another.
-  claim result == pick_in_turn(groups, positions(groups), hosts)
-    or is_better(result, pick_in_turn(groups, positions(groups), hosts))
+  claim result == pick_in_turn(groups, most_urgent_first(groups), hosts)
+    or is_better(result, pick_in_turn(groups, most_urgent_first(groups), hosts))
 
-  first = pick_in_turn(groups, positions(groups), hosts)
+  first = pick_in_turn(groups, most_urgent_first(groups), hosts)
   if first.all(host => host is not none) { return first }
 
-  // Those with the fewest choices go first.
-  ranks = groups.map(each => (each.common_areas().size, -each.units(), each.id))
-  second = pick_in_turn(groups, positions(groups).sorted_by(at => ranks[at]), hosts)
+  second = pick_in_turn(groups, fewest_choices_first(groups), hosts)
   if helps_without_harm(second, first) { second } else { first }
+}
+
+// The first order, as positions in `groups`: placed purchases, then the earliest dates, and then
+// the oldest.
+pub fn most_urgent_first(groups: [Group]) -> List<Size> {
+  ranks = groups.map(each => (each.status != :placed, each.pickup_on, each.id))
+  positions(groups).sorted_by(at => ranks[at])
+}
+
+// The second order: the fewest areas, then the most units, and then the oldest.
+fn fewest_choices_first(groups: [Group]) -> List<Size> {
+  ranks = groups.map(each => (each.common_areas().size, -each.units(), each.id))
+  positions(groups).sorted_by(at => ranks[at])
 }
 
 fn positions(groups: [Group]) -> List<Size> { List.filled_by(groups.size, at => at) }

@@ -1,12 +1,29 @@
-import ./samples { group_of, order }
+import ./samples { group_of, on_day, order }
 
-// Takes each group's id, units and areas, in the usual order of picking, and each host's area and
-// room. Returns the groups' new hosts, which are numbered from 1, or 0 for none.
+// Takes each group's id, units and areas, from the earliest date to the latest, and each host's
+// area and room. Returns the groups' new hosts, which are numbered from 1, or 0 for none.
 fn picked(wanted: [(Int, Int, List<Int>)], volunteers: [(Int, Int)]) -> List<Int> {
-  groups = wanted.map(((id, units, areas)) => group_of(id, [(id, order(units, areas))]))
+  var groups = List<Group>()
+  for at, (id, units, areas) in wanted {
+    groups.push(Group { ..group_of(id, [(id, order(units, areas))]), pickup_on: on_day(1 + at) })
+  }
+
   var hosts = List<Host>()
   for at, (area_id, room) in volunteers { hosts.push(Host { id: at + 1, area_id, room }) }
   new_hosts(groups, Vacancies.of(hosts)).map(host => host?.id else 0)
+}
+
+test "the first order takes placed purchases, then the earliest dates, and then the oldest" {
+  var groups = [(4, 2), (3, 2), (1, 3), (2, 9)].map(((id, day)) => Group {
+    ..group_of(id, [(id, order(5))]),
+    pickup_on: on_day(day),
+  })
+
+  groups[3].status = :placed
+  expect most_urgent_first(groups).map(at => groups[at].id) == [2, 3, 4, 1]
+
+  room_for_two = Vacancies.of([Host { id: 7, area_id: 1, room: 10 }])
+  expect new_hosts(groups, room_for_two).map(host => host?.id else 0) == [0, 7, 0, 7]
 }
 
 test "the second order takes the fewest areas, then the most units, and then the oldest" {
