@@ -49,7 +49,7 @@ fn leave(user: MaybeStaff<Text>, edit tx: Tx, id: Int) -> Departure {
   tx.must_change("update {managed} set left_at = now() where id = {id}")
   ids = hosted.map(each => each.id)
   group_store.lock(edit tx, ids)
-  mergers.host_left(edit tx, id)
+  mergers.end_ruled_out(edit tx, :host_left(id))
   canceled = cancel_lapsed(edit tx, hosted, today)
   moved = hand_over(edit tx, hosted.filter(each => each.is_under_way(today)))
   tx.execute("update buying_group set host_left_at = now() where id = any({ids})")

@@ -111,7 +111,7 @@ fn change_host(
   }
 
   save(user, edit tx, id, former, new)
-  if new.capacity < former.capacity { mergers.capacity_lowered(edit tx, id, room) }
+  if new.capacity < former.capacity { mergers.end_ruled_out(edit tx, :capacity_lowered(id, room)) }
   if has_moved { announce_address(edit tx, hosted) }
   error.found(tx.find<HostView>(managed, id))
 }

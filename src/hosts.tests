@@ -102,6 +102,24 @@ test "a waiting merger goes through if its host kept room for it, and more room 
   })
 }
 
+// The first is decided by `mergers.needs_more_than`, and the second by `merging.room_left`.
+test "a lowered capacity ends a waiting merger just if it couldn't be started again" {
+  with_one_host(town => {
+    // Group 1 is ready, so the merger has to be at Hadi's. Only group 3 isn't there yet.
+    ani = add_member("ani")
+    for units in [22, 3] { _ = town.open(ani, in_area_1(units)) }
+    _ = volunteer(town.indah, town.tebet, 200)
+    _ = town.open(ani, in_area_1(6))
+    expect scenes.try_merge_all([1, 2, 3]).text_at("status") == "asking"
+
+    capacity = each(30, 31)
+    expect set_capacity(town.hadi, capacity).status() == 200
+    was_waiting = coordinator().post("/mergers/1/cancel", "").status() == 200
+    expect was_waiting == (capacity == 31)
+    expect was_waiting == (scenes.try_merge_all([1, 2, 3]).status() == 201)
+  })
+}
+
 // Groups 1 and 2 have 10 units each, at Hadi's and at Indah's. Their merger would be at Hadi's, and
 // is waiting for Ani.
 fn with_merger_at_hadis(scene: fn(Town, TestClient)) {

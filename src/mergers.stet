@@ -12,7 +12,7 @@ import ./api { Paging }
 import ./catalog
 import ./group { Group }
 import ./group_store
-import ./merging { Candidate, Terms }
+import ./merging { Terms }
 import ./notices { News }
 import ./planner
 import ./pledges
@@ -138,33 +138,36 @@ pub fn group_changed(edit tx: Tx, group_id: Int) -> List<News> {
   pending(edit tx, [group_id]).flat_map(id => advance(edit tx, id))
 }
 
-// Call this after a group has been placed or canceled.
-pub fn group_closed(edit tx: Tx, group_id: Int) {
-  for id in pending(edit tx, [group_id]) { end(edit tx, id, :outdated, :not_open) }
-}
+// What can rule out a waiting merger, with no need to load its groups.
+pub type Event =
+  | group_closed(group_id: Int)  // it's been placed or canceled
+  | day_came(today: Date)        // a merger's groups may all have later days than its own by now
+  | host_left(host_id: Int)
+  | capacity_lowered(host_id: Int, room: Int)  // with the room that they have left
 
-// Ends the waiting mergers whose pickup day has come. Their groups may all have later ones by now.
-pub fn end_lapsed(edit tx: Tx, today: Date) {
-  for id in tx.all<Int>("select id from merger where status = 'asking' and pickup_on <= {today}") {
-    end(edit tx, id, :outdated, :not_open)
+// Marks the waiting mergers that an event has ruled out as outdated.
+pub fn end_ruled_out(edit tx: Tx, event: Event) {
+  (is_ruled_out, reason): (sql.Fragment<Merger>, Refusal) = match event {
+    :group_closed(id) =>
+      ("id in (select merger_id from merger_group where group_id = {id})", :not_open)
+    :day_came(today) => ("pickup_on <= {today}", :not_open)
+    :host_left(id) => ("host_id = {id}", :no_host)
+    :capacity_lowered(id, room) => ("host_id = {id} and {needs_more_than(room)}", :no_room)
   }
+
+  ids = tx.all<Int>("select id from merger where status = 'asking' and {is_ruled_out} order by id")
+  for id in ids { end(edit tx, id, :outdated, reason) }
 }
 
-pub fn host_left(edit tx: Tx, host_id: Int) {
-  for id in tx.all<Int>("select id from merger where status = 'asking' and host_id = {host_id}") {
-    end(edit tx, id, :outdated, :no_host)
-  }
-}
-
-// Ends the mergers that wait to bring this host more units than the `room` that they have left.
-pub fn capacity_lowered(edit tx: Tx, host_id: Int, room: Int) {
-  too_large = tx.all<Int>("""
-    select id from merger where status = 'asking' and host_id = {host_id} and {room} < (
+// A merger needs room for the units that aren't at its host's already. This is the rule of
+// `merging.room_left`, and the two have to agree. It's in SQL because a host may have thousands of
+// mergers waiting, whose groups would take too long to load.
+fn needs_more_than(room: Int) -> sql.Fragment<Merger> {
+  """
+    {room} < (
       select sum(units)::bigint from merger_group join buying_group on buying_group.id = group_id
       where merger_id = merger.id and buying_group.host_id is distinct from merger.host_id)
-    order by id
-    """)
-  for id in too_large { end(edit tx, id, :outdated, :no_room) }
+    """
 }
 
 // Tries a waiting merger's terms on its groups as they are now. It's done if they still hold and
@@ -179,7 +182,7 @@ pub fn advance(edit tx: Tx, id: Int) -> List<News> {
   }
 
   merger = view(edit tx, id)
-  host = group_store.find_host(edit tx, merger.host_id) else panic("host_left ends their mergers")
+  host = group_store.find_host(edit tx, merger.host_id) else panic("a departure ends their mergers")
   offer = catalog.offers_by_id(edit tx, [merger.offer_id])[merger.offer_id]
   target_is_ready = row.required(tx.one<Bool>("select target_is_ready from merger where id = {id}"))
   Merger { unit_price, pickup_on, .. } = merger

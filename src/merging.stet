@@ -94,6 +94,7 @@ fn Candidate.units_with(self, host: Host) -> Size {
 pub fn total_units(groups: [read Candidate]) -> Size { groups.sum(each => each.units) }
 
 // Returns the room that a host would have left with all of these, or none if they wouldn't fit.
+// `mergers.needs_more_than` has this rule in SQL, and the two have to agree.
 pub fn room_left(host: Host, groups: [read Candidate]) -> Size? {
   claim (result is not none) == (spare_room(host, groups) >= 0)
   claim if result is some(room) { room == spare_room(host, groups) }

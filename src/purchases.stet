@@ -20,7 +20,7 @@ pub fn add_routes(edit router: http.Router<Text>) {
 fn place(_: Staff<Text>, edit tx: Tx, id: Int) -> GroupView {
   today = api.today()
   (before, after) = group_store.change(edit tx, id, group => group.place(today))
-  mergers.group_closed(edit tx, id)
+  mergers.end_ruled_out(edit tx, :group_closed(id))
   notices.send(edit tx, [News { kind: :placed, before, after }])
   groups.view(edit tx, id)
 }
@@ -45,7 +45,7 @@ fn cancel(_: Staff<Text>, edit tx: Tx, id: Int) -> GroupView {
 // Returns what the caller has to tell the members.
 pub fn cancel_group(edit tx: Tx, id: Int) -> News {
   (before, after) = group_store.change(edit tx, id, group => group.cancel())
-  mergers.group_closed(edit tx, id)
+  mergers.end_ruled_out(edit tx, :group_closed(id))
   News { kind: :canceled, before, after }
 }
 
@@ -71,7 +71,7 @@ fn cancel_some_lapsed(edit tx: Tx) -> Size {
     """)
   group_store.lock(edit tx, lapsed)
   news = lapsed.map(id => cancel_group(edit tx, id))
-  mergers.end_lapsed(edit tx, today)
+  mergers.end_ruled_out(edit tx, :day_came(today))
   notices.send(edit tx, news)
   lapsed.size
 }
