@@ -121,21 +121,20 @@ fn pending(edit tx: Tx, group_ids: [Int]) -> List<Int> {
     """)
 }
 
-// Call this before changing a group's orders. That may complete its merger, which changes the other
-// groups too, and they all have to be locked in order.
-pub fn lock_groups_waiting_with(edit tx: Tx, group_id: Int) {
-  for id in pending(edit tx, [group_id]) {
-    group_store.lock(
-      edit tx,
-      tx.all<Int>("select group_id from merger_group where merger_id = {id}"),
-    )
+// Runs `change`, which changes this group's orders and returns its news. That may complete the
+// group's waiting merger or rule it out, so the merger is then tried again. The members are told
+// of both, in that order.
+pub fn change_orders<E>(edit tx: Tx, group_id: Int, change: fn(edit Tx) -> List<News> fails E) {
+  // A merger changes its other groups too, and they all have to be locked in order.
+  waiting = pending(edit tx, [group_id])
+  for id in waiting {
+    group_ids = tx.all<Int>("select group_id from merger_group where merger_id = {id}")
+    group_store.lock(edit tx, group_ids)
   }
-}
 
-// Call this after a group has changed, since that may complete its merger or rule it out.
-// Returns what the caller has to tell the members.
-pub fn group_changed(edit tx: Tx, group_id: Int) -> List<News> {
-  pending(edit tx, [group_id]).flat_map(id => advance(edit tx, id))
+  var news = change(edit tx)
+  news.append(waiting.flat_map(id => advance(edit tx, id)))
+  notices.send(edit tx, news)
 }
 
 // What can rule out a waiting merger, with no need to load its groups.

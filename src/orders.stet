@@ -54,10 +54,11 @@ pub fn add(member: SignedIn<Text>, edit tx: Tx, id: Int, order: Order, today: Da
 
 fn join(member: SignedIn<Text>, edit tx: Tx, id: Int, new: NewOrder) -> Created<GroupView> {
   order = new.checked(edit tx, member)
-  mergers.lock_groups_waiting_with(edit tx, id)
-  add(member, edit tx, id, order, api.today())
-  news = mergers.group_changed(edit tx, id)
-  notices.send(edit tx, news)
+  mergers.change_orders(edit tx, id, locked => {
+    add(member, edit locked, id, order, api.today())
+    []
+  })
+
   Created(groups.view(edit tx, id))
 }
 
@@ -78,18 +79,16 @@ fn withdraw(member: SignedIn<Text>, edit tx: Tx, id: Int) {
 
   today = api.today()
   questions.ask_after_withdrawal(member, edit tx, id)
-  mergers.lock_groups_waiting_with(edit tx, id)
+  mergers.change_orders(edit tx, id, locked => remove(member, edit locked, id, today))
+}
+
+// Returns what the caller has to tell those who remain.
+fn remove(member: SignedIn<Text>, edit tx: Tx, id: Int, today: Date) -> List<News> {
   (was, after) =
     group_store.change(edit tx, id, group => group.withdraw(access.account_id(member), today))
   pledges.withdraw(member, edit tx, id)
-
-  var news = List<News>()
-  if after.pickup_on != was.pickup_on {
-    news.push(News { kind: :new_date, before: Group { ..after, pickup_on: was.pickup_on }, after })
-  }
-
-  news.append(mergers.group_changed(edit tx, id))
-  notices.send(edit tx, news)
+  if after.pickup_on == was.pickup_on { return [] }
+  [News { kind: :new_date, before: Group { ..after, pickup_on: was.pickup_on }, after }]
 }
 
 data OwnOrder is Row {
