@@ -27,6 +27,8 @@ pub fn add_routes(edit router: http.Router<Text>) {
   router.change("POST /mergers/:id/cancel", cancel)
 }
 
+// ## Showing mergers
+
 pub type Status = asking | done | declined | outdated | canceled
 pub Status is Json, Row
 
@@ -74,6 +76,8 @@ fn list_mergers(_: Staff<Text>, filter: Filter, paging: Paging) -> Page<Merger> 
   db.page<Merger>(rows, "id desc", paging.page())
 }
 
+// ## Starting and canceling
+
 type GroupIds = List<Int> where 2 <= it.size <= 5
 data NewMerger is Json { group_ids: GroupIds }
 
@@ -81,9 +85,7 @@ data NewMerger is Json { group_ids: GroupIds }
 fn start(_: Staff<Text>, edit tx: Tx, new: NewMerger) -> Created<Merger> {
   ids = new.group_ids.sorted()
   var groups = ids.map(id => group_store.load(edit tx, id))
-
-  // The target is the group that has its minimum, or else the oldest.
-  groups.sort_by(each => each.units() < each.offer.minimum)
+  groups.sort_by(each => merging.target_first(each.id, each.offer.shortfall(each.units())))
   (first, second) = (groups[0], groups[1])
   if Set.of(ids).size < ids.size or groups.any(each => each.product_id != first.product_id) {
     fail Refusal.not_a_pair.error()
@@ -112,6 +114,8 @@ fn cancel(_: Staff<Text>, edit tx: Tx, id: Int) -> Merger {
   end(edit tx, id, :canceled)
   view(edit tx, id)
 }
+
+// ## While a merger waits
 
 // Returns the mergers that are waiting for answers, and involve any of these groups.
 fn pending(edit tx: Tx, group_ids: [Int]) -> List<Int> {
@@ -169,6 +173,19 @@ fn needs_more_than(room: Int) -> sql.Fragment<Merger> {
     """
 }
 
+// ## Finishing
+
+// A merger as it was started.
+data Proposal is Row {
+  target_id: Int,
+  source_ids: List<Int>,  // the other groups, ascending
+  offer_id: Int,
+  unit_price: Rupiah,
+  pickup_on: Date,
+  host_id: Int,
+  target_is_ready: Bool,
+}
+
 // Tries a waiting merger's terms on its groups as they are now. It's done if they still hold and
 // everyone has agreed, and it's outdated if they don't hold. Returns what the caller has to tell
 // the members.
@@ -180,14 +197,11 @@ pub fn advance(edit tx: Tx, id: Int) -> List<News> {
       and identical(made, saved)
   }
 
-  merger = view(edit tx, id)
-  host = group_store.find_host(edit tx, merger.host_id) else panic("a departure ends their mergers")
-  offer = catalog.offers_by_id(edit tx, [merger.offer_id])[merger.offer_id]
-  target_is_ready = row.required(tx.one<Bool>("select target_is_ready from merger where id = {id}"))
-  Merger { unit_price, pickup_on, .. } = merger
-  terms = Terms { offer, unit_price, pickup_on, host, target_is_ready }
-  groups = merger.group_ids.map(group_id => group_store.load(edit tx, group_id))
-  given = consents(edit tx, id)
+  merger = load_proposal(edit tx, id)
+  terms = load_terms(edit tx, merger)
+  groups =
+    ([merger.target_id] + merger.source_ids).map(group_id => group_store.load(edit tx, group_id))
+  given = load_consents(edit tx, id)
 
   merged = merging.merge(groups, terms, given, api.today()) catch refusal {
     if refusal != :consent_needed { end(edit tx, id, :outdated, refusal) }
@@ -195,13 +209,13 @@ pub fn advance(edit tx: Tx, id: Int) -> List<News> {
   }
 
   save_merged(edit tx, groups, merged)
-  pledges.follow_merger(edit tx, id, from_ids: merger.group_ids[1..], to_id: merged.id)
+  pledges.follow_merger(edit tx, id, from_ids: merger.source_ids, to_id: merged.id)
   end(edit tx, id, :done)
   groups.map(before => News {
     kind: :merged,
     before,
     after: merged,
-    only_if_changed: target_is_ready,
+    only_if_changed: terms.target_is_ready,
   })
 }
 
@@ -209,9 +223,26 @@ pub fn end(edit tx: Tx, id: Int, status: Status, reason: Refusal? = none) {
   tx.must_change("update merger set status = {status}, reason = {reason} where id = {id}")
 }
 
+fn load_proposal(edit tx: Tx, id: Int) -> Proposal {
+  row.required(tx.one<Proposal>("""
+    select *, first_id as target_id, array(
+      select group_id from merger_group
+      where merger_id = merger.id and group_id <> merger.first_id order by group_id
+    ) as source_ids
+    from merger where id = {id}
+    """))
+}
+
+fn load_terms(edit tx: Tx, merger: Proposal) -> Terms {
+  Proposal { offer_id, unit_price, pickup_on, host_id, target_is_ready, .. } = merger
+  host = group_store.find_host(edit tx, host_id) else panic("a departure ends its host's mergers")
+  offer = catalog.offers_by_id(edit tx, [offer_id])[offer_id]
+  Terms { offer, unit_price, pickup_on, host, target_is_ready }
+}
+
 data Consent is Row { member_id: Int, units: Int }
 
-fn consents(edit tx: Tx, id: Int) -> merging.Consents {
+fn load_consents(edit tx: Tx, id: Int) -> merging.Consents {
   given = tx.all<Consent>("select * from {access.all_answers()} where merger_id = {id} and agrees")
   withdrawn = tx.all<Int>("select member_id from {access.all_withdrawals()} where merger_id = {id}")
   merging.Consents {

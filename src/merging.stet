@@ -21,6 +21,9 @@ pub data Consents {
   withdrawn: Set<Int> = Set(),    // those who have left the target while the merger waited
 }
 
+// Sorting groups by this key puts the target first. It's the ready group, or else the oldest.
+pub fn target_first(group_id: Int, shortfall: Size) -> (Bool, Int) { (shortfall > 0, group_id) }
+
 // A group that may merge, summed up so that trying it with many others is cheap.
 pub data Candidate {
   id: Int,

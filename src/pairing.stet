@@ -7,7 +7,8 @@ import ./planner
 pub data Plan { group_ids: List<Int>, units: Size, terms: Terms }
 
 fn Plan.of(groups: [read Candidate], take terms: Terms) -> Plan {
-  group_ids = groups.sorted_by(each => (each.shortfall > 0, each.id)).map(each => each.id)
+  group_ids =
+    groups.sorted_by(each => merging.target_first(each.id, each.shortfall)).map(each => each.id)
   Plan { group_ids, units: merging.total_units(groups), terms }
 }
 
