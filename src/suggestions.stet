@@ -11,7 +11,7 @@ import ./catalog
 import ./group { Group }
 import ./group_store
 import ./merging { Candidate }
-import ./pairing { Plan }
+import ./suggesting { Plan }
 import ./pickup { Host, Limits }
 import ./pricing { Rupiah }
 
@@ -41,7 +41,7 @@ data Market {
   short: List<Group>,
   ready: List<Candidate>,
   hosts: List<Host>,
-  declined: Set<(Int, Int)>,
+  kept_apart: Set<(Int, Int)>,
 }
 
 fn suggest(_: Staff<Text>, request: http.Request, id: Int, wanted: Wanted) -> Suggestions {
@@ -50,8 +50,6 @@ fn suggest(_: Staff<Text>, request: http.Request, id: Int, wanted: Wanted) -> Su
   plans = request.compute(() => market.plans(today, wanted.limit))
   db.snapshot(tx => Suggestions { items: plans.map(plan => describe(edit tx, plan)) })
 }
-
-data Declined is Row { first_id: Int, second_id: Int }
 
 fn is_free_to_merge(product_id: Int, today: Date) -> sql.Fragment<Group> {
   """
@@ -68,9 +66,17 @@ fn load(edit tx: Tx, product_id: Int, today: Date) -> Market {
     and units < (select minimum from offer where offer.id = buying_group.offer_id)
     """)
 
-  // Two of a declined merger's groups aren't put together while the member who said no is in both.
-  // An open group counts as each of its parts: itself, and all that it has taken in.
-  declined = tx.all<Declined>("""
+  kept_apart = load_kept_apart(edit tx, product_id)
+  hosts = group_store.hosts_for(edit tx, short)
+  Market { short, ready: load_ready(edit tx, product_id, today, hosts), hosts, kept_apart }
+}
+
+data KeptApart is Row { first_id: Int, second_id: Int }
+
+// Two of a declined merger's groups are kept apart while the member who said no is in both. An open
+// group counts as each of its parts: itself, and all that it has taken in.
+fn load_kept_apart(edit tx: Tx, product_id: Int) -> Set<(Int, Int)> {
+  pairs = tx.all<KeptApart>("""
     with recursive part as (
       select id, id as whole_id from buying_group where product_id = {product_id} and status = 'open'
       union all
@@ -85,14 +91,7 @@ fn load(edit tx: Tx, product_id: Int, today: Date) -> Market {
     select one.group_id as first_id, other.group_id as second_id
     from held one join held other on other.merger_id = one.merger_id and one.group_id < other.group_id
     """)
-
-  hosts = group_store.hosts_for(edit tx, short)
-  Market {
-    short,
-    ready: load_ready(edit tx, product_id, today, hosts),
-    hosts,
-    declined: Set.of(declined.map(pair => (pair.first_id, pair.second_id))),
-  }
+  Set.of(pairs.map(pair => (pair.first_id, pair.second_id)))
 }
 
 data ReadyRow is Row {
@@ -137,7 +136,7 @@ fn Market.plans(self, today: Date, limit: Int) -> List<Plan> {
     panic("only open groups are loaded")
   }
 
-  pairing.choose_mergers(candidates, @ready, @hosts, @declined, limit)
+  suggesting.choose_mergers(candidates, @ready, @hosts, @kept_apart, limit)
 }
 
 fn describe(edit tx: Tx, plan: Plan) -> Suggestion {

@@ -22,29 +22,29 @@ type Search {
   ready: List<Candidate>,  // those that aren't taken
   hosts: List<Host>,
   roomiest: Map<Int, Host>,  // by area. If that host can't take a merger, none there can
-  avoided: read Set<(Int, Int)>,
+  kept_apart: read Set<(Int, Int)>,
 }
 
 // What a pair has to do about its minimum.
 type Aim = complete | stay_short | either
 
-fn are_kept_apart(one: Candidate, other: Candidate, avoided: Set<(Int, Int)>) -> Bool {
-  avoided.has((min(one.id, other.id), max(one.id, other.id)))
+fn are_kept_apart(one: Candidate, other: Candidate, kept_apart: Set<(Int, Int)>) -> Bool {
+  kept_apart.has((min(one.id, other.id), max(one.id, other.id)))
 }
 
 spec fn is_match(
   one: Candidate,
   other: Candidate,
   hosts: [Host],
-  avoided: Set<(Int, Int)>,
+  kept_apart: Set<(Int, Int)>,
 ) -> Bool {
-  not avoided.has((min(one.id, other.id), max(one.id, other.id)))
+  not kept_apart.has((min(one.id, other.id), max(one.id, other.id)))
     and planner.could_merge([one, other], hosts)
 }
 
-spec fn can_join_none(own: Candidate, ready: [Candidate], avoided: Set<(Int, Int)>) -> Bool {
+spec fn can_join_none(own: Candidate, ready: [Candidate], kept_apart: Set<(Int, Int)>) -> Bool {
   every target in ready {
-    avoided.has((min(own.id, target.id), max(own.id, target.id)))
+    kept_apart.has((min(own.id, target.id), max(own.id, target.id)))
       or not planner.could_join(own, target)
   }
 }
@@ -53,28 +53,28 @@ spec fn has_no_match(
   candidates: [Candidate],
   first: Int,
   hosts: [Host],
-  avoided: Set<(Int, Int)>,
+  kept_apart: Set<(Int, Int)>,
 ) -> Bool {
   first >= 0 and every second in first + 1..candidates.size {
-    not is_match(candidates[first], candidates[second], hosts, avoided)
+    not is_match(candidates[first], candidates[second], hosts, kept_apart)
   }
 }
 
 // Returns up to `limit` mergers with no group in two of them, which can all be made if that's done
-// in this order. `candidates` are short, and the earlier ones choose first. `avoided` has pairs of
-// ids, with the lower first.
+// in this order. `candidates` are short, and the earlier ones choose first. `kept_apart` has the
+// pairs of ids that a member's no keeps out of any one merger, with the lower first.
 pub fn choose_mergers(
   candidates: [Candidate],
   ready: [Candidate],
   hosts: [Host],
-  avoided: Set<(Int, Int)>,
+  kept_apart: Set<(Int, Int)>,
   limit: Int,
 ) -> List<Plan> {
   // If any two groups could merge, something is suggested.
   claim if result.is_empty() and limit > 0 {
     every first in 0..candidates.size {
-      has_no_match(candidates, first, hosts, avoided)
-        and can_join_none(candidates[first], ready, avoided)
+      has_no_match(candidates, first, hosts, kept_apart)
+        and can_join_none(candidates[first], ready, kept_apart)
     }
   }
 
@@ -85,7 +85,7 @@ pub fn choose_mergers(
     ready,
     hosts,
     roomiest: roomiest_by_area(hosts),
-    avoided,
+    kept_apart,
   }
 
   spec untouched = search
@@ -99,7 +99,7 @@ pub fn choose_mergers(
   for first in 0..candidates.size {
     invariant if plans.is_empty() {
       identical(search, untouched)
-        and every earlier in 0..first { can_join_none(candidates[earlier], ready, avoided) }
+        and every earlier in 0..first { can_join_none(candidates[earlier], ready, kept_apart) }
     }
 
     if plans.size >= limit { return plans }
@@ -109,8 +109,8 @@ pub fn choose_mergers(
   for first in 0..candidates.size {
     invariant if plans.is_empty() {
       identical(search, untouched)
-        and (every at in 0..candidates.size { can_join_none(candidates[at], ready, avoided) })
-        and every earlier in 0..first { has_no_match(candidates, earlier, hosts, avoided) }
+        and (every at in 0..candidates.size { can_join_none(candidates[at], ready, kept_apart) })
+        and every earlier in 0..first { has_no_match(candidates, earlier, hosts, kept_apart) }
     }
 
     if plans.size >= limit { return plans }
@@ -158,7 +158,7 @@ fn Search.best_pair(self, first: Size, aim: Aim) -> Plan? {
       and aim == :either
       and not @is_taken.has(true)
       and are_roomiest(@roomiest, @hosts) {
-    has_no_match(@candidates, first, @hosts, @avoided)
+    has_no_match(@candidates, first, @hosts, @kept_apart)
   }
 
   if @is_taken[first] { return none }
@@ -173,7 +173,7 @@ fn Search.best_pair(self, first: Size, aim: Aim) -> Plan? {
       continue
     }
 
-    if are_kept_apart(own, other, @avoided) { continue }
+    if are_kept_apart(own, other, @kept_apart) { continue }
 
     groups: [read Candidate; 2] = [own, other]
     terms = planner.propose(groups, hosts) catch _ { continue }
@@ -200,9 +200,9 @@ fn Search.take_larger_sets(edit self, limit: Int) -> List<Plan> {
   claim if result.is_empty() { identical(self, old self) }
 
   // A group that's kept apart from another could hide a set, so the first lineups leave those out.
-  declined = Set.of(@avoided.keys().flat_map(((one, other)) => [one, other]))
-  var lineups = @line_up(declined)
-  if not declined.is_empty() { lineups.append(@line_up(Set())) }
+  left_out = Set.of(@kept_apart.keys().flat_map(((one, other)) => [one, other]))
+  var lineups = @line_up(left_out)
+  if not left_out.is_empty() { lineups.append(@line_up(Set())) }
 
   // One set may free the room that another needs, so this goes round until it finds no more.
   var plans = List<Plan>()
@@ -256,7 +256,7 @@ fn Search.first_set(self, lineup: Lineup) -> Plan? {
             and merging.room_left(own, groups) is not none
         )
       if not has_room
-          or groups.any(one => groups.any(other => are_kept_apart(one, other, @avoided))) {
+          or groups.any(one => groups.any(other => are_kept_apart(one, other, @kept_apart))) {
         continue
       }
 
@@ -270,7 +270,7 @@ fn Search.first_set(self, lineup: Lineup) -> Plan? {
 // Finds the ready group that would give this candidate the lowest price, and then the oldest.
 fn Search.best_ready_group(self, first: Size) -> Plan? {
   claim if result is none and not @is_taken.has(true) {
-    can_join_none(@candidates[first], @ready, @avoided)
+    can_join_none(@candidates[first], @ready, @kept_apart)
   }
 
   if @is_taken[first] { return none }
@@ -290,7 +290,7 @@ fn Search.best_ready_group(self, first: Size) -> Plan? {
     if merging.room_left(host, groups) is none
         or own.objection(target.offer, units, target.pickup_on) is not none
         or not own.limits.areas.has(host.area_id)
-        or are_kept_apart(own, target, @avoided) {
+        or are_kept_apart(own, target, @kept_apart) {
       continue
     }
 

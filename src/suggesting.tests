@@ -3,10 +3,10 @@ import ./pricing { Discount, Offer, Units }
 import ./samples { group_of, on_day, order, rice }
 
 // Each group has one member with this many units, and no host.
-fn paired(
+fn suggested_for(
   sizes: [Units],
   hosts: [Host],
-  avoided: [(Int, Int)] = [],
+  kept_apart: [(Int, Int)] = [],
   limit: Int = 9,
 ) -> List<List<Int>> {
   var groups = List<Group>()
@@ -14,41 +14,41 @@ fn paired(
     groups.push(Group { ..group_of(id, [(id, order(units))]), host: none })
   }
 
-  plans_for(groups, hosts, avoided, limit).map(plan => plan.group_ids)
+  plans_for(groups, hosts, kept_apart, limit).map(plan => plan.group_ids)
 }
 
 fn plans_for(
   groups: [Group],
   hosts: [Host],
-  avoided: [(Int, Int)] = [],
+  kept_apart: [(Int, Int)] = [],
   limit: Int = 9,
 ) -> List<Plan> {
   candidates = groups.map(group => Candidate.of(group, on_day(0)))
   short = candidates.filter(each => each.shortfall > 0)
   ready = candidates.filter(each => each.shortfall == 0)
-  choose_mergers(short, ready, hosts, Set.of(avoided), limit)
+  choose_mergers(short, ready, hosts, Set.of(kept_apart), limit)
 }
 
 fn host(room: Size, id: Int = 1) -> Host { Host { id, area_id: 1, room } }
 
 test "pairs that go ahead come before those that stay short" {
-  expect paired([1, 2, 5, 5], [host(99)]) == [[2, 3], [0, 1]]
-  expect paired([1, 2, 5, 5], [host(99)], limit: 1) == [[2, 3]]
-  expect paired([], [host(99)]) == [] and paired([5], [host(99)]) == []
+  expect suggested_for([1, 2, 5, 5], [host(99)]) == [[2, 3], [0, 1]]
+  expect suggested_for([1, 2, 5, 5], [host(99)], limit: 1) == [[2, 3]]
+  expect suggested_for([], [host(99)]) == [] and suggested_for([5], [host(99)]) == []
 }
 
 test "a group takes the partner that earns a discount, or else the smallest that's enough" {
-  expect paired([6, 4, 9], [host(99)]) == [[0, 2]]
-  expect paired([6, 8, 4, 2], [host(99)]) == [[0, 2], [1, 3]]
+  expect suggested_for([6, 4, 9], [host(99)]) == [[0, 2]]
+  expect suggested_for([6, 8, 4, 2], [host(99)]) == [[0, 2], [1, 3]]
 }
 
-test "an avoided pair is passed over" {
-  expect paired([5, 5, 6], [host(99)], avoided: [(0, 1)]) == [[0, 2]]
+test "a pair that's kept apart is passed over" {
+  expect suggested_for([5, 5, 6], [host(99)], kept_apart: [(0, 1)]) == [[0, 2]]
 }
 
 test "a host's room isn't promised twice" {
-  expect paired([5, 5, 5, 5], [host(19)]) == [[0, 1]]
-  expect paired([5, 5, 5, 5], [host(19), host(10, id: 2)]) == [[0, 1], [2, 3]]
+  expect suggested_for([5, 5, 5, 5], [host(19)]) == [[0, 1]]
+  expect suggested_for([5, 5, 5, 5], [host(19), host(10, id: 2)]) == [[0, 1], [2, 3]]
 }
 
 // Group n has this many units, and is at this host's.
@@ -67,7 +67,7 @@ test "a short group joins the ready one with the lowest price, and then the olde
   hadi = host(99)
   groups = hosted([(10, hadi), (11, hadi), (14, hadi), (1, hadi), (1, hadi)])
   expect ids_of(plans_for(groups, [hadi])) == [[2, 3], [0, 4]]
-  expect ids_of(plans_for(groups, [hadi], avoided: [(2, 3)])) == [[0, 3], [2, 4]]
+  expect ids_of(plans_for(groups, [hadi], kept_apart: [(2, 3)])) == [[0, 3], [2, 4]]
 }
 
 test "a ready group's host has the room that earlier suggestions leave" {
@@ -82,23 +82,24 @@ test "a pair that completes with freed room is never listed after a later kind" 
   var groups = hosted([(5, hadi), (5, joko), (5, hadi), (5, indah)])
   for id in [0, 1] { groups[id].orders[id] = order(5, [1]) }
   groups[3].orders[3] = order(5, [2])
-  avoided = [(0, 2), (1, 2)]
-  expect ids_of(plans_for(groups, [hadi, indah, joko], avoided)) == [[2, 3], [0, 1]]
+  kept_apart = [(0, 2), (1, 2)]
+  expect ids_of(plans_for(groups, [hadi, indah, joko], kept_apart)) == [[2, 3], [0, 1]]
 
   groups[3].orders[3] = order(10, [2])
-  expect ids_of(plans_for(groups, [hadi, indah, joko], avoided)) == [[3, 2]]
+  expect ids_of(plans_for(groups, [hadi, indah, joko], kept_apart)) == [[3, 2]]
 }
 
 test "three to five groups are suggested if they go ahead, and not six" {
-  expect paired([3, 4, 3], [host(99)]) == [[0, 1, 2]]
-  expect paired([1, 2, 2, 2, 2, 2], [host(99)]) == [[1, 2, 3, 4, 5]]
-  expect paired([1, 1, 2, 2, 2, 2], [host(99)]) == [[0, 2], [1, 3], [4, 5]]
+  expect suggested_for([3, 4, 3], [host(99)]) == [[0, 1, 2]]
+  expect suggested_for([1, 2, 2, 2, 2, 2], [host(99)]) == [[1, 2, 3, 4, 5]]
+  expect suggested_for([1, 1, 2, 2, 2, 2], [host(99)]) == [[0, 2], [1, 3], [4, 5]]
 }
 
 test "a larger set has no two groups that are kept apart, and those don't hide another set" {
-  expect paired([4, 4, 4], [host(99)], avoided: [(0, 2)]) == [[0, 1]]
-  expect paired([4, 4, 4], [host(99)], avoided: [(0, 9)]) == [[0, 1, 2]]
-  expect paired([4, 4, 4, 4, 4, 4, 4], [host(20)], avoided: [(1, 2), (4, 5)])[0] == [0, 3, 6]
+  expect suggested_for([4, 4, 4], [host(99)], kept_apart: [(0, 2)]) == [[0, 1]]
+  expect suggested_for([4, 4, 4], [host(99)], kept_apart: [(0, 9)]) == [[0, 1, 2]]
+  expect suggested_for([4, 4, 4, 4, 4, 4, 4], [host(20)], kept_apart: [(1, 2), (4, 5)])[0]
+    == [0, 3, 6]
 }
 
 test "a group that lists an area twice is only counted once" {
@@ -223,11 +224,11 @@ fn outcome_of(merged: Group) -> (Int, Int) {
   (max(merged.offer.minimum - merged.units(), 0), merged.unit_price())
 }
 
-fn Market.possible_pairs(self, avoided: Set<(Int, Int)>) -> List<(Int, Int)> {
+fn Market.possible_pairs(self, kept_apart: Set<(Int, Int)>) -> List<(Int, Int)> {
   var pairs = List<(Int, Int)>()
   for first in 0..@groups.size {
     for second in first + 1..@groups.size {
-      if not avoided.has((first, second)) and @best_outcome([first, second]) is not none {
+      if not kept_apart.has((first, second)) and @best_outcome([first, second]) is not none {
         pairs.push((first, second))
       }
     }
@@ -263,28 +264,30 @@ fn kind_of(plan: Plan) -> Int {
 test "each suggestion can be made, on its best terms, and no two groups that could merge are left" (
   sketches: [Sketch; 9],
   spare: [Few; 4],
-  declined: [Few; 2],
+  apart_from_next: [Few; 2],
 ) {
   var market = Market(sketches, spare.map(each => Size(each)))
-  avoided = Set.of(declined.map(id => (Int(id), id + 1)))
+  kept_apart = Set.of(apart_from_next.map(id => (Int(id), id + 1)))
 
   // A merger can free a host's room or use it up, so these are the pairs that stay possible.
-  var possible = market.possible_pairs(avoided)
+  var possible = market.possible_pairs(kept_apart)
   can_complete = possible.any(
     ((first, second)) => not market.is_ready(first)
       and not market.is_ready(second)
       and market.best_outcome([first, second]) is some((0, _))
   )
 
-  plans = plans_for(market.groups, market.hosts, avoided.keys())
+  plans = plans_for(market.groups, market.hosts, kept_apart.keys())
   expect plans.map(kind_of).is_sorted()
   for at, plan in plans {
-    expect not avoided.any(((one, other)) => plan.group_ids.has(one) and plan.group_ids.has(other))
+    expect not kept_apart.any(
+      ((one, other)) => plan.group_ids.has(one) and plan.group_ids.has(other)
+    )
     best = market.best_outcome(plan.group_ids)
     expect best == outcome_of(market.make(plan))
     if at == 0 { expect (kind_of(plan) == 1) == can_complete }
 
-    still_possible = market.possible_pairs(avoided)
+    still_possible = market.possible_pairs(kept_apart)
     possible.retain(each => still_possible.has(each))
   }
 
@@ -320,19 +323,21 @@ type Spare = Int where 2 <= it <= 7
 test "no set that the search has to find is left" (
   sketches: [(Sketch, Small); 11],
   spare: [Spare; 4],
-  declined: [Few; 2],
+  apart_from_next: [Few; 2],
 ) {
   small = sketches.map(((sketch, units)) => Sketch { ..sketch, units, offer: sketch.offer % 2 })
   var market = Market(small, spare.map(each => Size(each)))
-  avoided = declined.map(id => (Int(id), id + 1))
-  for plan in plans_for(market.groups, market.hosts, avoided) {
-    expect not avoided.any(((one, other)) => plan.group_ids.has(one) and plan.group_ids.has(other))
+  kept_apart = apart_from_next.map(id => (Int(id), id + 1))
+  for plan in plans_for(market.groups, market.hosts, kept_apart) {
+    expect not kept_apart.any(
+      ((one, other)) => plan.group_ids.has(one) and plan.group_ids.has(other)
+    )
     if kind_of(plan) > 2 { break }
     expect outcome_of(market.make(plan)).0 == 0
   }
 
   left = market.groups.filter(group => group.status == :open).map(group => group.id)
   expect not market.has_promised_set(
-    left.filter(id => not avoided.any(((one, other)) => id == one or id == other))
+    left.filter(id => not kept_apart.any(((one, other)) => id == one or id == other))
   )
 }
