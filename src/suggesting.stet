@@ -3,6 +3,13 @@ import ./merging { Candidate, Terms }
 import ./pickup { Host }
 import ./planner
 
+// The kinds of suggestion, in the order that they're listed.
+type Kind =
+  | complete_pair  // two short groups that reach their minimum
+  | larger_set     // three to five that do
+  | into_ready     // a short group that joins a ready one
+  | short_pair     // two that stay short
+
 // `group_ids` has the target first, and the rest ascending.
 pub data Plan { group_ids: List<Int>, units: Size, terms: Terms }
 
@@ -12,52 +19,14 @@ fn Plan.of(groups: [read Candidate], take terms: Terms) -> Plan {
   Plan { group_ids, units: merging.total_units(groups), terms }
 }
 
-fn Plan.is_complete_pair(self) -> Bool {
-  @group_ids.size == 2 and not @terms.target_is_ready and @units >= @terms.offer.minimum
+fn Plan.kind(self) -> Kind {
+  if @terms.target_is_ready { return :into_ready }
+  if @group_ids.size > 2 { return :larger_set }
+  kind_of_pair(@terms.offer.shortfall(@units))
 }
 
-type Search {
-  candidates: List<Candidate>,  // the short groups
-  is_taken: List<Bool>,
-  ready: List<Candidate>,  // those that aren't taken
-  hosts: List<Host>,
-  roomiest: Map<Int, Host>,  // by area. If that host can't take a merger, none there can
-  kept_apart: read Set<(Int, Int)>,
-}
-
-// What a pair has to do about its minimum.
-type Aim = complete | stay_short | either
-
-fn are_kept_apart(one: Candidate, other: Candidate, kept_apart: Set<(Int, Int)>) -> Bool {
-  kept_apart.has((min(one.id, other.id), max(one.id, other.id)))
-}
-
-spec fn is_match(
-  one: Candidate,
-  other: Candidate,
-  hosts: [Host],
-  kept_apart: Set<(Int, Int)>,
-) -> Bool {
-  not kept_apart.has((min(one.id, other.id), max(one.id, other.id)))
-    and planner.could_merge([one, other], hosts)
-}
-
-spec fn can_join_none(own: Candidate, ready: [Candidate], kept_apart: Set<(Int, Int)>) -> Bool {
-  every target in ready {
-    kept_apart.has((min(own.id, target.id), max(own.id, target.id)))
-      or not planner.could_join(own, target)
-  }
-}
-
-spec fn has_no_match(
-  candidates: [Candidate],
-  first: Int,
-  hosts: [Host],
-  kept_apart: Set<(Int, Int)>,
-) -> Bool {
-  first >= 0 and every second in first + 1..candidates.size {
-    not is_match(candidates[first], candidates[second], hosts, kept_apart)
-  }
+fn kind_of_pair(shortfall: Size) -> Kind {
+  if shortfall == 0 { :complete_pair } else { :short_pair }
 }
 
 // Returns up to `limit` mergers with no group in two of them, which can all be made if that's done
@@ -78,7 +47,6 @@ pub fn choose_mergers(
     }
   }
 
-  var plans = List<Plan>()
   var search = Search {
     candidates,
     is_taken: List.filled(candidates.size, false),
@@ -86,49 +54,33 @@ pub fn choose_mergers(
     hosts,
     roomiest: roomiest_by_area(hosts),
     kept_apart,
+    limit,
   }
 
-  spec untouched = search
-  for first in 0..candidates.size {
-    if plans.size >= limit { return plans }
-    plans.push(search.reserve(search.best_pair(first, :complete) else continue))
-  }
-
-  plans.append(search.take_larger_sets(limit - plans.size))
-
-  for first in 0..candidates.size {
-    invariant if plans.is_empty() {
-      identical(search, untouched)
-        and every earlier in 0..first { can_join_none(candidates[earlier], ready, kept_apart) }
-    }
-
-    if plans.size >= limit { return plans }
-    plans.push(search.reserve(search.best_ready_group(first) else continue))
-  }
-
-  for first in 0..candidates.size {
-    invariant if plans.is_empty() {
-      identical(search, untouched)
-        and (every at in 0..candidates.size { can_join_none(candidates[at], ready, kept_apart) })
-        and every earlier in 0..first { has_no_match(candidates, earlier, hosts, kept_apart) }
-    }
-
-    if plans.size >= limit { return plans }
-
-    // Room that has been freed may let another pair complete, but it mustn't follow a later kind.
-    aim: Aim = if plans.all(each => each.is_complete_pair()) { :either } else { :stay_short }
-    plans.push(search.reserve(search.best_pair(first, aim) else continue))
-  }
-
-  plans
+  search.add_complete_pairs()
+  search.add_larger_sets()
+  search.add_moves_into_ready()
+  search.add_short_pairs()
+  search.plans
 }
 
-spec fn are_roomiest(by_area: Map<Int, Host>, hosts: [Host]) -> Bool {
-  every host in hosts {
-    by_area.get(host.area_id) is some(best)
-      and best.area_id == host.area_id
-      and best.room >= host.room
-  }
+// ## The search, and the room that it has left
+
+type Search {
+  candidates: List<Candidate>,  // the short groups
+  is_taken: List<Bool>,
+  ready: List<Candidate>,  // those that aren't taken
+  hosts: List<Host>,
+  roomiest: Map<Int, Host>,  // by area. If that host can't take a merger, none there can
+  kept_apart: read Set<(Int, Int)>,
+  limit: Int,
+  plans: List<Plan> = [],
+}
+
+fn Search.is_full(self) -> Bool { @plans.size >= @limit }
+
+fn are_kept_apart(one: Candidate, other: Candidate, kept_apart: Set<(Int, Int)>) -> Bool {
+  kept_apart.has((min(one.id, other.id), max(one.id, other.id)))
 }
 
 fn roomiest_by_area(hosts: [Host]) -> Map<Int, Host> {
@@ -151,13 +103,79 @@ fn Search.hosts_for(self, own: Candidate) -> List<Host> {
   own.limits.areas.filter_map(area_id => @roomiest.get(area_id))
 }
 
+// Lists a plan, takes its groups out of the search, and leaves each host with the room that its
+// merger would. A ready group stays where it is, so only the short ones move any units.
+fn Search.add(edit self, take plan: Plan) {
+  claim not @plans.is_empty()
+
+  var moved = 0
+  for at in 0..@candidates.size {
+    if not plan.group_ids.has(@candidates[at].id) { continue }
+    @is_taken[at] = true
+    units = @candidates[at].units
+    if @candidates[at].host?.id is some(id) { @add_room(id, units) }
+    moved += units
+  }
+
+  @ready.retain(each => not plan.group_ids.has(each.id))
+  @add_room(plan.terms.host.id, -moved)
+  @roomiest = roomiest_by_area(@hosts)
+  @plans.push(plan)
+}
+
+fn Search.add_room(edit self, host_id: Int, units: Int) {
+  for edit host in @hosts {
+    if host.id == host_id { host.room += units }
+  }
+
+  for edit candidate in @candidates { add_room_at(edit candidate, host_id, units) }
+  for edit candidate in @ready { add_room_at(edit candidate, host_id, units) }
+}
+
+fn add_room_at(edit candidate: Candidate, host_id: Int, units: Int) {
+  if edit candidate.host is some(host) and host.id == host_id { host.room += units }
+}
+
+// ## Pairs of short groups, which have the first turn and the last
+
+fn Search.add_complete_pairs(edit self) {
+  claim if @plans.is_empty() { identical(self, old self) }
+
+  for first in 0..@candidates.size {
+    if @is_full() { return }
+    @add(@best_pair(first, turn: :complete_pair) else continue)
+  }
+}
+
+// This may also find a pair that completes, in room that was freed after its own turn.
+fn Search.add_short_pairs(edit self) {
+  claim if @plans.is_empty() { identical(self, old self) }
+  claim if @is_untouched() and @limit > 0 {
+    every first in 0..@candidates.size { has_no_match(@candidates, first, @hosts, @kept_apart) }
+  }
+
+  for first in 0..@candidates.size {
+    invariant if @plans.is_empty() { identical(self, old self) }
+    invariant if @is_untouched() and @limit > 0 {
+      every earlier in 0..first { has_no_match(@candidates, earlier, @hosts, @kept_apart) }
+    }
+
+    if @is_full() { return }
+    @add(@best_pair(first, turn: :short_pair) else continue)
+  }
+}
+
+// A plan can't be listed before its kind's turn, or after a plan of a later kind.
+fn Search.can_list(self, kind: Kind, turn: Kind) -> Bool {
+  last = @plans.last()?.kind() else Kind.complete_pair
+  Int(last) <= Int(kind) <= Int(turn)
+}
+
 // Finds the later candidate that leaves the least shortfall, then the lowest price, and then uses
-// the fewest units, since a larger group may complete another.
-fn Search.best_pair(self, first: Size, aim: Aim) -> Plan? {
-  claim if result is none
-      and aim == :either
-      and not @is_taken.has(true)
-      and are_roomiest(@roomiest, @hosts) {
+// the fewest units, since a larger group may complete another. The pair has to be of a kind that
+// can be listed in this turn.
+fn Search.best_pair(self, first: Size, turn: Kind) -> Plan? {
+  claim if result is none and turn == :short_pair and @is_untouched() {
     has_no_match(@candidates, first, @hosts, @kept_apart)
   }
 
@@ -168,17 +186,16 @@ fn Search.best_pair(self, first: Size, aim: Aim) -> Plan? {
   for second in first + 1..@candidates.size {
     other = @candidates[second]
     units = own.units + other.units
-    if @is_taken[second]
-        or (aim == :complete and units < min(own.offer.minimum, other.offer.minimum)) {
-      continue
-    }
+    if @is_taken[second] { continue }
 
+    // These are much cheaper than drawing up terms.
+    if turn == :complete_pair and units < min(own.offer.minimum, other.offer.minimum) { continue }
     if are_kept_apart(own, other, @kept_apart) { continue }
 
     groups: [read Candidate; 2] = [own, other]
     terms = planner.propose(groups, hosts) catch _ { continue }
     shortfall = terms.offer.shortfall(units)
-    if aim == (if shortfall > 0 { Aim.complete } else { Aim.stay_short }) { continue }
+    if not @can_list(kind_of_pair(shortfall), turn) { continue }
 
     rank: (Int, Int, Int) = (shortfall, terms.unit_price, units)
     if best is none or rank < best_rank {
@@ -190,14 +207,17 @@ fn Search.best_pair(self, first: Size, aim: Aim) -> Plan? {
   best
 }
 
+// ## Three to five short groups
+
 // Short groups that are on one offer and accept one area, from the smallest to the largest. Any of
 // them that reach its minimum can take the earliest of their dates, so they only need a host's
 // room.
 data Lineup { area_id: Int, positions: List<Size> }
 
-// Takes up to `limit` sets of three to five groups that reach their minimum together.
-fn Search.take_larger_sets(edit self, limit: Int) -> List<Plan> {
-  claim if result.is_empty() { identical(self, old self) }
+fn Search.add_larger_sets(edit self) {
+  claim if @plans.is_empty() { identical(self, old self) }
+
+  if @is_full() { return }
 
   // A group that's kept apart from another could hide a set, so the first lineups leave those out.
   left_out = Set.of(@kept_apart.keys().flat_map(((one, other)) => [one, other]))
@@ -205,14 +225,13 @@ fn Search.take_larger_sets(edit self, limit: Int) -> List<Plan> {
   if not left_out.is_empty() { lineups.append(@line_up(Set())) }
 
   // One set may free the room that another needs, so this goes round until it finds no more.
-  var plans = List<Plan>()
   loop {
-    found_before = plans.size
+    found_before = @plans.size
     for lineup in lineups {
-      while plans.size < limit { plans.push(@reserve(@first_set(lineup) else break)) }
+      while not @is_full() { @add(@first_set(lineup) else break) }
     }
 
-    if plans.size == found_before { return plans }
+    if @plans.size == found_before { return }
   }
 }
 
@@ -267,6 +286,25 @@ fn Search.first_set(self, lineup: Lineup) -> Plan? {
   none
 }
 
+// ## A short group that joins a ready one
+
+fn Search.add_moves_into_ready(edit self) {
+  claim if @plans.is_empty() { identical(self, old self) }
+  claim if @is_untouched() and @limit > 0 {
+    every own in @candidates { can_join_none(own, @ready, @kept_apart) }
+  }
+
+  for first in 0..@candidates.size {
+    invariant if @plans.is_empty() { identical(self, old self) }
+    invariant if @is_untouched() and @limit > 0 {
+      every earlier in 0..first { can_join_none(@candidates[earlier], @ready, @kept_apart) }
+    }
+
+    if @is_full() { return }
+    @add(@best_ready_group(first) else continue)
+  }
+}
+
 // Finds the ready group that would give this candidate the lowest price, and then the oldest.
 fn Search.best_ready_group(self, first: Size) -> Plan? {
   claim if result is none and not @is_taken.has(true) {
@@ -300,33 +338,44 @@ fn Search.best_ready_group(self, first: Size) -> Plan? {
   best
 }
 
-// Takes a plan's groups out of the search, and leaves each host with the room that its merger
-// would. A ready group stays where it is, so only the short ones move any units.
-fn Search.reserve(edit self, take plan: Plan) -> Plan {
-  var moved = 0
-  for at in 0..@candidates.size {
-    if not plan.group_ids.has(@candidates[at].id) { continue }
-    @is_taken[at] = true
-    units = @candidates[at].units
-    if @candidates[at].host?.id is some(id) { @add_room(id, units) }
-    moved += units
-  }
+// ## The spec functions that the claims use
 
-  @ready.retain(each => not plan.group_ids.has(each.id))
-  @add_room(plan.terms.host.id, -moved)
-  @roomiest = roomiest_by_area(@hosts)
-  plan
+spec fn Search.is_untouched(self) -> Bool {
+  @plans.is_empty() and not @is_taken.has(true) and are_roomiest(@roomiest, @hosts)
 }
 
-fn Search.add_room(edit self, host_id: Int, units: Int) {
-  for edit host in @hosts {
-    if host.id == host_id { host.room += units }
+spec fn are_roomiest(by_area: Map<Int, Host>, hosts: [Host]) -> Bool {
+  every host in hosts {
+    by_area.get(host.area_id) is some(best)
+      and best.area_id == host.area_id
+      and best.room >= host.room
   }
-
-  for edit candidate in @candidates { add_room_at(edit candidate, host_id, units) }
-  for edit candidate in @ready { add_room_at(edit candidate, host_id, units) }
 }
 
-fn add_room_at(edit candidate: Candidate, host_id: Int, units: Int) {
-  if edit candidate.host is some(host) and host.id == host_id { host.room += units }
+spec fn is_match(
+  one: Candidate,
+  other: Candidate,
+  hosts: [Host],
+  kept_apart: Set<(Int, Int)>,
+) -> Bool {
+  not kept_apart.has((min(one.id, other.id), max(one.id, other.id)))
+    and planner.could_merge([one, other], hosts)
+}
+
+spec fn can_join_none(own: Candidate, ready: [Candidate], kept_apart: Set<(Int, Int)>) -> Bool {
+  every target in ready {
+    kept_apart.has((min(own.id, target.id), max(own.id, target.id)))
+      or not planner.could_join(own, target)
+  }
+}
+
+spec fn has_no_match(
+  candidates: [Candidate],
+  first: Int,
+  hosts: [Host],
+  kept_apart: Set<(Int, Int)>,
+) -> Bool {
+  first >= 0 and every second in first + 1..candidates.size {
+    not is_match(candidates[first], candidates[second], hosts, kept_apart)
+  }
 }
