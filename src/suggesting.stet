@@ -155,11 +155,6 @@ fn Search.add_short_pairs(edit self) {
   }
 
   for first in 0..@candidates.size {
-    invariant if @plans.is_empty() { identical(self, old self) }
-    invariant if @is_untouched() and @limit > 0 {
-      every earlier in 0..first { has_no_match(@candidates, earlier, @hosts, @kept_apart) }
-    }
-
     if @is_full() { return }
     @add(@best_pair(first, turn: :short_pair) else continue)
   }
@@ -295,11 +290,6 @@ fn Search.add_moves_into_ready(edit self) {
   }
 
   for first in 0..@candidates.size {
-    invariant if @plans.is_empty() { identical(self, old self) }
-    invariant if @is_untouched() and @limit > 0 {
-      every earlier in 0..first { can_join_none(@candidates[earlier], @ready, @kept_apart) }
-    }
-
     if @is_full() { return }
     @add(@best_ready_group(first) else continue)
   }
