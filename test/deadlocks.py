@@ -5,17 +5,13 @@ Postgres takes a second to notice a deadlock, and the writes that pile up behind
 """
 import datetime
 import itertools
-import os
-import subprocess
 from concurrent.futures import ThreadPoolExecutor
 
+from database import psql
 from server import DAY, PORT, add_member, call, ok, running
 
+NEXT_DAY = str(datetime.date.fromisoformat(DAY) + datetime.timedelta(days=1))
 names = (f"name {n}" for n in itertools.count())
-
-
-def psql(statements):
-    subprocess.run(["psql", os.environ["DATABASE_URL"], "-q1", "-c", statements], check=True)
 
 
 def slow_down_writes():
@@ -30,89 +26,108 @@ def slow_down_writes():
     psql(statements)
 
 
-def set_up():
-    """Makes four groups at a new host's, and returns some requests on them, by name."""
-    ani, budi, citra = map(add_member, ["ani", "budi", "citra"])
-    area = ok("POST", "/areas", {"name": next(names)})["id"]
-    volunteer = {"area_id": area, "address": "Jalan Melati", "capacity": 100}
-    host = ok("POST", "/hosts", volunteer, add_member("hadi"))["id"]
-    order = {"units": 1, "areas": [area], "latest_on": DAY}
-    new = {"offer_id": 1, "pickup_on": DAY, "order": order}
+class Street:
+    """A new area with one host, so that each pair of requests has rows of its own."""
 
-    # The first pair waits for Citra. The second has the same two other members, the other way round.
-    older, newer, third, fourth = [ok("POST", "/groups", new, who)["id"] for who in [ani, budi, budi, ani]]
-    for group in [older, newer]:
-        ok("POST", f"/groups/{group}/order", order, citra)
-    merger = ok("POST", "/mergers", {"group_ids": [older, newer]})["id"]
+    def __init__(self):
+        self.area = ok("POST", "/areas", {"name": next(names)})["id"]
+        self.host = self.add_host("hadi", 100)
+
+    def add_host(self, name, capacity):
+        entry = {"area_id": self.area, "address": "Jalan Melati", "capacity": capacity}
+        return ok("POST", "/hosts", entry, add_member(name))["id"]
+
+    def order(self, units=1, day=DAY):
+        return {"units": units, "areas": [self.area], "latest_on": day}
+
+    def open(self, member, units=1, day=DAY):
+        return ok("POST", "/groups", {"offer_id": 1, "pickup_on": day, "order": self.order(units, day)}, member)["id"]
+
+    def join(self, member, *groups):
+        for group in groups:
+            ok("POST", f"/groups/{group}/order", self.order(), member)
+
+    def change_host(self, capacity):
+        return "PATCH", f"/hosts/{self.host}", {"address": "Jalan Mawar", "capacity": capacity}
+
+
+def merge(*groups):
+    return ok("POST", "/mergers", {"group_ids": groups})["id"]
+
+
+# These and `Street.change_host` return a request, as the arguments of `call`.
+
+def say_yes(member, merger):
+    return "POST", f"/mergers/{merger}/answer", {"combine": True}, member
+
+
+def withdraw(member, group):
+    return "DELETE", f"/groups/{group}/order", None, member
+
+
+def leave(host):
+    return "POST", f"/hosts/{host}/leave"
+
+
+# Each of these sets up some groups in a street, and returns the requests to try on them, by name.
+
+def two_pairs(street):
+    """The first pair waits for Citra. The second has the same two other members, the other way round."""
+    ani, budi, citra = map(add_member, ["ani", "budi", "citra"])
+    target, source, third, fourth = map(street.open, [ani, budi, budi, ani])
+    street.join(citra, target, source)
+    merger = merge(target, source)
 
     # She has said yes before, to another total.
     psql(f"insert into answer select {merger}, max(id), 3, true from account where name = 'citra'")
     return {
-        "say yes": ("POST", f"/mergers/{merger}/answer", {"combine": True}, citra),
-        "withdraw from the older": ("DELETE", f"/groups/{older}/order", None, citra),
-        "withdraw from the newer": ("DELETE", f"/groups/{newer}/order", None, citra),
-        "cancel the older": ("POST", f"/groups/{older}/cancel"),
-        "merge the others": ("POST", "/mergers", {"group_ids": [third, fourth]}),
-        "change the host's entry": ("PATCH", f"/hosts/{host}", {"address": "Jalan Mawar", "capacity": 90}),
-        "leave": ("POST", f"/hosts/{host}/leave"),
+        "say yes": say_yes(citra, merger),
+        "withdraw from the target": withdraw(citra, target),
+        "withdraw from the other": withdraw(citra, source),
+        "cancel the target": ("POST", f"/groups/{target}/cancel"),
+        "merge the second pair": ("POST", "/mergers", {"group_ids": [third, fourth]}),
+        "change the host's entry": street.change_host(90),
+        "leave": leave(street.host),
     }
 
 
-def set_up_ready():
-    """The same for a merger of three groups, whose target is ready and isn't the oldest."""
-    ani, citra = map(add_member, ["ani", "citra"])
-    area = ok("POST", "/areas", {"name": next(names)})["id"]
-    volunteer = {"area_id": area, "address": "Jalan Melati", "capacity": 100}
-    host = ok("POST", "/hosts", volunteer, add_member("hadi"))["id"]
-    order = {"units": 1, "areas": [area], "latest_on": DAY}
-    oldest, ready, newest = [
-        ok("POST", "/groups", {"offer_id": 1, "pickup_on": DAY, "order": {**order, "units": units}}, who)["id"]
-        for who, units in [(ani, 1), (add_member("budi"), 10), (add_member("dewi"), 1)]]
-    for group in [oldest, newest]:
-        ok("POST", f"/groups/{group}/order", order, citra)
-    merger = ok("POST", "/mergers", {"group_ids": [oldest, ready, newest]})["id"]
-    return {
-        "say yes": ("POST", f"/mergers/{merger}/answer", {"combine": True}, citra),
-        "withdraw from the oldest": ("DELETE", f"/groups/{oldest}/order", None, citra),
-        "withdraw from the newest": ("DELETE", f"/groups/{newest}/order", None, citra),
-        "join the ready one": ("POST", f"/groups/{ready}/order", order, ani),
-        "place the ready one": ("POST", f"/groups/{ready}/place"),
-        "change the host's entry": ("PATCH", f"/hosts/{host}", {"address": "Jalan Mawar", "capacity": 90}),
-        "leave": ("POST", f"/hosts/{host}/leave"),
-    }
-
-
-def set_up_merged():
-    """The same for a waiting merger with a merged group, which Citra's withdrawal gives a later date."""
+def ready_target(street):
+    """A merger of three groups waits for Citra. Its target is ready, and isn't the oldest."""
     ani, budi, citra, dewi = map(add_member, ["ani", "budi", "citra", "dewi"])
-    area = ok("POST", "/areas", {"name": next(names)})["id"]
-    volunteer = {"area_id": area, "address": "Jalan Melati", "capacity": 100}
-    host = ok("POST", "/hosts", volunteer, add_member("hadi"))["id"]
-    later = str(datetime.date.fromisoformat(DAY) + datetime.timedelta(days=1))
+    oldest, ready, newest = street.open(ani), street.open(budi, 10), street.open(dewi)
+    street.join(citra, oldest, newest)
+    merger = merge(oldest, ready, newest)
+    return {
+        "say yes": say_yes(citra, merger),
+        "withdraw from the oldest": withdraw(citra, oldest),
+        "withdraw from the newest": withdraw(citra, newest),
+        "join the ready one": ("POST", f"/groups/{ready}/order", street.order(), ani),
+        "place the ready one": ("POST", f"/groups/{ready}/place"),
+        "change the host's entry": street.change_host(90),
+        "leave": leave(street.host),
+    }
 
-    def order(units, day):
-        return {"units": units, "areas": [area], "latest_on": day}
 
-    def open_group(who, units, day):
-        return ok("POST", "/groups", {"offer_id": 1, "pickup_on": day, "order": order(units, day)}, who)["id"]
+def merged_group(street):
+    """A merger waits for Citra, whose withdrawal would give one of its groups a later date."""
+    ani, budi, citra, dewi = map(add_member, ["ani", "budi", "citra", "dewi"])
 
     # That withdrawal also completes the merger. Ani hears only of that, and Budi first of the date.
-    target = open_group(ani, 7, DAY)
-    other = ok("POST", "/hosts", {**volunteer, "capacity": 200}, add_member("indah"))["id"]
-    merged, source = open_group(dewi, 7, DAY), open_group(budi, 3, later)
-    ok("POST", "/mergers", {"group_ids": [merged, source]})
-    for group in [target, merged]:
-        ok("POST", f"/groups/{group}/order", order(1, DAY), citra)
-    ok("DELETE", f"/groups/{merged}/order", None, dewi)
-    apart = open_group(ani, 1, DAY)
-    ok("POST", f"/groups/{apart}/order", order(1, DAY), budi)
-    merger = ok("POST", "/mergers", {"group_ids": [target, merged]})["id"]
+    target = street.open(ani, 7)
+    other_host = street.add_host("indah", 200)
+    merged, source = street.open(dewi, 7), street.open(budi, 3, NEXT_DAY)
+    merge(merged, source)
+    street.join(citra, target, merged)
+    ok(*withdraw(dewi, merged))
+    apart = street.open(ani)
+    street.join(budi, apart)
+    merger = merge(target, merged)
     return {
-        "say yes": ("POST", f"/mergers/{merger}/answer", {"combine": True}, citra),
-        "withdraw from the merged one": ("DELETE", f"/groups/{merged}/order", None, citra),
+        "say yes": say_yes(citra, merger),
+        "withdraw from the merged one": withdraw(citra, merged),
         "cancel a group that Ani and Budi share": ("POST", f"/groups/{apart}/cancel"),
-        "take away the merger's room": ("PATCH", f"/hosts/{host}", {"address": "Jalan Mawar", "capacity": 8}),
-        "the other host leaves": ("POST", f"/hosts/{other}/leave"),
+        "take away the merger's room": street.change_host(8),
+        "the other host leaves": leave(other_host),
     }
 
 
@@ -127,9 +142,9 @@ with running(), ThreadPoolExecutor(2) as pool:
     slow_down_writes()
 
     deadlocked = []
-    for prepare in [set_up, set_up_ready, set_up_merged]:
-        for pair in itertools.combinations(prepare(), 2):
-            requests, before = prepare(), count_deadlocks()
+    for prepare in [two_pairs, ready_target, merged_group]:
+        for pair in itertools.combinations(prepare(Street()), 2):
+            requests, before = prepare(Street()), count_deadlocks()
             statuses = list(pool.map(lambda name: call(*requests[name])[0], pair))
             assert set(statuses) <= {200, 201, 204, 404, 409} and min(statuses) < 300, (pair, statuses)
             if count_deadlocks() > before:

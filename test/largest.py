@@ -1,19 +1,16 @@
 #!/usr/bin/env python3
 """Sends the largest groups, and a crowded market, through the built program."""
-import os
-import subprocess
-
+from database import count
 from seeding import add_groups, seed, timed
 from server import DAY, add_member, call, ok, running
 
 
 def change_full_host(host):
     """Gives the longest address to a host who has 10,000 orders, and checks that each gets one notice."""
-    count = ["psql", os.environ["DATABASE_URL"], "-Atc", "select count(*) from notice where kind = 'new_address'"]
-    before = int(subprocess.check_output(count))
+    before = count("notice where kind = 'new_address'")
     assert call("PATCH", f"/hosts/{host}", {"capacity": 9999})[0] == 409
     assert timed("PATCH", f"/hosts/{host}", {"address": "é" * 500})["capacity"] == 10_000
-    assert int(subprocess.check_output(count)) == before + 10_000
+    assert count("notice where kind = 'new_address'") == before + 10_000
 
 
 with running():

@@ -1,15 +1,9 @@
 #!/usr/bin/env python3
 """Sends the largest new date, second order of picking, lowered capacity and history of noes through
 the built program."""
-import os
-import subprocess
-
+from database import count
 from seeding import add_groups, seed, timed
 from server import DAY, add_member, ok, running
-
-
-def count(rows):
-    return int(subprocess.check_output(["psql", os.environ["DATABASE_URL"], "-Atc", f"select count(*) from {rows}"]))
 
 
 def add_mergers(pairs, product, host, area, status):

@@ -1,19 +1,17 @@
 """Helps a script to set up large groups, and to time requests on them."""
-import os
-import subprocess
 import time
 
+from database import psql
 from server import DAY, ok
 
 
 def seed(statements):
     """Adds rows directly, since so many requests would take minutes."""
-    command = ["psql", os.environ["DATABASE_URL"], "-q1", "-v", "ON_ERROR_STOP=1", "-c"]
     add_pledges = """
         insert into pledge (group_id, member_id, units, areas, latest_on)
         select * from member_order where group_id not in (select distinct group_id from pledge)"""
     analyze = "analyze host, buying_group, member_order, pledge"
-    subprocess.run([*command, f"{statements}; {add_pledges}; {analyze}"], check=True)
+    psql(f"{statements}; {add_pledges}; {analyze}")
 
 
 def timed(method, path, body=None, **who):
