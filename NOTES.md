@@ -39,7 +39,6 @@ Groups
 - Each group is on one of its product's offers, and all of its members pay the same unit price. An
   offer never changes. Its discounts start above its minimum, each needing more units and costing less.
 - A member has one order in a group. To change it, they withdraw and join again.
-- A member can't withdraw if that would cost the others their discount.
 - A merged group's *former dates* are those that it, and every group merged into it directly or not, had
   just before each merger. Mergers from before these were recorded don't count.
 - Whenever a withdrawal leaves a group short, even one that was short already, it takes the latest former
@@ -53,8 +52,7 @@ Groups
 - Each member's notices are numbered from 1. A number never changes, and a new notice has the highest.
 
 Mergers
-- Only open groups can merge. The *target* takes everyone's orders and keeps its id. It's the ready
-  group, or else the oldest.
+- Only open groups can merge. The target is the ready group, or else the oldest, and it keeps its id.
 - A new pickup area or date isn't "worse" if it's within the limits that the member gave.
 - A ready group needs a host, and keeps its offer, date and host. If those don't suit the others, the
   merger is refused, even if other terms would do. Everyone pays that offer's price for the new total.
@@ -101,10 +99,9 @@ Hosts
 - An address that differs in any way is a new one, even if it's a correction. Its notice's old and new
   terms are equal, and have no address.
 - A repeat of a change with its `Idempotency-Key` gets the first reply, even if the host has since left.
-- A new host is in the same area if possible, and then has the most room. Placed purchases get the
-  first pick, then the earliest dates, and then the oldest groups.
-- A host can't leave from the pickup day of a placed purchase on, until it's delivered or canceled.
-  On the day itself a coordinator may still make them leave, even if they're that host.
+- A new host is in the same area if possible, and then has the most room.
+- On a placed purchase's pickup day, its host can't leave until it's delivered or canceled. A coordinator
+  may make them leave that day, even one who is that host.
 - A host may leave with no replacement. A group with no host keeps its orders, but can't be joined or
   placed until a coordinator finds it one or merges it.
 - A departing host's own order stays.

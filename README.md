@@ -1,25 +1,26 @@
 # Neighborhood group buys
 
-An HTTP service on Postgres. Neighbors join group purchases that go ahead only with enough units.
-The service merges groups that are short, with each other or into one that's *ready* with its
-minimum, and replaces hosts who leave, without raising anyone's price or breaking their pickup
-limits. NOTES.md has the rules.
+Neighbors in Indonesia order together to get a supplier's price, and one of them, the *host*, receives
+the delivery. A group's purchase only goes ahead if it reaches the supplier's minimum, and many small
+groups stall just *short* of it. This service merges short groups, with each other or into one that's
+*ready* with its minimum, and it finds new hosts for the groups of one who leaves. It does both without
+raising anyone's price, or breaking the limits that they gave for where and when they can pick up.
 
-## Running it
-It needs Postgres 14 or later. `stet build` writes the program to tmp/main.
+It's an HTTP service that keeps its data in Postgres. *Members* order and host, and *coordinators* keep
+the catalog, start mergers and place the purchases. Payments and messages are left to the app in front
+of it, so notices and questions are fetched, and not sent.
 
+## Trying it
+You need Stet, Postgres 14 or later, curl 7.82 or later and GNU `date`. From the project's top, this
+builds the program and starts it on an empty development database:
+
+    stet build
     export ADMIN_TOKEN=$(openssl rand -hex 16)   # signs in as the first coordinator
-    kit/bin/with-database tmp/main &             # on a development database
+    DATA=$(mktemp -d) kit/bin/with-database tmp/main &
+    until curl -sf -o /dev/null 127.0.0.1:8080/healthz; do sleep 1; done
 
-In production, set DATABASE_URL and run the program itself, which creates its tables. It listens on
-HOST and PORT (127.0.0.1:8080), and answers to the names in HOSTS. Copies can share a database.
-Before upgrading from a build with no `merger_group` table, stop it, as it only knows of pairs and its
-mergers would fail. It can't be started again afterward. Also stop any build that has no
-`PATCH /hosts/:id`, and don't go back to it, as its `GET /notices` fails on a `new_address` notice.
-Stop a build that has no `former_dates` column too. It fails likewise on a `new_date` notice, and can't be
-started again afterward.
-
-Once it's listening, this makes two short groups and merges them, which earns a discount:
+In the same shell, this sets up rice that needs 10 units and gets cheaper from 15. Ani volunteers to
+host, and she and Budi each open a group of 8 units, so neither group can go ahead.
 
     api() { curl -s "127.0.0.1:8080$2" -H "Authorization: Bearer $1" ${3:+--json "$3"}; echo; }
     member() {
@@ -38,14 +39,19 @@ Once it's listening, this makes two short groups and merges them, which earns a 
         '{"offer_id":1,"pickup_on":"'$DAY'","order":{"units":8,"areas":[1],"latest_on":"'$DAY'"}}'
     done
 
+The coordinator asks which groups could merge, and starts the merger that's suggested.
+
     api $ADMIN_TOKEN /products/1/suggestions
     api $ADMIN_TOKEN /mergers '{"group_ids":[1,2]}'
-    api $BUDI /notices    # Rp 70,000 a unit before, and Rp 65,000 now
+    api $BUDI /notices
+
+The merger is `done` at once, since nobody is in both groups. Budi's notice shows that his order has
+moved from group 2 to group 1, and that its unit price has fallen from Rp 70,000 to Rp 65,000. To stop
+the service, run `kill $!`.
 
 ## Routes
 Every route but `GET /healthz` needs a bearer token. Prices are whole rupiah. A list has `items` and
-`next`, and takes `limit` and `after`. A write that's repeated with the same `Idempotency-Key` is
-done once, apart from a new token. A refusal is a 409 with a `code`, such as `no_room`.
+`next`, and takes `limit` and `after`. A refusal is a 409 with a `code`, such as `no_room`.
 
 | Any member | |
 |-|-|
@@ -53,7 +59,7 @@ done once, apart from a new token. A refusal is a 409 with a `code`, such as `no
 | `GET /groups`, `/groups/:id` | Groups' totals and terms. Filter by `product_id`, `area_id`, `host_id` or `status` (`open` by default) |
 | `POST /groups` | Open a group: `{offer_id, pickup_on, order}`. The service chooses its host |
 | `POST /groups/:id/order` | Join with an order: `{units, areas, latest_on}` |
-| `DELETE /groups/:id/order` | Withdraw, which may give a merged group a later date. See below about retries |
+| `DELETE /groups/:id/order` | Withdraw, which may give a merged group a later date |
 | `GET /orders` | My orders, with their current price, date and pickup address |
 | `GET /notices` | What has happened to my orders, with the old and new terms |
 | `GET /questions` | Mergers that would add several of my `orders` together, or move one into a group that I left while they waited |
@@ -63,7 +69,7 @@ done once, apart from a new token. A refusal is a 409 with a `code`, such as `no
 | That host, or a coordinator | |
 |-|-|
 | `GET /hosts` | My own entry, or for a coordinator everyone's |
-| `PATCH /hosts/:id` | Change `address`, `capacity` or both. Replies with the entry. See below for when it's refused |
+| `PATCH /hosts/:id` | Change `address`, `capacity` or both. Replies with the entry |
 | `POST /hosts/:id/leave` | Stop hosting. Replies with each group's new host, if any, and its shortfall |
 | `GET /groups/:id/orders` | Who picks up how many units |
 | `POST /groups/:id/deliver` | Mark a purchase as delivered |
@@ -81,23 +87,22 @@ done once, apart from a new token. A refusal is a 409 with a `code`, such as `no
 | `POST /groups/:id/find-host` | Look again for a group that has no host |
 | `POST /groups/:id/place`, `/groups/:id/cancel` | Go ahead with a purchase, or call it off |
 
+## Rules and limits
+These are the ones that you're likeliest to meet. NOTES.md has the rules that must always hold, and
+the rest.
+
+### Orders
+A member can't withdraw if that would cost the others their discount, and gets `price_would_rise`. So a
+discount can lock in an order, even one that was a slip, such as 50 units in place of 5. A merger can
+earn such a discount without asking anyone. After the example above, neither Ani nor Budi can withdraw.
+
 An order shows its host's address while its group is open or placed, and after the delivery until its
-pickup day ends. A host keeps their groups through a change to their entry, and each of those orders gets
-a `new_address` notice if the address differs. From a purchase's pickup day, for as long as it shows the
-address, the host's own change of it gets `delivery_due`, and a coordinator has to make it.
+pickup day ends.
 
-A capacity below the units of the host's open and placed groups gets `no_room`. A lowered one that leaves
-too little room for a merger that's waiting at that host's makes it `outdated` at once, with `no_room`.
-
-When a host leaves, their groups pick new hosts in turn. If that leaves one with none, they pick again
-from the same room: first those with the fewest areas that all of their members accept, then the most
-units, then the oldest. That result is used only if every group that had got a host gets one, and at
-least one more does. No third order is tried, so a group can still be left out when there was room for
-all. Say that two equal groups accept areas 1 and 2, and areas 1 and 3, and areas 1 and 2 have room for
-one each. If the first is also the older, and was in area 1, it stays there, and the second gets nobody.
-
-Mergers and suggestions show `group_ids`, with the target first and the rest ascending, and a question's
-`orders` are in that order. The `first_` and `second_` fields describe the first two of those groups.
+### Mergers and suggestions
+A merger's *target* is the group that takes in the others. Mergers and suggestions show `group_ids`, with
+the target first and the rest ascending, and a question's `orders` are in that order. The `first_` and
+`second_` fields describe the first two of those groups.
 
 The search for three to five groups may miss some that a coordinator could start. It only tries groups
 that are on one offer. Of those that accept an area, it only tries runs that are next to each other in
@@ -107,13 +112,55 @@ does find a set, provided that none was in a declined merger, and a host in an a
 room for twice that minimum. For any suggestion, a group that has taken in one of a declined merger's
 groups, directly or not, counts as that group.
 
+Suggestions try every pair of a product's short groups, so a crowded product is slow. With 5,000 that
+can't merge and that each accept 50 areas, a request takes about 12 seconds, and one is stopped at 30.
+
+### Changing a host's entry
+A host keeps their groups through a change to their entry. If the address differs, each order that shows
+it gets a `new_address` notice. From a purchase's pickup day, for as long as it shows the address, the
+host's own change of it gets `delivery_due`, and a coordinator has to make it.
+
+A capacity below the units of the host's open and placed groups gets `no_room`. A lowered one that leaves
+too little room for a merger that's waiting at that host's makes it `outdated` at once, with `no_room`.
+
+### When a host leaves
+The host's groups pick new hosts in turn: first the placed purchases, then those with the earliest dates,
+and then the oldest. If that leaves one with no host, they pick again from the same room: first those
+with the fewest areas that all of their members accept, then the most units, and then the oldest. That
+result is used only if every group that had got a host gets one, and at least one more does.
+
+No third order is tried, so a group can still be left out when there was room for all. Say that two equal
+groups accept areas 1 and 2, and areas 1 and 3, and areas 1 and 2 have room for one each. If the first is
+also the older, and was in area 1, it stays there, and the second gets nobody.
+
+A host with an overdue delivery can't leave, even at a coordinator's request, until that purchase is
+marked as delivered or canceled. They're still given new groups in the meantime.
+
+Once its pickup day has passed, a placed purchase with no host can't be given one, and has to be canceled.
+
+### Repeating a request
+A write that's repeated with the same `Idempotency-Key` is done once, unless it's a request for a new
+token. A key only lasts a day, and a repeat after that is taken as a new request.
+
 A withdrawal that's made while a merger is waiting is safe to repeat, until that member says yes or a
 new merger is started. One that was made before a merger was started can't be told from a new one when
 it's repeated afterward, so it withdraws any order that the merger has moved into that group. To rule
 that out, send an `Idempotency-Key`.
 
-## How sure we are
-The numbers are those of the rules in NOTES.md.
+## Deploying and upgrading
+In production, set DATABASE_URL and ADMIN_TOKEN and run the program itself, which creates its tables. It
+listens on HOST and PORT, which are 127.0.0.1 and 8080 by default, and answers to the names in HOSTS.
+Several copies can share a database.
+
+Stop any of these older builds before you upgrade from it, and don't go back to it afterward.
+- A build with no `merger_group` table only knows of pairs, so its mergers would fail. It can't be
+  started again.
+- A build with no `PATCH /hosts/:id` fails in `GET /notices` on a `new_address` notice.
+- A build with no `former_dates` column fails likewise on a `new_date` notice, and can't be started again.
+
+## What is proved, and what is only tested
+`stet prove --thorough` checks the proofs, and `stet test --thorough --scripts` runs the tests. The
+numbers in parentheses are those of the rules in NOTES.md.
 
 ### Proved
 The proofs are about the code that makes the decisions, in every call that doesn't panic. They take as
@@ -198,25 +245,22 @@ It doesn't check rules 8, 9 and 13 to 15, or that a merger has kept all of an or
 rule 11 one update at a time, and takes a change of host alone for a departure.
 
 ### Only tested
-- **Who sees what (7).** The access test tries every route as other members. src/access.tests
-  compares what neighbors are sent in two worlds, which differ in who ordered, in an order's units
-  and limits, or in a yes.
-- **Loading, saving and replies,** including a host's room, lapsing, questions and notices.
-  src/promises.tests takes generated steps through the API. It checks rules 1 to 6 and 8 to 15
+- **Who sees what (7)** is checked by the access test, which tries every route as other members.
+  src/access.tests compares what neighbors are sent in two worlds, which differ in who ordered, in an
+  order's units and limits, or in a yes.
+- **Loading, saving and replies,** including a host's room, lapsing, questions and notices, are checked
+  by src/promises.tests, which takes generated steps through the API. It checks rules 1 to 6 and 8 to 15
   after each, and that a request works just when a plain model allows it. A search on 128 seeds looks
   for requests that break a database rule or get a 500.
-- **The choice of terms and of suggestions,** against a search of every offer, date and host. What the
-  search for three to five has to find is tested against a search of every such set.
-- **Races, retries and crashes.** The simulations of a merger and of a new address try only some of
-  their faults, unless they're given longer with `--for`. A change to a host's entry is raced with a
-  join, a merger and other changes, and two withdrawals from a merged group with each other. Notices
-  are read while several changes are being saved, and test/deadlocks.py sends pairs of requests that
-  change the same groups at once.
-- **Size.** The scripts in test/ race two copies of the server, and run mergers of 10,000 members in two
-  groups and in five, suggestions among 5,000 groups and a host who leaves 10,000, with 4,900 others to
-  choose from. Each takes up to 7 seconds when optimized. Suggestions try every pair of a product's
-  short groups, so 5,000 that can't merge take about 12 seconds if each accepts 50 areas, and a request
-  stops at 30. A new address or a new date for 10,000 orders takes under a second, and so does a capacity
-  that ends 5,000 mergers.
-
-Payments and messages are left to the app in front: notices and questions are fetched, not sent.
+- **The choice of terms and of suggestions** is compared with a search of every offer, date and host.
+  What the search for three to five has to find is compared with a search of every such set.
+- **Races, retries and crashes** are tried in part. The simulations of a merger and of a new address try
+  only some of their faults, unless they're given longer with `--for`. A change to a host's entry is
+  raced with a join, a merger and other changes, and two withdrawals from a merged group with each
+  other. Notices are read while several changes are being saved. test/deadlocks.py sends pairs of
+  requests that change the same groups at once, and test/race.py races two copies of the server.
+- **Size** is tried by the scripts in test/ whose names begin with `largest_`. They run mergers of
+  10,000 members in two groups and in five, suggestions among 5,000 groups and a host who leaves 10,000,
+  with 4,900 others to choose from. Each request takes up to about 7 seconds when optimized. A new
+  address or a new date for 10,000 orders takes under a second, and so does a capacity that ends 5,000
+  mergers.
